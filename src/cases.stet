@@ -1,0 +1,107 @@
+// A case is what's known about one household. The office and the tablets each keep their own copy,
+// and add visits to it in whatever order the network delivers them.
+
+// The first day of the census is day 1.
+pub type Day = Int
+
+// Workers and buildings go by their positions in the scenario.
+pub type WorkerId = Size
+pub type BuildingId = Size
+
+pub data Address { building: BuildingId, unit: Size }
+
+pub type Hour = Int where 0 <= it <= 23
+
+// An appointment takes the whole hour.
+pub data Appointment { day: Day, hour: Hour }
+
+pub type Outcome = nobody_home | interview(residents: Size)
+
+// A worker calls at an address at most once a day, so two equal visits are copies of one record.
+pub data Visit { address: Address, day: Day, worker: WorkerId, outcome: Outcome }
+
+pub fn Visit.residents(self) -> Size? {
+  match @outcome {
+    :interview(residents) => residents
+    :nobody_home => none
+  }
+}
+
+pub fn Visit.is_interview(self) -> Bool { @outcome is :interview(_) }
+
+pub type Case {
+  pub readonly language: Text,
+  pub readonly appointment: Appointment?,
+  pub readonly max_visits: Size,
+  pub readonly visits: List<Visit> = [],
+}
+  // No visit is recorded twice.
+  claim every i in 0..@visits.size {
+    every j in 0..i { @visits[i] != @visits[j] }
+  }
+
+pub fn Case.new(language: Str, appointment: Appointment?, max_visits: Size) -> Case {
+  Case { language, appointment, max_visits }
+}
+
+// Returns false if the visit was already known.
+pub fn Case.record(edit self, visit: Visit) -> Bool {
+  claim result == not (old @visits).has(visit)
+  claim @visits == if result { old @visits + [visit] } else { old @visits }
+  claim @appointment == old @appointment
+
+  if @visits.has(visit) { return false }
+  @visits.push(visit)
+  true
+}
+
+pub fn Case.is_answered(self) -> Bool {
+  claim result == any visit in @visits { visit.outcome is :interview(_) }
+
+  @visits.any(visit => visit.is_interview())
+}
+
+// Whether a worker should still call here.
+pub fn Case.is_open(self) -> Bool { not @is_answered() and @visits.size < @max_visits }
+
+pub fn Case.upcoming_appointment(self, today: Day) -> Appointment? {
+  appointment = try @appointment
+  if @is_open() and appointment.day >= today { appointment } else { none }
+}
+
+// The one interview that counts. It's the earliest, so the order of arrival makes no difference.
+pub fn Case.counted_interview(self) -> Visit? {
+  claim (result is not none) == @is_answered()
+  claim if result is some(counted) {
+    @visits.has(counted) and counted.outcome is :interview(_) and every visit in @visits {
+      if visit.outcome is :interview(_) { counted.day <= visit.day }
+    }
+  }
+
+  @visits.filter(visit => visit.is_interview()).min_by(visit => visit.day)
+}
+
+// Whether a supervisor has to look at this household.
+pub fn Case.has_conflict(self) -> Bool {
+  claim result == any a in @visits {
+    any b in @visits {
+      a.outcome is :interview(m) and b.outcome is :interview(n) and m != n
+    }
+  }
+
+  counted = @counted_interview() else return false
+  @visits.any(visit => visit.is_interview() and visit.outcome != counted.outcome)
+}
+
+pub data Tally { households: Int, residents: Int }
+
+pub fn tally(cases: [Case]) -> Tally {
+  // A household counts once, however many times it was interviewed.
+  claim result.households == cases.count(case => case.is_answered())
+  claim result.residents == cases.sum(case => case.counted_interview()?.residents() else 0)
+
+  Tally {
+    households: cases.count(case => case.is_answered()),
+    residents: cases.sum(case => case.counted_interview()?.residents() else 0),
+  }
+}

@@ -1,0 +1,41 @@
+fn visit(day: Day, outcome: Outcome) -> Visit {
+  Visit { address: Address { building: 0, unit: 0 }, day, worker: 0, outcome }
+}
+
+fn case_with(visits: [Visit]) -> Case {
+  var case = Case("English", Appointment { day: 4, hour: 10 }, 3)
+  for one in visits { _ = case.record(one) }
+  case
+}
+
+test "a repeated record is kept once" {
+  knock = visit(1, :nobody_home)
+  expect case_with([knock, knock, knock]).visits == [knock]
+}
+
+test "a case closes at an interview, or after its last visit" {
+  knocks = [visit(1, :nobody_home), visit(2, :nobody_home), visit(3, :nobody_home)]
+  expect case_with(knocks[..2]).is_open()
+  expect not case_with(knocks).is_open() and not case_with(knocks).is_answered()
+  expect not case_with([visit(1, :interview(0))]).is_open()
+}
+
+test "an appointment is upcoming through its day, unless the household has answered" {
+  expect case_with([]).upcoming_appointment(4) == Appointment { day: 4, hour: 10 }
+  expect case_with([]).upcoming_appointment(5) is none
+  expect case_with([visit(1, :interview(2))]).upcoming_appointment(2) is none
+}
+
+test "conflicting interviews are both kept, and the earlier counts even if it arrives late" {
+  early = visit(2, :interview(3))
+  late = visit(7, :interview(4))
+  case = case_with(each([early, late], [late, early]))
+  expect case.has_conflict() and case.visits.size == 2
+  expect tally([case, case_with([])]) == Tally { households: 1, residents: 3 }
+}
+
+test "interviews that agree aren't a conflict" {
+  case = case_with([visit(1, :nobody_home), visit(2, :interview(3)), visit(7, :interview(3))])
+  expect not case.has_conflict()
+  expect tally([case]) == Tally { households: 1, residents: 3 }
+}
