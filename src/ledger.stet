@@ -1,0 +1,122 @@
+// The office's record of which tablet may be working on which building.
+//
+// A tablet works only under a lease, which lists its buildings and has an expiry date. Each lease
+// replaces the one before, so the office recalls a building by leaving it out of the next. The
+// building isn't free until the tablet reports that it's following such a lease, which is the
+// release, or until every lease that listed the building has expired.
+import ./cases { BuildingId, Day, WorkerId }
+
+// A later lease has a higher serial.
+pub type Serial = Size
+
+pub type LeaseDays = u32 where it >= 1
+
+// It's good through the day that it expires.
+pub data Lease { worker: WorkerId, serial: Serial, expires: Day, buildings: List<BuildingId> }
+
+// What a tablet follows until it hears from the office.
+pub fn Lease.empty(worker: WorkerId) -> Lease {
+  Lease { worker, serial: 0, expires: 0, buildings: [] }
+}
+
+pub data Recall {
+  worker: WorkerId,
+  first_serial: Serial,  // Leases leave the building out from this one on.
+  expires: Day,          // No lease that lists the building runs past this day.
+}
+
+pub type Custody = free | held(WorkerId) | recalled(Recall)
+
+// The latest that the office knows of a tablet: the date of its report, and the lease it followed.
+pub data Contact { heard: Day = 0, following: Serial = 0, expires: Day = 0 }
+
+pub type Cause = released | expired
+
+// A building that has come back to the office.
+pub data Return { building: BuildingId, worker: WorkerId, cause: Cause }
+
+pub type Ledger {
+  pub readonly lease_days: LeaseDays,
+  pub readonly today: Day = 0,
+  pub readonly next_serial: Serial = 1,
+  pub readonly custody: List<Custody>,
+  pub readonly contacts: List<Contact>,
+}
+
+pub fn Ledger.new(buildings: Size, workers: Size, lease_days: LeaseDays) -> Ledger {
+  Ledger {
+    lease_days,
+    custody: List.filled(buildings, Custody.free),
+    contacts: List.filled(workers, Contact {}),
+  }
+}
+
+// Notes a tablet's report. Leases are counted from the date of the latest, so a silent tablet's run
+// out. Reports may come twice or out of order, and none may take anything back.
+pub fn Ledger.hear(edit self, worker: WorkerId, date: Day, following: Serial) {
+  edit contact = @contacts[worker]
+  contact.heard = max(contact.heard, date)
+  contact.following = max(contact.following, following)
+  contact.expires = max(contact.expires, date + Int(@lease_days) - 1)
+}
+
+// Buildings are only freed here, between two days, so none changes hands during a day.
+pub fn Ledger.start_day(edit self) -> List<Return> {
+  @today += 1
+  var returns = List<Return>()
+  for building in 0..@custody.size {
+    returned = due_back(building, @custody[building], @contacts, @today) else continue
+    @custody[building] = :free
+    returns.push(returned)
+  }
+
+  returns
+}
+
+fn due_back(building: BuildingId, custody: Custody, contacts: [Contact], today: Day) -> Return? {
+  match custody {
+    :held(worker) if contacts[worker].expires < today => Return {
+      building,
+      worker,
+      cause: :expired,
+    }
+    :recalled(recall) if contacts[recall.worker].following >= recall.first_serial => Return {
+      building,
+      worker: recall.worker,
+      cause: :released,
+    }
+    :recalled(recall) if recall.expires < today => Return {
+      building,
+      worker: recall.worker,
+      cause: :expired,
+    }
+    :free | :held(_) | :recalled(_) => none
+  }
+}
+
+pub fn Ledger.has_current_lease(self, worker: WorkerId) -> Bool {
+  @contacts[worker].expires >= @today
+}
+
+pub fn Ledger.assign(edit self, building: BuildingId, worker: WorkerId) {
+  require @custody[building] is :free
+
+  @custody[building] = :held(worker)
+}
+
+pub fn Ledger.recall(edit self, building: BuildingId) {
+  :held(worker) = @custody[building] else panic("only a held building is recalled")
+  expires = @contacts[worker].expires
+  @custody[building] = :recalled(Recall { worker, first_serial: @next_serial, expires })
+}
+
+pub fn Ledger.issue(edit self, worker: WorkerId) -> Lease {
+  var buildings = List<BuildingId>()
+  for building, custody in @custody {
+    if custody == :held(worker) { buildings.push(building) }
+  }
+
+  serial = @next_serial
+  @next_serial += 1
+  Lease { worker, serial, expires: @contacts[worker].expires, buildings }
+}
