@@ -1,0 +1,111 @@
+// What a worker can take on.
+import ./cases { Appointment, Case, Day, Hour }
+
+pub type Positive = Int where it >= 1
+
+pub data Worker {
+  name: Text,
+  languages: List<Text>,
+  capacity: Positive,  // The most open addresses that the tablet may hold.
+  visits_per_day: Positive,
+  first_hour: Hour = 9,  // The first and last hours at which an appointment can start.
+  last_hour: Hour = 17,
+  days_off: Set<Day> = Set(),
+  neighborhood: Text? = none,
+}
+
+pub fn Worker.speaks(self, language: Str) -> Bool { @languages.any(known => known == language) }
+
+// The day after the worker has visited this many addresses, starting on `from`.
+pub fn Worker.free_from(self, from: Day, addresses: Int) -> Day {
+  var end = from + addresses.ceil_div(@visits_per_day), day = from
+  if @days_off.is_empty() { return end }
+  while day < end {
+    if @days_off.has(day) { end += 1 }
+    day += 1
+  }
+
+  end
+}
+
+pub data Booking { appointment: Appointment, language: Text }
+
+// What a building asks of whoever holds it.
+pub data Needs {
+  languages: List<Text>,  // One for each open address.
+  bookings: List<Booking>,
+}
+
+pub fn Needs.of(cases: [Case], today: Day) -> Needs {
+  var needs = Needs { languages: [], bookings: [] }
+  for case in cases {
+    if case.is_open() { needs.languages.push(case.language) }
+    if case.upcoming_appointment(today) is some(appointment) {
+      needs.bookings.push(Booking { appointment, language: case.language })
+    }
+  }
+
+  needs
+}
+
+pub fn Needs.open(self) -> Size { @languages.size }
+
+pub fn Needs.first_appointment_day(self) -> Day? {
+  @bookings.map(booking => booking.appointment.day).min()
+}
+
+// How many of the open addresses the worker can interview.
+pub fn Needs.spoken_by(self, worker: Worker) -> Size {
+  @languages.count(language => worker.speaks(language))
+}
+
+// The work on one tablet, which is never more than its worker can do.
+pub type Workload {
+  pub readonly worker: Worker,
+  pub readonly open: Size = 0,
+  pub readonly bookings: List<Booking> = [],
+}
+  claim @open <= @worker.capacity
+  claim is_keepable(@worker, @bookings)
+
+// Each appointment is in a language that the worker speaks, in working hours, at an hour of its
+// own, and on a day that has no more of them than the worker can visit.
+pub spec fn is_keepable(worker: Worker, bookings: [Booking]) -> Bool {
+  every booking in bookings {
+    worker.languages.has(booking.language)
+      and worker.first_hour <= booking.appointment.hour <= worker.last_hour
+      and not worker.days_off.has(booking.appointment.day)
+      and bookings.count(other => other.appointment == booking.appointment) == 1
+      and bookings.count(other => other.appointment.day == booking.appointment.day)
+        <= worker.visits_per_day
+  }
+}
+
+pub fn Workload.new(worker: Worker) -> Workload { Workload { worker } }
+
+pub fn Workload.has_room(self, needs: Needs) -> Bool { needs.open() <= @worker.capacity - @open }
+
+pub fn Workload.can_keep(self, needs: Needs) -> Bool {
+  claim result == is_keepable(@worker, @bookings + needs.bookings)
+
+  if needs.bookings.is_empty() { return true }
+  diary = @bookings + needs.bookings
+  diary.all(booking => fits(@worker, diary, booking))
+}
+
+fn fits(worker: Worker, diary: [Booking], booking: Booking) -> Bool {
+  appointment = booking.appointment
+  worker.speaks(booking.language)
+    and worker.first_hour <= appointment.hour <= worker.last_hour
+    and not worker.days_off.has(appointment.day)
+    and diary.count(other => other.appointment == appointment) == 1
+    and diary.count(other => other.appointment.day == appointment.day) <= worker.visits_per_day
+}
+
+pub fn Workload.add(edit self, needs: Needs) {
+  require @has_room(needs), @can_keep(needs)
+  claim @open == old @open + needs.open() and @bookings == old @bookings + needs.bookings
+
+  @open += needs.open()
+  @bookings.extend(needs.bookings)
+}

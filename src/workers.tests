@@ -1,0 +1,45 @@
+fn ana() -> Worker {
+  Worker {
+    name: "Ana",
+    languages: ["English", "Spanish"],
+    capacity: 5,
+    visits_per_day: 2,
+    days_off: Set.of([3, 4]),
+  }
+}
+
+fn booked(times: [(Day, Hour)], language: Str = "English") -> Needs {
+  Needs.of(times.map(((day, hour)) => Case(language, Appointment { day, hour }, 6)), 1)
+}
+
+test "an appointment needs the worker's language, hours and working day" {
+  workload = Workload(ana())
+  expect workload.can_keep(booked([(1, 9), (2, 17)], "Spanish"))
+  expect not workload.can_keep(booked([(1, 9)], "Hmong"))
+  expect not workload.can_keep(booked([each((1, 8), (1, 18), (3, 12))]))
+}
+
+test "nobody is booked twice at one hour, or for more than a day's visits" {
+  var workload = Workload(ana())
+  expect not workload.can_keep(booked([(1, 10), (1, 10)]))
+  workload.add(booked([(1, 10)]))
+  expect not workload.can_keep(booked([(1, 10)]))
+  expect workload.can_keep(booked([(1, 11), (2, 10)]))
+  expect not workload.can_keep(booked([(1, 11), (1, 12)]))
+}
+
+test "an appointment that has passed asks nothing of the next worker" {
+  needs = Needs.of([Case("Hmong", Appointment { day: 1, hour: 3 }, 6)], 2)
+  expect needs.open() == 1 and Workload(ana()).can_keep(needs)
+}
+
+test "a building fits only if all its open addresses do" {
+  var workload = Workload(ana())
+  workload.add(booked([(1, 10), (2, 10), (5, 10)]))
+  expect workload.has_room(booked([(6, 10), (7, 10)]))
+  expect not workload.has_room(booked([(6, 10), (7, 10), (8, 10)]))
+}
+
+test "days off put back the finish" {
+  expect [0, 1, 4, 5].map(addresses => ana().free_from(1, addresses)) == [1, 2, 3, 6]
+}
