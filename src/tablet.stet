@@ -1,0 +1,86 @@
+// The rules that a tablet follows. It knows only what its orders told it and what its worker saw.
+import ./cases { Address, BuildingId, Case, Day, Outcome, Visit, WorkerId }
+import ./ledger { Lease }
+import ./messages { Orders, Report }
+import ./workers { Worker }
+
+pub type Tablet {
+  pub readonly worker: Worker,
+  pub readonly lease: Lease,
+  pub readonly files: Map<BuildingId, List<Case>> = Map(),
+
+  // These outlast the lease that they were made under.
+  pub readonly unacknowledged: List<Visit> = [],
+}
+
+pub fn Tablet.new(id: WorkerId, worker: Worker) -> Tablet {
+  Tablet { worker, lease: Lease.empty(id) }
+}
+
+pub fn Tablet.case(self, address: Address) -> read Case { @files[address.building][address.unit] }
+
+pub fn Tablet.report(self, today: Day) -> Report {
+  Report { worker: @lease.worker, date: today, following: @lease.serial, visits: @unacknowledged }
+}
+
+pub fn Tablet.receive(edit self, take orders: Orders) {
+  // Going back to an older lease would undo a release.
+  if orders.lease.serial <= @lease.serial { return }
+
+  Orders { lease, files, heard } = take orders
+  @lease = lease
+  @files = files
+  @unacknowledged.retain(visit => visit.day >= heard)
+  for visit in @unacknowledged { add_to_file(edit @files, visit) }
+}
+
+fn add_to_file(edit files: Map<BuildingId, List<Case>>, visit: Visit) {
+  if edit files.get(visit.address.building) is some(file) {
+    _ = file[visit.address.unit].record(visit)
+  }
+}
+
+// Every open address of the leased buildings. It empties by itself when the lease expires.
+pub fn Tablet.active_list(self, today: Day) -> List<Address> {
+  if today > @lease.expires { return [] }
+  @lease.buildings.flat_map(building => open_addresses(building, @files[building]))
+}
+
+fn open_addresses(building: BuildingId, file: [Case]) -> List<Address> {
+  var addresses = List<Address>()
+  for unit, case in file {
+    if case.is_open() { addresses.push(Address { building, unit }) }
+  }
+
+  addresses
+}
+
+// The day's calls: appointments in order of their hours, and then the least visited addresses.
+pub fn Tablet.route(self, today: Day) -> List<Address> {
+  if @worker.days_off.has(today) { return [] }
+  var route = @active_list(today).filter(address => may_call(@worker, @case(address), today))
+  route.sort_by(address => urgency(@case(address), today))
+  route.truncate(min(route.size, @worker.visits_per_day))
+  route
+}
+
+// A household that has an appointment isn't disturbed before it.
+fn may_call(worker: Worker, case: Case, today: Day) -> Bool {
+  if case.upcoming_appointment(today) is some(booked) and booked.day > today { return false }
+  worker.speaks(case.language)
+}
+
+fn urgency(case: Case, today: Day) -> (Int, Int) {
+  if case.upcoming_appointment(today) is some(booked) {
+    (0, booked.hour)
+  } else {
+    (1, case.visits.size)
+  }
+}
+
+pub fn Tablet.record(edit self, address: Address, today: Day, outcome: Outcome) -> Visit {
+  visit = Visit { address, day: today, worker: @lease.worker, outcome }
+  add_to_file(edit @files, visit)
+  @unacknowledged.push(visit)
+  visit
+}
