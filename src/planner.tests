@@ -1,0 +1,60 @@
+import ./cases { Appointment, Case }
+
+fn worker(capacity: Int, visits_per_day: Int, languages: List<Text> = ["English"]) -> Worker {
+  Worker { name: "", languages, capacity, visits_per_day }
+}
+
+fn site(size: Size, language: Str = "English") -> Site {
+  Site { neighborhood: none, needs: Needs.of(List.filled(size, Case(language, none, 6)), 1) }
+}
+
+fn booked_site(day: Int, hour: Int) -> Site {
+  Site { neighborhood: none, needs: Needs.of([Case("English", Appointment { day, hour }, 6)], 1) }
+}
+
+// It's day 1, and every tablet has a five-day lease.
+fn ledger_for(workers: [Worker], sites: [Site]) -> Ledger {
+  var ledger = Ledger(sites.size, workers.size, 5)
+  for id in 0..workers.size { ledger.hear(id, 1, 0) }
+  _ = ledger.start_day()
+  ledger
+}
+
+fn first_plan(workers: [Worker], sites: [Site], in_touch: [WorkerId] = [0, 1]) -> List<Move> {
+  plan(ledger_for(workers, sites), workers, sites, Set.of(in_touch))
+}
+
+test "a building goes to whoever would finish first, unless another speaks to more of it" {
+  expect first_plan([worker(9, 1), worker(9, 4)], [site(4)]) == [:assign(0, 1)]
+
+  mixed = Site {
+    neighborhood: none,
+    needs: Needs { languages: ["English", "Hmong"], bookings: [] },
+  }
+
+  expect first_plan([worker(9, 1, ["English", "Hmong"]), worker(9, 4)], [mixed]) == [:assign(0, 0)]
+}
+
+test "workers start in their own neighborhoods" {
+  workers = [Worker { ..worker(4, 1), neighborhood: "Docks" }, worker(9, 4)]
+  docks = Site { ..site(4), neighborhood: "Docks" }
+  expect first_plan(workers, [docks, docks]) == [:assign(0, 0), :assign(1, 1)]
+}
+
+test "appointments at the same hour go to different workers, and get room before other work" {
+  sites = [site(1), booked_site(2, 10), booked_site(2, 10)]
+  expect first_plan([worker(1, 9), worker(1, 1)], sites)
+    == [:assign(1, 0), :assign(2, 1), :wait(0, :no_room)]
+}
+
+test "a building that nobody can take waits, and says why" {
+  expect first_plan([worker(3, 1)], [site(1, "Hmong")]) == [:wait(0, :language)]
+  expect first_plan([worker(3, 1)], [site(4)]) == [:wait(0, :too_large)]
+  expect first_plan([worker(3, 1)], [booked_site(2, 22)]) == [:wait(0, :appointments)]
+}
+
+test "a building waits for a better worker to get in touch, unless it has an appointment" {
+  workers = [Worker { ..worker(9, 1), days_off: Set.of([1]) }, worker(9, 4)]
+  expect first_plan(workers, [site(4)], in_touch: [0]) == [:wait(0, :out_of_touch)]
+  expect first_plan(workers, [booked_site(2, 10)], in_touch: [0]) == [:assign(0, 0)]
+}
