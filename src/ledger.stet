@@ -27,6 +27,15 @@ pub data Recall {
 
 pub type Custody = free | held(WorkerId) | recalled(Recall)
 
+// The worker whose tablet may have the building.
+pub fn Custody.worker(self) -> WorkerId? {
+  match self {
+    :free => none
+    :held(worker) => worker
+    :recalled(recall) => recall.worker
+  }
+}
+
 // The latest that the office knows of a tablet: the date of its report, and the lease it followed.
 pub data Contact { heard: Day = 0, following: Serial = 0, expires: Day = 0 }
 

@@ -1,0 +1,80 @@
+// The rules that the office follows. Each night it reads the reports that have come, starts the
+// new day, and sends out orders.
+import ./cases { Address, BuildingId, Case, Visit, WorkerId }
+import ./ledger { LeaseDays, Ledger, Return }
+import ./messages { Orders, Report }
+import ./planner { Move, Site }
+import ./workers { Needs, Worker }
+
+pub data Building { neighborhood: Text?, cases: List<Case> }
+
+// What a supervisor is told.
+pub type Event =
+  | late(Visit)  // It arrived after its building had left that worker.
+  | conflict(Address)
+  | returned(Return)
+  | moved(Move)
+
+pub type Office {
+  pub readonly workers: List<Worker>,
+  pub readonly buildings: List<Building>,
+  pub readonly ledger: Ledger,
+  in_touch: Set<WorkerId> = Set(),  // Those who have sent a new report since the last day started.
+}
+
+pub fn Office.new(workers: [Worker], buildings: [Building], lease_days: LeaseDays) -> Office {
+  Office { workers, buildings, ledger: Ledger(buildings.size, workers.size, lease_days) }
+}
+
+pub fn Office.case(self, address: Address) -> read Case {
+  @buildings[address.building].cases[address.unit]
+}
+
+// Every visit is kept, whoever holds its building now.
+pub fn Office.receive(edit self, report: Report) -> List<Event> {
+  if report.date > @ledger.contacts[report.worker].heard { _ = @in_touch.add(report.worker) }
+  @ledger.hear(report.worker, report.date, report.following)
+
+  var events = List<Event>()
+  for visit in report.visits {
+    address = visit.address
+    edit case = @buildings[address.building].cases[address.unit]
+    had_conflict = case.has_conflict()
+    if not case.record(visit) { continue }
+    if @ledger.custody[address.building].worker() != visit.worker { events.push(:late(visit)) }
+    if case.has_conflict() and not had_conflict { events.push(:conflict(address)) }
+  }
+
+  events
+}
+
+pub fn Office.start_day(edit self) -> List<Event> {
+  returns = @ledger.start_day()
+  sites = @buildings.map(building => Site {
+    neighborhood: building.neighborhood,
+    needs: Needs.of(building.cases, @ledger.today),
+  })
+
+  moves = planner.plan(@ledger, @workers, sites, @in_touch)
+  for move in moves { carry_out(edit @ledger, move) }
+  @in_touch.clear()
+
+  unfinished = returns.filter(returned => sites[returned.building].needs.open() > 0)
+  unfinished.map(returned => Event.returned(returned)) + moves.map(move => Event.moved(move))
+}
+
+fn carry_out(edit ledger: Ledger, move: Move) {
+  match move {
+    :assign(building, worker) => ledger.assign(building, worker)
+    :wait(_, _) => {}
+  }
+}
+
+// Returns none for a tablet that has been silent for so long that a lease would be no use to it.
+pub fn Office.orders(edit self, worker: WorkerId) -> Orders? {
+  if not @ledger.has_current_lease(worker) { return none }
+  lease = @ledger.issue(worker)
+  var files = Map<BuildingId, List<Case>>()
+  for building in lease.buildings { files[building] = @buildings[building].cases }
+  Orders { lease, files, heard: @ledger.contacts[worker].heard }
+}

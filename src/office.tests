@@ -1,0 +1,71 @@
+import ./cases { Appointment }
+import ./tablet { Tablet }
+
+const ana = 0
+const ben = 1
+
+fn at(unit: Size) -> Address { Address { building: 0, unit } }
+
+// An office and two tablets, whose messages the test carries by hand.
+type Team { office: Office, tablets: List<Tablet> }
+
+// Leases last two days.
+fn Team.new(files: [List<Case>]) -> Team {
+  workers = [ana, ben].map(_ => Worker {
+    name: "",
+    languages: ["English"],
+    capacity: 20,
+    visits_per_day: 1,
+  })
+
+  Team {
+    office: Office(workers, files.map(file => Building { neighborhood: none, cases: file }), 2),
+    tablets: [Tablet(ana, workers[ana]), Tablet(ben, workers[ben])],
+  }
+}
+
+fn Team.night(edit self, online: [WorkerId]) -> List<Event> {
+  today = @office.ledger.today + 1
+  var events = List<Event>()
+  for id in online { events.append(@office.receive(@tablets[id].report(today))) }
+  events.append(@office.start_day())
+  for id in online {
+    @tablets[id].receive(@office.orders(id) else panic("it just reported"))
+  }
+
+  events
+}
+
+fn plain_file(size: Size) -> List<Case> { List.filled(size, Case("English", none, 6)) }
+
+test "after an expiry, the next worker gets the open addresses, their visits and appointments" {
+  appointment = Appointment { day: 6, hour: 10 }
+  var team = Team([plain_file(2) + [Case("English", appointment, 6)]])
+  expect team.night([ana]) == [:moved(:assign(0, ana))]
+  _ = team.tablets[ana].record(at(0), 1, :interview(2))
+  knock = team.tablets[ana].record(at(1), 1, :nobody_home)
+  expect team.night([ana, ben]) == [] and team.night([ben]) == []
+
+  expect team.night([ben])
+    == [:returned(Return { building: 0, worker: ana, cause: :expired }), :moved(:assign(0, ben))]
+  expect team.tablets[ana].active_list(4) == [] and team.office.orders(ana) is none
+  expect team.tablets[ben].active_list(4) == [at(1), at(2)]
+  expect team.tablets[ben].case(at(1)).visits == [knock]
+  expect team.tablets[ben].case(at(2)).appointment == appointment
+}
+
+test "late records reach the next worker, and a conflicting one is kept and counted once" {
+  var team = Team([plain_file(3)])
+  _ = team.night([ana])
+  first = team.tablets[ana].record(at(0), 1, :interview(2))
+  other = team.tablets[ana].record(at(1), 2, :interview(1))
+  for _ in 2..=3 { _ = team.night([ben]) }
+  second = team.tablets[ben].record(at(0), 3, :interview(5))
+  repeat = team.tablets[ana].report(4)
+
+  expect team.night([ben, ana]) == [:late(first), :conflict(at(0)), :late(other)]
+  expect team.office.receive(repeat) == []
+  expect team.tablets[ben].active_list(4) == [at(2)]
+  expect team.office.case(at(0)).visits == [second, first]
+  expect cases.tally(team.office.buildings[0].cases) == cases.Tally { households: 2, residents: 3 }
+}
