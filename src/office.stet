@@ -66,6 +66,7 @@ pub fn Office.start_day(edit self) -> List<Event> {
 fn carry_out(edit ledger: Ledger, move: Move) {
   match move {
     :assign(building, worker) => ledger.assign(building, worker)
+    :recall(building, _, _) => ledger.recall(building)
     :wait(_, _) => {}
   }
 }

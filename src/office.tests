@@ -69,3 +69,21 @@ test "late records reach the next worker, and a conflicting one is kept and coun
   expect team.office.case(at(0)).visits == [second, first]
   expect cases.tally(team.office.buildings[0].cases) == cases.Tally { households: 2, residents: 3 }
 }
+
+test "a recalled building moves after its release, with the visits made up to then" {
+  var team = Team([plain_file(2), plain_file(2)])
+  _ = team.night([ana])
+
+  // Ana's report arrives, but she doesn't get the recall, and works on.
+  _ = team.office.receive(team.tablets[ana].report(2))
+  expect team.night([ben]) == [:moved(:recall(1, ana, :overloaded))]
+  address = Address { building: 1, unit: 0 }
+  knock = team.tablets[ana].record(address, 2, :nobody_home)
+  expect team.tablets[ben].active_list(2) == []
+
+  team.tablets[ana].receive(team.office.orders(ana) else panic("her lease is current"))
+  expect team.night([ana, ben])
+    == [:returned(Return { building: 1, worker: ana, cause: :released }), :moved(:assign(1, ben))]
+  expect team.tablets[ana].active_list(3) == [at(0), at(1)]
+  expect team.tablets[ben].case(address).visits == [knock]
+}

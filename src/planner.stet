@@ -4,11 +4,18 @@ import ./cases { BuildingId, WorkerId }
 import ./ledger { Ledger }
 import ./workers { Needs, Worker, Workload }
 
+// A handover leaves a building idle for at least a day, so it has to save more than that.
+const min_days_saved = 2
+
 // Why a building is still at the office.
 pub type Obstacle = language | too_large | appointments | no_room | out_of_touch
 
+// Why a building is taken from a tablet. `language` is that its worker can't interview anyone left.
+pub type Reason = overloaded | language | finished
+
 pub type Move =
   | assign(building: BuildingId, worker: WorkerId)
+  | recall(building: BuildingId, worker: WorkerId, Reason)
   | wait(building: BuildingId, Obstacle)
 
 pub data Site { neighborhood: Text?, needs: Needs }
@@ -38,10 +45,19 @@ pub fn plan(
     workloads: workers.map(worker => Workload(worker)),
   }
 
-  var unplaced = List<BuildingId>()
+  var unplaced = List<BuildingId>(), kept = List<(BuildingId, WorkerId)>()
   for building, site in sites {
     match ledger.custody[building] {
-      :held(worker) => planner.workloads[worker].add(site.needs)
+      :held(worker) if site.needs.open() == 0 =>
+        planner.moves.push(:recall(building, worker, :finished))
+      :held(worker) if site.needs.spoken_by(workers[worker]) == 0 => {
+        planner.moves.push(:recall(building, worker, :language))
+        unplaced.push(building)
+      }
+      :held(worker) => {
+        planner.workloads[worker].add(site.needs)
+        kept.push((building, worker))
+      }
       :free | :recalled(_) => if site.needs.open() > 0 { unplaced.push(building) }
     }
   }
@@ -54,6 +70,7 @@ pub fn plan(
 
   planner.place_all(unplaced.filter(building => sites[building].needs.bookings.size > 0))
   planner.place_all(unplaced.filter(building => sites[building].needs.bookings.is_empty()))
+  planner.relieve(kept)
   planner.moves
 }
 
@@ -95,6 +112,33 @@ fn Planner.give(edit self, building: BuildingId, worker: WorkerId) {
 
 fn Planner.hold_back(edit self, building: BuildingId, obstacle: Obstacle) {
   if @ledger.custody[building] is :free { @moves.push(:wait(building, obstacle)) }
+}
+
+// Recalls buildings from overloaded tablets, starting with those that they'd reach last. Each is
+// set aside for a colleague, so that no more is recalled than the others can usefully take.
+fn Planner.relieve(edit self, kept: [(BuildingId, WorkerId)]) {
+  var left = @workloads.map(workload => Int(workload.open))
+  for (building, holder) in reverse kept {
+    needs = @sites[building].needs
+    if @has_appointment_soon(needs) { continue }
+    taker = @best(building, id => id != holder and @in_touch.has(id)) else continue
+    worker = @workloads[holder].worker
+    if needs.spoken_by(@workloads[taker].worker) < needs.spoken_by(worker) { continue }
+
+    // What the office knows of the holder's load dates from its last report.
+    finish = worker.free_from(@ledger.contacts[holder].heard, left[holder])
+    if finish - @finish_with(taker, needs) < min_days_saved { continue }
+
+    @moves.push(:recall(building, holder, :overloaded))
+    @workloads[taker].add(needs)
+    left[holder] -= needs.open()
+    left[taker] += needs.open()
+  }
+}
+
+// If its release is lost, a recalled building is on nobody's list for up to a whole lease.
+fn Planner.has_appointment_soon(self, needs: Needs) -> Bool {
+  needs.first_appointment_day() is some(day) and day <= @ledger.today + Int(@ledger.lease_days)
 }
 
 // Of those who can take the building, the one who can interview most of it, and then the one who

@@ -58,3 +58,35 @@ test "a building waits for a better worker to get in touch, unless it has an app
   expect first_plan(workers, [site(4)], in_touch: [0]) == [:wait(0, :out_of_touch)]
   expect first_plan(workers, [booked_site(2, 10)], in_touch: [0]) == [:assign(0, 0)]
 }
+
+// The plan for when worker 0 holds every building.
+fn plan_for_holder(workers: [Worker], sites: [Site], in_touch: [WorkerId] = [0, 1]) -> List<Move> {
+  var ledger = ledger_for(workers, sites)
+  for building in 0..sites.size { ledger.assign(building, 0) }
+  plan(ledger, workers, sites, Set.of(in_touch))
+}
+
+test "an overloaded tablet loses only as much as evens things out" {
+  sites = List.filled(4, site(2))
+  expect plan_for_holder([worker(9, 1), worker(9, 1)], sites)
+    == [:recall(3, 0, :overloaded), :recall(2, 0, :overloaded)]
+  expect plan_for_holder([worker(9, 4), worker(9, 4)], sites) == []
+}
+
+test "nothing is recalled for a colleague who is silent, full or short of a language" {
+  sites = List.filled(4, site(2))
+  expect plan_for_holder([worker(9, 1), worker(9, 9)], sites, in_touch: [0]) == []
+  expect plan_for_holder([worker(9, 1), worker(1, 9)], sites) == []
+  expect plan_for_holder([worker(9, 1), worker(9, 9, ["Hmong"])], sites) == []
+}
+
+test "a building isn't recalled if the handover could run into its appointment" {
+  workers = [worker(20, 1), worker(1, 9)]
+  expect plan_for_holder(workers, [site(9), booked_site(6, 10)]) == []
+  expect plan_for_holder(workers, [site(9), booked_site(7, 10)]) == [:recall(1, 0, :overloaded)]
+}
+
+test "a building is recalled when its worker can do no more there" {
+  expect plan_for_holder([worker(9, 1)], [site(0), site(1, "Hmong")])
+    == [:recall(0, 0, :finished), :recall(1, 0, :language)]
+}
