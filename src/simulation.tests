@@ -1,0 +1,211 @@
+// Whole censuses in invented towns. The rules in NOTES.md are checked from outside, against the
+// scenario and the visits that were really made.
+import time
+import ./cases { Appointment, Case }
+import ./households { Household }
+import ./network { Coverage }
+import ./office { Building }
+import ./workers { Worker }
+
+const languages: List<Text> = ["english", "english", "spanish", "hmong"]
+const max_visits = 4
+
+fn invent_worker(edit rng: Rng) -> Worker {
+  Worker {
+    name: "",
+    languages: rng.sample(languages, rng.between(1, 3)),
+    capacity: rng.between(3, 20),
+    visits_per_day: rng.between(1, 4),
+    last_hour: rng.between(10, 12),
+    days_off: Set.of([rng.between(1, 12), rng.between(1, 12)]),
+    neighborhood: "{rng.below(2)}",
+  }
+}
+
+// Appointments have few hours to choose from, so that they often clash.
+fn invent_case(edit rng: Rng) -> Case {
+  appointment = Appointment { day: rng.between(1, 12), hour: rng.between(10, 11) }
+  Case(languages[rng.below(4)], if rng.chance(0.2) { appointment } else { none }, max_visits)
+}
+
+fn invent_town(seed: Int, faults: Faults, online_percent: network.Percent) -> Scenario {
+  var rng = random.new(seed)
+  staff = List.filled_by(rng.between(1, 5), _ => invent_worker(edit rng))
+  buildings = List.filled_by(rng.between(1, 14), _ => Building {
+    neighborhood: "{rng.below(2)}",
+    cases: List.filled_by(rng.between(0, 4), _ => invent_case(edit rng)),
+  })
+
+  Scenario {
+    first_day: time.Date { year: 2027, month: 4, day: 1 },
+    last_day: 25,
+    seed,
+    lease_days: u32(rng.between(1, 5)),
+    faults,
+    workers: staff,
+    coverage: staff.map(_ => Coverage { online_percent }),
+    buildings,
+    names: [],
+    households: buildings.map(building => building.cases.map(_ => Household {
+      residents: 2,
+      home_percent: rng.between(0, 100),
+      misreport_percent: 40,
+    })),
+  }
+}
+
+fn rough_town(seed: Int) -> Scenario {
+  var rng = random.stream(seed, 1)
+  faults = Faults {
+    loss_percent: rng.below(50),
+    duplicate_percent: rng.below(50),
+    delay_percent: rng.below(70),
+    max_delay_days: u32(rng.between(1, 6)),
+  }
+
+  invent_town(seed, faults, rng.between(20, 100))
+}
+
+fn addresses_of(town: Scenario) -> List<Address> {
+  var addresses = List<Address>()
+  for building, site in town.buildings {
+    for unit in 0..site.cases.size { addresses.push(Address { building, unit }) }
+  }
+
+  addresses
+}
+
+fn Scenario.case(self, address: Address) -> read Case {
+  @buildings[address.building].cases[address.unit]
+}
+
+fn residents_heard(visits: [Visit]) -> List<Size> {
+  visits.filter_map(visit => if visit.outcome is :interview(count) { count } else { none })
+}
+
+fn is_settled(address: Address, visits: [Visit]) -> Bool {
+  here = visits.filter(visit => visit.address == address)
+  here.size >= max_visits or residents_heard(here).size > 0
+}
+
+// Rules 1 and 2. Here and below, `made` has the visits of earlier days, in order.
+fn check_lists(town: Scenario, log: DayLog, made: [Visit]) {
+  var holders = Map<Size, WorkerId>()
+  for id, caseload in log.caseloads {
+    for address in caseload.addresses { expect holders.get_or_insert(address.building, id) == id }
+    expect caseload.visits.all(visit => caseload.addresses.has(visit.address))
+  }
+
+  for address in addresses_of(town) {
+    holder = holders.get(address.building) else continue
+    expect log.caseloads[holder].addresses.has(address) or is_settled(address, made)
+  }
+}
+
+// Rule 3: an appointment that's on a list can be kept, and on its day it is.
+fn check_appointments(town: Scenario, log: DayLog) {
+  for id, caseload in log.caseloads {
+    worker = town.workers[id]
+    expect caseload.addresses.size <= worker.capacity
+    expect caseload.visits.size <= worker.visits_per_day
+    var diary = Set<Appointment>()
+    for address in caseload.addresses {
+      booked = town.case(address).appointment else continue
+      if booked.day < log.day { continue }
+      expect diary.add(booked) and worker.languages.has(town.case(address).language)
+      expect booked.hour <= worker.last_hour and not worker.days_off.has(booked.day)
+      interviewed = caseload.visits.any(visit => visit.address == address and visit.is_interview())
+      expect interviewed == (booked.day == log.day)
+    }
+  }
+}
+
+// Rule 4. Leases from `first_serial` on were issued last night.
+fn check_histories(run: Simulation, log: DayLog, made: [Visit], first_serial: Size) {
+  for event in log.events {
+    :returned(returned) = event else continue
+    if returned.cause is :expired { continue }
+    for visit in made {
+      if visit.worker == returned.worker and visit.address.building == returned.building {
+        expect run.office.case(visit.address).visits.has(visit)
+      }
+    }
+  }
+
+  for id, station in run.stations {
+    if station.tablet.lease.serial < first_serial { continue }
+    for address in log.caseloads[id].addresses {
+      carried = station.tablet.case(address).visits
+      expect run.office.case(address).visits.all(visit => carried.has(visit))
+    }
+  }
+}
+
+// Rules 5 and 6.
+fn check_count(town: Scenario, office: Office, made: [Visit]) {
+  var expected = cases.Tally { households: 0, residents: 0 }
+  for address in addresses_of(town) {
+    visits = made.filter(visit => visit.address == address)
+    expect office.case(address).visits.sorted_by(visit => visit.day) == visits
+    answers = residents_heard(visits)
+    expect office.case(address).has_conflict() == (Set.of(answers).size > 1)
+    expected.residents += answers.first() else continue
+    expected.households += 1
+  }
+
+  expect cases.tally(office.buildings.flat_map(building => building.cases)) == expected
+}
+
+data History { events: List<Event> = [], visits: List<Visit> = [] }
+
+fn run_checked(town: Scenario) -> History {
+  var run = Simulation(town), history = History {}
+  while not run.is_over() {
+    first_serial = run.office.ledger.next_serial
+    log = run.run_day()
+    check_lists(town, log, history.visits)
+    check_appointments(town, log)
+    check_histories(run, log, history.visits, first_serial)
+    history.events.extend(log.events)
+    history.visits.append(log.caseloads.flat_map(caseload => caseload.visits))
+  }
+
+  history.events.append(run.hand_in())
+  check_count(town, run.office, history.visits)
+  history
+}
+
+test "the rules hold on a bad network" (seed: Int) { _ = run_checked(rough_town(seed)) }
+
+test "the invented towns have releases, expiries, late records and conflicts" {
+  var events = List<Event>()
+  for seed in 0..200 { events.append(run_checked(rough_town(seed)).events) }
+  expect events.count(event => event is :moved(:recall(_, _, :overloaded))) > 50
+  expect events.count(event => event is :returned(back) and back.cause is :released) > 50
+  expect events.count(event => event is :returned(back) and back.cause is :expired) > 50
+  expect events.count(event => event is :late(_)) > 50
+  expect events.count(event => event is :conflict(_)) > 10
+}
+
+test "the rules hold when nothing gets through" (seed: Int) {
+  town = invent_town(seed, Faults { loss_percent: 100 }, 100)
+  expect run_checked(town).visits.all(visit => visit.day <= town.lease_days)
+}
+
+test "on a perfect network nobody is interviewed twice" (seed: Int) {
+  interviews =
+    run_checked(invent_town(seed, Faults {}, 100)).visits.filter(visit => visit.is_interview())
+  expect Set.of(interviews.map(visit => visit.address)).size == interviews.size
+}
+
+test "given time, every address that a worker can interview is settled" (seed: Int) {
+  var town = rough_town(seed)
+  town.last_day = 400
+  town.lease_days += 6
+  for edit worker in town.workers { worker.capacity = max(worker.capacity, 4) }
+  made = run_checked(town).visits
+  for address in addresses_of(town) {
+    is_spoken = town.workers.any(worker => worker.languages.has(town.case(address).language))
+    expect is_settled(address, made) == is_spoken
+  }
+}
