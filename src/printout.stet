@@ -1,0 +1,195 @@
+// What the command prints: a page for each day, and the results.
+import unicode
+import ./cases { Address, Case, Visit }
+import ./ledger { Cause }
+import ./office { Event, Office }
+import ./planner { Move, Obstacle, Reason }
+import ./scenario { Scenario }
+import ./simulation { Caseload, DayLog }
+
+pub fn day_page(scenario: Scenario, office: Office, log: DayLog, has_details: Bool) -> Text {
+  var page = "Day {log.day}, {scenario.date(log.day)}\n"
+  page.add(indented(event_lines(scenario, log.events)))
+  queued = log.events.count(event => event is :moved(:wait(_, :no_room)))
+  if queued > 0 {
+    page.add("  Waiting: {queued.with_noun("building", "buildings")}, until a worker has room\n")
+  }
+
+  page.add(indented(caseload_table(scenario, log).lines().map(line => Text(line))))
+  if has_details {
+    visits = log.caseloads.flat_map(caseload => caseload.visits)
+    page.add(indented(visits.map(visit => "Visit: {visit_text(scenario, visit)}")))
+  }
+
+  lacking = addresses_where(office, case => not case.is_answered())
+  page.add("  Lacking an answer at the office this morning: {lacking.size}\n")
+  if has_details { page.add(indented(by_building(scenario, lacking), 4)) }
+  page + "\n"
+}
+
+// `events` are what came of handing the tablets in.
+pub fn results_page(scenario: Scenario, office: Office, events: [Event]) -> Text {
+  var page = "The tablets are handed in\n" + indented(event_lines(scenario, events))
+
+  all_cases = office.buildings.flat_map(building => building.cases)
+  tally = cases.tally(all_cases)
+  page.add("\nHouseholds counted: {tally.households} of {all_cases.size}\n")
+  page.add("Residents counted: {tally.residents}\n")
+
+  lacking = addresses_where(office, case => not case.is_answered())
+  page.add("\nStill lacking an answer: {lacking.size}\n")
+  for address in lacking {
+    page.add("  {scenario.label(address)}: {why_lacking(scenario, office.case(address))}\n")
+  }
+
+  conflicts = addresses_where(office, case => case.has_conflict())
+  page.add("\nConflicting interviews for a supervisor: {conflicts.size}\n")
+  for address in conflicts {
+    page.add("  {scenario.label(address)}\n")
+    page.add(indented(interview_lines(scenario, office.case(address)), 4))
+  }
+
+  page
+}
+
+fn indented(lines: [Text], spaces: Size = 2) -> Text {
+  lines.map(line => " ".repeat(spaces) + line + "\n").join("")
+}
+
+fn addresses_where(office: Office, is_wanted: fn(Case) -> Bool) -> List<Address> {
+  var addresses = List<Address>()
+  for building, site in office.buildings {
+    for unit, case in site.cases {
+      if is_wanted(case) { addresses.push(Address { building, unit }) }
+    }
+  }
+
+  addresses
+}
+
+// A line for each building, such as "12 Elm St #1A #2B".
+fn by_building(scenario: Scenario, addresses: [Address]) -> List<Text> {
+  var lines = List<Text>()
+  for group in addresses.chunks_by(address => address.building) {
+    names = scenario.names[group[0].building]
+    units =
+      group.map(address => if names.units[address.unit] is some(unit) { " #{unit}" } else { "" })
+    has_main_door = units.size > 1 and units.any(unit => unit.is_empty())
+    lines.push(names.name + (if has_main_door { " and" } else { "" }) + units.join(""))
+  }
+
+  lines
+}
+
+fn caseload_table(scenario: Scenario, log: DayLog) -> Text {
+  var rows: List<List<Text>> = [
+    ["Worker", "Tablet", "Lease ends", "Open", "Visits", "Answers", "Active list"],
+  ]
+  for id, caseload in log.caseloads {
+    for at, line in active_lines(scenario, caseload) {
+      cells = if at == 0 { summary(scenario, id, log) } else { List.filled(6, Text("")) }
+      rows.push(cells + [line])
+    }
+  }
+
+  unicode.format_table(rows, [:left, :left, :left, :right, :right, :right])
+}
+
+fn active_lines(scenario: Scenario, caseload: Caseload) -> List<Text> {
+  if caseload.addresses.is_empty() { ["-"] } else { by_building(scenario, caseload.addresses) }
+}
+
+fn summary(scenario: Scenario, id: cases.WorkerId, log: DayLog) -> List<Text> {
+  caseload = log.caseloads[id]
+
+  // Handing a tablet in ends its lease.
+  lease_end = scenario.date(min(caseload.expires, scenario.last_day))
+  [
+    scenario.workers[id].name,
+    if caseload.was_online { "online" } else { "offline" },
+    if caseload.expires < log.day { "expired" } else { "{lease_end}" },
+    "{caseload.addresses.size}",
+    "{caseload.visits.size}",
+    "{caseload.visits.count(visit => visit.is_interview())}",
+  ]
+}
+
+fn event_lines(scenario: Scenario, events: [Event]) -> List<Text> {
+  events.filter_map(event => match event {
+    :late(visit) => "Late record: {visit_text(scenario, visit)}"
+    :conflict(address) => "Conflict: the interviews at {scenario.label(address)} disagree"
+    :returned(back) => {
+      (building, worker) = (scenario.names[back.building].name, scenario.workers[back.worker].name)
+      "{cause_text(back.cause)}: {building}, from {worker}"
+    }
+    :moved(move) => move_text(scenario, move)
+  })
+}
+
+table cause_text(cause: Cause) -> Str {
+  :released => "Released"
+  :expired  => "Expired"
+}
+
+fn move_text(scenario: Scenario, move: Move) -> Text? {
+  match move {
+    :assign(building, worker) =>
+      "Assigned: {scenario.names[building].name}, to {scenario.workers[worker].name}"
+    :recall(building, worker, reason) => {
+      why = try reason_text(reason)
+      "Recalled: {scenario.names[building].name}, from {scenario.workers[worker].name}, {why}"
+    }
+    :wait(building, obstacle) =>
+      "Waiting: {scenario.names[building].name}, {try obstacle_text(obstacle)}"
+  }
+}
+
+// Taking a finished building off a tablet isn't news.
+table reason_text(reason: Reason) -> Str? {
+  :overloaded => "who is overloaded"
+  :language   => "who can't interview those left"
+  :finished   => none
+}
+
+// Most of a city may be waiting for room, so those buildings are only counted.
+table obstacle_text(obstacle: Obstacle) -> Str? {
+  :language     => "as no worker speaks its languages"
+  :too_large    => "as it's over the capacity of all who could interview there"
+  :appointments => "as nobody can keep all its appointments"
+  :no_room      => none
+  :out_of_touch => "until the right worker's tablet connects"
+}
+
+fn visit_text(scenario: Scenario, visit: Visit) -> Text {
+  "{scenario.label(visit.address)}, {finding(scenario, visit)}"
+}
+
+fn finding(scenario: Scenario, visit: Visit) -> Text {
+  found = match visit.outcome {
+    :nobody_home => "nobody home"
+    :interview(residents) => residents.with_noun("resident", "residents")
+  }
+
+  "{scenario.date(visit.day)}, {scenario.workers[visit.worker].name} found {found}"
+}
+
+fn interview_lines(scenario: Scenario, case: Case) -> List<Text> {
+  interviews = case.visits.filter(visit => visit.is_interview()).sorted_by(visit => visit.day)
+  interviews.map(visit => {
+    finding(scenario, visit) + if case.counted_interview() == visit { " (counted)" } else { "" }
+  })
+}
+
+fn why_lacking(scenario: Scenario, case: Case) -> Text {
+  history = if not scenario.workers.any(worker => worker.speaks(case.language)) {
+    "no worker speaks its language"
+  } else if case.visits.is_empty() {
+    "not visited"
+  } else {
+    "nobody home at {case.visits.size.with_noun("visit", "visits")}"
+  }
+
+  // An appointment that's kept always ends in an interview.
+  booked = case.appointment else return history
+  "{history}, appointment on {scenario.date(booked.day)} at {booked.hour}:00 missed"
+}
