@@ -7,8 +7,9 @@ import ./workers { Needs, Worker, Workload }
 // A handover leaves a building idle for at least a day, so it has to save more than that.
 const min_days_saved = 2
 
-// Why a building is still at the office.
-pub type Obstacle = language | too_large | appointments | no_room | out_of_touch
+// Why a building is still at the office. Each is closer to being placed than the one before.
+// `unavailable` is that those who could take it are full or out of touch.
+pub type Obstacle = language | too_large | appointments | unavailable
 
 // Why a building is taken from a tablet. `language` is that its worker can't interview anyone left.
 pub type Reason = overloaded | language | finished
@@ -27,6 +28,7 @@ type Planner {
 
   // These include the buildings that are set aside for a worker but can't be sent yet.
   workloads: List<Workload>,
+  saving_room: Set<WorkerId> = Set(),  // They get no building tonight, unless it's urgent.
   moves: List<Move> = [],
 }
 
@@ -62,16 +64,31 @@ pub fn plan(
     }
   }
 
-  // The hardest to place go first: the earliest appointments, and then the largest buildings.
+  // At each priority, the earliest appointments go first, and then the largest buildings.
   unplaced.sort_by(building => {
     needs = sites[building].needs
-    (needs.first_appointment_day() else 0, -needs.open())
+    (Int(priority_of(needs, ledger)), needs.first_appointment_day() else 0, -needs.open())
   })
 
-  planner.place_all(unplaced.filter(building => sites[building].needs.bookings.size > 0))
-  planner.place_all(unplaced.filter(building => sites[building].needs.bookings.is_empty()))
+  urgent = unplaced.count(building => planner.is_urgent(building))
+  planner.place_all(unplaced[..urgent])
+  planner.place_all(unplaced[urgent..])
   planner.relieve(kept)
   planner.moves
+}
+
+// An address does nothing but take up room until its appointment, so distant ones come last.
+type Priority = appointment_soon | ordinary | appointment_later
+
+// If its release is lost, a recalled building is on nobody's list for up to a whole lease. So
+// "soon" is within that time.
+fn priority_of(needs: Needs, ledger: Ledger) -> Priority {
+  day = needs.first_appointment_day() else return :ordinary
+  if day <= ledger.today + Int(ledger.lease_days) { :appointment_soon } else { :appointment_later }
+}
+
+fn Planner.is_urgent(self, building: BuildingId) -> Bool {
+  priority_of(@sites[building].needs, @ledger) is :appointment_soon
 }
 
 // On the first day, workers fill up from their own neighborhoods before they take from any other.
@@ -92,19 +109,32 @@ fn Planner.is_local(self, worker: WorkerId, building: BuildingId) -> Bool {
 
 // A building waits for the best worker to get in touch, unless that would risk an appointment.
 fn Planner.place(edit self, building: BuildingId) {
-  is_urgent = @sites[building].needs.bookings.size > 0
+  is_urgent = @is_urgent(building)
   at_hand = if is_urgent { @best(building, id => @in_touch.has(id)) } else { none }
   if (at_hand else @best(building, _ => true)) is some(worker) {
     @give(building, worker)
   } else {
     @hold_back(building, @obstacle(building))
+    if is_urgent { @save_room_for(building) }
   }
+}
+
+// Without this, smaller buildings could fill each gap until the appointment had passed.
+fn Planner.save_room_for(edit self, building: BuildingId) {
+  var full = List<WorkerId>()
+  for id, workload in @workloads {
+    is_full = obstacle_for(workload, @sites[building].needs) == :unavailable
+    if is_full and @ledger.has_current_lease(id) and not @saving_room.has(id) { full.push(id) }
+  }
+
+  roomiest = full.max_by(id => @workloads[id].worker.capacity - @workloads[id].open) else return
+  _ = @saving_room.add(roomiest)
 }
 
 fn Planner.give(edit self, building: BuildingId, worker: WorkerId) {
   @workloads[worker].add(@sites[building].needs)
   if not @in_touch.has(worker) {
-    @hold_back(building, :out_of_touch)
+    @hold_back(building, :unavailable)
   } else if @ledger.custody[building] is :free {
     @moves.push(:assign(building, worker))
   }
@@ -120,7 +150,7 @@ fn Planner.relieve(edit self, kept: [(BuildingId, WorkerId)]) {
   var left = @workloads.map(workload => Int(workload.open))
   for (building, holder) in reverse kept {
     needs = @sites[building].needs
-    if @has_appointment_soon(needs) { continue }
+    if @is_urgent(building) { continue }
     taker = @best(building, id => id != holder and @in_touch.has(id)) else continue
     worker = @workloads[holder].worker
     if needs.spoken_by(@workloads[taker].worker) < needs.spoken_by(worker) { continue }
@@ -136,17 +166,14 @@ fn Planner.relieve(edit self, kept: [(BuildingId, WorkerId)]) {
   }
 }
 
-// If its release is lost, a recalled building is on nobody's list for up to a whole lease.
-fn Planner.has_appointment_soon(self, needs: Needs) -> Bool {
-  needs.first_appointment_day() is some(day) and day <= @ledger.today + Int(@ledger.lease_days)
-}
-
 // Of those who can take the building, the one who can interview most of it, and then the one who
 // would finish first. Each day of silence counts as a day's delay.
 fn Planner.best(self, building: BuildingId, is_eligible: fn(WorkerId) -> Bool) -> WorkerId? {
   needs = @sites[building].needs
+  is_urgent = @is_urgent(building)
   var able = List<WorkerId>()
   for id, workload in @workloads {
+    if @saving_room.has(id) and not is_urgent { continue }
     if is_eligible(id) and @ledger.has_current_lease(id) and can_take(workload, needs) {
       able.push(id)
     }
@@ -167,25 +194,22 @@ fn Planner.finish_with(self, worker: WorkerId, needs: Needs) -> Int {
   workload.worker.free_from(@ledger.today, workload.open + needs.open())
 }
 
-// Asks more and more of the workers, and names the first demand that none of them meets.
+// The obstacle of the worker who comes closest to taking the building.
 fn Planner.obstacle(self, building: BuildingId) -> Obstacle {
-  needs = @sites[building].needs
-  var furthest = Obstacle.language
+  var closest = Obstacle.language
   for workload in @workloads {
-    obstacle: Obstacle = if needs.spoken_by(workload.worker) == 0 {
-      :language
-    } else if needs.open() > workload.worker.capacity {
-      :too_large
-    } else if not workload.can_keep(needs) {
-      :appointments
-    } else if not workload.has_room(needs) {
-      :no_room
-    } else {
-      :out_of_touch
-    }
-
-    if Int(obstacle) > Int(furthest) { furthest = obstacle }
+    obstacle = obstacle_for(workload, @sites[building].needs) else Obstacle.unavailable
+    if Int(obstacle) > Int(closest) { closest = obstacle }
+    if closest is :unavailable { break }
   }
 
-  furthest
+  closest
+}
+
+fn obstacle_for(workload: Workload, needs: Needs) -> Obstacle? {
+  if needs.spoken_by(workload.worker) == 0 { return :language }
+  if needs.open() > workload.worker.capacity { return :too_large }
+  if not workload.can_keep(needs) { return :appointments }
+  if not workload.has_room(needs) { return :unavailable }
+  none
 }

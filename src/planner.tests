@@ -44,7 +44,7 @@ test "workers start in their own neighborhoods" {
 test "appointments at the same hour go to different workers, and get room before other work" {
   sites = [site(1), booked_site(2, 10), booked_site(2, 10)]
   expect first_plan([worker(1, 9), worker(1, 1)], sites)
-    == [:assign(1, 0), :assign(2, 1), :wait(0, :no_room)]
+    == [:assign(1, 0), :assign(2, 1), :wait(0, :unavailable)]
 }
 
 test "a building that nobody can take waits, and says why" {
@@ -55,7 +55,7 @@ test "a building that nobody can take waits, and says why" {
 
 test "a building waits for a better worker to get in touch, unless it has an appointment" {
   workers = [Worker { ..worker(9, 1), days_off: Set.of([1]) }, worker(9, 4)]
-  expect first_plan(workers, [site(4)], in_touch: [0]) == [:wait(0, :out_of_touch)]
+  expect first_plan(workers, [site(4)], in_touch: [0]) == [:wait(0, :unavailable)]
   expect first_plan(workers, [booked_site(2, 10)], in_touch: [0]) == [:assign(0, 0)]
 }
 
@@ -89,4 +89,23 @@ test "a building isn't recalled if the handover could run into its appointment" 
 test "a building is recalled when its worker can do no more there" {
   expect plan_for_holder([worker(9, 1)], [site(0), site(1, "Hmong")])
     == [:recall(0, 0, :finished), :recall(1, 0, :language)]
+}
+
+test "an appointment that's weeks away doesn't take the room of work that can be done now" {
+  expect first_plan([worker(1, 1)], [booked_site(30, 10), site(1)])
+    == [:assign(1, 0), :wait(0, :unavailable)]
+}
+
+test "room is saved up for a building whose appointment is near" {
+  workers = [worker(4, 1)]
+  booked = Site {
+    neighborhood: none,
+    needs: Needs { ..site(3).needs, bookings: booked_site(4, 10).needs.bookings },
+  }
+
+  sites = [site(2), site(1), booked]
+  var ledger = ledger_for(workers, sites)
+  ledger.assign(0, 0)
+  expect plan(ledger, workers, sites, Set.of([0]))
+    == [:wait(2, :unavailable), :wait(1, :unavailable)]
 }

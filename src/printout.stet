@@ -10,9 +10,11 @@ import ./simulation { Caseload, DayLog }
 pub fn day_page(scenario: Scenario, office: Office, log: DayLog, has_details: Bool) -> Text {
   var page = "Day {log.day}, {scenario.date(log.day)}\n"
   page.add(indented(event_lines(scenario, log.events)))
-  queued = log.events.count(event => event is :moved(:wait(_, :no_room)))
+  queued = log.events.count(event => event is :moved(:wait(_, :unavailable)))
   if queued > 0 {
-    page.add("  Waiting: {queued.with_noun("building", "buildings")}, until a worker has room\n")
+    page.add(
+      "  Waiting: {queued.with_noun("building", "buildings")}, until a suitable worker connects and has room\n"
+    )
   }
 
   page.add(indented(caseload_table(scenario, log).lines().map(line => Text(line))))
@@ -151,13 +153,12 @@ table reason_text(reason: Reason) -> Str? {
   :finished   => none
 }
 
-// Most of a city may be waiting for room, so those buildings are only counted.
+// Most of a city may be waiting for a worker, so those buildings are only counted.
 table obstacle_text(obstacle: Obstacle) -> Str? {
   :language     => "as no worker speaks its languages"
   :too_large    => "as it's over the capacity of all who could interview there"
   :appointments => "as nobody can keep all its appointments"
-  :no_room      => none
-  :out_of_touch => "until the right worker's tablet connects"
+  :unavailable  => none
 }
 
 fn visit_text(scenario: Scenario, visit: Visit) -> Text {
