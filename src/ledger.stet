@@ -52,6 +52,36 @@ pub type Ledger {
   pub readonly contacts: List<Contact>,
 }
 
+// Whether it's safe for a tablet to be sent this lease, however late. Either the lease is dead,
+// because it has expired or the tablet has moved past it, or its buildings are still that worker's.
+pub spec fn Ledger.backs(self, lease: Lease) -> Bool {
+  lease.worker < @contacts.size
+    and lease.serial < @next_serial
+    and lease.expires <= @contacts[lease.worker].expires
+    and if lease.expires >= @today and lease.serial >= @contacts[lease.worker].following {
+      every building in lease.buildings {
+        building < @custody.size and reserves(@custody[building], lease)
+      }
+    }
+}
+
+pub spec fn reserves(custody: Custody, lease: Lease) -> Bool {
+  match custody {
+    :free => false
+    :held(worker) => worker == lease.worker
+    :recalled(recall) => recall.worker == lease.worker
+      and lease.serial < recall.first_serial
+      and lease.expires <= recall.expires
+  }
+}
+
+// No change to the ledger may go back on a lease.
+pub spec fn Ledger.honors(self, earlier: Ledger) -> Bool {
+  @contacts.size == earlier.contacts.size and every lease: Lease {
+    if earlier.backs(lease) { @backs(lease) }
+  }
+}
+
 pub fn Ledger.new(buildings: Size, workers: Size, lease_days: LeaseDays) -> Ledger {
   Ledger {
     lease_days,
@@ -63,6 +93,8 @@ pub fn Ledger.new(buildings: Size, workers: Size, lease_days: LeaseDays) -> Ledg
 // Notes a tablet's report. Leases are counted from the date of the latest, so a silent tablet's run
 // out. Reports may come twice or out of order, and none may take anything back.
 pub fn Ledger.hear(edit self, worker: WorkerId, date: Day, following: Serial) {
+  claim @honors(old self)
+
   edit contact = @contacts[worker]
   contact.heard = max(contact.heard, date)
   contact.following = max(contact.following, following)
@@ -71,9 +103,13 @@ pub fn Ledger.hear(edit self, worker: WorkerId, date: Day, following: Serial) {
 
 // Buildings are only freed here, between two days, so none changes hands during a day.
 pub fn Ledger.start_day(edit self) -> List<Return> {
+  claim @honors(old self) and @contacts == old @contacts and @today == old @today + 1
+
   @today += 1
   var returns = List<Return>()
   for building in 0..@custody.size {
+    invariant @honors(old self)
+
     returned = due_back(building, @custody[building], @contacts, @today) else continue
     @custody[building] = :free
     returns.push(returned)
@@ -109,19 +145,31 @@ pub fn Ledger.has_current_lease(self, worker: WorkerId) -> Bool {
 
 pub fn Ledger.assign(edit self, building: BuildingId, worker: WorkerId) {
   require @custody[building] is :free
+  claim @honors(old self)
 
   @custody[building] = :held(worker)
 }
 
 pub fn Ledger.recall(edit self, building: BuildingId) {
+  claim @honors(old self)
+
   :held(worker) = @custody[building] else panic("only a held building is recalled")
   expires = @contacts[worker].expires
   @custody[building] = :recalled(Recall { worker, first_serial: @next_serial, expires })
 }
 
 pub fn Ledger.issue(edit self, worker: WorkerId) -> Lease {
+  claim @honors(old self) and @backs(result) and result.worker == worker
+  claim every building: BuildingId {
+    result.buildings.has(building) == (@custody.get(building) == :held(worker))
+  }
+
   var buildings = List<BuildingId>()
   for building, custody in @custody {
+    invariant every other: BuildingId {
+      buildings.has(other) == (other < building and @custody[other] == :held(worker))
+    }
+
     if custody == :held(worker) { buildings.push(building) }
   }
 

@@ -32,6 +32,12 @@ pub fn Office.case(self, address: Address) -> read Case {
 
 // Every visit is kept, whoever holds its building now.
 pub fn Office.receive(edit self, report: Report) -> List<Event> {
+  claim @ledger.honors(old @ledger) and @ledger.today == old @ledger.today
+  claim every id, contact in @ledger.contacts {
+    contact.following == (old @ledger).contacts[id].following
+      or (id == report.worker and contact.following == report.following)
+  }
+
   if report.date > @ledger.contacts[report.worker].heard { _ = @in_touch.add(report.worker) }
   @ledger.hear(report.worker, report.date, report.following)
 
@@ -49,6 +55,8 @@ pub fn Office.receive(edit self, report: Report) -> List<Event> {
 }
 
 pub fn Office.start_day(edit self) -> List<Event> {
+  claim @ledger.honors(old @ledger) and @ledger.contacts == old @ledger.contacts
+
   returns = @ledger.start_day()
   sites = @buildings.map(building => Site {
     neighborhood: building.neighborhood,
@@ -56,7 +64,12 @@ pub fn Office.start_day(edit self) -> List<Event> {
   })
 
   moves = planner.plan(@ledger, @workers, sites, @in_touch)
-  for move in moves { carry_out(edit @ledger, move) }
+  for move in moves {
+    invariant @ledger.honors(old @ledger) and @ledger.contacts == old @ledger.contacts
+
+    carry_out(edit @ledger, move)
+  }
+
   @in_touch.clear()
 
   unfinished = returns.filter(returned => sites[returned.building].needs.open() > 0)
@@ -73,6 +86,11 @@ fn carry_out(edit ledger: Ledger, move: Move) {
 
 // Returns none for a tablet that has been silent for so long that a lease would be no use to it.
 pub fn Office.orders(edit self, worker: WorkerId) -> Orders? {
+  claim @ledger.honors(old @ledger) and @ledger.contacts == old @ledger.contacts
+  claim if result is some(orders) {
+    orders.lease.worker == worker and @ledger.backs(orders.lease)
+  }
+
   if not @ledger.has_current_lease(worker) { return none }
   lease = @ledger.issue(worker)
   var files = Map<BuildingId, List<Case>>()

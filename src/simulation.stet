@@ -2,6 +2,7 @@
 // network lets through, and the date.
 import random { Rng }
 import ./cases { Address, Day, Visit, WorkerId }
+import ./ledger { Ledger }
 import ./messages { Orders, Report }
 import ./network { Channel, Faults }
 import ./office { Event, Office }
@@ -27,6 +28,23 @@ pub type Simulation {
   pub readonly stations: List<Station>,
   rng: Rng,
 }
+  claim @stations.size == @office.ledger.contacts.size
+  claim every id, station in @stations { is_accounted_for(station, id, @office.ledger) }
+
+// The ledger backs every lease that the tablet has or may yet get, and the office never hears of a
+// release that the tablet hasn't made.
+spec fn is_accounted_for(station: Station, id: Int, ledger: Ledger) -> Bool {
+  lease = station.tablet.lease
+  lease.worker == id
+    and ledger.backs(lease)
+    and ledger.contacts[id].following <= lease.serial
+    and (every parcel in station.uplink.parcels {
+      parcel.message.worker == id and parcel.message.following <= lease.serial
+    })
+    and (every parcel in station.downlink.parcels {
+      parcel.message.lease.worker == id and ledger.backs(parcel.message.lease)
+    })
+}
 
 pub fn Simulation.new(scenario: Scenario) -> Simulation {
   Simulation {
@@ -49,6 +67,15 @@ pub fn Simulation.is_over(self) -> Bool {
 
 // Runs a night's messages, and then the day's work.
 pub fn Simulation.run_day(edit self) -> DayLog {
+  // No two tablets have the same address on their lists, or even addresses in the same building.
+  claim every i, first in result.caseloads {
+    every j, second in result.caseloads {
+      i == j or every a in first.addresses {
+        every b in second.addresses { a.building != b.building }
+      }
+    }
+  }
+
   today = @office.ledger.today + 1
 
   // The tablets are loaded at the office for the first day, with no network in between.
@@ -61,7 +88,15 @@ pub fn Simulation.run_day(edit self) -> DayLog {
   for id in 0..@stations.size { @download(id, today, online[id], faults) }
 
   var caseloads = List<Caseload>()
-  for id in 0..@stations.size { caseloads.push(@work(id, online[id])) }
+  for id in 0..@stations.size {
+    invariant caseloads.size == id
+    invariant every worker, caseload in caseloads {
+      is_in_custody(caseload, worker, @office.ledger)
+    }
+
+    caseloads.push(@work(id, online[id]))
+  }
+
   DayLog { day: today, events, caseloads }
 }
 
@@ -90,7 +125,15 @@ fn Simulation.download(edit self, id: WorkerId, today: Day, is_online: Bool, fau
   for orders in station.downlink.collect(today) { station.tablet.receive(orders) }
 }
 
+spec fn is_in_custody(caseload: Caseload, id: Int, ledger: Ledger) -> Bool {
+  every address in caseload.addresses {
+    address.building < ledger.custody.size and ledger.custody[address.building].worker() == id
+  }
+}
+
 fn Simulation.work(edit self, id: WorkerId, was_online: Bool) -> Caseload {
+  claim identical(@office, old @office) and is_in_custody(result, id, @office.ledger)
+
   today = @office.ledger.today
   edit tablet = @stations[id].tablet
   addresses = tablet.active_list(today)

@@ -24,6 +24,9 @@ pub fn Tablet.report(self, today: Day) -> Report {
 }
 
 pub fn Tablet.receive(edit self, take orders: Orders) {
+  claim @lease
+    == if (old orders).lease.serial > (old @lease).serial { (old orders).lease } else { old @lease }
+
   // Going back to an older lease would undo a release.
   if orders.lease.serial <= @lease.serial { return }
 
@@ -42,11 +45,17 @@ fn add_to_file(edit files: Map<BuildingId, List<Case>>, visit: Visit) {
 
 // Every open address of the leased buildings. It empties by itself when the lease expires.
 pub fn Tablet.active_list(self, today: Day) -> List<Address> {
+  claim every address in result {
+    today <= @lease.expires and @lease.buildings.has(address.building)
+  }
+
   if today > @lease.expires { return [] }
   @lease.buildings.flat_map(building => open_addresses(building, @files[building]))
 }
 
 fn open_addresses(building: BuildingId, file: [Case]) -> List<Address> {
+  claim every address in result { address.building == building }
+
   var addresses = List<Address>()
   for unit, case in file {
     if case.is_open() { addresses.push(Address { building, unit }) }
