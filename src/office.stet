@@ -30,8 +30,19 @@ pub fn Office.case(self, address: Address) -> read Case {
   @buildings[address.building].cases[address.unit]
 }
 
+pub spec fn is_on_file(buildings: [Building], visit: Visit) -> Bool {
+  Address { building, unit } = visit.address
+  building < buildings.size
+    and unit < buildings[building].cases.size
+    and buildings[building].cases[unit].visits.has(visit)
+}
+
 // Every visit is kept, whoever holds its building now.
 pub fn Office.receive(edit self, report: Report) -> List<Event> {
+  claim every visit: Visit {
+    is_on_file(@buildings, visit) == (is_on_file(old @buildings, visit) or report.visits.has(visit))
+  }
+
   claim @ledger.honors(old @ledger) and @ledger.today == old @ledger.today
   claim every id, contact in @ledger.contacts {
     contact.following == (old @ledger).contacts[id].following
@@ -42,7 +53,12 @@ pub fn Office.receive(edit self, report: Report) -> List<Event> {
   @ledger.hear(report.worker, report.date, report.following)
 
   var events = List<Event>()
-  for visit in report.visits {
+  for at, visit in report.visits {
+    invariant every other: Visit {
+      is_on_file(@buildings, other)
+        == (is_on_file(old @buildings, other) or report.visits[..at].has(other))
+    }
+
     address = visit.address
     edit case = @buildings[address.building].cases[address.unit]
     had_conflict = case.has_conflict()
@@ -91,9 +107,21 @@ pub fn Office.orders(edit self, worker: WorkerId) -> Orders? {
     orders.lease.worker == worker and @ledger.backs(orders.lease)
   }
 
+  // Each building goes out whole, with its appointments and every visit that the office knows of.
+  claim if result is some(orders) {
+    every building in orders.lease.buildings {
+      orders.files.get(building) == @buildings[building].cases
+    }
+  }
+
   if not @ledger.has_current_lease(worker) { return none }
   lease = @ledger.issue(worker)
   var files = Map<BuildingId, List<Case>>()
-  for building in lease.buildings { files[building] = @buildings[building].cases }
+  for at, building in lease.buildings {
+    invariant every done in lease.buildings[..at] { files.get(done) == @buildings[done].cases }
+
+    files[building] = @buildings[building].cases
+  }
+
   Orders { lease, files, heard: @ledger.contacts[worker].heard }
 }

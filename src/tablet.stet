@@ -27,6 +27,11 @@ pub fn Tablet.receive(edit self, take orders: Orders) {
   claim @lease
     == if (old orders).lease.serial > (old @lease).serial { (old orders).lease } else { old @lease }
 
+  // A visit is only forgotten once the office says that it has that day's.
+  claim every visit in old @unacknowledged {
+    @unacknowledged.has(visit) or visit.day < (old orders).heard
+  }
+
   // Going back to an older lease would undo a release.
   if orders.lease.serial <= @lease.serial { return }
 
@@ -45,19 +50,33 @@ fn add_to_file(edit files: Map<BuildingId, List<Case>>, visit: Visit) {
 
 // Every open address of the leased buildings. It empties by itself when the lease expires.
 pub fn Tablet.active_list(self, today: Day) -> List<Address> {
-  claim every address in result {
-    today <= @lease.expires and @lease.buildings.has(address.building)
+  claim every address: Address {
+    result.has(address)
+      == (today <= @lease.expires
+        and @lease.buildings.has(address.building)
+        and is_open_in(@files[address.building], address.unit))
   }
 
   if today > @lease.expires { return [] }
   @lease.buildings.flat_map(building => open_addresses(building, @files[building]))
 }
 
+pub spec fn is_open_in(file: [Case], unit: Size) -> Bool {
+  unit < file.size and file[unit].is_open()
+}
+
 fn open_addresses(building: BuildingId, file: [Case]) -> List<Address> {
-  claim every address in result { address.building == building }
+  claim every address: Address {
+    result.has(address) == (address.building == building and is_open_in(file, address.unit))
+  }
 
   var addresses = List<Address>()
   for unit, case in file {
+    invariant every address: Address {
+      addresses.has(address)
+        == (address.building == building and is_open_in(file[..unit], address.unit))
+    }
+
     if case.is_open() { addresses.push(Address { building, unit }) }
   }
 
@@ -66,6 +85,8 @@ fn open_addresses(building: BuildingId, file: [Case]) -> List<Address> {
 
 // The day's calls: appointments in order of their hours, and then the least visited addresses.
 pub fn Tablet.route(self, today: Day) -> List<Address> {
+  claim every address in result { @active_list(today).has(address) }
+
   if @worker.days_off.has(today) { return [] }
   var route = @active_list(today).filter(address => may_call(@worker, @case(address), today))
   route.sort_by(address => urgency(@case(address), today))
