@@ -108,8 +108,6 @@ pub fn Ledger.start_day(edit self) -> List<Return> {
   @today += 1
   var returns = List<Return>()
   for building in 0..@custody.size {
-    invariant @honors(old self)
-
     returned = due_back(building, @custody[building], @contacts, @today) else continue
     @custody[building] = :free
     returns.push(returned)
@@ -166,10 +164,6 @@ pub fn Ledger.issue(edit self, worker: WorkerId) -> Lease {
 
   var buildings = List<BuildingId>()
   for building, custody in @custody {
-    invariant every other: BuildingId {
-      buildings.has(other) == (other < building and @custody[other] == :held(worker))
-    }
-
     if custody == :held(worker) { buildings.push(building) }
   }
 

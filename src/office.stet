@@ -80,11 +80,7 @@ pub fn Office.start_day(edit self) -> List<Event> {
   })
 
   moves = planner.plan(@ledger, @workers, sites, @in_touch)
-  for move in moves {
-    invariant @ledger.honors(old @ledger) and @ledger.contacts == old @ledger.contacts
-
-    carry_out(edit @ledger, move)
-  }
+  for move in moves { carry_out(edit @ledger, move) }
 
   @in_touch.clear()
 

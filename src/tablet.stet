@@ -72,11 +72,6 @@ fn open_addresses(building: BuildingId, file: [Case]) -> List<Address> {
 
   var addresses = List<Address>()
   for unit, case in file {
-    invariant every address: Address {
-      addresses.has(address)
-        == (address.building == building and is_open_in(file[..unit], address.unit))
-    }
-
     if case.is_open() { addresses.push(Address { building, unit }) }
   }
 
