@@ -57,6 +57,7 @@ pub fn plan(
         unplaced.push(building)
       }
       :held(worker) => {
+        // allow(slow-guard): every night, this checks again that the holder can do the work.
         planner.workloads[worker].add(site.needs)
         kept.push((building, worker))
       }
@@ -132,6 +133,7 @@ fn Planner.save_room_for(edit self, building: BuildingId) {
 }
 
 fn Planner.give(edit self, building: BuildingId, worker: WorkerId) {
+  // allow(slow-guard): this check is what stops a bad choice from being sent.
   @workloads[worker].add(@sites[building].needs)
   if not @in_touch.has(worker) {
     @hold_back(building, :unavailable)
@@ -160,6 +162,8 @@ fn Planner.relieve(edit self, kept: [(BuildingId, WorkerId)]) {
     if finish - @finish_with(taker, needs) < min_days_saved { continue }
 
     @moves.push(:recall(building, holder, :overloaded))
+
+    // allow(slow-guard): it runs once for each recall.
     @workloads[taker].add(needs)
     left[holder] -= needs.open()
     left[taker] += needs.open()

@@ -3,7 +3,7 @@ set -eu
 # Runs the built program, $PROGRAM, on a city, and checks its printout. It runs in an empty folder.
 
 # 100 workers, and 8,000 buildings with 1 to 5 addresses each. One address in ten has an appointment.
-awk -v workers="${WORKERS:-100}" -v buildings="${BUILDINGS:-8000}" 'BEGIN {
+awk -v workers=100 -v buildings=8000 'BEGIN {
   print "{\"first_day\": \"2027-04-01\", \"last_day\": \"2027-06-30\","
   print "\"network\": {\"loss_percent\": 15, \"duplicate_percent\": 10, \"delay_percent\": 20},"
   print "\"workers\": ["
@@ -49,4 +49,6 @@ total=$(awk '/^Households counted:/ { print $5 }' out)
 lacking=$(grep -c '^  B[0-9]* #[0-9]*: ' out)
 test "$total" = "$(grep -o '"unit"' city.json | grep -c .)"
 test "$((counted + lacking))" = "$total"
-echo "counted $counted of $total, and missed $(grep -c ' missed$' out) appointments"
+
+# The staff is large enough to reach every address, and to keep every appointment.
+if grep -E ' missed$|: not visited' out; then exit 1; fi
