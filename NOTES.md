@@ -20,3 +20,25 @@
    release, that's all of the previous worker's visits.
 5. No visit is lost or recorded twice, however late it arrives.
 6. Each household counts once, and conflicting interviews are all kept for a supervisor.
+
+## Other rules
+- Tablets are loaded at the office on the first day and handed in after the last, so neither needs
+  the network, and an outage doesn't apply to either.
+- The census ends early once the office knows that no address is open.
+- A lease runs for `lease_days` from the date of the tablet's latest report that the office has.
+  After that the worker does nothing, even if nobody else could take the work or its appointments.
+- Only a tablet whose report came that night gets new buildings.
+- On the first day, workers fill up from their own neighborhoods. After that, a building goes to
+  whoever speaks to most of its open households, and then to whoever would finish first.
+- A building waits for that worker to connect, unless it has an appointment within `lease_days`.
+  Such a building is placed first, has room saved for it, and isn't recalled for overload. One whose
+  appointments are further off is placed last.
+- A building is also recalled when its worker can't interview anyone who is left there.
+- A building that has more open addresses than any suitable worker's capacity stays at the office.
+- A worker keeps the day's appointments first, and then calls where there have been fewest visits.
+- A household isn't visited before its appointment, which lasts an hour, and is always home for it.
+  If the appointment is missed, it gets ordinary visits.
+- An interview records the number of residents, which may be 0. Two conflict if the numbers differ.
+- Names, languages and neighborhoods match whatever their case or spacing. A scenario is refused if
+  it lists a worker, a building or an address twice, has an unknown field, or has an appointment
+  outside the census.
