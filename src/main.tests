@@ -56,6 +56,51 @@ test "an appointment that nobody can keep is shown to the supervisor" with scena
   })
 }
 
+test "an appointment is kept from a worker's first hour to their last" with scenarios {
+  hour = each(11, 12, 20, 21)
+  dalia = `
+    {"name": "Dalia", "languages": ["English"], "capacity": 9, "visits_per_day": 9,
+     "first_hour": 12, "last_hour": 20}
+    `
+  booked = `{"language": "English", "appointment": {"date": "9999-12-31", "hour": ` + "{hour}}}"
+  with_tool(() => {
+    write_file("late", one_day(dalia, `{"name": "1 Elm St", "addresses": [` + booked + "]}"))
+    output = run_command("late").stdout
+    is_in_hours = hour is 12 | 20
+    expect output.contains("  Assigned: 1 Elm St, to Dalia\n") == is_in_hours
+    expect output.contains("Households counted: 1 of 1\n") == is_in_hours
+  })
+}
+
+// Ana calls for ten days on a household that's never home.
+fn never_home(settings: Str, online_percent: Int = 100) -> Text {
+  write_file(
+    "away",
+    """
+      \{"first_day": "2027-04-01", "last_day": "2027-04-10", {settings},
+      "workers": [\{"name": "Ana", "languages": ["English"], "capacity": 1, "visits_per_day": 1,
+        "online_percent": {online_percent}}],
+      "buildings": [\{"name": "1 Elm St", "addresses": [\{"language": "English", "home_percent": 0}]}]}
+      """,
+  )
+  run_command("away").stdout
+}
+
+test "the calls stop at max_visits, or when the lease can't be renewed" with scenarios {
+  with_tool(() => {
+    expect never_home(`"max_visits": 9`).contains("  1 Elm St: nobody home at 9 visits\n")
+    expect never_home(`"lease_days": 2`).contains("  1 Elm St: nobody home at 6 visits\n")
+
+    offline = never_home(`"lease_days": 2`, online_percent: 0)
+    expect offline.contains("  1 Elm St: nobody home at 2 visits\n")
+    expect offline.count("  offline  ") == 9
+
+    lossy = never_home(`"lease_days": 2, "network": {"loss_percent": 100}`)
+    expect lossy.contains("  1 Elm St: nobody home at 2 visits\n")
+    expect lossy.count("  online  ") == 10
+  })
+}
+
 test "a census may have no workers, or no addresses" with scenarios {
   with_tool(() => {
     write_file("empty", one_day("", ""))

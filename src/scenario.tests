@@ -58,3 +58,131 @@ test "a damaged file is read or refused, and never crashes" (position: u16, byte
   if byte is some(other) { source[at] = other } else { source.truncate(at) }
   _ = read(source) catch Invalid(_) { return }
 }
+
+// Each test below gives the reader any values that README.md allows, and expects all of them back.
+// The census starts on 2027-04-01.
+fn date(day: u8) -> Text {
+  "\"{Date { year: 2027, month: 3, day: 31 }.plus_days(day) else panic("2027")}\""
+}
+
+fn file_with(settings: Str = "", workers: Str = "", buildings: Str = "") -> Text {
+  dates = `"first_day": "2027-04-01", "last_day": "2027-12-31"`
+  "\{{settings} {dates}, \"workers\": [{workers}], \"buildings\": [{buildings}]}"
+}
+
+const plain_building = `{"name": "1 Elm St", "addresses": [{"language": "English"}]}`
+
+test "the census's settings are read as written" (
+  seed: Int,
+  lease_days: LeaseDays,
+  max_visits: VisitLimit,
+  misreport: Percent,
+  faults: Faults,
+) {
+  settings = """
+    "seed": {seed}, "lease_days": {lease_days}, "max_visits": {max_visits},
+    "misreport_percent": {misreport},
+    "network": \{
+      "loss_percent": {faults.loss_percent}, "duplicate_percent": {faults.duplicate_percent},
+      "delay_percent": {faults.delay_percent}, "max_delay_days": {faults.max_delay_days}},
+    """
+  scenario = read(file_with(settings, buildings: plain_building))
+  expect scenario.seed == seed and scenario.lease_days == lease_days and scenario.faults == faults
+  expect scenario.buildings[0].cases[0].max_visits == max_visits
+  expect scenario.households[0][0].misreport_percent == misreport
+}
+
+data Staff {
+  capacity: Positive,
+  visits_per_day: Positive,
+  hours: (Hour, Hour),
+  days_off: List<u8>,
+  online_percent: Percent,
+  outages: List<(u8, u8)>,
+}
+
+test "each worker is read as written" (staff: List<Staff>) {
+  var entries = List<Text>(), workers = List<Worker>(), coverage = List<Coverage>()
+  for id, one in staff {
+    (first_hour, last_hour) = (min(one.hours.0, one.hours.1), max(one.hours.0, one.hours.1))
+    spans = one.outages.map(((a, b)) => (min(a, b), max(a, b)))
+    outages = spans.map(((first, last)) => "\{\"first\": {date(first)}, \"last\": {date(last)}}")
+    entries.push("""
+      \{"name": "W{id}", "neighborhood": "n{id}", "languages": ["english", "l{id}", "hmong"],
+      "capacity": {one.capacity}, "visits_per_day": {one.visits_per_day},
+      "first_hour": {first_hour}, "last_hour": {last_hour},
+      "days_off": [{one.days_off.map(date).join(", ")}],
+      "online_percent": {one.online_percent}, "outages": [{outages.join(", ")}]}
+      """)
+    workers.push(Worker {
+      name: "W{id}",
+      neighborhood: "n{id}",
+      languages: ["english", "l{id}", "hmong"],
+      capacity: one.capacity,
+      visits_per_day: one.visits_per_day,
+      first_hour,
+      last_hour,
+      days_off: Set.of(one.days_off.map(day => Int(day))),
+    })
+
+    coverage.push(Coverage {
+      online_percent: one.online_percent,
+      outages: spans.map(((first, last)) => Outage { first, last }),
+    })
+  }
+
+  scenario = read(file_with(workers: entries.join(", ")))
+  expect scenario.workers == workers and scenario.coverage == coverage
+}
+
+type CensusDay = u8 where it >= 1
+
+data Door { appointment: (CensusDay, Hour)?, residents: u16, home_percent: Percent }
+
+fn address_entry(unit: Size, door: Door) -> Text {
+  appointment = if door.appointment is some((day, hour)) {
+    "\"appointment\": \{\"date\": {date(day)}, \"hour\": {hour}},"
+  } else {
+    ""
+  }
+
+  """
+    \{"unit": "{unit}", "language": "l{unit}", {appointment}
+    "residents": {door.residents}, "home_percent": {door.home_percent}}
+    """
+}
+
+test "each address is read as written" (town: List<List<Door>>) {
+  entries = List.filled_by(town.size, id => {
+    addresses = List.filled_by(town[id].size, unit => address_entry(unit, town[id][unit]))
+    "\{\"name\": \"B{id}\", \"neighborhood\": \"n{id}\", \"addresses\": [{addresses.join(", ")}]}"
+  })
+
+  scenario = read(file_with(buildings: entries.join(", ")))
+  expect scenario.buildings.map(building => building.cases.size) == town.map(doors => doors.size)
+  for building, doors in town {
+    expect scenario.buildings[building].neighborhood == "n{building}"
+    for unit, door in doors {
+      appointment = door.appointment.map(((day, hour)) => Appointment { day, hour })
+      expect scenario.buildings[building].cases[unit] == Case("l{unit}", appointment, 6)
+      expect scenario.label(Address { building, unit }) == "B{building} #{unit}"
+      household = scenario.households[building][unit]
+      expect household.residents == door.residents and household.home_percent == door.home_percent
+    }
+  }
+}
+
+test "a field that's left out has the default that README.md gives" {
+  ana = `{"name": "Ana", "languages": [], "capacity": 1, "visits_per_day": 1}`
+  scenario = read(file_with(each("", `"network": {},`), ana, plain_building))
+  worker = scenario.workers[0]
+  expect scenario.seed == 1 and scenario.lease_days == 7
+  expect scenario.faults
+    == Faults { loss_percent: 0, duplicate_percent: 0, delay_percent: 0, max_delay_days: 3 }
+  expect worker.first_hour == 9 and worker.last_hour == 17
+  expect worker.days_off.is_empty() and worker.neighborhood is none
+  expect scenario.coverage == [Coverage { online_percent: 100, outages: [] }]
+  expect scenario.buildings == [Building { neighborhood: none, cases: [Case("english", none, 6)] }]
+  expect scenario.households[0]
+    == [Household { residents: 2, home_percent: 60, misreport_percent: 10 }]
+}
