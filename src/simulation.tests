@@ -1,79 +1,7 @@
 // Whole censuses in invented towns. The rules in NOTES.md are checked from outside, against the
 // scenario and the visits that were really made.
-import time
 import ./cases { Appointment, Case }
-import ./households { Household }
-import ./network { Coverage }
-import ./office { Building }
-import ./workers { Worker }
-
-const languages: List<Text> = ["english", "english", "spanish", "hmong"]
-const max_visits = 4
-
-fn invent_worker(edit rng: Rng) -> Worker {
-  Worker {
-    name: "",
-    languages: rng.sample(languages, rng.between(1, 3)),
-    capacity: rng.between(3, 20),
-    visits_per_day: rng.between(1, 4),
-    last_hour: rng.between(10, 12),
-    days_off: Set.of([rng.between(1, 12), rng.between(1, 12)]),
-    neighborhood: "{rng.below(2)}",
-  }
-}
-
-// Appointments have few hours to choose from, so that they often clash.
-fn invent_case(edit rng: Rng) -> Case {
-  appointment = Appointment { day: rng.between(1, 12), hour: rng.between(10, 11) }
-  Case(languages[rng.below(4)], if rng.chance(0.2) { appointment } else { none }, max_visits)
-}
-
-fn invent_town(seed: Int, faults: Faults, online_percent: network.Percent) -> Scenario {
-  var rng = random.new(seed)
-  staff = List.filled_by(rng.between(1, 5), _ => invent_worker(edit rng))
-  buildings = List.filled_by(rng.between(1, 14), _ => Building {
-    neighborhood: "{rng.below(2)}",
-    cases: List.filled_by(rng.between(0, 4), _ => invent_case(edit rng)),
-  })
-
-  Scenario {
-    first_day: time.Date { year: 2027, month: 4, day: 1 },
-    last_day: 25,
-    seed,
-    lease_days: u32(rng.between(1, 5)),
-    faults,
-    workers: staff,
-    coverage: staff.map(_ => Coverage { online_percent }),
-    buildings,
-    names: [],
-    households: buildings.map(building => building.cases.map(_ => Household {
-      residents: 2,
-      home_percent: rng.between(0, 100),
-      misreport_percent: 40,
-    })),
-  }
-}
-
-fn rough_town(seed: Int) -> Scenario {
-  var rng = random.stream(seed, 1)
-  faults = Faults {
-    loss_percent: rng.below(50),
-    duplicate_percent: rng.below(50),
-    delay_percent: rng.below(70),
-    max_delay_days: u32(rng.between(1, 6)),
-  }
-
-  invent_town(seed, faults, rng.between(20, 100))
-}
-
-fn addresses_of(town: Scenario) -> List<Address> {
-  var addresses = List<Address>()
-  for building, site in town.buildings {
-    for unit in 0..site.cases.size { addresses.push(Address { building, unit }) }
-  }
-
-  addresses
-}
+import ./towns { addresses_of, invent_town, max_visits, rough_town }
 
 fn Scenario.case(self, address: Address) -> read Case {
   @buildings[address.building].cases[address.unit]

@@ -1,0 +1,194 @@
+// The pages are compared with ones that are worked out from a plain list of visits.
+import random
+import ./cases { Day, Outcome }
+import ./messages { Report }
+import ./simulation { Simulation }
+import ./towns { addresses_of, rough_town }
+
+// Every town's census starts on 2027-04-01.
+fn date(day: Day) -> Text { "2027-04-{day.zero_pad(2)}" }
+
+fn name(address: Address) -> Text { "B{address.building} #{address.unit}" }
+
+fn found(visit: Visit) -> Text {
+  what = match visit.outcome {
+    :nobody_home => "nobody home"
+    :interview(1) => "1 resident"
+    :interview(residents) => "{residents} residents"
+  }
+
+  "{date(visit.day)}, W{visit.worker} found {what}"
+}
+
+// Earliest first.
+fn interviews_at(address: Address, visits: [Visit]) -> List<Visit> {
+  visits
+    .filter(visit => visit.address == address and visit.outcome != :nobody_home)
+    .sorted_by(visit => visit.day)
+}
+
+fn unanswered(town: Scenario, visits: [Visit]) -> List<Address> {
+  addresses_of(town).filter(address => interviews_at(address, visits).is_empty())
+}
+
+fn unanswered_line(town: Scenario, address: Address, visits: [Visit]) -> Text {
+  case = town.buildings[address.building].cases[address.unit]
+  calls = visits.count(visit => visit.address == address)
+  history = match calls {
+    _ if town.workers.all(worker => not worker.languages.has(case.language)) =>
+      "no worker speaks its language"
+    0 => "not visited"
+    1 => "nobody home at 1 visit"
+    else => "nobody home at {calls} visits"
+  }
+
+  missed = case.appointment.map(at => ", appointment on {date(at.day)} at {at.hour}:00 missed")
+  "  {name(address)}: {history}{missed else ""}\n"
+}
+
+fn expected_results(town: Scenario, visits: [Visit]) -> Text {
+  var households = 0, residents = 0, conflicts = List<Text>()
+  for address in addresses_of(town) {
+    interviews = interviews_at(address, visits)
+    first = interviews.first() else continue
+    households += 1
+    if first.outcome is :interview(count) { residents += count }
+    if interviews.all(visit => visit.outcome == first.outcome) { continue }
+    others = interviews[1..].map(visit => "    {found(visit)}\n")
+    conflicts.push("  {name(address)}\n    {found(first)} (counted)\n{others.join("")}")
+  }
+
+  lacking = unanswered(town, visits).map(address => unanswered_line(town, address, visits))
+  """
+    Households counted: {households} of {addresses_of(town).size}
+    Residents counted: {residents}
+
+    Still lacking an answer: {lacking.size}
+    {lacking.join("")}
+    Conflicting interviews for a supervisor: {conflicts.size}
+    {conflicts.join("")}
+    """
+}
+
+// A line for each building, such as "B0 #1 #2".
+fn building_lines(town: Scenario, addresses: [Address]) -> List<Text> {
+  var lines = List<Text>()
+  for building in 0..town.buildings.size {
+    here = addresses.filter(address => address.building == building)
+    if here.size > 0 {
+      lines.push("B{building}" + here.map(one => " #{one.unit}").join(""))
+    }
+  }
+
+  lines
+}
+
+// The rest of a day's page after its events, with the spaces that line it up taken out.
+fn expected_day(town: Scenario, log: DayLog, filed: [Visit], has_details: Bool) -> List<Text> {
+  var lines: List<Text> = ["Worker Tablet Lease ends Open Visits Answers Active list"]
+  for id, caseload in log.caseloads {
+    Caseload { was_online, expires, addresses, visits } = caseload
+    tablet = if was_online { "online" } else { "offline" }
+    lease = if expires < log.day { "expired" } else { date(min(expires, town.last_day)) }
+    answers = visits.count(visit => visit.outcome != :nobody_home)
+    list = building_lines(town, addresses)
+    counts = "{addresses.size} {visits.size} {answers}"
+    lines.push("W{id} {tablet} {lease} {counts} {list.first() else "-"}")
+    if list.size > 1 { lines.extend(list[1..]) }
+  }
+
+  if has_details {
+    for visit in log.caseloads.flat_map(caseload => caseload.visits) {
+      lines.push("Visit: {name(visit.address)}, {found(visit)}")
+    }
+  }
+
+  lacking = unanswered(town, filed)
+  lines.push("Lacking an answer at the office this morning: {lacking.size}")
+  if has_details { lines.append(building_lines(town, lacking)) }
+  lines
+}
+
+fn from_table_on(page: Str) -> List<Text> {
+  lines = page.trim().lines().map(line => line.words().list().join(" "))
+  start = lines.find_where(line => line.starts_with("Worker ")) else panic("there's always a table")
+  copy lines[start..]
+}
+
+test "the pages show each caseload, each unanswered address and the final count" (seed: Int) {
+  town = rough_town(seed)
+  var run = Simulation(town), made = List<Visit>()
+  while not run.is_over() {
+    log = run.run_day()
+    filed = made.filter(visit => run.office.case(visit.address).visits.has(visit))
+    has_details = log.day % 3 == 0
+    expect from_table_on(day_page(town, run.office, log, has_details))
+      == expected_day(town, log, filed, has_details)
+    made.append(log.caseloads.flat_map(caseload => caseload.visits))
+  }
+
+  events = run.hand_in()
+  expect results_page(town, run.office, events).cut_text("\n\n").1 == expected_results(town, made)
+}
+
+fn office_with(town: Scenario, visits: [Visit]) -> Office {
+  var office = Office(town.workers, town.buildings, town.lease_days)
+  _ = office.receive(Report { worker: 0, date: 30, following: 0, visits })
+  office
+}
+
+// Real runs seldom interview a household three times, so these histories are made up.
+test "every conflicting household is listed, with all its interviews" (seed: Int) {
+  town = rough_town(seed)
+  var rng = random.new(seed), visits = List<Visit>()
+  for address in addresses_of(town) {
+    for day in 1..=rng.between(0, 9) {
+      outcome: Outcome = if rng.chance(0.3) { :nobody_home } else { :interview(rng.between(0, 2)) }
+      visits.push(Visit { address, day, worker: rng.between(0, town.workers.size - 1), outcome })
+    }
+  }
+
+  rng.shuffle(edit visits)
+  expect results_page(town, office_with(town, visits), [])
+    == "The tablets are handed in\n\n" + expected_results(town, visits)
+}
+
+fn one_building() -> Scenario {
+  scenario.read(`
+    {"first_day": "2027-04-01", "last_day": "2027-04-09", "max_visits": 1,
+     "workers": [{"name": "Ana", "languages": ["English"], "capacity": 1, "visits_per_day": 1}],
+     "buildings": [{"name": "1 Elm St", "addresses": [
+       {"language": "English"}, {"unit": "A", "language": "English"}]}]}
+    `)
+}
+
+test "an address that closed without an interview still lacks an answer" {
+  town = one_building()
+  address = Address { building: 0, unit: 1 }
+  office = office_with(town, [Visit { address, day: 1, worker: 0, outcome: :nobody_home }])
+  expect not office.case(address).is_open()
+  expect day_page(town, office, DayLog { day: 2, events: [], caseloads: [] }, true)
+    .ends_with("  Lacking an answer at the office this morning: 2\n    1 Elm St and #A\n\n")
+}
+
+test "each of the night's events is printed, unless it's routine" {
+  town = one_building()
+  events: List<Event> = [
+    :returned(ledger.Return { building: 0, worker: 0, cause: :released }),
+    :moved(:recall(0, 0, :finished)),
+    :moved(:recall(0, 0, :language)),
+    :moved(:wait(0, :unavailable)),
+    :moved(:wait(0, :language)),
+    :moved(:wait(0, :too_large)),
+    :moved(:wait(0, :unavailable)),
+  ]
+  page = day_page(town, office_with(town, []), DayLog { day: 2, events, caseloads: [] }, false)
+  expect page.cut_text("\n  Worker ").0 == """
+    Day 2, 2027-04-02
+      Released: 1 Elm St, from Ana
+      Recalled: 1 Elm St, from Ana, who can't interview those left
+      Waiting: 1 Elm St, as no worker speaks its languages
+      Waiting: 1 Elm St, as it's over the capacity of all who could interview there
+      Waiting: 2 buildings, until a suitable worker connects and has room
+    """
+}
