@@ -62,7 +62,12 @@ pub fn Case.is_answered(self) -> Bool {
 }
 
 // Whether a worker should still call here.
-pub fn Case.is_open(self) -> Bool { not @is_answered() and @visits.size < @max_visits }
+pub fn Case.is_open(self) -> Bool {
+  claim result
+    == (@visits.size < @max_visits and every visit in @visits { visit.outcome is :nobody_home })
+
+  not @is_answered() and @visits.size < @max_visits
+}
 
 pub fn Case.upcoming_appointment(self, today: Day) -> Appointment? {
   appointment = try @appointment

@@ -28,6 +28,37 @@ pub fn Worker.free_from(self, from: Day, addresses: Int) -> Day {
   end
 }
 
+// The things that an open address may ask of its worker. The last three go with an appointment.
+pub type Demand = room | hour(Appointment) | visit_on(Day) | language(Text)
+
+pub spec fn asks_for(case: Case, demand: Demand, today: Day) -> Bool {
+  case.is_open()
+    and (demand is :room
+      or (case.appointment is some(booked)
+        and booked.day >= today
+        and takes(Booking { appointment: booked, language: case.language }, demand)))
+}
+
+pub spec fn takes(booking: Booking, demand: Demand) -> Bool {
+  match demand {
+    :room => false
+    :hour(appointment) => booking.appointment == appointment
+    :visit_on(day) => booking.appointment.day == day
+    :language(language) => booking.language == language
+  }
+}
+
+// Whether the worker can meet the demand for this many addresses at once.
+pub spec fn can_meet(worker: Worker, demand: Demand, addresses: Int) -> Bool {
+  addresses <= 0 or match demand {
+    :room => addresses <= worker.capacity
+    :hour(appointment) =>
+      addresses == 1 and worker.first_hour <= appointment.hour <= worker.last_hour
+    :visit_on(day) => addresses <= worker.visits_per_day and not worker.days_off.has(day)
+    :language(language) => worker.languages.has(language)
+  }
+}
+
 pub data Booking { appointment: Appointment, language: Text }
 
 // What a building asks of whoever holds it.
@@ -36,9 +67,25 @@ pub data Needs {
   bookings: List<Booking>,
 }
 
+// How many of the building's addresses make the demand.
+pub spec fn Needs.amount(self, demand: Demand) -> Int {
+  claim result >= 0
+
+  if demand is :room { @languages.size } else { @bookings.count(booking => takes(booking, demand)) }
+}
+
 pub fn Needs.of(cases: [Case], today: Day) -> Needs {
+  // No open address or appointment is missed, and none is made up.
+  claim every demand: Demand {
+    result.amount(demand) == cases.count(case => asks_for(case, demand, today))
+  }
+
   var needs = Needs { languages: [], bookings: [] }
-  for case in cases {
+  for at, case in cases {
+    invariant every demand: Demand {
+      needs.amount(demand) == cases[..at].count(done => asks_for(done, demand, today))
+    }
+
     if case.is_open() { needs.languages.push(case.language) }
     if case.upcoming_appointment(today) is some(appointment) {
       needs.bookings.push(Booking { appointment, language: case.language })
@@ -81,6 +128,33 @@ pub spec fn is_keepable(worker: Worker, bookings: [Booking]) -> Bool {
   }
 }
 
+pub spec fn Workload.amount(self, demand: Demand) -> Int {
+  if demand is :room { @open } else { @bookings.count(booking => takes(booking, demand)) }
+}
+
+// A workload's rules are worded by appointment, and this checks them against the limits by demand.
+pub proof fn is_within_limits(workload: Workload, demand: Demand) {
+  claim can_meet(workload.worker, demand, workload.amount(demand))
+
+  if workload.bookings.first_where(booking => takes(booking, demand)) is some(booking) {
+    if demand is :hour(_) {
+      count_same(
+        workload.bookings,
+        other => takes(other, demand),
+        other => other.appointment == booking.appointment,
+      )
+    }
+
+    if demand is :visit_on(_) {
+      count_same(
+        workload.bookings,
+        other => takes(other, demand),
+        other => other.appointment.day == booking.appointment.day,
+      )
+    }
+  }
+}
+
 pub fn Workload.new(worker: Worker) -> Workload { Workload { worker } }
 
 pub fn Workload.has_room(self, needs: Needs) -> Bool { needs.open() <= @worker.capacity - @open }
@@ -105,6 +179,10 @@ fn fits(worker: Worker, diary: [Booking], booking: Booking) -> Bool {
 pub fn Workload.add(edit self, needs: Needs) {
   require @has_room(needs), @can_keep(needs)
   claim @open == old @open + needs.open() and @bookings == old @bookings + needs.bookings
+  claim identical(@worker, old @worker)
+  claim every demand: Demand {
+    @amount(demand) == (old self).amount(demand) + needs.amount(demand)
+  }
 
   @open += needs.open()
   @bookings.extend(needs.bookings)
