@@ -65,6 +65,10 @@ pub spec fn Ledger.backs(self, lease: Lease) -> Bool {
     }
 }
 
+pub spec fn Ledger.holds(self, worker: Int, building: Int) -> Bool {
+  0 <= building < @custody.size and @custody[building] is :held(holder) and holder == worker
+}
+
 pub spec fn reserves(custody: Custody, lease: Lease) -> Bool {
   match custody {
     :free => false

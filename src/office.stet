@@ -3,8 +3,8 @@
 import ./cases { Address, BuildingId, Case, Visit, WorkerId }
 import ./ledger { LeaseDays, Ledger, Return }
 import ./messages { Orders, Report }
-import ./planner { Move, Site }
-import ./workers { Needs, Worker }
+import ./planner { Move, Site, planned_amount, will_hold }
+import ./workers { Demand, Needs, Worker, asks_for, can_meet }
 
 pub data Building { neighborhood: Text?, cases: List<Case> }
 
@@ -70,8 +70,21 @@ pub fn Office.receive(edit self, report: Report) -> List<Event> {
   events
 }
 
+// How many of the addresses in the worker's buildings make the demand.
+pub spec fn Office.held_amount(self, worker: Int, demand: Demand) -> Int {
+  range_list(0, @buildings.size).sum(building => {
+    if not @ledger.holds(worker, building) { return 0 }
+    @buildings[building].cases.count(case => asks_for(case, demand, @ledger.today))
+  })
+}
+
 pub fn Office.start_day(edit self) -> List<Event> {
   claim @ledger.honors(old @ledger) and @ledger.contacts == old @ledger.contacts
+
+  // Each worker has room for all that they hold, and can keep all its appointments.
+  claim every id, worker in @workers {
+    every demand: Demand { can_meet(worker, demand, @held_amount(id, demand)) }
+  }
 
   returns = @ledger.start_day()
   sites = @buildings.map(building => Site {
@@ -80,7 +93,22 @@ pub fn Office.start_day(edit self) -> List<Event> {
   })
 
   moves = planner.plan(@ledger, @workers, sites, @in_touch)
-  for move in moves { carry_out(edit @ledger, move) }
+  spec before = @ledger
+  for at, move in moves {
+    invariant every building in 0..@buildings.size {
+      every worker: WorkerId {
+        if @ledger.holds(worker, building) { will_hold(before, moves[..at], building, worker) }
+      }
+    }
+
+    carry_out(edit @ledger, move)
+  }
+
+  prove every id in 0..@workers.size {
+    every demand: Demand {
+      @held_amount(id, demand) <= planned_amount(before, sites, moves, id, demand)
+    }
+  }
 
   @in_touch.clear()
 

@@ -1,8 +1,10 @@
 // Decides each night who should have which building. It only proposes moves, and the ledger decides
 // when a building is free to move.
+part proofs/planner
+
 import ./cases { BuildingId, WorkerId }
 import ./ledger { Ledger }
-import ./workers { Needs, Worker, Workload }
+import ./workers { Demand, Needs, Worker, Workload, can_meet, is_keepable, is_within_limits }
 
 // A handover leaves a building idle for at least a day, so it has to save more than that.
 const min_days_saved = 2
@@ -21,15 +23,72 @@ pub type Move =
 
 pub data Site { neighborhood: Text?, needs: Needs }
 
+type Holding = (BuildingId, WorkerId)
+
 type Planner {
   ledger: read Ledger,
+  workers: [Worker],
   sites: [Site],
   in_touch: read Set<WorkerId>,
 
   // These include the buildings that are set aside for a worker but can't be sent yet.
   workloads: List<Workload>,
   saving_room: Set<WorkerId> = Set(),  // They get no building tonight, unless it's urgent.
-  moves: List<Move> = [],
+  moves: List<Move>,
+  loaded: ProofOnly<List<Holding>>,  // What has gone into the workloads.
+}
+  claim are_loaded_with(@workloads, @workers, @sites, @loaded)
+
+  // Whatever a worker will hold tomorrow is in their workload.
+  claim every building in 0..@sites.size {
+    every worker: WorkerId {
+      if will_hold(@ledger, @moves, building, worker) { @loaded.has((building, worker)) }
+    }
+  }
+
+spec fn are_loaded_with(
+  workloads: [Workload],
+  workers: [Worker],
+  sites: [Site],
+  loaded: [Holding],
+) -> Bool {
+  workloads.size == workers.size and every id, workload in workloads {
+    identical(workload.worker, workers[id]) and every demand: Demand {
+      workload.amount(demand) == loaded_amount(sites, loaded, id, demand)
+    }
+  }
+}
+
+spec fn loaded_amount(sites: [Site], loaded: [Holding], worker: Int, demand: Demand) -> Int {
+  loaded.sum(pair => if pair.1 == worker { amount_at(sites, pair.0, demand) } else { 0 })
+}
+
+pub spec fn amount_at(sites: [Site], building: Int, demand: Demand) -> Int {
+  claim result >= 0
+
+  if 0 <= building < sites.size { sites[building].needs.amount(demand) } else { 0 }
+}
+
+// Whether the worker holds the building once the moves are made.
+pub spec fn will_hold(ledger: Ledger, moves: [Move], building: Int, worker: Int) -> Bool {
+  (any move in moves {
+    move is :assign(given, taker) and given == building and taker == worker
+  })
+    or (ledger.holds(worker, building)
+      and not any move in moves { move is :recall(taken, _, _) and taken == building })
+}
+
+// How many of the addresses that the worker will hold make the demand.
+pub spec fn planned_amount(
+  ledger: Ledger,
+  sites: [Site],
+  moves: [Move],
+  worker: Int,
+  demand: Demand,
+) -> Int {
+  range_list(0, sites.size).sum(building => {
+    if will_hold(ledger, moves, building, worker) { amount_at(sites, building, demand) } else { 0 }
+  })
 }
 
 // `in_touch` has the workers whose tablets reported tonight. Only they get new buildings, since any
@@ -40,29 +99,46 @@ pub fn plan(
   sites: [Site],
   in_touch: Set<WorkerId>,
 ) -> List<Move> {
-  var planner = Planner {
-    ledger,
-    sites,
-    in_touch,
-    workloads: workers.map(worker => Workload(worker)),
+  claim every id, worker in workers {
+    every demand: Demand {
+      can_meet(worker, demand, planned_amount(ledger, sites, result, id, demand))
+    }
   }
 
-  var unplaced = List<BuildingId>(), kept = List<(BuildingId, WorkerId)>()
+  var workloads = workers.map(worker => Workload(worker)), moves = List<Move>()
+  var unplaced = List<BuildingId>(), kept = List<Holding>()
   for building, site in sites {
+    invariant are_loaded_with(workloads, workers, sites, kept)
+    invariant every move in moves { move is :recall(_, _, _) }
+    invariant every done in 0..building {
+      every worker: WorkerId {
+        if will_hold(ledger, moves, done, worker) { kept.has((done, worker)) }
+      }
+    }
+
     match ledger.custody[building] {
-      :held(worker) if site.needs.open() == 0 =>
-        planner.moves.push(:recall(building, worker, :finished))
+      :held(worker) if site.needs.open() == 0 => moves.push(:recall(building, worker, :finished))
       :held(worker) if site.needs.spoken_by(workers[worker]) == 0 => {
-        planner.moves.push(:recall(building, worker, :language))
+        moves.push(:recall(building, worker, :language))
         unplaced.push(building)
       }
       :held(worker) => {
         // allow(slow-guard): every night, this checks again that the holder can do the work.
-        planner.workloads[worker].add(site.needs)
+        workloads[worker].add(site.needs)
         kept.push((building, worker))
       }
       :free | :recalled(_) => if site.needs.open() > 0 { unplaced.push(building) }
     }
+  }
+
+  var planner = Planner {
+    ledger,
+    workers,
+    sites,
+    in_touch,
+    workloads,
+    moves,
+    loaded: proof_only(kept),
   }
 
   // At each priority, the earliest appointments go first, and then the largest buildings.
@@ -75,6 +151,14 @@ pub fn plan(
   planner.place_all(unplaced[..urgent])
   planner.place_all(unplaced[urgent..])
   planner.relieve(kept)
+  prove every id in 0..workers.size {
+    every demand: Demand {
+      can_meet(workers[id], demand, planned_amount(ledger, sites, planner.moves, id, demand))
+    }
+  } by {
+    plan_is_within_limits(planner, id, demand)
+  }
+
   planner.moves
 }
 
@@ -132,9 +216,29 @@ fn Planner.save_room_for(edit self, building: BuildingId) {
   _ = @saving_room.add(roomiest)
 }
 
-fn Planner.give(edit self, building: BuildingId, worker: WorkerId) {
-  // allow(slow-guard): this check is what stops a bad choice from being sent.
+fn Planner.set_aside(edit self, building: BuildingId, worker: WorkerId) {
+  proved require @can_take(worker, building)
+  claim @loaded == old @loaded + [(building, worker)]
+
+  // allow(slow-guard): it runs once for each building that's placed.
   @workloads[worker].add(@sites[building].needs)
+  @loaded = proof_only(@loaded + [(building, worker)])
+}
+
+spec fn Planner.can_take(self, worker: WorkerId, building: BuildingId) -> Bool {
+  worker < @workloads.size
+    and building < @sites.size
+    and @workloads[worker].has_room(@sites[building].needs)
+    and is_keepable(
+      @workloads[worker].worker,
+      @workloads[worker].bookings + @sites[building].needs.bookings,
+    )
+}
+
+fn Planner.give(edit self, building: BuildingId, worker: WorkerId) {
+  proved require @can_take(worker, building)
+
+  @set_aside(building, worker)
   if not @in_touch.has(worker) {
     @hold_back(building, :unavailable)
   } else if @ledger.custody[building] is :free {
@@ -148,7 +252,7 @@ fn Planner.hold_back(edit self, building: BuildingId, obstacle: Obstacle) {
 
 // Recalls buildings from overloaded tablets, starting with those that they'd reach last. Each is
 // set aside for a colleague, so that no more is recalled than the others can usefully take.
-fn Planner.relieve(edit self, kept: [(BuildingId, WorkerId)]) {
+fn Planner.relieve(edit self, kept: [Holding]) {
   var left = @workloads.map(workload => Int(workload.open))
   for (building, holder) in reverse kept {
     needs = @sites[building].needs
@@ -162,9 +266,7 @@ fn Planner.relieve(edit self, kept: [(BuildingId, WorkerId)]) {
     if finish - @finish_with(taker, needs) < min_days_saved { continue }
 
     @moves.push(:recall(building, holder, :overloaded))
-
-    // allow(slow-guard): it runs once for each recall.
-    @workloads[taker].add(needs)
+    @set_aside(building, taker)
     left[holder] -= needs.open()
     left[taker] += needs.open()
   }
@@ -173,6 +275,8 @@ fn Planner.relieve(edit self, kept: [(BuildingId, WorkerId)]) {
 // Of those who can take the building, the one who can interview most of it, and then the one who
 // would finish first. Each day of silence counts as a day's delay.
 fn Planner.best(self, building: BuildingId, is_eligible: fn(WorkerId) -> Bool) -> WorkerId? {
+  claim if result is some(worker) { @can_take(worker, building) }
+
   needs = @sites[building].needs
   is_urgent = @is_urgent(building)
   var able = List<WorkerId>()
