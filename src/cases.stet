@@ -44,11 +44,24 @@ pub fn Case.new(language: Str, appointment: Appointment?, max_visits: Size) -> C
   Case { language, appointment, max_visits }
 }
 
+// Whether this is the same household's case, with the whole of the earlier one's history.
+pub spec fn Case.continues(self, earlier: Case) -> Bool {
+  @language == earlier.language
+    and @appointment == earlier.appointment
+    and @max_visits == earlier.max_visits
+    and earlier.visits.is_prefix_of(@visits)
+}
+
+// A file has the cases of one building, by unit.
+pub spec fn file_continues(file: [Case], earlier: [Case]) -> Bool {
+  file.size == earlier.size and every unit, case in file { case.continues(earlier[unit]) }
+}
+
 // Returns false if the visit was already known.
 pub fn Case.record(edit self, visit: Visit) -> Bool {
   claim result == not (old @visits).has(visit)
   claim @visits == if result { old @visits + [visit] } else { old @visits }
-  claim @appointment == old @appointment
+  claim @continues(old self)
 
   if @visits.has(visit) { return false }
   @visits.push(visit)

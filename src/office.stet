@@ -1,6 +1,8 @@
 // The rules that the office follows. Each night it reads the reports that have come, starts the
 // new day, and sends out orders.
-import ./cases { Address, BuildingId, Case, Visit, WorkerId }
+part proofs/office
+
+import ./cases { Address, BuildingId, Case, Day, Visit, WorkerId, file_continues }
 import ./ledger { LeaseDays, Ledger, Return }
 import ./messages { Orders, Report }
 import ./planner { Move, Site, planned_amount, will_hold }
@@ -20,6 +22,29 @@ pub type Office {
   pub readonly buildings: List<Building>,
   pub readonly ledger: Ledger,
   in_touch: Set<WorkerId> = Set(),  // Those who have sent a new report since the last day started.
+}
+  claim are_within_limits(@workers, @buildings, @ledger)
+
+// Each worker has room for all that they hold, and can keep all its appointments.
+spec fn are_within_limits(workers: [Worker], buildings: [Building], ledger: Ledger) -> Bool {
+  every id, worker in workers {
+    every demand: Demand {
+      can_meet(worker, demand, held_amount(buildings, ledger, id, demand))
+    }
+  }
+}
+
+// How many of the addresses in the worker's buildings make the demand.
+spec fn held_amount(buildings: [Building], ledger: Ledger, worker: Int, demand: Demand) -> Int {
+  range_list(0, buildings.size).sum(building => {
+    if not ledger.holds(worker, building) { return 0 }
+    buildings[building].cases.count(case => asks_for(case, demand, ledger.today))
+  })
+}
+
+pub spec fn all_continue(buildings: [Building], earlier: [Building]) -> Bool {
+  buildings.size == earlier.size
+    and every id, building in buildings { file_continues(building.cases, earlier[id].cases) }
 }
 
 pub fn Office.new(workers: [Worker], buildings: [Building], lease_days: LeaseDays) -> Office {
@@ -43,6 +68,7 @@ pub fn Office.receive(edit self, report: Report) -> List<Event> {
     is_on_file(@buildings, visit) == (is_on_file(old @buildings, visit) or report.visits.has(visit))
   }
 
+  claim all_continue(@buildings, old @buildings)
   claim @ledger.honors(old @ledger) and @ledger.today == old @ledger.today
   claim every id, contact in @ledger.contacts {
     contact.following == (old @ledger).contacts[id].following
@@ -59,6 +85,8 @@ pub fn Office.receive(edit self, report: Report) -> List<Event> {
         == (is_on_file(old @buildings, other) or report.visits[..at].has(other))
     }
 
+    invariant all_continue(@buildings, old @buildings)
+
     address = visit.address
     edit case = @buildings[address.building].cases[address.unit]
     had_conflict = case.has_conflict()
@@ -67,30 +95,25 @@ pub fn Office.receive(edit self, report: Report) -> List<Event> {
     if case.has_conflict() and not had_conflict { events.push(:conflict(address)) }
   }
 
+  proof stays_within_limits(old self, @buildings, @ledger)
   events
-}
-
-// How many of the addresses in the worker's buildings make the demand.
-pub spec fn Office.held_amount(self, worker: Int, demand: Demand) -> Int {
-  range_list(0, @buildings.size).sum(building => {
-    if not @ledger.holds(worker, building) { return 0 }
-    @buildings[building].cases.count(case => asks_for(case, demand, @ledger.today))
-  })
 }
 
 pub fn Office.start_day(edit self) -> List<Event> {
   claim @ledger.honors(old @ledger) and @ledger.contacts == old @ledger.contacts
-
-  // Each worker has room for all that they hold, and can keep all its appointments.
-  claim every id, worker in @workers {
-    every demand: Demand { can_meet(worker, demand, @held_amount(id, demand)) }
-  }
 
   returns = @ledger.start_day()
   sites = @buildings.map(building => Site {
     neighborhood: building.neighborhood,
     needs: Needs.of(building.cases, @ledger.today),
   })
+
+  proof stays_within_limits(old self, @buildings, @ledger)
+  prove every id in 0..@workers.size {
+    every demand: Demand {
+      planned_amount(@ledger, sites, [], id, demand) <= held_amount(@buildings, @ledger, id, demand)
+    }
+  }
 
   moves = planner.plan(@ledger, @workers, sites, @in_touch)
   spec before = @ledger
@@ -106,7 +129,8 @@ pub fn Office.start_day(edit self) -> List<Event> {
 
   prove every id in 0..@workers.size {
     every demand: Demand {
-      @held_amount(id, demand) <= planned_amount(before, sites, moves, id, demand)
+      held_amount(@buildings, @ledger, id, demand)
+        <= planned_amount(before, sites, moves, id, demand)
     }
   }
 

@@ -4,7 +4,9 @@ part proofs/planner
 
 import ./cases { BuildingId, WorkerId }
 import ./ledger { Ledger }
-import ./workers { Demand, Needs, Worker, Workload, can_meet, is_keepable, is_within_limits }
+import ./workers {
+  Demand, Needs, Worker, Workload, can_add_within_limits, can_meet, is_within_limits,
+}
 
 // A handover leaves a building idle for at least a day, so it has to save more than that.
 const min_days_saved = 2
@@ -91,6 +93,14 @@ pub spec fn planned_amount(
   })
 }
 
+pub spec fn is_workable(ledger: Ledger, workers: [Worker], sites: [Site], moves: [Move]) -> Bool {
+  every id, worker in workers {
+    every demand: Demand {
+      can_meet(worker, demand, planned_amount(ledger, sites, moves, id, demand))
+    }
+  }
+}
+
 // `in_touch` has the workers whose tablets reported tonight. Only they get new buildings, since any
 // other might sit on one unawares until its lease ran out.
 pub fn plan(
@@ -99,16 +109,20 @@ pub fn plan(
   sites: [Site],
   in_touch: Set<WorkerId>,
 ) -> List<Move> {
-  claim every id, worker in workers {
-    every demand: Demand {
-      can_meet(worker, demand, planned_amount(ledger, sites, result, id, demand))
-    }
-  }
+  proved require is_workable(ledger, workers, sites, [])
+  claim is_workable(ledger, workers, sites, result)
 
   var workloads = workers.map(worker => Workload(worker)), moves = List<Move>()
   var unplaced = List<BuildingId>(), kept = List<Holding>()
   for building, site in sites {
     invariant are_loaded_with(workloads, workers, sites, kept)
+    invariant every id in 0..workers.size {
+      every demand: Demand {
+        loaded_amount(sites, kept, id, demand)
+          <= range_list(0, building).sum(done => held_share(ledger, sites, id, demand, done))
+      }
+    }
+
     invariant every move in moves { move is :recall(_, _, _) }
     invariant every done in 0..building {
       every worker: WorkerId {
@@ -123,7 +137,21 @@ pub fn plan(
         unplaced.push(building)
       }
       :held(worker) => {
-        // allow(slow-guard): every night, this checks again that the holder can do the work.
+        prove every demand: Demand {
+          if worker < workers.size {
+            can_meet(
+              workers[worker],
+              demand,
+              workloads[worker].amount(demand) + site.needs.amount(demand),
+            )
+          }
+        } by {
+          held_so_far(ledger, sites, worker, demand, building + 1)
+        }
+
+        proof can_add_within_limits(workloads[worker], site.needs)
+
+        // allow(slow-guard): it runs once a night for each building.
         workloads[worker].add(site.needs)
         kept.push((building, worker))
       }
@@ -228,11 +256,7 @@ fn Planner.set_aside(edit self, building: BuildingId, worker: WorkerId) {
 spec fn Planner.can_take(self, worker: WorkerId, building: BuildingId) -> Bool {
   worker < @workloads.size
     and building < @sites.size
-    and @workloads[worker].has_room(@sites[building].needs)
-    and is_keepable(
-      @workloads[worker].worker,
-      @workloads[worker].bookings + @sites[building].needs.bookings,
-    )
+    and @workloads[worker].can_add(@sites[building].needs)
 }
 
 fn Planner.give(edit self, building: BuildingId, worker: WorkerId) {

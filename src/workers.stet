@@ -1,4 +1,6 @@
 // What a worker can take on.
+part proofs/workers
+
 import ./cases { Appointment, Case, Day, Hour }
 
 pub type Positive = Int where it >= 1
@@ -118,41 +120,20 @@ pub type Workload {
 // Each appointment is in a language that the worker speaks, in working hours, at an hour of its
 // own, and on a day that has no more of them than the worker can visit.
 pub spec fn is_keepable(worker: Worker, bookings: [Booking]) -> Bool {
-  every booking in bookings {
-    worker.languages.has(booking.language)
-      and worker.first_hour <= booking.appointment.hour <= worker.last_hour
-      and not worker.days_off.has(booking.appointment.day)
-      and bookings.count(other => other.appointment == booking.appointment) == 1
-      and bookings.count(other => other.appointment.day == booking.appointment.day)
-        <= worker.visits_per_day
-  }
+  every booking in bookings { is_keepable_in(worker, bookings, booking) }
+}
+
+spec fn is_keepable_in(worker: Worker, bookings: [Booking], booking: Booking) -> Bool {
+  worker.languages.has(booking.language)
+    and worker.first_hour <= booking.appointment.hour <= worker.last_hour
+    and not worker.days_off.has(booking.appointment.day)
+    and bookings.count(other => other.appointment == booking.appointment) == 1
+    and bookings.count(other => other.appointment.day == booking.appointment.day)
+      <= worker.visits_per_day
 }
 
 pub spec fn Workload.amount(self, demand: Demand) -> Int {
   if demand is :room { @open } else { @bookings.count(booking => takes(booking, demand)) }
-}
-
-// A workload's rules are worded by appointment, and this checks them against the limits by demand.
-pub proof fn is_within_limits(workload: Workload, demand: Demand) {
-  claim can_meet(workload.worker, demand, workload.amount(demand))
-
-  if workload.bookings.first_where(booking => takes(booking, demand)) is some(booking) {
-    if demand is :hour(_) {
-      count_same(
-        workload.bookings,
-        other => takes(other, demand),
-        other => other.appointment == booking.appointment,
-      )
-    }
-
-    if demand is :visit_on(_) {
-      count_same(
-        workload.bookings,
-        other => takes(other, demand),
-        other => other.appointment.day == booking.appointment.day,
-      )
-    }
-  }
 }
 
 pub fn Workload.new(worker: Worker) -> Workload { Workload { worker } }
@@ -176,8 +157,13 @@ fn fits(worker: Worker, diary: [Booking], booking: Booking) -> Bool {
     and diary.count(other => other.appointment.day == appointment.day) <= worker.visits_per_day
 }
 
+pub spec fn Workload.can_add(self, needs: Needs) -> Bool {
+  @open + needs.open() <= @worker.capacity and is_keepable(@worker, @bookings + needs.bookings)
+}
+
 pub fn Workload.add(edit self, needs: Needs) {
   require @has_room(needs), @can_keep(needs)
+  proved require @can_add(needs)  // So the check above never fails.
   claim @open == old @open + needs.open() and @bookings == old @bookings + needs.bookings
   claim identical(@worker, old @worker)
   claim every demand: Demand {

@@ -39,3 +39,24 @@ proof fn plan_is_within_limits(planner: Planner, id: WorkerId, demand: Demand) {
   prove planned_amount(planner.ledger, sites, planner.moves, id, demand)
     <= range_list(0, sites.size).sum(building => share(sites, planner.loaded, id, demand, building))
 }
+
+spec fn held_share(
+  ledger: Ledger,
+  sites: [Site],
+  worker: Int,
+  demand: Demand,
+  building: Int,
+) -> Int {
+  if ledger.holds(worker, building) { amount_at(sites, building, demand) } else { 0 }
+}
+
+// Some of a worker's buildings ask no more than all of them do.
+proof fn held_so_far(ledger: Ledger, sites: [Site], worker: WorkerId, demand: Demand, count: Int) {
+  require 0 <= count <= sites.size
+  claim range_list(0, count).sum(building => held_share(ledger, sites, worker, demand, building))
+    <= planned_amount(ledger, sites, [], worker, demand)
+
+  prove range_list(0, count).sum(building => held_share(ledger, sites, worker, demand, building))
+    <= range_list(0, sites.size)
+      .sum(building => held_share(ledger, sites, worker, demand, building))
+}
