@@ -3,11 +3,14 @@
 import ./cases { BuildingId, Case, Day, Visit, WorkerId }
 import ./ledger { Lease, Serial }
 
+// The cases of each building, by unit.
+pub type Files = Map<BuildingId, List<Case>>
+
 // From the office to a tablet.
 pub data Orders {
   lease: Lease,
-  files: Map<BuildingId, List<Case>>,  // Every case in each of the lease's buildings, by unit.
-  heard: Day,  // The office has all of this tablet's visits from before this day.
+  files: Files,  // Every case in each of the lease's buildings.
+  heard: Day,    // The office has all of this tablet's visits from before this day.
 }
 
 // From a tablet to the office. It releases every building that's not in the lease it's following.

@@ -4,7 +4,7 @@ part proofs/office
 
 import ./cases { Address, BuildingId, Case, Day, Visit, WorkerId, file_continues }
 import ./ledger { LeaseDays, Ledger, Return }
-import ./messages { Orders, Report }
+import ./messages { Files, Orders, Report }
 import ./planner { Move, Site, planned_amount, will_hold }
 import ./workers { Demand, Needs, Worker, asks_for, can_meet }
 
@@ -164,7 +164,7 @@ pub fn Office.orders(edit self, worker: WorkerId) -> Orders? {
 
   if not @ledger.has_current_lease(worker) { return none }
   lease = @ledger.issue(worker)
-  var files = Map<BuildingId, List<Case>>()
+  var files = Files()
   for at, building in lease.buildings {
     invariant every done in lease.buildings[..at] { files.get(done) == @buildings[done].cases }
 

@@ -1,13 +1,13 @@
 // The rules that a tablet follows. It knows only what its orders told it and what its worker saw.
-import ./cases { Address, BuildingId, Case, Day, Outcome, Visit, WorkerId }
+import ./cases { Address, BuildingId, Case, Day, Outcome, Visit, WorkerId, file_continues }
 import ./ledger { Lease }
-import ./messages { Orders, Report }
+import ./messages { Files, Orders, Report }
 import ./workers { Worker }
 
 pub type Tablet {
   pub readonly worker: Worker,
   pub readonly lease: Lease,
-  pub readonly files: Map<BuildingId, List<Case>> = Map(),
+  pub readonly files: Files = Map(),
 
   // These outlast the lease that they were made under.
   pub readonly unacknowledged: List<Visit> = [],
@@ -32,6 +32,14 @@ pub fn Tablet.receive(edit self, take orders: Orders) {
     @unacknowledged.has(visit) or visit.day < (old orders).heard
   }
 
+  // The worker has each building that was sent, with its appointments and its whole history. All
+  // that's added is their own visits that the office may not have.
+  claim if (old orders).lease.serial > (old @lease).serial {
+    are_updated(@files, (old orders).files, @unacknowledged)
+  } else {
+    identical(self, old self)
+  }
+
   // Going back to an older lease would undo a release.
   if orders.lease.serial <= @lease.serial { return }
 
@@ -39,10 +47,37 @@ pub fn Tablet.receive(edit self, take orders: Orders) {
   @lease = lease
   @files = files
   @unacknowledged.retain(visit => visit.day >= heard)
-  for visit in @unacknowledged { add_to_file(edit @files, visit) }
+  for at, visit in @unacknowledged {
+    invariant are_updated(@files, (old orders).files, @unacknowledged[..at])
+
+    add_to_file(edit @files, visit)
+  }
 }
 
-fn add_to_file(edit files: Map<BuildingId, List<Case>>, visit: Visit) {
+// Whether `files` are the earlier ones, with just those of the visits that belong in them added.
+pub spec fn are_updated(files: Files, earlier: Files, visits: [Visit]) -> Bool {
+  (every building: BuildingId {
+    files.has(building) == earlier.has(building)
+      and if files.has(building) { file_continues(files[building], earlier[building]) }
+  })
+    and every address: Address {
+      every visit: Visit {
+        is_filed_at(files, address, visit)
+          == (is_filed_at(earlier, address, visit)
+            or (visits.has(visit) and visit.address == address and earlier.has(address.building)))
+      }
+    }
+}
+
+pub spec fn is_filed_at(files: Files, address: Address, visit: Visit) -> Bool {
+  files.get(address.building) is some(file)
+    and address.unit < file.size
+    and file[address.unit].visits.has(visit)
+}
+
+fn add_to_file(edit files: Files, visit: Visit) {
+  claim are_updated(files, old files, [visit])
+
   if edit files.get(visit.address.building) is some(file) {
     _ = file[visit.address.unit].record(visit)
   }
@@ -104,6 +139,9 @@ fn urgency(case: Case, today: Day) -> (Int, Int) {
 }
 
 pub fn Tablet.record(edit self, address: Address, today: Day, outcome: Outcome) -> Visit {
+  claim result == Visit { address, day: today, worker: @lease.worker, outcome }
+  claim are_updated(@files, old @files, [result])
+
   visit = Visit { address, day: today, worker: @lease.worker, outcome }
   add_to_file(edit @files, visit)
   @unacknowledged.push(visit)
