@@ -62,6 +62,15 @@ pub spec fn is_on_file(buildings: [Building], visit: Visit) -> Bool {
     and buildings[building].cases[unit].visits.has(visit)
 }
 
+// No case has a visit to some other address.
+pub spec fn are_filed_by_address(buildings: [Building]) -> Bool {
+  every id, building in buildings {
+    every unit, case in building.cases {
+      every visit in case.visits { visit.address.building == id and visit.address.unit == unit }
+    }
+  }
+}
+
 // Every visit is kept, whoever holds its building now.
 pub fn Office.receive(edit self, report: Report) -> List<Event> {
   claim every visit: Visit {
@@ -69,10 +78,16 @@ pub fn Office.receive(edit self, report: Report) -> List<Event> {
   }
 
   claim all_continue(@buildings, old @buildings)
+  claim if are_filed_by_address(old @buildings) { are_filed_by_address(@buildings) }
   claim @ledger.honors(old @ledger) and @ledger.today == old @ledger.today
   claim every id, contact in @ledger.contacts {
     contact.following == (old @ledger).contacts[id].following
       or (id == report.worker and contact.following == report.following)
+  }
+
+  claim every id, contact in @ledger.contacts {
+    earlier = (old @ledger).contacts[id].heard
+    contact.heard == if id == report.worker { max(earlier, report.date) } else { earlier }
   }
 
   if report.date > @ledger.contacts[report.worker].heard { _ = @in_touch.add(report.worker) }
@@ -86,6 +101,7 @@ pub fn Office.receive(edit self, report: Report) -> List<Event> {
     }
 
     invariant all_continue(@buildings, old @buildings)
+    invariant if are_filed_by_address(old @buildings) { are_filed_by_address(@buildings) }
 
     address = visit.address
     edit case = @buildings[address.building].cases[address.unit]
@@ -101,6 +117,7 @@ pub fn Office.receive(edit self, report: Report) -> List<Event> {
 
 pub fn Office.start_day(edit self) -> List<Event> {
   claim @ledger.honors(old @ledger) and @ledger.contacts == old @ledger.contacts
+  claim @ledger.today == old @ledger.today + 1
 
   returns = @ledger.start_day()
   sites = @buildings.map(building => Site {
@@ -151,8 +168,11 @@ fn carry_out(edit ledger: Ledger, move: Move) {
 // Returns none for a tablet that has been silent for so long that a lease would be no use to it.
 pub fn Office.orders(edit self, worker: WorkerId) -> Orders? {
   claim @ledger.honors(old @ledger) and @ledger.contacts == old @ledger.contacts
+  claim @ledger.today == old @ledger.today
   claim if result is some(orders) {
-    orders.lease.worker == worker and @ledger.backs(orders.lease)
+    orders.lease.worker == worker
+      and @ledger.backs(orders.lease)
+      and orders.heard == @ledger.contacts[worker].heard
   }
 
   // Each building goes out whole, with its appointments and every visit that the office knows of.

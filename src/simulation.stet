@@ -5,7 +5,7 @@ import ./cases { Address, Day, Visit, WorkerId }
 import ./ledger { Ledger }
 import ./messages { Orders, Report }
 import ./network { Channel, Faults }
-import ./office { Event, Office }
+import ./office { Event, Office, are_filed_by_address, is_on_file }
 import ./scenario { Scenario }
 import ./tablet { Tablet }
 
@@ -27,9 +27,58 @@ pub type Simulation {
   pub readonly office: Office,
   pub readonly stations: List<Station>,
   rng: Rng,
+  made: ProofOnly<List<Visit>> = proof_only([]),  // Every visit that a worker has made.
 }
   claim @stations.size == @office.ledger.contacts.size
   claim every id, station in @stations { is_accounted_for(station, id, @office.ledger) }
+
+  // A visit that was made is at the office or still on its tablet, and no other is anywhere.
+  claim every visit in @made {
+    is_on_file(@office.buildings, visit)
+      or (visit.worker < @stations.size
+        and @stations[visit.worker].tablet.unacknowledged.has(visit))
+  }
+  claim every visit: Visit {
+    if is_on_file(@office.buildings, visit) {
+      @made.has(visit) or is_on_file(@scenario.buildings, visit)
+    }
+  }
+  claim if are_filed_by_address(@scenario.buildings) { are_filed_by_address(@office.buildings) }
+  claim every id, station in @stations { carries_only(station, id, @made) }
+
+  claim every id, station in @stations { acknowledges_truly(station, id, @office) }
+  claim are_dated_by(@stations, @office.ledger, @office.ledger.today + 1)
+
+spec fn carries_only(station: Station, id: Int, made: [Visit]) -> Bool {
+  (every visit in station.tablet.unacknowledged { visit.worker == id and made.has(visit) })
+    and every parcel in station.uplink.parcels {
+      every visit in parcel.message.visits { made.has(visit) }
+    }
+}
+
+// The office has all of the tablet's visits from before any day that it acknowledges, since a
+// report has all of them from before its date.
+spec fn acknowledges_truly(station: Station, id: Int, office: Office) -> Bool {
+  heard = office.ledger.contacts[id].heard
+  visits = station.tablet.unacknowledged
+  (every visit in visits {
+    if visit.day < heard { is_on_file(office.buildings, visit) }
+  })
+    and (every parcel in station.uplink.parcels {
+      every visit in visits {
+        if visit.day < parcel.message.date { parcel.message.visits.has(visit) }
+      }
+    })
+    and (every parcel in station.downlink.parcels { parcel.message.heard <= heard })
+}
+
+// No report has a later date than this, so none can seem to cover a visit that's made on this day.
+spec fn are_dated_by(stations: [Station], ledger: Ledger, day: Int) -> Bool {
+  every id, station in stations {
+    ledger.contacts[id].heard <= day
+      and every parcel in station.uplink.parcels { parcel.message.date <= day }
+  }
+}
 
 // The ledger backs every lease that the tablet has or may yet get, and the office never hears of a
 // release that the tablet hasn't made.
@@ -76,6 +125,8 @@ pub fn Simulation.run_day(edit self) -> DayLog {
     }
   }
 
+  claim @made == old @made + result.caseloads.flat_map(caseload => caseload.visits)
+
   today = @office.ledger.today + 1
 
   // The tablets are loaded at the office for the first day, with no network in between.
@@ -85,11 +136,16 @@ pub fn Simulation.run_day(edit self) -> DayLog {
   var events = List<Event>()
   for id in 0..@stations.size { events.append(@upload(id, today, online[id], faults)) }
   events.append(@office.start_day())
-  for id in 0..@stations.size { @download(id, today, online[id], faults) }
+  for id in 0..@stations.size {
+    invariant are_dated_by(@stations, @office.ledger, @office.ledger.today)
+
+    @download(id, today, online[id], faults)
+  }
 
   var caseloads = List<Caseload>()
   for id in 0..@stations.size {
-    invariant caseloads.size == id
+    invariant caseloads.size == id and are_dated_by(@stations, @office.ledger, @office.ledger.today)
+    invariant @made == old @made + caseloads.flat_map(caseload => caseload.visits)
     invariant every worker, caseload in caseloads {
       is_in_custody(caseload, worker, @office.ledger)
     }
@@ -108,6 +164,9 @@ fn Simulation.upload(
   is_online: Bool,
   faults: Faults,
 ) -> List<Event> {
+  proved require today == @office.ledger.today + 1
+  claim @office.ledger.today == old @office.ledger.today
+
   edit station = @stations[id]
   if is_online {
     station.uplink.send(station.tablet.report(today), today, faults, edit @rng)
@@ -119,6 +178,9 @@ fn Simulation.upload(
 }
 
 fn Simulation.download(edit self, id: WorkerId, today: Day, is_online: Bool, faults: Faults) {
+  proved require are_dated_by(@stations, @office.ledger, @office.ledger.today)
+  claim are_dated_by(@stations, @office.ledger, @office.ledger.today)
+
   edit station = @stations[id]
   if @office.orders(id) is some(orders) { station.downlink.send(orders, today, faults, edit @rng) }
   if not is_online { return }
@@ -132,25 +194,42 @@ spec fn is_in_custody(caseload: Caseload, id: Int, ledger: Ledger) -> Bool {
 }
 
 fn Simulation.work(edit self, id: WorkerId, was_online: Bool) -> Caseload {
+  proved require are_dated_by(@stations, @office.ledger, @office.ledger.today)
+  claim are_dated_by(@stations, @office.ledger, @office.ledger.today)
   claim identical(@office, old @office) and is_in_custody(result, id, @office.ledger)
+  claim @made == old @made + result.visits
 
   today = @office.ledger.today
   edit tablet = @stations[id].tablet
   addresses = tablet.active_list(today)
   var visits = List<Visit>()
   for address in tablet.route(today) {
+    invariant tablet.unacknowledged == (old @stations)[id].tablet.unacknowledged + visits
+    invariant every visit in visits { visit.day == today and visit.worker == id }
+
     has_appointment = tablet.case(address).upcoming_appointment(today) is not none
     household = @scenario.households[address.building][address.unit]
     visits.push(tablet.record(address, today, household.answer(has_appointment, edit @rng)))
   }
 
+  @made = proof_only(@made + visits)
   Caseload { was_online, expires: tablet.lease.expires, addresses, visits }
 }
 
 // When the census is over, the tablets come back to the office, which reads what they still hold.
 pub fn Simulation.hand_in(edit self) -> List<Event> {
+  // The office ends up with every visit that was made.
+  claim every visit in @made { is_on_file(@office.buildings, visit) }
+
   date = @office.ledger.today + 1
   var events = List<Event>()
-  for station in @stations { events.append(@office.receive(station.tablet.report(date))) }
+  for id, station in @stations {
+    invariant every done in @stations[..id] {
+      every visit in done.tablet.unacknowledged { is_on_file(@office.buildings, visit) }
+    }
+
+    events.append(@office.receive(station.tablet.report(date)))
+  }
+
   events
 }

@@ -20,6 +20,9 @@ pub fn Tablet.new(id: WorkerId, worker: Worker) -> Tablet {
 pub fn Tablet.case(self, address: Address) -> read Case { @files[address.building][address.unit] }
 
 pub fn Tablet.report(self, today: Day) -> Report {
+  claim result.visits == @unacknowledged and result.date == today
+  claim result.worker == @lease.worker and result.following == @lease.serial
+
   Report { worker: @lease.worker, date: today, following: @lease.serial, visits: @unacknowledged }
 }
 
@@ -31,6 +34,8 @@ pub fn Tablet.receive(edit self, take orders: Orders) {
   claim every visit in old @unacknowledged {
     @unacknowledged.has(visit) or visit.day < (old orders).heard
   }
+
+  claim every visit in @unacknowledged { (old @unacknowledged).has(visit) }
 
   // The worker has each building that was sent, with its appointments and its whole history. All
   // that's added is their own visits that the office may not have.
@@ -140,6 +145,7 @@ fn urgency(case: Case, today: Day) -> (Int, Int) {
 
 pub fn Tablet.record(edit self, address: Address, today: Day, outcome: Outcome) -> Visit {
   claim result == Visit { address, day: today, worker: @lease.worker, outcome }
+  claim @unacknowledged == old @unacknowledged + [result]
   claim are_updated(@files, old @files, [result])
 
   visit = Visit { address, day: today, worker: @lease.worker, outcome }
