@@ -58,11 +58,17 @@ pub spec fn Ledger.backs(self, lease: Lease) -> Bool {
   lease.worker < @contacts.size
     and lease.serial < @next_serial
     and lease.expires <= @contacts[lease.worker].expires
-    and if lease.expires >= @today and lease.serial >= @contacts[lease.worker].following {
+    and if @is_live(lease) {
       every building in lease.buildings {
         building < @custody.size and reserves(@custody[building], lease)
       }
     }
+}
+
+pub spec fn Ledger.is_live(self, lease: Lease) -> Bool {
+  lease.worker < @contacts.size
+    and lease.expires >= @today
+    and lease.serial >= @contacts[lease.worker].following
 }
 
 pub spec fn Ledger.holds(self, worker: Int, building: Int) -> Bool {
@@ -79,10 +85,12 @@ pub spec fn reserves(custody: Custody, lease: Lease) -> Bool {
   }
 }
 
-// No change to the ledger may go back on a lease.
+// No change to the ledger may go back on a lease, or revive one that's dead.
 pub spec fn Ledger.honors(self, earlier: Ledger) -> Bool {
   @contacts.size == earlier.contacts.size and every lease: Lease {
-    if earlier.backs(lease) { @backs(lease) }
+    if earlier.backs(lease) {
+      @backs(lease) and (earlier.is_live(lease) or not @is_live(lease))
+    }
   }
 }
 

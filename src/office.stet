@@ -3,7 +3,7 @@
 part proofs/office
 
 import ./cases { Address, BuildingId, Case, Day, Visit, WorkerId, file_continues }
-import ./ledger { LeaseDays, Ledger, Return }
+import ./ledger { Lease, LeaseDays, Ledger, Return }
 import ./messages { Files, Orders, Report }
 import ./planner { Move, Site, planned_amount, will_hold }
 import ./workers { Demand, Needs, Worker, asks_for, can_meet }
@@ -22,7 +22,11 @@ pub type Office {
   pub readonly buildings: List<Building>,
   pub readonly ledger: Ledger,
   in_touch: Set<WorkerId> = Set(),  // Those who have sent a new report since the last day started.
+
+  // The buildings as they stood on the last night that each was free to be assigned.
+  pub readonly handed_over: ProofOnly<List<Building>>,
 }
+  claim @ledger.custody.size == @buildings.size and all_continue(@buildings, @handed_over)
   claim are_within_limits(@workers, @buildings, @ledger)
 
 // Each worker has room for all that they hold, and can keep all its appointments.
@@ -48,7 +52,8 @@ pub spec fn all_continue(buildings: [Building], earlier: [Building]) -> Bool {
 }
 
 pub fn Office.new(workers: [Worker], buildings: [Building], lease_days: LeaseDays) -> Office {
-  Office { workers, buildings, ledger: Ledger(buildings.size, workers.size, lease_days) }
+  ledger = Ledger(buildings.size, workers.size, lease_days)
+  Office { workers, buildings, ledger, handed_over: proof_only(buildings) }
 }
 
 pub fn Office.case(self, address: Address) -> read Case {
@@ -119,7 +124,31 @@ pub fn Office.start_day(edit self) -> List<Event> {
   claim @ledger.honors(old @ledger) and @ledger.contacts == old @ledger.contacts
   claim @ledger.today == old @ledger.today + 1
 
+  // A building goes to a new worker with all that the office knows of it.
+  claim every id, building in @buildings {
+    every worker: WorkerId {
+      if @ledger.holds(worker, id) and not (old @ledger).holds(worker, id) {
+        @handed_over[id].cases == building.cases
+      }
+    }
+  }
+
+  claim all_continue(@handed_over, old @handed_over)
+  claim every lease: Lease {
+    if (old @ledger).backs(lease) and @ledger.is_live(lease) {
+      every building in lease.buildings {
+        identical(@handed_over[building], (old @handed_over)[building])
+      }
+    }
+  }
+
   returns = @ledger.start_day()
+  @handed_over = proof_only(
+    range_list(0, @buildings.size).map(id => {
+      if @ledger.custody[id] is :free { @buildings[id] } else { @handed_over[id] }
+    })
+  )
+
   sites = @buildings.map(building => Site {
     neighborhood: building.neighborhood,
     needs: Needs.of(building.cases, @ledger.today),
@@ -135,6 +164,10 @@ pub fn Office.start_day(edit self) -> List<Event> {
   moves = planner.plan(@ledger, @workers, sites, @in_touch)
   spec before = @ledger
   for at, move in moves {
+    invariant @ledger.custody.size == before.custody.size and every id, custody in @ledger.custody {
+      custody == before.custody[id] or before.custody[id] is :free or custody is :recalled(_)
+    }
+
     invariant every building in 0..@buildings.size {
       every worker: WorkerId {
         if @ledger.holds(worker, building) { will_hold(before, moves[..at], building, worker) }

@@ -1,11 +1,11 @@
 // Runs the office and the tablets a day at a time. They share nothing but the messages that the
 // network lets through, and the date.
 import random { Rng }
-import ./cases { Address, Day, Visit, WorkerId }
-import ./ledger { Ledger }
-import ./messages { Orders, Report }
+import ./cases { Address, Day, Visit, WorkerId, file_continues }
+import ./ledger { Lease, Ledger }
+import ./messages { Files, Orders, Report }
 import ./network { Channel, Faults }
-import ./office { Event, Office, are_filed_by_address, is_on_file }
+import ./office { Event, Office, all_continue, are_filed_by_address, is_on_file }
 import ./scenario { Scenario }
 import ./tablet { Tablet }
 
@@ -48,6 +48,33 @@ pub type Simulation {
 
   claim every id, station in @stations { acknowledges_truly(station, id, @office) }
   claim are_dated_by(@stations, @office.ledger, @office.ledger.today + 1)
+
+  // The workers, languages and appointments are the scenario's.
+  claim identical(@office.workers, @scenario.workers)
+  claim all_continue(@office.handed_over, @scenario.buildings)
+  claim every station in @stations { is_briefed(station, @office) }
+
+// Every live lease, on the tablet or on its way, comes with what was handed over.
+spec fn is_briefed(station: Station, office: Office) -> Bool {
+  has_histories(station.tablet.files, station.tablet.lease, office)
+    and every parcel in station.downlink.parcels {
+      has_histories(parcel.message.files, parcel.message.lease, office)
+    }
+}
+
+spec fn has_histories(files: Files, lease: Lease, office: Office) -> Bool {
+  if office.ledger.is_live(lease) {
+    every building in lease.buildings { has_history(files, building, office) }
+  } else {
+    true
+  }
+}
+
+spec fn has_history(files: Files, building: Size, office: Office) -> Bool {
+  building < office.handed_over.size
+    and files.has(building)
+    and file_continues(files[building], office.handed_over[building].cases)
+}
 
 spec fn carries_only(station: Station, id: Int, made: [Visit]) -> Bool {
   (every visit in station.tablet.unacknowledged { visit.worker == id and made.has(visit) })
@@ -125,6 +152,14 @@ pub fn Simulation.run_day(edit self) -> DayLog {
     }
   }
 
+  // A worker has the appointments of each building on their list, and every visit that the office
+  // had when it was assigned.
+  claim result.caseloads.size == @stations.size and every id, caseload in result.caseloads {
+    every address in caseload.addresses {
+      has_history(@stations[id].tablet.files, address.building, @office)
+    }
+  }
+
   claim @made == old @made + result.caseloads.flat_map(caseload => caseload.visits)
 
   today = @office.ledger.today + 1
@@ -148,6 +183,7 @@ pub fn Simulation.run_day(edit self) -> DayLog {
     invariant @made == old @made + caseloads.flat_map(caseload => caseload.visits)
     invariant every worker, caseload in caseloads {
       is_in_custody(caseload, worker, @office.ledger)
+        and is_leased(caseload, @stations[worker].tablet.lease, @office.ledger)
     }
 
     caseloads.push(@work(id, online[id]))
@@ -182,9 +218,19 @@ fn Simulation.download(edit self, id: WorkerId, today: Day, is_online: Bool, fau
   claim are_dated_by(@stations, @office.ledger, @office.ledger.today)
 
   edit station = @stations[id]
-  if @office.orders(id) is some(orders) { station.downlink.send(orders, today, faults, edit @rng) }
+  if @office.orders(id) is some(orders) {
+    prove has_histories(orders.files, orders.lease, @office)
+    station.downlink.send(orders, today, faults, edit @rng)
+  }
+
+  prove is_briefed(station, @office)
   if not is_online { return }
-  for orders in station.downlink.collect(today) { station.tablet.receive(orders) }
+  for orders in station.downlink.collect(today) {
+    invariant has_histories(station.tablet.files, station.tablet.lease, @office)
+
+    prove has_histories(orders.files, orders.lease, @office)
+    station.tablet.receive(orders)
+  }
 }
 
 spec fn is_in_custody(caseload: Caseload, id: Int, ledger: Ledger) -> Bool {
@@ -193,10 +239,21 @@ spec fn is_in_custody(caseload: Caseload, id: Int, ledger: Ledger) -> Bool {
   }
 }
 
+spec fn is_leased(caseload: Caseload, lease: Lease, ledger: Ledger) -> Bool {
+  every address in caseload.addresses {
+    ledger.is_live(lease) and lease.buildings.has(address.building)
+  }
+}
+
 fn Simulation.work(edit self, id: WorkerId, was_online: Bool) -> Caseload {
   proved require are_dated_by(@stations, @office.ledger, @office.ledger.today)
   claim are_dated_by(@stations, @office.ledger, @office.ledger.today)
   claim identical(@office, old @office) and is_in_custody(result, id, @office.ledger)
+  claim is_leased(result, @stations[id].tablet.lease, @office.ledger)
+  claim every other, station in @stations {
+    station.tablet.lease == (old @stations)[other].tablet.lease
+  }
+
   claim @made == old @made + result.visits
 
   today = @office.ledger.today
@@ -206,6 +263,7 @@ fn Simulation.work(edit self, id: WorkerId, was_online: Bool) -> Caseload {
   for address in tablet.route(today) {
     invariant tablet.unacknowledged == (old @stations)[id].tablet.unacknowledged + visits
     invariant every visit in visits { visit.day == today and visit.worker == id }
+    invariant has_histories(tablet.files, tablet.lease, @office)
 
     has_appointment = tablet.case(address).upcoming_appointment(today) is not none
     household = @scenario.households[address.building][address.unit]
