@@ -75,6 +75,14 @@ pub spec fn Ledger.holds(self, worker: Int, building: Int) -> Bool {
   0 <= building < @custody.size and @custody[building] is :held(holder) and holder == worker
 }
 
+// Whether a report that the worker follows the lease with this serial releases the building.
+pub spec fn Ledger.releases(self, worker: Int, following: Int, building: Int) -> Bool {
+  0 <= building < @custody.size
+    and @custody[building] is :recalled(recall)
+    and recall.worker == worker
+    and following >= recall.first_serial
+}
+
 pub spec fn reserves(custody: Custody, lease: Lease) -> Bool {
   match custody {
     :free => false
@@ -116,16 +124,33 @@ pub fn Ledger.hear(edit self, worker: WorkerId, date: Day, following: Serial) {
 // Buildings are only freed here, between two days, so none changes hands during a day.
 pub fn Ledger.start_day(edit self) -> List<Return> {
   claim @honors(old self) and @contacts == old @contacts and @today == old @today + 1
+  claim every back in result { is_return(back, old self, self) }
 
   @today += 1
-  var returns = List<Return>()
+  var freed = List<Return>()
   for building in 0..@custody.size {
+    invariant every back in freed { is_return(back, old self, self) }
+    invariant @custody.size == (old @custody).size
+      and every later in building..@custody.size { @custody[later] == (old @custody)[later] }
+
     returned = due_back(building, @custody[building], @contacts, @today) else continue
     @custody[building] = :free
-    returns.push(returned)
+    freed.push(returned)
   }
 
-  returns
+  freed
+}
+
+// The building is free now, and it's only called released if the office has heard so.
+pub spec fn is_return(back: Return, earlier: Ledger, ledger: Ledger) -> Bool {
+  back.building < ledger.custody.size
+    and ledger.custody[back.building] is :free
+    and (back.cause is :expired or earlier.has_release(back))
+}
+
+pub spec fn Ledger.has_release(self, back: Return) -> Bool {
+  back.worker < @contacts.size
+    and @releases(back.worker, @contacts[back.worker].following, back.building)
 }
 
 fn due_back(building: BuildingId, custody: Custody, contacts: [Contact], today: Day) -> Return? {

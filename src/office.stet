@@ -82,6 +82,7 @@ pub fn Office.receive(edit self, report: Report) -> List<Event> {
     is_on_file(@buildings, visit) == (is_on_file(old @buildings, visit) or report.visits.has(visit))
   }
 
+  claim every event in result { event is :late(_) | :conflict(_) }
   claim all_continue(@buildings, old @buildings)
   claim if are_filed_by_address(old @buildings) { are_filed_by_address(@buildings) }
   claim @ledger.honors(old @ledger) and @ledger.today == old @ledger.today
@@ -133,6 +134,20 @@ pub fn Office.start_day(edit self) -> List<Event> {
     }
   }
 
+  claim every event in result {
+    if event is :returned(back) and back.cause is :released {
+      (old @ledger).has_release(back)
+        and @handed_over[back.building].cases == @buildings[back.building].cases
+    }
+  }
+
+  // A new recall can't be answered by a report that has already been sent.
+  claim every id, custody in @ledger.custody {
+    if custody is :recalled(recall) {
+      custody == (old @ledger).custody[id] or recall.first_serial >= (old @ledger).next_serial
+    }
+  }
+
   claim all_continue(@handed_over, old @handed_over)
   claim every lease: Lease {
     if (old @ledger).backs(lease) and @ledger.is_live(lease) {
@@ -166,6 +181,12 @@ pub fn Office.start_day(edit self) -> List<Event> {
   for at, move in moves {
     invariant @ledger.custody.size == before.custody.size and every id, custody in @ledger.custody {
       custody == before.custody[id] or before.custody[id] is :free or custody is :recalled(_)
+    }
+
+    invariant @ledger.next_serial == before.next_serial and every id, custody in @ledger.custody {
+      if custody is :recalled(recall) {
+        custody == before.custody[id] or recall.first_serial == before.next_serial
+      }
     }
 
     invariant every building in 0..@buildings.size {

@@ -53,6 +53,22 @@ pub type Simulation {
   claim identical(@office.workers, @scenario.workers)
   claim all_continue(@office.handed_over, @scenario.buildings)
   claim every station in @stations { is_briefed(station, @office) }
+  claim every id, station in @stations { releases_with_history(station, id, @office) }
+
+// A release never arrives ahead of a visit to its building.
+spec fn releases_with_history(station: Station, id: Int, office: Office) -> Bool {
+  ledger = office.ledger
+  every visit in station.tablet.unacknowledged {
+    building = visit.address.building
+    (not ledger.releases(id, ledger.contacts[id].following, building)
+        or is_on_file(office.buildings, visit))
+      and every parcel in station.uplink.parcels {
+        if ledger.releases(id, parcel.message.following, building) {
+          parcel.message.visits.has(visit)
+        }
+      }
+  }
+}
 
 // Every live lease, on the tablet or on its way, comes with what was handed over.
 spec fn is_briefed(station: Station, office: Office) -> Bool {
@@ -160,6 +176,17 @@ pub fn Simulation.run_day(edit self) -> DayLog {
     }
   }
 
+  // After a release, that's every visit that the last worker made there.
+  claim every event in result.events {
+    if event is :returned(back) and back.cause is :released {
+      every visit in old @made {
+        if visit.worker == back.worker and visit.address.building == back.building {
+          is_on_file(@office.handed_over, visit)
+        }
+      }
+    }
+  }
+
   claim @made == old @made + result.caseloads.flat_map(caseload => caseload.visits)
 
   today = @office.ledger.today + 1
@@ -169,7 +196,12 @@ pub fn Simulation.run_day(edit self) -> DayLog {
   online = @scenario.coverage.map(coverage => today == 1 or coverage.connects(today, edit @rng))
 
   var events = List<Event>()
-  for id in 0..@stations.size { events.append(@upload(id, today, online[id], faults)) }
+  for id in 0..@stations.size {
+    invariant every event in events { event is :late(_) | :conflict(_) }
+
+    events.append(@upload(id, today, online[id], faults))
+  }
+
   events.append(@office.start_day())
   for id in 0..@stations.size {
     invariant are_dated_by(@stations, @office.ledger, @office.ledger.today)
@@ -202,6 +234,7 @@ fn Simulation.upload(
 ) -> List<Event> {
   proved require today == @office.ledger.today + 1
   claim @office.ledger.today == old @office.ledger.today
+  claim every event in result { event is :late(_) | :conflict(_) }
 
   edit station = @stations[id]
   if is_online {
@@ -262,7 +295,10 @@ fn Simulation.work(edit self, id: WorkerId, was_online: Bool) -> Caseload {
   var visits = List<Visit>()
   for address in tablet.route(today) {
     invariant tablet.unacknowledged == (old @stations)[id].tablet.unacknowledged + visits
-    invariant every visit in visits { visit.day == today and visit.worker == id }
+    invariant every visit in visits {
+      visit.day == today and visit.worker == id and addresses.has(visit.address)
+    }
+
     invariant has_histories(tablet.files, tablet.lease, @office)
 
     has_appointment = tablet.case(address).upcoming_appointment(today) is not none
