@@ -57,6 +57,7 @@ pub type Ledger {
 pub spec fn Ledger.backs(self, lease: Lease) -> Bool {
   lease.worker < @contacts.size
     and lease.serial < @next_serial
+    and lease.buildings.all_distinct(building => building)
     and lease.expires <= @contacts[lease.worker].expires
     and if @is_live(lease) {
       every building in lease.buildings {

@@ -44,6 +44,10 @@ pub type Simulation {
     }
   }
   claim if are_filed_by_address(@scenario.buildings) { are_filed_by_address(@office.buildings) }
+
+  // No two visits look alike, so none is mistaken for a copy of another.
+  claim @made.all_distinct(visit => visit)
+    and every visit in @made { visit.day <= @office.ledger.today }
   claim every id, station in @stations { carries_only(station, id, @made) }
 
   claim every id, station in @stations { acknowledges_truly(station, id, @office) }
@@ -212,6 +216,7 @@ pub fn Simulation.run_day(edit self) -> DayLog {
   var caseloads = List<Caseload>()
   for id in 0..@stations.size {
     invariant caseloads.size == id and are_dated_by(@stations, @office.ledger, @office.ledger.today)
+    invariant every visit in @made { visit.day < today or visit.worker < id }
     invariant @made == old @made + caseloads.flat_map(caseload => caseload.visits)
     invariant every worker, caseload in caseloads {
       is_in_custody(caseload, worker, @office.ledger)
@@ -280,6 +285,11 @@ spec fn is_leased(caseload: Caseload, lease: Lease, ledger: Ledger) -> Bool {
 
 fn Simulation.work(edit self, id: WorkerId, was_online: Bool) -> Caseload {
   proved require are_dated_by(@stations, @office.ledger, @office.ledger.today)
+  proved require every visit in @made { visit.day < @office.ledger.today or visit.worker < id }
+  claim every visit in result.visits {
+    visit.day == @office.ledger.today and visit.worker == id and result.addresses.has(visit.address)
+  }
+
   claim are_dated_by(@stations, @office.ledger, @office.ledger.today)
   claim identical(@office, old @office) and is_in_custody(result, id, @office.ledger)
   claim is_leased(result, @stations[id].tablet.lease, @office.ledger)
@@ -293,7 +303,9 @@ fn Simulation.work(edit self, id: WorkerId, was_online: Bool) -> Caseload {
   edit tablet = @stations[id].tablet
   addresses = tablet.active_list(today)
   var visits = List<Visit>()
-  for address in tablet.route(today) {
+  route = tablet.route(today)
+  for at, address in route {
+    invariant visits.size == at and every done, visit in visits { visit.address == route[done] }
     invariant tablet.unacknowledged == (old @stations)[id].tablet.unacknowledged + visits
     invariant every visit in visits {
       visit.day == today and visit.worker == id and addresses.has(visit.address)

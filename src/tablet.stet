@@ -97,8 +97,25 @@ pub fn Tablet.active_list(self, today: Day) -> List<Address> {
         and is_open_in(@files[address.building], address.unit))
   }
 
+  claim if @lease.buildings.all_distinct(building => building) {
+    result.all_distinct(address => address)
+  }
+
   if today > @lease.expires { return [] }
-  @lease.buildings.flat_map(building => open_addresses(building, @files[building]))
+  var active = List<Address>()
+  for at, building in @lease.buildings {
+    invariant every address: Address {
+      active.has(address)
+        == (@lease.buildings[..at].has(address.building)
+          and is_open_in(@files[address.building], address.unit))
+    }
+
+    invariant if @lease.buildings.all_distinct(one => one) { active.all_distinct(one => one) }
+
+    active.append(open_addresses(building, @files[building]))
+  }
+
+  active
 }
 
 pub spec fn is_open_in(file: [Case], unit: Size) -> Bool {
@@ -109,6 +126,8 @@ fn open_addresses(building: BuildingId, file: [Case]) -> List<Address> {
   claim every address: Address {
     result.has(address) == (address.building == building and is_open_in(file, address.unit))
   }
+
+  claim result.all_distinct(address => address)
 
   var addresses = List<Address>()
   for unit, case in file {
@@ -121,10 +140,23 @@ fn open_addresses(building: BuildingId, file: [Case]) -> List<Address> {
 // The day's calls: appointments in order of their hours, and then the least visited addresses.
 pub fn Tablet.route(self, today: Day) -> List<Address> {
   claim every address in result { @active_list(today).has(address) }
+  claim if @lease.buildings.all_distinct(building => building) {
+    result.all_distinct(address => address)
+  }
 
   if @worker.days_off.has(today) { return [] }
-  var route = @active_list(today).filter(address => may_call(@worker, @case(address), today))
+  active = @active_list(today)
+  var route = List<Address>()
+  for at, address in active {
+    invariant every earlier in route { active[..at].has(earlier) }
+    invariant if active.all_distinct(one => one) { route.all_distinct(one => one) }
+
+    if may_call(@worker, @case(address), today) { route.push(address) }
+  }
+
+  spec unsorted = route
   route.sort_by(address => urgency(@case(address), today))
+  proof permutation_distinct(unsorted, route, address => address)
   route.truncate(min(route.size, @worker.visits_per_day))
   route
 }
