@@ -229,6 +229,14 @@ pub fn Office.orders(edit self, worker: WorkerId) -> Orders? {
       and orders.heard == @ledger.contacts[worker].heard
   }
 
+  // The lease lists exactly the buildings that the worker holds.
+  claim (result is not none) == @ledger.has_current_lease(worker)
+  claim if result is some(orders) {
+    every building: BuildingId {
+      orders.lease.buildings.has(building) == @ledger.holds(worker, building)
+    }
+  }
+
   // Each building goes out whole, with its appointments and every visit that the office knows of.
   claim if result is some(orders) {
     every building in orders.lease.buildings {

@@ -7,7 +7,7 @@ import ./messages { Files, Orders, Report }
 import ./network { Channel, Faults }
 import ./office { Event, Office, all_continue, are_filed_by_address, is_on_file }
 import ./scenario { Scenario }
-import ./tablet { Tablet }
+import ./tablet { Tablet, files_continue, is_open_in }
 
 // One worker's day.
 pub data Caseload {
@@ -172,6 +172,11 @@ pub fn Simulation.run_day(edit self) -> DayLog {
     }
   }
 
+  // A list has the whole of each building that the tablet has a lease on, but for closed addresses.
+  claim every id, caseload in result.caseloads {
+    id < @stations.size and is_whole(caseload, @stations[id].tablet, result.day)
+  }
+
   // A worker has the appointments of each building on their list, and every visit that the office
   // had when it was assigned.
   claim result.caseloads.size == @stations.size and every id, caseload in result.caseloads {
@@ -218,6 +223,10 @@ pub fn Simulation.run_day(edit self) -> DayLog {
     invariant caseloads.size == id and are_dated_by(@stations, @office.ledger, @office.ledger.today)
     invariant every visit in @made { visit.day < today or visit.worker < id }
     invariant @made == old @made + caseloads.flat_map(caseload => caseload.visits)
+    invariant every worker, caseload in caseloads {
+      is_whole(caseload, @stations[worker].tablet, today)
+    }
+
     invariant every worker, caseload in caseloads {
       is_in_custody(caseload, worker, @office.ledger)
         and is_leased(caseload, @stations[worker].tablet.lease, @office.ledger)
@@ -277,6 +286,16 @@ spec fn is_in_custody(caseload: Caseload, id: Int, ledger: Ledger) -> Bool {
   }
 }
 
+spec fn is_whole(caseload: Caseload, tablet: Tablet, today: Day) -> Bool {
+  today > tablet.lease.expires or every address: Address {
+    if tablet.lease.buildings.has(address.building)
+        and tablet.files.get(address.building) is some(file)
+        and is_open_in(file, address.unit) {
+      caseload.addresses.has(address)
+    }
+  }
+}
+
 spec fn is_leased(caseload: Caseload, lease: Lease, ledger: Ledger) -> Bool {
   every address in caseload.addresses {
     ledger.is_live(lease) and lease.buildings.has(address.building)
@@ -293,8 +312,9 @@ fn Simulation.work(edit self, id: WorkerId, was_online: Bool) -> Caseload {
   claim are_dated_by(@stations, @office.ledger, @office.ledger.today)
   claim identical(@office, old @office) and is_in_custody(result, id, @office.ledger)
   claim is_leased(result, @stations[id].tablet.lease, @office.ledger)
+  claim is_whole(result, @stations[id].tablet, @office.ledger.today)
   claim every other, station in @stations {
-    station.tablet.lease == (old @stations)[other].tablet.lease
+    other == id or identical(station, (old @stations)[other])
   }
 
   claim @made == old @made + result.visits
@@ -312,6 +332,7 @@ fn Simulation.work(edit self, id: WorkerId, was_online: Bool) -> Caseload {
     }
 
     invariant has_histories(tablet.files, tablet.lease, @office)
+    invariant files_continue(tablet.files, (old @stations)[id].tablet.files)
 
     has_appointment = tablet.case(address).upcoming_appointment(today) is not none
     household = @scenario.households[address.building][address.unit]

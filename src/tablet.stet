@@ -61,17 +61,20 @@ pub fn Tablet.receive(edit self, take orders: Orders) {
 
 // Whether `files` are the earlier ones, with just those of the visits that belong in them added.
 pub spec fn are_updated(files: Files, earlier: Files, visits: [Visit]) -> Bool {
-  (every building: BuildingId {
+  files_continue(files, earlier) and every address: Address {
+    every visit: Visit {
+      is_filed_at(files, address, visit)
+        == (is_filed_at(earlier, address, visit)
+          or (visits.has(visit) and visit.address == address and earlier.has(address.building)))
+    }
+  }
+}
+
+pub spec fn files_continue(files: Files, earlier: Files) -> Bool {
+  every building: BuildingId {
     files.has(building) == earlier.has(building)
       and if files.has(building) { file_continues(files[building], earlier[building]) }
-  })
-    and every address: Address {
-      every visit: Visit {
-        is_filed_at(files, address, visit)
-          == (is_filed_at(earlier, address, visit)
-            or (visits.has(visit) and visit.address == address and earlier.has(address.building)))
-      }
-    }
+  }
 }
 
 pub spec fn is_filed_at(files: Files, address: Address, visit: Visit) -> Bool {
