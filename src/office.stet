@@ -134,6 +134,7 @@ pub fn Office.start_day(edit self) -> List<Event> {
     }
   }
 
+  // A release is only announced once it has been reported.
   claim every event in result {
     if event is :returned(back) and back.cause is :released {
       (old @ledger).has_release(back)
@@ -148,6 +149,7 @@ pub fn Office.start_day(edit self) -> List<Event> {
     }
   }
 
+  // What was handed over only grows, and stays as it is while a tablet may have the building.
   claim all_continue(@handed_over, old @handed_over)
   claim every lease: Lease {
     if (old @ledger).backs(lease) and @ledger.is_live(lease) {

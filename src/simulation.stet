@@ -1,5 +1,7 @@
 // Runs the office and the tablets a day at a time. They share nothing but the messages that the
 // network lets through, and the date.
+part proofs/simulation
+
 import random { Rng }
 import ./cases { Address, Day, Visit, WorkerId, file_continues }
 import ./ledger { Lease, Ledger }
@@ -29,118 +31,39 @@ pub type Simulation {
   rng: Rng,
   made: ProofOnly<List<Visit>> = proof_only([]),  // Every visit that a worker has made.
 }
+  // The workers, languages and appointments are the scenario's.
+  claim identical(@office.workers, @scenario.workers)
+  claim all_continue(@office.handed_over, @scenario.buildings)
+
+  // The ledger knows of every building that a tablet may be working on.
   claim @stations.size == @office.ledger.contacts.size
   claim every id, station in @stations { is_accounted_for(station, id, @office.ledger) }
 
-  // A visit that was made is at the office or still on its tablet, and no other is anywhere.
+  // A building's history travels with it, out to a tablet and back.
+  claim every station in @stations { is_briefed(station, @office) }
+  claim every id, station in @stations { releases_with_history(station, id, @office) }
+
+  // No visit is lost. It's at the office, or still on its tablet.
   claim every visit in @made {
     is_on_file(@office.buildings, visit)
       or (visit.worker < @stations.size
         and @stations[visit.worker].tablet.unacknowledged.has(visit))
   }
+  claim every id, station in @stations { acknowledges_truly(station, id, @office) }
+  claim are_dated_by(@stations, @office.ledger, @office.ledger.today + 1)
+
+  // No two visits look alike, so none is mistaken for a copy of another.
+  claim @made.all_distinct(visit => visit)
+  claim every visit in @made { visit.day <= @office.ledger.today }
+
+  // The office gains no visit that wasn't made, and files none under another address.
   claim every visit: Visit {
     if is_on_file(@office.buildings, visit) {
       @made.has(visit) or is_on_file(@scenario.buildings, visit)
     }
   }
   claim if are_filed_by_address(@scenario.buildings) { are_filed_by_address(@office.buildings) }
-
-  // No two visits look alike, so none is mistaken for a copy of another.
-  claim @made.all_distinct(visit => visit)
-    and every visit in @made { visit.day <= @office.ledger.today }
   claim every id, station in @stations { carries_only(station, id, @made) }
-
-  claim every id, station in @stations { acknowledges_truly(station, id, @office) }
-  claim are_dated_by(@stations, @office.ledger, @office.ledger.today + 1)
-
-  // The workers, languages and appointments are the scenario's.
-  claim identical(@office.workers, @scenario.workers)
-  claim all_continue(@office.handed_over, @scenario.buildings)
-  claim every station in @stations { is_briefed(station, @office) }
-  claim every id, station in @stations { releases_with_history(station, id, @office) }
-
-// A release never arrives ahead of a visit to its building.
-spec fn releases_with_history(station: Station, id: Int, office: Office) -> Bool {
-  ledger = office.ledger
-  every visit in station.tablet.unacknowledged {
-    building = visit.address.building
-    (not ledger.releases(id, ledger.contacts[id].following, building)
-        or is_on_file(office.buildings, visit))
-      and every parcel in station.uplink.parcels {
-        if ledger.releases(id, parcel.message.following, building) {
-          parcel.message.visits.has(visit)
-        }
-      }
-  }
-}
-
-// Every live lease, on the tablet or on its way, comes with what was handed over.
-spec fn is_briefed(station: Station, office: Office) -> Bool {
-  has_histories(station.tablet.files, station.tablet.lease, office)
-    and every parcel in station.downlink.parcels {
-      has_histories(parcel.message.files, parcel.message.lease, office)
-    }
-}
-
-spec fn has_histories(files: Files, lease: Lease, office: Office) -> Bool {
-  if office.ledger.is_live(lease) {
-    every building in lease.buildings { has_history(files, building, office) }
-  } else {
-    true
-  }
-}
-
-spec fn has_history(files: Files, building: Size, office: Office) -> Bool {
-  building < office.handed_over.size
-    and files.has(building)
-    and file_continues(files[building], office.handed_over[building].cases)
-}
-
-spec fn carries_only(station: Station, id: Int, made: [Visit]) -> Bool {
-  (every visit in station.tablet.unacknowledged { visit.worker == id and made.has(visit) })
-    and every parcel in station.uplink.parcels {
-      every visit in parcel.message.visits { made.has(visit) }
-    }
-}
-
-// The office has all of the tablet's visits from before any day that it acknowledges, since a
-// report has all of them from before its date.
-spec fn acknowledges_truly(station: Station, id: Int, office: Office) -> Bool {
-  heard = office.ledger.contacts[id].heard
-  visits = station.tablet.unacknowledged
-  (every visit in visits {
-    if visit.day < heard { is_on_file(office.buildings, visit) }
-  })
-    and (every parcel in station.uplink.parcels {
-      every visit in visits {
-        if visit.day < parcel.message.date { parcel.message.visits.has(visit) }
-      }
-    })
-    and (every parcel in station.downlink.parcels { parcel.message.heard <= heard })
-}
-
-// No report has a later date than this, so none can seem to cover a visit that's made on this day.
-spec fn are_dated_by(stations: [Station], ledger: Ledger, day: Int) -> Bool {
-  every id, station in stations {
-    ledger.contacts[id].heard <= day
-      and every parcel in station.uplink.parcels { parcel.message.date <= day }
-  }
-}
-
-// The ledger backs every lease that the tablet has or may yet get, and the office never hears of a
-// release that the tablet hasn't made.
-spec fn is_accounted_for(station: Station, id: Int, ledger: Ledger) -> Bool {
-  lease = station.tablet.lease
-  lease.worker == id
-    and ledger.backs(lease)
-    and ledger.contacts[id].following <= lease.serial
-    and (every parcel in station.uplink.parcels {
-      parcel.message.worker == id and parcel.message.following <= lease.serial
-    })
-    and (every parcel in station.downlink.parcels {
-      parcel.message.lease.worker == id and ledger.backs(parcel.message.lease)
-    })
-}
 
 pub fn Simulation.new(scenario: Scenario) -> Simulation {
   Simulation {
@@ -172,14 +95,14 @@ pub fn Simulation.run_day(edit self) -> DayLog {
     }
   }
 
-  // A list has the whole of each building that the tablet has a lease on, but for closed addresses.
-  claim every id, caseload in result.caseloads {
-    id < @stations.size and is_whole(caseload, @stations[id].tablet, result.day)
+  // A building's open addresses are listed together.
+  claim result.caseloads.size == @stations.size and every id, caseload in result.caseloads {
+    is_whole(caseload, @stations[id].tablet, result.day)
   }
 
   // A worker has the appointments of each building on their list, and every visit that the office
   // had when it was assigned.
-  claim result.caseloads.size == @stations.size and every id, caseload in result.caseloads {
+  claim every id, caseload in result.caseloads {
     every address in caseload.addresses {
       has_history(@stations[id].tablet.files, address.building, @office)
     }
@@ -194,6 +117,11 @@ pub fn Simulation.run_day(edit self) -> DayLog {
         }
       }
     }
+  }
+
+  // The visits that mustn't be lost are the ones in the day's log, and each is to a listed address.
+  claim every caseload in result.caseloads {
+    every visit in caseload.visits { caseload.addresses.has(visit.address) }
   }
 
   claim @made == old @made + result.caseloads.flat_map(caseload => caseload.visits)
@@ -224,11 +152,8 @@ pub fn Simulation.run_day(edit self) -> DayLog {
     invariant every visit in @made { visit.day < today or visit.worker < id }
     invariant @made == old @made + caseloads.flat_map(caseload => caseload.visits)
     invariant every worker, caseload in caseloads {
-      is_whole(caseload, @stations[worker].tablet, today)
-    }
-
-    invariant every worker, caseload in caseloads {
       is_in_custody(caseload, worker, @office.ledger)
+        and is_whole(caseload, @stations[worker].tablet, today)
         and is_leased(caseload, @stations[worker].tablet.lease, @office.ledger)
     }
 
@@ -280,28 +205,6 @@ fn Simulation.download(edit self, id: WorkerId, today: Day, is_online: Bool, fau
   }
 }
 
-spec fn is_in_custody(caseload: Caseload, id: Int, ledger: Ledger) -> Bool {
-  every address in caseload.addresses {
-    address.building < ledger.custody.size and ledger.custody[address.building].worker() == id
-  }
-}
-
-spec fn is_whole(caseload: Caseload, tablet: Tablet, today: Day) -> Bool {
-  today > tablet.lease.expires or every address: Address {
-    if tablet.lease.buildings.has(address.building)
-        and tablet.files.get(address.building) is some(file)
-        and is_open_in(file, address.unit) {
-      caseload.addresses.has(address)
-    }
-  }
-}
-
-spec fn is_leased(caseload: Caseload, lease: Lease, ledger: Ledger) -> Bool {
-  every address in caseload.addresses {
-    ledger.is_live(lease) and lease.buildings.has(address.building)
-  }
-}
-
 fn Simulation.work(edit self, id: WorkerId, was_online: Bool) -> Caseload {
   proved require are_dated_by(@stations, @office.ledger, @office.ledger.today)
   proved require every visit in @made { visit.day < @office.ledger.today or visit.worker < id }
@@ -322,8 +225,8 @@ fn Simulation.work(edit self, id: WorkerId, was_online: Bool) -> Caseload {
   today = @office.ledger.today
   edit tablet = @stations[id].tablet
   addresses = tablet.active_list(today)
-  var visits = List<Visit>()
   route = tablet.route(today)
+  var visits = List<Visit>()
   for at, address in route {
     invariant visits.size == at and every done, visit in visits { visit.address == route[done] }
     invariant tablet.unacknowledged == (old @stations)[id].tablet.unacknowledged + visits
