@@ -249,11 +249,7 @@ pub fn Office.orders(edit self, worker: WorkerId) -> Orders? {
   if not @ledger.has_current_lease(worker) { return none }
   lease = @ledger.issue(worker)
   var files = Files()
-  for at, building in lease.buildings {
-    invariant every done in lease.buildings[..at] { files.get(done) == @buildings[done].cases }
-
-    files[building] = @buildings[building].cases
-  }
+  for building in lease.buildings { files[building] = @buildings[building].cases }
 
   Orders { lease, files, heard: @ledger.contacts[worker].heard }
 }

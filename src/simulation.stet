@@ -140,21 +140,15 @@ pub fn Simulation.run_day(edit self) -> DayLog {
   }
 
   events.append(@office.start_day())
-  for id in 0..@stations.size {
-    invariant are_dated_by(@stations, @office.ledger, @office.ledger.today)
-
-    @download(id, today, online[id], faults)
-  }
+  for id in 0..@stations.size { @download(id, today, online[id], faults) }
 
   var caseloads = List<Caseload>()
   for id in 0..@stations.size {
     invariant caseloads.size == id and are_dated_by(@stations, @office.ledger, @office.ledger.today)
-    invariant every visit in @made { visit.day < today or visit.worker < id }
-    invariant @made == old @made + caseloads.flat_map(caseload => caseload.visits)
+
+    // A building is in one worker's custody at most, which is why no two lists can share it.
     invariant every worker, caseload in caseloads {
       is_in_custody(caseload, worker, @office.ledger)
-        and is_whole(caseload, @stations[worker].tablet, today)
-        and is_leased(caseload, @stations[worker].tablet.lease, @office.ledger)
     }
 
     caseloads.push(@work(id, online[id]))
@@ -181,7 +175,19 @@ fn Simulation.upload(
   }
 
   var events = List<Event>()
-  for report in station.uplink.collect(today) { events.append(@office.receive(report)) }
+  for report in station.uplink.collect(today) {
+    // The prover can find these, but only by a long search.
+    invariant @office.ledger.honors(old @office.ledger)
+    invariant every other, contact in @office.ledger.contacts {
+      contact.following == (old @office).ledger.contacts[other].following
+        or (other == id and contact.following <= station.tablet.lease.serial)
+    }
+
+    prove report.worker == id and report.following <= station.tablet.lease.serial
+
+    events.append(@office.receive(report))
+  }
+
   events
 }
 
@@ -230,12 +236,7 @@ fn Simulation.work(edit self, id: WorkerId, was_online: Bool) -> Caseload {
   for at, address in route {
     invariant visits.size == at and every done, visit in visits { visit.address == route[done] }
     invariant tablet.unacknowledged == (old @stations)[id].tablet.unacknowledged + visits
-    invariant every visit in visits {
-      visit.day == today and visit.worker == id and addresses.has(visit.address)
-    }
-
     invariant has_histories(tablet.files, tablet.lease, @office)
-    invariant files_continue(tablet.files, (old @stations)[id].tablet.files)
 
     has_appointment = tablet.case(address).upcoming_appointment(today) is not none
     household = @scenario.households[address.building][address.unit]

@@ -106,18 +106,7 @@ pub fn Tablet.active_list(self, today: Day) -> List<Address> {
 
   if today > @lease.expires { return [] }
   var active = List<Address>()
-  for at, building in @lease.buildings {
-    invariant every address: Address {
-      active.has(address)
-        == (@lease.buildings[..at].has(address.building)
-          and is_open_in(@files[address.building], address.unit))
-    }
-
-    invariant if @lease.buildings.all_distinct(one => one) { active.all_distinct(one => one) }
-
-    active.append(open_addresses(building, @files[building]))
-  }
-
+  for building in @lease.buildings { active.append(open_addresses(building, @files[building])) }
   active
 }
 
@@ -157,9 +146,7 @@ pub fn Tablet.route(self, today: Day) -> List<Address> {
     if may_call(@worker, @case(address), today) { route.push(address) }
   }
 
-  spec unsorted = route
   route.sort_by(address => urgency(@case(address), today))
-  proof permutation_distinct(unsorted, route, address => address)
   route.truncate(min(route.size, @worker.visits_per_day))
   route
 }

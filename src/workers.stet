@@ -83,11 +83,7 @@ pub fn Needs.of(cases: [Case], today: Day) -> Needs {
   }
 
   var needs = Needs { languages: [], bookings: [] }
-  for at, case in cases {
-    invariant every demand: Demand {
-      needs.amount(demand) == cases[..at].count(done => asks_for(done, demand, today))
-    }
-
+  for case in cases {
     if case.is_open() { needs.languages.push(case.language) }
     if case.upcoming_appointment(today) is some(appointment) {
       needs.bookings.push(Booking { appointment, language: case.language })

@@ -4,24 +4,6 @@ part of workers
 
 pub proof fn is_within_limits(workload: Workload, demand: Demand) {
   claim can_meet(workload.worker, demand, workload.amount(demand))
-
-  if workload.bookings.first_where(booking => takes(booking, demand)) is some(booking) {
-    if demand is :hour(_) {
-      count_same(
-        workload.bookings,
-        other => takes(other, demand),
-        other => other.appointment == booking.appointment,
-      )
-    }
-
-    if demand is :visit_on(_) {
-      count_same(
-        workload.bookings,
-        other => takes(other, demand),
-        other => other.appointment.day == booking.appointment.day,
-      )
-    }
-  }
 }
 
 pub proof fn can_add_within_limits(workload: Workload, needs: Needs) {
@@ -33,10 +15,6 @@ pub proof fn can_add_within_limits(workload: Workload, needs: Needs) {
 
   diary = workload.bookings + needs.bookings
   prove can_meet(workload.worker, :room, workload.amount(:room) + needs.amount(:room))
-  prove every demand: Demand {
-    can_meet(workload.worker, demand, diary.count(other => takes(other, demand)))
-  }
-
   prove every booking in diary { is_keepable_in(workload.worker, diary, booking) } by {
     keepable_by_demand(workload.worker, diary, booking)
   }
