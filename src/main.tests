@@ -37,6 +37,7 @@ test "a seed repeats a run, and another changes it" with scenarios {
     expect first.contains("  4 Crest Ave #2: no worker speaks its language\n")
     expect run_command("riverside --seed 8").stdout == first
     expect run_command("riverside --seed 9").stdout != first
+    expect run_command("riverside --seed 2") == run_command("riverside")  // That's its own seed.
   })
 }
 
@@ -98,6 +99,13 @@ test "the calls stop at max_visits, or when the lease can't be renewed" with sce
     lossy = never_home(`"lease_days": 2, "network": {"loss_percent": 100}`)
     expect lossy.contains("  1 Elm St: nobody home at 2 visits\n")
     expect lossy.count("  online  ") == 10
+  })
+}
+
+test "the census ends the day that the office hears of its last address closing" with scenarios {
+  with_tool(() => {
+    output = never_home(`"max_visits": 3`)
+    expect output.contains("Day 4, ") and not output.contains("Day 5, ")
   })
 }
 

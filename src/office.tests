@@ -87,3 +87,22 @@ test "a recalled building moves after its release, with the visits made up to th
   expect team.tablets[ana].active_list(3) == [at(0), at(1)]
   expect team.tablets[ben].case(address).visits == [knock]
 }
+
+test "a conflict is announced once, however many interviews follow" {
+  var team = Team([plain_file(1)])
+  _ = team.night([ana])
+  for day in 1..=3 { _ = team.tablets[ana].record(at(0), day, :interview(day)) }
+  expect team.office.receive(team.tablets[ana].report(4)) == [:conflict(at(0))]
+}
+
+test "a tablet gets no new building on a night when it's silent, or only an old report comes" {
+  var team = Team([plain_file(20), plain_file(20), plain_file(20)])
+  stale = team.tablets[ana].report(1)
+  expect team.night([ana, ben]).last() == :moved(:wait(2, :unavailable))
+
+  // Ana's visits make room on her tablet, but the office only hears of them from that old report.
+  visits = List.filled_by(20, unit => team.tablets[ana].record(at(unit), 1, :interview(2)))
+  _ = team.office.receive(Report { ..stale, visits })
+  expect team.night([ben]) == [:moved(:recall(0, ana, :finished)), :moved(:wait(2, :unavailable))]
+  expect team.night([ana, ben]) == [:moved(:assign(2, ana))]
+}

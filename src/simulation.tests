@@ -137,3 +137,34 @@ test "given time, every address that a worker can interview is settled" (seed: I
     expect is_settled(address, made) == is_spoken
   }
 }
+
+// The tests above would show little if the faults only went one way.
+test "after the first day, neither reports nor orders get past a fault or to an offline tablet" {
+  (faults, online_percent, reports_waiting, orders_waiting) = each(
+    (Faults { loss_percent: 100 }, 100, 0, 0),
+    (Faults { delay_percent: 100 }, 100, 1, 1),
+    (Faults { delay_percent: 100, duplicate_percent: 100 }, 100, 2, 2),
+    (Faults {}, 0, 0, 1),
+  )
+  town = Scenario { ..invent_town(1, faults, online_percent), lease_days: 5 }
+  var run = Simulation(town)
+  _ = run.run_day()
+  leases = run.stations.map(station => station.tablet.lease)
+  expect leases.all(lease => lease.expires == 5)
+
+  _ = run.run_day()
+  for id, station in run.stations {
+    expect run.office.ledger.contacts[id].heard == 1 and station.tablet.lease == leases[id]
+    expect station.uplink.parcels.size == reports_waiting
+    expect station.downlink.parcels.size == orders_waiting
+  }
+}
+
+test "a caseload has the tablet's own expiry date, though a later lease is on its way" {
+  faults = Faults { delay_percent: 100, max_delay_days: 1 }
+  town = Scenario { ..invent_town(1, faults, 100), lease_days: 5 }
+  var run = Simulation(town)
+  for _ in 1..=2 { _ = run.run_day() }
+  expect run.run_day().caseloads.all(caseload => caseload.expires == 5)
+  expect run.office.ledger.contacts.all(contact => contact.expires == 6)
+}

@@ -66,3 +66,8 @@ test "the route has appointments first, and then the least visited addresses" {
   expect tablet.route(2) == [at(2), at(4)]
   expect tablet.route(3) == []  // It's a day off.
 }
+
+test "the day's appointments are kept in order of their hours" {
+  tablet = tablet_with([15, 10].map(hour => Case("English", Appointment { day: 1, hour }, 6)))
+  expect tablet.route(1) == [at(1), at(0)]
+}
