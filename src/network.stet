@@ -34,6 +34,10 @@ pub data Parcel<T> { due: Day, message: T }
 // The messages on their way in one direction. They wait here until they're collected.
 pub type Channel<T> { pub readonly parcels: List<Parcel<T>> = [] }
 
+pub spec fn Channel.carries(self, message: T) -> Bool {
+  any parcel in @parcels { identical(parcel.message, message) }
+}
+
 pub fn Channel.new() -> Channel<T> { Channel {} }
 
 pub fn Channel.send<T: Copy + Owned>(
@@ -43,6 +47,10 @@ pub fn Channel.send<T: Copy + Owned>(
   faults: Faults,
   edit rng: Rng,
 ) {
+  claim every parcel in @parcels {
+    identical(parcel.message, message) or (old self).carries(parcel.message)
+  }
+
   copies = if happens(edit rng, faults.duplicate_percent) { 2 } else { 1 }
   for _ in 0..copies {
     if happens(edit rng, faults.loss_percent) { continue }
@@ -55,6 +63,9 @@ pub fn Channel.send<T: Copy + Owned>(
 }
 
 pub fn Channel.collect<T: Copy>(edit self, today: Day) -> List<T> {
+  claim every message in result { (old self).carries(message) }
+  claim every parcel in @parcels { (old self).carries(parcel.message) }
+
   arrived = @parcels.filter(parcel => parcel.due <= today).map(parcel => parcel.message)
   @parcels.retain(parcel => parcel.due > today)
   arrived
