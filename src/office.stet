@@ -106,9 +106,6 @@ pub fn Office.receive(edit self, report: Report) -> List<Event> {
         == (is_on_file(old @buildings, other) or report.visits[..at].has(other))
     }
 
-    invariant all_continue(@buildings, old @buildings)
-    invariant if are_filed_by_address(old @buildings) { are_filed_by_address(@buildings) }
-
     address = visit.address
     edit case = @buildings[address.building].cases[address.unit]
     had_conflict = case.has_conflict()

@@ -176,12 +176,8 @@ fn Simulation.upload(
 
   var events = List<Event>()
   for report in station.uplink.collect(today) {
-    // The prover can find these, but only by a long search.
+    // These keep the proof quick.
     invariant @office.ledger.honors(old @office.ledger)
-    invariant every other, contact in @office.ledger.contacts {
-      contact.following == (old @office).ledger.contacts[other].following
-        or (other == id and contact.following <= station.tablet.lease.serial)
-    }
 
     prove report.worker == id and report.following <= station.tablet.lease.serial
 
