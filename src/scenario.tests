@@ -38,6 +38,14 @@ test "nothing may be listed twice" {
   expect complaint("2 Elm St", "1 Elm St #B") == "the address 1 Elm St #B is listed twice"
 }
 
+test "a stray space doesn't make a second address" {
+  expect complaint(`"B"`, `" A"`) == "the address 1 Elm St # A is listed twice"
+}
+
+test "a no-break space doesn't make a second building" {
+  expect complaint("2 Elm St", `1\u00a0Elm St`).ends_with("Elm St is listed twice")
+}
+
 test "a mistake is refused, with where it is" {
   expect complaint("2027-05-03", each("2027-04-28", "2027-05-06"))
     == "the appointment at 1 Elm St #A is outside the days of the census"
