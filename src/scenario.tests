@@ -1,3 +1,5 @@
+import random
+
 const sample = `
   {"first_day": "2027-04-29", "last_day": "2027-05-05",
   "workers": [
@@ -44,6 +46,46 @@ test "a stray space doesn't make a second address" {
 
 test "a no-break space doesn't make a second building" {
   expect complaint("2 Elm St", `1\u00a0Elm St`).ends_with("Elm St is listed twice")
+}
+
+const spaces: List<Text> = [" ", "\u{a0}", "\u{2003}", "\u{202f}", "\u{3000}"]
+
+// The same name as someone else might type it, as a JSON string.
+fn retyped(name: Str, edit rng: random.Rng) -> Text {
+  var typed = gap(0, edit rng)
+  for at, word in name.words().list() {
+    if at > 0 { typed.add(gap(1, edit rng)) }
+    typed.add(if rng.chance(0.5) { word.upper_ascii() } else { word.lower_ascii() })
+  }
+
+  "\"{typed}{gap(0, edit rng)}\""
+}
+
+fn gap(least: Size, edit rng: random.Rng) -> Text {
+  List.filled_by(rng.between(least, 2), _ => spaces[rng.between(0, spaces.size - 1)]).join("")
+}
+
+test "however a name is typed, listing it again is refused" (seed: Int) {
+  var rng = random.new(seed)
+  (replaced, repeated) = each(("Ben", "Ana"), ("2 Elm St", "1 Elm St"), ("B", "A"))
+  expect complaint("\"{replaced}\"", retyped(repeated, edit rng)).ends_with(" is listed twice")
+}
+
+test "however a language or a neighborhood is typed, it matches" (seed: Int) {
+  var rng = random.new(seed)
+  scenario = read(
+    sample
+      .replace(`" SPANISH"`, retyped("Haitian Creole", edit rng))
+      .replace(`"Spanish"`, retyped("Haitian Creole", edit rng))
+      .replace(`"docks"`, retyped("Old Docks", edit rng))
+      .replace(`"Docks"`, retyped("Old Docks", edit rng))
+  )
+  (ana, building) = (scenario.workers[0], scenario.buildings[0])
+  expect ana.speaks(building.cases[0].language) and ana.neighborhood == building.neighborhood
+}
+
+test "names whose words differ aren't taken for one" {
+  expect complaint("2 Elm St", each("1E lm St", "1 Elm St #C", "1 Elm St A")) == "none"
 }
 
 test "a mistake is refused, with where it is" {
