@@ -39,6 +39,7 @@
 - A household isn't visited before its appointment, which lasts an hour, and is always home for it.
   If the appointment is missed, it gets ordinary visits.
 - An interview records the number of residents, which may be 0. Two conflict if the numbers differ.
-- Names, languages and neighborhoods match whatever their case or spacing. A scenario is refused if
-  it lists a worker, a building or an address twice, has an unknown field, or has an appointment
-  outside the census.
+- Names, units, languages and neighborhoods match whatever their case, and whatever spaces are
+  around or between their words. Any other difference counts, so "1A" and "1 A" are two units.
+- A scenario is refused if it lists a worker, a building or an address twice, has an unknown field,
+  or has an appointment outside the census.

@@ -118,8 +118,11 @@ pub fn read(source: [u8]) -> Scenario {
   }
 }
 
-// Names are the same if they differ only in case or spacing.
-fn key(name: Str) -> Text { unicode.name_key(name).words().list().join(" ") }
+// Names are the same if they differ only in case or spacing. In an address's label, the spaces
+// that start its unit come after the "#".
+fn key(name: Str) -> Text {
+  unicode.words(unicode.name_key(name)).join(" ").replace("# ", "#")
+}
 
 // An address that's listed twice would be counted twice.
 fn require_distinct(kind: Str, names: [Text]) {
