@@ -3,23 +3,43 @@ set -eu
 # Runs the built program, $PROGRAM, on scenarios in which each tablet holds a great deal. Each takes
 # a second or two, and would take minutes if the planner's time grew much faster than the load.
 
-# A worker has ten visits a day, and an appointment at each of nine hours.
-awk -v workers=10 -v buildings=5000 'BEGIN {
-  print "{\"first_day\": \"2027-04-01\", \"last_day\": \"2027-06-30\", \"workers\": ["
-  for (w = 0; w < workers; w++) {
-    printf "%s{\"name\": \"W%d\", \"languages\": [\"English\"], ", (w ? "," : ""), w
-    print "\"capacity\": 1000000, \"visits_per_day\": 10}"
-  }
-  print "], \"buildings\": ["
-  for (b = 0; b < buildings; b++) {
-    printf "%s{\"name\": \"B%d\", \"addresses\": [{\"language\": \"English\", ", (b ? "," : ""), b
-    slot = int(b / workers)
-    day = int(slot / 9)
-    printf "\"appointment\": {\"date\": \"2027-%02d-%02d\", \"hour\": %d}}]}\n",
-      4 + int(day / 30), 1 + day % 30, 9 + slot % 9
-  }
-  print "]}"
-}' > diaries.json
+# Arguments: a name, the workers, their other fields, the buildings, the units in each, whether each
+# address has an appointment, and how many households should be counted in the 91 days.
+try() {
+  awk -v workers="$2" -v fields="$3" -v buildings="$4" -v units="$5" -v is_booked="$6" 'BEGIN {
+    print "{\"first_day\": \"2027-04-01\", \"last_day\": \"2027-06-30\", \"workers\": ["
+    for (w = 0; w < workers; w++) {
+      printf "%s{\"name\": \"W%d\", \"languages\": [\"English\"], \"capacity\": 1000000, %s}\n",
+        (w ? "," : ""), w, fields
+    }
+    print "], \"buildings\": ["
+    for (b = 0; b < buildings; b++) {
+      printf "%s{\"name\": \"B%d\", \"addresses\": [", (b ? "," : ""), b
+      for (u = 0; u < units; u++) {
+        printf "%s{\"unit\": \"%d\", \"language\": \"English\", \"home_percent\": 100", (u ? "," : ""), u
+        if (is_booked) {
+          # Each worker has one at each of nine hours a day.
+          slot = int(b / workers) * units + u
+          day = int(slot / 9)
+          printf ", \"appointment\": {\"date\": \"2027-%02d-%02d\", \"hour\": %d}",
+            4 + int(day / 30), 1 + day % 30, 9 + slot % 9
+        }
+        printf "}"
+      }
+      print "]}"
+    }
+    print "]}"
+  }' > scenario.json
 
-timeout 30 "$PROGRAM" diaries.json > out
-grep -qx 'Households counted: 5000 of 5000' out
+  timeout 30 "$PROGRAM" scenario.json | grep -q "^Households counted: $7 of " ||
+    { echo "$1: too slow, or the wrong count"; failed=1; }
+}
+
+failed=0
+try "long diaries" 10 '"visits_per_day": 10' 5000 1 1 5000
+try "buildings full of appointments" 10 '"visits_per_day": 10' 100 50 1 5000
+try "long lists" 2 '"visits_per_day": 1' 16000 1 0 182
+try "long lists and days off" 2 '"visits_per_day": 1, "days_off": ["2027-04-06", "9999-12-31"]' \
+  16000 1 0 180
+try "towers" 4 '"visits_per_day": 100' 4 8000 0 32000
+exit "$failed"
