@@ -54,7 +54,7 @@ test "a building that nobody can take waits, and says why" {
 }
 
 test "a building waits for a better worker to get in touch, unless it has an appointment" {
-  workers = [Worker { ..worker(9, 1), days_off: Set.of([1]) }, worker(9, 4)]
+  workers = [Worker { ..worker(9, 1), days_off: [1] }, worker(9, 4)]
   expect first_plan(workers, [site(4)], in_touch: [0]) == [:wait(0, :unavailable)]
   expect first_plan(workers, [booked_site(2, 10)], in_touch: [0]) == [:assign(0, 0)]
 }

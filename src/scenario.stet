@@ -144,7 +144,7 @@ fn File.worker(self, entry: WorkerEntry) -> Worker {
     visits_per_day: entry.visits_per_day,
     first_hour: entry.first_hour,
     last_hour: entry.last_hour,
-    days_off: Set.of(entry.days_off.map(date => @day(date))),
+    days_off: Set.of(entry.days_off.map(date => @day(date))).keys().sorted(),
     neighborhood: entry.neighborhood.map(name => key(name)),
   }
 }

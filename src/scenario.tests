@@ -18,8 +18,7 @@ test "dates become days, and names match whatever their case" {
   ana = scenario.workers[0]
   case = scenario.buildings[0].cases[0]
   expect scenario.last_day == 7 and "{scenario.date(7)}" == "2027-05-05"
-  expect ana.days_off == Set.of([4])
-    and scenario.coverage[0].outages == [Outage { first: 2, last: 3 }]
+  expect ana.days_off == [4] and scenario.coverage[0].outages == [Outage { first: 2, last: 3 }]
   expect case.appointment == Appointment { day: 5, hour: 10 }
   expect ana.speaks(case.language) and ana.neighborhood == scenario.buildings[0].neighborhood
   expect scenario.households[0].map(household => household.residents) == [2, 5]
@@ -172,7 +171,7 @@ test "each worker is read as written" (staff: List<Staff>) {
       visits_per_day: one.visits_per_day,
       first_hour,
       last_hour,
-      days_off: Set.of(one.days_off.map(day => Int(day))),
+      days_off: List.filled_by(256, day => Int(day)).filter(day => one.days_off.has(u8(day))),
     })
 
     coverage.push(Coverage {

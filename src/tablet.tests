@@ -19,7 +19,7 @@ fn tablet_with(file: [Case]) -> Tablet {
     languages: ["English"],
     capacity: 9,
     visits_per_day: 2,
-    days_off: Set.of([3]),
+    days_off: [3],
   })
 
   tablet.receive(orders(1, file))

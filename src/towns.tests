@@ -19,7 +19,7 @@ fn invent_worker(id: Size, edit rng: Rng) -> Worker {
     capacity: rng.between(3, 20),
     visits_per_day: rng.between(1, 4),
     last_hour: rng.between(10, 12),
-    days_off: Set.of([rng.between(1, 12), rng.between(1, 12)]),
+    days_off: Set.of([rng.between(1, 12), rng.between(1, 12)]).keys().sorted(),
     neighborhood: "{rng.below(2)}",
   }
 }

@@ -5,6 +5,8 @@ import ./cases { Appointment, Case, Day, Hour }
 
 pub type Positive = Int where it >= 1
 
+pub type Days = List<Day> where every at in 1..it.size { it[at - 1] < it[at] }
+
 pub data Worker {
   name: Text,
   languages: List<Text>,
@@ -12,7 +14,7 @@ pub data Worker {
   visits_per_day: Positive,
   first_hour: Hour = 9,  // The first and last hours at which an appointment can start.
   last_hour: Hour = 17,
-  days_off: Set<Day> = Set(),
+  days_off: Days = [],
   neighborhood: Text? = none,
 }
 
@@ -20,11 +22,10 @@ pub fn Worker.speaks(self, language: Str) -> Bool { @languages.any(known => know
 
 // The day after the worker has visited this many addresses, starting on `from`.
 pub fn Worker.free_from(self, from: Day, addresses: Int) -> Day {
-  var end = from + addresses.ceil_div(@visits_per_day), day = from
-  if @days_off.is_empty() { return end }
-  while day < end {
-    if @days_off.has(day) { end += 1 }
-    day += 1
+  var end = from + addresses.ceil_div(@visits_per_day)
+  for day in @days_off {
+    if day >= end { break }
+    if day >= from { end += 1 }
   }
 
   end
@@ -139,18 +140,25 @@ pub fn Workload.has_room(self, needs: Needs) -> Bool { needs.open() <= @worker.c
 pub fn Workload.can_keep(self, needs: Needs) -> Bool {
   claim result == is_keepable(@worker, @bookings + needs.bookings)
 
-  if needs.bookings.is_empty() { return true }
-  diary = @bookings + needs.bookings
-  diary.all(booking => fits(@worker, diary, booking))
+  // A clash has to involve a new appointment, so the old ones needn't be checked again.
+  needs.bookings.all(booking => fits(@worker, @bookings, needs.bookings, booking))
 }
 
-fn fits(worker: Worker, diary: [Booking], booking: Booking) -> Bool {
+fn fits(worker: Worker, kept: [Booking], added: [Booking], booking: Booking) -> Bool {
   appointment = booking.appointment
   worker.speaks(booking.language)
     and worker.first_hour <= appointment.hour <= worker.last_hour
     and not worker.days_off.has(appointment.day)
-    and diary.count(other => other.appointment == appointment) == 1
-    and diary.count(other => other.appointment.day == appointment.day) <= worker.visits_per_day
+    and count_at(kept, appointment) + count_at(added, appointment) == 1
+    and count_on(kept, appointment.day) + count_on(added, appointment.day) <= worker.visits_per_day
+}
+
+fn count_at(bookings: [Booking], appointment: Appointment) -> Size {
+  bookings.count(booking => booking.appointment == appointment)
+}
+
+fn count_on(bookings: [Booking], day: Day) -> Size {
+  bookings.count(booking => booking.appointment.day == day)
 }
 
 pub spec fn Workload.can_add(self, needs: Needs) -> Bool {

@@ -4,7 +4,7 @@ fn ana() -> Worker {
     languages: ["English", "Spanish"],
     capacity: 5,
     visits_per_day: 2,
-    days_off: Set.of([3, 4]),
+    days_off: [3, 4],
   }
 }
 
@@ -42,4 +42,19 @@ test "a building fits only if all its open addresses do" {
 
 test "days off put back the finish" {
   expect [0, 1, 4, 5].map(addresses => ana().free_from(1, addresses)) == [1, 2, 3, 6]
+}
+
+test "a worker finishes when they would by working through the calendar" (
+  days_off: Set<u8>,
+  from: u8,
+  addresses: u8,
+) {
+  worker = Worker { ..ana(), days_off: days_off.map(day => Int(day)).sorted() }
+  var day = Int(from), left = Int(addresses)
+  while left > 0 {
+    if not worker.days_off.has(day) { left -= worker.visits_per_day }
+    day += 1
+  }
+
+  expect worker.free_from(from, addresses) == day
 }
