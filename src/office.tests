@@ -88,6 +88,17 @@ test "a recalled building moves after its release, with the visits made up to th
   expect team.tablets[ben].case(address).visits == [knock]
 }
 
+test "without a release, a recalled building moves the day after its last lease expires" {
+  var team = Team([plain_file(2), plain_file(2)])
+  _ = team.night([ana])
+  expect team.tablets[ana].lease.expires == 2
+
+  // Ana's report renews her lease, but not for the building that's recalled. Then she goes silent.
+  expect team.night([ana, ben]) == [:moved(:recall(1, ana, :overloaded))]
+  expect team.night([ben])
+    == [:returned(Return { building: 1, worker: ana, cause: :expired }), :moved(:assign(1, ben))]
+}
+
 test "a conflict is announced once, however many interviews follow" {
   var team = Team([plain_file(1)])
   _ = team.night([ana])
