@@ -99,6 +99,35 @@ test "without a release, a recalled building moves the day after its last lease 
     == [:returned(Return { building: 1, worker: ana, cause: :expired }), :moved(:assign(1, ben))]
 }
 
+type Link = silent | orders_lost | connected
+
+test "no building is kept from the others once every lease that listed it has expired" (
+  nights: List<(Link, Link)>,
+) {
+  var team = Team(List.filled(6, plain_file(2)))
+  var leased_until = List.filled(6, Int(0))
+  for (anas, bens) in [(Link.connected, Link.silent)] + nights {
+    links = [anas, bens]
+    today = team.office.ledger.today + 1
+    for id, link in links {
+      if link is not :silent { _ = team.office.receive(team.tablets[id].report(today)) }
+    }
+
+    events = team.office.start_day()
+    for id, link in links {
+      orders = team.office.orders(id) else continue
+      for building in orders.lease.buildings { leased_until[building] = orders.lease.expires }
+      if link is :connected { team.tablets[id].receive(orders) }
+    }
+
+    // Buildings come back before the night's recalls are made, so those take until tomorrow.
+    for building, custody in team.office.ledger.custody {
+      is_new_recall = events.any(event => event is :moved(:recall(id, _, _)) and id == building)
+      expect custody is :free or leased_until[building] >= today or is_new_recall
+    }
+  }
+}
+
 test "a conflict is announced once, however many interviews follow" {
   var team = Team([plain_file(1)])
   _ = team.night([ana])
