@@ -50,7 +50,9 @@ pub type Ledger {
   pub readonly next_serial: Serial = 1,
   pub readonly custody: List<Custody>,
   pub readonly contacts: List<Contact>,
+  pub readonly leased_until: List<Day>,  // When each worker's latest lease expires.
 }
+  claim @leased_until.size == @contacts.size
 
 // Whether it's safe for a tablet to be sent this lease, however late. Either the lease is dead,
 // because it has expired or the tablet has moved past it, or its buildings are still that worker's.
@@ -59,6 +61,7 @@ pub spec fn Ledger.backs(self, lease: Lease) -> Bool {
     and lease.serial < @next_serial
     and lease.buildings.all_distinct(building => building)
     and lease.expires <= @contacts[lease.worker].expires
+    and lease.expires <= @leased_until[lease.worker]
     and if @is_live(lease) {
       every building in lease.buildings {
         building < @custody.size and reserves(@custody[building], lease)
@@ -108,6 +111,7 @@ pub fn Ledger.new(buildings: Size, workers: Size, lease_days: LeaseDays) -> Ledg
     lease_days,
     custody: List.filled(buildings, Custody.free),
     contacts: List.filled(workers, Contact {}),
+    leased_until: List.filled(workers, Day(0)),
   }
 }
 
@@ -190,7 +194,9 @@ pub fn Ledger.recall(edit self, building: BuildingId) {
   claim @honors(old self)
 
   :held(worker) = @custody[building] else panic("only a held building is recalled")
-  expires = @contacts[worker].expires
+
+  // Tonight's report may have earned a longer lease, but that one won't list the building.
+  expires = @leased_until[worker]
   @custody[building] = :recalled(Recall { worker, first_serial: @next_serial, expires })
 }
 
@@ -207,5 +213,7 @@ pub fn Ledger.issue(edit self, worker: WorkerId) -> Lease {
 
   serial = @next_serial
   @next_serial += 1
-  Lease { worker, serial, expires: @contacts[worker].expires, buildings }
+  expires = @contacts[worker].expires
+  @leased_until[worker] = expires
+  Lease { worker, serial, expires, buildings }
 }
