@@ -73,6 +73,27 @@ test "an appointment is kept from a worker's first hour to their last" with scen
   })
 }
 
+test "an appointment that's weeks away doesn't keep a nearer one off the tablet" with scenarios {
+  with_tool(() => {
+    write_file(
+      "weeks",
+      `
+        {"first_day": "2027-04-01", "last_day": "2027-04-30",
+         "workers": [{"name": "Ana", "languages": ["English"], "capacity": 2, "visits_per_day": 2}],
+         "buildings": [
+           {"name": "1 Elm St", "addresses": [{"language": "English", "home_percent": 100}]},
+           {"name": "2 Elm St", "addresses": [
+             {"unit": "A", "language": "English", "appointment": {"date": "2027-04-10", "hour": 10}},
+             {"unit": "B", "language": "English", "home_percent": 100}]},
+           {"name": "3 Elm St", "addresses": [
+             {"language": "English", "appointment": {"date": "2027-04-30", "hour": 10}}]}]}
+        `,
+    )
+    output = run_command("weeks").stdout
+    expect output.contains("Households counted: 4 of 4\n")
+  })
+}
+
 // Ana calls for ten days on a household that's never home.
 fn never_home(settings: Str, online_percent: Int = 100) -> Text {
   write_file(
