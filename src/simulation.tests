@@ -2,6 +2,7 @@
 // scenario and the visits that were really made.
 import ./cases { Appointment, Case }
 import ./towns { addresses_of, invent_town, max_visits, rough_town }
+import ./workers { Needs, Workload }
 
 fn Scenario.case(self, address: Address) -> read Case {
   @buildings[address.building].cases[address.unit]
@@ -135,6 +136,50 @@ test "given time, every address that a worker can interview is settled" (seed: I
   for address in addresses_of(town) {
     is_spoken = town.workers.any(worker => worker.languages.has(town.case(address).language))
     expect is_settled(address, made) == is_spoken
+  }
+}
+
+// Whether the worker has no call to make, today or within a lease, while a building that they could
+// take instead is on nobody's list. One whose own appointments are all distant can wait.
+fn is_idle_beside(
+  town: Scenario,
+  office: Office,
+  log: DayLog,
+  id: WorkerId,
+  building: Size,
+) -> Bool {
+  (worker, caseload) = (town.workers[id], log.caseloads[id])
+  listed = caseload.addresses.map(address => copy town.case(address))
+  waiting = office.buildings[building].cases
+  (held, needs) = (Needs.of(listed, log.day), Needs.of(waiting, log.day))
+  near = log.day + town.lease_days
+  caseload.visits.is_empty()
+    and not worker.days_off.has(log.day)
+    and held.bookings.all(booking => booking.appointment.day > near)
+    and log.caseloads.all(other => other.addresses.all(address => address.building != building))
+    and (needs.first_appointment_day() else 0) <= near
+    and needs.spoken_by(worker) > 0
+    and needs.open() <= worker.capacity
+    and Workload(worker).can_keep(Needs.of(listed + waiting, log.day))
+}
+
+// Tablets seldom get stuck, so this tries many towns, with little room on each tablet.
+test "on a perfect network nobody stays idle while work that they could do waits" {
+  var town = invent_town(each(0..1000), Faults {}, 100)
+  for edit worker in town.workers { worker.capacity = worker.capacity % 4 + 1 }
+  var run = Simulation(town), idle_days = Map<(WorkerId, Size), Int>()
+  while not run.is_over() {
+    log = run.run_day()
+
+    // A worker may be keeping room for a building that's on its way from a colleague.
+    if log.events.any(event => event is :moved(:recall(_, _, :language | :overloaded))) { continue }
+    for id in 0..town.workers.size {
+      for building in 0..town.buildings.size {
+        edit days = idle_days.get_or_insert((id, building), 0)
+        days = if is_idle_beside(town, run.office, log, id, building) { days + 1 } else { 0 }
+        expect days <= 2
+      }
+    }
   }
 }
 
