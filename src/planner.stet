@@ -15,8 +15,9 @@ const min_days_saved = 2
 // `unavailable` is that those who could take it are full or out of touch.
 pub type Obstacle = language | too_large | appointments | unavailable
 
-// Why a building is taken from a tablet. `language` is that its worker can't interview anyone left.
-pub type Reason = overloaded | language | finished
+// Why a building is taken from a tablet. `language` is that its worker can't interview anyone left,
+// and `room` that it's dormant and in another building's way.
+pub type Reason = overloaded | language | finished | room
 
 pub type Move =
   | assign(building: BuildingId, worker: WorkerId)
@@ -36,6 +37,8 @@ type Planner {
   // These include the buildings that are set aside for a worker but can't be sent yet.
   workloads: List<Workload>,
   saving_room: Set<WorkerId> = Set(),  // They get no building tonight, unless it's urgent.
+  dormant: List<Int>,  // How many of each worker's open addresses are in dormant buildings.
+  room_wanted: List<Int>,  // How many of those have to go.
   moves: List<Move>,
   loaded: ProofOnly<List<Holding>>,  // What has gone into the workloads.
 }
@@ -165,6 +168,8 @@ pub fn plan(
     sites,
     in_touch,
     workloads,
+    dormant: dormant_addresses(ledger, workers, sites, kept),
+    room_wanted: List.filled(workers.size, 0),
     moves,
     loaded: proof_only(kept),
   }
@@ -204,6 +209,27 @@ fn Planner.is_urgent(self, building: BuildingId) -> Bool {
   priority_of(@sites[building].needs, @ledger) is :appointment_soon
 }
 
+// Whether its holder can do nothing there but wait for distant appointments.
+fn is_dormant(needs: Needs, holder: Worker, ledger: Ledger) -> Bool {
+  priority_of(needs, ledger) is :appointment_later
+    and needs.spoken_by(holder) == needs.bookings.size
+}
+
+fn dormant_addresses(
+  ledger: Ledger,
+  workers: [Worker],
+  sites: [Site],
+  kept: [Holding],
+) -> List<Int> {
+  var dormant = List.filled(workers.size, Int(0))
+  for (building, holder) in kept {
+    needs = sites[building].needs
+    if is_dormant(needs, workers[holder], ledger) { dormant[holder] += needs.open() }
+  }
+
+  dormant
+}
+
 // On the first day, workers fill up from their own neighborhoods before they take from any other.
 fn Planner.place_all(edit self, buildings: [BuildingId]) {
   var others = List<BuildingId>()
@@ -228,8 +254,27 @@ fn Planner.place(edit self, building: BuildingId) {
     @give(building, worker)
   } else {
     @hold_back(building, @obstacle(building))
-    if is_urgent { @save_room_for(building) }
+    is_room_coming = @make_room_for(building)
+    if is_urgent and not is_room_coming { @save_room_for(building) }
   }
+}
+
+// Dormant buildings don't shrink, so waiting is no use to a building that can't fit beside them.
+// They're recalled once nothing else is in its way. Returns whether any will be.
+fn Planner.make_room_for(edit self, building: BuildingId) -> Bool {
+  needs = @sites[building].needs
+  if priority_of(needs, @ledger) is :appointment_later { return false }
+  for id, workload in @workloads {
+    capacity = workload.worker.capacity
+    shortfall = workload.open + needs.open() - capacity
+    if @dormant[id] + needs.open() <= capacity or shortfall > @dormant[id] { continue }
+    if @saving_room.has(id) or obstacle_for(workload, needs) != :unavailable { continue }
+    @room_wanted[id] = shortfall
+    _ = @saving_room.add(id)
+    return true
+  }
+
+  false
 }
 
 // Without this, smaller buildings could fill each gap until the appointment had passed.
@@ -274,15 +319,23 @@ fn Planner.hold_back(edit self, building: BuildingId, obstacle: Obstacle) {
   if @ledger.custody[building] is :free { @moves.push(:wait(building, obstacle)) }
 }
 
-// Recalls buildings from overloaded tablets, starting with those that they'd reach last. Each is
-// set aside for a colleague, so that no more is recalled than the others can usefully take.
+// Recalls the dormant buildings whose room is wanted, and buildings from overloaded tablets,
+// starting with those that they'd reach last. Each of the latter is set aside for a colleague, so
+// that no more is recalled than the others can usefully take.
 fn Planner.relieve(edit self, kept: [Holding]) {
   var left = @workloads.map(workload => Int(workload.open))
   for (building, holder) in reverse kept {
     needs = @sites[building].needs
+    worker = @workloads[holder].worker
+    if @room_wanted[holder] > 0 and is_dormant(needs, worker, @ledger) {
+      @moves.push(:recall(building, holder, :room))
+      @room_wanted[holder] -= needs.open()
+      left[holder] -= needs.open()
+      continue
+    }
+
     if @is_urgent(building) { continue }
     taker = @best(building, id => id != holder and @in_touch.has(id)) else continue
-    worker = @workloads[holder].worker
     if needs.spoken_by(@workloads[taker].worker) < needs.spoken_by(worker) { continue }
 
     // What the office knows of the holder's load dates from its last report.

@@ -109,3 +109,31 @@ test "room is saved up for a building whose appointment is near" {
   expect plan(ledger, workers, sites, Set.of([0]))
     == [:wait(2, :unavailable), :wait(1, :unavailable)]
 }
+
+// Worker 0 has room for four addresses, and holds all but the last building.
+fn plan_with_one_waiting(sites: [Site]) -> List<Move> {
+  workers = [worker(4, 1)]
+  var ledger = ledger_for(workers, sites)
+  for building in 0..sites.size - 1 { ledger.assign(building, 0) }
+  plan(ledger, workers, sites, Set.of([0]))
+}
+
+test "just enough dormant buildings are recalled for one that can't fit beside them" {
+  expect plan_with_one_waiting([booked_site(29, 10), booked_site(30, 10), site(3)])
+    == [:wait(2, :unavailable), :recall(1, 0, :room)]
+}
+
+test "a building isn't recalled for room that will come anyway, or that wouldn't be enough" {
+  expect plan_with_one_waiting([booked_site(30, 10), site(1), site(each(3, 4))])
+    == [:wait(2, :unavailable)]
+}
+
+test "a building isn't recalled for room if it has a near appointment, or other calls to make" {
+  mixed = Site {
+    neighborhood: none,
+    needs: Needs { ..site(2).needs, bookings: booked_site(30, 10).needs.bookings },
+  }
+
+  expect plan_with_one_waiting([each(booked_site(6, 10), mixed), site(4)])
+    == [:wait(1, :unavailable)]
+}

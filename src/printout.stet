@@ -150,6 +150,7 @@ fn move_text(scenario: Scenario, move: Move) -> Text? {
 table reason_text(reason: Reason) -> Str? {
   :overloaded => "who is overloaded"
   :language   => "who can't interview those left"
+  :room       => "who needs the room before its appointments"
   :finished   => none
 }
 

@@ -177,6 +177,7 @@ test "each of the night's events is printed, unless it's routine" {
     :returned(ledger.Return { building: 0, worker: 0, cause: :released }),
     :moved(:recall(0, 0, :finished)),
     :moved(:recall(0, 0, :language)),
+    :moved(:recall(0, 0, :room)),
     :moved(:wait(0, :unavailable)),
     :moved(:wait(0, :language)),
     :moved(:wait(0, :too_large)),
@@ -187,6 +188,7 @@ test "each of the night's events is printed, unless it's routine" {
     Day 2, 2027-04-02
       Released: 1 Elm St, from Ana
       Recalled: 1 Elm St, from Ana, who can't interview those left
+      Recalled: 1 Elm St, from Ana, who needs the room before its appointments
       Waiting: 1 Elm St, as no worker speaks its languages
       Waiting: 1 Elm St, as it's over the capacity of all who could interview there
       Waiting: 2 buildings, until a suitable worker connects and has room
