@@ -50,5 +50,24 @@ lacking=$(grep -c '^  B[0-9]* #[0-9]*: ' out)
 test "$total" = "$(grep -o '"unit"' city.json | grep -c .)"
 test "$((counted + lacking))" = "$total"
 
-# The staff is large enough to reach every address, and to keep every appointment.
+# The staff is large enough to reach every address, and to keep every appointment. One is only
+# missed if its building was assigned by then, and the orders didn't get through to the tablet.
+if grep ': not visited$' out; then exit 1; fi
+grep ' missed$' out | awk '
+  FILENAME == "-" { missed[$1, $(NF - 3)]; unexplained++; next }
+  /^Day / { date = $3; split("", listed) }
+  /^  (Assigned|Recalled|Released|Expired): / { latest[substr($2, 1, length($2) - 1)] = $1 }
+  match($0, /B[0-9]+ #/) && !/:/ { listed[substr($0, RSTART, RLENGTH - 2)] }
+  /^  Lacking / {
+    for (key in missed) {
+      split(key, at, SUBSEP)
+      if (at[2] == date && latest[at[1]] == "Assigned:" && !(at[1] in listed)) unexplained--
+    }
+  }
+  END { if (unexplained) { print unexplained " missed appointments are unexplained"; exit 1 } }
+' - out
+
+# So none is missed if no message is lost or delayed, though the tablets are as seldom online.
+sed '/^"network"/d' city.json > reliable.json
+"$PROGRAM" reliable.json > out
 if grep -E ' missed$|: not visited' out; then exit 1; fi
