@@ -79,6 +79,10 @@ pub spec fn Ledger.holds(self, worker: Int, building: Int) -> Bool {
   0 <= building < @custody.size and @custody[building] is :held(holder) and holder == worker
 }
 
+pub spec fn Ledger.is_free(self, building: Int) -> Bool {
+  0 <= building < @custody.size and @custody[building] is :free
+}
+
 // Whether a report that the worker follows the lease with this serial releases the building.
 pub spec fn Ledger.releases(self, worker: Int, following: Int, building: Int) -> Bool {
   0 <= building < @custody.size
@@ -185,12 +189,14 @@ pub fn Ledger.has_current_lease(self, worker: WorkerId) -> Bool {
 
 pub fn Ledger.assign(edit self, building: BuildingId, worker: WorkerId) {
   require @custody[building] is :free
+  proved require @is_free(building)  // So the check above never fails.
   claim @honors(old self)
 
   @custody[building] = :held(worker)
 }
 
 pub fn Ledger.recall(edit self, building: BuildingId) {
+  proved require building < @custody.size and @custody[building] is :held(_)
   claim @honors(old self)
 
   :held(worker) = @custody[building] else panic("only a held building is recalled")

@@ -5,7 +5,7 @@ part proofs/office
 import ./cases { Address, BuildingId, Case, Day, Visit, WorkerId, file_continues }
 import ./ledger { Lease, LeaseDays, Ledger, Return }
 import ./messages { Files, Orders, Report }
-import ./planner { Move, Site, planned_amount, will_hold }
+import ./planner { Move, Site, assigns, planned_amount, recalls, will_hold }
 import ./workers { Demand, Needs, Worker, asks_for, can_meet }
 
 pub data Building { neighborhood: Text?, cases: List<Case> }
@@ -194,6 +194,12 @@ pub fn Office.start_day(edit self) -> List<Event> {
       }
     }
 
+    invariant every id, custody in @ledger.custody {
+      custody == before.custody[id]
+        or (before.is_free(id) and assigns(moves[..at], id))
+        or (not before.is_free(id) and recalls(moves[..at], id))
+    }
+
     carry_out(edit @ledger, move)
   }
 
@@ -211,6 +217,12 @@ pub fn Office.start_day(edit self) -> List<Event> {
 }
 
 fn carry_out(edit ledger: Ledger, move: Move) {
+  proved require match move {
+    :assign(building, _) => ledger.is_free(building)
+    :recall(building, worker, _) => ledger.holds(worker, building)
+    :wait(_, _) => true
+  }
+
   match move {
     :assign(building, worker) => ledger.assign(building, worker)
     :recall(building, _, _) => ledger.recall(building)

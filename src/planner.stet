@@ -50,6 +50,35 @@ type Planner {
       if will_hold(@ledger, @moves, building, worker) { @loaded.has((building, worker)) }
     }
   }
+  claim are_allowed(@ledger, @moves)
+
+// Only a free building is assigned, only a held one is recalled, and none of them twice.
+pub spec fn are_allowed(ledger: Ledger, moves: [Move]) -> Bool {
+  every at, move in moves {
+    match move {
+      :assign(building, _) => ledger.is_free(building) and not assigns(moves[..at], building)
+      :recall(building, worker, _) =>
+        ledger.holds(worker, building) and not recalls(moves[..at], building)
+      :wait(_, _) => true
+    }
+  }
+}
+
+pub spec fn assigns(moves: [Move], building: Int) -> Bool {
+  any move in moves { move is :assign(given, _) and given == building }
+}
+
+pub spec fn recalls(moves: [Move], building: Int) -> Bool {
+  any move in moves { move is :recall(taken, _, _) and taken == building }
+}
+
+// The later moves recall nothing more, and assign no other buildings than these.
+spec fn only_assigns(moves: [Move], earlier: [Move], buildings: [BuildingId]) -> Bool {
+  every building: BuildingId {
+    recalls(moves, building) == recalls(earlier, building)
+      and if assigns(moves, building) { assigns(earlier, building) or buildings.has(building) }
+  }
+}
 
 spec fn are_loaded_with(
   workloads: [Workload],
@@ -78,9 +107,7 @@ pub spec fn amount_at(sites: [Site], building: Int, demand: Demand) -> Int {
 pub spec fn will_hold(ledger: Ledger, moves: [Move], building: Int, worker: Int) -> Bool {
   (any move in moves {
     move is :assign(given, taker) and given == building and taker == worker
-  })
-    or (ledger.holds(worker, building)
-      and not any move in moves { move is :recall(taken, _, _) and taken == building })
+  }) or (ledger.holds(worker, building) and not recalls(moves, building))
 }
 
 // How many of the addresses that the worker will hold make the demand.
@@ -114,6 +141,7 @@ pub fn plan(
 ) -> List<Move> {
   proved require is_workable(ledger, workers, sites, [])
   claim is_workable(ledger, workers, sites, result)
+  claim are_allowed(ledger, result)
 
   var workloads = workers.map(worker => Workload(worker)), moves = List<Move>()
   var unplaced = List<BuildingId>(), kept = List<Holding>()
@@ -126,7 +154,13 @@ pub fn plan(
       }
     }
 
-    invariant every move in moves { move is :recall(_, _, _) }
+    invariant every move in moves { move is :recall(taken, _, _) and taken < building }
+    invariant are_allowed(ledger, moves)
+    invariant unplaced.all_distinct(one => one) and every one in unplaced { one < building }
+    invariant kept.all_distinct(pair => pair.0) and every pair in kept {
+      pair.0 < building and ledger.holds(pair.1, pair.0) and not recalls(moves, pair.0)
+    }
+
     invariant every done in 0..building {
       every worker: WorkerId {
         if will_hold(ledger, moves, done, worker) { kept.has((done, worker)) }
@@ -232,13 +266,26 @@ fn dormant_addresses(
 
 // On the first day, workers fill up from their own neighborhoods before they take from any other.
 fn Planner.place_all(edit self, buildings: [BuildingId]) {
+  proved require buildings.all_distinct(one => one)
+  proved require every building in buildings { not assigns(@moves, building) }
+  claim only_assigns(@moves, old @moves, buildings)
+
   var others = List<BuildingId>()
-  for building in buildings {
+  for at, building in buildings {
+    invariant only_assigns(@moves, old @moves, buildings[..at])
+    invariant others.all_distinct(one => one)
+    invariant every other in others { buildings[..at].has(other) and not assigns(@moves, other) }
+
     local = if @ledger.today == 1 { @best(building, id => @is_local(id, building)) } else { none }
     if local is some(worker) { @give(building, worker) } else { others.push(building) }
   }
 
-  for building in others { @place(building) }
+  for at, building in others {
+    invariant only_assigns(@moves, old @moves, buildings)
+    invariant every later in at..others.size { not assigns(@moves, others[later]) }
+
+    @place(building)
+  }
 }
 
 fn Planner.is_local(self, worker: WorkerId, building: BuildingId) -> Bool {
@@ -248,6 +295,9 @@ fn Planner.is_local(self, worker: WorkerId, building: BuildingId) -> Bool {
 
 // A building waits for the best worker to get in touch, unless that would risk an appointment.
 fn Planner.place(edit self, building: BuildingId) {
+  proved require not assigns(@moves, building)
+  claim only_assigns(@moves, old @moves, [building])
+
   is_urgent = @is_urgent(building)
   at_hand = if is_urgent { @best(building, id => @in_touch.has(id)) } else { none }
   if (at_hand else @best(building, _ => true)) is some(worker) {
@@ -305,7 +355,8 @@ spec fn Planner.can_take(self, worker: WorkerId, building: BuildingId) -> Bool {
 }
 
 fn Planner.give(edit self, building: BuildingId, worker: WorkerId) {
-  proved require @can_take(worker, building)
+  proved require @can_take(worker, building), not assigns(@moves, building)
+  claim only_assigns(@moves, old @moves, [building])
 
   @set_aside(building, worker)
   if not @in_touch.has(worker) {
@@ -316,6 +367,8 @@ fn Planner.give(edit self, building: BuildingId, worker: WorkerId) {
 }
 
 fn Planner.hold_back(edit self, building: BuildingId, obstacle: Obstacle) {
+  claim only_assigns(@moves, old @moves, [])
+
   if @ledger.custody[building] is :free { @moves.push(:wait(building, obstacle)) }
 }
 
@@ -323,8 +376,15 @@ fn Planner.hold_back(edit self, building: BuildingId, obstacle: Obstacle) {
 // starting with those that they'd reach last. Each of the latter is set aside for a colleague, so
 // that no more is recalled than the others can usefully take.
 fn Planner.relieve(edit self, kept: [Holding]) {
+  proved require kept.all_distinct(pair => pair.0)
+  proved require every pair in kept {
+    @ledger.holds(pair.1, pair.0) and not recalls(@moves, pair.0)
+  }
+
   var left = @workloads.map(workload => Int(workload.open))
-  for (building, holder) in reverse kept {
+  for at, (building, holder) in reverse kept {
+    invariant every next in 0..at { not recalls(@moves, kept[next].0) }
+
     needs = @sites[building].needs
     worker = @workloads[holder].worker
     if @room_wanted[holder] > 0 and is_dormant(needs, worker, @ledger) {
