@@ -21,6 +21,8 @@ pub type Outcome = nobody_home | interview(residents: Size)
 pub data Visit { address: Address, day: Day, worker: WorkerId, outcome: Outcome }
 
 pub fn Visit.residents(self) -> Size? {
+  claim every count: Size { (result == count) == (@outcome == :interview(count)) }
+
   match @outcome {
     :interview(residents) => residents
     :nobody_home => none
