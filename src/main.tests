@@ -89,7 +89,9 @@ test "an appointment that's weeks away doesn't keep a nearer one off the tablet"
              {"language": "English", "appointment": {"date": "2027-04-30", "hour": 10}}]}]}
         `,
     )
-    output = run_command("weeks").stdout
+    output = run_command("weeks --details").stdout
+    expect output.contains("  Visit: 2 Elm St #A, 2027-04-10, ")
+    expect output.contains("  Visit: 3 Elm St, 2027-04-30, ")
     expect output.contains("Households counted: 4 of 4\n")
   })
 }

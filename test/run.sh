@@ -21,6 +21,7 @@ awk -v workers=100 -v buildings=8000 'BEGIN {
       if (n % 10 == 0) {
         k = n / 10
         printf ", \"appointment\": {\"date\": \"2027-%02d-%02d\", \"hour\": %d}", 4 + k % 3, 1 + k % 29, 9 + k % 7
+        printf "2027-%02d-%02d B%d %d\n", 4 + k % 3, 1 + k % 29, b, u > "appointments"
       }
       printf "}"
     }
@@ -50,24 +51,35 @@ lacking=$(grep -c '^  B[0-9]* #[0-9]*: ' out)
 test "$total" = "$(grep -o '"unit"' city.json | grep -c .)"
 test "$((counted + lacking))" = "$total"
 
-# The staff is large enough to reach every address, and to keep every appointment. One is only
-# missed if its building was assigned by then, and the orders didn't get through to the tablet.
+# The staff is large enough to reach every address.
 if grep ': not visited$' out; then exit 1; fi
-grep ' missed$' out | awk '
-  FILENAME == "-" { missed[$1, $(NF - 3)]; unexplained++; next }
-  /^Day / { date = $3; split("", listed) }
-  /^  (Assigned|Recalled|Released|Expired): / { latest[substr($2, 1, length($2) - 1)] = $1 }
-  match($0, /B[0-9]+ #/) && !/:/ { listed[substr($0, RSTART, RLENGTH - 2)] }
-  /^  Lacking / {
-    for (key in missed) {
-      split(key, at, SUBSEP)
-      if (at[2] == date && latest[at[1]] == "Assigned:" && !(at[1] in listed)) unexplained--
-    }
-  }
-  END { if (unexplained) { print unexplained " missed appointments are unexplained"; exit 1 } }
-' - out
 
-# So none is missed if no message is lost or delayed, though the tablets are as seldom online.
+# Prints each appointment that had no visit on its day. "undelivered" means that its building had
+# been assigned, but the orders hadn't got through to the tablet.
+missed_appointments() {
+  "$PROGRAM" "$1" --details > details
+  awk '
+    FILENAME == "appointments" { booked[$1] = booked[$1] " " $2 "#" $3; unchecked++; next }
+    /^Day / { date = $3; split("", listed); split("", visited) }
+    /^  (Assigned|Recalled|Released|Expired): / { latest[substr($2, 1, length($2) - 1)] = $1 }
+    /^  W[0-9]|^     / && match($0, /B[0-9]+/) { listed[substr($0, RSTART, RLENGTH)] }
+    /^  Visit: / { visited[$2 $3] }
+    /^  Lacking / {
+      for (at = split(booked[date], addresses); at > 0; at--) {
+        unchecked--
+        if ((addresses[at] ",") in visited) continue
+        building = substr(addresses[at], 1, index(addresses[at], "#") - 1)
+        is_undelivered = latest[building] == "Assigned:" && !(building in listed)
+        print date, addresses[at], (is_undelivered ? "undelivered" : "unexplained")
+      }
+    }
+    END { if (unchecked) print unchecked " appointments were not checked" }
+  ' appointments details
+}
+
+# Only the network's faults make anyone miss an appointment. Being offline doesn't.
+missed_appointments city.json > missed
+if grep -v ' undelivered$' missed; then exit 1; fi
 sed '/^"network"/d' city.json > reliable.json
-"$PROGRAM" reliable.json > out
-if grep -E ' missed$|: not visited' out; then exit 1; fi
+missed_appointments reliable.json > missed
+if grep . missed || grep ': not visited' details; then exit 1; fi
