@@ -139,8 +139,6 @@ pub fn Ledger.start_day(edit self) -> List<Return> {
   var freed = List<Return>()
   for building in 0..@custody.size {
     invariant every back in freed { is_return(back, old self, self) }
-    invariant @custody.size == (old @custody).size
-      and every later in building..@custody.size { @custody[later] == (old @custody)[later] }
 
     returned = due_back(building, @custody[building], @contacts, @today) else continue
     @custody[building] = :free

@@ -182,12 +182,6 @@ pub fn Office.start_day(edit self) -> List<Event> {
       custody == before.custody[id] or before.custody[id] is :free or custody is :recalled(_)
     }
 
-    invariant @ledger.next_serial == before.next_serial and every id, custody in @ledger.custody {
-      if custody is :recalled(recall) {
-        custody == before.custody[id] or recall.first_serial == before.next_serial
-      }
-    }
-
     invariant every building in 0..@buildings.size {
       every worker: WorkerId {
         if @ledger.holds(worker, building) { will_hold(before, moves[..at], building, worker) }

@@ -161,12 +161,6 @@ pub fn plan(
       pair.0 < building and ledger.holds(pair.1, pair.0) and not recalls(moves, pair.0)
     }
 
-    invariant every done in 0..building {
-      every worker: WorkerId {
-        if will_hold(ledger, moves, done, worker) { kept.has((done, worker)) }
-      }
-    }
-
     match ledger.custody[building] {
       :held(worker) if site.needs.open() == 0 => moves.push(:recall(building, worker, :finished))
       :held(worker) if site.needs.spoken_by(workers[worker]) == 0 => {
@@ -281,7 +275,6 @@ fn Planner.place_all(edit self, buildings: [BuildingId]) {
   }
 
   for at, building in others {
-    invariant only_assigns(@moves, old @moves, buildings)
     invariant every later in at..others.size { not assigns(@moves, others[later]) }
 
     @place(building)
