@@ -4,9 +4,25 @@
 - **Which of two conflicting interviews counts?** The earliest, whichever reaches the office first.
   All of them are listed for the supervisor. The program has no way to enter the supervisor's ruling.
 - **What if nobody can keep all of a building's appointments?** The building waits at the office,
-  and the printout says why. It isn't split, even though that might save one of the appointments.
-- **What is "overloaded"?** A colleague with room could take one of the tablet's buildings and still
-  finish at least two days sooner. Capacity is a hard limit, so no tablet is ever over it.
+  and the printout says why. It isn't split, even though that might save one of the appointments. So
+  one impossible appointment on the last day leaves the whole building unvisited. The office could
+  cancel that appointment instead.
+- **Should work be taken from a tablet to save an appointment?** Only dormant buildings are (see
+  below). An appointment is missed if the only worker who could keep it is full of other work, or has
+  another at that hour, even one that a colleague could take. The office could rearrange those too.
+- **May an appointment depend on orders getting through?** It does. A building with distant
+  appointments is often assigned only in the last `lease_days` before them, and if the orders are
+  lost or late, nobody comes. The city in test/run.sh misses about one in twenty that way. Assigning
+  them earlier would take room from work that can be done now.
+- **What is "overloaded"?** The colleague in touch who is best placed to take one of the tablet's
+  buildings speaks to as much of it, and would still finish at least two days sooner. Capacity is a
+  hard limit, so no tablet is ever over it. A handover idles the building for a day or more, and the
+  office starts one even on the census's last day.
+- **Does language matter more than time?** It always does. A building with one Hmong household and
+  nine English ones goes to a worker who speaks both, and stays there, even if that worker is off for
+  the rest of the census and an English speaker is idle. Days off could count against a worker.
+- **Should a lease that's too short for the network be refused?** It isn't. If a report and the
+  orders that answer it always take `lease_days` or longer, all work stops after the first lease.
 - **When does an address stop being open?** At its first interview, or after the scenario's
   `max_visits` without one. Otherwise households that are never home could fill every tablet.
 - **Can a tablet's calendar be wrong?** It's taken to be right. An expiry date means nothing unless
@@ -40,7 +56,8 @@
 - A building that has more open addresses than any suitable worker's capacity stays at the office.
 - A worker keeps the day's appointments first, and then calls where there have been fewest visits.
 - A household isn't visited before its appointment, which lasts an hour, and is always home for it.
-  If the appointment is missed, it gets ordinary visits.
+  If the appointment is missed, it gets ordinary visits, and the printout only mentions the miss if
+  the household never answers.
 - An interview records the number of residents, which may be 0. Two conflict if the numbers differ.
 - Names, units, languages and neighborhoods match whatever their case, and whatever spaces are
   around or between their words. Any other difference counts, so "1A" and "1 A" are two units.
