@@ -51,8 +51,8 @@
   appointments are further off is placed last.
 - A building is also recalled when its worker can't interview anyone who is left there.
 - A building is dormant if its worker can only wait there for appointments beyond `lease_days`.
-  Dormant buildings are recalled when one with nearer work could never fit beside them, and nothing
-  else is in its way.
+  Dormant buildings are recalled when one with a near appointment, or with none, could never fit
+  beside them, and nothing else is in its way.
 - A building that has more open addresses than any suitable worker's capacity stays at the office.
 - A worker keeps the day's appointments first, and then calls where there have been fewest visits.
 - A household isn't visited before its appointment, which lasts an hour, and is always home for it.
