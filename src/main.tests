@@ -159,3 +159,60 @@ test "a reader that goes away ends the tool with 141" with scenarios {
     expect process.wait_for_exit(1m) == 141
   })
 }
+
+// `printout` is all that's printed, but for the last newline.
+fn expect_printout(census: Str, printout: Str) {
+  with_tool(() => {
+    write_file("census.json", census)
+    expect run_command("census.json") == CommandResult { stdout: "{printout}\n" }
+  })
+}
+
+test "a missed appointment is listed, even if the household answers later" with scenarios {
+  expect_printout(
+    `
+      {"first_day": "2027-04-05", "last_day": "2027-04-06", "misreport_percent": 0,
+       "workers": [
+         {"name": "Ben", "languages": ["English"], "capacity": 1, "visits_per_day": 3}],
+       "buildings": [
+         {"name": "Elm", "addresses": [
+           {"unit": "1", "language": "English", "home_percent": 100,
+            "appointment": {"date": "2027-04-05", "hour": 10}}]},
+         {"name": "Oak", "addresses": [
+           {"unit": "1", "language": "English", "home_percent": 100,
+            "appointment": {"date": "2027-04-05", "hour": 11}}]},
+         {"name": "Ash", "addresses": [
+           {"unit": "1", "language": "English", "home_percent": 100,
+            "appointment": {"date": "2027-04-05", "hour": 12}}]}]}
+      `,
+    """
+      Day 1, 2027-04-05
+        Assigned: Elm, to Ben
+        Waiting: 2 buildings, until a suitable worker connects and has room
+        Worker  Tablet  Lease ends  Open  Visits  Answers  Active list
+        Ben     online  2027-04-06     1       1        1  Elm #1
+        Lacking an answer at the office this morning: 3
+
+      Day 2, 2027-04-06
+        Assigned: Oak, to Ben
+        Waiting: 1 building, until a suitable worker connects and has room
+        Worker  Tablet  Lease ends  Open  Visits  Answers  Active list
+        Ben     online  2027-04-06     1       1        1  Oak #1
+        Lacking an answer at the office this morning: 2
+
+      The tablets are handed in
+
+      Households counted: 2 of 3
+      Residents counted: 4
+
+      Still lacking an answer: 1
+        Ash #1: not visited, appointment on 2027-04-05 at 12:00 missed
+
+      Conflicting interviews for a supervisor: 0
+
+      Appointments not kept: 2
+        Oak #1: 2027-04-05 at 11:00, missed
+        Ash #1: 2027-04-05 at 12:00, missed
+      """,
+  )
+}
