@@ -46,6 +46,15 @@ fn unanswered_line(town: Scenario, address: Address, visits: [Visit]) -> Text {
   "  {name(address)}: {history}{missed else ""}\n"
 }
 
+// Every appointment in the scenario is either kept on its day or has one of these lines.
+fn not_kept_lines(town: Scenario, visits: [Visit]) -> List<Text> {
+  addresses_of(town).filter_map(address => {
+    booked = try town.buildings[address.building].cases[address.unit].appointment
+    if interviews_at(address, visits).any(visit => visit.day == booked.day) { return none }
+    "  {name(address)}: {date(booked.day)} at {booked.hour}:00, missed\n"
+  })
+}
+
 fn expected_results(town: Scenario, visits: [Visit]) -> Text {
   var households = 0, residents = 0, conflicts = List<Text>()
   for address in addresses_of(town) {
@@ -59,6 +68,7 @@ fn expected_results(town: Scenario, visits: [Visit]) -> Text {
   }
 
   lacking = unanswered(town, visits).map(address => unanswered_line(town, address, visits))
+  not_kept = not_kept_lines(town, visits)
   """
     Households counted: {households} of {addresses_of(town).size}
     Residents counted: {residents}
@@ -67,6 +77,8 @@ fn expected_results(town: Scenario, visits: [Visit]) -> Text {
     {lacking.join("")}
     Conflicting interviews for a supervisor: {conflicts.size}
     {conflicts.join("")}
+    Appointments not kept: {not_kept.size}
+    {not_kept.join("")}
     """
 }
 
