@@ -36,6 +36,7 @@
    release, that's all of the previous worker's visits.
 5. No visit is lost or recorded twice, however late it arrives.
 6. Each household counts once, and conflicting interviews are all kept for a supervisor.
+7. Every appointment in the scenario is either kept on its day or listed once as not kept.
 
 ## Other rules
 - Tablets are loaded at the office on the first day and handed in after the last, so neither needs
@@ -56,8 +57,9 @@
 - A building that has more open addresses than any suitable worker's capacity stays at the office.
 - A worker keeps the day's appointments first, and then calls where there have been fewest visits.
 - A household isn't visited before its appointment, which lasts an hour, and is always home for it.
-  If the appointment is missed, it gets ordinary visits, and the printout only mentions the miss if
-  the household never answers.
+  If the appointment is missed, it gets ordinary visits.
+- An appointment is missed if it had no interview on its day, going by all records once the tablets
+  are handed in.
 - An interview records the number of residents, which may be 0. Two conflict if the numbers differ.
 - Names, units, languages and neighborhoods match whatever their case, and whatever spaces are
   around or between their words. Any other difference counts, so "1A" and "1 A" are two units.

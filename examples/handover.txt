@@ -49,3 +49,5 @@ Conflicting interviews for a supervisor: 1
   12 Elm St #1
     2027-04-05, Ana found 4 residents (counted)
     2027-04-07, Ben found 3 residents
+
+Appointments not kept: 0

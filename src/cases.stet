@@ -89,6 +89,22 @@ pub fn Case.upcoming_appointment(self, today: Day) -> Appointment? {
   if @is_open() and appointment.day >= today { appointment } else { none }
 }
 
+// Why an appointment wasn't kept.
+pub type Lapse = missed(Appointment)
+
+// A miss is only certain once the census is over and every visit is on file.
+pub fn Case.lapse(self) -> Lapse? {
+  claim every booked: Appointment {
+    (result == :missed(booked))
+      == (@appointment == booked
+        and every visit in @visits { visit.day != booked.day or visit.outcome is :nobody_home })
+  }
+
+  booked = try @appointment
+  if @visits.any(visit => visit.is_interview() and visit.day == booked.day) { return none }
+  :missed(booked)
+}
+
 // The one interview that counts. It's the earliest, so the order of arrival makes no difference.
 pub fn Case.counted_interview(self) -> Visit? {
   claim (result is not none) == @is_answered()

@@ -2,7 +2,7 @@
 // new day, and sends out orders.
 part proofs/office
 
-import ./cases { Address, BuildingId, Case, Day, Visit, WorkerId, file_continues }
+import ./cases { Address, BuildingId, Case, Day, Lapse, Visit, WorkerId, file_continues }
 import ./ledger { Lease, LeaseDays, Ledger, Return }
 import ./messages { Files, Orders, Report }
 import ./planner { Move, Site, assigns, planned_amount, recalls, will_hold }
@@ -58,6 +58,36 @@ pub fn Office.new(workers: [Worker], buildings: [Building], lease_days: LeaseDay
 
 pub fn Office.case(self, address: Address) -> read Case {
   @buildings[address.building].cases[address.unit]
+}
+
+// The appointments that weren't kept, in the scenario's order.
+pub fn Office.lapses(self) -> List<(Address, Lapse)> {
+  claim result.all_distinct(pair => pair.0)
+  claim every address: Address {
+    every lapse: Lapse {
+      result.has((address, lapse)) == has_lapse(@buildings, address, lapse)
+    }
+  }
+
+  var lapses = List<(Address, Lapse)>()
+  for building, site in @buildings {
+    invariant lists_lapses_before(lapses, @buildings, building, 0)
+
+    for unit, case in site.cases {
+      invariant lists_lapses_before(lapses, @buildings, building, unit)
+
+      if case.lapse() is some(lapse) { lapses.push((Address { building, unit }, lapse)) }
+    }
+  }
+
+  lapses
+}
+
+pub spec fn has_lapse(buildings: [Building], address: Address, lapse: Lapse) -> Bool {
+  Address { building, unit } = address
+  building < buildings.size
+    and unit < buildings[building].cases.size
+    and buildings[building].cases[unit].lapse() == lapse
 }
 
 pub spec fn is_on_file(buildings: [Building], visit: Visit) -> Bool {

@@ -1,6 +1,6 @@
 // What the command prints: a page for each day, and the results.
 import unicode
-import ./cases { Address, Case, Visit }
+import ./cases { Address, Appointment, Case, Lapse, Visit }
 import ./ledger { Cause }
 import ./office { Event, Office }
 import ./planner { Move, Obstacle, Reason }
@@ -49,6 +49,12 @@ pub fn results_page(scenario: Scenario, office: Office, events: [Event]) -> Text
   for address in conflicts {
     page.add("  {scenario.label(address)}\n")
     page.add(indented(interview_lines(scenario, office.case(address)), 4))
+  }
+
+  lapses = office.lapses()
+  page.add("\nAppointments not kept: {lapses.size}\n")
+  for (address, lapse) in lapses {
+    page.add("  {scenario.label(address)}: {lapse_text(scenario, lapse)}\n")
   }
 
   page
@@ -193,5 +199,15 @@ fn why_lacking(scenario: Scenario, case: Case) -> Text {
 
   // An appointment that's kept always ends in an interview.
   booked = case.appointment else return history
-  "{history}, appointment on {scenario.date(booked.day)} at {booked.hour}:00 missed"
+  "{history}, appointment on {time_text(scenario, booked)} missed"
+}
+
+fn lapse_text(scenario: Scenario, lapse: Lapse) -> Text {
+  match lapse {
+    :missed(booked) => "{time_text(scenario, booked)}, missed"
+  }
+}
+
+fn time_text(scenario: Scenario, appointment: Appointment) -> Text {
+  "{scenario.date(appointment.day)} at {appointment.hour}:00"
 }

@@ -47,7 +47,7 @@ awk '
 # Every address is either counted or listed as lacking an answer.
 counted=$(awk '/^Households counted:/ { print $3 }' out)
 total=$(awk '/^Households counted:/ { print $5 }' out)
-lacking=$(grep -c '^  B[0-9]* #[0-9]*: ' out)
+lacking=$(sed '/^Appointments not kept: /,$d' out | grep -c '^  B[0-9]* #[0-9]*: ')
 test "$total" = "$(grep -o '"unit"' city.json | grep -c .)"
 test "$((counted + lacking))" = "$total"
 
@@ -80,6 +80,12 @@ missed_appointments() {
 # Only the network's faults make anyone miss an appointment. Being offline doesn't.
 missed_appointments city.json > missed
 if grep -v ' undelivered$' missed; then exit 1; fi
+
+# The results list exactly those misses.
+awk '{ print $1, $2 }' missed | sort > expected
+sed '1,/^Appointments not kept: /d' out | awk '{ sub(":", "", $2); print $3, $1 $2 }' | sort |
+  diff expected -
+
 sed '/^"network"/d' city.json > reliable.json
 missed_appointments reliable.json > missed
 if grep . missed || grep ': not visited' details; then exit 1; fi

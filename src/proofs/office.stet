@@ -43,3 +43,20 @@ proof fn asks_no_more(file: [Case], earlier: [Case], demand: Demand, today: Day,
     asks_no_more(file[..file.size - 1], earlier[..file.size - 1], demand, today, then)
   }
 }
+
+// Whether the list has each lapse from before this address once, and no other.
+spec fn lists_lapses_before(
+  lapses: [(Address, Lapse)],
+  buildings: [Building],
+  building: Int,
+  unit: Int,
+) -> Bool {
+  lapses.all_distinct(pair => pair.0) and every address: Address {
+    every lapse: Lapse {
+      lapses.has((address, lapse))
+        == (has_lapse(buildings, address, lapse)
+          and (address.building < building
+            or (address.building == building and address.unit < unit)))
+    }
+  }
+}
