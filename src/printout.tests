@@ -3,7 +3,7 @@ import random
 import ./cases { Day, Outcome }
 import ./messages { Report }
 import ./simulation { Simulation }
-import ./towns { addresses_of, rough_town }
+import ./towns { addresses_of, booked_up_town, rough_town, without_impossible }
 
 // Every town's census starts on 2027-04-01.
 fn date(day: Day) -> Text { "2027-04-{day.zero_pad(2)}" }
@@ -46,12 +46,19 @@ fn unanswered_line(town: Scenario, address: Address, visits: [Visit]) -> Text {
   "  {name(address)}: {history}{missed else ""}\n"
 }
 
+fn appointment_at(town: Scenario, address: Address) -> Appointment? {
+  town.buildings[address.building].cases[address.unit].appointment
+}
+
 // Every appointment in the scenario is either kept on its day or has one of these lines.
 fn not_kept_lines(town: Scenario, visits: [Visit]) -> List<Text> {
+  standing = without_impossible(town)
   addresses_of(town).filter_map(address => {
-    booked = try town.buildings[address.building].cases[address.unit].appointment
+    booked = try appointment_at(town, address)
+    line = "  {name(address)}: {date(booked.day)} at {booked.hour}:00"
+    if appointment_at(standing, address) is none { return "{line}, cancelled\n" }
     if interviews_at(address, visits).any(visit => visit.day == booked.day) { return none }
-    "  {name(address)}: {date(booked.day)} at {booked.hour}:00, missed\n"
+    "{line}, missed\n"
   })
 }
 
@@ -67,7 +74,8 @@ fn expected_results(town: Scenario, visits: [Visit]) -> Text {
     conflicts.push("  {name(address)}\n    {found(first)} (counted)\n{others.join("")}")
   }
 
-  lacking = unanswered(town, visits).map(address => unanswered_line(town, address, visits))
+  standing = without_impossible(town)
+  lacking = unanswered(town, visits).map(address => unanswered_line(standing, address, visits))
   not_kept = not_kept_lines(town, visits)
   """
     Households counted: {households} of {addresses_of(town).size}
@@ -128,7 +136,7 @@ fn from_table_on(page: Str) -> List<Text> {
 }
 
 test "the pages show each caseload, each unanswered address and the final count" (seed: Int) {
-  town = rough_town(seed)
+  town = each(rough_town(seed), booked_up_town(seed))
   var run = Simulation(town), made = List<Visit>()
   while not run.is_over() {
     log = run.run_day()
@@ -141,6 +149,25 @@ test "the pages show each caseload, each unanswered address and the final count"
 
   events = run.hand_in()
   expect results_page(town, run.office, events).cut_text("\n\n").1 == expected_results(town, made)
+}
+
+test "the first page begins with each cancellation, and no other page has one" (seed: Int) {
+  town = booked_up_town(seed)
+  standing = without_impossible(town)
+  cancelled = addresses_of(town).filter_map(address => {
+    booked = try appointment_at(town, address)
+    if appointment_at(standing, address) is not none { return none }
+    "  Cancelled: {name(address)}, appointment on {date(booked.day)} at {booked.hour}:00\n"
+  })
+
+  var run = Simulation(town), pages = ""
+  for _ in 1..=2 {
+    log = run.run_day()
+    pages.add(day_page(town, run.office, log, false))
+  }
+
+  expect pages.starts_with("Day 1, 2027-04-01\n" + cancelled.join(""))
+  expect pages.count("Cancelled") == cancelled.size
 }
 
 fn office_with(town: Scenario, visits: [Visit]) -> Office {

@@ -1,7 +1,9 @@
 // Whole censuses in invented towns. The rules in NOTES.md are checked from outside, against the
 // scenario and the visits that were really made.
 import ./cases { Appointment, Case }
-import ./towns { addresses_of, invent_town, max_visits, rough_town }
+import ./towns {
+  addresses_of, booked_up_town, invent_town, max_visits, rough_town, without_impossible,
+}
 import ./workers { Needs, Workload }
 
 fn Scenario.case(self, address: Address) -> read Case {
@@ -31,7 +33,7 @@ fn check_lists(town: Scenario, log: DayLog, made: [Visit]) {
   }
 }
 
-// Rule 3: an appointment that's on a list can be kept, and on its day it is.
+// Rule 3: an appointment that stands and is on a list can be kept, and on its day it is.
 fn check_appointments(town: Scenario, log: DayLog) {
   for id, caseload in log.caseloads {
     worker = town.workers[id]
@@ -88,12 +90,13 @@ fn check_count(town: Scenario, office: Office, made: [Visit]) {
 data History { events: List<Event> = [], visits: List<Visit> = [] }
 
 fn run_checked(town: Scenario) -> History {
+  standing = without_impossible(town)
   var run = Simulation(town), history = History {}
   while not run.is_over() {
     first_serial = run.office.ledger.next_serial
     log = run.run_day()
     check_lists(town, log, history.visits)
-    check_appointments(town, log)
+    check_appointments(standing, log)
     check_histories(run, log, history.visits, first_serial)
     history.events.extend(log.events)
     history.visits.append(log.caseloads.flat_map(caseload => caseload.visits))
@@ -139,6 +142,23 @@ test "given time, every address that a worker can interview is settled" (seed: I
   }
 }
 
+test "a census runs as if its impossible appointments had never been booked" (seed: Int) {
+  town = each(rough_town(seed), booked_up_town(seed))
+  expect run_checked(town) == run_checked(without_impossible(town))
+}
+
+test "a building's own appointments never keep it at the office" (seed: Int) {
+  var town = booked_up_town(seed)
+  town.buildings.truncate(1)
+  file = town.buildings[0].cases
+  is_workable = town.workers.any(worker => {
+    worker.capacity >= file.size and file.any(case => worker.languages.has(case.language))
+  })
+
+  var run = Simulation(town)
+  expect run.run_day().caseloads.any(caseload => caseload.addresses.size > 0) == is_workable
+}
+
 // Whether the worker has no call to make, today or within a lease, while a building that they could
 // take instead is on nobody's list. One whose own appointments are all distant can wait.
 fn is_idle_beside(
@@ -167,6 +187,7 @@ fn is_idle_beside(
 test "on a perfect network nobody stays idle while work that they could do waits" {
   var town = invent_town(each(0..1000), Faults {}, 100)
   for edit worker in town.workers { worker.capacity = worker.capacity % 4 + 1 }
+  standing = without_impossible(town)
   var run = Simulation(town), idle_days = Map<(WorkerId, Size), Int>()
   while not run.is_over() {
     log = run.run_day()
@@ -176,7 +197,7 @@ test "on a perfect network nobody stays idle while work that they could do waits
     for id in 0..town.workers.size {
       for building in 0..town.buildings.size {
         edit days = idle_days.get_or_insert((id, building), 0)
-        days = if is_idle_beside(town, run.office, log, id, building) { days + 1 } else { 0 }
+        days = if is_idle_beside(standing, run.office, log, id, building) { days + 1 } else { 0 }
         expect days <= 2
       }
     }

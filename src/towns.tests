@@ -71,6 +71,57 @@ pub fn rough_town(seed: Int) -> Scenario {
   invent_town(seed, faults, rng.between(20, 100))
 }
 
+// Most households have booked, and all for the first three days.
+pub fn booked_up_town(seed: Int) -> Scenario {
+  var town = rough_town(seed), rng = random.stream(seed, 2)
+  for address in addresses_of(town) {
+    appointment = Appointment { day: rng.between(1, 3), hour: rng.between(8, 12) }
+    edit case = town.buildings[address.building].cases[address.unit]
+    if rng.chance(0.8) { case = Case(case.language, appointment, max_visits) }
+  }
+
+  town
+}
+
+// Whether the worker could keep all of these households' appointments, given no other work.
+fn could_keep(worker: Worker, booked: [Case]) -> Bool {
+  var diary = List<Appointment>()
+  for case in booked {
+    at = case.appointment else continue
+    if diary.has(at) or worker.days_off.has(at.day) { return false }
+    if at.hour < worker.first_hour or at.hour > worker.last_hour { return false }
+    if not worker.languages.has(case.language) { return false }
+    diary.push(at)
+    if diary.count(other => other.day == at.day) > worker.visits_per_day { return false }
+  }
+
+  true
+}
+
+// The town as it would be if nobody had booked an appointment that has to be cancelled. This is the
+// slow model of that rule.
+pub fn without_impossible(take town: Scenario) -> Scenario {
+  for edit building in town.buildings {
+    large_enough = town.workers.filter(worker => worker.capacity >= building.cases.size)
+    last_day = building.cases.map(case => case.appointment?.day else 0).max() else 0
+    var standing = List<Case>()
+    for day in 1..=last_day {
+      for hour in 0..24 {
+        for edit case in building.cases {
+          if case.appointment != (Appointment { day, hour }) { continue }
+          if large_enough.any(worker => could_keep(worker, standing + [copy case])) {
+            standing.push(case)
+          } else {
+            case = Case(case.language, none, case.max_visits)
+          }
+        }
+      }
+    }
+  }
+
+  town
+}
+
 pub fn addresses_of(town: Scenario) -> List<Address> {
   var addresses = List<Address>()
   for building, site in town.buildings {
