@@ -3,10 +3,6 @@
 ## Open questions about the spec
 - **Which of two conflicting interviews counts?** The earliest, whichever reaches the office first.
   All of them are listed for the supervisor. The program has no way to enter the supervisor's ruling.
-- **What if nobody can keep all of a building's appointments?** The building waits at the office,
-  and the printout says why. It isn't split, even though that might save one of the appointments. So
-  one impossible appointment on the last day leaves the whole building unvisited. The office could
-  cancel that appointment instead.
 - **Should work be taken from a tablet to save an appointment?** Only dormant buildings are (see
   below). An appointment is missed if the only worker who could keep it is full of other work, or has
   another at that hour, even one that a colleague could take. The office could rearrange those too.
@@ -37,10 +33,15 @@
 5. No visit is lost or recorded twice, however late it arrives.
 6. Each household counts once, and conflicting interviews are all kept for a supervisor.
 7. Every appointment in the scenario is either kept on its day or listed once as not kept.
+8. No appointment is cancelled except by the rule below.
 
 ## Other rules
 - Tablets are loaded at the office on the first day and handed in after the last, so neither needs
   the network, and an outage doesn't apply to either.
+- Before it assigns anything, the office takes each building's appointments by date, hour and
+  scenario order. One stands if some worker whose capacity holds the whole building could keep it,
+  with those that already stand there, given no other work. Otherwise it's cancelled, and the
+  household is treated as if it had never booked. Other buildings and the network play no part.
 - The census ends early once the office knows that no address is open.
 - A lease runs for `lease_days` from the date of the tablet's latest report that the office has.
   After that the worker does nothing, even if nobody else could take the work or its appointments.
@@ -58,8 +59,8 @@
 - A worker keeps the day's appointments first, and then calls where there have been fewest visits.
 - A household isn't visited before its appointment, which lasts an hour, and is always home for it.
   If the appointment is missed, it gets ordinary visits.
-- An appointment is missed if it had no interview on its day, going by all records once the tablets
-  are handed in.
+- An appointment that stood is missed if it had no interview on its day, going by all records once
+  the tablets are handed in. A cancelled one is listed as cancelled, even if a visit came that day.
 - An interview records the number of residents, which may be 0. Two conflict if the numbers differ.
 - Names, units, languages and neighborhoods match whatever their case, and whatever spaces are
   around or between their words. Any other difference counts, so "1A" and "1 A" are two units.

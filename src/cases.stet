@@ -34,6 +34,7 @@ pub fn Visit.is_interview(self) -> Bool { @outcome is :interview(_) }
 pub type Case {
   pub readonly language: Text,
   pub readonly appointment: Appointment?,
+  pub readonly cancelled: Appointment? = none,  // It's only kept to tell the supervisor.
   pub readonly max_visits: Size,
   pub readonly visits: List<Visit> = [],
 }
@@ -46,10 +47,16 @@ pub fn Case.new(language: Str, appointment: Appointment?, max_visits: Size) -> C
   Case { language, appointment, max_visits }
 }
 
+pub fn Case.cancel_appointment(edit self) {
+  @cancelled = @appointment
+  @appointment = none
+}
+
 // Whether this is the same household's case, with the whole of the earlier one's history.
 pub spec fn Case.continues(self, earlier: Case) -> Bool {
   @language == earlier.language
     and @appointment == earlier.appointment
+    and @cancelled == earlier.cancelled
     and @max_visits == earlier.max_visits
     and earlier.visits.is_prefix_of(@visits)
 }
@@ -90,16 +97,19 @@ pub fn Case.upcoming_appointment(self, today: Day) -> Appointment? {
 }
 
 // Why an appointment wasn't kept.
-pub type Lapse = missed(Appointment)
+pub type Lapse = cancelled(Appointment) | missed(Appointment)
 
 // A miss is only certain once the census is over and every visit is on file.
 pub fn Case.lapse(self) -> Lapse? {
+  claim every booked: Appointment { (result == :cancelled(booked)) == (@cancelled == booked) }
   claim every booked: Appointment {
     (result == :missed(booked))
-      == (@appointment == booked
+      == (@cancelled is none
+        and @appointment == booked
         and every visit in @visits { visit.day != booked.day or visit.outcome is :nobody_home })
   }
 
+  if @cancelled is some(booked) { return :cancelled(booked) }
   booked = try @appointment
   if @visits.any(visit => visit.is_interview() and visit.day == booked.day) { return none }
   :missed(booked)

@@ -52,8 +52,8 @@ test "an appointment that nobody can keep is shown to the supervisor" with scena
   with_tool(() => {
     write_file("dawn", one_day(ana, `{"name": "1 Elm St", "addresses": [` + at_dawn + "]}"))
     output = run_command("dawn").stdout
-    expect output.contains("  Waiting: 1 Elm St, as nobody can keep all its appointments\n")
-    expect output.contains("  1 Elm St: not visited, appointment on 9999-12-31 at 5:00 missed\n")
+    expect output.contains("  Cancelled: 1 Elm St, appointment on 9999-12-31 at 5:00\n")
+    expect output.ends_with("not kept: 1\n  1 Elm St: 9999-12-31 at 5:00, cancelled\n")
   })
 }
 
@@ -63,12 +63,14 @@ test "an appointment is kept from a worker's first hour to their last" with scen
     {"name": "Dalia", "languages": ["English"], "capacity": 9, "visits_per_day": 9,
      "first_hour": 12, "last_hour": 20}
     `
-  booked = `{"language": "English", "appointment": {"date": "9999-12-31", "hour": ` + "{hour}}}"
+  appointment = `{"date": "9999-12-31", "hour": ` + "{hour}}"
+  booked = `{"language": "English", "home_percent": 0, "appointment": ` + "{appointment}}"
   with_tool(() => {
     write_file("late", one_day(dalia, `{"name": "1 Elm St", "addresses": [` + booked + "]}"))
     output = run_command("late").stdout
     is_in_hours = hour is 12 | 20
-    expect output.contains("  Assigned: 1 Elm St, to Dalia\n") == is_in_hours
+    expect output.contains("  Assigned: 1 Elm St, to Dalia\n")
+    expect output.contains("  Cancelled: 1 Elm St, ") == not is_in_hours
     expect output.contains("Households counted: 1 of 1\n") == is_in_hours
   })
 }

@@ -2,6 +2,7 @@
 // new day, and sends out orders.
 part proofs/office
 
+import ./appointments { cancel_impossible }
 import ./cases { Address, BuildingId, Case, Day, Lapse, Visit, WorkerId, file_continues }
 import ./ledger { Lease, LeaseDays, Ledger, Return }
 import ./messages { Files, Orders, Report }
@@ -51,7 +52,9 @@ pub spec fn all_continue(buildings: [Building], earlier: [Building]) -> Bool {
     and every id, building in buildings { file_continues(building.cases, earlier[id].cases) }
 }
 
-pub fn Office.new(workers: [Worker], buildings: [Building], lease_days: LeaseDays) -> Office {
+pub fn Office.new(workers: [Worker], booked: [Building], lease_days: LeaseDays) -> Office {
+  var buildings = copy booked
+  for edit building in buildings { cancel_impossible(edit building.cases, workers) }
   ledger = Ledger(buildings.size, workers.size, lease_days)
   Office { workers, buildings, ledger, handed_over: proof_only(buildings) }
 }

@@ -9,6 +9,7 @@ import ./simulation { Caseload, DayLog }
 
 pub fn day_page(scenario: Scenario, office: Office, log: DayLog, has_details: Bool) -> Text {
   var page = "Day {log.day}, {scenario.date(log.day)}\n"
+  if log.day == 1 { page.add(indented(cancellation_lines(scenario, office))) }
   page.add(indented(event_lines(scenario, log.events)))
   queued = log.events.count(event => event is :moved(:wait(_, :unavailable)))
   if queued > 0 {
@@ -122,6 +123,13 @@ fn summary(scenario: Scenario, id: cases.WorkerId, log: DayLog) -> List<Text> {
   ]
 }
 
+fn cancellation_lines(scenario: Scenario, office: Office) -> List<Text> {
+  office.lapses().filter_map(((address, lapse)) => {
+    :cancelled(booked) = lapse else return none
+    "Cancelled: {scenario.label(address)}, appointment on {time_text(scenario, booked)}"
+  })
+}
+
 fn event_lines(scenario: Scenario, events: [Event]) -> List<Text> {
   events.filter_map(event => match event {
     :late(visit) => "Late record: {visit_text(scenario, visit)}"
@@ -204,6 +212,7 @@ fn why_lacking(scenario: Scenario, case: Case) -> Text {
 
 fn lapse_text(scenario: Scenario, lapse: Lapse) -> Text {
   match lapse {
+    :cancelled(booked) => "{time_text(scenario, booked)}, cancelled"
     :missed(booked) => "{time_text(scenario, booked)}, missed"
   }
 }

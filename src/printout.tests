@@ -220,6 +220,7 @@ test "each of the night's events is printed, unless it's routine" {
     :moved(:wait(0, :unavailable)),
     :moved(:wait(0, :language)),
     :moved(:wait(0, :too_large)),
+    :moved(:wait(0, :appointments)),
     :moved(:wait(0, :unavailable)),
   ]
   page = day_page(town, office_with(town, []), DayLog { day: 2, events, caseloads: [] }, false)
@@ -230,6 +231,7 @@ test "each of the night's events is printed, unless it's routine" {
       Recalled: 1 Elm St, from Ana, who needs the room before its appointments
       Waiting: 1 Elm St, as no worker speaks its languages
       Waiting: 1 Elm St, as it's over the capacity of all who could interview there
+      Waiting: 1 Elm St, as nobody can keep all its appointments
       Waiting: 2 buildings, until a suitable worker connects and has room
     """
 }

@@ -144,6 +144,13 @@ pub fn Workload.can_keep(self, needs: Needs) -> Bool {
   needs.bookings.all(booking => fits(@worker, @bookings, needs.bookings, booking))
 }
 
+pub fn Worker.can_also_keep(self, diary: [Booking], booking: Booking) -> Bool {
+  proved require is_keepable(self, diary)
+  claim result == is_keepable(self, diary + [booking])
+
+  fits(self, diary, [booking], booking)
+}
+
 fn fits(worker: Worker, kept: [Booking], added: [Booking], booking: Booking) -> Bool {
   appointment = booking.appointment
   worker.speaks(booking.language)

@@ -42,4 +42,6 @@ try "long lists" 2 '"visits_per_day": 1' 16000 1 0 182
 try "long lists and days off" 2 '"visits_per_day": 1, "days_off": ["2027-04-06", "9999-12-31"]' \
   16000 1 0 180
 try "towers" 4 '"visits_per_day": 100' 4 8000 0 32000
+try "a tower of appointments, half of them impossible" 1 '"visits_per_day": 100, "last_hour": 13' \
+  1 810 1 810
 exit "$failed"
