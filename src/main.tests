@@ -320,3 +320,107 @@ test "an appointment stands only if one worker could keep it with the earlier on
       """,
   )
 }
+
+test "a worker who is off for the whole census gets no building" with scenarios {
+  expect_printout(
+    `
+      {"first_day": "2027-04-05", "last_day": "2027-04-07", "misreport_percent": 0,
+       "workers": [
+         {"name": "Mai", "languages": ["English", "Hmong"], "capacity": 9, "visits_per_day": 3,
+          "days_off": ["2027-04-05", "2027-04-06", "2027-04-07"]},
+         {"name": "Ben", "languages": ["English"], "capacity": 9, "visits_per_day": 3}],
+       "buildings": [
+         {"name": "Elm", "addresses": [
+           {"unit": "1", "language": "English", "home_percent": 100},
+           {"unit": "2", "language": "English", "home_percent": 100},
+           {"unit": "3", "language": "Hmong", "home_percent": 100}]}]}
+      `,
+    """
+      Day 1, 2027-04-05
+        Assigned: Elm, to Ben
+        Worker  Tablet  Lease ends  Open  Visits  Answers  Active list
+        Mai     online  2027-04-07     0       0        0  -
+        Ben     online  2027-04-07     3       2        2  Elm #1 #2 #3
+        Lacking an answer at the office this morning: 3
+
+      Day 2, 2027-04-06
+        Recalled: Elm, from Ben, who can't interview those left
+        Worker  Tablet  Lease ends  Open  Visits  Answers  Active list
+        Mai     online  2027-04-07     0       0        0  -
+        Ben     online  2027-04-07     0       0        0  -
+        Lacking an answer at the office this morning: 1
+
+      Day 3, 2027-04-07
+        Released: Elm, from Ben
+        Waiting: 1 building, until a suitable worker connects and has room
+        Worker  Tablet  Lease ends  Open  Visits  Answers  Active list
+        Mai     online  2027-04-07     0       0        0  -
+        Ben     online  2027-04-07     0       0        0  -
+        Lacking an answer at the office this morning: 1
+
+      The tablets are handed in
+
+      Households counted: 2 of 3
+      Residents counted: 4
+
+      Still lacking an answer: 1
+        Elm #3: not visited
+
+      Conflicting interviews for a supervisor: 0
+
+      Appointments not kept: 0
+      """,
+  )
+}
+
+test "a building moves on once its worker has no working days left" with scenarios {
+  expect_printout(
+    `
+      {"first_day": "2027-04-05", "last_day": "2027-04-07", "misreport_percent": 0,
+       "workers": [
+         {"name": "Mai", "languages": ["English", "Hmong"], "capacity": 9, "visits_per_day": 1,
+          "days_off": ["2027-04-06", "2027-04-07"]},
+         {"name": "Ben", "languages": ["English"], "capacity": 9, "visits_per_day": 3}],
+       "buildings": [
+         {"name": "Elm", "addresses": [
+           {"unit": "1", "language": "English", "home_percent": 100},
+           {"unit": "2", "language": "English", "home_percent": 100},
+           {"unit": "3", "language": "Hmong", "home_percent": 100}]}]}
+      `,
+    """
+      Day 1, 2027-04-05
+        Assigned: Elm, to Mai
+        Worker  Tablet  Lease ends  Open  Visits  Answers  Active list
+        Mai     online  2027-04-07     3       1        1  Elm #1 #2 #3
+        Ben     online  2027-04-07     0       0        0  -
+        Lacking an answer at the office this morning: 3
+
+      Day 2, 2027-04-06
+        Recalled: Elm, from Mai, who has no working days left
+        Worker  Tablet  Lease ends  Open  Visits  Answers  Active list
+        Mai     online  2027-04-07     0       0        0  -
+        Ben     online  2027-04-07     0       0        0  -
+        Lacking an answer at the office this morning: 2
+
+      Day 3, 2027-04-07
+        Released: Elm, from Mai
+        Assigned: Elm, to Ben
+        Worker  Tablet  Lease ends  Open  Visits  Answers  Active list
+        Mai     online  2027-04-07     0       0        0  -
+        Ben     online  2027-04-07     2       1        1  Elm #2 #3
+        Lacking an answer at the office this morning: 2
+
+      The tablets are handed in
+
+      Households counted: 2 of 3
+      Residents counted: 4
+
+      Still lacking an answer: 1
+        Elm #3: not visited
+
+      Conflicting interviews for a supervisor: 0
+
+      Appointments not kept: 0
+      """,
+  )
+}
