@@ -2,7 +2,8 @@
 // scenario and the visits that were really made.
 import ./cases { Appointment, Case }
 import ./towns {
-  addresses_of, booked_up_town, invent_town, max_visits, rough_town, without_impossible,
+  addresses_of, booked_up_town, hurried_town, invent_town, max_visits, rough_town,
+  without_impossible,
 }
 import ./workers { Needs, Workload }
 
@@ -87,6 +88,27 @@ fn check_count(town: Scenario, office: Office, made: [Visit]) {
   expect cases.tally(office.buildings.flat_map(building => building.cases)) == expected
 }
 
+fn works_from(town: Scenario, id: WorkerId, first: Day) -> Bool {
+  for day in first..=town.last_day {
+    if not town.workers[id].days_off.has(day) { return true }
+  }
+
+  false
+}
+
+// A worker with no working day left gets no building, and keeps none that there's time to recall.
+fn check_leavers(town: Scenario, ledger: Ledger, log: DayLog) {
+  for event in log.events {
+    if event is :moved(:assign(_, id)) { expect works_from(town, id, log.day) }
+  }
+
+  for custody in ledger.custody {
+    if custody is :held(id) {
+      expect works_from(town, id, log.day) or log.day == town.last_day
+    }
+  }
+}
+
 data History { events: List<Event> = [], visits: List<Visit> = [] }
 
 fn run_checked(town: Scenario) -> History {
@@ -98,6 +120,7 @@ fn run_checked(town: Scenario) -> History {
     check_lists(town, log, history.visits)
     check_appointments(standing, log)
     check_histories(run, log, history.visits, first_serial)
+    check_leavers(town, run.office.ledger, log)
     history.events.extend(log.events)
     history.visits.append(log.caseloads.flat_map(caseload => caseload.visits))
   }
@@ -108,6 +131,10 @@ fn run_checked(town: Scenario) -> History {
 }
 
 test "the rules hold on a bad network" (seed: Int) { _ = run_checked(rough_town(seed)) }
+
+test "the rules hold when time is short and workers leave" {
+  _ = run_checked(hurried_town(each(0..500)))
+}
 
 test "the invented towns have releases, expiries, late records and conflicts" {
   var events = List<Event>()

@@ -83,6 +83,26 @@ pub fn booked_up_town(seed: Int) -> Scenario {
   town
 }
 
+// The census is too short to finish in, and about half of the workers leave before its end.
+pub fn hurried_town(seed: Int) -> Scenario {
+  var town = rough_town(seed), rng = random.stream(seed, 3)
+  town.last_day = rng.between(1, 12)
+  for address in addresses_of(town) {
+    edit case = town.buildings[address.building].cases[address.unit]
+    is_too_late = (case.appointment?.day else 0) > town.last_day
+    if is_too_late { case = Case(case.language, none, max_visits) }
+  }
+
+  for edit worker in town.workers {
+    if rng.chance(0.5) { continue }
+    var days_off = Set.of(worker.days_off)
+    for day in rng.between(1, town.last_day)..=town.last_day { _ = days_off.add(day) }
+    worker.days_off = days_off.keys().sorted()
+  }
+
+  town
+}
+
 // Whether the worker could keep all of these households' appointments, given no other work.
 fn could_keep(worker: Worker, booked: [Case]) -> Bool {
   var diary = List<Appointment>()
