@@ -15,8 +15,8 @@
   hard limit, so no tablet is ever over it. A handover idles the building for a day or more, and the
   office starts one even on the census's last day.
 - **Does language matter more than time?** It always does. A building with one Hmong household and
-  nine English ones goes to a worker who speaks both, and stays there, even if that worker is off for
-  the rest of the census and an English speaker is idle. Days off could count against a worker.
+  nine English ones goes to a worker who speaks both, and stays there while that worker has a
+  working day left, even if an English speaker is idle. Days off could count against a worker.
 - **Should a lease that's too short for the network be refused?** It isn't. If a report and the
   orders that answer it always take `lease_days` or longer, all work stops after the first lease.
 - **When does an address stop being open?** At its first interview, or after the scenario's
@@ -34,6 +34,7 @@
 6. Each household counts once, and conflicting interviews are all kept for a supervisor.
 7. Every appointment in the scenario is either kept on its day or listed once as not kept.
 8. No appointment is cancelled except by the rule below.
+9. No building is assigned to a worker with no working day left.
 
 ## Other rules
 - Tablets are loaded at the office on the first day and handed in after the last, so neither needs
@@ -52,6 +53,10 @@
   Such a building is placed first, has room saved for it, and isn't recalled for overload. One whose
   appointments are further off is placed last.
 - A building is also recalled when its worker can't interview anyone who is left there.
+- A worker has no working day left if they're off on every remaining day of the census, today
+  included. Their unfinished buildings are recalled, whether or not anyone else could take them, and
+  that reason outranks the others. A building that only such workers could take is counted as
+  waiting for a suitable worker.
 - A building is dormant if its worker can only wait there for appointments beyond `lease_days`.
   Dormant buildings are recalled when one with a near appointment, or with none, could never fit
   beside them, and nothing else is in its way.

@@ -46,6 +46,7 @@ pub data Return { building: BuildingId, worker: WorkerId, cause: Cause }
 
 pub type Ledger {
   pub readonly lease_days: LeaseDays,
+  pub readonly last_day: Day,  // The census ends then, if not before.
   pub readonly today: Day = 0,
   pub readonly next_serial: Serial = 1,
   pub readonly custody: List<Custody>,
@@ -110,9 +111,10 @@ pub spec fn Ledger.honors(self, earlier: Ledger) -> Bool {
   }
 }
 
-pub fn Ledger.new(buildings: Size, workers: Size, lease_days: LeaseDays) -> Ledger {
+pub fn Ledger.new(buildings: Size, workers: Size, lease_days: LeaseDays, last_day: Day) -> Ledger {
   Ledger {
     lease_days,
+    last_day,
     custody: List.filled(buildings, Custody.free),
     contacts: List.filled(workers, Contact {}),
     leased_until: List.filled(workers, Day(0)),

@@ -1,6 +1,6 @@
 // It's day 1, and worker 0 holds the only building under a three-day lease.
 fn first_day() -> (Ledger, Lease) {
-  var ledger = Ledger(1, 2, 3)
+  var ledger = Ledger(1, 2, 3, 30)
   ledger.hear(0, 1, 0)
   _ = ledger.start_day()
   ledger.assign(0, 0)

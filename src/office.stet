@@ -52,10 +52,15 @@ pub spec fn all_continue(buildings: [Building], earlier: [Building]) -> Bool {
     and every id, building in buildings { file_continues(building.cases, earlier[id].cases) }
 }
 
-pub fn Office.new(workers: [Worker], booked: [Building], lease_days: LeaseDays) -> Office {
+pub fn Office.new(
+  workers: [Worker],
+  booked: [Building],
+  lease_days: LeaseDays,
+  last_day: Day,
+) -> Office {
   var buildings = copy booked
   for edit building in buildings { cancel_impossible(edit building.cases, workers) }
-  ledger = Ledger(buildings.size, workers.size, lease_days)
+  ledger = Ledger(buildings.size, workers.size, lease_days, last_day)
   Office { workers, buildings, ledger, handed_over: proof_only(buildings) }
 }
 

@@ -18,8 +18,9 @@ fn Team.new(files: [List<Case>]) -> Team {
     visits_per_day: 1,
   })
 
+  buildings = files.map(file => Building { neighborhood: none, cases: file })
   Team {
-    office: Office(workers, files.map(file => Building { neighborhood: none, cases: file }), 2),
+    office: Office(workers, buildings, 2, 1000),
     tablets: [Tablet(ana, workers[ana]), Tablet(ben, workers[ben])],
   }
 }

@@ -2,7 +2,7 @@
 // when a building is free to move.
 part proofs/planner
 
-import ./cases { BuildingId, WorkerId }
+import ./cases { BuildingId, Day, WorkerId }
 import ./ledger { Ledger }
 import ./workers {
   Demand, Needs, Worker, Workload, can_add_within_limits, can_meet, is_within_limits,
@@ -12,12 +12,12 @@ import ./workers {
 const min_days_saved = 2
 
 // Why a building is still at the office. Each is closer to being placed than the one before.
-// `unavailable` is that those who could take it are full or out of touch.
+// `unavailable` is that those who could take it are full, out of touch or off for good.
 pub type Obstacle = language | too_large | appointments | unavailable
 
 // Why a building is taken from a tablet. `language` is that its worker can't interview anyone left,
 // and `room` that it's dormant and in another building's way.
-pub type Reason = overloaded | language | finished | room
+pub type Reason = overloaded | no_working_days | language | finished | room
 
 pub type Move =
   | assign(building: BuildingId, worker: WorkerId)
@@ -33,6 +33,7 @@ type Planner {
   workers: [Worker],
   sites: [Site],
   in_touch: read Set<WorkerId>,
+  last_working_days: List<Day>,
 
   // These include the buildings that are set aside for a worker but can't be sent yet.
   workloads: List<Workload>,
@@ -143,6 +144,7 @@ pub fn plan(
   claim is_workable(ledger, workers, sites, result)
   claim are_allowed(ledger, result)
 
+  last_working_days = workers.map(worker => worker.last_working_day(ledger.last_day))
   var workloads = workers.map(worker => Workload(worker)), moves = List<Move>()
   var unplaced = List<BuildingId>(), kept = List<Holding>()
   for building, site in sites {
@@ -163,6 +165,10 @@ pub fn plan(
 
     match ledger.custody[building] {
       :held(worker) if site.needs.open() == 0 => moves.push(:recall(building, worker, :finished))
+      :held(worker) if last_working_days[worker] < ledger.today => {
+        moves.push(:recall(building, worker, :no_working_days))
+        unplaced.push(building)
+      }
       :held(worker) if site.needs.spoken_by(workers[worker]) == 0 => {
         moves.push(:recall(building, worker, :language))
         unplaced.push(building)
@@ -195,6 +201,7 @@ pub fn plan(
     workers,
     sites,
     in_touch,
+    last_working_days,
     workloads,
     dormant: dormant_addresses(ledger, workers, sites, kept),
     room_wanted: List.filled(workers.size, 0),
@@ -411,6 +418,7 @@ fn Planner.best(self, building: BuildingId, is_eligible: fn(WorkerId) -> Bool) -
   is_urgent = @is_urgent(building)
   var able = List<WorkerId>()
   for id, workload in @workloads {
+    if @last_working_days[id] < @ledger.today { continue }
     if @saving_room.has(id) and not is_urgent { continue }
     if is_eligible(id) and @ledger.has_current_lease(id) and can_take(workload, needs) {
       able.push(id)

@@ -12,9 +12,9 @@ fn booked_site(day: Int, hour: Int) -> Site {
   Site { neighborhood: none, needs: Needs.of([Case("English", Appointment { day, hour }, 6)], 1) }
 }
 
-// It's day 1, and every tablet has a five-day lease.
+// It's day 1 of 30, and every tablet has a five-day lease.
 fn ledger_for(workers: [Worker], sites: [Site]) -> Ledger {
-  var ledger = Ledger(sites.size, workers.size, 5)
+  var ledger = Ledger(sites.size, workers.size, 5, 30)
   for id in 0..workers.size { ledger.hear(id, 1, 0) }
   _ = ledger.start_day()
   ledger
@@ -89,6 +89,21 @@ test "a building isn't recalled if the handover could run into its appointment" 
 test "a building is recalled when its worker can do no more there" {
   expect plan_for_holder([worker(9, 1)], [site(0), site(1, "Hmong")])
     == [:recall(0, 0, :finished), :recall(1, 0, :language)]
+}
+
+fn off_from(first: Day, worker: Worker) -> Worker {
+  Worker { ..worker, days_off: List.filled_by(31 - first, at => first + at) }
+}
+
+test "a building that only a worker who has left could take waits for a suitable worker" {
+  expect first_plan([off_from(1, worker(9, 1))], [site(1)]) == [:wait(0, :unavailable)]
+  expect first_plan([off_from(2, worker(9, 1))], [site(1)]) == [:assign(0, 0)]
+}
+
+test "having no working days left outranks the other reasons to recall an unfinished building" {
+  workers = [off_from(1, worker(9, 1)), worker(9, 9)]
+  expect plan_for_holder(workers, [site(0), site(1, "Hmong"), site(4)], in_touch: [1])
+    == [:recall(0, 0, :finished), :recall(1, 0, :no_working_days), :recall(2, 0, :no_working_days)]
 }
 
 test "an appointment that's weeks away doesn't take the room of work that can be done now" {

@@ -162,10 +162,11 @@ fn move_text(scenario: Scenario, move: Move) -> Text? {
 
 // Taking a finished building off a tablet isn't news.
 table reason_text(reason: Reason) -> Str? {
-  :overloaded => "who is overloaded"
-  :language   => "who can't interview those left"
-  :room       => "who needs the room before its appointments"
-  :finished   => none
+  :overloaded      => "who is overloaded"
+  :no_working_days => "who has no working days left"
+  :language        => "who can't interview those left"
+  :room            => "who needs the room before its appointments"
+  :finished        => none
 }
 
 // Most of a city may be waiting for a worker, so those buildings are only counted.

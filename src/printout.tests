@@ -171,7 +171,7 @@ test "the first page begins with each cancellation, and no other page has one" (
 }
 
 fn office_with(town: Scenario, visits: [Visit]) -> Office {
-  var office = Office(town.workers, town.buildings, town.lease_days)
+  var office = Office(town.workers, town.buildings, town.lease_days, town.last_day)
   _ = office.receive(Report { worker: 0, date: 30, following: 0, visits })
   office
 }

@@ -68,7 +68,7 @@ pub type Simulation {
 pub fn Simulation.new(scenario: Scenario) -> Simulation {
   Simulation {
     scenario,
-    office: Office(scenario.workers, scenario.buildings, scenario.lease_days),
+    office: Office(scenario.workers, scenario.buildings, scenario.lease_days, scenario.last_day),
     stations: List.filled_by(scenario.workers.size, id => Station {
       tablet: Tablet(id, scenario.workers[id]),
       uplink: Channel(),

@@ -20,6 +20,17 @@ pub data Worker {
 
 pub fn Worker.speaks(self, language: Str) -> Bool { @languages.any(known => known == language) }
 
+// The worker is off on every day after this one, through `last_day`.
+pub fn Worker.last_working_day(self, last_day: Day) -> Day {
+  var last = last_day
+  for day in reverse @days_off {
+    if day < last { break }
+    if day == last { last -= 1 }
+  }
+
+  last
+}
+
 // The day after the worker has visited this many addresses, starting on `from`.
 pub fn Worker.free_from(self, from: Day, addresses: Int) -> Day {
   var end = from + addresses.ceil_div(@visits_per_day)

@@ -58,3 +58,7 @@ test "a worker finishes when they would by working through the calendar" (
 
   expect worker.free_from(from, addresses) == day
 }
+
+test "only days off at the very end bring the last working day forward" {
+  expect [2, 3, 4, 5].map(last_day => ana().last_working_day(last_day)) == [2, 2, 2, 5]
+}
