@@ -424,3 +424,48 @@ test "a building moves on once its worker has no working days left" with scenari
       """,
   )
 }
+
+test "a worker keeps a building for the last day" with scenarios {
+  expect_printout(
+    `
+      {"first_day": "2027-04-05", "last_day": "2027-04-06", "misreport_percent": 0,
+       "workers": [
+         {"name": "Ana", "languages": ["English"], "capacity": 9, "visits_per_day": 1,
+          "neighborhood": "Docks"},
+         {"name": "Ben", "languages": ["English"], "capacity": 9, "visits_per_day": 4}],
+       "buildings": [
+         {"name": "Elm", "neighborhood": "Docks", "addresses": [
+           {"unit": "1", "language": "English", "home_percent": 100},
+           {"unit": "2", "language": "English", "home_percent": 100},
+           {"unit": "3", "language": "English", "home_percent": 100},
+           {"unit": "4", "language": "English", "home_percent": 100}]}]}
+      `,
+    """
+      Day 1, 2027-04-05
+        Assigned: Elm, to Ana
+        Worker  Tablet  Lease ends  Open  Visits  Answers  Active list
+        Ana     online  2027-04-06     4       1        1  Elm #1 #2 #3 #4
+        Ben     online  2027-04-06     0       0        0  -
+        Lacking an answer at the office this morning: 4
+
+      Day 2, 2027-04-06
+        Worker  Tablet  Lease ends  Open  Visits  Answers  Active list
+        Ana     online  2027-04-06     3       1        1  Elm #2 #3 #4
+        Ben     online  2027-04-06     0       0        0  -
+        Lacking an answer at the office this morning: 3
+
+      The tablets are handed in
+
+      Households counted: 2 of 4
+      Residents counted: 4
+
+      Still lacking an answer: 2
+        Elm #3: not visited
+        Elm #4: not visited
+
+      Conflicting interviews for a supervisor: 0
+
+      Appointments not kept: 0
+      """,
+  )
+}

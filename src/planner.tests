@@ -106,6 +106,17 @@ test "having no working days left outranks the other reasons to recall an unfini
     == [:recall(0, 0, :finished), :recall(1, 0, :no_working_days), :recall(2, 0, :no_working_days)]
 }
 
+test "a colleague counts in judging overload only if they have a working day after today" {
+  (ana, sites) = (worker(9, 1), [site(4)])
+  expect plan_for_holder([ana, off_from(2, worker(9, 9))], sites) == []
+  expect plan_for_holder([ana, off_from(3, worker(9, 9))], sites) == [:recall(0, 0, :overloaded)]
+
+  // The quickest colleague is leaving, so the next one is judged instead.
+  expect plan_for_holder([ana, off_from(2, worker(9, 9)), worker(9, 2)], sites, in_touch: [0, 1, 2])
+    == [:recall(0, 0, :overloaded)]
+  expect plan_for_holder([ana, off_from(2, worker(9, 9)), ana], sites, in_touch: [0, 1, 2]) == []
+}
+
 test "an appointment that's weeks away doesn't take the room of work that can be done now" {
   expect first_plan([worker(1, 1)], [booked_site(30, 10), site(1)])
     == [:assign(1, 0), :wait(0, :unavailable)]
