@@ -109,6 +109,19 @@ fn check_leavers(town: Scenario, ledger: Ledger, log: DayLog) {
   }
 }
 
+// A building is only recalled if there's a day left to move it, and for overload, if a colleague
+// could work there afterwards.
+fn check_recalls(town: Scenario, log: DayLog) {
+  for event in log.events {
+    :moved(:recall(_, holder, reason)) = event else continue
+    expect log.day < town.last_day
+    colleagues = List.filled_by(town.workers.size, id => id).filter(id => id != holder)
+    if reason is :overloaded {
+      expect colleagues.any(id => works_from(town, id, log.day + 1))
+    }
+  }
+}
+
 data History { events: List<Event> = [], visits: List<Visit> = [] }
 
 fn run_checked(town: Scenario) -> History {
@@ -121,6 +134,7 @@ fn run_checked(town: Scenario) -> History {
     check_appointments(standing, log)
     check_histories(run, log, history.visits, first_serial)
     check_leavers(town, run.office.ledger, log)
+    check_recalls(town, log)
     history.events.extend(log.events)
     history.visits.append(log.caseloads.flat_map(caseload => caseload.visits))
   }
