@@ -12,8 +12,7 @@
   them earlier would take room from work that can be done now.
 - **What is "overloaded"?** The colleague in touch who is best placed to take one of the tablet's
   buildings speaks to as much of it, and would still finish at least two days sooner. Capacity is a
-  hard limit, so no tablet is ever over it. A handover idles the building for a day or more, and the
-  office starts one even on the census's last day.
+  hard limit, so no tablet is ever over it. A handover idles the building for a day or more.
 - **Does language matter more than time?** It always does. A building with one Hmong household and
   nine English ones goes to a worker who speaks both, and stays there while that worker has a
   working day left, even if an English speaker is idle. Days off could count against a worker.
@@ -57,6 +56,8 @@
   included. Their unfinished buildings are recalled, whether or not anyone else could take them, and
   that reason outranks the others. A building that only such workers could take is counted as
   waiting for a suitable worker.
+- Nothing is recalled on the last day, for any reason. Before then, a colleague counts in judging
+  overload only if they have a working day after today.
 - A building is dormant if its worker can only wait there for appointments beyond `lease_days`.
   Dormant buildings are recalled when one with a near appointment, or with none, could never fit
   beside them, and nothing else is in its way.

@@ -195,6 +195,9 @@ pub fn Ledger.assign(edit self, building: BuildingId, worker: WorkerId) {
   @custody[building] = :held(worker)
 }
 
+// A recalled building is free the next day at the soonest, which is too late after the last.
+pub fn Ledger.can_recall(self) -> Bool { @today < @last_day }
+
 pub fn Ledger.recall(edit self, building: BuildingId) {
   proved require building < @custody.size and @custody[building] is :held(_)
   claim @honors(old self)

@@ -164,16 +164,14 @@ pub fn plan(
     }
 
     match ledger.custody[building] {
-      :held(worker) if site.needs.open() == 0 => moves.push(:recall(building, worker, :finished))
-      :held(worker) if last_working_days[worker] < ledger.today => {
-        moves.push(:recall(building, worker, :no_working_days))
-        unplaced.push(building)
-      }
-      :held(worker) if site.needs.spoken_by(workers[worker]) == 0 => {
-        moves.push(:recall(building, worker, :language))
-        unplaced.push(building)
-      }
       :held(worker) => {
+        why = why_stuck(site.needs, workers[worker], last_working_days[worker], ledger.today)
+        if why is some(reason) and ledger.can_recall() {
+          moves.push(:recall(building, worker, reason))
+          if site.needs.open() > 0 { unplaced.push(building) }
+          continue
+        }
+
         prove every demand: Demand {
           if worker < workers.size {
             can_meet(
@@ -218,7 +216,7 @@ pub fn plan(
   urgent = unplaced.count(building => planner.is_urgent(building))
   planner.place_all(unplaced[..urgent])
   planner.place_all(unplaced[urgent..])
-  planner.relieve(kept)
+  if ledger.can_recall() { planner.relieve(kept) }
   prove every id in 0..workers.size {
     every demand: Demand {
       can_meet(workers[id], demand, planned_amount(ledger, sites, planner.moves, id, demand))
@@ -228,6 +226,14 @@ pub fn plan(
   }
 
   planner.moves
+}
+
+// Why the holder can do no more at a building, if that's so.
+fn why_stuck(needs: Needs, holder: Worker, last_working_day: Day, today: Day) -> Reason? {
+  if needs.open() == 0 { return :finished }
+  if last_working_day < today { return :no_working_days }
+  if needs.spoken_by(holder) == 0 { return :language }
+  none
 }
 
 // An address does nothing but take up room until its appointment, so distant ones come last.
@@ -395,7 +401,7 @@ fn Planner.relieve(edit self, kept: [Holding]) {
     }
 
     if @is_urgent(building) { continue }
-    taker = @best(building, id => id != holder and @in_touch.has(id)) else continue
+    taker = @best(building, id => id != holder and @can_take_over(id)) else continue
     if needs.spoken_by(@workloads[taker].worker) < needs.spoken_by(worker) { continue }
 
     // What the office knows of the holder's load dates from its last report.
@@ -407,6 +413,11 @@ fn Planner.relieve(edit self, kept: [Holding]) {
     left[holder] -= needs.open()
     left[taker] += needs.open()
   }
+}
+
+// A building that's recalled tonight reaches a colleague tomorrow at the soonest.
+fn Planner.can_take_over(self, colleague: WorkerId) -> Bool {
+  @in_touch.has(colleague) and @last_working_days[colleague] > @ledger.today
 }
 
 // Of those who can take the building, the one who can interview most of it, and then the one who

@@ -12,9 +12,9 @@ fn booked_site(day: Int, hour: Int) -> Site {
   Site { neighborhood: none, needs: Needs.of([Case("English", Appointment { day, hour }, 6)], 1) }
 }
 
-// It's day 1 of 30, and every tablet has a five-day lease.
-fn ledger_for(workers: [Worker], sites: [Site]) -> Ledger {
-  var ledger = Ledger(sites.size, workers.size, 5, 30)
+// It's day 1, and every tablet has a five-day lease.
+fn ledger_for(workers: [Worker], sites: [Site], last_day: Day = 30) -> Ledger {
+  var ledger = Ledger(sites.size, workers.size, 5, last_day)
   for id in 0..workers.size { ledger.hear(id, 1, 0) }
   _ = ledger.start_day()
   ledger
@@ -162,4 +162,13 @@ test "a building isn't recalled for room if it has a near appointment, or other 
 
   expect plan_with_one_waiting([each(booked_site(6, 10), mixed), site(4)])
     == [:wait(1, :unavailable)]
+}
+
+test "on the last day nothing is recalled, so every unfinished building keeps its room" {
+  holder = each(worker(5, 1), off_from(1, worker(5, 1)))
+  (workers, sites) = ([holder, worker(9, 9)], [site(0), site(1, "Hmong"), site(4), site(1)])
+  var ledger = ledger_for(workers, sites, last_day: 1)
+  for building in 0..3 { ledger.assign(building, 0) }
+  expect plan(ledger, workers, sites, Set.of([0, 1])) == [:assign(3, 1)]
+  expect plan(ledger, workers[..1], sites, Set.of([0])) == [:wait(3, :unavailable)]
 }
