@@ -469,3 +469,110 @@ test "a worker keeps a building for the last day" with scenarios {
       """,
   )
 }
+
+test "a building isn't recalled for a quicker colleague who speaks to less of it" with scenarios {
+  expect_printout(
+    `
+      {"first_day": "2027-04-05", "last_day": "2027-04-07", "misreport_percent": 0,
+       "workers": [
+         {"name": "Mai", "languages": ["English", "Hmong"], "capacity": 9, "visits_per_day": 1},
+         {"name": "Ben", "languages": ["English"], "capacity": 9, "visits_per_day": 4}],
+       "buildings": [
+         {"name": "Elm", "addresses": [
+           {"unit": "1", "language": "English", "home_percent": 100},
+           {"unit": "2", "language": "English", "home_percent": 100},
+           {"unit": "3", "language": "English", "home_percent": 100},
+           {"unit": "4", "language": "English", "home_percent": 100},
+           {"unit": "5", "language": "Hmong", "home_percent": 100}]}]}
+      `,
+    """
+      Day 1, 2027-04-05
+        Assigned: Elm, to Mai
+        Worker  Tablet  Lease ends  Open  Visits  Answers  Active list
+        Mai     online  2027-04-07     5       1        1  Elm #1 #2 #3 #4 #5
+        Ben     online  2027-04-07     0       0        0  -
+        Lacking an answer at the office this morning: 5
+
+      Day 2, 2027-04-06
+        Worker  Tablet  Lease ends  Open  Visits  Answers  Active list
+        Mai     online  2027-04-07     4       1        1  Elm #2 #3 #4 #5
+        Ben     online  2027-04-07     0       0        0  -
+        Lacking an answer at the office this morning: 4
+
+      Day 3, 2027-04-07
+        Worker  Tablet  Lease ends  Open  Visits  Answers  Active list
+        Mai     online  2027-04-07     3       1        1  Elm #3 #4 #5
+        Ben     online  2027-04-07     0       0        0  -
+        Lacking an answer at the office this morning: 3
+
+      The tablets are handed in
+
+      Households counted: 3 of 5
+      Residents counted: 6
+
+      Still lacking an answer: 2
+        Elm #4: not visited
+        Elm #5: not visited
+
+      Conflicting interviews for a supervisor: 0
+
+      Appointments not kept: 0
+      """,
+  )
+}
+
+test "a dormant building isn't recalled for one that its worker couldn't take" with scenarios {
+  expect_printout(
+    `
+      {"first_day": "2027-04-05", "last_day": "2027-04-08", "misreport_percent": 0, "lease_days": 1,
+       "workers": [
+         {"name": "Ben", "languages": ["English"], "capacity": 2, "visits_per_day": 1}],
+       "buildings": [
+         {"name": "Elm", "addresses": [
+           {"unit": "1", "language": "English", "home_percent": 100,
+            "appointment": {"date": "2027-04-08", "hour": 10}}]},
+         {"name": "Oak", "addresses": [
+           {"unit": "1", "language": "Somali", "home_percent": 100},
+           {"unit": "2", "language": "Somali", "home_percent": 100}]}]}
+      `,
+    """
+      Day 1, 2027-04-05
+        Waiting: Oak, as no worker speaks its languages
+        Assigned: Elm, to Ben
+        Worker  Tablet  Lease ends  Open  Visits  Answers  Active list
+        Ben     online  2027-04-05     1       0        0  Elm #1
+        Lacking an answer at the office this morning: 3
+
+      Day 2, 2027-04-06
+        Waiting: Oak, as no worker speaks its languages
+        Worker  Tablet  Lease ends  Open  Visits  Answers  Active list
+        Ben     online  2027-04-06     1       0        0  Elm #1
+        Lacking an answer at the office this morning: 3
+
+      Day 3, 2027-04-07
+        Waiting: Oak, as no worker speaks its languages
+        Worker  Tablet  Lease ends  Open  Visits  Answers  Active list
+        Ben     online  2027-04-07     1       0        0  Elm #1
+        Lacking an answer at the office this morning: 3
+
+      Day 4, 2027-04-08
+        Waiting: Oak, as no worker speaks its languages
+        Worker  Tablet  Lease ends  Open  Visits  Answers  Active list
+        Ben     online  2027-04-08     1       1        1  Elm #1
+        Lacking an answer at the office this morning: 3
+
+      The tablets are handed in
+
+      Households counted: 1 of 3
+      Residents counted: 2
+
+      Still lacking an answer: 2
+        Oak #1: no worker speaks its language
+        Oak #2: no worker speaks its language
+
+      Conflicting interviews for a supervisor: 0
+
+      Appointments not kept: 0
+      """,
+  )
+}

@@ -154,6 +154,15 @@ test "a building isn't recalled for room that will come anyway, or that wouldn't
     == [:wait(2, :unavailable)]
 }
 
+test "a building isn't recalled to make room for one that its worker couldn't take anyway" {
+  at_night = Needs { ..site(4).needs, bookings: booked_site(2, 22).needs.bookings }
+  (waiting, obstacle) = each(
+    (site(4, "Hmong"), Obstacle.language),
+    (Site { neighborhood: none, needs: at_night }, Obstacle.appointments),
+  )
+  expect plan_with_one_waiting([booked_site(30, 10), waiting]) == [:wait(1, obstacle)]
+}
+
 test "a building isn't recalled for room if it has a near appointment, or other calls to make" {
   mixed = Site {
     neighborhood: none,

@@ -1,11 +1,12 @@
 // Whole censuses in invented towns. The rules in NOTES.md are checked from outside, against the
 // scenario and the visits that were really made.
 import ./cases { Appointment, Case }
+import ./office { Building }
 import ./towns {
   addresses_of, booked_up_town, hurried_town, invent_town, max_visits, rough_town,
   without_impossible,
 }
-import ./workers { Needs, Workload }
+import ./workers { Needs, Worker, Workload }
 
 fn Scenario.case(self, address: Address) -> read Case {
   @buildings[address.building].cases[address.unit]
@@ -109,16 +110,24 @@ fn check_leavers(town: Scenario, ledger: Ledger, log: DayLog) {
   }
 }
 
-// A building is only recalled if there's a day left to move it, and for overload, if a colleague
-// could work there afterwards.
-fn check_recalls(town: Scenario, log: DayLog) {
+// How many of the building's open addresses the worker could interview.
+fn spoken(worker: Worker, building: Building) -> Int {
+  building.cases.count(case => case.is_open() and worker.languages.has(case.language))
+}
+
+// A building is only recalled if there's a day left to move it. For overload, there has to be a
+// colleague who could do as much there afterwards.
+fn check_recalls(town: Scenario, office: Office, log: DayLog) {
   for event in log.events {
-    :moved(:recall(_, holder, reason)) = event else continue
+    :moved(:recall(id, holder, reason)) = event else continue
     expect log.day < town.last_day
-    colleagues = List.filled_by(town.workers.size, id => id).filter(id => id != holder)
-    if reason is :overloaded {
-      expect colleagues.any(id => works_from(town, id, log.day + 1))
-    }
+    if reason is not :overloaded { continue }
+    building = office.buildings[id]
+    expect List.filled_by(town.workers.size, other => other).any(other => {
+      other != holder
+        and works_from(town, other, log.day + 1)
+        and spoken(town.workers[other], building) >= spoken(town.workers[holder], building)
+    })
   }
 }
 
@@ -134,7 +143,7 @@ fn run_checked(town: Scenario) -> History {
     check_appointments(standing, log)
     check_histories(run, log, history.visits, first_serial)
     check_leavers(town, run.office.ledger, log)
-    check_recalls(town, log)
+    check_recalls(town, run.office, log)
     history.events.extend(log.events)
     history.visits.append(log.caseloads.flat_map(caseload => caseload.visits))
   }
