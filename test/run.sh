@@ -81,11 +81,16 @@ missed_appointments() {
 missed_appointments city.json > missed
 if grep -v ' undelivered$' missed; then exit 1; fi
 
+# They cost at most 200 of the 2,400 appointments.
+misses=$(wc -l < missed)
+if [ "$misses" -gt 200 ]; then echo "$misses appointments were missed"; exit 1; fi
+
 # The results list exactly those misses.
 awk '{ print $1, $2 }' missed | sort > expected
 sed '1,/^Appointments not kept: /d' out | awk '{ sub(":", "", $2); print $3, $1 $2 }' | sort |
   diff expected -
 
+# With no faults, none is missed.
 sed '/^"network"/d' city.json > reliable.json
 missed_appointments reliable.json > missed
 if grep . missed || grep ': not visited' details; then exit 1; fi
