@@ -47,7 +47,18 @@ pub fn Case.new(language: Str, appointment: Appointment?, max_visits: Size) -> C
   Case { language, appointment, max_visits }
 }
 
+// Whether this is the earlier case as if it had never booked, but for the note that it had.
+pub spec fn Case.cancels(self, earlier: Case) -> Bool {
+  @appointment is none
+    and @cancelled == earlier.appointment
+    and @language == earlier.language
+    and @max_visits == earlier.max_visits
+    and @visits == earlier.visits
+}
+
 pub fn Case.cancel_appointment(edit self) {
+  claim @cancels(old self)
+
   @cancelled = @appointment
   @appointment = none
 }

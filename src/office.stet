@@ -2,7 +2,7 @@
 // new day, and sends out orders.
 part proofs/office
 
-import ./appointments { cancel_impossible }
+import ./appointments { cancel_impossible, is_vetted }
 import ./cases { Address, BuildingId, Case, Day, Lapse, Visit, WorkerId, file_continues }
 import ./ledger { Lease, LeaseDays, Ledger, Return }
 import ./messages { Files, Orders, Report }
@@ -52,12 +52,19 @@ pub spec fn all_continue(buildings: [Building], earlier: [Building]) -> Bool {
     and every id, building in buildings { file_continues(building.cases, earlier[id].cases) }
 }
 
+pub spec fn are_vetted(buildings: [Building], booked: [Building], workers: [Worker]) -> Bool {
+  buildings.size == booked.size
+    and every id, building in buildings { is_vetted(building.cases, booked[id].cases, workers) }
+}
+
 pub fn Office.new(
   workers: [Worker],
   booked: [Building],
   lease_days: LeaseDays,
   last_day: Day,
 ) -> Office {
+  claim are_vetted(result.buildings, booked, workers)
+
   var buildings = copy booked
   for edit building in buildings { cancel_impossible(edit building.cases, workers) }
   ledger = Ledger(buildings.size, workers.size, lease_days, last_day)

@@ -7,7 +7,9 @@ import ./cases { Address, Day, Visit, WorkerId, file_continues }
 import ./ledger { Lease, Ledger }
 import ./messages { Files, Orders, Report }
 import ./network { Channel, Faults }
-import ./office { Event, Office, all_continue, are_filed_by_address, is_on_file }
+import ./office {
+  Building, Event, Office, all_continue, are_filed_by_address, are_vetted, is_on_file,
+}
 import ./scenario { Scenario }
 import ./tablet { Tablet, files_continue, is_open_in }
 
@@ -29,11 +31,13 @@ pub type Simulation {
   pub readonly office: Office,
   pub readonly stations: List<Station>,
   rng: Rng,
+  opened: ProofOnly<List<Building>>,              // The office's files before the first day.
   made: ProofOnly<List<Visit>> = proof_only([]),  // Every visit that a worker has made.
 }
-  // The workers, languages and appointments are the scenario's.
+  // The workers, languages and appointments are the scenario's, but for those that don't stand.
   claim identical(@office.workers, @scenario.workers)
-  claim all_continue(@office.handed_over, @scenario.buildings)
+  claim are_vetted(@opened, @scenario.buildings, @scenario.workers)
+  claim all_continue(@office.handed_over, @opened)
 
   // The ledger knows of every building that a tablet may be working on.
   claim @stations.size == @office.ledger.contacts.size
@@ -66,9 +70,11 @@ pub type Simulation {
   claim every id, station in @stations { carries_only(station, id, @made) }
 
 pub fn Simulation.new(scenario: Scenario) -> Simulation {
+  office = Office(scenario.workers, scenario.buildings, scenario.lease_days, scenario.last_day)
   Simulation {
     scenario,
-    office: Office(scenario.workers, scenario.buildings, scenario.lease_days, scenario.last_day),
+    opened: proof_only(office.buildings),
+    office,
     stations: List.filled_by(scenario.workers.size, id => Station {
       tablet: Tablet(id, scenario.workers[id]),
       uplink: Channel(),

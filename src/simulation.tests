@@ -1,7 +1,6 @@
 // Whole censuses in invented towns. The rules in NOTES.md are checked from outside, against the
 // scenario and the visits that were really made.
 import ./cases { Appointment, Case }
-import ./office { Building }
 import ./towns {
   addresses_of, booked_up_town, hurried_town, invent_town, max_visits, rough_town,
   without_impossible,

@@ -155,9 +155,9 @@ pub fn Workload.can_keep(self, needs: Needs) -> Bool {
   needs.bookings.all(booking => fits(@worker, @bookings, needs.bookings, booking))
 }
 
+// Whether a worker who can keep the diary can keep one more appointment.
 pub fn Worker.can_also_keep(self, diary: [Booking], booking: Booking) -> Bool {
-  proved require is_keepable(self, diary)
-  claim result == is_keepable(self, diary + [booking])
+  claim is_keepable(self, diary + [booking]) == (is_keepable(self, diary) and result)
 
   fits(self, diary, [booking], booking)
 }

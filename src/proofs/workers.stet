@@ -38,3 +38,7 @@ proof fn keepable_by_demand(worker: Worker, diary: [Booking], booking: Booking) 
   prove same_hour == diary.count(other => other.appointment == appointment)
   prove same_day == diary.count(other => other.appointment.day == appointment.day)
 }
+
+pub proof fn one_more_is_no_easier(worker: Worker, diary: [Booking], booking: Booking) {
+  claim if is_keepable(worker, diary + [booking]) { is_keepable(worker, diary) }
+}
