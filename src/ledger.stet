@@ -200,6 +200,7 @@ pub fn Ledger.can_recall(self) -> Bool { @today < @last_day }
 
 pub fn Ledger.recall(edit self, building: BuildingId) {
   proved require building < @custody.size and @custody[building] is :held(_)
+  proved require @today < @last_day
   claim @honors(old self)
 
   :held(worker) = @custody[building] else panic("only a held building is recalled")

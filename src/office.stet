@@ -6,7 +6,7 @@ import ./appointments { cancel_impossible, is_vetted }
 import ./cases { Address, BuildingId, Case, Day, Lapse, Visit, WorkerId, file_continues }
 import ./ledger { Lease, LeaseDays, Ledger, Return }
 import ./messages { Files, Orders, Report }
-import ./planner { Move, Site, assigns, planned_amount, recalls, will_hold }
+import ./planner { Move, Site, assigns, is_working, planned_amount, recalls, will_hold }
 import ./workers { Demand, Needs, Worker, asks_for, can_meet }
 
 pub data Building { neighborhood: Text?, cases: List<Case> }
@@ -176,6 +176,15 @@ pub fn Office.start_day(edit self) -> List<Event> {
     }
   }
 
+  // A worker with no working day left gets no building, and keeps none before the last day.
+  claim every building in 0..@buildings.size {
+    every worker: WorkerId {
+      if @ledger.holds(worker, building) and not is_working(@workers, worker, @ledger) {
+        @ledger.today >= @ledger.last_day and (old @ledger).holds(worker, building)
+      }
+    }
+  }
+
   // A release is only announced once it has been reported.
   claim every event in result {
     if event is :returned(back) and back.cause is :released {
@@ -258,7 +267,8 @@ pub fn Office.start_day(edit self) -> List<Event> {
 fn carry_out(edit ledger: Ledger, move: Move) {
   proved require match move {
     :assign(building, _) => ledger.is_free(building)
-    :recall(building, worker, _) => ledger.holds(worker, building)
+    :recall(building, worker, _) =>
+      ledger.holds(worker, building) and ledger.today < ledger.last_day
     :wait(_, _) => true
   }
 

@@ -52,14 +52,34 @@ type Planner {
     }
   }
   claim are_allowed(@ledger, @moves)
+  claim every id, last in @last_working_days {
+    (@ledger.today <= last) == is_working(@workers, id, @ledger)
+  }
+  claim assigns_to_working(@ledger, @workers, @moves)
+  claim every pair in @loaded {
+    @ledger.today >= @ledger.last_day or is_working(@workers, pair.1, @ledger)
+  }
 
-// Only a free building is assigned, only a held one is recalled, and none of them twice.
+// Whether the worker has a working day left in the census, counting today.
+pub spec fn is_working(workers: [Worker], id: Int, ledger: Ledger) -> Bool {
+  0 <= id < workers.size and workers[id].works_between(ledger.today, ledger.last_day)
+}
+
+spec fn assigns_to_working(ledger: Ledger, workers: [Worker], moves: [Move]) -> Bool {
+  every move in moves {
+    if move is :assign(_, worker) { is_working(workers, worker, ledger) }
+  }
+}
+
+// Only a free building is assigned, only a held one is recalled, and none of them twice. Nothing is
+// recalled on the last day.
 pub spec fn are_allowed(ledger: Ledger, moves: [Move]) -> Bool {
   every at, move in moves {
     match move {
       :assign(building, _) => ledger.is_free(building) and not assigns(moves[..at], building)
-      :recall(building, worker, _) =>
-        ledger.holds(worker, building) and not recalls(moves[..at], building)
+      :recall(building, worker, _) => ledger.holds(worker, building)
+        and not recalls(moves[..at], building)
+        and ledger.today < ledger.last_day
       :wait(_, _) => true
     }
   }
@@ -144,6 +164,16 @@ pub fn plan(
   claim is_workable(ledger, workers, sites, result)
   claim are_allowed(ledger, result)
 
+  // A worker with no working day left gets no building, and keeps none before the last day.
+  claim assigns_to_working(ledger, workers, result)
+  claim every building in 0..sites.size {
+    every worker: WorkerId {
+      if ledger.today < ledger.last_day and will_hold(ledger, result, building, worker) {
+        is_working(workers, worker, ledger)
+      }
+    }
+  }
+
   last_working_days = workers.map(worker => worker.last_working_day(ledger.last_day))
   var workloads = workers.map(worker => Workload(worker)), moves = List<Move>()
   var unplaced = List<BuildingId>(), kept = List<Holding>()
@@ -161,6 +191,10 @@ pub fn plan(
     invariant unplaced.all_distinct(one => one) and every one in unplaced { one < building }
     invariant kept.all_distinct(pair => pair.0) and every pair in kept {
       pair.0 < building and ledger.holds(pair.1, pair.0) and not recalls(moves, pair.0)
+    }
+
+    invariant every pair in kept {
+      ledger.today >= ledger.last_day or is_working(workers, pair.1, ledger)
     }
 
     match ledger.custody[building] {
@@ -357,6 +391,7 @@ fn Planner.set_aside(edit self, building: BuildingId, worker: WorkerId) {
 spec fn Planner.can_take(self, worker: WorkerId, building: BuildingId) -> Bool {
   worker < @workloads.size
     and building < @sites.size
+    and is_working(@workers, worker, @ledger)
     and @workloads[worker].can_add(@sites[building].needs)
 }
 
@@ -382,7 +417,7 @@ fn Planner.hold_back(edit self, building: BuildingId, obstacle: Obstacle) {
 // starting with those that they'd reach last. Each of the latter is set aside for a colleague, so
 // that no more is recalled than the others can usefully take.
 fn Planner.relieve(edit self, kept: [Holding]) {
-  proved require kept.all_distinct(pair => pair.0)
+  proved require @ledger.today < @ledger.last_day, kept.all_distinct(pair => pair.0)
   proved require every pair in kept {
     @ledger.holds(pair.1, pair.0) and not recalls(@moves, pair.0)
   }

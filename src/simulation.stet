@@ -34,8 +34,9 @@ pub type Simulation {
   opened: ProofOnly<List<Building>>,              // The office's files before the first day.
   made: ProofOnly<List<Visit>> = proof_only([]),  // Every visit that a worker has made.
 }
-  // The workers, languages and appointments are the scenario's, but for those that don't stand.
+  // The workers, dates, languages and appointments are the scenario's, less those that don't stand.
   claim identical(@office.workers, @scenario.workers)
+  claim @office.ledger.last_day == @scenario.last_day
   claim are_vetted(@opened, @scenario.buildings, @scenario.workers)
   claim all_continue(@office.handed_over, @opened)
 

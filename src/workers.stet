@@ -20,14 +20,24 @@ pub data Worker {
 
 pub fn Worker.speaks(self, language: Str) -> Bool { @languages.any(known => known == language) }
 
+pub spec fn Worker.works_between(self, first: Int, last: Int) -> Bool {
+  any day in first..=last { not @days_off.has(day) }
+}
+
 // The worker is off on every day after this one, through `last_day`.
 pub fn Worker.last_working_day(self, last_day: Day) -> Day {
+  claim every first: Day { (first <= result) == @works_between(first, last_day) }
+
   var last = last_day
-  for day in reverse @days_off {
+  for at, day in reverse @days_off {
+    invariant last <= last_day and not @days_off[at..].has(last)
+    invariant every later in last + 1..=last_day { @days_off[at..].has(later) }
+
     if day < last { break }
     if day == last { last -= 1 }
   }
 
+  prove not @days_off.has(last)
   last
 }
 
