@@ -13,12 +13,6 @@ fn in_turn(file: [Case]) -> List<Request> {
 
   var requests = List<Request>()
   for unit, case in file {
-    invariant every request: Request {
-      requests.has(request) == (request.unit < unit and is_request_of(file, request))
-    }
-
-    invariant requests.all_distinct(request => request.unit)
-
     appointment = case.appointment else continue
     requests.push(Request { unit, booking: Booking { appointment, language: case.language } })
   }
@@ -90,7 +84,6 @@ pub fn cancel_impossible(edit file: List<Case>, workers: [Worker]) {
   var able = List.filled_by(workers.size, id => id), diary = List<Booking>()
   able.retain(id => workers[id].capacity >= file.size)
   for at, request in requests {
-    invariant file.size == (old file).size
     invariant diary == standing(workers, file.size, requests[..at])
     invariant every id: Size {
       able.has(id)

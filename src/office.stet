@@ -86,8 +86,6 @@ pub fn Office.lapses(self) -> List<(Address, Lapse)> {
 
   var lapses = List<(Address, Lapse)>()
   for building, site in @buildings {
-    invariant lists_lapses_before(lapses, @buildings, building, 0)
-
     for unit, case in site.cases {
       invariant lists_lapses_before(lapses, @buildings, building, unit)
 

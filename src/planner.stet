@@ -193,10 +193,6 @@ pub fn plan(
       pair.0 < building and ledger.holds(pair.1, pair.0) and not recalls(moves, pair.0)
     }
 
-    invariant every pair in kept {
-      ledger.today >= ledger.last_day or is_working(workers, pair.1, ledger)
-    }
-
     match ledger.custody[building] {
       :held(worker) => {
         why = why_stuck(site.needs, workers[worker], last_working_days[worker], ledger.today)

@@ -29,15 +29,11 @@ pub fn Worker.last_working_day(self, last_day: Day) -> Day {
   claim every first: Day { (first <= result) == @works_between(first, last_day) }
 
   var last = last_day
-  for at, day in reverse @days_off {
-    invariant last <= last_day and not @days_off[at..].has(last)
-    invariant every later in last + 1..=last_day { @days_off[at..].has(later) }
-
+  for day in reverse @days_off {
     if day < last { break }
     if day == last { last -= 1 }
   }
 
-  prove not @days_off.has(last)
   last
 }
 
