@@ -1,32 +1,13 @@
 # Notes
 
 ## Open questions about the spec
-- **Which of two conflicting interviews counts?** The earliest, whichever reaches the office first.
-  All of them are listed for the supervisor. The program has no way to enter the supervisor's ruling.
-- **Should work be taken from a tablet to save an appointment?** Only dormant buildings are (see
-  below). An appointment is missed if the only worker who could keep it is full of other work, or has
-  another at that hour, even one that a colleague could take. The office could rearrange those too.
-- **May an appointment depend on orders getting through?** It does. A building with distant
-  appointments is often assigned only in the last `lease_days` before them, and if the orders are
-  lost or late, nobody comes. The city in test/run.sh misses about one in twenty that way. Assigning
-  them earlier would take room from work that can be done now.
-- **What is "overloaded"?** The colleague in touch who is best placed to take one of the tablet's
-  buildings speaks to as much of it, and would still finish at least two days sooner. Capacity is a
-  hard limit, so no tablet is ever over it. A handover idles the building for a day or more.
-- **Does language matter more than time?** It always does. A building with one Hmong household and
-  nine English ones goes to a worker who speaks both, and stays there while that worker has a
-  working day left, even if an English speaker is idle. Days off could count against a worker.
-- **Should a lease that's too short for the network be refused?** It isn't. If a report and the
-  orders that answer it always take `lease_days` or longer, all work stops after the first lease.
-- **When does an address stop being open?** At its first interview, or after the scenario's
-  `max_visits` without one. Otherwise households that are never home could fill every tablet.
-- **Can a tablet's calendar be wrong?** It's taken to be right. An expiry date means nothing unless
-  the tablet and the office agree on what day it is.
+- **Should a useless building give up its room on the last day?** It doesn't, since nothing is
+  recalled then. So one where the worker can't interview anyone may keep another off the tablet.
 
 ## Rules that must always hold
 1. No address is on two tablets' active lists on the same day, whatever the network does.
 2. A building's open addresses move together.
-3. A building only goes to someone who can keep its appointments and has room for it.
+3. A building only goes to someone who has room for it and can keep its appointments that stand.
 4. The next worker gets the appointments, and every visit that the office has heard of. After a
    release, that's all of the previous worker's visits.
 5. No visit is lost or recorded twice, however late it arrives.
@@ -42,25 +23,35 @@
   scenario order. One stands if some worker whose capacity holds the whole building could keep it,
   with those that already stand there, given no other work. Otherwise it's cancelled, and the
   household is treated as if it had never booked. Other buildings and the network play no part.
+- An address is open until its first interview, or until it has had `max_visits` without one.
 - The census ends early once the office knows that no address is open.
 - A lease runs for `lease_days` from the date of the tablet's latest report that the office has.
   After that the worker does nothing, even if nobody else could take the work or its appointments.
+  The tablets' calendars are taken to be right.
+- A lease that's too short for the network isn't refused. If a report and the orders that answer it
+  always take `lease_days` or longer, all work stops after the first lease.
 - Only a tablet whose report came that night gets new buildings.
 - On the first day, workers fill up from their own neighborhoods. After that, a building goes to
-  whoever speaks to most of its open households, and then to whoever would finish first.
+  whoever speaks to most of its open households, and then to whoever would finish first. Language
+  outranks time for as long as that worker has a working day left.
 - A building waits for that worker to connect, unless it has an appointment within `lease_days`.
   Such a building is placed first, has room saved for it, and isn't recalled for overload. One whose
-  appointments are further off is placed last.
+  appointments are further off is placed last. If its orders are then lost or late, that may cost
+  an appointment.
+- A tablet is overloaded if the colleague in touch who is best placed to take one of its buildings
+  speaks to as much of it, and would still finish at least two days sooner. Only colleagues with a
+  working day after today count. Capacity is a hard limit, so no tablet is ever over it.
 - A building is also recalled when its worker can't interview anyone who is left there.
 - A worker has no working day left if they're off on every remaining day of the census, today
   included. Their unfinished buildings are recalled, whether or not anyone else could take them, and
   that reason outranks the others. A building that only such workers could take is counted as
   waiting for a suitable worker.
-- Nothing is recalled on the last day, for any reason. Before then, a colleague counts in judging
-  overload only if they have a working day after today.
+- Nothing is recalled on the last day, for any reason.
 - A building is dormant if its worker can only wait there for appointments beyond `lease_days`.
   Dormant buildings are recalled when one with a near appointment, or with none, could never fit
   beside them, and nothing else is in its way.
+- Other work isn't rearranged to save an appointment. One is missed if the only worker who could keep
+  it is full of other work, or has another at that hour, even one that a colleague could take.
 - A building that has more open addresses than any suitable worker's capacity stays at the office.
 - A worker keeps the day's appointments first, and then calls where there have been fewest visits.
 - A household isn't visited before its appointment, which lasts an hour, and is always home for it.
@@ -68,6 +59,8 @@
 - An appointment that stood is missed if it had no interview on its day, going by all records once
   the tablets are handed in. A cancelled one is listed as cancelled, even if a visit came that day.
 - An interview records the number of residents, which may be 0. Two conflict if the numbers differ.
+  The earliest counts, whichever reaches the office first, and all are listed for the supervisor.
+  The program has no way to enter the supervisor's ruling.
 - Names, units, languages and neighborhoods match whatever their case, and whatever spaces are
   around or between their words. Any other difference counts, so "1A" and "1 A" are two units.
 - A scenario is refused if it lists a worker, a building or an address twice, has an unknown field,
