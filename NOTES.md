@@ -1,8 +1,7 @@
 # Notes
 
 ## Open questions about the spec
-- **Should a useless building give up its room on the last day?** It doesn't, since nothing is
-  recalled then. So one where the worker can't interview anyone may keep another off the tablet.
+None.
 
 ## Rules that must always hold
 1. No address is on two tablets' active lists on the same day, whatever the network does.
@@ -11,10 +10,16 @@
 4. The next worker gets the appointments, and every visit that the office has heard of. After a
    release, that's all of the previous worker's visits.
 5. No visit is lost or recorded twice, however late it arrives.
-6. Each household counts once, and conflicting interviews are all kept for a supervisor.
-7. Every appointment in the scenario is either kept on its day or listed once as not kept.
+6. Each household counts once, by its earliest answer, and conflicting interviews are all kept for a
+   supervisor.
+7. Every appointment that's asked for is either kept on its day or listed once as not kept.
 8. No appointment is cancelled except by the rule below.
 9. No building is assigned to a worker with no working day left.
+10. No call is lost or undone. Once a tablet accepts orders sent since a call, it never lists a
+    household that phoned its answer, or goes back to a replaced appointment, whatever messages
+    arrive later.
+11. No booking leaves a building held by someone who can't keep its appointments, or puts an address
+    on two tablets' active lists.
 
 ## Other rules
 - Tablets are loaded at the office on the first day and handed in after the last, so neither needs
@@ -24,7 +29,7 @@
   with those that already stand there, given no other work. Otherwise it's cancelled, and the
   household is treated as if it had never booked. Other buildings and the network play no part.
 - An address is open until its first interview, or until it has had `max_visits` without one.
-- The census ends early once the office knows that no address is open.
+- The census ends early once the office knows that no address is open, and no call is still to come.
 - A lease runs for `lease_days` from the date of the tablet's latest report that the office has.
   After that the worker does nothing, even if nobody else could take the work or its appointments.
   The tablets' calendars are taken to be right.
@@ -46,7 +51,7 @@
   included. Their unfinished buildings are recalled, whether or not anyone else could take them, and
   that reason outranks the others. A building that only such workers could take is counted as
   waiting for a suitable worker.
-- Nothing is recalled on the last day, for any reason.
+- Nothing is recalled on the last day, for any reason, even to make room.
 - A building is dormant if its worker can only wait there for appointments beyond `lease_days`.
   Dormant buildings are recalled when one with a near appointment, or with none, could never fit
   beside them, and nothing else is in its way.
@@ -54,10 +59,14 @@
   it is full of other work, or has another at that hour, even one that a colleague could take.
 - A building that has more open addresses than any suitable worker's capacity stays at the office.
 - A worker keeps the day's appointments first, and then calls where there have been fewest visits.
-- A household isn't visited before its appointment, which lasts an hour, and is always home for it.
-  If the appointment is missed, it gets ordinary visits.
-- An appointment that stood is missed if it had no interview on its day, going by all records once
-  the tablets are handed in. A cancelled one is listed as cancelled, even if a visit came that day.
+- A household isn't visited before the appointment that the tablet has for it, which lasts an hour.
+  It's sure to be home only if that's the date and hour of its latest appointment, and then even if
+  it has phoned its answer. If the appointment is missed, it gets ordinary visits.
+- "Appointments not kept" goes by address and then by the order asked, using all records once the
+  tablets are handed in. The first of these applies: `cancelled` or `refused`; `moved`, if a booking
+  replaced it on or before its day; no line, if a worker interviewed the household on its day;
+  `not needed`, if the household answered earlier, or phoned its answer that day; `missed`.
+- "Still lacking an answer" mentions only an address's latest missed appointment.
 - An interview records the number of residents, which may be 0. Two conflict if the numbers differ.
   The earliest counts, whichever reaches the office first, and all are listed for the supervisor.
   The program has no way to enter the supervisor's ruling.
@@ -65,3 +74,22 @@
   around or between their words. Any other difference counts, so "1A" and "1 A" are two units.
 - A scenario is refused if it lists a worker, a building or an address twice, has an unknown field,
   or has an appointment outside the census.
+- A scenario is refused, naming the address, if a call has both `residents` and `appointment` or
+  neither, either date is outside the census, an appointment isn't after its call's date, or two of
+  the address's calls share a date.
+- Each morning the office takes that day's calls in scenario order, after reports, releases and
+  expiries, and before planning. So a release or an expiry is printed even if a call then finishes
+  the building. Tablets only learn of calls by orders.
+- A phoned answer is an interview that's never misreported, and is earlier than any visit that day.
+  It's taken even at a closed address. A conflict that it starts is printed right after it.
+- A booking is judged by the office's files, and refused if the address isn't open. A worker is
+  *able* if their lease is running, they have room for the building with those they hold, and they
+  could keep all those buildings' coming appointments, today's included, with the new one in place
+  of the household's own. It's booked if the holder is able, or nobody holds the building and anyone
+  is able, or the building can be recalled for it. Otherwise any earlier appointment stands.
+- A building is recalled for a booking if only someone else is able, the holder's report came that
+  night, no other household there has a coming appointment, and it's at least two days away. That's
+  done and printed at once, before the next call. Only "no working days left" outranks that reason.
+- A booking replaces the household's coming appointment, even one at the same time, which is then
+  `moved`. It reserves nobody's time while nobody holds its building. So two such buildings may be
+  booked for one hour that only one worker could keep, and one is then missed.
