@@ -31,6 +31,11 @@ pub fn Visit.residents(self) -> Size? {
 
 pub fn Visit.is_interview(self) -> Bool { @outcome is :interview(_) }
 
+// What a household rings the help line for.
+pub type Purpose = answer(residents: Size) | appointment(Appointment)
+
+pub data Call { address: Address, day: Day, purpose: Purpose }
+
 pub type Case {
   pub readonly language: Text,
   pub readonly appointment: Appointment?,

@@ -576,3 +576,26 @@ test "a dormant building isn't recalled for one that its worker couldn't take" w
       """,
   )
 }
+
+test "a call that asks for a time on its own day is refused, naming the address" with scenarios {
+  with_tool(() => {
+    write_file(
+      "census.json",
+      `
+        {"first_day": "2027-04-05", "last_day": "2027-04-08", "misreport_percent": 0,
+         "workers": [
+           {"name": "Ana", "languages": ["English"], "capacity": 6, "visits_per_day": 1}],
+         "buildings": [
+           {"name": "Elm", "addresses": [
+             {"unit": "1", "language": "English", "home_percent": 0},
+             {"unit": "2", "language": "English", "home_percent": 0,
+              "phone_calls": [
+                {"date": "2027-04-06", "appointment": {"date": "2027-04-06", "hour": 15}}]}]}]}
+        `,
+    )
+    complaint =
+      "the call from Elm #2 on 2027-04-06 asks for an appointment that isn't on a later day"
+    expect run_command("census.json")
+      == CommandResult { exit_code: 1, stderr: "census: {complaint}\n" }
+  })
+}

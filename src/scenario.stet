@@ -2,7 +2,7 @@
 import json { Json }
 import time { Date }
 import unicode
-import ./cases { Address, Appointment, Case, Day, Hour }
+import ./cases { Address, Appointment, Call, Case, Day, Hour, Purpose }
 import ./households { Household }
 import ./ledger { LeaseDays }
 import ./network { Coverage, Faults, Outage, Percent }
@@ -52,9 +52,12 @@ data AddressEntry {
   appointment: AppointmentEntry?,
   residents: u16 = 2,
   home_percent: Percent = 60,
+  phone_calls: List<CallEntry> = [],
 }
 
 data AppointmentEntry { date: Date, hour: Hour }
+
+data CallEntry { date: Date, residents: u16?, appointment: AppointmentEntry? }
 
 pub data BuildingNames { name: Text, units: List<Text?> }
 
@@ -70,6 +73,7 @@ pub data Scenario {
   buildings: List<Building>,
   names: List<BuildingNames>,
   households: List<List<Household>>,
+  calls: List<Call>,  // In the order of their addresses.
 }
 
 pub fn Scenario.date(self, day: Day) -> Date {
@@ -115,6 +119,7 @@ pub fn read(source: [u8]) -> Scenario {
       home_percent: address.home_percent,
       misreport_percent: file.misreport_percent,
     })),
+    calls: file.calls(),
   }
 }
 
@@ -162,15 +167,57 @@ fn File.coverage(self, entry: WorkerEntry) -> Coverage {
 fn File.building(self, entry: BuildingEntry) -> Building {
   var building = Building { neighborhood: entry.neighborhood.map(name => key(name)), cases: [] }
   for address in entry.addresses {
-    if address.appointment is some(booked) and not @first_day <= booked.date <= @last_day {
-      place = label(entry.name, address.unit)
-      fail Invalid { message: "the appointment at {place} is outside the days of the census" }
-    }
-
     appointment =
-      address.appointment.map(booked => Appointment { day: @day(booked.date), hour: booked.hour })
+      address.appointment.map(booked => @appointment(booked, label(entry.name, address.unit)))
     building.cases.push(Case(key(address.language), appointment, @max_visits))
   }
 
   building
+}
+
+// Here and below, `place` is the address that a complaint names.
+fn File.appointment(self, entry: AppointmentEntry, place: Str) -> Appointment {
+  if not @first_day <= entry.date <= @last_day {
+    fail Invalid { message: "the appointment at {place} is outside the days of the census" }
+  }
+
+  Appointment { day: @day(entry.date), hour: entry.hour }
+}
+
+fn File.calls(self) -> List<Call> {
+  var calls = List<Call>()
+  for building, site in @buildings {
+    for unit, door in site.addresses {
+      var days = Set<Day>()
+      for entry in door.phone_calls {
+        place = label(site.name, door.unit)
+        call = @call(entry, Address { building, unit }, place)
+        if not days.add(call.day) {
+          fail Invalid { message: "{place} has two calls on {entry.date}" }
+        }
+
+        calls.push(call)
+      }
+    }
+  }
+
+  calls
+}
+
+fn File.call(self, entry: CallEntry, address: Address, place: Str) -> Call {
+  subject = "the call from {place} on {entry.date}"
+  if not @first_day <= entry.date <= @last_day {
+    fail Invalid { message: "{subject} is outside the days of the census" }
+  }
+
+  purpose: Purpose = match (entry.residents, entry.appointment) {
+    (some(residents), none) => :answer(residents)
+    (none, some(asked)) if asked.date > entry.date => :appointment(@appointment(asked, place))
+    (none, some(_)) => fail Invalid {
+      message: "{subject} asks for an appointment that isn't on a later day",
+    }
+    else => fail Invalid { message: "{subject} needs either residents or an appointment, not both" }
+  }
+
+  Call { address, day: @day(entry.date), purpose }
 }

@@ -9,7 +9,9 @@ const sample = `
   "buildings": [
     {"name": "1 Elm St", "neighborhood": "Docks", "addresses": [
       {"unit": "A", "language": "Spanish", "appointment": {"date": "2027-05-03", "hour": 10}},
-      {"unit": "B", "language": "English", "residents": 5}]},
+      {"unit": "B", "language": "English", "residents": 5, "phone_calls": [
+        {"date": "2027-05-04", "residents": 0},
+        {"date": "2027-04-29", "appointment": {"date": "2027-05-02", "hour": 16}}]}]},
     {"name": "2 Elm St", "addresses": [{"language": "English"}]}]}
   `
 
@@ -99,6 +101,42 @@ test "a mistake is refused, with where it is" {
     == `"workers[1].name": can't be blank or have control characters`
   expect complaint("days_off", "day_off")
     == `"workers[0]": line 4: day_off isn't allowed here. Did you mean days_off?`
+}
+
+test "an address's calls may be in any order" {
+  address = Address { building: 0, unit: 1 }
+  expect read(sample).calls == [
+    Call { address, day: 6, purpose: :answer(0) },
+    Call { address, day: 1, purpose: :appointment(Appointment { day: 4, hour: 16 }) },
+  ]
+}
+
+test "a call needs exactly one purpose" {
+  both = `, "residents": 0, "appointment": {"date": "2027-05-05", "hour": 9}`
+  expect complaint(`, "residents": 0`, each("", both))
+    == "the call from 1 Elm St #B on 2027-05-04 needs either residents or an appointment, not both"
+}
+
+test "a call and its appointment are within the census" {
+  outside = each("2027-04-28", "2027-05-06")
+  expect complaint("2027-05-04", outside)
+    == "the call from 1 Elm St #B on {outside} is outside the days of the census"
+  expect complaint(`"2027-05-02", "hour"`, `"2027-05-06", "hour"`)
+    == "the appointment at 1 Elm St #B is outside the days of the census"
+  expect complaint("2027-05-04", "2027-05-05") == "none"
+  expect complaint(`"2027-05-02", "hour"`, `"2027-05-05", "hour"`) == "none"
+}
+
+test "a call's appointment is on a later day" {
+  expect complaint(`"2027-05-02", "hour"`, each(`"2027-04-28", "hour"`, `"2027-04-29", "hour"`))
+    == "the call from 1 Elm St #B on 2027-04-29 asks for an appointment that isn't on a later day"
+  expect complaint(`"2027-05-02", "hour"`, `"2027-04-30", "hour"`) == "none"
+}
+
+test "an address has one call a day at most, whatever its neighbors have" {
+  expect complaint("2027-05-04", "2027-04-29") == "1 Elm St #B has two calls on 2027-04-29"
+  neighbor = `"unit": "A", "phone_calls": [{"date": "2027-05-04", "residents": 1}]`
+  expect complaint(`"unit": "A"`, neighbor) == "none"
 }
 
 test "a damaged file is read or refused, and never crashes" (position: u16, byte: u8?) {
@@ -225,7 +263,7 @@ test "a field that's left out has the default that README.md gives" {
   ana = `{"name": "Ana", "languages": [], "capacity": 1, "visits_per_day": 1}`
   scenario = read(file_with(each("", `"network": {},`), ana, plain_building))
   worker = scenario.workers[0]
-  expect scenario.seed == 1 and scenario.lease_days == 7
+  expect scenario.seed == 1 and scenario.lease_days == 7 and scenario.calls.is_empty()
   expect scenario.faults
     == Faults { loss_percent: 0, duplicate_percent: 0, delay_percent: 0, max_delay_days: 3 }
   expect worker.first_hour == 9 and worker.last_hour == 17

@@ -56,6 +56,7 @@ pub fn invent_town(seed: Int, faults: Faults, online_percent: network.Percent) -
       home_percent: rng.between(0, 100),
       misreport_percent: 40,
     })),
+    calls: [],
   }
 }
 
