@@ -20,15 +20,6 @@ pub type Outcome = nobody_home | interview(residents: Size)
 // A worker calls at an address at most once a day, so two equal visits are copies of one record.
 pub data Visit { address: Address, day: Day, worker: WorkerId, outcome: Outcome }
 
-pub fn Visit.residents(self) -> Size? {
-  claim every count: Size { (result == count) == (@outcome == :interview(count)) }
-
-  match @outcome {
-    :interview(residents) => residents
-    :nobody_home => none
-  }
-}
-
 pub fn Visit.is_interview(self) -> Bool { @outcome is :interview(_) }
 
 // What a household rings the help line for.
@@ -36,12 +27,21 @@ pub type Purpose = answer(residents: Size) | appointment(Appointment)
 
 pub data Call { address: Address, day: Day, purpose: Purpose }
 
+pub type CallOutcome = answered(residents: Size)
+
+// What came of a call.
+pub data CallRecord { day: Day, outcome: CallOutcome }
+
+// An answer that a worker took at the door, or that the household phoned in if there's no worker.
+pub data Interview { day: Day, worker: WorkerId?, residents: Size }
+
 pub type Case {
   pub readonly language: Text,
   pub readonly appointment: Appointment?,
   pub readonly cancelled: Appointment? = none,  // It's only kept to tell the supervisor.
   pub readonly max_visits: Size,
   pub readonly visits: List<Visit> = [],
+  pub readonly calls: List<CallRecord> = [],  // Only the office adds to these, in order.
 }
   // No visit is recorded twice.
   claim every i in 0..@visits.size {
@@ -59,6 +59,7 @@ pub spec fn Case.cancels(self, earlier: Case) -> Bool {
     and @language == earlier.language
     and @max_visits == earlier.max_visits
     and @visits == earlier.visits
+    and @calls == earlier.calls
 }
 
 pub fn Case.cancel_appointment(edit self) {
@@ -75,6 +76,7 @@ pub spec fn Case.continues(self, earlier: Case) -> Bool {
     and @cancelled == earlier.cancelled
     and @max_visits == earlier.max_visits
     and earlier.visits.is_prefix_of(@visits)
+    and earlier.calls.is_prefix_of(@calls)
 }
 
 // A file has the cases of one building, by unit.
@@ -86,23 +88,36 @@ pub spec fn file_continues(file: [Case], earlier: [Case]) -> Bool {
 pub fn Case.record(edit self, visit: Visit) -> Bool {
   claim result == not (old @visits).has(visit)
   claim @visits == if result { old @visits + [visit] } else { old @visits }
-  claim @continues(old self)
+  claim @continues(old self) and @calls == old @calls
 
   if @visits.has(visit) { return false }
   @visits.push(visit)
   true
 }
 
-pub fn Case.is_answered(self) -> Bool {
-  claim result == any visit in @visits { visit.outcome is :interview(_) }
+pub fn Case.record_call(edit self, call: CallRecord) {
+  claim @calls == old @calls + [call] and @visits == old @visits
+  claim @continues(old self)
 
-  @visits.any(visit => visit.is_interview())
+  @calls.push(call)
+}
+
+pub spec fn Case.has_phoned_answer(self) -> Bool {
+  any call in @calls { call.outcome is :answered(_) }
+}
+
+pub fn Case.is_answered(self) -> Bool {
+  claim result == (@has_phoned_answer() or any visit in @visits { visit.outcome is :interview(_) })
+
+  @visits.any(visit => visit.is_interview()) or @calls.any(call => call.outcome is :answered(_))
 }
 
 // Whether a worker should still call here.
 pub fn Case.is_open(self) -> Bool {
   claim result
-    == (@visits.size < @max_visits and every visit in @visits { visit.outcome is :nobody_home })
+    == (not @has_phoned_answer()
+      and @visits.size < @max_visits
+      and every visit in @visits { visit.outcome is :nobody_home })
 
   not @is_answered() and @visits.size < @max_visits
 }
@@ -131,28 +146,69 @@ pub fn Case.lapse(self) -> Lapse? {
   :missed(booked)
 }
 
-// The one interview that counts. It's the earliest, so the order of arrival makes no difference.
-pub fn Case.counted_interview(self) -> Visit? {
-  claim (result is not none) == @is_answered()
-  claim if result is some(counted) {
-    @visits.has(counted) and counted.outcome is :interview(_) and every visit in @visits {
-      if visit.outcome is :interview(_) { counted.day <= visit.day }
+pub spec fn Case.has_interview(self, interview: Interview) -> Bool {
+  Interview { day, worker, residents } = interview
+  (any call in @calls {
+    worker is none and call.day == day and call.outcome == :answered(residents)
+  })
+    or any visit in @visits {
+      worker == visit.worker and visit.day == day and visit.outcome == :interview(residents)
+    }
+}
+
+// The office takes the day's calls before anyone makes a visit.
+spec fn is_earlier(first: Interview, second: Interview) -> Bool {
+  first.day < second.day
+    or (first.day == second.day and first.worker is none and second.worker is not none)
+}
+
+// The earliest comes first.
+pub fn Case.interviews(self) -> List<Interview> {
+  claim every interview: Interview { result.has(interview) == @has_interview(interview) }
+  claim result.is_empty() == not @is_answered()
+  claim every at, interview in result {
+    every before in 0..at { not is_earlier(interview, result[before]) }
+  }
+
+  var interviews = List<Interview>()
+  for call in @calls {
+    if call.outcome is :answered(residents) {
+      interviews.push(Interview { day: call.day, worker: none, residents })
     }
   }
 
-  @visits.filter(visit => visit.is_interview()).min_by(visit => visit.day)
+  for visit in @visits {
+    if visit.outcome is :interview(residents) {
+      interviews.push(Interview { day: visit.day, worker: visit.worker, residents })
+    }
+  }
+
+  interviews.sort_by(interview => (interview.day, interview.worker is not none))
+  interviews
+}
+
+// The one interview that counts. It's the earliest, so the order of arrival makes no difference.
+pub fn Case.counted_interview(self) -> Interview? {
+  claim (result is not none) == @is_answered()
+  claim if result is some(counted) {
+    @has_interview(counted) and every other: Interview {
+      if @has_interview(other) { not is_earlier(other, counted) }
+    }
+  }
+
+  @interviews().first()
 }
 
 // Whether a supervisor has to look at this household.
 pub fn Case.has_conflict(self) -> Bool {
-  claim result == any a in @visits {
-    any b in @visits {
-      a.outcome is :interview(m) and b.outcome is :interview(n) and m != n
+  claim result == any a: Interview {
+    any b: Interview {
+      @has_interview(a) and @has_interview(b) and a.residents != b.residents
     }
   }
 
-  counted = @counted_interview() else return false
-  @visits.any(visit => visit.is_interview() and visit.outcome != counted.outcome)
+  interviews = @interviews()
+  interviews.any(interview => interview.residents != interviews[0].residents)
 }
 
 pub data Tally { households: Int, residents: Int }
@@ -160,10 +216,10 @@ pub data Tally { households: Int, residents: Int }
 pub fn tally(cases: [Case]) -> Tally {
   // A household counts once, however many times it was interviewed.
   claim result.households == cases.count(case => case.is_answered())
-  claim result.residents == cases.sum(case => case.counted_interview()?.residents() else 0)
+  claim result.residents == cases.sum(case => case.counted_interview()?.residents else 0)
 
   Tally {
     households: cases.count(case => case.is_answered()),
-    residents: cases.sum(case => case.counted_interview()?.residents() else 0),
+    residents: cases.sum(case => case.counted_interview()?.residents else 0),
   }
 }

@@ -39,3 +39,22 @@ test "interviews that agree aren't a conflict" {
   expect not case.has_conflict()
   expect tally([case]) == Tally { households: 1, residents: 3 }
 }
+
+fn phoned(day: Day, residents: Size) -> CallRecord {
+  CallRecord { day, outcome: :answered(residents) }
+}
+
+test "a phoned answer closes a case, and counts even if its visits have run out" {
+  knocks = [visit(1, :nobody_home), visit(2, :nobody_home), visit(3, :nobody_home)]
+  var case = case_with(knocks[..each(0, 3)])
+  case.record_call(phoned(4, 0))
+  expect not case.is_open() and case.upcoming_appointment(4) is none
+  expect tally([case]) == Tally { households: 1, residents: 0 }
+}
+
+test "a phoned answer is earlier than a visit that day, and later than one the day before" {
+  (day, counted) = each((1, 3), (2, 5), (3, 5))
+  var case = case_with([visit(day, :interview(3))])
+  case.record_call(phoned(2, 5))
+  expect case.has_conflict() and tally([case]) == Tally { households: 1, residents: counted }
+}

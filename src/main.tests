@@ -134,6 +134,27 @@ test "the census ends the day that the office hears of its last address closing"
   })
 }
 
+test "the census waits for a call that's still to come" with scenarios {
+  with_tool(() => {
+    write_file(
+      "call",
+      `
+        {"first_day": "2027-04-01", "last_day": "2027-04-10", "workers": [],
+         "buildings": [{"name": "Elm", "addresses": [{"language": "English", "phone_calls": [
+           {"date": "2027-04-04", "residents": 2}, {"date": "2027-04-01", "residents": 1}]}]}]}
+        `,
+    )
+    output = run_command("call").stdout
+    expect output.contains("Day 4, 2027-04-04\n  Phoned: Elm, 2 residents\n  Conflict: ")
+    expect not output.contains("Day 5, ")
+    expect output.contains("""
+        Elm
+          2027-04-01, the household phoned in 1 resident (counted)
+          2027-04-04, the household phoned in 2 residents
+      """)
+  })
+}
+
 test "a census may have no workers, or no addresses" with scenarios {
   with_tool(() => {
     write_file("empty", one_day("", ""))

@@ -1,9 +1,12 @@
 // The rules that the office follows. Each night it reads the reports that have come, starts the
-// new day, and sends out orders.
-part proofs/office
+// new day, takes the morning's phone calls, and sends out orders.
+part helpline, proofs/office
 
 import ./appointments { cancel_impossible, is_vetted }
-import ./cases { Address, BuildingId, Case, Day, Lapse, Visit, WorkerId, file_continues }
+import ./cases {
+  Address, BuildingId, Call, CallOutcome, CallRecord, Case, Day, Lapse, Visit, WorkerId,
+  file_continues,
+}
 import ./ledger { Lease, LeaseDays, Ledger, Return }
 import ./messages { Files, Orders, Report }
 import ./planner { Move, Site, assigns, is_working, planned_amount, recalls, will_hold }
@@ -16,6 +19,7 @@ pub type Event =
   | late(Visit)  // It arrived after its building had left that worker.
   | conflict(Address)
   | returned(Return)
+  | called(Address, CallOutcome)
   | moved(Move)
 
 pub type Office {
@@ -161,7 +165,8 @@ pub fn Office.receive(edit self, report: Report) -> List<Event> {
   events
 }
 
-pub fn Office.start_day(edit self) -> List<Event> {
+// `calls` are the new day's.
+pub fn Office.start_day(edit self, calls: [Call] = []) -> List<Event> {
   claim @ledger.honors(old @ledger) and @ledger.contacts == old @ledger.contacts
   claim @ledger.today == old @ledger.today + 1
 
@@ -209,18 +214,16 @@ pub fn Office.start_day(edit self) -> List<Event> {
   }
 
   returns = @ledger.start_day()
+  proof stays_within_limits(old self, @buildings, @ledger)
+  var sites = @buildings.map(building => site_of(building, @ledger.today))
+  unfinished = returns.filter(returned => sites[returned.building].needs.open() > 0)
+  called = @take_calls(calls, edit sites)
   @handed_over = proof_only(
     range_list(0, @buildings.size).map(id => {
       if @ledger.custody[id] is :free { @buildings[id] } else { @handed_over[id] }
     })
   )
 
-  sites = @buildings.map(building => Site {
-    neighborhood: building.neighborhood,
-    needs: Needs.of(building.cases, @ledger.today),
-  })
-
-  proof stays_within_limits(old self, @buildings, @ledger)
   prove every id in 0..@workers.size {
     every demand: Demand {
       planned_amount(@ledger, sites, [], id, demand) <= held_amount(@buildings, @ledger, id, demand)
@@ -258,8 +261,13 @@ pub fn Office.start_day(edit self) -> List<Event> {
 
   @in_touch.clear()
 
-  unfinished = returns.filter(returned => sites[returned.building].needs.open() > 0)
-  unfinished.map(returned => Event.returned(returned)) + moves.map(move => Event.moved(move))
+  unfinished.map(returned => Event.returned(returned))
+    + called
+    + moves.map(move => Event.moved(move))
+}
+
+fn site_of(building: Building, today: Day) -> Site {
+  Site { neighborhood: building.neighborhood, needs: Needs.of(building.cases, today) }
 }
 
 fn carry_out(edit ledger: Ledger, move: Move) {

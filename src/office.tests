@@ -25,11 +25,11 @@ fn Team.new(files: [List<Case>]) -> Team {
   }
 }
 
-fn Team.night(edit self, online: [WorkerId]) -> List<Event> {
+fn Team.night(edit self, online: [WorkerId], calls: [Call] = []) -> List<Event> {
   today = @office.ledger.today + 1
   var events = List<Event>()
   for id in online { events.append(@office.receive(@tablets[id].report(today))) }
-  events.append(@office.start_day())
+  events.append(@office.start_day(calls))
   for id in online {
     @tablets[id].receive(@office.orders(id) else panic("it just reported"))
   }
@@ -146,4 +146,46 @@ test "a tablet gets no new building on a night when it's silent, or only an old 
   _ = team.office.receive(Report { ..stale, visits })
   expect team.night([ben]) == [:moved(:recall(0, ana, :finished)), :moved(:wait(2, :unavailable))]
   expect team.night([ana, ben]) == [:moved(:assign(2, ana))]
+}
+
+fn answer(address: Address, day: Day, residents: Size) -> Call {
+  Call { address, day, purpose: :answer(residents) }
+}
+
+test "a phoned answer frees its room that morning" {
+  var team = Team([plain_file(20), plain_file(1)])
+  expect team.night([ana]) == [:moved(:assign(0, ana)), :moved(:wait(1, :unavailable))]
+  expect team.night([ana], [answer(at(0), 2, 3)])
+    == [:called(at(0), :answered(3)), :moved(:assign(1, ana))]
+  expect not team.tablets[ana].active_list(2).has(at(0))
+}
+
+test "a conflict is announced right after the call that starts it" {
+  var team = Team([plain_file(2)])
+  expect team.night([], [answer(at(0), 1, 3)])[0] == :called(at(0), :answered(3))
+  expect team.night([], [answer(at(0), 2, 4), answer(at(1), 2, 1)])
+    == [:called(at(0), :answered(4)), :conflict(at(0)), :called(at(1), :answered(1))]
+  expect team.night([], [answer(at(0), 3, 5)]) == [:called(at(0), :answered(5))]
+}
+
+test "an expiry is announced before the call that finishes its building" {
+  var team = Team([plain_file(1)])
+  _ = team.night([ana])
+  _ = team.night([])
+  expect team.night([ben], [answer(at(0), 3, 1)]) == [
+    :returned(Return { building: 0, worker: ana, cause: :expired }),
+    :called(at(0), :answered(1)),
+  ]
+}
+
+test "orders from before a phoned answer don't list the household again" {
+  var team = Team([plain_file(2)])
+  _ = team.night([ana])
+  stale = team.office.orders(ana) else panic("her lease is current")
+  _ = team.night([], [answer(at(0), 2, 3)])
+  expect team.tablets[ana].active_list(2) == [at(0), at(1)]
+
+  team.tablets[ana].receive(team.office.orders(ana) else panic("her lease is current"))
+  team.tablets[ana].receive(stale)
+  expect team.tablets[ana].active_list(2) == [at(1)]
 }

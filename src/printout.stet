@@ -1,6 +1,6 @@
 // What the command prints: a page for each day, and the results.
 import unicode
-import ./cases { Address, Appointment, Case, Lapse, Visit }
+import ./cases { Address, Appointment, CallOutcome, Case, Interview, Lapse, Visit }
 import ./ledger { Cause }
 import ./office { Event, Office }
 import ./planner { Move, Obstacle, Reason }
@@ -138,8 +138,16 @@ fn event_lines(scenario: Scenario, events: [Event]) -> List<Text> {
       (building, worker) = (scenario.names[back.building].name, scenario.workers[back.worker].name)
       "{cause_text(back.cause)}: {building}, from {worker}"
     }
+    :called(address, outcome) => call_text(scenario, address, outcome)
     :moved(move) => move_text(scenario, move)
   })
+}
+
+fn call_text(scenario: Scenario, address: Address, outcome: CallOutcome) -> Text {
+  place = scenario.label(address)
+  match outcome {
+    :answered(residents) => "Phoned: {place}, {residents_text(residents)}"
+  }
 }
 
 table cause_text(cause: Cause) -> Str {
@@ -178,22 +186,30 @@ table obstacle_text(obstacle: Obstacle) -> Str? {
 }
 
 fn visit_text(scenario: Scenario, visit: Visit) -> Text {
-  "{scenario.label(visit.address)}, {finding(scenario, visit)}"
-}
-
-fn finding(scenario: Scenario, visit: Visit) -> Text {
   found = match visit.outcome {
     :nobody_home => "nobody home"
-    :interview(residents) => residents.with_noun("resident", "residents")
+    :interview(residents) => residents_text(residents)
   }
 
-  "{scenario.date(visit.day)}, {scenario.workers[visit.worker].name} found {found}"
+  worker = scenario.workers[visit.worker].name
+  "{scenario.label(visit.address)}, {scenario.date(visit.day)}, {worker} found {found}"
+}
+
+fn residents_text(residents: Size) -> Text { residents.with_noun("resident", "residents") }
+
+fn interview_text(scenario: Scenario, interview: Interview) -> Text {
+  source = match interview.worker {
+    some(id) => "{scenario.workers[id].name} found"
+    none => "the household phoned in"
+  }
+
+  "{scenario.date(interview.day)}, {source} {residents_text(interview.residents)}"
 }
 
 fn interview_lines(scenario: Scenario, case: Case) -> List<Text> {
-  interviews = case.visits.filter(visit => visit.is_interview()).sorted_by(visit => visit.day)
-  interviews.map(visit => {
-    finding(scenario, visit) + if case.counted_interview() == visit { " (counted)" } else { "" }
+  counted = case.counted_interview()
+  case.interviews().map(interview => {
+    interview_text(scenario, interview) + if counted == interview { " (counted)" } else { "" }
   })
 }
 

@@ -85,13 +85,15 @@ pub fn Simulation.new(scenario: Scenario) -> Simulation {
   }
 }
 
-// The census ends on its last day, or as soon as the office knows that nothing is open.
+// The census ends on its last day, or as soon as the office knows that nothing is open and no
+// call is still to come.
 pub fn Simulation.is_over(self) -> Bool {
   @office.ledger.today >= @scenario.last_day
-    or @office.buildings.all(building => building.cases.all(case => not case.is_open()))
+    or (@office.buildings.all(building => building.cases.all(case => not case.is_open()))
+      and @scenario.calls.all(call => call.day <= @office.ledger.today))
 }
 
-// Runs a night's messages, and then the day's work.
+// Runs a night's messages, the morning's calls, and then the day's work.
 pub fn Simulation.run_day(edit self) -> DayLog {
   // No two tablets have the same address on their lists, or even addresses in the same building.
   claim every i, first in result.caseloads {
@@ -146,7 +148,7 @@ pub fn Simulation.run_day(edit self) -> DayLog {
     events.append(@upload(id, today, online[id], faults))
   }
 
-  events.append(@office.start_day())
+  events.append(@office.start_day(@scenario.calls.filter(call => call.day == today)))
   for id in 0..@stations.size { @download(id, today, online[id], faults) }
 
   var caseloads = List<Caseload>()
