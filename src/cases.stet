@@ -128,22 +128,22 @@ pub fn Case.upcoming_appointment(self, today: Day) -> Appointment? {
 }
 
 // Why an appointment wasn't kept.
-pub type Lapse = cancelled(Appointment) | missed(Appointment)
+pub type Fate = cancelled | not_needed | missed
+
+pub data Lapse { appointment: Appointment, fate: Fate }
 
 // A miss is only certain once the census is over and every visit is on file.
 pub fn Case.lapse(self) -> Lapse? {
-  claim every booked: Appointment { (result == :cancelled(booked)) == (@cancelled == booked) }
-  claim every booked: Appointment {
-    (result == :missed(booked))
-      == (@cancelled is none
-        and @appointment == booked
-        and every visit in @visits { visit.day != booked.day or visit.outcome is :nobody_home })
-  }
+  if @cancelled is some(appointment) { return Lapse { appointment, fate: :cancelled } }
+  appointment = try @appointment
+  Lapse { appointment, fate: try @fate_of(appointment) }
+}
 
-  if @cancelled is some(booked) { return :cancelled(booked) }
-  booked = try @appointment
-  if @visits.any(visit => visit.is_interview() and visit.day == booked.day) { return none }
-  :missed(booked)
+// What became of an appointment that was granted, or none if it was kept.
+fn Case.fate_of(self, appointment: Appointment) -> Fate? {
+  day = appointment.day
+  if @visits.any(visit => visit.is_interview() and visit.day == day) { return none }
+  if @interviews().any(interview => interview.day <= day) { :not_needed } else { :missed }
 }
 
 pub spec fn Case.has_interview(self, interview: Interview) -> Bool {

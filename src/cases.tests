@@ -58,3 +58,17 @@ test "a phoned answer is earlier than a visit that day, and later than one the d
   case.record_call(phoned(2, 5))
   expect case.has_conflict() and tally([case]) == Tally { households: 1, residents: counted }
 }
+
+test "an appointment isn't needed after an answer, unless a worker interviews on its day anyway" {
+  (visits, call, fate): (List<Visit>, Day, Fate?) = each(
+    ([], 3, :not_needed),
+    ([], 4, :not_needed),
+    ([], 5, :missed),
+    ([visit(3, :interview(2))], 5, :not_needed),
+    ([visit(4, :nobody_home)], 5, :missed),
+    ([visit(4, :interview(2))], 3, none),
+  )
+  var case = case_with(visits)
+  case.record_call(phoned(call, 2))
+  expect case.lapse()?.fate == fate
+}

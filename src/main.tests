@@ -184,10 +184,10 @@ test "a reader that goes away ends the tool with 141" with scenarios {
 }
 
 // `printout` is all that's printed, but for the last newline.
-fn expect_printout(census: Str, printout: Str) {
+fn expect_printout(census: Str, printout: Str, options: Str = "") {
   with_tool(() => {
     write_file("census.json", census)
-    expect run_command("census.json") == CommandResult { stdout: "{printout}\n" }
+    expect run_command("census.json {options}") == CommandResult { stdout: "{printout}\n" }
   })
 }
 
@@ -619,4 +619,69 @@ test "a call that asks for a time on its own day is refused, naming the address"
     expect run_command("census.json")
       == CommandResult { exit_code: 1, stderr: "census: {complaint}\n" }
   })
+}
+
+test "a phoned answer conflicts like any other, and makes an appointment needless" with scenarios {
+  expect_printout(
+    `
+      {"first_day": "2027-04-05", "last_day": "2027-04-08", "misreport_percent": 100,
+       "workers": [
+         {"name": "Ana", "languages": ["English"], "capacity": 6, "visits_per_day": 1,
+          "outages": [{"first": "2027-04-06", "last": "2027-04-06"}]}],
+       "buildings": [
+         {"name": "Elm", "addresses": [
+           {"unit": "1", "language": "English", "home_percent": 100,
+            "phone_calls": [{"date": "2027-04-06", "residents": 2}]},
+           {"unit": "2", "language": "English", "home_percent": 100, "residents": 1,
+            "phone_calls": [{"date": "2027-04-06", "residents": 1}]},
+           {"unit": "3", "language": "English", "home_percent": 100,
+            "appointment": {"date": "2027-04-08", "hour": 9},
+            "phone_calls": [{"date": "2027-04-07", "residents": 0}]}]}]}
+      `,
+    """
+      Day 1, 2027-04-05
+        Assigned: Elm, to Ana
+        Worker  Tablet  Lease ends  Open  Visits  Answers  Active list
+        Ana     online  2027-04-08     3       1        1  Elm #1 #2 #3
+        Visit: Elm #1, 2027-04-05, Ana found 3 residents
+        Lacking an answer at the office this morning: 3
+          Elm #1 #2 #3
+
+      Day 2, 2027-04-06
+        Phoned: Elm #1, 2 residents
+        Phoned: Elm #2, 1 resident
+        Worker  Tablet   Lease ends  Open  Visits  Answers  Active list
+        Ana     offline  2027-04-08     2       1        1  Elm #2 #3
+        Visit: Elm #2, 2027-04-06, Ana found 2 residents
+        Lacking an answer at the office this morning: 1
+          Elm #3
+
+      Day 3, 2027-04-07
+        Conflict: the interviews at Elm #1 disagree
+        Conflict: the interviews at Elm #2 disagree
+        Phoned: Elm #3, 0 residents
+        Worker  Tablet  Lease ends  Open  Visits  Answers  Active list
+        Ana     online  2027-04-08     0       0        0  -
+        Lacking an answer at the office this morning: 0
+
+      The tablets are handed in
+
+      Households counted: 3 of 3
+      Residents counted: 4
+
+      Still lacking an answer: 0
+
+      Conflicting interviews for a supervisor: 2
+        Elm #1
+          2027-04-05, Ana found 3 residents (counted)
+          2027-04-06, the household phoned in 2 residents
+        Elm #2
+          2027-04-06, the household phoned in 1 resident (counted)
+          2027-04-06, Ana found 2 residents
+
+      Appointments not kept: 1
+        Elm #3: 2027-04-08 at 9:00, not needed
+      """,
+    options: "--details",
+  )
 }

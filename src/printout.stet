@@ -1,6 +1,6 @@
 // What the command prints: a page for each day, and the results.
 import unicode
-import ./cases { Address, Appointment, CallOutcome, Case, Interview, Lapse, Visit }
+import ./cases { Address, Appointment, CallOutcome, Case, Fate, Interview, Visit }
 import ./ledger { Cause }
 import ./office { Event, Office }
 import ./planner { Move, Obstacle, Reason }
@@ -55,7 +55,8 @@ pub fn results_page(scenario: Scenario, office: Office, events: [Event]) -> Text
   lapses = office.lapses()
   page.add("\nAppointments not kept: {lapses.size}\n")
   for (address, lapse) in lapses {
-    page.add("  {scenario.label(address)}: {lapse_text(scenario, lapse)}\n")
+    time = time_text(scenario, lapse.appointment)
+    page.add("  {scenario.label(address)}: {time}, {fate_text(lapse.fate)}\n")
   }
 
   page
@@ -125,8 +126,8 @@ fn summary(scenario: Scenario, id: cases.WorkerId, log: DayLog) -> List<Text> {
 
 fn cancellation_lines(scenario: Scenario, office: Office) -> List<Text> {
   office.lapses().filter_map(((address, lapse)) => {
-    :cancelled(booked) = lapse else return none
-    "Cancelled: {scenario.label(address)}, appointment on {time_text(scenario, booked)}"
+    if lapse.fate is not :cancelled { return none }
+    "Cancelled: {scenario.label(address)}, appointment on {time_text(scenario, lapse.appointment)}"
   })
 }
 
@@ -227,11 +228,10 @@ fn why_lacking(scenario: Scenario, case: Case) -> Text {
   "{history}, appointment on {time_text(scenario, booked)} missed"
 }
 
-fn lapse_text(scenario: Scenario, lapse: Lapse) -> Text {
-  match lapse {
-    :cancelled(booked) => "{time_text(scenario, booked)}, cancelled"
-    :missed(booked) => "{time_text(scenario, booked)}, missed"
-  }
+table fate_text(fate: Fate) -> Str {
+  :cancelled  => "cancelled"
+  :not_needed => "not needed"
+  :missed     => "missed"
 }
 
 fn time_text(scenario: Scenario, appointment: Appointment) -> Text {

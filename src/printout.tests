@@ -58,6 +58,10 @@ fn not_kept_lines(town: Scenario, visits: [Visit]) -> List<Text> {
     line = "  {name(address)}: {date(booked.day)} at {booked.hour}:00"
     if appointment_at(standing, address) is none { return "{line}, cancelled\n" }
     if interviews_at(address, visits).any(visit => visit.day == booked.day) { return none }
+    if interviews_at(address, visits).any(visit => visit.day < booked.day) {
+      return "{line}, not needed\n"
+    }
+
     "{line}, missed\n"
   })
 }
