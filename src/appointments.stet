@@ -13,7 +13,7 @@ fn in_turn(file: [Case]) -> List<Request> {
 
   var requests = List<Request>()
   for unit, case in file {
-    appointment = case.appointment else continue
+    appointment = case.prebooked else continue
     requests.push(Request { unit, booking: Booking { appointment, language: case.language } })
   }
 
@@ -26,7 +26,7 @@ fn in_turn(file: [Case]) -> List<Request> {
 
 spec fn is_request_of(file: [Case], request: Request) -> Bool {
   request.unit < file.size
-    and file[request.unit].appointment == request.booking.appointment
+    and file[request.unit].prebooked == request.booking.appointment
     and file[request.unit].language == request.booking.language
 }
 
@@ -61,7 +61,7 @@ spec fn stands(workers: [Worker], addresses: Int, requests: [Request], at: Int) 
 pub spec fn is_vetted(file: [Case], booked: [Case], workers: [Worker]) -> Bool {
   requests = in_turn(booked)
   file.size == booked.size
-    and (every unit, case in booked { case.appointment is not none or file[unit] == case })
+    and (every unit, case in booked { case.prebooked is not none or file[unit] == case })
     and every at, request in requests {
       unit = request.unit
       unit < booked.size

@@ -37,7 +37,7 @@ pub data Interview { day: Day, worker: WorkerId?, residents: Size }
 
 pub type Case {
   pub readonly language: Text,
-  pub readonly appointment: Appointment?,
+  pub readonly prebooked: Appointment?,
   pub readonly cancelled: Appointment? = none,  // It's only kept to tell the supervisor.
   pub readonly max_visits: Size,
   pub readonly visits: List<Visit> = [],
@@ -49,13 +49,13 @@ pub type Case {
   }
 
 pub fn Case.new(language: Str, appointment: Appointment?, max_visits: Size) -> Case {
-  Case { language, appointment, max_visits }
+  Case { language, prebooked: appointment, max_visits }
 }
 
 // Whether this is the earlier case as if it had never booked, but for the note that it had.
 pub spec fn Case.cancels(self, earlier: Case) -> Bool {
-  @appointment is none
-    and @cancelled == earlier.appointment
+  @prebooked is none
+    and @cancelled == earlier.prebooked
     and @language == earlier.language
     and @max_visits == earlier.max_visits
     and @visits == earlier.visits
@@ -65,14 +65,14 @@ pub spec fn Case.cancels(self, earlier: Case) -> Bool {
 pub fn Case.cancel_appointment(edit self) {
   claim @cancels(old self)
 
-  @cancelled = @appointment
-  @appointment = none
+  @cancelled = @prebooked
+  @prebooked = none
 }
 
 // Whether this is the same household's case, with the whole of the earlier one's history.
 pub spec fn Case.continues(self, earlier: Case) -> Bool {
   @language == earlier.language
-    and @appointment == earlier.appointment
+    and @prebooked == earlier.prebooked
     and @cancelled == earlier.cancelled
     and @max_visits == earlier.max_visits
     and earlier.visits.is_prefix_of(@visits)
@@ -123,7 +123,7 @@ pub fn Case.is_open(self) -> Bool {
 }
 
 pub fn Case.upcoming_appointment(self, today: Day) -> Appointment? {
-  appointment = try @appointment
+  appointment = try @prebooked
   if @is_open() and appointment.day >= today { appointment } else { none }
 }
 
@@ -135,7 +135,7 @@ pub data Lapse { appointment: Appointment, fate: Fate }
 // A miss is only certain once the census is over and every visit is on file.
 pub fn Case.lapse(self) -> Lapse? {
   if @cancelled is some(appointment) { return Lapse { appointment, fate: :cancelled } }
-  appointment = try @appointment
+  appointment = try @prebooked
   Lapse { appointment, fate: try @fate_of(appointment) }
 }
 

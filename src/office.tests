@@ -52,7 +52,7 @@ test "after an expiry, the next worker gets the open addresses, their visits and
   expect team.tablets[ana].active_list(4) == [] and team.office.orders(ana) is none
   expect team.tablets[ben].active_list(4) == [at(1), at(2)]
   expect team.tablets[ben].case(at(1)).visits == [knock]
-  expect team.tablets[ben].case(at(2)).appointment == appointment
+  expect team.tablets[ben].case(at(2)).prebooked == appointment
 }
 
 test "late records reach the next worker, and a conflicting one is kept and counted once" {

@@ -224,7 +224,7 @@ fn why_lacking(scenario: Scenario, case: Case) -> Text {
   }
 
   // An appointment that's kept always ends in an interview.
-  booked = case.appointment else return history
+  booked = case.prebooked else return history
   "{history}, appointment on {time_text(scenario, booked)} missed"
 }
 

@@ -42,12 +42,12 @@ fn unanswered_line(town: Scenario, address: Address, visits: [Visit]) -> Text {
     else => "nobody home at {calls} visits"
   }
 
-  missed = case.appointment.map(at => ", appointment on {date(at.day)} at {at.hour}:00 missed")
+  missed = case.prebooked.map(at => ", appointment on {date(at.day)} at {at.hour}:00 missed")
   "  {name(address)}: {history}{missed else ""}\n"
 }
 
 fn appointment_at(town: Scenario, address: Address) -> Appointment? {
-  town.buildings[address.building].cases[address.unit].appointment
+  town.buildings[address.building].cases[address.unit].prebooked
 }
 
 // Every appointment in the scenario is either kept on its day or has one of these lines.

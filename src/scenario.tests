@@ -21,7 +21,7 @@ test "dates become days, and names match whatever their case" {
   case = scenario.buildings[0].cases[0]
   expect scenario.last_day == 7 and "{scenario.date(7)}" == "2027-05-05"
   expect ana.days_off == [4] and scenario.coverage[0].outages == [Outage { first: 2, last: 3 }]
-  expect case.appointment == Appointment { day: 5, hour: 10 }
+  expect case.prebooked == Appointment { day: 5, hour: 10 }
   expect ana.speaks(case.language) and ana.neighborhood == scenario.buildings[0].neighborhood
   expect scenario.households[0].map(household => household.residents) == [2, 5]
   expect scenario.label(Address { building: 0, unit: 1 }) == "1 Elm St #B"

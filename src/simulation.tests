@@ -42,7 +42,7 @@ fn check_appointments(town: Scenario, log: DayLog) {
     expect caseload.visits.size <= worker.visits_per_day
     var diary = Set<Appointment>()
     for address in caseload.addresses {
-      booked = town.case(address).appointment else continue
+      booked = town.case(address).prebooked else continue
       if booked.day < log.day { continue }
       expect diary.add(booked) and worker.languages.has(town.case(address).language)
       expect booked.hour <= worker.last_hour and not worker.days_off.has(booked.day)

@@ -90,7 +90,7 @@ pub fn hurried_town(seed: Int) -> Scenario {
   town.last_day = rng.between(1, 12)
   for address in addresses_of(town) {
     edit case = town.buildings[address.building].cases[address.unit]
-    is_too_late = (case.appointment?.day else 0) > town.last_day
+    is_too_late = (case.prebooked?.day else 0) > town.last_day
     if is_too_late { case = Case(case.language, none, max_visits) }
   }
 
@@ -108,7 +108,7 @@ pub fn hurried_town(seed: Int) -> Scenario {
 fn could_keep(worker: Worker, booked: [Case]) -> Bool {
   var diary = List<Appointment>()
   for case in booked {
-    at = case.appointment else continue
+    at = case.prebooked else continue
     if diary.has(at) or worker.days_off.has(at.day) { return false }
     if at.hour < worker.first_hour or at.hour > worker.last_hour { return false }
     if not worker.languages.has(case.language) { return false }
@@ -124,12 +124,12 @@ fn could_keep(worker: Worker, booked: [Case]) -> Bool {
 pub fn without_impossible(take town: Scenario) -> Scenario {
   for edit building in town.buildings {
     large_enough = town.workers.filter(worker => worker.capacity >= building.cases.size)
-    last_day = building.cases.map(case => case.appointment?.day else 0).max() else 0
+    last_day = building.cases.map(case => case.prebooked?.day else 0).max() else 0
     var standing = List<Case>()
     for day in 1..=last_day {
       for hour in 0..24 {
         for edit case in building.cases {
-          if case.appointment != (Appointment { day, hour }) { continue }
+          if case.prebooked != (Appointment { day, hour }) { continue }
           if large_enough.any(worker => could_keep(worker, standing + [copy case])) {
             standing.push(case)
           } else {
