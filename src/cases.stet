@@ -27,7 +27,12 @@ pub type Purpose = answer(residents: Size) | appointment(Appointment)
 
 pub data Call { address: Address, day: Day, purpose: Purpose }
 
-pub type CallOutcome = answered(residents: Size)
+pub type Refusal = closed | nobody_able
+
+pub type CallOutcome =
+  | answered(residents: Size)
+  | booked(Appointment)
+  | refused(Appointment, Refusal)
 
 // What came of a call.
 pub data CallRecord { day: Day, outcome: CallOutcome }
@@ -37,7 +42,7 @@ pub data Interview { day: Day, worker: WorkerId?, residents: Size }
 
 pub type Case {
   pub readonly language: Text,
-  pub readonly prebooked: Appointment?,
+  pub readonly prebooked: Appointment?,  // The scenario's appointment, which a call may replace.
   pub readonly cancelled: Appointment? = none,  // It's only kept to tell the supervisor.
   pub readonly max_visits: Size,
   pub readonly visits: List<Visit> = [],
@@ -122,8 +127,17 @@ pub fn Case.is_open(self) -> Bool {
   not @is_answered() and @visits.size < @max_visits
 }
 
+// The household's latest appointment, even if it has passed.
+pub fn Case.appointment(self) -> Appointment? {
+  for call in reverse @calls {
+    if call.outcome is :booked(appointment) { return appointment }
+  }
+
+  @prebooked
+}
+
 pub fn Case.upcoming_appointment(self, today: Day) -> Appointment? {
-  appointment = try @prebooked
+  appointment = try @appointment()
   if @is_open() and appointment.day >= today { appointment } else { none }
 }
 

@@ -4,10 +4,18 @@ part of office
 
 // `sites` say what each building asks of its worker, and are kept up to date for the planner.
 fn Office.take_calls(edit self, calls: [Call], edit sites: List<Site>) -> List<Event> {
+  if calls.is_empty() { return [] }
+  holdings = List.filled_by(@workers.size, id => @ledger.held_by(id))
   var events = List<Event>()
   for call in calls {
-    :answer(residents) = call.purpose else continue
-    events.append(@take_answer(call.address, residents))
+    events.append(match call.purpose {
+      :answer(residents) => @take_answer(call.address, residents)
+      :appointment(asked) => {
+        verdict = @judge(call.address, asked, sites, holdings)
+        @take_request(call.address, asked, verdict)
+      }
+    })
+
     sites[call.address.building] = site_of(@buildings[call.address.building], @ledger.today)
   }
 
@@ -22,4 +30,79 @@ fn Office.take_answer(edit self, address: Address, residents: Size) -> List<Even
   var events: List<Event> = [:called(address, :answered(residents))]
   if case.has_conflict() and not had_conflict { events.push(:conflict(address)) }
   events
+}
+
+type Verdict = book | refuse(Refusal)
+
+fn Office.take_request(
+  edit self,
+  address: Address,
+  asked: Appointment,
+  verdict: Verdict,
+) -> List<Event> {
+  outcome: CallOutcome = match verdict {
+    :book => :booked(asked)
+    :refuse(why) => :refused(asked, why)
+  }
+
+  edit case = @buildings[address.building].cases[address.unit]
+  case.record_call(CallRecord { day: @ledger.today, outcome })
+  [:called(address, outcome)]
+}
+
+// `holdings` has the buildings that each worker holds.
+fn Office.judge(
+  self,
+  address: Address,
+  asked: Appointment,
+  sites: [Site],
+  holdings: [List<BuildingId>],
+) -> Verdict {
+  case = @case(address)
+  if not case.is_open() { return :refuse(:closed) }
+
+  // The new appointment goes first, since it's the likeliest to rule a worker out.
+  building = address.building
+  neighbors = neighbors_bookings(@buildings[building].cases, address.unit, @ledger.today)
+  diary = [Booking { appointment: asked, language: case.language }] + neighbors
+  if @ledger.custody[building] is :held(holder) {
+    if @is_able(holder, holdings[holder], building, diary, sites) { return :book }
+    return :refuse(:nobody_able)
+  }
+
+  for worker, held in holdings {
+    if @is_able(worker, held, building, diary, sites) { return :book }
+  }
+
+  :refuse(:nobody_able)
+}
+
+// The coming appointments of the building's other households.
+fn neighbors_bookings(file: [Case], unit: Size, today: Day) -> List<Booking> {
+  var bookings = List<Booking>()
+  for other, case in file {
+    if other != unit and case.upcoming_appointment(today) is some(appointment) {
+      bookings.push(Booking { appointment, language: case.language })
+    }
+  }
+
+  bookings
+}
+
+// Whether the worker could have the building with the ones that they hold, if `diary` were all its
+// coming appointments.
+fn Office.is_able(
+  self,
+  id: WorkerId,
+  held: [BuildingId],
+  building: BuildingId,
+  diary: [Booking],
+  sites: [Site],
+) -> Bool {
+  worker = @workers[id]
+  others = held.filter(other => other != building)
+  open = others.sum(other => sites[other].needs.open()) + sites[building].needs.open()
+  @ledger.has_current_lease(id)
+    and open <= worker.capacity
+    and worker.can_keep_beside(others.flat_map(other => sites[other].needs.bookings), diary)
 }

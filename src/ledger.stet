@@ -187,6 +187,15 @@ pub fn Ledger.has_current_lease(self, worker: WorkerId) -> Bool {
   @contacts[worker].expires >= @today
 }
 
+pub fn Ledger.held_by(self, worker: WorkerId) -> List<BuildingId> {
+  var buildings = List<BuildingId>()
+  for building, custody in @custody {
+    if custody == :held(worker) { buildings.push(building) }
+  }
+
+  buildings
+}
+
 pub fn Ledger.assign(edit self, building: BuildingId, worker: WorkerId) {
   require @custody[building] is :free
   proved require @is_free(building)  // So the check above never fails.
@@ -216,11 +225,7 @@ pub fn Ledger.issue(edit self, worker: WorkerId) -> Lease {
     result.buildings.has(building) == (@custody.get(building) == :held(worker))
   }
 
-  var buildings = List<BuildingId>()
-  for building, custody in @custody {
-    if custody == :held(worker) { buildings.push(building) }
-  }
-
+  buildings = @held_by(worker)
   serial = @next_serial
   @next_serial += 1
   expires = @contacts[worker].expires

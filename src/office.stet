@@ -4,13 +4,13 @@ part helpline, proofs/office
 
 import ./appointments { cancel_impossible, is_vetted }
 import ./cases {
-  Address, BuildingId, Call, CallOutcome, CallRecord, Case, Day, Lapse, Visit, WorkerId,
-  file_continues,
+  Address, Appointment, BuildingId, Call, CallOutcome, CallRecord, Case, Day, Lapse, Refusal, Visit,
+  WorkerId, file_continues,
 }
 import ./ledger { Lease, LeaseDays, Ledger, Return }
 import ./messages { Files, Orders, Report }
 import ./planner { Move, Site, assigns, is_working, planned_amount, recalls, will_hold }
-import ./workers { Demand, Needs, Worker, asks_for, can_meet }
+import ./workers { Booking, Demand, Needs, Worker, asks_for, can_meet }
 
 pub data Building { neighborhood: Text?, cases: List<Case> }
 

@@ -1,4 +1,3 @@
-import ./cases { Appointment }
 import ./tablet { Tablet }
 
 const ana = 0
@@ -188,4 +187,68 @@ test "orders from before a phoned answer don't list the household again" {
   team.tablets[ana].receive(team.office.orders(ana) else panic("her lease is current"))
   team.tablets[ana].receive(stale)
   expect team.tablets[ana].active_list(2) == [at(1)]
+}
+
+fn request(address: Address, day: Day, asked: Appointment) -> Call {
+  Call { address, day, purpose: :appointment(asked) }
+}
+
+fn time(day: Day, hour: Int) -> Appointment { Appointment { day, hour } }
+
+fn booked_file(appointment: Appointment) -> List<Case> { [Case("English", appointment, 6)] }
+
+fn door(building: BuildingId) -> Address { Address { building, unit: 0 } }
+
+fn refused(address: Address, asked: Appointment) -> Event {
+  :called(address, :refused(asked, :nobody_able))
+}
+
+test "a booking takes the place of the household's own, and a refusal leaves that standing" {
+  var team = Team([booked_file(time(5, 10))])
+  _ = team.night([ana])
+
+  // Ana makes one visit a day, so she couldn't keep both.
+  expect team.night([ana], [request(at(0), 2, time(5, 11))])
+    == [:called(at(0), :booked(time(5, 11)))]
+  expect team.night([ana], [request(at(0), 3, time(6, 22))]) == [refused(at(0), time(6, 22))]
+  expect team.tablets[ana].case(at(0)).upcoming_appointment(3) == time(5, 11)
+}
+
+test "a booking has to fit the holder's other buildings, as that morning's calls have left them" {
+  var team = Team([booked_file(time(5, 10)), plain_file(1), plain_file(1)])
+  _ = team.night([ana])
+  expect team.night([ana], [request(door(1), 2, time(5, 11))]) == [refused(door(1), time(5, 11))]
+
+  calls = [
+    answer(door(0), 3, 2),
+    request(door(1), 3, time(5, 11)),
+    request(door(2), 3, time(5, 12)),
+  ]
+  expect team.night([ana], calls)[1..3]
+    == [:called(door(1), :booked(time(5, 11))), refused(door(2), time(5, 12))]
+}
+
+test "a building at the office is booked only if someone with a lease has room for it" {
+  var team = Team([plain_file(18), plain_file(3)])
+  _ = team.night([ana])
+  asked = time(9, 10)
+  expect team.night([ana], [request(door(1), 2, asked)])[0] == refused(door(1), asked)
+
+  // Either Ben's lease starts, or an answer leaves Ana just enough room.
+  (online, earlier): (List<WorkerId>, List<Call>) =
+    each(([ben], []), ([ana], [answer(at(0), 3, 1)]))
+  expect team.night(online, earlier + [request(door(1), 3, asked)])
+    .has(:called(door(1), :booked(asked)))
+}
+
+test "orders from before a booking don't bring the old appointment back" {
+  var team = Team([booked_file(time(5, 10))])
+  _ = team.night([ana])
+  stale = team.office.orders(ana) else panic("her lease is current")
+  _ = team.night([], [request(at(0), 2, time(7, 9))])
+  expect team.tablets[ana].case(at(0)).appointment() == time(5, 10)
+
+  team.tablets[ana].receive(team.office.orders(ana) else panic("her lease is current"))
+  team.tablets[ana].receive(stale)
+  expect team.tablets[ana].case(at(0)).appointment() == time(7, 9)
 }

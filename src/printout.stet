@@ -1,6 +1,6 @@
 // What the command prints: a page for each day, and the results.
 import unicode
-import ./cases { Address, Appointment, CallOutcome, Case, Fate, Interview, Visit }
+import ./cases { Address, Appointment, CallOutcome, Case, Fate, Interview, Refusal, Visit }
 import ./ledger { Cause }
 import ./office { Event, Office }
 import ./planner { Move, Obstacle, Reason }
@@ -148,7 +148,15 @@ fn call_text(scenario: Scenario, address: Address, outcome: CallOutcome) -> Text
   place = scenario.label(address)
   match outcome {
     :answered(residents) => "Phoned: {place}, {residents_text(residents)}"
+    :booked(asked) => "Booked: {place}, appointment on {time_text(scenario, asked)}"
+    :refused(asked, why) =>
+      "Refused: {place}, appointment on {time_text(scenario, asked)}, {refusal_text(why)}"
   }
+}
+
+table refusal_text(refusal: Refusal) -> Str {
+  :closed      => "as its case is closed"
+  :nobody_able => "as nobody can keep it"
 }
 
 table cause_text(cause: Cause) -> Str {
@@ -223,8 +231,8 @@ fn why_lacking(scenario: Scenario, case: Case) -> Text {
     "nobody home at {case.visits.size.with_noun("visit", "visits")}"
   }
 
-  // An appointment that's kept always ends in an interview.
-  booked = case.prebooked else return history
+  // The latest appointment wasn't moved, and one that's kept always ends in an interview.
+  booked = case.appointment() else return history
   "{history}, appointment on {time_text(scenario, booked)} missed"
 }
 

@@ -243,7 +243,9 @@ fn Simulation.work(edit self, id: WorkerId, was_online: Bool) -> Caseload {
     invariant tablet.unacknowledged == (old @stations)[id].tablet.unacknowledged + visits
     invariant has_histories(tablet.files, tablet.lease, @office)
 
-    has_appointment = tablet.case(address).upcoming_appointment(today) is not none
+    // The household knows its latest appointment, though the tablet may not.
+    has_appointment = tablet.case(address).upcoming_appointment(today) is some(booked)
+      and @office.case(address).appointment() == booked
     household = @scenario.households[address.building][address.unit]
     visits.push(tablet.record(address, today, household.answer(has_appointment, edit @rng)))
   }

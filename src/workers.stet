@@ -54,7 +54,7 @@ pub type Demand = room | hour(Appointment) | visit_on(Day) | language(Text)
 pub spec fn asks_for(case: Case, demand: Demand, today: Day) -> Bool {
   case.is_open()
     and (demand is :room
-      or (case.prebooked is some(booked)
+      or (case.appointment() is some(booked)
         and booked.day >= today
         and takes(Booking { appointment: booked, language: case.language }, demand)))
 }
@@ -157,8 +157,15 @@ pub fn Workload.has_room(self, needs: Needs) -> Bool { needs.open() <= @worker.c
 pub fn Workload.can_keep(self, needs: Needs) -> Bool {
   claim result == is_keepable(@worker, @bookings + needs.bookings)
 
+  @worker.can_keep_beside(@bookings, needs.bookings)
+}
+
+// Whether a worker who can keep the diary can keep these appointments too.
+pub fn Worker.can_keep_beside(self, diary: [Booking], added: [Booking]) -> Bool {
+  claim if is_keepable(self, diary) { result == is_keepable(self, diary + added) }
+
   // A clash has to involve a new appointment, so the old ones needn't be checked again.
-  needs.bookings.all(booking => fits(@worker, @bookings, needs.bookings, booking))
+  added.all(booking => fits(self, diary, added, booking))
 }
 
 // Whether a worker who can keep the diary can keep one more appointment.
