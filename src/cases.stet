@@ -142,20 +142,35 @@ pub fn Case.upcoming_appointment(self, today: Day) -> Appointment? {
 }
 
 // Why an appointment wasn't kept.
-pub type Fate = cancelled | not_needed | missed
+pub type Fate = cancelled | refused | moved | not_needed | missed
 
-pub data Lapse { appointment: Appointment, fate: Fate }
+// A household asks for appointments in turn. Turn 0 is the scenario's, and turn n is its nth call.
+pub data Lapse { turn: Size, appointment: Appointment, fate: Fate }
 
-// A miss is only certain once the census is over and every visit is on file.
-pub fn Case.lapse(self) -> Lapse? {
-  if @cancelled is some(appointment) { return Lapse { appointment, fate: :cancelled } }
-  appointment = try @prebooked
-  Lapse { appointment, fate: try @fate_of(appointment) }
+// Returns none if no appointment was asked for at that turn, or it was kept. A miss is only certain
+// once the census is over and every visit is on file.
+pub fn Case.lapse(self, turn: Size) -> Lapse? {
+  if turn == 0 {
+    if @cancelled is some(appointment) { return Lapse { turn, appointment, fate: :cancelled } }
+    appointment = try @prebooked
+    return Lapse { turn, appointment, fate: try @fate_of(appointment, @calls) }
+  }
+
+  match (try @calls.get(turn - 1)).outcome {
+    :answered(_) => none
+    :refused(appointment, _) => Lapse { turn, appointment, fate: :refused }
+    :booked(appointment) => Lapse {
+      turn,
+      appointment,
+      fate: try @fate_of(appointment, @calls[turn..]),
+    }
+  }
 }
 
 // What became of an appointment that was granted, or none if it was kept.
-fn Case.fate_of(self, appointment: Appointment) -> Fate? {
+fn Case.fate_of(self, appointment: Appointment, later_calls: [CallRecord]) -> Fate? {
   day = appointment.day
+  if later_calls.any(call => call.outcome is :booked(_) and call.day <= day) { return :moved }
   if @visits.any(visit => visit.is_interview() and visit.day == day) { return none }
   if @interviews().any(interview => interview.day <= day) { :not_needed } else { :missed }
 }

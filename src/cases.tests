@@ -70,5 +70,32 @@ test "an appointment isn't needed after an answer, unless a worker interviews on
   )
   var case = case_with(visits)
   case.record_call(phoned(call, 2))
-  expect case.lapse()?.fate == fate
+  expect case.lapse(0)?.fate == fate
+}
+
+fn booking(day: Day, for_day: Day) -> CallRecord {
+  CallRecord { day, outcome: :booked(Appointment { day: for_day, hour: 10 }) }
+}
+
+test "an appointment is moved by a booking up to its day, even if a worker interviews then" {
+  (visits, call, fate): (List<Visit>, Day, Fate?) = each(
+    ([], 4, :moved),
+    ([], 5, :missed),
+    ([visit(4, :interview(2))], 4, :moved),
+    ([visit(4, :interview(2))], 5, none),
+  )
+  var case = case_with(visits)
+  case.record_call(booking(call, 8))
+  expect case.lapse(0)?.fate == fate
+}
+
+test "asking again for the same time moves the first appointment, and a refusal moves none" {
+  var case = case_with([visit(4, :interview(2))])
+  case.record_call(booking(2, 4))
+  case.record_call(CallRecord {
+    day: 3,
+    outcome: :refused(Appointment { day: 4, hour: 22 }, :nobody_able),
+  })
+
+  expect case.lapse(0)?.fate == :moved and case.lapse(1) is none and case.lapse(2)?.fate == :refused
 }

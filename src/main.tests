@@ -739,3 +739,189 @@ test "an answer frees the room that a booking then needs" with scenarios {
       """,
   )
 }
+
+test "a cancelled appointment is booked again, and a refusal leaves one standing" with scenarios {
+  expect_printout(
+    `
+      {"first_day": "2027-04-05", "last_day": "2027-04-07", "misreport_percent": 0,
+       "workers": [
+         {"name": "Ana", "languages": ["English"], "capacity": 6, "visits_per_day": 2}],
+       "buildings": [
+         {"name": "Elm", "addresses": [
+           {"unit": "1", "language": "English", "home_percent": 0,
+            "appointment": {"date": "2027-04-06", "hour": 20},
+            "phone_calls": [
+              {"date": "2027-04-06", "appointment": {"date": "2027-04-07", "hour": 10}}]},
+           {"unit": "2", "language": "English", "home_percent": 0,
+            "appointment": {"date": "2027-04-07", "hour": 11},
+            "phone_calls": [
+              {"date": "2027-04-06", "appointment": {"date": "2027-04-07", "hour": 10}}]}]}]}
+      `,
+    """
+      Day 1, 2027-04-05
+        Cancelled: Elm #1, appointment on 2027-04-06 at 20:00
+        Assigned: Elm, to Ana
+        Worker  Tablet  Lease ends  Open  Visits  Answers  Active list
+        Ana     online  2027-04-07     2       1        0  Elm #1 #2
+        Visit: Elm #1, 2027-04-05, Ana found nobody home
+        Lacking an answer at the office this morning: 2
+          Elm #1 #2
+
+      Day 2, 2027-04-06
+        Booked: Elm #1, appointment on 2027-04-07 at 10:00
+        Refused: Elm #2, appointment on 2027-04-07 at 10:00, as nobody can keep it
+        Worker  Tablet  Lease ends  Open  Visits  Answers  Active list
+        Ana     online  2027-04-07     2       0        0  Elm #1 #2
+        Lacking an answer at the office this morning: 2
+          Elm #1 #2
+
+      Day 3, 2027-04-07
+        Worker  Tablet  Lease ends  Open  Visits  Answers  Active list
+        Ana     online  2027-04-07     2       2        2  Elm #1 #2
+        Visit: Elm #1, 2027-04-07, Ana found 2 residents
+        Visit: Elm #2, 2027-04-07, Ana found 2 residents
+        Lacking an answer at the office this morning: 2
+          Elm #1 #2
+
+      The tablets are handed in
+
+      Households counted: 2 of 2
+      Residents counted: 4
+
+      Still lacking an answer: 0
+
+      Conflicting interviews for a supervisor: 0
+
+      Appointments not kept: 2
+        Elm #1: 2027-04-06 at 20:00, cancelled
+        Elm #2: 2027-04-07 at 10:00, refused
+      """,
+    options: "--details",
+  )
+}
+
+test "a tablet that hasn't heard of a booking goes by what it has" with scenarios {
+  expect_printout(
+    `
+      {"first_day": "2027-04-05", "last_day": "2027-04-09", "misreport_percent": 0,
+       "workers": [
+         {"name": "Ana", "languages": ["English"], "capacity": 6, "visits_per_day": 2,
+          "outages": [{"first": "2027-04-06", "last": "2027-04-08"}]}],
+       "buildings": [
+         {"name": "Elm", "addresses": [
+           {"unit": "1", "language": "English", "home_percent": 0,
+            "appointment": {"date": "2027-04-07", "hour": 10},
+            "phone_calls": [
+              {"date": "2027-04-06", "appointment": {"date": "2027-04-09", "hour": 14}}]},
+           {"unit": "2", "language": "English", "home_percent": 0,
+            "phone_calls": [
+              {"date": "2027-04-06", "appointment": {"date": "2027-04-08", "hour": 9}}]}]}]}
+      `,
+    """
+      Day 1, 2027-04-05
+        Assigned: Elm, to Ana
+        Worker  Tablet  Lease ends  Open  Visits  Answers  Active list
+        Ana     online  2027-04-09     2       1        0  Elm #1 #2
+        Visit: Elm #2, 2027-04-05, Ana found nobody home
+        Lacking an answer at the office this morning: 2
+          Elm #1 #2
+
+      Day 2, 2027-04-06
+        Booked: Elm #1, appointment on 2027-04-09 at 14:00
+        Booked: Elm #2, appointment on 2027-04-08 at 9:00
+        Worker  Tablet   Lease ends  Open  Visits  Answers  Active list
+        Ana     offline  2027-04-09     2       1        0  Elm #1 #2
+        Visit: Elm #2, 2027-04-06, Ana found nobody home
+        Lacking an answer at the office this morning: 2
+          Elm #1 #2
+
+      Day 3, 2027-04-07
+        Worker  Tablet   Lease ends  Open  Visits  Answers  Active list
+        Ana     offline  2027-04-09     2       2        0  Elm #1 #2
+        Visit: Elm #1, 2027-04-07, Ana found nobody home
+        Visit: Elm #2, 2027-04-07, Ana found nobody home
+        Lacking an answer at the office this morning: 2
+          Elm #1 #2
+
+      Day 4, 2027-04-08
+        Worker  Tablet   Lease ends  Open  Visits  Answers  Active list
+        Ana     offline  2027-04-09     2       2        0  Elm #1 #2
+        Visit: Elm #1, 2027-04-08, Ana found nobody home
+        Visit: Elm #2, 2027-04-08, Ana found nobody home
+        Lacking an answer at the office this morning: 2
+          Elm #1 #2
+
+      Day 5, 2027-04-09
+        Worker  Tablet  Lease ends  Open  Visits  Answers  Active list
+        Ana     online  2027-04-09     2       2        1  Elm #1 #2
+        Visit: Elm #1, 2027-04-09, Ana found 2 residents
+        Visit: Elm #2, 2027-04-09, Ana found nobody home
+        Lacking an answer at the office this morning: 2
+          Elm #1 #2
+
+      The tablets are handed in
+
+      Households counted: 1 of 2
+      Residents counted: 2
+
+      Still lacking an answer: 1
+        Elm #2: nobody home at 5 visits, appointment on 2027-04-08 at 9:00 missed
+
+      Conflicting interviews for a supervisor: 0
+
+      Appointments not kept: 2
+        Elm #1: 2027-04-07 at 10:00, moved
+        Elm #2: 2027-04-08 at 9:00, missed
+      """,
+    options: "--details",
+  )
+}
+
+test "a closed case can't book, but can still phone its answer" with scenarios {
+  expect_printout(
+    `
+      {"first_day": "2027-04-05", "last_day": "2027-04-12", "misreport_percent": 0,
+       "max_visits": 1,
+       "workers": [
+         {"name": "Ana", "languages": ["English"], "capacity": 6, "visits_per_day": 2}],
+       "buildings": [
+         {"name": "Elm", "addresses": [
+           {"unit": "1", "language": "English", "home_percent": 0,
+            "phone_calls": [
+              {"date": "2027-04-06", "appointment": {"date": "2027-04-09", "hour": 10}},
+              {"date": "2027-04-07", "residents": 4}]},
+           {"unit": "2", "language": "English", "home_percent": 100}]}]}
+      `,
+    """
+      Day 1, 2027-04-05
+        Assigned: Elm, to Ana
+        Worker  Tablet  Lease ends  Open  Visits  Answers  Active list
+        Ana     online  2027-04-11     2       2        1  Elm #1 #2
+        Lacking an answer at the office this morning: 2
+
+      Day 2, 2027-04-06
+        Refused: Elm #1, appointment on 2027-04-09 at 10:00, as its case is closed
+        Worker  Tablet  Lease ends  Open  Visits  Answers  Active list
+        Ana     online  2027-04-12     0       0        0  -
+        Lacking an answer at the office this morning: 1
+
+      Day 3, 2027-04-07
+        Phoned: Elm #1, 4 residents
+        Worker  Tablet  Lease ends  Open  Visits  Answers  Active list
+        Ana     online  2027-04-12     0       0        0  -
+        Lacking an answer at the office this morning: 0
+
+      The tablets are handed in
+
+      Households counted: 2 of 2
+      Residents counted: 6
+
+      Still lacking an answer: 0
+
+      Conflicting interviews for a supervisor: 0
+
+      Appointments not kept: 1
+        Elm #1: 2027-04-09 at 10:00, refused
+      """,
+  )
+}

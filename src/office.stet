@@ -79,9 +79,9 @@ pub fn Office.case(self, address: Address) -> read Case {
   @buildings[address.building].cases[address.unit]
 }
 
-// The appointments that weren't kept, in the scenario's order.
+// The appointments that weren't kept, by address and then in the order asked.
 pub fn Office.lapses(self) -> List<(Address, Lapse)> {
-  claim result.all_distinct(pair => pair.0)
+  claim result.all_distinct(pair => (pair.0, pair.1.turn))
   claim every address: Address {
     every lapse: Lapse {
       result.has((address, lapse)) == has_lapse(@buildings, address, lapse)
@@ -93,7 +93,9 @@ pub fn Office.lapses(self) -> List<(Address, Lapse)> {
     for unit, case in site.cases {
       invariant lists_lapses_before(lapses, @buildings, building, unit)
 
-      if case.lapse() is some(lapse) { lapses.push((Address { building, unit }, lapse)) }
+      for turn in 0..case.calls.size + 1 {
+        if case.lapse(turn) is some(lapse) { lapses.push((Address { building, unit }, lapse)) }
+      }
     }
   }
 
@@ -104,7 +106,7 @@ pub spec fn has_lapse(buildings: [Building], address: Address, lapse: Lapse) -> 
   Address { building, unit } = address
   building < buildings.size
     and unit < buildings[building].cases.size
-    and buildings[building].cases[unit].lapse() == lapse
+    and buildings[building].cases[unit].lapse(lapse.turn) == lapse
 }
 
 pub spec fn is_on_file(buildings: [Building], visit: Visit) -> Bool {

@@ -238,6 +238,8 @@ fn why_lacking(scenario: Scenario, case: Case) -> Text {
 
 table fate_text(fate: Fate) -> Str {
   :cancelled  => "cancelled"
+  :refused    => "refused"
+  :moved      => "moved"
   :not_needed => "not needed"
   :missed     => "missed"
 }
