@@ -2,17 +2,23 @@
 // of a call from its next orders.
 part of office
 
+// A recalled building takes a night to come back, so a booking that moves it needs this much
+// notice.
+const days_to_hand_over = 2
+
 // `sites` say what each building asks of its worker, and are kept up to date for the planner.
 fn Office.take_calls(edit self, calls: [Call], edit sites: List<Site>) -> List<Event> {
   if calls.is_empty() { return [] }
-  holdings = List.filled_by(@workers.size, id => @ledger.held_by(id))
+  var holdings = List.filled_by(@workers.size, id => @ledger.held_by(id))
   var events = List<Event>()
   for call in calls {
     events.append(match call.purpose {
       :answer(residents) => @take_answer(call.address, residents)
       :appointment(asked) => {
         verdict = @judge(call.address, asked, sites, holdings)
-        @take_request(call.address, asked, verdict)
+        taken = @take_request(call.address, asked, verdict)
+        if verdict is :book_and_recall(holder) { holdings[holder] = @ledger.held_by(holder) }
+        taken
       }
     })
 
@@ -32,7 +38,7 @@ fn Office.take_answer(edit self, address: Address, residents: Size) -> List<Even
   events
 }
 
-type Verdict = book | refuse(Refusal)
+type Verdict = book | book_and_recall(holder: WorkerId) | refuse(Refusal)
 
 fn Office.take_request(
   edit self,
@@ -41,13 +47,24 @@ fn Office.take_request(
   verdict: Verdict,
 ) -> List<Event> {
   outcome: CallOutcome = match verdict {
-    :book => :booked(asked)
+    :book | :book_and_recall(_) => :booked(asked)
     :refuse(why) => :refused(asked, why)
   }
 
   edit case = @buildings[address.building].cases[address.unit]
   case.record_call(CallRecord { day: @ledger.today, outcome })
-  [:called(address, outcome)]
+  var events: List<Event> = [:called(address, outcome)]
+  if verdict is :book_and_recall(holder) {
+    has_left = @workers[holder].last_working_day(@ledger.last_day) < @ledger.today
+    @ledger.recall(address.building)
+    events.push(
+      :moved(
+        :recall(address.building, holder, if has_left { :no_working_days } else { :appointment })
+      )
+    )
+  }
+
+  events
 }
 
 // `holdings` has the buildings that each worker holds.
@@ -65,13 +82,19 @@ fn Office.judge(
   building = address.building
   neighbors = neighbors_bookings(@buildings[building].cases, address.unit, @ledger.today)
   diary = [Booking { appointment: asked, language: case.language }] + neighbors
+  var if_anyone_is_able = Verdict.book
   if @ledger.custody[building] is :held(holder) {
     if @is_able(holder, holdings[holder], building, diary, sites) { return :book }
-    return :refuse(:nobody_able)
+    can_move = @in_touch.has(holder)
+      and neighbors.is_empty()
+      and asked.day >= @ledger.today + days_to_hand_over
+      and @ledger.can_recall()
+    if not can_move { return :refuse(:nobody_able) }
+    if_anyone_is_able = :book_and_recall(holder)
   }
 
   for worker, held in holdings {
-    if @is_able(worker, held, building, diary, sites) { return :book }
+    if @is_able(worker, held, building, diary, sites) { return if_anyone_is_able }
   }
 
   :refuse(:nobody_able)

@@ -925,3 +925,164 @@ test "a closed case can't book, but can still phone its answer" with scenarios {
       """,
   )
 }
+
+test "a building moves for a booking that's two days away, but not for tomorrow's" with scenarios {
+  expect_printout(
+    `
+      {"first_day": "2027-04-05", "last_day": "2027-04-08", "misreport_percent": 0,
+       "workers": [
+         {"name": "Ana", "languages": ["English"], "capacity": 6, "visits_per_day": 1,
+          "neighborhood": "Docks"},
+         {"name": "Ben", "languages": ["English"], "capacity": 6, "visits_per_day": 1,
+          "last_hour": 20}],
+       "buildings": [
+         {"name": "Elm", "neighborhood": "Docks", "addresses": [
+           {"unit": "1", "language": "English", "home_percent": 0,
+            "phone_calls": [
+              {"date": "2027-04-06", "appointment": {"date": "2027-04-08", "hour": 19}},
+              {"date": "2027-04-05", "appointment": {"date": "2027-04-06", "hour": 21}}]}]},
+         {"name": "Oak", "neighborhood": "Docks", "addresses": [
+           {"unit": "1", "language": "English", "home_percent": 0,
+            "phone_calls": [
+              {"date": "2027-04-07", "appointment": {"date": "2027-04-08", "hour": 18}}]}]}]}
+      `,
+    """
+      Day 1, 2027-04-05
+        Refused: Elm #1, appointment on 2027-04-06 at 21:00, as nobody can keep it
+        Assigned: Elm, to Ana
+        Assigned: Oak, to Ana
+        Worker  Tablet  Lease ends  Open  Visits  Answers  Active list
+        Ana     online  2027-04-08     2       1        0  Elm #1
+                                                           Oak #1
+        Ben     online  2027-04-08     0       0        0  -
+        Lacking an answer at the office this morning: 2
+
+      Day 2, 2027-04-06
+        Booked: Elm #1, appointment on 2027-04-08 at 19:00
+        Recalled: Elm, from Ana, who can't keep its new appointment
+        Worker  Tablet  Lease ends  Open  Visits  Answers  Active list
+        Ana     online  2027-04-08     1       1        0  Oak #1
+        Ben     online  2027-04-08     0       0        0  -
+        Lacking an answer at the office this morning: 2
+
+      Day 3, 2027-04-07
+        Released: Elm, from Ana
+        Refused: Oak #1, appointment on 2027-04-08 at 18:00, as nobody can keep it
+        Assigned: Elm, to Ben
+        Worker  Tablet  Lease ends  Open  Visits  Answers  Active list
+        Ana     online  2027-04-08     1       1        0  Oak #1
+        Ben     online  2027-04-08     1       0        0  Elm #1
+        Lacking an answer at the office this morning: 2
+
+      Day 4, 2027-04-08
+        Worker  Tablet  Lease ends  Open  Visits  Answers  Active list
+        Ana     online  2027-04-08     1       1        0  Oak #1
+        Ben     online  2027-04-08     1       1        1  Elm #1
+        Lacking an answer at the office this morning: 2
+
+      The tablets are handed in
+
+      Households counted: 1 of 2
+      Residents counted: 2
+
+      Still lacking an answer: 1
+        Oak #1: nobody home at 3 visits
+
+      Conflicting interviews for a supervisor: 0
+
+      Appointments not kept: 2
+        Elm #1: 2027-04-06 at 21:00, refused
+        Oak #1: 2027-04-08 at 18:00, refused
+      """,
+  )
+}
+
+test "no building moves from a silent tablet, past a neighbor or to a full one" with scenarios {
+  expect_printout(
+    `
+      {"first_day": "2027-04-05", "last_day": "2027-04-08", "misreport_percent": 0,
+       "workers": [
+         {"name": "Ana", "languages": ["English"], "capacity": 6, "visits_per_day": 1,
+          "neighborhood": "Docks", "outages": [{"first": "2027-04-06", "last": "2027-04-06"}]},
+         {"name": "Mai", "languages": ["English"], "capacity": 6, "visits_per_day": 1,
+          "neighborhood": "Hill"},
+         {"name": "Ben", "languages": ["English"], "capacity": 2, "visits_per_day": 1,
+          "last_hour": 20}],
+       "buildings": [
+         {"name": "Elm", "neighborhood": "Docks", "addresses": [
+           {"unit": "1", "language": "English", "home_percent": 0,
+            "phone_calls": [
+              {"date": "2027-04-06", "appointment": {"date": "2027-04-08", "hour": 18}}]}]},
+         {"name": "Oak", "neighborhood": "Hill", "addresses": [
+           {"unit": "1", "language": "English", "home_percent": 0,
+            "phone_calls": [
+              {"date": "2027-04-06", "appointment": {"date": "2027-04-08", "hour": 19}}]},
+           {"unit": "2", "language": "English", "home_percent": 0,
+            "appointment": {"date": "2027-04-07", "hour": 9}}]},
+         {"name": "Ash", "neighborhood": "Hill", "addresses": [
+           {"unit": "1", "language": "English", "home_percent": 0,
+            "phone_calls": [
+              {"date": "2027-04-06", "appointment": {"date": "2027-04-08", "hour": 20}}]},
+           {"unit": "2", "language": "English", "home_percent": 0},
+           {"unit": "3", "language": "English", "home_percent": 0}]}]}
+      `,
+    """
+      Day 1, 2027-04-05
+        Assigned: Oak, to Mai
+        Assigned: Ash, to Mai
+        Assigned: Elm, to Ana
+        Worker  Tablet  Lease ends  Open  Visits  Answers  Active list
+        Ana     online  2027-04-08     1       1        0  Elm #1
+        Mai     online  2027-04-08     5       1        0  Oak #1 #2
+                                                           Ash #1 #2 #3
+        Ben     online  2027-04-08     0       0        0  -
+        Lacking an answer at the office this morning: 6
+
+      Day 2, 2027-04-06
+        Refused: Elm #1, appointment on 2027-04-08 at 18:00, as nobody can keep it
+        Refused: Oak #1, appointment on 2027-04-08 at 19:00, as nobody can keep it
+        Refused: Ash #1, appointment on 2027-04-08 at 20:00, as nobody can keep it
+        Worker  Tablet   Lease ends  Open  Visits  Answers  Active list
+        Ana     offline  2027-04-08     1       1        0  Elm #1
+        Mai     online   2027-04-08     5       1        0  Oak #1 #2
+                                                            Ash #1 #2 #3
+        Ben     online   2027-04-08     0       0        0  -
+        Lacking an answer at the office this morning: 6
+
+      Day 3, 2027-04-07
+        Worker  Tablet  Lease ends  Open  Visits  Answers  Active list
+        Ana     online  2027-04-08     1       1        0  Elm #1
+        Mai     online  2027-04-08     5       1        1  Oak #1 #2
+                                                           Ash #1 #2 #3
+        Ben     online  2027-04-08     0       0        0  -
+        Lacking an answer at the office this morning: 6
+
+      Day 4, 2027-04-08
+        Worker  Tablet  Lease ends  Open  Visits  Answers  Active list
+        Ana     online  2027-04-08     1       1        0  Elm #1
+        Mai     online  2027-04-08     4       1        0  Oak #1
+                                                           Ash #1 #2 #3
+        Ben     online  2027-04-08     0       0        0  -
+        Lacking an answer at the office this morning: 5
+
+      The tablets are handed in
+
+      Households counted: 1 of 6
+      Residents counted: 2
+
+      Still lacking an answer: 5
+        Elm #1: nobody home at 4 visits
+        Oak #1: nobody home at 1 visit
+        Ash #1: nobody home at 1 visit
+        Ash #2: nobody home at 1 visit
+        Ash #3: not visited
+
+      Conflicting interviews for a supervisor: 0
+
+      Appointments not kept: 3
+        Elm #1: 2027-04-08 at 18:00, refused
+        Oak #1: 2027-04-08 at 19:00, refused
+        Ash #1: 2027-04-08 at 20:00, refused
+      """,
+  )
+}

@@ -8,13 +8,14 @@ fn at(unit: Size) -> Address { Address { building: 0, unit } }
 // An office and two tablets, whose messages the test carries by hand.
 type Team { office: Office, tablets: List<Tablet> }
 
-// Leases last two days.
-fn Team.new(files: [List<Case>]) -> Team {
-  workers = [ana, ben].map(_ => Worker {
+// Leases last two days, and the census ends on day 1,000.
+fn Team.new(files: [List<Case>], anas_days_off: List<Day> = []) -> Team {
+  workers = [ana, ben].map(id => Worker {
     name: "",
     languages: ["English"],
     capacity: 20,
     visits_per_day: 1,
+    days_off: if id == ana { anas_days_off } else { [] },
   })
 
   buildings = files.map(file => Building { neighborhood: none, cases: file })
@@ -251,4 +252,39 @@ test "orders from before a booking don't bring the old appointment back" {
   team.tablets[ana].receive(team.office.orders(ana) else panic("her lease is current"))
   team.tablets[ana].receive(stale)
   expect team.tablets[ana].case(at(0)).appointment() == time(7, 9)
+}
+
+test "a building is recalled at once for a booking, so the next call finds it held by nobody" {
+  var team = Team([plain_file(2)], anas_days_off: [3, 4])
+  _ = team.night([ana])
+  expect team.night([ana, ben], [request(at(0), 2, time(4, 10)), request(at(1), 2, time(3, 10))])
+    == [
+      :called(at(0), :booked(time(4, 10))),
+      :moved(:recall(0, ana, :appointment)),
+      :called(at(1), :booked(time(3, 10))),
+    ]
+  expect team.tablets[ana].active_list(2) == [] and team.tablets[ben].active_list(2) == []
+
+  _ = team.night([ana, ben])
+  expect team.tablets[ben].route(3) == [at(1)] and team.tablets[ben].route(4) == [at(0)]
+}
+
+test "having no working days left outranks a new appointment as the reason for a recall" {
+  var team = Team([plain_file(1)], anas_days_off: List.filled_by(999, at => at + 2))
+  _ = team.night([ana])
+  expect team.night([ana, ben], [request(at(0), 2, time(4, 10))])
+    == [:called(at(0), :booked(time(4, 10))), :moved(:recall(0, ana, :no_working_days))]
+}
+
+test "a neighbor's appointment stops a recall through its day, and the caller's own doesn't" {
+  (file, is_booked) = each(
+    (plain_file(1) + booked_file(time(2, 10)), false),
+    (plain_file(1) + booked_file(time(1, 10)), true),
+    (booked_file(time(2, 10)) + plain_file(1), true),
+  )
+  var team = Team([file], anas_days_off: [4])
+  _ = team.night([ana])
+  events = team.night([ana, ben], [request(at(0), 2, time(4, 10))])
+  expect events.has(:called(at(0), :booked(time(4, 10)))) == is_booked
+  expect events.has(:moved(:recall(0, ana, :appointment))) == is_booked
 }

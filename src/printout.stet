@@ -183,6 +183,7 @@ table reason_text(reason: Reason) -> Str? {
   :no_working_days => "who has no working days left"
   :language        => "who can't interview those left"
   :room            => "who needs the room before its appointments"
+  :appointment     => "who can't keep its new appointment"
   :finished        => none
 }
 
