@@ -2,7 +2,7 @@
 // "B0 #0".
 import random { Rng }
 import time
-import ./cases { Address, Appointment, Case }
+import ./cases { Address, Appointment, Call, Case, Purpose }
 import ./households { Household }
 import ./network { Coverage, Faults }
 import ./office { Building }
@@ -104,8 +104,26 @@ pub fn hurried_town(seed: Int) -> Scenario {
   town
 }
 
+// The households ring in the first twelve days, mostly to ask for a time that's near and often
+// taken.
+pub fn with_calls(take town: Scenario) -> Scenario {
+  var rng = random.stream(town.seed, 4)
+  rate = rng.float() * 0.3
+  for address in addresses_of(town) {
+    for day in reverse 1..=min(town.last_day, 12) {
+      if not rng.chance(rate) { continue }
+      asked = Appointment { day: day + rng.between(1, 4), hour: rng.between(10, 12) }
+      is_answer = rng.chance(0.2) or asked.day > town.last_day
+      purpose: Purpose = if is_answer { :answer(rng.between(1, 2)) } else { :appointment(asked) }
+      town.calls.push(Call { address, day, purpose })
+    }
+  }
+
+  town
+}
+
 // Whether the worker could keep all of these households' appointments, given no other work.
-fn could_keep(worker: Worker, booked: [Case]) -> Bool {
+pub fn could_keep(worker: Worker, booked: [Case]) -> Bool {
   var diary = List<Appointment>()
   for case in booked {
     at = case.prebooked else continue
