@@ -1,9 +1,9 @@
-// The pages are compared with ones that are worked out from a plain list of visits.
+// The pages are compared with ones that are worked out from plain lists of visits and calls.
 import random
 import ./cases { Day, Outcome }
 import ./messages { Report }
 import ./simulation { Simulation }
-import ./towns { addresses_of, booked_up_town, rough_town, without_impossible }
+import ./towns { addresses_of, booked_up_town, rough_town, with_calls, without_impossible }
 
 // Every town's census starts on 2027-04-01.
 fn date(day: Day) -> Text { "2027-04-{day.zero_pad(2)}" }
@@ -20,29 +20,47 @@ fn found(visit: Visit) -> Text {
   "{date(visit.day)}, W{visit.worker} found {what}"
 }
 
+// A call that the office announced.
+data Taken { address: Address, day: Day, outcome: CallOutcome }
+
+data Answer { day: Day, residents: Size, is_phoned: Bool, text: Text }
+
 // Earliest first.
-fn interviews_at(address: Address, visits: [Visit]) -> List<Visit> {
-  visits
-    .filter(visit => visit.address == address and visit.outcome != :nobody_home)
-    .sorted_by(visit => visit.day)
+fn answers_at(address: Address, visits: [Visit], calls: [Taken]) -> List<Answer> {
+  phoned = calls.filter(call => call.address == address).filter_map(call => {
+    :answered(residents) = call.outcome else return none
+    count = if residents == 1 { "1 resident" } else { "{residents} residents" }
+    text = "{date(call.day)}, the household phoned in {count}"
+    Answer { day: call.day, residents, is_phoned: true, text }
+  })
+
+  at_the_door = visits.filter(visit => visit.address == address).filter_map(visit => {
+    :interview(residents) = visit.outcome else return none
+    Answer { day: visit.day, residents, is_phoned: false, text: found(visit) }
+  })
+
+  (phoned + at_the_door).sorted_by(answer => answer.day)
 }
 
-fn unanswered(town: Scenario, visits: [Visit]) -> List<Address> {
-  addresses_of(town).filter(address => interviews_at(address, visits).is_empty())
+fn unanswered(town: Scenario, visits: [Visit], calls: [Taken]) -> List<Address> {
+  addresses_of(town).filter(address => answers_at(address, visits, calls).is_empty())
 }
 
-fn unanswered_line(town: Scenario, address: Address, visits: [Visit]) -> Text {
+fn unanswered_line(town: Scenario, address: Address, visits: [Visit], calls: [Taken]) -> Text {
   case = town.buildings[address.building].cases[address.unit]
-  calls = visits.count(visit => visit.address == address)
-  history = match calls {
+  knocks = visits.count(visit => visit.address == address)
+  history = match knocks {
     _ if town.workers.all(worker => not worker.languages.has(case.language)) =>
       "no worker speaks its language"
     0 => "not visited"
     1 => "nobody home at 1 visit"
-    else => "nobody home at {calls} visits"
+    else => "nobody home at {knocks} visits"
   }
 
-  missed = case.prebooked.map(at => ", appointment on {date(at.day)} at {at.hour}:00 missed")
+  latest = endings(town, address, visits, calls)
+    .filter_map(((at, ending)) => if ending == "missed" { at } else { none })
+    .max_by(at => at.day)
+  missed = latest.map(at => ", appointment on {date(at.day)} at {at.hour}:00 missed")
   "  {name(address)}: {history}{missed else ""}\n"
 }
 
@@ -50,37 +68,66 @@ fn appointment_at(town: Scenario, address: Address) -> Appointment? {
   town.buildings[address.building].cases[address.unit].prebooked
 }
 
-// Every appointment in the scenario is either kept on its day or has one of these lines.
-fn not_kept_lines(town: Scenario, visits: [Visit]) -> List<Text> {
-  standing = without_impossible(town)
-  addresses_of(town).filter_map(address => {
-    booked = try appointment_at(town, address)
-    line = "  {name(address)}: {date(booked.day)} at {booked.hour}:00"
-    if appointment_at(standing, address) is none { return "{line}, cancelled\n" }
-    if interviews_at(address, visits).any(visit => visit.day == booked.day) { return none }
-    if interviews_at(address, visits).any(visit => visit.day < booked.day) {
-      return "{line}, not needed\n"
+// Every appointment that the household asked for, in order, and how it ended.
+fn endings(
+  town: Scenario,
+  address: Address,
+  visits: [Visit],
+  calls: [Taken],
+) -> List<(Appointment, Text)> {
+  var asked = List<(Appointment, Text)>()
+  if appointment_at(town, address) is some(booked) {
+    stands = appointment_at(without_impossible(town), address) is not none
+    asked.push((booked, if stands { "booked" } else { "cancelled" }))
+  }
+
+  for call in calls.filter(call => call.address == address) {
+    if call.outcome is :refused(at, _) { asked.push((at, "refused")) }
+    :booked(at) = call.outcome else continue
+    for edit earlier in asked {
+      if earlier.1 == "booked" and earlier.0.day >= call.day { earlier.1 = "moved" }
     }
 
-    "{line}, missed\n"
+    asked.push((at, "booked"))
+  }
+
+  answers = answers_at(address, visits, calls)
+  asked.map(
+    ((at, ending)) => (at, if ending == "booked" { ending_of(at, answers) } else { ending })
+  )
+}
+
+fn ending_of(booked: Appointment, answers: [Answer]) -> Text {
+  that_day = answers.filter(answer => answer.day == booked.day)
+  if that_day.any(answer => not answer.is_phoned) { return "kept" }
+  if answers.any(answer => answer.day < booked.day) { return "not needed" }
+  if that_day.any(answer => answer.is_phoned) { "not needed" } else { "missed" }
+}
+
+// Every appointment that's asked for is either kept on its day or has one of these lines.
+fn not_kept_lines(town: Scenario, visits: [Visit], calls: [Taken]) -> List<Text> {
+  addresses_of(town).flat_map(address => {
+    endings(town, address, visits, calls)
+      .filter(((_, ending)) => ending != "kept")
+      .map(((at, ending)) => "  {name(address)}: {date(at.day)} at {at.hour}:00, {ending}\n")
   })
 }
 
-fn expected_results(town: Scenario, visits: [Visit]) -> Text {
+fn expected_results(town: Scenario, visits: [Visit], calls: [Taken] = []) -> Text {
   var households = 0, residents = 0, conflicts = List<Text>()
   for address in addresses_of(town) {
-    interviews = interviews_at(address, visits)
-    first = interviews.first() else continue
+    answers = answers_at(address, visits, calls)
+    first = answers.first() else continue
     households += 1
-    if first.outcome is :interview(count) { residents += count }
-    if interviews.all(visit => visit.outcome == first.outcome) { continue }
-    others = interviews[1..].map(visit => "    {found(visit)}\n")
-    conflicts.push("  {name(address)}\n    {found(first)} (counted)\n{others.join("")}")
+    residents += first.residents
+    if answers.all(answer => answer.residents == first.residents) { continue }
+    others = answers[1..].map(answer => "    {answer.text}\n")
+    conflicts.push("  {name(address)}\n    {first.text} (counted)\n{others.join("")}")
   }
 
-  standing = without_impossible(town)
-  lacking = unanswered(town, visits).map(address => unanswered_line(standing, address, visits))
-  not_kept = not_kept_lines(town, visits)
+  lacking =
+    unanswered(town, visits, calls).map(address => unanswered_line(town, address, visits, calls))
+  not_kept = not_kept_lines(town, visits, calls)
   """
     Households counted: {households} of {addresses_of(town).size}
     Residents counted: {residents}
@@ -108,7 +155,13 @@ fn building_lines(town: Scenario, addresses: [Address]) -> List<Text> {
 }
 
 // The rest of a day's page after its events, with the spaces that line it up taken out.
-fn expected_day(town: Scenario, log: DayLog, filed: [Visit], has_details: Bool) -> List<Text> {
+fn expected_day(
+  town: Scenario,
+  log: DayLog,
+  filed: [Visit],
+  calls: [Taken],
+  has_details: Bool,
+) -> List<Text> {
   var lines: List<Text> = ["Worker Tablet Lease ends Open Visits Answers Active list"]
   for id, caseload in log.caseloads {
     Caseload { was_online, expires, addresses, visits } = caseload
@@ -127,7 +180,7 @@ fn expected_day(town: Scenario, log: DayLog, filed: [Visit], has_details: Bool) 
     }
   }
 
-  lacking = unanswered(town, filed)
+  lacking = unanswered(town, filed, calls)
   lines.push("Lacking an answer at the office this morning: {lacking.size}")
   if has_details { lines.append(building_lines(town, lacking)) }
   lines
@@ -141,18 +194,27 @@ fn from_table_on(page: Str) -> List<Text> {
 
 test "the pages show each caseload, each unanswered address and the final count" (seed: Int) {
   town = each(rough_town(seed), booked_up_town(seed))
-  var run = Simulation(town), made = List<Visit>()
+  check_pages(each(town, with_calls(town)))
+}
+
+fn check_pages(town: Scenario) {
+  var run = Simulation(town), made = List<Visit>(), calls = List<Taken>()
   while not run.is_over() {
     log = run.run_day()
+    for event in log.events {
+      if event is :called(address, outcome) { calls.push(Taken { address, day: log.day, outcome }) }
+    }
+
     filed = made.filter(visit => run.office.case(visit.address).visits.has(visit))
     has_details = log.day % 3 == 0
     expect from_table_on(day_page(town, run.office, log, has_details))
-      == expected_day(town, log, filed, has_details)
+      == expected_day(town, log, filed, calls, has_details)
     made.append(log.caseloads.flat_map(caseload => caseload.visits))
   }
 
   events = run.hand_in()
-  expect results_page(town, run.office, events).cut_text("\n\n").1 == expected_results(town, made)
+  expect results_page(town, run.office, events).cut_text("\n\n").1
+    == expected_results(town, made, calls)
 }
 
 test "the first page begins with each cancellation, and no other page has one" (seed: Int) {
