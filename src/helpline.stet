@@ -12,17 +12,18 @@ fn Office.take_calls(edit self, calls: [Call], edit sites: List<Site>) -> List<E
   var holdings = List.filled_by(@workers.size, id => @ledger.held_by(id))
   var events = List<Event>()
   for call in calls {
-    events.append(match call.purpose {
-      :answer(residents) => @take_answer(call.address, residents)
+    building = call.address.building
+    match call.purpose {
+      :answer(residents) => events.append(@take_answer(call.address, residents))
       :appointment(asked) => {
         verdict = @judge(call.address, asked, sites, holdings)
-        taken = @take_request(call.address, asked, verdict)
+        events.append(@take_request(call.address, asked, verdict))
+        if verdict is :refuse(_) { continue }
         if verdict is :book_and_recall(holder) { holdings[holder] = @ledger.held_by(holder) }
-        taken
       }
-    })
+    }
 
-    sites[call.address.building] = site_of(@buildings[call.address.building], @ledger.today)
+    sites[building] = site_of(@buildings[building], @ledger.today)
   }
 
   events
@@ -123,9 +124,15 @@ fn Office.is_able(
   sites: [Site],
 ) -> Bool {
   worker = @workers[id]
-  others = held.filter(other => other != building)
-  open = others.sum(other => sites[other].needs.open()) + sites[building].needs.open()
-  @ledger.has_current_lease(id)
-    and open <= worker.capacity
-    and worker.can_keep_beside(others.flat_map(other => sites[other].needs.bookings), diary)
+  open = held.sum(other => if other == building { 0 } else { sites[other].needs.open() })
+  if not @ledger.has_current_lease(id) or open + sites[building].needs.open() > worker.capacity {
+    return false
+  }
+
+  var kept = List<Booking>()
+  for other in held {
+    if other != building { kept.extend(sites[other].needs.bookings) }
+  }
+
+  worker.can_keep_beside(kept, diary)
 }

@@ -4,7 +4,8 @@ set -eu
 # a second or two, and would take minutes if the planner's time grew much faster than the load.
 
 # Arguments: a name, the workers, their other fields, the buildings, the units in each, whether each
-# address has an appointment, and how many households should be counted in the 91 days.
+# address has an appointment (1) or phones on the first day for one (2), and how many households
+# should be counted in the 91 days.
 try() {
   awk -v workers="$2" -v fields="$3" -v buildings="$4" -v units="$5" -v is_booked="$6" 'BEGIN {
     print "{\"first_day\": \"2027-04-01\", \"last_day\": \"2027-06-30\", \"workers\": ["
@@ -21,8 +22,11 @@ try() {
           # Each worker has one at each of nine hours a day.
           slot = int(b / workers) * units + u
           day = int(slot / 9)
-          printf ", \"appointment\": {\"date\": \"2027-%02d-%02d\", \"hour\": %d}",
-            4 + int(day / 30), 1 + day % 30, 9 + slot % 9
+          if (is_booked == 2) day = 1 + day % 89
+          booking = sprintf("\"appointment\": {\"date\": \"2027-%02d-%02d\", \"hour\": %d}",
+            4 + int(day / 30), 1 + day % 30, 9 + slot % 9)
+          if (is_booked == 2) booking = "\"phone_calls\": [{\"date\": \"2027-04-01\", " booking "}]"
+          printf ", %s", booking
         }
         printf "}"
       }
@@ -44,4 +48,5 @@ try "long lists and days off" 2 '"visits_per_day": 1, "days_off": ["2027-04-06",
 try "towers" 4 '"visits_per_day": 100' 4 8000 0 32000
 try "a tower of appointments, half of them impossible" 1 '"visits_per_day": 100, "last_hour": 13' \
   1 810 1 810
+try "a morning of calls to a tower" 1 '"visits_per_day": 100' 1 4000 2 4000
 exit "$failed"

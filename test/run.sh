@@ -94,3 +94,32 @@ sed '1,/^Appointments not kept: /d' out | awk '{ sub(":", "", $2); print $3, $1 
 sed '/^"network"/d' city.json > reliable.json
 missed_appointments reliable.json > missed
 if grep . missed || grep ': not visited' details; then exit 1; fi
+
+# The city again, where each household in unit 1 phones for an appointment, and each in unit 2 phones
+# its answer. Every call is printed, and an appointment is listed unless an interview came on its day.
+awk '{
+  day = 1 + NR % 20
+  call = sprintf("\"phone_calls\": [{\"date\": \"2027-04-%02d\", ", day)
+  asked = sprintf("{\"date\": \"2027-04-%02d\", \"hour\": %d}", day + 1 + NR % 7, 8 + NR % 11)
+  sub(/"unit": "1", /, "&" call "\"appointment\": " asked "}], ")
+  sub(/"unit": "2", /, "&" call "\"residents\": 2}], ")
+  print
+}' city.json > calls.json
+timeout 60 "$PROGRAM" calls.json --details > out
+test "$(grep -c '^  Booked: \|^  Refused: ' out)" = "$(grep -c '"unit": "1"' calls.json)"
+test "$(grep -c '^  Phoned: ' out)" = "$(grep -c '"unit": "2"' calls.json)"
+awk '
+  /^  Booked: / { booked[$2 $3 $6 $8]; bookings++ }
+  /^  Visit: .* resident/ { interviewed[$2 $3 substr($4, 1, 10)] }
+  /^  B[0-9]+ #1: 2027.*, (moved|not needed|missed)$/ {
+    sub(":", ",", $2); sub(",", "", $5)
+    if ($6 != "moved") listed[$1 $2 $3 $5]++
+  }
+  END {
+    if (bookings < 1000) { print "only " bookings " bookings were checked"; exit 1 }
+    for (one in booked) {
+      is_kept = substr(one, 1, index(one, ",") + 10) in interviewed
+      if (listed[one] + is_kept != 1) { print one " is not kept or listed once"; exit 1 }
+    }
+  }
+' out
