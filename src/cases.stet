@@ -89,6 +89,12 @@ pub spec fn file_continues(file: [Case], earlier: [Case]) -> Bool {
   file.size == earlier.size and every unit, case in file { case.continues(earlier[unit]) }
 }
 
+// Whether the file has all the earlier one's calls.
+pub spec fn has_calls_of(file: [Case], earlier: [Case]) -> Bool {
+  file.size == earlier.size
+    and every unit, case in file { earlier[unit].calls.is_prefix_of(case.calls) }
+}
+
 // Returns false if the visit was already known.
 pub fn Case.record(edit self, visit: Visit) -> Bool {
   claim result == not (old @visits).has(visit)
@@ -103,6 +109,9 @@ pub fn Case.record(edit self, visit: Visit) -> Bool {
 pub fn Case.record_call(edit self, call: CallRecord) {
   claim @calls == old @calls + [call] and @visits == old @visits
   claim @continues(old self)
+
+  // Only a booking replaces an appointment.
+  claim @latest() == if call.outcome is :booked(asked) { some(asked) } else { (old self).latest() }
 
   @calls.push(call)
 }
@@ -127,9 +136,20 @@ pub fn Case.is_open(self) -> Bool {
   not @is_answered() and @visits.size < @max_visits
 }
 
+pub spec fn Case.latest(self) -> Appointment? { last_booked(@calls) else @prebooked }
+
+spec fn last_booked(calls: [CallRecord]) -> Appointment? {
+  last = try calls.last()
+  if last.outcome is :booked(asked) { asked } else { last_booked(calls[..calls.size - 1]) }
+}
+
 // The household's latest appointment, even if it has passed.
 pub fn Case.appointment(self) -> Appointment? {
-  for call in reverse @calls {
+  claim result == @latest()
+
+  for at, call in reverse @calls {
+    invariant last_booked(@calls) == last_booked(@calls[..at])
+
     if call.outcome is :booked(appointment) { return appointment }
   }
 
@@ -147,9 +167,36 @@ pub type Fate = cancelled | refused | moved | not_needed | missed
 // A household asks for appointments in turn. Turn 0 is the scenario's, and turn n is its nth call.
 pub data Lapse { turn: Size, appointment: Appointment, fate: Fate }
 
+spec fn Case.asked_at(self, turn: Int) -> Appointment? {
+  if turn == 0 { return @cancelled else @prebooked }
+  match (try @calls.get(turn - 1)).outcome {
+    :booked(asked) | :refused(asked, _) => asked
+    :answered(_) => none
+  }
+}
+
+// How the appointment that was asked for at that turn, for that day, ended. The first that applies.
+spec fn Case.ending(self, turn: Int, day: Int) -> Fate? {
+  if turn == 0 and @cancelled is not none { return :cancelled }
+  if @calls.get(turn - 1)?.outcome is some(:refused(_, _)) { return :refused }
+  if any at, call in @calls {
+    at >= turn and call.outcome is :booked(_) and call.day <= day
+  } {
+    return :moved
+  }
+
+  if any visit in @visits { visit.outcome is :interview(_) and visit.day == day } { return none }
+  is_needless = (any visit in @visits { visit.outcome is :interview(_) and visit.day < day })
+    or any call in @calls { call.outcome is :answered(_) and call.day <= day }
+  if is_needless { :not_needed } else { :missed }
+}
+
 // Returns none if no appointment was asked for at that turn, or it was kept. A miss is only certain
 // once the census is over and every visit is on file.
 pub fn Case.lapse(self, turn: Size) -> Lapse? {
+  claim if @asked_at(turn) is some(asked) { result?.fate == @ending(turn, asked.day) }
+  claim if result is some(lapse) { lapse.turn == turn and @asked_at(turn) == lapse.appointment }
+
   if turn == 0 {
     if @cancelled is some(appointment) { return Lapse { turn, appointment, fate: :cancelled } }
     appointment = try @prebooked
@@ -172,7 +219,9 @@ fn Case.fate_of(self, appointment: Appointment, later_calls: [CallRecord]) -> Fa
   day = appointment.day
   if later_calls.any(call => call.outcome is :booked(_) and call.day <= day) { return :moved }
   if @visits.any(visit => visit.is_interview() and visit.day == day) { return none }
-  if @interviews().any(interview => interview.day <= day) { :not_needed } else { :missed }
+  has_answered = @visits.any(visit => visit.is_interview() and visit.day < day)
+    or @calls.any(call => call.outcome is :answered(_) and call.day <= day)
+  if has_answered { :not_needed } else { :missed }
 }
 
 pub spec fn Case.has_interview(self, interview: Interview) -> Bool {

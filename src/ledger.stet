@@ -188,6 +188,9 @@ pub fn Ledger.has_current_lease(self, worker: WorkerId) -> Bool {
 }
 
 pub fn Ledger.held_by(self, worker: WorkerId) -> List<BuildingId> {
+  claim result.all_distinct(building => building)
+  claim every building: BuildingId { result.has(building) == @holds(worker, building) }
+
   var buildings = List<BuildingId>()
   for building, custody in @custody {
     if custody == :held(worker) { buildings.push(building) }

@@ -1,16 +1,19 @@
 // The rules that the office follows. Each night it reads the reports that have come, starts the
 // new day, takes the morning's phone calls, and sends out orders.
-part helpline, proofs/office
+part helpline, proofs/helpline, proofs/office
 
 import ./appointments { cancel_impossible, is_vetted }
 import ./cases {
-  Address, Appointment, BuildingId, Call, CallOutcome, CallRecord, Case, Day, Lapse, Refusal, Visit,
-  WorkerId, file_continues,
+  Address, Appointment, BuildingId, Call, CallOutcome, CallRecord, Case, Day, Lapse, Purpose,
+  Refusal, Visit, WorkerId, file_continues,
 }
 import ./ledger { Lease, LeaseDays, Ledger, Return }
 import ./messages { Files, Orders, Report }
 import ./planner { Move, Site, assigns, is_working, planned_amount, recalls, will_hold }
-import ./workers { Booking, Demand, Needs, Worker, asks_for, can_meet }
+import ./workers {
+  Booking, Demand, Needs, Worker, asks_for, can_meet, is_keepable, keepable_means_demands_met,
+  takes,
+}
 
 pub data Building { neighborhood: Text?, cases: List<Case> }
 
@@ -31,6 +34,7 @@ pub type Office {
   // The buildings as they stood on the last night that each was free to be assigned.
   pub readonly handed_over: ProofOnly<List<Building>>,
 }
+  claim @ledger.contacts.size == @workers.size
   claim @ledger.custody.size == @buildings.size and all_continue(@buildings, @handed_over)
   claim are_within_limits(@workers, @buildings, @ledger)
 
@@ -91,9 +95,11 @@ pub fn Office.lapses(self) -> List<(Address, Lapse)> {
   var lapses = List<(Address, Lapse)>()
   for building, site in @buildings {
     for unit, case in site.cases {
-      invariant lists_lapses_before(lapses, @buildings, building, unit)
+      invariant lists_lapses_before(lapses, @buildings, building, unit, 0)
 
       for turn in 0..case.calls.size + 1 {
+        invariant lists_lapses_before(lapses, @buildings, building, unit, turn)
+
         if case.lapse(turn) is some(lapse) { lapses.push((Address { building, unit }, lapse)) }
       }
     }
@@ -171,6 +177,13 @@ pub fn Office.receive(edit self, report: Report) -> List<Event> {
 pub fn Office.start_day(edit self, calls: [Call] = []) -> List<Event> {
   claim @ledger.honors(old @ledger) and @ledger.contacts == old @ledger.contacts
   claim @ledger.today == old @ledger.today + 1
+
+  // Every call is filed, and nothing else in the files changes.
+  claim every call in calls { is_taken(@buildings, call, @ledger.today) }
+  claim adds_only_calls(@buildings, old @buildings)
+  claim every visit: Visit {
+    is_on_file(@buildings, visit) == is_on_file(old @buildings, visit)
+  }
 
   // A building goes to a new worker with all that the office knows of it.
   claim every id, building in @buildings {
@@ -251,6 +264,13 @@ pub fn Office.start_day(edit self, calls: [Call] = []) -> List<Event> {
         or (not before.is_free(id) and recalls(moves[..at], id))
     }
 
+    invariant @ledger.next_serial == (old @ledger).next_serial
+      and every id, custody in @ledger.custody {
+        if custody is :recalled(recall) {
+          custody == (old @ledger).custody[id] or recall.first_serial == @ledger.next_serial
+        }
+      }
+
     carry_out(edit @ledger, move)
   }
 
@@ -269,6 +289,8 @@ pub fn Office.start_day(edit self, calls: [Call] = []) -> List<Event> {
 }
 
 fn site_of(building: Building, today: Day) -> Site {
+  claim describes(result, building, today)
+
   Site { neighborhood: building.neighborhood, needs: Needs.of(building.cases, today) }
 }
 

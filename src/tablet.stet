@@ -1,5 +1,7 @@
 // The rules that a tablet follows. It knows only what its orders told it and what its worker saw.
-import ./cases { Address, BuildingId, Case, Day, Outcome, Visit, WorkerId, file_continues }
+import ./cases {
+  Address, BuildingId, Case, Day, Outcome, Visit, WorkerId, file_continues, has_calls_of,
+}
 import ./ledger { Lease }
 import ./messages { Files, Orders, Report }
 import ./workers { Worker }
@@ -70,10 +72,14 @@ pub spec fn are_updated(files: Files, earlier: Files, visits: [Visit]) -> Bool {
   }
 }
 
+// A tablet adds visits to its files, and never a call.
 pub spec fn files_continue(files: Files, earlier: Files) -> Bool {
   every building: BuildingId {
     files.has(building) == earlier.has(building)
-      and if files.has(building) { file_continues(files[building], earlier[building]) }
+      and if files.has(building) {
+        file_continues(files[building], earlier[building])
+          and has_calls_of(earlier[building], files[building])
+      }
   }
 }
 

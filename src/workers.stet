@@ -54,7 +54,7 @@ pub type Demand = room | hour(Appointment) | visit_on(Day) | language(Text)
 pub spec fn asks_for(case: Case, demand: Demand, today: Day) -> Bool {
   case.is_open()
     and (demand is :room
-      or (case.appointment() is some(booked)
+      or (case.latest() is some(booked)
         and booked.day >= today
         and takes(Booking { appointment: booked, language: case.language }, demand)))
 }

@@ -1,8 +1,12 @@
 part of office
 
-// Visits, the passing days and buildings that come back only ever lighten a worker's load.
+// Visits, answers, the passing days and buildings that come back only ever lighten a worker's load.
 proof fn stays_within_limits(earlier: Office, buildings: [Building], ledger: Ledger) {
   require all_continue(buildings, earlier.buildings), ledger.today >= earlier.ledger.today
+  require every id, building in buildings {
+    has_same_appointments(building.cases, earlier.buildings[id].cases)
+  }
+
   require every building in 0..buildings.size {
     every worker: WorkerId {
       if ledger.holds(worker, building) { earlier.ledger.holds(worker, building) }
@@ -34,8 +38,12 @@ proof fn stays_within_limits(earlier: Office, buildings: [Building], ledger: Led
   }
 }
 
+spec fn has_same_appointments(file: [Case], earlier: [Case]) -> Bool {
+  file.size == earlier.size and every unit, case in file { case.latest() == earlier[unit].latest() }
+}
+
 proof fn asks_no_more(file: [Case], earlier: [Case], demand: Demand, today: Day, then: Day) {
-  require file_continues(file, earlier), today >= then
+  require file_continues(file, earlier), has_same_appointments(file, earlier), today >= then
   claim file.count(case => asks_for(case, demand, today))
     <= earlier.count(case => asks_for(case, demand, then))
 
@@ -44,19 +52,21 @@ proof fn asks_no_more(file: [Case], earlier: [Case], demand: Demand, today: Day,
   }
 }
 
-// Whether the list has each lapse from before this address once, and no other.
+// Whether the list has each lapse from before this turn at this address once, and no other.
 spec fn lists_lapses_before(
   lapses: [(Address, Lapse)],
   buildings: [Building],
   building: Int,
   unit: Int,
+  turn: Int,
 ) -> Bool {
-  lapses.all_distinct(pair => pair.0) and every address: Address {
+  lapses.all_distinct(pair => (pair.0, pair.1.turn)) and every address: Address {
     every lapse: Lapse {
       lapses.has((address, lapse))
         == (has_lapse(buildings, address, lapse)
           and (address.building < building
-            or (address.building == building and address.unit < unit)))
+            or (address.building == building and address.unit < unit)
+            or (address.building == building and address.unit == unit and lapse.turn < turn)))
     }
   }
 }

@@ -42,3 +42,28 @@ proof fn keepable_by_demand(worker: Worker, diary: [Booking], booking: Booking) 
 pub proof fn one_more_is_no_easier(worker: Worker, diary: [Booking], booking: Booking) {
   claim if is_keepable(worker, diary + [booking]) { is_keepable(worker, diary) }
 }
+
+pub proof fn keepable_means_demands_met(worker: Worker, diary: [Booking]) {
+  claim is_keepable(worker, diary) == every demand: Demand {
+    can_meet(worker, demand, diary.count(booking => takes(booking, demand)))
+  }
+
+  if is_keepable(worker, diary) {
+    prove every demand: Demand {
+      can_meet(worker, demand, diary.count(booking => takes(booking, demand)))
+    } by {
+      demand_is_met(worker, diary, demand)
+    }
+  } else if every demand: Demand {
+    can_meet(worker, demand, diary.count(booking => takes(booking, demand)))
+  } {
+    prove every booking in diary { is_keepable_in(worker, diary, booking) } by {
+      keepable_by_demand(worker, diary, booking)
+    }
+  }
+}
+
+proof fn demand_is_met(worker: Worker, diary: [Booking], demand: Demand) {
+  require is_keepable(worker, diary)
+  claim can_meet(worker, demand, diary.count(booking => takes(booking, demand)))
+}
