@@ -1,5 +1,6 @@
 // A case is what's known about one household. The office and the tablets each keep their own copy,
 // and add visits to it in whatever order the network delivers them.
+part proofs/cases
 
 // The first day of the census is day 1.
 pub type Day = Int
@@ -141,6 +142,13 @@ pub spec fn Case.latest(self) -> Appointment? { last_booked(@calls) else @preboo
 spec fn last_booked(calls: [CallRecord]) -> Appointment? {
   last = try calls.last()
   if last.outcome is :booked(asked) { asked } else { last_booked(calls[..calls.size - 1]) }
+}
+
+// Whether the appointment is the earlier case's, or one that a later call booked.
+pub spec fn Case.is_up_to_date_with(self, earlier: Case) -> Bool {
+  @latest() == earlier.latest() or any at, call in @calls {
+    at >= earlier.calls.size and call.outcome is :booked(asked) and @latest() == asked
+  }
 }
 
 // The household's latest appointment, even if it has passed.

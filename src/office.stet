@@ -319,6 +319,9 @@ pub fn Office.orders(edit self, worker: WorkerId) -> Orders? {
       and orders.heard == @ledger.contacts[worker].heard
   }
 
+  claim @ledger.next_serial >= old @ledger.next_serial
+  claim if result is some(orders) { orders.lease.serial >= old @ledger.next_serial }
+
   // The lease lists exactly the buildings that the worker holds.
   claim (result is not none) == @ledger.has_current_lease(worker)
   claim if result is some(orders) {

@@ -3,12 +3,12 @@
 part proofs/simulation
 
 import random { Rng }
-import ./cases { Address, Day, Visit, WorkerId, file_continues }
-import ./ledger { Lease, Ledger }
+import ./cases { Address, Day, Visit, WorkerId, file_continues, has_calls_of, never_goes_back }
+import ./ledger { Lease, Ledger, Serial }
 import ./messages { Files, Orders, Report }
 import ./network { Channel, Faults }
 import ./office {
-  Building, Event, Office, all_continue, are_filed_by_address, are_vetted, is_on_file,
+  Building, Event, Office, all_continue, are_filed_by_address, are_vetted, is_on_file, is_taken,
 }
 import ./scenario { Scenario }
 import ./tablet { Tablet, files_continue, is_open_in }
@@ -33,6 +33,7 @@ pub type Simulation {
   rng: Rng,
   opened: ProofOnly<List<Building>>,              // The office's files before the first day.
   made: ProofOnly<List<Visit>> = proof_only([]),  // Every visit that a worker has made.
+  mornings: ProofOnly<List<Morning>> = proof_only([]),
 }
   // The workers, dates, languages and appointments are the scenario's, less those that don't stand.
   claim identical(@office.workers, @scenario.workers)
@@ -70,6 +71,15 @@ pub type Simulation {
   claim if are_filed_by_address(@scenario.buildings) { are_filed_by_address(@office.buildings) }
   claim every id, station in @stations { carries_only(station, id, @made) }
 
+  // No call is lost. Each is on file from its day on.
+  claim every call in @scenario.calls {
+    if 1 <= call.day <= @office.ledger.today { is_taken(@office.buildings, call, call.day) }
+  }
+
+  // No call is undone. Orders sent since a morning have its calls, as does a tablet that took them.
+  claim every morning in @mornings { all_continue(@office.buildings, morning.buildings) }
+  claim every station in @stations { is_told_of_calls(station, @mornings, @office.buildings) }
+
 pub fn Simulation.new(scenario: Scenario) -> Simulation {
   office = Office(scenario.workers, scenario.buildings, scenario.lease_days, scenario.last_day)
   Simulation {
@@ -88,6 +98,12 @@ pub fn Simulation.new(scenario: Scenario) -> Simulation {
 // The census ends on its last day, or as soon as the office knows that nothing is open and no
 // call is still to come.
 pub fn Simulation.is_over(self) -> Bool {
+  claim every call in @scenario.calls {
+    if result and 1 <= call.day <= @scenario.last_day {
+      is_taken(@office.buildings, call, call.day)
+    }
+  }
+
   @office.ledger.today >= @scenario.last_day
     or (@office.buildings.all(building => building.cases.all(case => not case.is_open()))
       and @scenario.calls.all(call => call.day <= @office.ledger.today))
@@ -109,8 +125,8 @@ pub fn Simulation.run_day(edit self) -> DayLog {
     is_whole(caseload, @stations[id].tablet, result.day)
   }
 
-  // A worker has the appointments of each building on their list, and every visit that the office
-  // had when it was assigned.
+  // A worker has the appointments, calls and visits that the office had when it assigned each
+  // building on their list.
   claim every id, caseload in result.caseloads {
     every address in caseload.addresses {
       has_history(@stations[id].tablet.files, address.building, @office)
@@ -135,6 +151,17 @@ pub fn Simulation.run_day(edit self) -> DayLog {
 
   claim @made == old @made + result.caseloads.flat_map(caseload => caseload.visits)
 
+  // A tablet that follows orders sent since some morning lists nobody who had phoned an answer by
+  // then, and has no appointment that had been replaced by then. It never goes back to older
+  // orders.
+  claim @mornings
+    == old @mornings
+      + [Morning { first_serial: old @office.ledger.next_serial, buildings: @office.buildings }]
+  claim every id, caseload in result.caseloads {
+    heeds_calls(caseload.addresses, @stations[id].tablet, @mornings)
+      and @stations[id].tablet.lease.serial >= (old @stations)[id].tablet.lease.serial
+  }
+
   today = @office.ledger.today + 1
 
   // The tablets are loaded at the office for the first day, with no network in between.
@@ -148,7 +175,20 @@ pub fn Simulation.run_day(edit self) -> DayLog {
     events.append(@upload(id, today, online[id], faults))
   }
 
+  spec before = @office
   events.append(@office.start_day(@scenario.calls.filter(call => call.day == today)))
+  spec morning = Morning {
+    first_serial: old @office.ledger.next_serial,
+    buildings: @office.buildings,
+  }
+
+  prove every station in @stations {
+    is_told_of_calls(station, @mornings + [morning], @office.buildings)
+  } by {
+    older_orders_still_do(station, @mornings, before.buildings, morning)
+  }
+
+  @mornings = proof_only(@mornings + [morning])
   for id in 0..@stations.size { @download(id, today, online[id], faults) }
 
   var caseloads = List<Caseload>()
@@ -176,6 +216,10 @@ fn Simulation.upload(
 ) -> List<Event> {
   proved require today == @office.ledger.today + 1
   claim @office.ledger.today == old @office.ledger.today
+  claim every other, station in @stations {
+    station.tablet.lease == (old @stations)[other].tablet.lease
+  }
+
   claim every event in result { event is :late(_) | :conflict(_) }
 
   edit station = @stations[id]
@@ -199,10 +243,14 @@ fn Simulation.upload(
 fn Simulation.download(edit self, id: WorkerId, today: Day, is_online: Bool, faults: Faults) {
   proved require are_dated_by(@stations, @office.ledger, @office.ledger.today)
   claim are_dated_by(@stations, @office.ledger, @office.ledger.today)
+  claim every other, station in @stations {
+    station.tablet.lease.serial >= (old @stations)[other].tablet.lease.serial
+  }
 
   edit station = @stations[id]
   if @office.orders(id) is some(orders) {
     prove has_histories(orders.files, orders.lease, @office)
+    prove has_calls(orders.files, orders.lease, @mornings, @office.buildings)
     station.downlink.send(orders, today, faults, edit @rng)
   }
 
@@ -210,8 +258,10 @@ fn Simulation.download(edit self, id: WorkerId, today: Day, is_online: Bool, fau
   if not is_online { return }
   for orders in station.downlink.collect(today) {
     invariant has_histories(station.tablet.files, station.tablet.lease, @office)
+    invariant has_calls(station.tablet.files, station.tablet.lease, @mornings, @office.buildings)
 
     prove has_histories(orders.files, orders.lease, @office)
+    prove has_calls(orders.files, orders.lease, @mornings, @office.buildings)
     station.tablet.receive(orders)
   }
 }
@@ -227,6 +277,8 @@ fn Simulation.work(edit self, id: WorkerId, was_online: Bool) -> Caseload {
   claim identical(@office, old @office) and is_in_custody(result, id, @office.ledger)
   claim is_leased(result, @stations[id].tablet.lease, @office.ledger)
   claim is_whole(result, @stations[id].tablet, @office.ledger.today)
+  claim heeds_calls(result.addresses, @stations[id].tablet, @mornings)
+  claim @stations[id].tablet.lease == (old @stations)[id].tablet.lease
   claim every other, station in @stations {
     other == id or identical(station, (old @stations)[other])
   }
@@ -242,6 +294,7 @@ fn Simulation.work(edit self, id: WorkerId, was_online: Bool) -> Caseload {
     invariant visits.size == at and every done, visit in visits { visit.address == route[done] }
     invariant tablet.unacknowledged == (old @stations)[id].tablet.unacknowledged + visits
     invariant has_histories(tablet.files, tablet.lease, @office)
+    invariant files_continue(tablet.files, (old @stations)[id].tablet.files)
 
     // The household knows its latest appointment, though the tablet may not.
     has_appointment = tablet.case(address).upcoming_appointment(today) is some(booked)
@@ -250,6 +303,14 @@ fn Simulation.work(edit self, id: WorkerId, was_online: Bool) -> Caseload {
     visits.push(tablet.record(address, today, household.answer(has_appointment, edit @rng)))
   }
 
+  prove has_calls(tablet.files, tablet.lease, @mornings, @office.buildings)
+  proof list_heeds_calls(
+    addresses,
+    (old @stations)[id].tablet,
+    tablet,
+    @mornings,
+    @office.buildings,
+  )
   @made = proof_only(@made + visits)
   Caseload { was_online, expires: tablet.lease.expires, addresses, visits }
 }

@@ -105,3 +105,92 @@ spec fn are_dated_by(stations: [Station], ledger: Ledger, day: Int) -> Bool {
       and every parcel in station.uplink.parcels { parcel.message.date <= day }
   }
 }
+
+// The office's files once it had taken a morning's calls. Orders sent since then have this serial
+// or a higher one.
+data Morning { first_serial: Serial, buildings: List<Building> }
+
+spec fn is_told_of_calls(station: Station, mornings: [Morning], buildings: [Building]) -> Bool {
+  has_calls(station.tablet.files, station.tablet.lease, mornings, buildings)
+    and every parcel in station.downlink.parcels {
+      has_calls(parcel.message.files, parcel.message.lease, mornings, buildings)
+    }
+}
+
+// The lease's files have every call from before it was sent, and none that the office doesn't.
+spec fn has_calls(files: Files, lease: Lease, mornings: [Morning], buildings: [Building]) -> Bool {
+  every building in lease.buildings {
+    building < buildings.size
+      and files.has(building)
+      and has_calls_of(buildings[building].cases, files[building])
+      and every morning in mornings {
+        if lease.serial >= morning.first_serial {
+          building < morning.buildings.size
+            and file_continues(files[building], morning.buildings[building].cases)
+        }
+      }
+  }
+}
+
+// Nothing that was sent before a morning has to have its calls.
+proof fn older_orders_still_do(
+  station: Station,
+  mornings: [Morning],
+  earlier: [Building],
+  morning: Morning,
+) {
+  require is_told_of_calls(station, mornings, earlier), all_continue(morning.buildings, earlier)
+  require station.tablet.lease.serial < morning.first_serial
+  require every parcel in station.downlink.parcels {
+    parcel.message.lease.serial < morning.first_serial
+  }
+
+  claim is_told_of_calls(station, mornings + [morning], morning.buildings)
+}
+
+spec fn heeds_calls(addresses: [Address], tablet: Tablet, mornings: [Morning]) -> Bool {
+  every address in addresses {
+    every morning in mornings {
+      if tablet.lease.serial >= morning.first_serial { heeds(tablet.files, address, morning) }
+    }
+  }
+}
+
+// The household hadn't phoned an answer by that morning, and the files have the appointment that it
+// had then, or one that it has booked since.
+spec fn heeds(files: Files, address: Address, morning: Morning) -> Bool {
+  case = files.get(address.building)?.get(address.unit) else return false
+  then = morning.buildings.get(address.building)?.cases.get(address.unit) else return false
+  not then.has_phoned_answer() and case.is_up_to_date_with(then)
+}
+
+// A list is drawn up before the day's visits, which change no call.
+proof fn list_heeds_calls(
+  addresses: [Address],
+  earlier: Tablet,
+  tablet: Tablet,
+  mornings: [Morning],
+  buildings: [Building],
+) {
+  require has_calls(earlier.files, earlier.lease, mornings, buildings)
+  require files_continue(tablet.files, earlier.files), tablet.lease == earlier.lease
+  require every address in addresses {
+    earlier.lease.buildings.has(address.building)
+      and is_open_in(earlier.files[address.building], address.unit)
+  }
+
+  claim heeds_calls(addresses, tablet, mornings)
+
+  prove every address in addresses {
+    every morning in mornings {
+      if tablet.lease.serial >= morning.first_serial { heeds(tablet.files, address, morning) }
+    }
+  } by {
+    if tablet.lease.serial >= morning.first_serial {
+      never_goes_back(
+        tablet.files[address.building][address.unit],
+        morning.buildings[address.building].cases[address.unit],
+      )
+    }
+  }
+}
