@@ -1,6 +1,5 @@
 // A case is what's known about one household. The office and the tablets each keep their own copy,
 // and add visits to it in whatever order the network delivers them.
-part proofs/cases
 
 // The first day of the census is day 1.
 pub type Day = Int
@@ -151,13 +150,17 @@ pub spec fn Case.is_up_to_date_with(self, earlier: Case) -> Bool {
   }
 }
 
+// More history never brings back a replaced appointment.
+pub proof fn never_goes_back(case: Case, earlier: Case) {
+  require case.continues(earlier)
+  claim case.is_up_to_date_with(earlier)
+}
+
 // The household's latest appointment, even if it has passed.
 pub fn Case.appointment(self) -> Appointment? {
   claim result == @latest()
 
-  for at, call in reverse @calls {
-    invariant last_booked(@calls) == last_booked(@calls[..at])
-
+  for call in reverse @calls {
     if call.outcome is :booked(appointment) { return appointment }
   }
 

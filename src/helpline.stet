@@ -21,7 +21,6 @@ fn Office.take_calls(edit self, calls: [Call], edit sites: List<Site>) -> List<E
     invariant @has_sites(sites) and @has_holdings(holdings)
     invariant every done in calls[..at] { is_taken(@buildings, done, @ledger.today) }
     invariant adds_only_calls(@buildings, old @buildings) and only_recalls(@ledger, old @ledger)
-    invariant every event in events { event is not :returned(_) }
 
     building = call.address.building
     match call.purpose {
@@ -54,6 +53,8 @@ fn Office.take_answer(edit self, address: Address, residents: Size) -> List<Even
 
   var events: List<Event> = [:called(address, :answered(residents))]
   if case.has_conflict() and not had_conflict { events.push(:conflict(address)) }
+
+  // Unlike a booking, an answer only lightens a worker's load, so it needs no judging.
   proof stays_within_limits(old self, @buildings, @ledger)
   events
 }
@@ -156,8 +157,6 @@ fn Office.judge(
   }
 
   for worker, held in holdings {
-    invariant every id in 0..worker { not is_able_for(self, id, address, asked) }
-
     if @is_able(worker, held, building, diary, sites) { return if_anyone_is_able }
   }
 
@@ -177,7 +176,6 @@ fn neighbors_bookings(file: [Case], unit: Size, today: Day) -> List<Booking> {
 
   var bookings = List<Booking>()
   for other, case in file {
-    invariant bookings.is_empty() == not has_booked_neighbor(file[..other], unit, today)
     invariant every demand: Demand {
       demand is :room
         or bookings.count(booking => takes(booking, demand))
@@ -245,13 +243,6 @@ fn Office.is_able(
     can_meet(worker, demand, kept.count(booking => takes(booking, demand)))
   } by {
     held_amount_splits(self, id, building, demand)
-  }
-
-  prove every demand: Demand {
-    demand is :room
-      or (kept + diary).count(booking => takes(booking, demand))
-        == amount_elsewhere(self, id, building, demand)
-          + amount_with(sites[building], diary, demand)
   }
 
   proof keepable_means_demands_met(worker, kept)

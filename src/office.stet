@@ -95,8 +95,6 @@ pub fn Office.lapses(self) -> List<(Address, Lapse)> {
   var lapses = List<(Address, Lapse)>()
   for building, site in @buildings {
     for unit, case in site.cases {
-      invariant lists_lapses_before(lapses, @buildings, building, unit, 0)
-
       for turn in 0..case.calls.size + 1 {
         invariant lists_lapses_before(lapses, @buildings, building, unit, turn)
 

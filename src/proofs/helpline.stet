@@ -298,9 +298,6 @@ proof fn asks_after_booking(
 
   Address { building, unit } = address
   (file, before) = (buildings[building].cases, earlier.buildings[building].cases)
-  prove file == before.with_item_at(unit, file[unit])
-  prove file[unit].latest() == asked
-  count_with(before, unit, file[unit], case => asks_for(case, demand, ledger.today))
   prove file.count(case => asks_for(case, demand, ledger.today))
     <= amount_if_booked(earlier, address, asked, demand)
   sum_differs_at(

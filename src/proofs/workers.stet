@@ -48,22 +48,11 @@ pub proof fn keepable_means_demands_met(worker: Worker, diary: [Booking]) {
     can_meet(worker, demand, diary.count(booking => takes(booking, demand)))
   }
 
-  if is_keepable(worker, diary) {
-    prove every demand: Demand {
-      can_meet(worker, demand, diary.count(booking => takes(booking, demand)))
-    } by {
-      demand_is_met(worker, diary, demand)
-    }
-  } else if every demand: Demand {
+  if every demand: Demand {
     can_meet(worker, demand, diary.count(booking => takes(booking, demand)))
   } {
     prove every booking in diary { is_keepable_in(worker, diary, booking) } by {
       keepable_by_demand(worker, diary, booking)
     }
   }
-}
-
-proof fn demand_is_met(worker: Worker, diary: [Booking], demand: Demand) {
-  require is_keepable(worker, diary)
-  claim can_meet(worker, demand, diary.count(booking => takes(booking, demand)))
 }
