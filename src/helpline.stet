@@ -82,10 +82,13 @@ fn Office.take_request(
     }
   }
 
+  // A refusal changes nothing that the building asks of its worker.
   claim if verdict is :refuse(_) {
     every demand: Demand {
-      amount_unless(self, address.building, -1, demand)
-        == amount_unless(old self, address.building, -1, demand)
+      @buildings[address.building].cases.count(case => asks_for(case, demand, @ledger.today))
+        == (old @buildings)[address.building].cases.count(
+          case => asks_for(case, demand, @ledger.today)
+        )
     }
   }
 

@@ -85,6 +85,7 @@ spec fn Office.has_holdings(self, holdings: [List<BuildingId>]) -> Bool {
 }
 
 // How many of the building's addresses make the demand, or 0 if it's the one that's left out.
+// To leave none out, pass -1.
 spec fn amount_unless(office: Office, building: Int, left_out: Int, demand: Demand) -> Int {
   claim result >= 0
 
