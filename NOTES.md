@@ -1,7 +1,13 @@
 # Notes
 
 ## Open questions about the spec
-None.
+- A supervisor's `hand_to` is meant to take effect on its date, but rules 1, 3 and 9 sometimes forbid
+  that: another tablet has the building, or the worker has no room, can't keep its appointments or
+  has no working day left. Those rules win. The request then waits if that costs nothing but time,
+  and is otherwise dropped with a reason, as the last lines of this file say. Is that the right
+  split? And should the worker's other buildings be recalled to make room sooner?
+- A request waits for as long as its worker is silent, even if they never report again or an
+  appointment there passes meanwhile. Should there be a limit?
 
 ## Rules that must always hold
 1. No address is on two tablets' active lists on the same day, whatever the network does.
@@ -20,6 +26,9 @@ None.
     arrive later.
 11. No booking leaves a building held by someone who can't keep its appointments, or puts an address
     on two tablets' active lists.
+12. From the date of a supervisor's request until the building is handed over or the request is
+    dropped, the building is assigned to nobody else.
+13. A building is never recalled for overload while it stays with the worker it was handed to.
 
 ## Other rules
 - Tablets are loaded at the office on the first day and handed in after the last, so neither needs
@@ -30,6 +39,7 @@ None.
   household is treated as if it had never booked. Other buildings and the network play no part.
 - An address is open until its first interview, or until it has had `max_visits` without one.
 - The census ends early once the office knows that no address is open, and no call is still to come.
+  A supervisor's request doesn't keep it going.
 - A lease runs for `lease_days` from the date of the tablet's latest report that the office has.
   After that the worker does nothing, even if nobody else could take the work or its appointments.
   The tablets' calendars are taken to be right.
@@ -73,7 +83,8 @@ None.
 - Names, units, languages and neighborhoods match whatever their case, and whatever spaces are
   around or between their words. Any other difference counts, so "1A" and "1 A" are two units.
 - A scenario is refused if it lists a worker, a building or an address twice, has an unknown field,
-  or has an appointment outside the census.
+  or has an appointment outside the census. It's refused, naming the building, if a `hand_to` names
+  no worker or its date is outside the census.
 - A scenario is refused, naming the address, if a call has both `residents` and `appointment` or
   neither, either date is outside the census, an appointment isn't after its call's date, or two of
   the address's calls share a date.
@@ -93,3 +104,27 @@ None.
 - A booking replaces the household's coming appointment, even one at the same time, which is then
   `moved`. It reserves nobody's time while nobody holds its building. So two such buildings may be
   booked for one hour that only one worker could keep, and one is then missed.
+- A supervisor's request has no effect before its date. From then it's taken each morning, in the
+  scenario's order of buildings, after the calls and before planning, until it's handed over or
+  dropped. It outranks neighborhood, language and time. The first of these applies:
+  1. It's dropped if the office's files show no open address there in the worker's languages.
+  2. It waits if the worker doesn't hold the building, and their report didn't come that night, or
+     came too late to give them a lease.
+  3. It's dropped if the worker has no working day left, even if they hold the building.
+  4. It's handed over if the worker holds it. So it is if they're *able*, as for a booking, and it's
+     at the office or being recalled from them, which ends that recall.
+  5. It waits if another worker holds it. If the named worker is able, has a working day after
+     today, and has room for it beside the earlier buildings that wait for them on nobody's list,
+     it's also recalled "at a supervisor's request", though not on the day of an appointment there.
+     Only "no working days left" outranks that reason. If the release or the orders are then late,
+     that may cost an appointment.
+  6. It's dropped if the worker can't keep its appointments. So it is if they have no room, and it's
+     over their whole capacity or has an appointment within `lease_days`.
+  7. It waits, for room or for the other tablet's release or expiry.
+- A building whose request waits has one "Waiting" line, which names the worker, and isn't counted
+  in the other. It isn't recalled for overload, since no colleague could be given it. Bookings there
+  are judged as usual.
+- Room is kept for such a building if its worker's report came and they have a working day after
+  today. If only room is lacking, they get no other building unless its appointment is near, and
+  their dormant buildings make way.
+- After any recall or an expiry, a building that was handed over is like any other again.
