@@ -1086,3 +1086,24 @@ test "no building moves from a silent tablet, past a neighbor or to a full one" 
       """,
   )
 }
+
+test "a request for no worker, or after the census, is refused, naming the building"
+    with scenarios {
+  (hand_to, complaint) = each(
+    (`{"date": "2027-04-06", "worker": "Cy"}`, "Elm to Cy names no worker"),
+    (`{"date": "2027-04-08", "worker": "Ana"}`, "Elm to Ana is outside the days of the census"),
+  )
+  census = `
+    {"first_day": "2027-04-05", "last_day": "2027-04-07", "misreport_percent": 0,
+     "workers": [{"name": "Ana", "languages": ["English"], "capacity": 6, "visits_per_day": 1}],
+     "buildings": [
+       {"name": "Oak", "addresses": [{"unit": "1", "language": "English", "home_percent": 100}]},
+       {"name": "Elm", "hand_to": HAND_TO,
+        "addresses": [{"unit": "1", "language": "English", "home_percent": 100}]}]}
+    `
+  with_tool(() => {
+    write_file("census.json", census.replace("HAND_TO", hand_to))
+    expect run_command("census.json")
+      == CommandResult { exit_code: 1, stderr: "census: the request to hand {complaint}\n" }
+  })
+}

@@ -7,6 +7,7 @@ import ./cases {
   Address, Appointment, BuildingId, Call, CallOutcome, CallRecord, Case, Day, Lapse, Purpose,
   Refusal, Visit, WorkerId, file_continues,
 }
+import ./earmarks { HandTo }
 import ./ledger { Lease, LeaseDays, Ledger, Return }
 import ./messages { Files, Orders, Report }
 import ./planner { Move, Site, assigns, is_working, planned_amount, recalls, will_hold }
@@ -15,7 +16,7 @@ import ./workers {
   takes,
 }
 
-pub data Building { neighborhood: Text?, cases: List<Case> }
+pub data Building { neighborhood: Text?, cases: List<Case>, hand_to: HandTo? = none }
 
 // What a supervisor is told.
 pub type Event =

@@ -2,7 +2,8 @@
 import json { Json }
 import time { Date }
 import unicode
-import ./cases { Address, Appointment, Call, Case, Day, Hour, Purpose }
+import ./cases { Address, Appointment, Call, Case, Day, Hour, Purpose, WorkerId }
+import ./earmarks { HandTo }
 import ./households { Household }
 import ./ledger { LeaseDays }
 import ./network { Coverage, Faults, Outage, Percent }
@@ -44,7 +45,14 @@ data WorkerEntry {
 
 data OutageEntry { first: Date, last: Date } where first <= last, "last is before first"
 
-data BuildingEntry { name: Name, neighborhood: Name?, addresses: List<AddressEntry> }
+data BuildingEntry {
+  name: Name,
+  neighborhood: Name?,
+  hand_to: HandToEntry?,
+  addresses: List<AddressEntry>,
+}
+
+data HandToEntry { date: Date, worker: Text }
 
 data AddressEntry {
   unit: Name?,
@@ -99,8 +107,9 @@ pub fn read(source: [u8]) -> Scenario {
     building.addresses.map(address => label(building.name, address.unit))
   }))
 
-  var buildings = List<Building>()
-  for entry in file.buildings { buildings.push(file.building(entry)) }
+  var worker_ids = Map<Text, WorkerId>(), buildings = List<Building>()
+  for id, worker in file.workers { worker_ids[key(worker.name)] = id }
+  for entry in file.buildings { buildings.push(file.building(entry, worker_ids)) }
   Scenario {
     first_day: file.first_day,
     last_day: file.day(file.last_day),
@@ -164,8 +173,13 @@ fn File.coverage(self, entry: WorkerEntry) -> Coverage {
   }
 }
 
-fn File.building(self, entry: BuildingEntry) -> Building {
-  var building = Building { neighborhood: entry.neighborhood.map(name => key(name)), cases: [] }
+fn File.building(self, entry: BuildingEntry, worker_ids: Map<Text, WorkerId>) -> Building {
+  var building = Building {
+    neighborhood: entry.neighborhood.map(name => key(name)),
+    cases: [],
+    hand_to: entry.hand_to.map(asked => @hand_to(asked, entry.name, worker_ids)),
+  }
+
   for address in entry.addresses {
     appointment =
       address.appointment.map(booked => @appointment(booked, label(entry.name, address.unit)))
@@ -173,6 +187,22 @@ fn File.building(self, entry: BuildingEntry) -> Building {
   }
 
   building
+}
+
+fn File.hand_to(
+  self,
+  entry: HandToEntry,
+  building: Str,
+  worker_ids: Map<Text, WorkerId>,
+) -> HandTo {
+  subject = "the request to hand {building} to {entry.worker}"
+  worker = worker_ids.get(key(entry.worker))
+    else fail Invalid { message: "{subject} names no worker" }
+  if not @first_day <= entry.date <= @last_day {
+    fail Invalid { message: "{subject} is outside the days of the census" }
+  }
+
+  HandTo { day: @day(entry.date), worker }
 }
 
 // Here and below, `place` is the address that a complaint names.

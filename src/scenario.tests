@@ -139,6 +139,33 @@ test "an address has one call a day at most, whatever its neighbors have" {
   expect complaint(`"unit": "A"`, neighbor) == "none"
 }
 
+// The sample, with a request for its second building. `worker` is a JSON string.
+fn with_request(date: Str, worker: Str) -> Text {
+  sample.replace(
+    `"2 Elm St",`,
+    "\"2 Elm St\", \"hand_to\": \{\"date\": \"{date}\", \"worker\": {worker}},",
+  )
+}
+
+test "a request may be for any day of the census, however its worker's name is typed" (seed: Int) {
+  var rng = random.new(seed)
+  (written, day) = each(("2027-04-29", 1), ("2027-05-05", 7))
+  (name, worker) = each(("Ana", 0), ("Ben", 1))
+  buildings = read(with_request(written, retyped(name, edit rng))).buildings
+  expect buildings[0].hand_to is none and buildings[1].hand_to == HandTo { day, worker }
+}
+
+test "a request for no worker, or outside the census, is refused, naming the building" {
+  name = each("Cy", "Be n", "")
+  expect read(with_request("2027-05-01", "\"{name}\"")) fails Invalid {
+    message: "the request to hand 2 Elm St to {name} names no worker",
+  }
+
+  expect read(with_request(each("2027-04-28", "2027-05-06"), `"Ben"`)) fails Invalid {
+    message: "the request to hand 2 Elm St to Ben is outside the days of the census",
+  }
+}
+
 test "a damaged file is read or refused, and never crashes" (position: u16, byte: u8?) {
   var source = copy sample.bytes
   at = Int(position) % source.size
