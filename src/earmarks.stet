@@ -1,5 +1,22 @@
-// What a supervisor has asked for a building.
+// What a supervisor has asked for a building, and how far that has got.
 import ./cases { Day, WorkerId }
 
 // A request to hand a building to this worker on this day.
 pub data HandTo { day: Day, worker: WorkerId }
+
+pub type Earmark = unmarked | requested(HandTo)
+
+pub fn Earmark.new(hand_to: HandTo?) -> Earmark {
+  if hand_to is some(asked) { :requested(asked) } else { :unmarked }
+}
+
+// The worker that the building waits for. A request has no effect before its day.
+pub fn Earmark.awaits(self, today: Day) -> WorkerId? {
+  if self is :requested(asked) and asked.day <= today { asked.worker } else { none }
+}
+
+// Why a request is dropped: what the worker lacks, or can't keep.
+pub type Hindrance = language | no_working_days | appointments | room
+
+// What the supervisor is told of a request on a morning.
+pub type Reply = handed | waiting | dropped(Hindrance)

@@ -1107,3 +1107,245 @@ test "a request for no worker, or after the census, is refused, naming the build
       == CommandResult { exit_code: 1, stderr: "census: the request to hand {complaint}\n" }
   })
 }
+
+test "a building waits for its named worker's report, and goes to nobody else" with scenarios {
+  expect_printout(
+    `
+      {"first_day": "2027-04-05", "last_day": "2027-04-09", "misreport_percent": 0,
+       "lease_days": 2,
+       "workers": [
+         {"name": "Ana", "languages": ["English"], "capacity": 6, "visits_per_day": 1,
+          "neighborhood": "Docks", "outages": [{"first": "2027-04-06", "last": "2027-04-09"}]},
+         {"name": "Ben", "languages": ["English"], "capacity": 6, "visits_per_day": 2,
+          "outages": [{"first": "2027-04-07", "last": "2027-04-07"}]},
+         {"name": "Cy", "languages": ["English"], "capacity": 6, "visits_per_day": 4}],
+       "buildings": [
+         {"name": "Elm", "neighborhood": "Docks",
+          "hand_to": {"date": "2027-04-07", "worker": "Ben"},
+          "addresses": [
+            {"unit": "1", "language": "English", "home_percent": 100},
+            {"unit": "2", "language": "English", "home_percent": 100},
+            {"unit": "3", "language": "English", "home_percent": 100},
+            {"unit": "4", "language": "English", "home_percent": 100}]}]}
+      `,
+    """
+      Day 1, 2027-04-05
+        Assigned: Elm, to Ana
+        Worker  Tablet  Lease ends  Open  Visits  Answers  Active list
+        Ana     online  2027-04-06     4       1        1  Elm #1 #2 #3 #4
+        Ben     online  2027-04-06     0       0        0  -
+        Cy      online  2027-04-06     0       0        0  -
+        Lacking an answer at the office this morning: 4
+
+      Day 2, 2027-04-06
+        Recalled: Elm, from Ana, who is overloaded
+        Worker  Tablet   Lease ends  Open  Visits  Answers  Active list
+        Ana     offline  2027-04-06     3       1        1  Elm #2 #3 #4
+        Ben     online   2027-04-07     0       0        0  -
+        Cy      online   2027-04-07     0       0        0  -
+        Lacking an answer at the office this morning: 4
+
+      Day 3, 2027-04-07
+        Expired: Elm, from Ana
+        Waiting: Elm, for Ben
+        Worker  Tablet   Lease ends  Open  Visits  Answers  Active list
+        Ana     offline  expired        0       0        0  -
+        Ben     offline  2027-04-07     0       0        0  -
+        Cy      online   2027-04-08     0       0        0  -
+        Lacking an answer at the office this morning: 4
+
+      Day 4, 2027-04-08
+        Handed: Elm, to Ben
+        Worker  Tablet   Lease ends  Open  Visits  Answers  Active list
+        Ana     offline  expired        0       0        0  -
+        Ben     online   2027-04-09     4       2        2  Elm #1 #2 #3 #4
+        Cy      online   2027-04-09     0       0        0  -
+        Lacking an answer at the office this morning: 4
+
+      Day 5, 2027-04-09
+        Worker  Tablet   Lease ends  Open  Visits  Answers  Active list
+        Ana     offline  expired        0       0        0  -
+        Ben     online   2027-04-09     2       2        2  Elm #3 #4
+        Cy      online   2027-04-09     0       0        0  -
+        Lacking an answer at the office this morning: 2
+
+      The tablets are handed in
+        Late record: Elm #1, 2027-04-05, Ana found 2 residents
+        Late record: Elm #2, 2027-04-06, Ana found 2 residents
+
+      Households counted: 4 of 4
+      Residents counted: 8
+
+      Still lacking an answer: 0
+
+      Conflicting interviews for a supervisor: 0
+
+      Appointments not kept: 0
+      """,
+  )
+}
+
+test "a request is dropped if the worker can't interview anyone left" with scenarios {
+  expect_printout(
+    `
+      {"first_day": "2027-04-05", "last_day": "2027-04-07", "misreport_percent": 0,
+       "workers": [
+         {"name": "Ana", "languages": ["English", "Spanish"], "capacity": 6, "visits_per_day": 1,
+          "neighborhood": "Docks"},
+         {"name": "Ben", "languages": ["English"], "capacity": 6, "visits_per_day": 1}],
+       "buildings": [
+         {"name": "Elm", "neighborhood": "Docks",
+          "hand_to": {"date": "2027-04-05", "worker": "Ben"},
+          "addresses": [
+            {"unit": "1", "language": "Spanish", "home_percent": 100},
+            {"unit": "2", "language": "Spanish", "home_percent": 100}]},
+         {"name": "Oak", "hand_to": {"date": "2027-04-06", "worker": "Ana"},
+          "addresses": [
+            {"unit": "1", "language": "Somali", "home_percent": 100,
+             "phone_calls": [{"date": "2027-04-06", "residents": 4}]}]}]}
+      `,
+    """
+      Day 1, 2027-04-05
+        Not handed: Elm, to Ben, who can't interview anyone left there
+        Assigned: Elm, to Ana
+        Waiting: Oak, as no worker speaks its languages
+        Worker  Tablet  Lease ends  Open  Visits  Answers  Active list
+        Ana     online  2027-04-07     2       1        1  Elm #1 #2
+        Ben     online  2027-04-07     0       0        0  -
+        Lacking an answer at the office this morning: 3
+
+      Day 2, 2027-04-06
+        Phoned: Oak #1, 4 residents
+        Not handed: Oak, to Ana, who can't interview anyone left there
+        Worker  Tablet  Lease ends  Open  Visits  Answers  Active list
+        Ana     online  2027-04-07     1       1        1  Elm #2
+        Ben     online  2027-04-07     0       0        0  -
+        Lacking an answer at the office this morning: 1
+
+      Day 3, 2027-04-07
+        Worker  Tablet  Lease ends  Open  Visits  Answers  Active list
+        Ana     online  2027-04-07     0       0        0  -
+        Ben     online  2027-04-07     0       0        0  -
+        Lacking an answer at the office this morning: 0
+
+      The tablets are handed in
+
+      Households counted: 3 of 3
+      Residents counted: 8
+
+      Still lacking an answer: 0
+
+      Conflicting interviews for a supervisor: 0
+
+      Appointments not kept: 0
+      """,
+  )
+}
+
+test "a request doesn't keep the census from ending early" with scenarios {
+  expect_printout(
+    `
+      {"first_day": "2027-04-05", "last_day": "2027-04-10", "misreport_percent": 0,
+       "workers": [
+         {"name": "Ana", "languages": ["English"], "capacity": 6, "visits_per_day": 1},
+         {"name": "Ben", "languages": ["English"], "capacity": 6, "visits_per_day": 1}],
+       "buildings": [
+         {"name": "Elm", "hand_to": {"date": "2027-04-09", "worker": "Ben"},
+          "addresses": [
+            {"unit": "1", "language": "English", "home_percent": 100}]}]}
+      `,
+    """
+      Day 1, 2027-04-05
+        Assigned: Elm, to Ana
+        Worker  Tablet  Lease ends  Open  Visits  Answers  Active list
+        Ana     online  2027-04-10     1       1        1  Elm #1
+        Ben     online  2027-04-10     0       0        0  -
+        Lacking an answer at the office this morning: 1
+
+      Day 2, 2027-04-06
+        Worker  Tablet  Lease ends  Open  Visits  Answers  Active list
+        Ana     online  2027-04-10     0       0        0  -
+        Ben     online  2027-04-10     0       0        0  -
+        Lacking an answer at the office this morning: 0
+
+      The tablets are handed in
+
+      Households counted: 1 of 1
+      Residents counted: 2
+
+      Still lacking an answer: 0
+
+      Conflicting interviews for a supervisor: 0
+
+      Appointments not kept: 0
+      """,
+  )
+}
+
+test "a building is handed to the named worker, and may be recalled for language" with scenarios {
+  expect_printout(
+    `
+      {"first_day": "2027-04-05", "last_day": "2027-04-08", "misreport_percent": 0,
+       "workers": [
+         {"name": "Ana", "languages": ["English", "Spanish"], "capacity": 6, "visits_per_day": 2,
+          "neighborhood": "Docks"},
+         {"name": "Ben", "languages": ["English"], "capacity": 6, "visits_per_day": 2}],
+       "buildings": [
+         {"name": "Oak",
+          "addresses": [
+            {"unit": "1", "language": "English", "home_percent": 100},
+            {"unit": "2", "language": "English", "home_percent": 100}]},
+         {"name": "Elm", "neighborhood": "Docks",
+          "hand_to": {"date": "2027-04-05", "worker": " ben"},
+          "addresses": [
+            {"unit": "1", "language": "English", "home_percent": 100},
+            {"unit": "2", "language": "Spanish", "home_percent": 100}]},
+         {"name": "Ash", "hand_to": {"date": "2027-04-05", "worker": "Ana"},
+          "addresses": [
+            {"unit": "1", "language": "English", "home_percent": 100}]}]}
+      `,
+    """
+      Day 1, 2027-04-05
+        Handed: Elm, to Ben
+        Handed: Ash, to Ana
+        Assigned: Oak, to Ana
+        Worker  Tablet  Lease ends  Open  Visits  Answers  Active list
+        Ana     online  2027-04-08     3       2        2  Oak #1 #2
+                                                           Ash #1
+        Ben     online  2027-04-08     2       1        1  Elm #1 #2
+        Lacking an answer at the office this morning: 5
+
+      Day 2, 2027-04-06
+        Recalled: Elm, from Ben, who can't interview those left
+        Worker  Tablet  Lease ends  Open  Visits  Answers  Active list
+        Ana     online  2027-04-08     1       1        1  Ash #1
+        Ben     online  2027-04-08     0       0        0  -
+        Lacking an answer at the office this morning: 2
+
+      Day 3, 2027-04-07
+        Released: Elm, from Ben
+        Assigned: Elm, to Ana
+        Worker  Tablet  Lease ends  Open  Visits  Answers  Active list
+        Ana     online  2027-04-08     1       1        1  Elm #2
+        Ben     online  2027-04-08     0       0        0  -
+        Lacking an answer at the office this morning: 1
+
+      Day 4, 2027-04-08
+        Worker  Tablet  Lease ends  Open  Visits  Answers  Active list
+        Ana     online  2027-04-08     0       0        0  -
+        Ben     online  2027-04-08     0       0        0  -
+        Lacking an answer at the office this morning: 0
+
+      The tablets are handed in
+
+      Households counted: 5 of 5
+      Residents counted: 10
+
+      Still lacking an answer: 0
+
+      Conflicting interviews for a supervisor: 0
+
+      Appointments not kept: 0
+      """,
+  )
+}

@@ -1,16 +1,18 @@
 // The rules that the office follows. Each night it reads the reports that have come, starts the
-// new day, takes the morning's phone calls, and sends out orders.
-part helpline, proofs/helpline, proofs/office
+// new day, takes the morning's phone calls and supervisors' requests, and sends out orders.
+part helpline, requests, proofs/helpline, proofs/office
 
 import ./appointments { cancel_impossible, is_vetted }
 import ./cases {
   Address, Appointment, BuildingId, Call, CallOutcome, CallRecord, Case, Day, Lapse, Purpose,
   Refusal, Visit, WorkerId, file_continues,
 }
-import ./earmarks { HandTo }
+import ./earmarks { Earmark, HandTo, Reply }
 import ./ledger { Lease, LeaseDays, Ledger, Return }
 import ./messages { Files, Orders, Report }
-import ./planner { Move, Site, assigns, is_working, planned_amount, recalls, will_hold }
+import ./planner {
+  Move, Site, assigns, has_near_appointment, is_working, planned_amount, recalls, will_hold,
+}
 import ./workers {
   Booking, Demand, Needs, Worker, asks_for, can_meet, is_keepable, keepable_means_demands_met,
   takes,
@@ -24,12 +26,14 @@ pub type Event =
   | conflict(Address)
   | returned(Return)
   | called(Address, CallOutcome)
+  | replied(building: BuildingId, worker: WorkerId, Reply)
   | moved(Move)
 
 pub type Office {
   pub readonly workers: List<Worker>,
   pub readonly buildings: List<Building>,
   pub readonly ledger: Ledger,
+  pub readonly earmarks: List<Earmark>,  // One for each building.
   in_touch: Set<WorkerId> = Set(),  // Those who have sent a new report since the last day started.
 
   // The buildings as they stood on the last night that each was free to be assigned.
@@ -77,7 +81,8 @@ pub fn Office.new(
   var buildings = copy booked
   for edit building in buildings { cancel_impossible(edit building.cases, workers) }
   ledger = Ledger(buildings.size, workers.size, lease_days, last_day)
-  Office { workers, buildings, ledger, handed_over: proof_only(buildings) }
+  earmarks = booked.map(building => Earmark(building.hand_to))
+  Office { workers, buildings, ledger, earmarks, handed_over: proof_only(buildings) }
 }
 
 pub fn Office.case(self, address: Address) -> read Case {
@@ -238,13 +243,14 @@ pub fn Office.start_day(edit self, calls: [Call] = []) -> List<Event> {
     })
   )
 
+  replies = @take_hand_tos(sites)
   prove every id in 0..@workers.size {
     every demand: Demand {
       planned_amount(@ledger, sites, [], id, demand) <= held_amount(@buildings, @ledger, id, demand)
     }
   }
 
-  moves = planner.plan(@ledger, @workers, sites, @in_touch)
+  moves = planner.plan(@ledger, @workers, sites, @in_touch, @earmarks)
   spec before = @ledger
   for at, move in moves {
     invariant @ledger.custody.size == before.custody.size and every id, custody in @ledger.custody {
@@ -284,6 +290,7 @@ pub fn Office.start_day(edit self, calls: [Call] = []) -> List<Event> {
 
   unfinished.map(returned => Event.returned(returned))
     + called
+    + replies
     + moves.map(move => Event.moved(move))
 }
 

@@ -9,7 +9,7 @@ fn at(unit: Size) -> Address { Address { building: 0, unit } }
 type Team { office: Office, tablets: List<Tablet> }
 
 // Leases last two days, and the census ends on day 1,000.
-fn Team.new(files: [List<Case>], anas_days_off: List<Day> = []) -> Team {
+fn Team.new(files: [List<Case>], anas_days_off: List<Day> = [], hand_to: [HandTo?] = []) -> Team {
   workers = [ana, ben].map(id => Worker {
     name: "",
     languages: ["English"],
@@ -18,7 +18,8 @@ fn Team.new(files: [List<Case>], anas_days_off: List<Day> = []) -> Team {
     days_off: if id == ana { anas_days_off } else { [] },
   })
 
-  buildings = files.map(file => Building { neighborhood: none, cases: file })
+  var buildings = files.map(file => Building { neighborhood: none, cases: file })
+  for id, asked in hand_to { buildings[id].hand_to = asked }
   Team {
     office: Office(workers, buildings, 2, 1000),
     tablets: [Tablet(ana, workers[ana]), Tablet(ben, workers[ben])],
@@ -287,4 +288,56 @@ test "a neighbor's appointment stops a recall through its day, and the caller's 
   events = team.night([ana, ben], [request(at(0), 2, time(4, 10))])
   expect events.has(:called(at(0), :booked(time(4, 10)))) == is_booked
   expect events.has(:moved(:recall(0, ana, :appointment))) == is_booked
+}
+
+fn to(worker: WorkerId, day: Day) -> HandTo? { HandTo { day, worker } }
+
+test "a request is dropped for a worker with no working day left, once they report" {
+  days_off = List.filled_by(1000, at => at + 1)
+  var team = Team([plain_file(1)], days_off, hand_to: [to(ana, 1)])
+  expect team.night([ben]) == [:replied(0, ana, :waiting)]
+  expect team.night([ana, ben])
+    == [:replied(0, ana, :dropped(:no_working_days)), :moved(:assign(0, ben))]
+}
+
+test "a request is dropped if the worker can't keep its appointment beside those handed before" {
+  files = List.filled(2, booked_file(time(9, 10)))
+  var team = Team(files, hand_to: [to(ana, 1), to(ana, 1)])
+  expect team.night([ana, ben]) == [
+    :replied(0, ana, :handed),
+    :replied(1, ana, :dropped(:appointments)),
+    :moved(:assign(1, ben)),
+  ]
+}
+
+test "a request waits for room, unless the building is too large or its appointment is near" {
+  (file, reply) = each(
+    (plain_file(20), Reply.waiting),
+    (plain_file(21), Reply.dropped(:room)),
+    (booked_file(time(4, 10)), Reply.waiting),
+    (booked_file(time(3, 10)), Reply.dropped(:room)),
+  )
+  var team = Team([plain_file(20), file], hand_to: [to(ana, 1), to(ana, 1)])
+  expect team.night([ana, ben])[..2] == [:replied(0, ana, :handed), :replied(1, ana, reply)]
+}
+
+test "a request is taken after the calls, so an answer makes room for it" {
+  var team = Team([plain_file(20), plain_file(1)], hand_to: [to(ana, 1), to(ana, 1)])
+  _ = team.night([ana, ben])
+  expect team.night([ana], [answer(at(0), 2, 3)])
+    == [:called(at(0), :answered(3)), :replied(1, ana, :handed)]
+}
+
+test "a request waits if the worker's report is too old to give them a lease" {
+  var team = Team([plain_file(1)], hand_to: [to(ana, 3)])
+  for _ in 1..=2 { _ = team.night([]) }
+  _ = team.office.receive(team.tablets[ana].report(1))
+  expect team.night([ben]) == [:replied(0, ana, :waiting)]
+}
+
+test "a worker who holds the building is handed it, even on a night when they're silent" {
+  var team = Team([plain_file(1)], hand_to: [to(ana, 2)])
+  expect team.night([ana]) == [:moved(:assign(0, ana))]
+  expect team.night([]) == [:replied(0, ana, :handed)]
+  expect team.night([ana]) == []
 }

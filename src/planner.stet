@@ -3,6 +3,7 @@
 part proofs/planner
 
 import ./cases { BuildingId, Day, WorkerId }
+import ./earmarks { Earmark }
 import ./ledger { Ledger }
 import ./workers {
   Demand, Needs, Worker, Workload, can_add_within_limits, can_meet, is_within_limits,
@@ -160,6 +161,7 @@ pub fn plan(
   workers: [Worker],
   sites: [Site],
   in_touch: Set<WorkerId>,
+  earmarks: [Earmark],
 ) -> List<Move> {
   proved require is_workable(ledger, workers, sites, [])
   claim is_workable(ledger, workers, sites, result)
@@ -238,6 +240,9 @@ pub fn plan(
     loaded: proof_only(kept),
   }
 
+  // A building that waits for a named worker goes to nobody else.
+  unplaced.retain(building => earmarks[building].awaits(ledger.today) is none)
+
   // At each priority, the earliest appointments go first, and then the largest buildings.
   unplaced.sort_by(building => {
     needs = sites[building].needs
@@ -277,8 +282,12 @@ fn priority_of(needs: Needs, ledger: Ledger) -> Priority {
   if day <= ledger.today + Int(ledger.lease_days) { :appointment_soon } else { :appointment_later }
 }
 
+pub fn has_near_appointment(needs: Needs, ledger: Ledger) -> Bool {
+  priority_of(needs, ledger) is :appointment_soon
+}
+
 fn Planner.is_urgent(self, building: BuildingId) -> Bool {
-  priority_of(@sites[building].needs, @ledger) is :appointment_soon
+  has_near_appointment(@sites[building].needs, @ledger)
 }
 
 // Whether its holder can do nothing there but wait for distant appointments.

@@ -20,8 +20,10 @@ fn ledger_for(workers: [Worker], sites: [Site], last_day: Day = 30) -> Ledger {
   ledger
 }
 
+fn unmarked(sites: [Site]) -> List<Earmark> { List.filled(sites.size, Earmark.unmarked) }
+
 fn first_plan(workers: [Worker], sites: [Site], in_touch: [WorkerId] = [0, 1]) -> List<Move> {
-  plan(ledger_for(workers, sites), workers, sites, Set.of(in_touch))
+  plan(ledger_for(workers, sites), workers, sites, Set.of(in_touch), unmarked(sites))
 }
 
 test "a building goes to whoever would finish first, unless another speaks to more of it" {
@@ -63,7 +65,7 @@ test "a building waits for a better worker to get in touch, unless it has an app
 fn plan_for_holder(workers: [Worker], sites: [Site], in_touch: [WorkerId] = [0, 1]) -> List<Move> {
   var ledger = ledger_for(workers, sites)
   for building in 0..sites.size { ledger.assign(building, 0) }
-  plan(ledger, workers, sites, Set.of(in_touch))
+  plan(ledger, workers, sites, Set.of(in_touch), unmarked(sites))
 }
 
 test "an overloaded tablet loses only as much as evens things out" {
@@ -132,7 +134,7 @@ test "room is saved up for a building whose appointment is near" {
   sites = [site(2), site(1), booked]
   var ledger = ledger_for(workers, sites)
   ledger.assign(0, 0)
-  expect plan(ledger, workers, sites, Set.of([0]))
+  expect plan(ledger, workers, sites, Set.of([0]), unmarked(sites))
     == [:wait(2, :unavailable), :wait(1, :unavailable)]
 }
 
@@ -141,7 +143,7 @@ fn plan_with_one_waiting(sites: [Site]) -> List<Move> {
   workers = [worker(4, 1)]
   var ledger = ledger_for(workers, sites)
   for building in 0..sites.size - 1 { ledger.assign(building, 0) }
-  plan(ledger, workers, sites, Set.of([0]))
+  plan(ledger, workers, sites, Set.of([0]), unmarked(sites))
 }
 
 test "just enough dormant buildings are recalled for one that can't fit beside them" {
@@ -178,6 +180,6 @@ test "on the last day nothing is recalled, so every unfinished building keeps it
   (workers, sites) = ([holder, worker(9, 9)], [site(0), site(1, "Hmong"), site(4), site(1)])
   var ledger = ledger_for(workers, sites, last_day: 1)
   for building in 0..3 { ledger.assign(building, 0) }
-  expect plan(ledger, workers, sites, Set.of([0, 1])) == [:assign(3, 1)]
-  expect plan(ledger, workers[..1], sites, Set.of([0])) == [:wait(3, :unavailable)]
+  expect plan(ledger, workers, sites, Set.of([0, 1]), unmarked(sites)) == [:assign(3, 1)]
+  expect plan(ledger, workers[..1], sites, Set.of([0]), unmarked(sites)) == [:wait(3, :unavailable)]
 }

@@ -1,6 +1,9 @@
 // What the command prints: a page for each day, and the results.
 import unicode
-import ./cases { Address, Appointment, CallOutcome, Case, Fate, Interview, Refusal, Visit }
+import ./cases {
+  Address, Appointment, BuildingId, CallOutcome, Case, Fate, Interview, Refusal, Visit, WorkerId,
+}
+import ./earmarks { Hindrance, Reply }
 import ./ledger { Cause }
 import ./office { Event, Office }
 import ./planner { Move, Obstacle, Reason }
@@ -109,7 +112,7 @@ fn active_lines(scenario: Scenario, caseload: Caseload) -> List<Text> {
   if caseload.addresses.is_empty() { ["-"] } else { by_building(scenario, caseload.addresses) }
 }
 
-fn summary(scenario: Scenario, id: cases.WorkerId, log: DayLog) -> List<Text> {
+fn summary(scenario: Scenario, id: WorkerId, log: DayLog) -> List<Text> {
   caseload = log.caseloads[id]
 
   // Handing a tablet in ends its lease.
@@ -140,6 +143,7 @@ fn event_lines(scenario: Scenario, events: [Event]) -> List<Text> {
       "{cause_text(back.cause)}: {building}, from {worker}"
     }
     :called(address, outcome) => call_text(scenario, address, outcome)
+    :replied(building, worker, reply) => reply_text(scenario, building, worker, reply)
     :moved(move) => move_text(scenario, move)
   })
 }
@@ -157,6 +161,22 @@ fn call_text(scenario: Scenario, address: Address, outcome: CallOutcome) -> Text
 table refusal_text(refusal: Refusal) -> Str {
   :closed      => "as its case is closed"
   :nobody_able => "as nobody can keep it"
+}
+
+fn reply_text(scenario: Scenario, building: BuildingId, worker: WorkerId, reply: Reply) -> Text {
+  (place, name) = (scenario.names[building].name, scenario.workers[worker].name)
+  match reply {
+    :handed => "Handed: {place}, to {name}"
+    :waiting => "Waiting: {place}, for {name}"
+    :dropped(why) => "Not handed: {place}, to {name}, {hindrance_text(why)}"
+  }
+}
+
+table hindrance_text(hindrance: Hindrance) -> Str {
+  :language        => "who can't interview anyone left there"
+  :no_working_days => "who has no working days left"
+  :appointments    => "who can't keep its appointments"
+  :room            => "who has no room for it"
 }
 
 table cause_text(cause: Cause) -> Str {

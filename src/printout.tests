@@ -280,6 +280,10 @@ test "each of the night's events is printed, unless it's routine" {
   town = one_building()
   events: List<Event> = [
     :returned(ledger.Return { building: 0, worker: 0, cause: :released }),
+    :replied(0, 0, :dropped(:no_working_days)),
+    :replied(0, 0, :dropped(:appointments)),
+    :replied(0, 0, :dropped(:room)),
+    :replied(0, 0, :waiting),
     :moved(:recall(0, 0, :finished)),
     :moved(:recall(0, 0, :language)),
     :moved(:recall(0, 0, :room)),
@@ -293,6 +297,10 @@ test "each of the night's events is printed, unless it's routine" {
   expect page.cut_text("\n  Worker ").0 == """
     Day 2, 2027-04-02
       Released: 1 Elm St, from Ana
+      Not handed: 1 Elm St, to Ana, who has no working days left
+      Not handed: 1 Elm St, to Ana, who can't keep its appointments
+      Not handed: 1 Elm St, to Ana, who has no room for it
+      Waiting: 1 Elm St, for Ana
       Recalled: 1 Elm St, from Ana, who can't interview those left
       Recalled: 1 Elm St, from Ana, who needs the room before its appointments
       Waiting: 1 Elm St, as no worker speaks its languages

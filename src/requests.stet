@@ -1,0 +1,57 @@
+// How the office takes supervisors' requests to hand a building to a named worker. A request
+// overrules the planner's choice, but not a worker's limits or another tablet's lease.
+part of office
+
+fn Office.take_hand_tos(edit self, sites: [Site]) -> List<Event> {
+  today = @ledger.today
+  if @earmarks.all(earmark => earmark.awaits(today) is none) { return [] }
+  var holdings = List.filled_by(@workers.size, id => @ledger.held_by(id))
+  var events = List<Event>()
+  for building in 0..@buildings.size {
+    worker = @earmarks[building].awaits(today) else continue
+    reply = @reply_to(building, worker, holdings[worker], sites)
+    if reply is :handed and @ledger.custody[building] is :free {
+      @ledger.assign(building, worker)
+      holdings[worker].push(building)
+    }
+
+    if reply is not :waiting { @earmarks[building] = :unmarked }
+    events.push(:replied(building, worker, reply))
+  }
+
+  events
+}
+
+// `held` has the buildings that the worker holds.
+fn Office.reply_to(
+  self,
+  building: BuildingId,
+  id: WorkerId,
+  held: [BuildingId],
+  sites: [Site],
+) -> Reply {
+  (worker, needs, custody) = (@workers[id], sites[building].needs, @ledger.custody[building])
+  if needs.spoken_by(worker) == 0 { return :dropped(:language) }
+  is_reachable = @in_touch.has(id) and @ledger.has_current_lease(id)
+  if custody != :held(id) and not is_reachable { return :waiting }
+  if worker.last_working_day(@ledger.last_day) < @ledger.today { return :dropped(:no_working_days) }
+
+  // Waiting costs nothing while another worker carries on there.
+  if custody is :held(holder) {
+    return if holder == id { :handed } else { :waiting }
+  }
+
+  if @is_able(id, held, building, needs.bookings, sites) {
+    return if custody is :free { :handed } else { :waiting }
+  }
+
+  // Nobody is working there, so it only waits for room that can come, and if no appointment is
+  // near.
+  diary = held.flat_map(other => sites[other].needs.bookings)
+  if not worker.can_keep_beside(diary, needs.bookings) { return :dropped(:appointments) }
+  if needs.open() > worker.capacity or has_near_appointment(needs, @ledger) {
+    return :dropped(:room)
+  }
+
+  :waiting
+}
