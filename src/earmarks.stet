@@ -4,7 +4,8 @@ import ./cases { Day, WorkerId }
 // A request to hand a building to this worker on this day.
 pub data HandTo { day: Day, worker: WorkerId }
 
-pub type Earmark = unmarked | requested(HandTo)
+// `handed` lasts until the building leaves that worker.
+pub type Earmark = unmarked | requested(HandTo) | handed(WorkerId)
 
 pub fn Earmark.new(hand_to: HandTo?) -> Earmark {
   if hand_to is some(asked) { :requested(asked) } else { :unmarked }
@@ -13,6 +14,11 @@ pub fn Earmark.new(hand_to: HandTo?) -> Earmark {
 // The worker that the building waits for. A request has no effect before its day.
 pub fn Earmark.awaits(self, today: Day) -> WorkerId? {
   if self is :requested(asked) and asked.day <= today { asked.worker } else { none }
+}
+
+// Whether the supervisor has taken the choice of worker out of the planner's hands.
+pub fn Earmark.is_in_force(self, today: Day) -> Bool {
+  self is :handed(_) or @awaits(today) is not none
 }
 
 // Why a request is dropped: what the worker lacks, or can't keep.

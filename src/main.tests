@@ -1349,3 +1349,138 @@ test "a building is handed to the named worker, and may be recalled for language
       """,
   )
 }
+
+test "a handed building isn't recalled for overload, though the worker's others are"
+    with scenarios {
+  expect_printout(
+    `
+      {"first_day": "2027-04-05", "last_day": "2027-04-08", "misreport_percent": 0,
+       "workers": [
+         {"name": "Ana", "languages": ["English"], "capacity": 8, "visits_per_day": 1,
+          "neighborhood": "Docks"},
+         {"name": "Ben", "languages": ["English"], "capacity": 6, "visits_per_day": 3}],
+       "buildings": [
+         {"name": "Oak", "neighborhood": "Docks",
+          "addresses": [
+            {"unit": "1", "language": "English", "home_percent": 100},
+            {"unit": "2", "language": "English", "home_percent": 100},
+            {"unit": "3", "language": "English", "home_percent": 100}]},
+         {"name": "Elm", "neighborhood": "Docks",
+          "hand_to": {"date": "2027-04-06", "worker": "Ana"},
+          "addresses": [
+            {"unit": "1", "language": "English", "home_percent": 100},
+            {"unit": "2", "language": "English", "home_percent": 100},
+            {"unit": "3", "language": "English", "home_percent": 100}]}]}
+      `,
+    """
+      Day 1, 2027-04-05
+        Assigned: Oak, to Ana
+        Assigned: Elm, to Ana
+        Worker  Tablet  Lease ends  Open  Visits  Answers  Active list
+        Ana     online  2027-04-08     6       1        1  Oak #1 #2 #3
+                                                           Elm #1 #2 #3
+        Ben     online  2027-04-08     0       0        0  -
+        Lacking an answer at the office this morning: 6
+
+      Day 2, 2027-04-06
+        Handed: Elm, to Ana
+        Recalled: Oak, from Ana, who is overloaded
+        Worker  Tablet  Lease ends  Open  Visits  Answers  Active list
+        Ana     online  2027-04-08     3       1        1  Elm #1 #2 #3
+        Ben     online  2027-04-08     0       0        0  -
+        Lacking an answer at the office this morning: 5
+
+      Day 3, 2027-04-07
+        Released: Oak, from Ana
+        Assigned: Oak, to Ben
+        Worker  Tablet  Lease ends  Open  Visits  Answers  Active list
+        Ana     online  2027-04-08     2       1        1  Elm #2 #3
+        Ben     online  2027-04-08     2       2        2  Oak #2 #3
+        Lacking an answer at the office this morning: 4
+
+      Day 4, 2027-04-08
+        Worker  Tablet  Lease ends  Open  Visits  Answers  Active list
+        Ana     online  2027-04-08     1       1        1  Elm #3
+        Ben     online  2027-04-08     0       0        0  -
+        Lacking an answer at the office this morning: 1
+
+      The tablets are handed in
+
+      Households counted: 6 of 6
+      Residents counted: 12
+
+      Still lacking an answer: 0
+
+      Conflicting interviews for a supervisor: 0
+
+      Appointments not kept: 0
+      """,
+  )
+}
+
+test "a handed building expires like any other" with scenarios {
+  expect_printout(
+    `
+      {"first_day": "2027-04-05", "last_day": "2027-04-09", "misreport_percent": 0,
+       "lease_days": 2,
+       "workers": [
+         {"name": "Ana", "languages": ["English"], "capacity": 6, "visits_per_day": 3},
+         {"name": "Ben", "languages": ["English"], "capacity": 6, "visits_per_day": 1,
+          "outages": [{"first": "2027-04-06", "last": "2027-04-07"}]}],
+       "buildings": [
+         {"name": "Elm", "hand_to": {"date": "2027-04-05", "worker": "Ben"},
+          "addresses": [
+            {"unit": "1", "language": "English", "home_percent": 100},
+            {"unit": "2", "language": "English", "home_percent": 100},
+            {"unit": "3", "language": "English", "home_percent": 100},
+            {"unit": "4", "language": "English", "home_percent": 100}]}]}
+      `,
+    """
+      Day 1, 2027-04-05
+        Handed: Elm, to Ben
+        Worker  Tablet  Lease ends  Open  Visits  Answers  Active list
+        Ana     online  2027-04-06     0       0        0  -
+        Ben     online  2027-04-06     4       1        1  Elm #1 #2 #3 #4
+        Lacking an answer at the office this morning: 4
+
+      Day 2, 2027-04-06
+        Worker  Tablet   Lease ends  Open  Visits  Answers  Active list
+        Ana     online   2027-04-07     0       0        0  -
+        Ben     offline  2027-04-06     3       1        1  Elm #2 #3 #4
+        Lacking an answer at the office this morning: 4
+
+      Day 3, 2027-04-07
+        Expired: Elm, from Ben
+        Assigned: Elm, to Ana
+        Worker  Tablet   Lease ends  Open  Visits  Answers  Active list
+        Ana     online   2027-04-08     4       3        3  Elm #1 #2 #3 #4
+        Ben     offline  expired        0       0        0  -
+        Lacking an answer at the office this morning: 4
+
+      Day 4, 2027-04-08
+        Late record: Elm #1, 2027-04-05, Ben found 2 residents
+        Late record: Elm #2, 2027-04-06, Ben found 2 residents
+        Worker  Tablet  Lease ends  Open  Visits  Answers  Active list
+        Ana     online  2027-04-09     1       1        1  Elm #4
+        Ben     online  2027-04-09     0       0        0  -
+        Lacking an answer at the office this morning: 1
+
+      Day 5, 2027-04-09
+        Worker  Tablet  Lease ends  Open  Visits  Answers  Active list
+        Ana     online  2027-04-09     0       0        0  -
+        Ben     online  2027-04-09     0       0        0  -
+        Lacking an answer at the office this morning: 0
+
+      The tablets are handed in
+
+      Households counted: 4 of 4
+      Residents counted: 8
+
+      Still lacking an answer: 0
+
+      Conflicting interviews for a supervisor: 0
+
+      Appointments not kept: 0
+      """,
+  )
+}

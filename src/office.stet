@@ -243,6 +243,7 @@ pub fn Office.start_day(edit self, calls: [Call] = []) -> List<Event> {
     })
   )
 
+  end_earmarks(edit @earmarks, @ledger)
   replies = @take_hand_tos(sites)
   prove every id in 0..@workers.size {
     every demand: Demand {

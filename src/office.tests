@@ -341,3 +341,19 @@ test "a worker who holds the building is handed it, even on a night when they're
   expect team.night([]) == [:replied(0, ana, :handed)]
   expect team.night([ana]) == []
 }
+
+test "a handed building that expires and goes back to the same worker is like any other" {
+  var team = Team([plain_file(2), plain_file(2)], hand_to: [none, to(ana, 1)])
+  _ = team.night([ana])
+  for _ in 2..=3 { _ = team.night([]) }
+  expect team.night([ana]) == [:moved(:assign(0, ana)), :moved(:assign(1, ana))]
+  expect team.night([ana, ben]) == [:moved(:recall(1, ana, :overloaded))]
+}
+
+test "a handed building is still recalled for a booking" {
+  var team = Team([plain_file(1)], anas_days_off: [4], hand_to: [to(ana, 1)])
+  _ = team.night([ana, ben])
+  expect team.night([ana, ben], [request(at(0), 2, time(4, 10))])
+    .has(:moved(:recall(0, ana, :appointment)))
+  expect team.night([ana, ben]).last() == :moved(:assign(0, ben))
+}

@@ -35,6 +35,7 @@ type Planner {
   workers: [Worker],
   sites: [Site],
   in_touch: read Set<WorkerId>,
+  earmarks: [Earmark],
   last_working_days: List<Day>,
 
   // These include the buildings that are set aside for a worker but can't be sent yet.
@@ -232,6 +233,7 @@ pub fn plan(
     workers,
     sites,
     in_touch,
+    earmarks,
     last_working_days,
     workloads,
     dormant: dormant_addresses(ledger, workers, sites, kept),
@@ -441,7 +443,7 @@ fn Planner.relieve(edit self, kept: [Holding]) {
       continue
     }
 
-    if @is_urgent(building) { continue }
+    if @is_urgent(building) or @earmarks[building].is_in_force(@ledger.today) { continue }
     taker = @best(building, id => id != holder and @can_take_over(id)) else continue
     if needs.spoken_by(@workloads[taker].worker) < needs.spoken_by(worker) { continue }
 

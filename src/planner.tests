@@ -183,3 +183,24 @@ test "on the last day nothing is recalled, so every unfinished building keeps it
   expect plan(ledger, workers, sites, Set.of([0, 1]), unmarked(sites)) == [:assign(3, 1)]
   expect plan(ledger, workers[..1], sites, Set.of([0]), unmarked(sites)) == [:wait(3, :unavailable)]
 }
+
+test "a building is safe from overload from its request's day, and not before" {
+  (earmark, recalled) = each(
+    (Earmark.handed(0), 0),
+    (Earmark.requested(earmarks.HandTo { day: 1, worker: 2 }), 0),
+    (Earmark.requested(earmarks.HandTo { day: 2, worker: 2 }), 1),
+  )
+  (workers, sites) = (List.filled(3, worker(9, 1)), [site(2), site(2)])
+  var ledger = ledger_for(workers, sites)
+  for building in 0..2 { ledger.assign(building, 0) }
+  expect plan(ledger, workers, sites, Set.of([0, 1]), [:unmarked, earmark])
+    == [:recall(recalled, 0, :overloaded)]
+}
+
+test "a handed building that's dormant still makes room" {
+  (workers, sites) = ([worker(4, 1)], [booked_site(30, 10), site(4)])
+  var ledger = ledger_for(workers, sites)
+  ledger.assign(0, 0)
+  expect plan(ledger, workers, sites, Set.of([0]), [:handed(0), :unmarked])
+    == [:wait(1, :unavailable), :recall(0, 0, :room)]
+}

@@ -2,6 +2,15 @@
 // overrules the planner's choice, but not a worker's limits or another tablet's lease.
 part of office
 
+// After a recall or an expiry, a building that was handed over is like any other.
+fn end_earmarks(edit earmarks: List<Earmark>, ledger: Ledger) {
+  for building, edit earmark in earmarks {
+    if earmark is :handed(worker) and ledger.custody[building] != :held(worker) {
+      earmark = :unmarked
+    }
+  }
+}
+
 fn Office.take_hand_tos(edit self, sites: [Site]) -> List<Event> {
   today = @ledger.today
   if @earmarks.all(earmark => earmark.awaits(today) is none) { return [] }
@@ -15,7 +24,12 @@ fn Office.take_hand_tos(edit self, sites: [Site]) -> List<Event> {
       holdings[worker].push(building)
     }
 
-    if reply is not :waiting { @earmarks[building] = :unmarked }
+    match reply {
+      :handed => @earmarks[building] = :handed(worker)
+      :dropped(_) => @earmarks[building] = :unmarked
+      :waiting => {}
+    }
+
     events.push(:replied(building, worker, reply))
   }
 
