@@ -99,13 +99,8 @@ fn Office.take_request(
   case.record_call(CallRecord { day: @ledger.today, outcome })
   var events: List<Event> = [:called(address, outcome)]
   if verdict is :book_and_recall(holder) {
-    has_left = @workers[holder].last_working_day(@ledger.last_day) < @ledger.today
     @ledger.recall(address.building)
-    events.push(
-      :moved(
-        :recall(address.building, holder, if has_left { :no_working_days } else { :appointment })
-      )
-    )
+    events.push(@recall_notice(address.building, holder, :appointment))
   }
 
   prove are_within_limits(@workers, @buildings, @ledger) by {

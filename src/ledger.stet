@@ -36,6 +36,9 @@ pub fn Custody.worker(self) -> WorkerId? {
   }
 }
 
+// Whether no other worker's tablet may have the building.
+pub fn Custody.is_clear_for(self, worker: WorkerId) -> Bool { self is :free or @worker() == worker }
+
 // The latest that the office knows of a tablet: the date of its report, and the lease it followed.
 pub data Contact { heard: Day = 0, following: Serial = 0, expires: Day = 0 }
 
@@ -199,9 +202,12 @@ pub fn Ledger.held_by(self, worker: WorkerId) -> List<BuildingId> {
   buildings
 }
 
+// A building that's being recalled can go straight back to the same worker.
 pub fn Ledger.assign(edit self, building: BuildingId, worker: WorkerId) {
-  require @custody[building] is :free
-  proved require @is_free(building)  // So the check above never fails.
+  require @custody[building].is_clear_for(worker)
+
+  // So the check above never fails.
+  proved require building < @custody.size and @custody[building].is_clear_for(worker)
   claim @honors(old self)
 
   @custody[building] = :held(worker)

@@ -11,7 +11,7 @@ import ./earmarks { Earmark, HandTo, Reply }
 import ./ledger { Lease, LeaseDays, Ledger, Return }
 import ./messages { Files, Orders, Report }
 import ./planner {
-  Move, Site, assigns, has_near_appointment, is_working, planned_amount, recalls, will_hold,
+  Move, Reason, Site, assigns, has_near_appointment, is_working, planned_amount, recalls, will_hold,
 }
 import ./workers {
   Booking, Demand, Needs, Worker, asks_for, can_meet, is_keepable, keepable_means_demands_met,
@@ -293,6 +293,12 @@ pub fn Office.start_day(edit self, calls: [Call] = []) -> List<Event> {
     + called
     + replies
     + moves.map(move => Event.moved(move))
+}
+
+// Having no working days left outranks any other reason.
+fn Office.recall_notice(self, building: BuildingId, holder: WorkerId, reason: Reason) -> Event {
+  has_left = @workers[holder].last_working_day(@ledger.last_day) < @ledger.today
+  :moved(:recall(building, holder, if has_left { :no_working_days } else { reason }))
 }
 
 fn site_of(building: Building, today: Day) -> Site {

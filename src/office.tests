@@ -8,8 +8,13 @@ fn at(unit: Size) -> Address { Address { building: 0, unit } }
 // An office and two tablets, whose messages the test carries by hand.
 type Team { office: Office, tablets: List<Tablet> }
 
-// Leases last two days, and the census ends on day 1,000.
-fn Team.new(files: [List<Case>], anas_days_off: List<Day> = [], hand_to: [HandTo?] = []) -> Team {
+// The census ends on day 1,000.
+fn Team.new(
+  files: [List<Case>],
+  anas_days_off: List<Day> = [],
+  hand_to: [HandTo?] = [],
+  lease_days: LeaseDays = 2,
+) -> Team {
   workers = [ana, ben].map(id => Worker {
     name: "",
     languages: ["English"],
@@ -21,7 +26,7 @@ fn Team.new(files: [List<Case>], anas_days_off: List<Day> = [], hand_to: [HandTo
   var buildings = files.map(file => Building { neighborhood: none, cases: file })
   for id, asked in hand_to { buildings[id].hand_to = asked }
   Team {
-    office: Office(workers, buildings, 2, 1000),
+    office: Office(workers, buildings, lease_days, 1000),
     tablets: [Tablet(ana, workers[ana]), Tablet(ben, workers[ben])],
   }
 }
@@ -356,4 +361,63 @@ test "a handed building is still recalled for a booking" {
   expect team.night([ana, ben], [request(at(0), 2, time(4, 10))])
     .has(:moved(:recall(0, ana, :appointment)))
   expect team.night([ana, ben]).last() == :moved(:assign(0, ben))
+}
+
+fn recall_for_ben(building: BuildingId) -> List<Event> {
+  [:moved(:recall(building, ana, :request)), :replied(building, ben, :waiting)]
+}
+
+test "another worker's building is recalled, and handed over with its visits after the release" {
+  var team = Team([plain_file(2)], hand_to: [to(ben, 2)])
+  _ = team.night([ana])
+  knock = team.tablets[ana].record(at(0), 1, :nobody_home)
+  expect team.night([ana, ben]) == recall_for_ben(0)
+  expect team.tablets[ana].active_list(2) == [] and team.tablets[ben].active_list(2) == []
+
+  expect team.night([ana, ben])
+    == [:returned(Return { building: 0, worker: ana, cause: :released }), :replied(0, ben, :handed)]
+  expect team.tablets[ben].case(at(0)).visits == [knock]
+}
+
+test "a silent holder's building is only handed over once its lease has expired" {
+  var team = Team([plain_file(1)], hand_to: [to(ben, 2)])
+  _ = team.night([ana])
+  expect team.night([ben]) == recall_for_ben(0)
+  expect team.tablets[ana].active_list(2) == [at(0)] and team.tablets[ben].active_list(2) == []
+  expect team.night([ben])
+    == [:returned(Return { building: 0, worker: ana, cause: :expired }), :replied(0, ben, :handed)]
+}
+
+test "the holder carries on while the named worker is silent, or there's an appointment that day" {
+  (file, online): (List<Case>, List<WorkerId>) =
+    each((plain_file(1), [ana]), (booked_file(time(2, 10)), [ana, ben]))
+  var team = Team([file], hand_to: [to(ben, 2)])
+  _ = team.night([ana])
+  expect team.night(online) == [:replied(0, ben, :waiting)]
+  expect team.tablets[ana].route(2) == [at(0)]
+  expect team.night([ana, ben]) == recall_for_ben(0)
+}
+
+test "no more is recalled for a worker than they have room for" {
+  files = [plain_file(10), plain_file(6), plain_file(4), plain_file(1)]
+  var team = Team(files, hand_to: [to(ben, 1), to(ben, 2), to(ben, 2), to(ben, 2)])
+  expect team.night([ana, ben])[0] == :replied(0, ben, :handed)
+  expect team.night([ana, ben])[..5]
+    == recall_for_ben(1) + recall_for_ben(2) + [Event.replied(3, ben, :waiting)]
+}
+
+test "having no working days left outranks a request as the reason for a recall" {
+  var team = Team([plain_file(1)], List.filled_by(999, at => at + 2), hand_to: [to(ben, 2)])
+  _ = team.night([ana])
+  expect team.night([ana, ben])
+    == [:moved(:recall(0, ana, :no_working_days)), :replied(0, ben, :waiting)]
+}
+
+test "a building that's being recalled from the named worker goes straight back to them" {
+  var team = Team([plain_file(3), plain_file(3)], hand_to: [none, to(ana, 3)], lease_days: 7)
+  _ = team.night([ana])
+  expect team.night([ben]) == [:moved(:recall(1, ana, :overloaded))]
+  expect team.night([ana]) == [:replied(1, ana, :handed)]
+  expect team.tablets[ana].lease.buildings == [0, 1]
+  expect team.night([ana]) == []
 }

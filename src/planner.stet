@@ -18,8 +18,8 @@ pub type Obstacle = language | too_large | appointments | unavailable
 
 // Why a building is taken from a tablet. `language` is that its worker can't interview anyone left,
 // and `room` that it's dormant and in another building's way. `appointment` is the help line's: its
-// worker can't keep one that has just been booked.
-pub type Reason = overloaded | no_working_days | language | finished | room | appointment
+// worker can't keep one that has just been booked. `request` is a supervisor's, for another worker.
+pub type Reason = overloaded | no_working_days | language | finished | room | appointment | request
 
 pub type Move =
   | assign(building: BuildingId, worker: WorkerId)

@@ -204,6 +204,7 @@ table reason_text(reason: Reason) -> Str? {
   :language        => "who can't interview those left"
   :room            => "who needs the room before its appointments"
   :appointment     => "who can't keep its new appointment"
+  :request         => "at a supervisor's request"
   :finished        => none
 }
 

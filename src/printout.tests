@@ -287,6 +287,7 @@ test "each of the night's events is printed, unless it's routine" {
     :moved(:recall(0, 0, :finished)),
     :moved(:recall(0, 0, :language)),
     :moved(:recall(0, 0, :room)),
+    :moved(:recall(0, 0, :request)),
     :moved(:wait(0, :unavailable)),
     :moved(:wait(0, :language)),
     :moved(:wait(0, :too_large)),
@@ -303,6 +304,7 @@ test "each of the night's events is printed, unless it's routine" {
       Waiting: 1 Elm St, for Ana
       Recalled: 1 Elm St, from Ana, who can't interview those left
       Recalled: 1 Elm St, from Ana, who needs the room before its appointments
+      Recalled: 1 Elm St, from Ana, at a supervisor's request
       Waiting: 1 Elm St, as no worker speaks its languages
       Waiting: 1 Elm St, as it's over the capacity of all who could interview there
       Waiting: 1 Elm St, as nobody can keep all its appointments

@@ -16,18 +16,34 @@ fn Office.take_hand_tos(edit self, sites: [Site]) -> List<Event> {
   if @earmarks.all(earmark => earmark.awaits(today) is none) { return [] }
   var holdings = List.filled_by(@workers.size, id => @ledger.held_by(id))
   var events = List<Event>()
+
+  // For each worker, the open addresses so far that wait for them on nobody's list.
+  var queued = List.filled(@workers.size, Int(0))
   for building in 0..@buildings.size {
     worker = @earmarks[building].awaits(today) else continue
     reply = @reply_to(building, worker, holdings[worker], sites)
-    if reply is :handed and @ledger.custody[building] is :free {
-      @ledger.assign(building, worker)
-      holdings[worker].push(building)
-    }
-
     match reply {
-      :handed => @earmarks[building] = :handed(worker)
+      :handed => {
+        if @ledger.custody[building] is not :held(_) {
+          @ledger.assign(building, worker)
+          holdings[worker].push(building)
+        }
+
+        @earmarks[building] = :handed(worker)
+      }
       :dropped(_) => @earmarks[building] = :unmarked
-      :waiting => {}
+      :waiting => {
+        if @ledger.custody[building] is :held(holder)
+            and @can_recall_for(building, worker, holdings[worker], queued[worker], sites) {
+          @ledger.recall(building)
+          events.push(@recall_notice(building, holder, :request))
+          holdings[holder] = @ledger.held_by(holder)
+        }
+
+        if @ledger.custody[building] is not :held(_) {
+          queued[worker] += sites[building].needs.open()
+        }
+      }
     }
 
     events.push(:replied(building, worker, reply))
@@ -56,7 +72,7 @@ fn Office.reply_to(
   }
 
   if @is_able(id, held, building, needs.bookings, sites) {
-    return if custody is :free { :handed } else { :waiting }
+    return if custody.is_clear_for(id) { :handed } else { :waiting }
   }
 
   // Nobody is working there, so it only waits for room that can come, and if no appointment is
@@ -68,4 +84,23 @@ fn Office.reply_to(
   }
 
   :waiting
+}
+
+// A recall stops the work there, so it's only made if the worker could take over tomorrow, and no
+// household expects a visit today.
+fn Office.can_recall_for(
+  self,
+  building: BuildingId,
+  id: WorkerId,
+  held: [BuildingId],
+  queued: Int,
+  sites: [Site],
+) -> Bool {
+  (worker, needs) = (@workers[id], sites[building].needs)
+  @ledger.can_recall()
+    and @in_touch.has(id)
+    and worker.last_working_day(@ledger.last_day) > @ledger.today
+    and needs.first_appointment_day() != @ledger.today
+    and @is_able(id, held, building, needs.bookings, sites)
+    and held.sum(other => sites[other].needs.open()) + queued + needs.open() <= worker.capacity
 }
