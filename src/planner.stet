@@ -243,6 +243,12 @@ pub fn plan(
   }
 
   // A building that waits for a named worker goes to nobody else.
+  for building in 0..sites.size {
+    if earmarks[building].awaits(ledger.today) is some(worker) {
+      planner.keep_room(building, worker)
+    }
+  }
+
   unplaced.retain(building => earmarks[building].awaits(ledger.today) is none)
 
   // At each priority, the earliest appointments go first, and then the largest buildings.
@@ -362,17 +368,38 @@ fn Planner.place(edit self, building: BuildingId) {
 fn Planner.make_room_for(edit self, building: BuildingId) -> Bool {
   needs = @sites[building].needs
   if priority_of(needs, @ledger) is :appointment_later { return false }
-  for id, workload in @workloads {
-    capacity = workload.worker.capacity
-    shortfall = workload.open + needs.open() - capacity
-    if @dormant[id] + needs.open() <= capacity or shortfall > @dormant[id] { continue }
-    if @saving_room.has(id) or obstacle_for(workload, needs) != :unavailable { continue }
-    @room_wanted[id] = shortfall
+  for id in 0..@workloads.size {
+    @room_wanted[id] = @dormant_in_way(id, needs) else continue
     _ = @saving_room.add(id)
     return true
   }
 
   false
+}
+
+// How many of the worker's dormant addresses have to go, if they're all that's in the way.
+fn Planner.dormant_in_way(self, id: WorkerId, needs: Needs) -> Int? {
+  workload = @workloads[id]
+  capacity = workload.worker.capacity
+  shortfall = workload.open + needs.open() - capacity
+  if @dormant[id] + needs.open() <= capacity or shortfall > @dormant[id] { return none }
+  if @saving_room.has(id) or obstacle_for(workload, needs) != :unavailable { return none }
+  shortfall
+}
+
+// Without this, other buildings could fill the named worker's tablet each night, and the request
+// would wait for ever.
+fn Planner.keep_room(edit self, building: BuildingId, worker: WorkerId) {
+  if not @can_take_over(worker) { return }
+  needs = @sites[building].needs
+  obstacle = obstacle_for(@workloads[worker], needs) else {
+    @set_aside(building, worker)
+    return
+  }
+
+  if obstacle is not :unavailable { return }
+  if @dormant_in_way(worker, needs) is some(shortfall) { @room_wanted[worker] = shortfall }
+  _ = @saving_room.add(worker)
 }
 
 // Without this, smaller buildings could fill each gap until the appointment had passed.

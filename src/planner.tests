@@ -204,3 +204,33 @@ test "a handed building that's dormant still makes room" {
   expect plan(ledger, workers, sites, Set.of([0]), [:handed(0), :unmarked])
     == [:wait(1, :unavailable), :recall(0, 0, :room)]
 }
+
+// Worker 0 has room for four addresses, holds the first building, and has been asked to take the
+// second.
+fn plan_with_request(sites: [Site], last_day: Day = 30) -> List<Move> {
+  workers = [worker(4, 1)]
+  var ledger = ledger_for(workers, sites, last_day), marks = unmarked(sites)
+  ledger.assign(0, 0)
+  marks[1] = :requested(earmarks.HandTo { day: 1, worker: 0 })
+  plan(ledger, workers, sites, Set.of([0]), marks)
+}
+
+test "room is kept for a building whose request waits, and the rest of the tablet is filled" {
+  expect plan_with_request([site(1), site(2), site(1), site(1)])
+    == [:assign(2, 0), :wait(3, :unavailable)]
+}
+
+test "room is saved up for a requested building, but a near appointment still gets in" {
+  expect plan_with_request([site(2), site(3), site(1), booked_site(2, 10)])
+    == [:assign(3, 0), :wait(2, :unavailable)]
+}
+
+test "no room is kept for a requested building that could never fit, or on the last day" {
+  (size, last_day) = each((5, 30), (2, 1), (3, 1))
+  expect plan_with_request([site(2), site(size), site(1)], last_day) == [:assign(2, 0)]
+}
+
+test "dormant buildings make way for a requested one" {
+  expect plan_with_request([booked_site(30, 10), site(4)]) == [:recall(0, 0, :room)]
+  expect plan_with_request([booked_site(30, 10), site(3)]) == []
+}
