@@ -9,7 +9,7 @@ import ./scenario { Scenario }
 import ./simulation { DayLog, Simulation }
 import ./towns {
   addresses_of, could_keep, hurried_town, invent_town, max_visits, rough_town, with_calls,
-  without_impossible,
+  with_requests, without_impossible,
 }
 
 // `town` has only the appointments that stand.
@@ -186,7 +186,7 @@ fn run_checked(town: Scenario) -> List<Event> {
 
 test "calls are judged as the model does, and hold whatever the network does" (seed: Int) {
   town = each(rough_town(seed), hurried_town(seed), invent_town(seed, Faults {}, 100))
-  _ = run_checked(with_calls(town))
+  _ = run_checked(with_calls(each(town, with_requests(town))))
 }
 
 test "the towns that ring have every outcome of a call" {

@@ -2,7 +2,7 @@
 // scenario and the visits that were really made.
 import ./cases { Appointment, Case }
 import ./towns {
-  addresses_of, booked_up_town, hurried_town, invent_town, max_visits, rough_town,
+  addresses_of, booked_up_town, hurried_town, invent_town, max_visits, rough_town, with_requests,
   without_impossible,
 }
 import ./workers { Needs, Worker, Workload }
@@ -158,6 +158,10 @@ test "the rules hold when time is short and workers leave" {
   _ = run_checked(hurried_town(each(0..500)))
 }
 
+test "the rules hold whatever supervisors ask for" (seed: Int) {
+  _ = run_checked(with_requests(each(rough_town(seed), hurried_town(seed), booked_up_town(seed))))
+}
+
 test "the invented towns have releases, expiries, late records and conflicts" {
   var events = List<Event>()
   for seed in 0..200 { events.append(run_checked(rough_town(seed)).events) }
@@ -180,7 +184,7 @@ test "on a perfect network nobody is interviewed twice" (seed: Int) {
 }
 
 test "given time, every address that a worker can interview is settled" (seed: Int) {
-  var town = rough_town(seed)
+  var town = each(rough_town(seed), with_requests(rough_town(seed)))
   town.last_day = 400
   town.lease_days += 6
   for edit worker in town.workers { worker.capacity = max(worker.capacity, 4) }

@@ -3,6 +3,7 @@
 import random { Rng }
 import time
 import ./cases { Address, Appointment, Call, Case, Purpose }
+import ./earmarks { HandTo }
 import ./households { Household }
 import ./network { Coverage, Faults }
 import ./office { Building }
@@ -117,6 +118,19 @@ pub fn with_calls(take town: Scenario) -> Scenario {
       purpose: Purpose = if is_answer { :answer(rng.between(1, 2)) } else { :appointment(asked) }
       town.calls.push(Call { address, day, purpose })
     }
+  }
+
+  town
+}
+
+// Supervisors ask for buildings in the first eight days, with no thought of who could take them.
+pub fn with_requests(take town: Scenario) -> Scenario {
+  var rng = random.stream(town.seed, 5)
+  rate = rng.float()
+  for edit building in town.buildings {
+    day = rng.between(1, min(town.last_day, 8))
+    worker = rng.between(0, town.workers.size - 1)
+    if rng.chance(rate) { building.hand_to = HandTo { day, worker } }
   }
 
   town

@@ -1,0 +1,211 @@
+// Whole censuses with supervisors' requests, beside a slow model of NOTES.md's rule for them. The
+// model keeps its own record of who has what, from the events. It only asks the office for its
+// files, and for the dates of the tablets' reports.
+import ./cases { Case, Day, WorkerId }
+import ./earmarks { Hindrance, Reply }
+import ./ledger { Contact }
+import ./network { Faults }
+import ./office { Event, Office }
+import ./scenario { Scenario }
+import ./simulation { DayLog, Simulation }
+import ./towns {
+  booked_up_town, could_keep, hurried_town, invent_town, rough_town, with_calls, with_requests,
+}
+
+type Place = office | holder(WorkerId) | leaving(WorkerId)
+type Stage = pending | staying | over
+
+type Model { town: Scenario, places: List<Place>, stages: List<Stage>, contacts: List<Contact> }
+
+fn Model.works_from(self, id: WorkerId, first: Day) -> Bool {
+  for day in first..=@town.last_day {
+    if not @town.workers[id].days_off.has(day) { return true }
+  }
+
+  false
+}
+
+// The building's open addresses, each with its coming appointment.
+fn open_at(office: Office, building: Size) -> List<Case> {
+  office.buildings[building].cases
+    .filter(case => case.is_open())
+    .map(case => Case(case.language, case.upcoming_appointment(office.ledger.today), 1))
+}
+
+// What the office should say of the request. `queued` addresses already wait for its worker.
+fn Model.events(self, office: Office, building: Size, id: WorkerId, queued: Int) -> List<Event> {
+  (worker, today, place) = (@town.workers[id], office.ledger.today, @places[building])
+  here = open_at(office, building)
+  var load = copy here
+  for other, where_it_is in @places {
+    if other != building and where_it_is == :holder(id) { load.append(open_at(office, other)) }
+  }
+
+  heard = office.ledger.contacts[id].heard
+  is_reachable = heard > @contacts[id].heard and heard + @town.lease_days > today
+  is_able = load.size <= worker.capacity and could_keep(worker, load)
+  first_booked = here.filter_map(case => case.prebooked?.day).min()
+  is_near = first_booked is some(day) and day - today <= @town.lease_days
+  reply: Reply = match place {
+    _ if not here.any(case => worker.languages.has(case.language)) => :dropped(:language)
+    _ if place != :holder(id) and not is_reachable => :waiting
+    _ if not @works_from(id, today) => :dropped(:no_working_days)
+    :holder(holder) => if holder == id { :handed } else { :waiting }
+    _ if is_able and (place == :office or place == :leaving(id)) => :handed
+    _ if not could_keep(worker, load) => :dropped(:appointments)
+    _ if not is_able and (here.size > worker.capacity or is_near) => :dropped(:room)
+    else => :waiting
+  }
+
+  replied = Event.replied(building, id, reply)
+  :holder(holder) = place else return [replied]
+  is_recalled = holder != id
+    and reply == :waiting
+    and is_reachable
+    and is_able
+    and @works_from(id, today + 1)
+    and load.size + queued <= worker.capacity
+    and first_booked != today
+  if not is_recalled { return [replied] }
+  has_left = not @works_from(holder, today)
+  [:moved(:recall(building, holder, if has_left { :no_working_days } else { :request })), replied]
+}
+
+fn Model.is_waiting(self, building: Size, today: Day) -> Bool {
+  @stages[building] is :pending
+    and @town.buildings[building].hand_to is some(asked)
+    and asked.day <= today
+}
+
+fn Model.take_away(edit self, building: Size, place: Place) {
+  @places[building] = place
+  if @stages[building] is :staying { @stages[building] = :over }
+}
+
+// This checks rules 12 and 13 too.
+fn Model.follow(edit self, event: Event, today: Day) {
+  match event {
+    :returned(back) => @take_away(back.building, :office)
+    :moved(:recall(building, holder, reason)) => {
+      if reason is :overloaded {
+        expect @stages[building] is not :staying and not @is_waiting(building, today)
+      }
+
+      @take_away(building, :leaving(holder))
+    }
+    :moved(:assign(building, worker)) => {
+      expect not @is_waiting(building, today)
+      @places[building] = :holder(worker)
+    }
+    :moved(:wait(building, _)) => expect not @is_waiting(building, today)
+    :replied(building, worker, :handed) => {
+      @places[building] = :holder(worker)
+      @stages[building] = :staying
+    }
+    :replied(building, _, :dropped(_)) => @stages[building] = :over
+    :replied(_, _, :waiting) | :late(_) | :conflict(_) | :called(_, _) => {}
+  }
+}
+
+// The requests come in the scenario's order, after the calls and before anything that's planned.
+fn Model.check_day(edit self, office: Office, log: DayLog) {
+  var at = 0
+  if log.events.find_last_where(event => event is not :moved(_) | :replied(_, _, _)) is some(last) {
+    is_for_call = log.events[last] is :called(address, :booked(_))
+      and log.events.get(last + 1) is some(:moved(:recall(building, holder, reason)))
+      and building == address.building
+      and reason is :appointment | :no_working_days
+    at = last + if is_for_call { 2 } else { 1 }
+  }
+
+  for event in log.events[..at] { @follow(event, log.day) }
+  var queued = List.filled(@town.workers.size, Int(0))
+  for building in 0..@places.size {
+    if not @is_waiting(building, log.day) { continue }
+    id = @town.buildings[building].hand_to?.worker else panic("it's waiting")
+    expected = @events(office, building, id, queued[id])
+    expect log.events[at..].first_items(expected.size) == expected
+    for event in expected { @follow(event, log.day) }
+    at += expected.size
+    if @stages[building] is :pending and @places[building] is not :holder(_) {
+      queued[id] += open_at(office, building).size
+    }
+  }
+
+  for event in log.events[at..] {
+    expect event is :moved(move) and move is not :recall(_, _, :request)
+    @follow(event, log.day)
+  }
+
+  @contacts = office.ledger.contacts
+}
+
+// Each building that's handed over is in that day's orders, which a perfect network delivers.
+fn check_delivery(run: Simulation, log: DayLog) {
+  for event in log.events {
+    :replied(building, id, :handed) = event else continue
+    is_recalled = log.events.has(:moved(:recall(building, id, :room)))
+    expect run.stations[id].tablet.lease.buildings.has(building) != is_recalled
+  }
+}
+
+fn run_checked(town: Scenario) -> List<Event> {
+  var run = Simulation(town), events = List<Event>()
+  var model = Model {
+    town,
+    places: town.buildings.map(_ => Place.office),
+    stages: town.buildings.map(_ => Stage.pending),
+    contacts: run.office.ledger.contacts,
+  }
+
+  while not run.is_over() {
+    log = run.run_day()
+    model.check_day(run.office, log)
+    if town.faults == (Faults {}) and town.coverage.all(one => one.online_percent == 100) {
+      check_delivery(run, log)
+    }
+
+    events.extend(log.events)
+  }
+
+  events
+}
+
+test "requests are taken as the model does, whatever the network does" (seed: Int) {
+  town = each(
+    rough_town(seed),
+    hurried_town(seed),
+    booked_up_town(seed),
+    invent_town(seed, Faults {}, 100),
+  )
+  _ = run_checked(with_requests(each(town, with_calls(town))))
+}
+
+test "the towns with requests have every reply" {
+  var events = List<Event>()
+  for seed in 0..500 {
+    for town in [rough_town(seed), with_calls(hurried_town(seed))] {
+      events.append(run_checked(with_requests(town)))
+    }
+  }
+
+  replies = events.filter_map(event => if event is :replied(_, _, reply) { reply } else { none })
+  expect replies.count(reply => reply is :handed) > 500
+  expect replies.count(reply => reply is :waiting) > 500
+  for why in Hindrance.all { expect replies.count(reply => reply == :dropped(why)) > 10 }
+  expect events.count(event => event is :moved(:recall(_, _, :request))) > 50
+}
+
+test "a request has no effect before its date" (seed: Int) {
+  plain = with_calls(rough_town(seed))
+  var town = with_requests(plain)
+  for edit building in town.buildings {
+    if edit building.hand_to is some(asked) { asked.day += 4 }
+  }
+
+  first = town.buildings.filter_map(building => building.hand_to?.day).min() else town.last_day
+  var run = Simulation(town), plain_run = Simulation(plain)
+  for _ in 1..first {
+    expect run.run_day() == plain_run.run_day() and run.is_over() == plain_run.is_over()
+  }
+}
