@@ -11,22 +11,33 @@ fn end_earmarks(edit earmarks: List<Earmark>, ledger: Ledger) {
   }
 }
 
+// A worker's work, as the morning's requests so far have left it.
+data Load {
+  held: List<BuildingId>,
+  room: Int,  // For more open addresses. It spares a full tablet the adding up for each request.
+  queued: Int = 0,  // The open addresses that wait for this worker on nobody's list.
+}
+
+fn Office.load(self, worker: WorkerId, sites: [Site]) -> Load {
+  held = @ledger.held_by(worker)
+  room = @workers[worker].capacity - held.sum(building => sites[building].needs.open())
+  Load { held, room }
+}
+
 fn Office.take_hand_tos(edit self, sites: [Site]) -> List<Event> {
   today = @ledger.today
   if @earmarks.all(earmark => earmark.awaits(today) is none) { return [] }
-  var holdings = List.filled_by(@workers.size, id => @ledger.held_by(id))
-  var events = List<Event>()
-
-  // For each worker, the open addresses so far that wait for them on nobody's list.
-  var queued = List.filled(@workers.size, Int(0))
+  var loads = List.filled_by(@workers.size, id => @load(id, sites)), events = List<Event>()
   for building in 0..@buildings.size {
     worker = @earmarks[building].awaits(today) else continue
-    reply = @reply_to(building, worker, holdings[worker], sites)
+    open = sites[building].needs.open()
+    reply = @reply_to(building, worker, loads[worker], sites)
     match reply {
       :handed => {
         if @ledger.custody[building] is not :held(_) {
           @ledger.assign(building, worker)
-          holdings[worker].push(building)
+          loads[worker].held.push(building)
+          loads[worker].room -= open
         }
 
         @earmarks[building] = :handed(worker)
@@ -34,15 +45,14 @@ fn Office.take_hand_tos(edit self, sites: [Site]) -> List<Event> {
       :dropped(_) => @earmarks[building] = :unmarked
       :waiting => {
         if @ledger.custody[building] is :held(holder)
-            and @can_recall_for(building, worker, holdings[worker], queued[worker], sites) {
+            and @can_recall_for(building, worker, loads[worker], sites) {
           @ledger.recall(building)
+          loads[holder].held.retain(other => other != building)
+          loads[holder].room += open
           events.push(@recall_notice(building, holder, :request))
-          holdings[holder] = @ledger.held_by(holder)
         }
 
-        if @ledger.custody[building] is not :held(_) {
-          queued[worker] += sites[building].needs.open()
-        }
+        if @ledger.custody[building] is not :held(_) { loads[worker].queued += open }
       }
     }
 
@@ -52,14 +62,7 @@ fn Office.take_hand_tos(edit self, sites: [Site]) -> List<Event> {
   events
 }
 
-// `held` has the buildings that the worker holds.
-fn Office.reply_to(
-  self,
-  building: BuildingId,
-  id: WorkerId,
-  held: [BuildingId],
-  sites: [Site],
-) -> Reply {
+fn Office.reply_to(self, building: BuildingId, id: WorkerId, load: Load, sites: [Site]) -> Reply {
   (worker, needs, custody) = (@workers[id], sites[building].needs, @ledger.custody[building])
   if needs.spoken_by(worker) == 0 { return :dropped(:language) }
   is_reachable = @in_touch.has(id) and @ledger.has_current_lease(id)
@@ -71,19 +74,18 @@ fn Office.reply_to(
     return if holder == id { :handed } else { :waiting }
   }
 
-  if @is_able(id, held, building, needs.bookings, sites) {
+  if needs.open() <= load.room and @is_able(id, load.held, building, needs.bookings, sites) {
     return if custody.is_clear_for(id) { :handed } else { :waiting }
   }
 
-  // Nobody is working there, so it only waits for room that can come, and if no appointment is
-  // near.
-  diary = held.flat_map(other => sites[other].needs.bookings)
-  if not worker.can_keep_beside(diary, needs.bookings) { return :dropped(:appointments) }
-  if needs.open() > worker.capacity or has_near_appointment(needs, @ledger) {
-    return :dropped(:room)
+  // Nobody is working there, so it only waits for room that can come, with no appointment near.
+  if not needs.bookings.is_empty() {
+    diary = load.held.flat_map(other => sites[other].needs.bookings)
+    if not worker.can_keep_beside(diary, needs.bookings) { return :dropped(:appointments) }
   }
 
-  :waiting
+  can_wait = needs.open() <= worker.capacity and not has_near_appointment(needs, @ledger)
+  if can_wait { :waiting } else { :dropped(:room) }
 }
 
 // A recall stops the work there, so it's only made if the worker could take over tomorrow, and no
@@ -92,15 +94,14 @@ fn Office.can_recall_for(
   self,
   building: BuildingId,
   id: WorkerId,
-  held: [BuildingId],
-  queued: Int,
+  load: Load,
   sites: [Site],
 ) -> Bool {
-  (worker, needs) = (@workers[id], sites[building].needs)
+  needs = sites[building].needs
   @ledger.can_recall()
     and @in_touch.has(id)
-    and worker.last_working_day(@ledger.last_day) > @ledger.today
+    and @workers[id].last_working_day(@ledger.last_day) > @ledger.today
     and needs.first_appointment_day() != @ledger.today
-    and @is_able(id, held, building, needs.bookings, sites)
-    and held.sum(other => sites[other].needs.open()) + queued + needs.open() <= worker.capacity
+    and load.queued + needs.open() <= load.room
+    and @is_able(id, load.held, building, needs.bookings, sites)
 }

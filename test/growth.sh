@@ -5,17 +5,21 @@ set -eu
 
 # Arguments: a name, the workers, their other fields, the buildings, the units in each, whether each
 # address has an appointment (1) or phones on the first day for one (2), and how many households
-# should be counted in the 91 days.
+# should be counted in the 91 days. A last one, if any, is the date on which a supervisor hands every
+# building to W0.
 try() {
-  awk -v workers="$2" -v fields="$3" -v buildings="$4" -v units="$5" -v is_booked="$6" 'BEGIN {
+  awk -v workers="$2" -v fields="$3" -v buildings="$4" -v units="$5" -v is_booked="$6" \
+    -v hand_on="${8-}" -v capacity="$capacity" 'BEGIN {
     print "{\"first_day\": \"2027-04-01\", \"last_day\": \"2027-06-30\", \"workers\": ["
     for (w = 0; w < workers; w++) {
-      printf "%s{\"name\": \"W%d\", \"languages\": [\"English\"], \"capacity\": 1000000, %s}\n",
-        (w ? "," : ""), w, fields
+      printf "%s{\"name\": \"W%d\", \"languages\": [\"English\"], \"capacity\": %d, %s}\n",
+        (w ? "," : ""), w, capacity, fields
     }
     print "], \"buildings\": ["
     for (b = 0; b < buildings; b++) {
-      printf "%s{\"name\": \"B%d\", \"addresses\": [", (b ? "," : ""), b
+      printf "%s{\"name\": \"B%d\", ", (b ? "," : ""), b
+      if (hand_on) printf "\"hand_to\": {\"date\": \"%s\", \"worker\": \"W0\"}, ", hand_on
+      printf "\"addresses\": ["
       for (u = 0; u < units; u++) {
         printf "%s{\"unit\": \"%d\", \"language\": \"English\", \"home_percent\": 100", (u ? "," : ""), u
         if (is_booked) {
@@ -40,6 +44,7 @@ try() {
 }
 
 failed=0
+capacity=1000000
 try "long diaries" 10 '"visits_per_day": 10' 5000 1 1 5000
 try "buildings full of appointments" 10 '"visits_per_day": 10' 100 50 1 5000
 try "long lists" 2 '"visits_per_day": 1' 16000 1 0 182
@@ -49,4 +54,9 @@ try "towers" 4 '"visits_per_day": 100' 4 8000 0 32000
 try "a tower of appointments, half of them impossible" 1 '"visits_per_day": 100, "last_hour": 13' \
   1 810 1 810
 try "a morning of calls to a tower" 1 '"visits_per_day": 100' 1 4000 2 4000
+try "a long list that's handed over" 2 '"visits_per_day": 1' 16000 1 0 91 2027-04-01
+try "a long list that's recalled for a request" 2 '"visits_per_day": 1' 16000 1 0 92 2027-04-02
+try "a long diary that's handed over" 1 '"visits_per_day": 10' 810 1 1 810 2027-04-01
+capacity=12000
+try "a long wait for room" 1 '"visits_per_day": 1' 24000 1 0 91 2027-04-01
 exit "$failed"

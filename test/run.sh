@@ -123,3 +123,32 @@ awk '
     }
   }
 ' out
+
+# The city again, where a supervisor asks for every building in the first four weeks. Each request
+# has one reply a day until it's settled. No building is assigned while its request waits, or recalled
+# for overload while it stays, and no tablet is over capacity.
+awk '/"addresses"/ {
+  asked = sprintf("{\"date\": \"2027-04-%02d\", \"worker\": \"W%d\"}", 1 + NR % 28, NR * 7 % 100)
+  sub(/"addresses"/, "\"hand_to\": " asked ", &")
+} { print }' city.json > requests.json
+timeout 60 "$PROGRAM" requests.json > out
+awk '
+  function fail(why) { print why " on " date ": " $0; exit 1 }
+  FILENAME == "requests.json" {
+    if (split($0, field, "\"") > 19 && field[10] == "hand_to") due[field[4] ","] = field[14]
+    next
+  }
+  /^Day / {
+    date = $3
+    for (building in due) if (due[building] <= date) unanswered++
+  }
+  /^  (Handed|Not handed): |^  Waiting: .*, for / { unanswered-- }
+  /^  Lacking / && unanswered { fail("not one reply for each request") }
+  /^  W[0-9]+ / && $4 > 60 { fail("over capacity") }
+  /^  Assigned: / && ($2 in due) && due[$2] <= date { fail("assigned while its request waits") }
+  /^  Handed: / { delete due[$2]; staying[$2]; handed++ }
+  /^  Not handed: / { delete due[$3] }
+  /^  Recalled: .* overloaded$/ && ($2 in staying) { fail("recalled for overload") }
+  /^  (Recalled|Expired): / { delete staying[$2] }
+  END { if (handed < 4000) { print "only " handed " buildings were handed over"; exit 1 } }
+' requests.json out
