@@ -12,7 +12,7 @@ fn Office.take_calls(edit self, calls: [Call], edit sites: List<Site>) -> List<E
   claim @has_sites(sites)
   claim every call in calls { is_taken(@buildings, call, @ledger.today) }
   claim adds_only_calls(@buildings, old @buildings) and only_recalls(@ledger, old @ledger)
-  claim every event in result { event is not :returned(_) }
+  claim every event in result { is_about_a_call(event) }
 
   if calls.is_empty() { return [] }
   var holdings = List.filled_by(@workers.size, id => @ledger.held_by(id))
@@ -45,7 +45,7 @@ fn Office.take_answer(edit self, address: Address, residents: Size) -> List<Even
     outcome: :answered(residents),
   })
 
-  claim every event in result { event is not :returned(_) }
+  claim every event in result { is_about_a_call(event) }
 
   edit case = @buildings[address.building].cases[address.unit]
   had_conflict = case.has_conflict()
@@ -92,7 +92,7 @@ fn Office.take_request(
     }
   }
 
-  claim every event in result { event is not :returned(_) }
+  claim every event in result { is_about_a_call(event) }
 
   outcome = outcome_of(verdict, asked)
   edit case = @buildings[address.building].cases[address.unit]

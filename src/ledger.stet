@@ -83,6 +83,10 @@ pub spec fn Ledger.holds(self, worker: Int, building: Int) -> Bool {
   0 <= building < @custody.size and @custody[building] is :held(holder) and holder == worker
 }
 
+pub spec fn Ledger.is_leased(self, worker: Int) -> Bool {
+  0 <= worker < @contacts.size and @contacts[worker].expires >= @today
+}
+
 pub spec fn Ledger.is_free(self, building: Int) -> Bool {
   0 <= building < @custody.size and @custody[building] is :free
 }
@@ -139,6 +143,12 @@ pub fn Ledger.hear(edit self, worker: WorkerId, date: Day, following: Serial) {
 pub fn Ledger.start_day(edit self) -> List<Return> {
   claim @honors(old self) and @contacts == old @contacts and @today == old @today + 1
   claim every back in result { is_return(back, old self, self) }
+
+  // A building stays where it is or comes back, and one that's held only does so by expiry.
+  claim @custody.size == (old @custody).size and every id, earlier in old @custody {
+    @custody[id] == earlier
+      or (@custody[id] is :free and not (earlier is :held(worker) and @is_leased(worker)))
+  }
 
   @today += 1
   var freed = List<Return>()

@@ -1,6 +1,6 @@
 // The rules that the office follows. Each night it reads the reports that have come, starts the
 // new day, takes the morning's phone calls and supervisors' requests, and sends out orders.
-part helpline, requests, proofs/helpline, proofs/office
+part helpline, requests, proofs/helpline, proofs/office, proofs/requests
 
 import ./appointments { cancel_impossible, is_vetted }
 import ./cases {
@@ -8,7 +8,7 @@ import ./cases {
   Refusal, Visit, WorkerId, file_continues,
 }
 import ./earmarks { Earmark, HandTo, Reply }
-import ./ledger { Lease, LeaseDays, Ledger, Return }
+import ./ledger { Custody, Lease, LeaseDays, Ledger, Return }
 import ./messages { Files, Orders, Report }
 import ./planner {
   Move, Reason, Site, assigns, has_near_appointment, is_working, planned_amount, recalls, will_hold,
@@ -42,6 +42,7 @@ pub type Office {
   claim @ledger.contacts.size == @workers.size
   claim @ledger.custody.size == @buildings.size and all_continue(@buildings, @handed_over)
   claim are_within_limits(@workers, @buildings, @ledger)
+  claim @earmarks.size == @buildings.size
 
 // Each worker has room for all that they hold, and can keep all its appointments.
 spec fn are_within_limits(workers: [Worker], buildings: [Building], ledger: Ledger) -> Bool {
@@ -77,6 +78,10 @@ pub fn Office.new(
   last_day: Day,
 ) -> Office {
   claim are_vetted(result.buildings, booked, workers)
+  claim every id, building in booked {
+    result.earmarks[id]
+      == if building.hand_to is some(asked) { Earmark.requested(asked) } else { Earmark.unmarked }
+  }
 
   var buildings = copy booked
   for edit building in buildings { cancel_impossible(edit building.cases, workers) }
@@ -142,6 +147,7 @@ pub fn Office.receive(edit self, report: Report) -> List<Event> {
   }
 
   claim every event in result { event is :late(_) | :conflict(_) }
+  claim @earmarks == old @earmarks
   claim all_continue(@buildings, old @buildings)
   claim if are_filed_by_address(old @buildings) { are_filed_by_address(@buildings) }
   claim @ledger.honors(old @ledger) and @ledger.today == old @ledger.today
@@ -189,11 +195,13 @@ pub fn Office.start_day(edit self, calls: [Call] = []) -> List<Event> {
     is_on_file(@buildings, visit) == is_on_file(old @buildings, visit)
   }
 
-  // A building goes to a new worker with all that the office knows of it.
+  // A building goes to a new worker with all that the office knows of it. One that's handed back
+  // during its recall has no new worker.
   claim every id, building in @buildings {
     every worker: WorkerId {
       if @ledger.holds(worker, id) and not (old @ledger).holds(worker, id) {
         @handed_over[id].cases == building.cases
+          or ((old @ledger).custody[id].worker() == worker and is_handed_in(result, id, worker))
       }
     }
   }
@@ -204,6 +212,48 @@ pub fn Office.start_day(edit self, calls: [Call] = []) -> List<Event> {
       if @ledger.holds(worker, building) and not is_working(@workers, worker, @ledger) {
         @ledger.today >= @ledger.last_day and (old @ledger).holds(worker, building)
       }
+    }
+  }
+
+  // A request stands until the supervisor is told that it's handed over or dropped. From its date
+  // until then, nobody else gets the building.
+  claim every id, earmark in old @earmarks {
+    if earmark is :requested(asked) and not is_dropped_in(result, id) {
+      @earmarks[id]
+        == if is_handed_in(result, id, asked.worker) {
+          Earmark.handed(asked.worker)
+        } else {
+          earmark
+        }
+    }
+  }
+
+  claim every id, earmark in old @earmarks {
+    if earmark is :requested(asked)
+        and asked.day <= @ledger.today
+        and not is_dropped_in(result, id) {
+      (every worker: WorkerId {
+        if @ledger.holds(worker, id) { worker == asked.worker or (old @ledger).holds(worker, id) }
+      }) and every event in result { not (event is :moved(:assign(given, _)) and given == id) }
+    }
+  }
+
+  // A building stays marked as handed over until it's recalled or expires, and so long as it is, it
+  // isn't recalled for overload.
+  claim every id, earmark in old @earmarks {
+    if earmark is :handed(worker)
+        and (old @ledger).holds(worker, id)
+        and @ledger.is_leased(worker)
+        and @ledger.holds(worker, id) {
+      @earmarks[id] == earmark
+    }
+  }
+
+  claim every event in result {
+    if event is :moved(:recall(id, worker, :overloaded)) {
+      id < @earmarks.size
+        and (old @earmarks)[id] != :handed(worker)
+        and @earmarks[id] != :handed(worker)
     }
   }
 
@@ -245,6 +295,23 @@ pub fn Office.start_day(edit self, calls: [Call] = []) -> List<Event> {
 
   end_earmarks(edit @earmarks, @ledger)
   replies = @take_hand_tos(sites)
+  prove every id, building in @buildings {
+    @handed_over[id].cases == building.cases
+      or (@ledger.custody[id] is not :free and every worker: WorkerId {
+        if @ledger.holds(worker, id) and not (old @ledger).holds(worker, id) {
+          (old @ledger).custody[id].worker() == worker and is_handed_in(replies, id, worker)
+        }
+      })
+  }
+
+  prove every id, earmark in old @earmarks {
+    if earmark.awaits(@ledger.today) is some(asked) and not is_dropped_in(replies, id) {
+      (@earmarks[id] == earmark or @ledger.holds(asked, id)) and every worker: WorkerId {
+        if @ledger.holds(worker, id) { worker == asked or (old @ledger).holds(worker, id) }
+      }
+    }
+  }
+
   prove every id in 0..@workers.size {
     every demand: Demand {
       planned_amount(@ledger, sites, [], id, demand) <= held_amount(@buildings, @ledger, id, demand)
@@ -289,10 +356,18 @@ pub fn Office.start_day(edit self, calls: [Call] = []) -> List<Event> {
 
   @in_touch.clear()
 
-  unfinished.map(returned => Event.returned(returned))
+  spec told = replies
+  events = unfinished.map(returned => Event.returned(returned))
     + called
     + replies
     + moves.map(move => Event.moved(move))
+  prove every id in 0..@buildings.size {
+    is_dropped_in(events, id) == is_dropped_in(told, id) and every worker: WorkerId {
+      is_handed_in(events, id, worker) == is_handed_in(told, id, worker)
+    }
+  }
+
+  events
 }
 
 // Having no working days left outranks any other reason.
@@ -325,7 +400,7 @@ fn carry_out(edit ledger: Ledger, move: Move) {
 // Returns none for a tablet that has been silent for so long that a lease would be no use to it.
 pub fn Office.orders(edit self, worker: WorkerId) -> Orders? {
   claim @ledger.honors(old @ledger) and @ledger.contacts == old @ledger.contacts
-  claim @ledger.today == old @ledger.today
+  claim @ledger.today == old @ledger.today and @earmarks == old @earmarks
   claim if result is some(orders) {
     orders.lease.worker == worker
       and @ledger.backs(orders.lease)

@@ -59,6 +59,7 @@ type Planner {
     (@ledger.today <= last) == is_working(@workers, id, @ledger)
   }
   claim assigns_to_working(@ledger, @workers, @moves)
+  claim spares_handed(@earmarks, @moves)
   claim every pair in @loaded {
     @ledger.today >= @ledger.last_day or is_working(@workers, pair.1, @ledger)
   }
@@ -71,6 +72,15 @@ pub spec fn is_working(workers: [Worker], id: Int, ledger: Ledger) -> Bool {
 spec fn assigns_to_working(ledger: Ledger, workers: [Worker], moves: [Move]) -> Bool {
   every move in moves {
     if move is :assign(_, worker) { is_working(workers, worker, ledger) }
+  }
+}
+
+// No building is recalled for overload once it's handed over.
+pub spec fn spares_handed(earmarks: [Earmark], moves: [Move]) -> Bool {
+  every move in moves {
+    if move is :recall(building, _, :overloaded) {
+      building < earmarks.size and earmarks[building] is not :handed(_)
+    }
   }
 }
 
@@ -168,6 +178,12 @@ pub fn plan(
   claim is_workable(ledger, workers, sites, result)
   claim are_allowed(ledger, result)
 
+  // The supervisor's requests are respected.
+  claim spares_handed(earmarks, result)
+  claim every building, earmark in earmarks {
+    if earmark is :requested(asked) and asked.day <= ledger.today { not assigns(result, building) }
+  }
+
   // A worker with no working day left gets no building, and keeps none before the last day.
   claim assigns_to_working(ledger, workers, result)
   claim every building in 0..sites.size {
@@ -190,7 +206,10 @@ pub fn plan(
       }
     }
 
-    invariant every move in moves { move is :recall(taken, _, _) and taken < building }
+    invariant every move in moves {
+      move is :recall(taken, _, why) and taken < building and why is not :overloaded
+    }
+
     invariant are_allowed(ledger, moves)
     invariant unplaced.all_distinct(one => one) and every one in unplaced { one < building }
     invariant kept.all_distinct(pair => pair.0) and every pair in kept {
@@ -243,7 +262,10 @@ pub fn plan(
   }
 
   // A building that waits for a named worker goes to nobody else.
+  spec stuck = planner.moves
   for building in 0..sites.size {
+    invariant planner.moves == stuck
+
     if earmarks[building].awaits(ledger.today) is some(worker) {
       planner.keep_room(building, worker)
     }
@@ -257,6 +279,9 @@ pub fn plan(
     (Int(priority_of(needs, ledger)), needs.first_appointment_day() else 0, -needs.open())
   })
 
+  prove every building in unplaced { earmarks[building].awaits(ledger.today) is none }
+  prove unplaced.all_distinct(one => one)
+  prove every building: BuildingId { not assigns(planner.moves, building) }
   urgent = unplaced.count(building => planner.is_urgent(building))
   planner.place_all(unplaced[..urgent])
   planner.place_all(unplaced[urgent..])
@@ -390,6 +415,8 @@ fn Planner.dormant_in_way(self, id: WorkerId, needs: Needs) -> Int? {
 // Without this, other buildings could fill the named worker's tablet each night, and the request
 // would wait for ever.
 fn Planner.keep_room(edit self, building: BuildingId, worker: WorkerId) {
+  claim @moves == old @moves
+
   if not @can_take_over(worker) { return }
   needs = @sites[building].needs
   obstacle = obstacle_for(@workloads[worker], needs) else {
@@ -456,6 +483,8 @@ fn Planner.relieve(edit self, kept: [Holding]) {
   proved require every pair in kept {
     @ledger.holds(pair.1, pair.0) and not recalls(@moves, pair.0)
   }
+
+  claim every building: BuildingId { assigns(@moves, building) == assigns(old @moves, building) }
 
   var left = @workloads.map(workload => Int(workload.open))
   for at, (building, holder) in reverse kept {

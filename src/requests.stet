@@ -4,6 +4,11 @@ part of office
 
 // After a recall or an expiry, a building that was handed over is like any other.
 fn end_earmarks(edit earmarks: List<Earmark>, ledger: Ledger) {
+  claim earmarks.size == (old earmarks).size and every building, earmark in old earmarks {
+    has_left = earmark is :handed(worker) and not ledger.holds(worker, building)
+    earmarks[building] == if has_left { Earmark.unmarked } else { earmark }
+  }
+
   for building, edit earmark in earmarks {
     if earmark is :handed(worker) and ledger.custody[building] != :held(worker) {
       earmark = :unmarked
@@ -19,23 +24,65 @@ data Load {
 }
 
 fn Office.load(self, worker: WorkerId, sites: [Site]) -> Load {
+  claim lists_held(result.held, @ledger, worker)
+
   held = @ledger.held_by(worker)
   room = @workers[worker].capacity - held.sum(building => sites[building].needs.open())
   Load { held, room }
 }
 
 fn Office.take_hand_tos(edit self, sites: [Site]) -> List<Event> {
+  proved require @has_sites(sites)
+  claim only_obeys(self, old self)
+  claim every id, earmark in @earmarks {
+    follows_replies(earmark, (old @earmarks)[id], id, @ledger.today, result)
+  }
+
+  claim every event in result {
+    if event is :replied(id, worker, :handed) { @ledger.holds(worker, id) }
+  }
+
+  claim every event in result {
+    match event {
+      :replied(id, worker, _) =>
+        id < @earmarks.size and (old @earmarks)[id].awaits(@ledger.today) == worker
+      else => event is :moved(:recall(_, _, :request | :no_working_days))
+    }
+  }
+
   today = @ledger.today
   if @earmarks.all(earmark => earmark.awaits(today) is none) { return [] }
   var loads = List.filled_by(@workers.size, id => @load(id, sites)), events = List<Event>()
   for building in 0..@buildings.size {
+    invariant @has_loads(loads) and only_obeys(self, old self)
+    invariant every id in building..@buildings.size {
+      @earmarks[id] == (old @earmarks)[id] and @ledger.custody[id] == (old @ledger).custody[id]
+    }
+
+    invariant every id in 0..building {
+      follows_replies(@earmarks[id], (old @earmarks)[id], id, today, events)
+    }
+
+    invariant every event in events {
+      if event is :replied(id, worker, :handed) { @ledger.holds(worker, id) }
+    }
+
+    invariant every event in events {
+      match event {
+        :replied(id, worker, _) => id < building and (old @earmarks)[id].awaits(today) == worker
+        else => event is :moved(:recall(_, _, :request | :no_working_days))
+      }
+    }
+
     worker = @earmarks[building].awaits(today) else continue
     open = sites[building].needs.open()
     reply = @reply_to(building, worker, loads[worker], sites)
+    spec before = self
     match reply {
       :handed => {
         if @ledger.custody[building] is not :held(_) {
           @ledger.assign(building, worker)
+          proof handover_is_within_limits(before, @ledger, building, worker)
           loads[worker].held.push(building)
           loads[worker].room -= open
         }
@@ -47,6 +94,7 @@ fn Office.take_hand_tos(edit self, sites: [Site]) -> List<Event> {
         if @ledger.custody[building] is :held(holder)
             and @can_recall_for(building, worker, loads[worker], sites) {
           @ledger.recall(building)
+          proof stays_within_limits(before, @buildings, @ledger)
           loads[holder].held.retain(other => other != building)
           loads[holder].room += open
           events.push(@recall_notice(building, holder, :request))
@@ -63,6 +111,15 @@ fn Office.take_hand_tos(edit self, sites: [Site]) -> List<Event> {
 }
 
 fn Office.reply_to(self, building: BuildingId, id: WorkerId, load: Load, sites: [Site]) -> Reply {
+  proved require @has_sites(sites), building < sites.size
+  proved require if id < @workers.size { lists_held(load.held, @ledger, id) }
+  claim id < @workers.size
+  claim if result is :handed {
+    is_working(@workers, id, @ledger)
+      and @ledger.custody[building].is_clear_for(id)
+      and (@ledger.holds(id, building) or @could_hold(id, building))
+  }
+
   (worker, needs, custody) = (@workers[id], sites[building].needs, @ledger.custody[building])
   if needs.spoken_by(worker) == 0 { return :dropped(:language) }
   is_reachable = @in_touch.has(id) and @ledger.has_current_lease(id)
@@ -97,6 +154,9 @@ fn Office.can_recall_for(
   load: Load,
   sites: [Site],
 ) -> Bool {
+  proved require @has_sites(sites), building < sites.size, lists_held(load.held, @ledger, id)
+  claim if result { @ledger.today < @ledger.last_day }
+
   needs = sites[building].needs
   @ledger.can_recall()
     and @in_touch.has(id)

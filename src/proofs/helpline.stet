@@ -48,6 +48,10 @@ spec fn adds_only_calls(buildings: [Building], earlier: [Building]) -> Bool {
   }
 }
 
+spec fn is_about_a_call(event: Event) -> Bool {
+  event is :called(_, _) | :conflict(_) | :moved(:recall(_, _, :appointment | :no_working_days))
+}
+
 // All that a call may do to the ledger is to recall a building.
 spec fn only_recalls(ledger: Ledger, earlier: Ledger) -> Bool {
   ledger.honors(earlier)
@@ -58,8 +62,9 @@ spec fn only_recalls(ledger: Ledger, earlier: Ledger) -> Bool {
     and ledger.custody.size == earlier.custody.size
     and every id, custody in ledger.custody {
       custody == earlier.custody[id]
-        or (earlier.custody[id] is :held(_)
+        or (earlier.custody[id] is :held(holder)
           and custody is :recalled(recall)
+          and recall.worker == holder
           and recall.first_serial == earlier.next_serial)
     }
 }
