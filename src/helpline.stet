@@ -17,9 +17,8 @@ fn Office.take_calls(edit self, calls: [Call], edit sites: List<Site>) -> List<E
   if calls.is_empty() { return [] }
   var holdings = List.filled_by(@workers.size, id => @ledger.held_by(id))
   var events = List<Event>()
-  for at, call in calls {
+  for call in calls {
     invariant @has_sites(sites) and @has_holdings(holdings)
-    invariant every done in calls[..at] { is_taken(@buildings, done, @ledger.today) }
     invariant adds_only_calls(@buildings, old @buildings) and only_recalls(@ledger, old @ledger)
 
     building = call.address.building

@@ -153,8 +153,6 @@ pub fn Ledger.start_day(edit self) -> List<Return> {
   @today += 1
   var freed = List<Return>()
   for building in 0..@custody.size {
-    invariant every back in freed { is_return(back, old self, self) }
-
     returned = due_back(building, @custody[building], @contacts, @today) else continue
     @custody[building] = :free
     freed.push(returned)

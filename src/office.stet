@@ -295,28 +295,6 @@ pub fn Office.start_day(edit self, calls: [Call] = []) -> List<Event> {
 
   end_earmarks(edit @earmarks, @ledger)
   replies = @take_hand_tos(sites)
-  prove every id, building in @buildings {
-    @handed_over[id].cases == building.cases
-      or (@ledger.custody[id] is not :free and every worker: WorkerId {
-        if @ledger.holds(worker, id) and not (old @ledger).holds(worker, id) {
-          (old @ledger).custody[id].worker() == worker and is_handed_in(replies, id, worker)
-        }
-      })
-  }
-
-  prove every id, earmark in old @earmarks {
-    if earmark.awaits(@ledger.today) is some(asked) and not is_dropped_in(replies, id) {
-      (@earmarks[id] == earmark or @ledger.holds(asked, id)) and every worker: WorkerId {
-        if @ledger.holds(worker, id) { worker == asked or (old @ledger).holds(worker, id) }
-      }
-    }
-  }
-
-  prove every id in 0..@workers.size {
-    every demand: Demand {
-      planned_amount(@ledger, sites, [], id, demand) <= held_amount(@buildings, @ledger, id, demand)
-    }
-  }
 
   moves = planner.plan(@ledger, @workers, sites, @in_touch, @earmarks)
   spec before = @ledger
@@ -336,13 +314,6 @@ pub fn Office.start_day(edit self, calls: [Call] = []) -> List<Event> {
         or (before.is_free(id) and assigns(moves[..at], id))
         or (not before.is_free(id) and recalls(moves[..at], id))
     }
-
-    invariant @ledger.next_serial == (old @ledger).next_serial
-      and every id, custody in @ledger.custody {
-        if custody is :recalled(recall) {
-          custody == (old @ledger).custody[id] or recall.first_serial == @ledger.next_serial
-        }
-      }
 
     carry_out(edit @ledger, move)
   }

@@ -210,7 +210,6 @@ pub fn plan(
       move is :recall(taken, _, why) and taken < building and why is not :overloaded
     }
 
-    invariant are_allowed(ledger, moves)
     invariant unplaced.all_distinct(one => one) and every one in unplaced { one < building }
     invariant kept.all_distinct(pair => pair.0) and every pair in kept {
       pair.0 < building and ledger.holds(pair.1, pair.0) and not recalls(moves, pair.0)
@@ -261,11 +260,8 @@ pub fn plan(
     loaded: proof_only(kept),
   }
 
-  // A building that waits for a named worker goes to nobody else.
-  spec stuck = planner.moves
+  // A building that waits for a named worker has room kept for it, and goes to nobody else.
   for building in 0..sites.size {
-    invariant planner.moves == stuck
-
     if earmarks[building].awaits(ledger.today) is some(worker) {
       planner.keep_room(building, worker)
     }

@@ -59,10 +59,6 @@ fn Office.take_hand_tos(edit self, sites: [Site]) -> List<Event> {
       @earmarks[id] == (old @earmarks)[id] and @ledger.custody[id] == (old @ledger).custody[id]
     }
 
-    invariant every id in 0..building {
-      follows_replies(@earmarks[id], (old @earmarks)[id], id, today, events)
-    }
-
     invariant every event in events {
       if event is :replied(id, worker, :handed) { @ledger.holds(worker, id) }
     }

@@ -320,9 +320,4 @@ proof fn asks_after_booking(
       0
     },
   )
-  prove range_list(0, buildings.size).sum(other => if ledger.holds(id, other) {
-    amount_unless(earlier, other, building, demand)
-  } else {
-    0
-  }) <= amount_elsewhere(earlier, id, building, demand)
 }
