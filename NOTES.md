@@ -1,13 +1,14 @@
 # Notes
 
 ## Open questions about the spec
-- A supervisor's `hand_to` is meant to take effect on its date, but rules 1, 3 and 9 sometimes forbid
-  that: another tablet has the building, or the worker has no room, can't keep its appointments or
-  has no working day left. Those rules win. The request then waits if that costs nothing but time,
-  and is otherwise dropped with a reason, as the last lines of this file say. Is that the right
-  split? And should the worker's other buildings be recalled to make room sooner?
+- A supervisor's `hand_to` is meant to take effect on its date, but rules 1, 3 and 9 may forbid that:
+  another tablet has the building, or the worker has no room, can't keep its appointments or has no
+  working day left. Those rules win. The request then waits if that costs nothing but time, and is
+  otherwise dropped with a reason, as the last lines of this file say. Is that the right split? And
+  should the worker's other buildings be recalled to make room sooner?
 - A request waits for as long as its worker is silent, even if they never report again or an
-  appointment there passes meanwhile. Should there be a limit?
+  appointment there passes meanwhile. One that waits for room may wait to the end too, if the worker
+  was asked for more than they can finish. Should there be a limit?
 
 ## Rules that must always hold
 1. No address is on two tablets' active lists on the same day, whatever the network does.
