@@ -141,3 +141,141 @@ NOTES.md or the ticket allows each of these. I saw each one happen.
 - A building that's over every worker's capacity is never visited.
 - If messages take longer than the lease, all work stops after the first lease, and the scenario
   isn't refused.
+
+## 2027-01-07, a second review, at 63c277d
+Four more bugs, none with `hand_to`. None breaks a proved rule.
+
+The first review looked mostly at requests, so I looked at the planner and the help line without
+them: saved room, dormant buildings and overload, beside silent tablets and days off. I searched the
+printouts of 100,000 random scenarios, 40,000 of them with offline tablets or bad networks, for idle
+workers, recalls that came to nothing and appointments missed after a recall. None crashed. I also
+tried empty lists, names in other scripts, and cities of houses, of towers and of 1,000 workers.
+
+### Bugs, worst first
+Save each input as a file, and run `tmp/main FILE`.
+
+**1. A building with a near appointment waits for a silent tablet, and no room is made for it with
+the worker who is online.**
+
+```json
+{"first_day": "2027-04-01", "last_day": "2027-04-12",
+ "workers": [
+  {"name": "Ana", "languages": ["en"], "capacity": 2, "visits_per_day": 1,
+   "outages": [{"first": "2027-04-03", "last": "2027-04-08"}]},
+  {"name": "Ben", "languages": ["en"], "capacity": 2, "visits_per_day": 1}],
+ "buildings": [
+  {"name": "Elm", "addresses": [
+    {"unit": "1", "language": "en", "appointment": {"date": "2027-04-01", "hour": 10}},
+    {"unit": "2", "language": "en", "appointment": {"date": "2027-04-12", "hour": 10}}]},
+  {"name": "Fir", "addresses": [
+    {"unit": "1", "language": "en", "appointment": {"date": "2027-04-01", "hour": 10}},
+    {"unit": "2", "language": "en", "appointment": {"date": "2027-04-12", "hour": 10}}]},
+  {"name": "Oak", "addresses": [
+    {"unit": "1", "language": "en", "appointment": {"date": "2027-04-07", "hour": 10}},
+    {"unit": "2", "language": "en", "home_percent": 100}]}]}
+```
+
+- Right: once Ana is silent, Fir is recalled from Ben, and he keeps Oak's appointment. NOTES.md says
+  that a building with a near appointment doesn't wait for a worker to connect, and that dormant
+  buildings are recalled when nothing else is in its way. Fir is dormant on days 2 to 4.
+- Seen: only Ana's Elm is recalled, on day 2. Ben is online and makes no visit on days 2 to 11. Oak
+  is never visited, and 4 of 6 households are counted. With Ben listed first, all 6 are.
+
+The same happens with saved room in place of a dormant building:
+
+```json
+{"first_day": "2027-04-01", "last_day": "2027-04-05",
+ "workers": [
+  {"name": "Ana", "languages": ["en"], "capacity": 2, "visits_per_day": 1,
+   "outages": [{"first": "2027-04-02", "last": "2027-04-05"}]},
+  {"name": "Ben", "languages": ["en"], "capacity": 2, "visits_per_day": 1}],
+ "buildings": [
+  {"name": "Elm", "addresses": [{"language": "en", "appointment": {"date": "2027-04-01", "hour": 10}}]},
+  {"name": "Fir", "addresses": [{"language": "en", "appointment": {"date": "2027-04-01", "hour": 10}}]},
+  {"name": "Oak", "addresses": [
+    {"unit": "1", "language": "en", "appointment": {"date": "2027-04-04", "hour": 10}},
+    {"unit": "2", "language": "en", "home_percent": 100}]},
+  {"name": "Ash", "addresses": [{"language": "en", "home_percent": 100}]},
+  {"name": "Yew", "addresses": [{"language": "en", "home_percent": 100}]},
+  {"name": "Bay", "addresses": [{"language": "en", "home_percent": 100}]}]}
+```
+
+- Right: from day 2, Oak "has room saved for it" with Ben, the only worker in touch. He gets it on
+  day 3, and keeps its appointment.
+- Seen: Ben is assigned Yew on day 2 and Bay on day 3, so Oak doesn't fit until day 5. Its
+  appointment is missed. With Ben listed first, it's kept.
+
+**2. A worker stays idle on a perfect network, saving room that can't come in time.**
+
+```json
+{"first_day": "2027-04-01", "last_day": "2027-04-07",
+ "workers": [{"name": "Ana", "languages": ["en"], "capacity": 2, "visits_per_day": 2}],
+ "buildings": [
+  {"name": "Elm", "addresses": [
+    {"unit": "1", "language": "en", "appointment": {"date": "2027-04-01", "hour": 10}},
+    {"unit": "2", "language": "en", "appointment": {"date": "2027-04-07", "hour": 10}}]},
+  {"name": "Oak", "addresses": [
+    {"unit": "1", "language": "en", "appointment": {"date": "2027-04-07", "hour": 11}},
+    {"unit": "2", "language": "en", "home_percent": 100}]},
+  {"name": "Ash", "addresses": [{"language": "en", "home_percent": 100}]},
+  {"name": "Fir", "addresses": [{"language": "en", "home_percent": 100}]}]}
+```
+
+- Right: Ana takes Ash and Fir, and 4 households are counted. README.md says, "On a perfect network,
+  nobody stays idle while a building that they could take waits". NOTES.md does save room for Oak,
+  but Elm #2 isn't visited until day 7, so Oak can't fit by its appointment.
+- Seen: Ana has room for one more and makes no visit on days 2 to 6, under `Waiting: 3 buildings,
+  until a suitable worker connects and has room`. Oak, Ash and Fir are never visited, and 2 are
+  counted. With `lease_days` 14, a random town had 14 such days.
+
+**3. A building is recalled for overload though no colleague could finish it sooner, and goes
+straight back.**
+
+```json
+{"first_day": "2027-04-01", "last_day": "2027-04-05",
+ "workers": [
+  {"name": "Ana", "languages": ["en"], "capacity": 5, "visits_per_day": 1, "neighborhood": "a"},
+  {"name": "Ben", "languages": ["en"], "capacity": 5, "visits_per_day": 2,
+   "days_off": ["2027-04-04", "2027-04-05"]}],
+ "buildings": [{"name": "Elm", "neighborhood": "a", "addresses": [
+  {"unit": "1", "language": "en", "home_percent": 100}, {"unit": "2", "language": "en", "home_percent": 100},
+  {"unit": "3", "language": "en", "home_percent": 100}, {"unit": "4", "language": "en", "home_percent": 100},
+  {"unit": "5", "language": "en", "home_percent": 100}]}]}
+```
+
+- Right: Ana keeps Elm and counts all 5, as she does without Ben. NOTES.md asks that the colleague
+  "would still finish at least two days sooner". Ben couldn't have it before day 3, his last working
+  day, so he would never finish it.
+- Seen: day 2 has `Recalled: Elm, from Ana, who is overloaded`, and day 3 has `Assigned: Elm, to
+  Ana`. Nobody works on day 2, and Elm #5 is never visited. With two part-time workers, this
+  repeats: one house was recalled and sent back 8 times in 28 days.
+
+**4. A city of houses takes ten to twenty times as long as README.md says.**
+
+```sh
+python3 -c 'import json; print(json.dumps({"first_day": "2027-04-01", "last_day": "2027-06-30",
+  "workers": [{"name": f"W{i}", "languages": ["en"], "capacity": 300, "visits_per_day": 12} for i in range(400)],
+  "buildings": [{"name": f"B{i}", "addresses": [{"language": "en", "home_percent": 40}]} for i in range(96000)]}))' > city.json
+```
+
+- Right: seconds. README.md gives "about 5" for 96,000 addresses and 400 workers, and puts that down
+  to waiting buildings. Here the tablets have room for every building.
+- Seen: 52 seconds. With three languages and two days off a week, it took 90 to 100.
+
+### For the owner to decide
+NOTES.md or README.md allows each of these. I saw each one happen.
+- If two buildings have an appointment at one hour and only one worker could keep it, the whole of
+  one building stays at the office until that day has passed. With the clash on the last day, none of
+  its 10 households was visited, though the worker was idle for a week.
+- One late appointment keeps a building with a worker who can't interview anyone else there. Nine
+  Spanish-speaking households were never visited, while a colleague with both languages had an empty
+  tablet.
+- A dormant building is recalled to make room for one with no appointment, which then fills the
+  tablet. The recalled building's appointment is missed, on a perfect network.
+- A building is recalled for a distant booking, and on the same morning the only able worker's room
+  goes to other work. The booked appointment is missed, on a perfect network.
+- A booking counts a silent worker as able. It replaced an appointment that the holder would have
+  kept, and was then missed.
+- An expiry can take an address past `max_visits`. With a limit of 2, one had 4 visits.
+- Turkish names don't always match across case, so buildings "IŞIK" and "Işık" are counted twice. A
+  Hebrew name with a right-to-left mark in it is refused, as having control characters.
