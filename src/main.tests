@@ -1484,3 +1484,195 @@ test "a handed building expires like any other" with scenarios {
       """,
   )
 }
+
+test "room is made for a near appointment, though a silent tablet has room" with scenarios {
+  expect_printout(
+    `
+      {"first_day": "2027-04-01", "last_day": "2027-04-08", "misreport_percent": 0, "lease_days": 4,
+       "workers": [
+         {"name": "Ana", "languages": ["English"], "capacity": 2, "visits_per_day": 1,
+          "outages": [{"first": "2027-04-03", "last": "2027-04-07"}]},
+         {"name": "Ben", "languages": ["English"], "capacity": 2, "visits_per_day": 1}],
+       "buildings": [
+         {"name": "Elm",
+          "addresses": [
+            {"unit": "1", "language": "English", "home_percent": 100,
+             "appointment": {"date": "2027-04-01", "hour": 10}},
+            {"unit": "2", "language": "English", "home_percent": 100,
+             "appointment": {"date": "2027-04-08", "hour": 10}}]},
+         {"name": "Fir",
+          "addresses": [
+            {"unit": "1", "language": "English", "home_percent": 100,
+             "appointment": {"date": "2027-04-01", "hour": 10}},
+            {"unit": "2", "language": "English", "home_percent": 100,
+             "appointment": {"date": "2027-04-08", "hour": 10}}]},
+         {"name": "Oak",
+          "addresses": [
+            {"unit": "1", "language": "English", "home_percent": 100,
+             "appointment": {"date": "2027-04-05", "hour": 10}},
+            {"unit": "2", "language": "English", "home_percent": 100}]}]}
+      `,
+    """
+      Day 1, 2027-04-01
+        Assigned: Elm, to Ana
+        Assigned: Fir, to Ben
+        Waiting: 1 building, until a suitable worker connects and has room
+        Worker  Tablet  Lease ends  Open  Visits  Answers  Active list
+        Ana     online  2027-04-04     2       1        1  Elm #1 #2
+        Ben     online  2027-04-04     2       1        1  Fir #1 #2
+        Lacking an answer at the office this morning: 6
+
+      Day 2, 2027-04-02
+        Recalled: Elm, from Ana, who needs the room before its appointments
+        Waiting: 1 building, until a suitable worker connects and has room
+        Worker  Tablet  Lease ends  Open  Visits  Answers  Active list
+        Ana     online  2027-04-05     0       0        0  -
+        Ben     online  2027-04-05     1       0        0  Fir #2
+        Lacking an answer at the office this morning: 4
+
+      Day 3, 2027-04-03
+        Recalled: Fir, from Ben, who needs the room before its appointments
+        Waiting: 1 building, until a suitable worker connects and has room
+        Worker  Tablet   Lease ends  Open  Visits  Answers  Active list
+        Ana     offline  2027-04-05     0       0        0  -
+        Ben     online   2027-04-06     0       0        0  -
+        Lacking an answer at the office this morning: 4
+
+      Day 4, 2027-04-04
+        Released: Fir, from Ben
+        Assigned: Oak, to Ben
+        Waiting: 1 building, until a suitable worker connects and has room
+        Worker  Tablet   Lease ends  Open  Visits  Answers  Active list
+        Ana     offline  2027-04-05     0       0        0  -
+        Ben     online   2027-04-07     2       1        1  Oak #1 #2
+        Lacking an answer at the office this morning: 4
+
+      Day 5, 2027-04-05
+        Expired: Elm, from Ana
+        Assigned: Elm, to Ben
+        Waiting: 1 building, until a suitable worker connects and has room
+        Worker  Tablet   Lease ends  Open  Visits  Answers  Active list
+        Ana     offline  2027-04-05     0       0        0  -
+        Ben     online   2027-04-08     2       1        1  Elm #2
+                                                            Oak #1
+        Lacking an answer at the office this morning: 3
+
+      Day 6, 2027-04-06
+        Waiting: 1 building, until a suitable worker connects and has room
+        Worker  Tablet   Lease ends  Open  Visits  Answers  Active list
+        Ana     offline  expired        0       0        0  -
+        Ben     online   2027-04-08     1       0        0  Elm #2
+        Lacking an answer at the office this morning: 2
+
+      Day 7, 2027-04-07
+        Waiting: 1 building, until a suitable worker connects and has room
+        Worker  Tablet   Lease ends  Open  Visits  Answers  Active list
+        Ana     offline  expired        0       0        0  -
+        Ben     online   2027-04-08     1       0        0  Elm #2
+        Lacking an answer at the office this morning: 2
+
+      Day 8, 2027-04-08
+        Assigned: Fir, to Ana
+        Worker  Tablet  Lease ends  Open  Visits  Answers  Active list
+        Ana     online  2027-04-08     1       1        1  Fir #2
+        Ben     online  2027-04-08     1       1        1  Elm #2
+        Lacking an answer at the office this morning: 2
+
+      The tablets are handed in
+
+      Households counted: 6 of 6
+      Residents counted: 12
+
+      Still lacking an answer: 0
+
+      Conflicting interviews for a supervisor: 0
+
+      Appointments not kept: 0
+      """,
+  )
+}
+
+test "room is saved for a near appointment with the worker who is in touch" with scenarios {
+  expect_printout(
+    `
+      {"first_day": "2027-04-01", "last_day": "2027-04-05", "misreport_percent": 0,
+       "workers": [
+         {"name": "Ana", "languages": ["English"], "capacity": 2, "visits_per_day": 1,
+          "outages": [{"first": "2027-04-02", "last": "2027-04-05"}]},
+         {"name": "Ben", "languages": ["English"], "capacity": 2, "visits_per_day": 1}],
+       "buildings": [
+         {"name": "Elm",
+          "addresses": [
+            {"language": "English", "home_percent": 100,
+             "appointment": {"date": "2027-04-01", "hour": 10}}]},
+         {"name": "Fir",
+          "addresses": [
+            {"language": "English", "home_percent": 100,
+             "appointment": {"date": "2027-04-01", "hour": 10}}]},
+         {"name": "Oak",
+          "addresses": [
+            {"unit": "1", "language": "English", "home_percent": 100,
+             "appointment": {"date": "2027-04-04", "hour": 10}},
+            {"unit": "2", "language": "English", "home_percent": 100}]},
+         {"name": "Ash", "addresses": [{"language": "English", "home_percent": 100}]},
+         {"name": "Yew", "addresses": [{"language": "English", "home_percent": 100}]},
+         {"name": "Bay", "addresses": [{"language": "English", "home_percent": 100}]}]}
+      `,
+    """
+      Day 1, 2027-04-01
+        Assigned: Elm, to Ana
+        Assigned: Fir, to Ben
+        Assigned: Ash, to Ben
+        Waiting: 3 buildings, until a suitable worker connects and has room
+        Worker  Tablet  Lease ends  Open  Visits  Answers  Active list
+        Ana     online  2027-04-05     1       1        1  Elm
+        Ben     online  2027-04-05     2       1        1  Fir
+                                                           Ash
+        Lacking an answer at the office this morning: 7
+
+      Day 2, 2027-04-02
+        Waiting: 3 buildings, until a suitable worker connects and has room
+        Worker  Tablet   Lease ends  Open  Visits  Answers  Active list
+        Ana     offline  2027-04-05     0       0        0  -
+        Ben     online   2027-04-05     1       1        1  Ash
+        Lacking an answer at the office this morning: 6
+
+      Day 3, 2027-04-03
+        Assigned: Oak, to Ben
+        Waiting: 2 buildings, until a suitable worker connects and has room
+        Worker  Tablet   Lease ends  Open  Visits  Answers  Active list
+        Ana     offline  2027-04-05     0       0        0  -
+        Ben     online   2027-04-05     2       1        1  Oak #1 #2
+        Lacking an answer at the office this morning: 5
+
+      Day 4, 2027-04-04
+        Assigned: Yew, to Ben
+        Waiting: 1 building, until a suitable worker connects and has room
+        Worker  Tablet   Lease ends  Open  Visits  Answers  Active list
+        Ana     offline  2027-04-05     0       0        0  -
+        Ben     online   2027-04-05     2       1        1  Oak #1
+                                                            Yew
+        Lacking an answer at the office this morning: 4
+
+      Day 5, 2027-04-05
+        Assigned: Bay, to Ben
+        Worker  Tablet   Lease ends  Open  Visits  Answers  Active list
+        Ana     offline  2027-04-05     0       0        0  -
+        Ben     online   2027-04-05     2       1        1  Yew
+                                                            Bay
+        Lacking an answer at the office this morning: 3
+
+      The tablets are handed in
+
+      Households counted: 6 of 7
+      Residents counted: 12
+
+      Still lacking an answer: 1
+        Bay: not visited
+
+      Conflicting interviews for a supervisor: 0
+
+      Appointments not kept: 0
+      """,
+  )
+}
