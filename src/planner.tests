@@ -1,3 +1,4 @@
+import random { Rng }
 import ./cases { Appointment, Case }
 
 fn worker(capacity: Int, visits_per_day: Int, languages: List<Text> = ["English"]) -> Worker {
@@ -233,4 +234,84 @@ test "no room is kept for a requested building that could never fit, or on the l
 test "dormant buildings make way for a requested one" {
   expect plan_with_request([booked_site(30, 10), site(4)]) == [:recall(0, 0, :room)]
   expect plan_with_request([booked_site(30, 10), site(3)]) == []
+}
+
+// A crowded office on day 1, when appointments through day 6 are near. Each building is held by the
+// worker in `holders`, or is at the office.
+data Night {
+  workers: List<Worker>,
+  sites: List<Site>,
+  holders: List<WorkerId?>,
+  in_touch: Set<WorkerId>,
+}
+
+fn invent_site(edit rng: Rng) -> Site {
+  file = List.filled_by(rng.between(1, 3), _ => {
+    appointment = Appointment { day: rng.between(1, 12), hour: rng.between(10, 11) }
+    Case("English", if rng.chance(0.6) { appointment } else { none }, 6)
+  })
+
+  Site { neighborhood: none, needs: Needs.of(file, 1) }
+}
+
+fn invent_night(seed: Int) -> Night {
+  var rng = random.new(seed)
+  workers = List.filled_by(3, _ => worker(rng.between(2, 5), rng.between(1, 2)))
+  sites = List.filled_by(rng.between(4, 12), _ => invent_site(edit rng))
+  var workloads = workers.map(one => Workload(one)), holders = List<WorkerId?>()
+  for one in sites {
+    id = rng.below(3)
+    is_held = rng.chance(0.8) and can_take(workloads[id], one.needs)
+    if is_held { workloads[id].add(one.needs) }
+    holders.push(if is_held { id } else { none })
+  }
+
+  Night { workers, sites, holders, in_touch: Set.of(rng.sample([0, 1, 2], rng.between(1, 3))) }
+}
+
+fn Night.is_near(self, building: BuildingId) -> Bool {
+  @sites[building].needs.bookings.any(booking => booking.appointment.day <= 6)
+}
+
+fn Night.remove(edit self, building: BuildingId) {
+  @sites[building] = site(0)
+  @holders[building] = none
+}
+
+// Who gets which building, and which are recalled to make room, among the workers in touch.
+fn Night.placings(self) -> List<Move> {
+  var ledger = ledger_for(@workers, @sites)
+  for building, holder in @holders {
+    if holder is some(id) { ledger.assign(building, id) }
+  }
+
+  plan(ledger, @workers, @sites, @in_touch, unmarked(@sites)).filter(move => {
+    move is :assign(_, id) | :recall(_, id, :room) and @in_touch.has(id)
+  })
+}
+
+test "a silent tablet makes no difference to what's done for near appointments with the others" {
+  var night = invent_night(each(0..3000))
+
+  // Other buildings do wait for a silent worker, so they're put in a language that none speaks.
+  for building, holder in night.holders {
+    if holder is not none or night.is_near(building) { continue }
+    night.sites[building] = site(night.sites[building].needs.open(), "Hmong")
+  }
+
+  var without_silent = copy night
+  for id in 0..3 {
+    if night.in_touch.has(id) { night.workers[id].languages.push("Hmong") }
+    without_silent.workers[id] = if night.in_touch.has(id) {
+      night.workers[id]
+    } else {
+      worker(1, 1, [])
+    }
+  }
+
+  for building, holder in night.holders {
+    if holder is some(id) and not night.in_touch.has(id) { without_silent.remove(building) }
+  }
+
+  expect night.placings() == without_silent.placings()
 }
