@@ -30,6 +30,8 @@
 12. From the date of a supervisor's request until the building is handed over or the request is
     dropped, the building is assigned to nobody else.
 13. A building is never recalled for overload while it stays with the worker it was handed to.
+14. A silent tablet never stops room being made or saved for a near appointment with a worker who is
+    in touch.
 
 ## Other rules
 - Tablets are loaded at the office on the first day and handed in after the last, so neither needs
@@ -50,10 +52,14 @@
 - On the first day, workers fill up from their own neighborhoods. After that, a building goes to
   whoever speaks to most of its open households, and then to whoever would finish first. Language
   outranks time for as long as that worker has a working day left.
-- A building waits for that worker to connect, unless it has an appointment within `lease_days`.
-  Such a building is placed first, has room saved for it, and isn't recalled for overload. One whose
+- A building waits for that worker to connect, unless it has a *near* appointment, which is one
+  within `lease_days`. Such a building is placed first, and isn't recalled for overload. One whose
   appointments are further off is placed last. If its orders are then lost or late, that may cost
   an appointment.
+- If nobody whose report came that night can take a building with a near appointment, room is made
+  for it with one of them, or else saved, even if a silent worker has room. Only if neither can be
+  done, and no silent worker has room, is it made or saved with a silent one. A worker does that for
+  one building at a time, and gets no other that night unless its appointment is near.
 - A tablet is overloaded if the colleague in touch who is best placed to take one of its buildings
   speaks to as much of it, and would still finish at least two days sooner. Only colleagues with a
   working day after today count. Capacity is a hard limit, so no tablet is ever over it.

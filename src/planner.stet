@@ -375,21 +375,39 @@ fn Planner.place(edit self, building: BuildingId) {
 
   is_urgent = @is_urgent(building)
   at_hand = if is_urgent { @best(building, id => @in_touch.has(id)) } else { none }
-  if (at_hand else @best(building, _ => true)) is some(worker) {
+  if at_hand is some(worker) {
+    @give(building, worker)
+    return
+  }
+
+  // Whatever room a silent tablet has, it may stay silent until the appointment has passed.
+  is_room_coming = is_urgent and @seek_room_for(building, :in_touch)
+  if @best(building, _ => true) is some(worker) {
     @give(building, worker)
   } else {
     @hold_back(building, @obstacle(building))
-    is_room_coming = @make_room_for(building)
-    if is_urgent and not is_room_coming { @save_room_for(building) }
+    if not is_room_coming { _ = @seek_room_for(building, :everyone) }
   }
+}
+
+type Among = in_touch | everyone
+
+fn Planner.is_among(self, id: WorkerId, among: Among) -> Bool {
+  among is :everyone or @in_touch.has(id)
+}
+
+// Returns whether room is being made or saved with one of those workers.
+fn Planner.seek_room_for(edit self, building: BuildingId, among: Among) -> Bool {
+  @make_room_for(building, among) or (@is_urgent(building) and @save_room_for(building, among))
 }
 
 // Dormant buildings don't shrink, so waiting is no use to a building that can't fit beside them.
 // They're recalled once nothing else is in its way. Returns whether any will be.
-fn Planner.make_room_for(edit self, building: BuildingId) -> Bool {
+fn Planner.make_room_for(edit self, building: BuildingId, among: Among) -> Bool {
   needs = @sites[building].needs
   if priority_of(needs, @ledger) is :appointment_later { return false }
   for id in 0..@workloads.size {
+    if not @is_among(id, among) { continue }
     @room_wanted[id] = @dormant_in_way(id, needs) else continue
     _ = @saving_room.add(id)
     return true
@@ -426,15 +444,18 @@ fn Planner.keep_room(edit self, building: BuildingId, worker: WorkerId) {
 }
 
 // Without this, smaller buildings could fill each gap until the appointment had passed.
-fn Planner.save_room_for(edit self, building: BuildingId) {
+fn Planner.save_room_for(edit self, building: BuildingId, among: Among) -> Bool {
   var full = List<WorkerId>()
   for id, workload in @workloads {
+    if @saving_room.has(id) or not @is_among(id, among) { continue }
     is_full = obstacle_for(workload, @sites[building].needs) == :unavailable
-    if is_full and @ledger.has_current_lease(id) and not @saving_room.has(id) { full.push(id) }
+    if is_full and @ledger.has_current_lease(id) { full.push(id) }
   }
 
-  roomiest = full.max_by(id => @workloads[id].worker.capacity - @workloads[id].open) else return
+  roomiest =
+    full.max_by(id => @workloads[id].worker.capacity - @workloads[id].open) else return false
   _ = @saving_room.add(roomiest)
+  true
 }
 
 fn Planner.set_aside(edit self, building: BuildingId, worker: WorkerId) {
