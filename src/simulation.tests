@@ -257,6 +257,54 @@ test "on a perfect network nobody stays idle while work that they could do waits
   }
 }
 
+// Whether the building has a near appointment, and could fit by then if the worker finished all
+// that they may: everything but the addresses that are booked from that day to the end of a lease.
+fn may_fit_in_time(worker: Worker, held: [Case], waiting: [Case], today: Day, near: Day) -> Bool {
+  first = waiting.filter_map(case => case.upcoming_appointment(today)?.day).min() else return false
+  staying =
+    held.count(case => case.upcoming_appointment(first) is some(booked) and booked.day <= near)
+  first <= near and staying + waiting.count(case => case.is_open()) <= worker.capacity
+}
+
+// Unlike the test above, this one has the workers who are busy or have near appointments too.
+test "on a perfect network a worker only goes without a building for one that may fit in time" {
+  var town = invent_town(each(0..1000), Faults {}, 100)
+  for edit worker in town.workers { worker.capacity = worker.capacity % 4 + 1 }
+  var run = Simulation(town)
+  while not run.is_over() {
+    log = run.run_day()
+
+    // Room may be kept for a building on its way from a colleague, or be on its way itself.
+    if log.events.any(event => event is :moved(:recall(_, _, why)) and why != :finished) {
+      continue
+    }
+
+    (ledger, files) = (run.office.ledger, run.office.buildings.map(building => copy building.cases))
+    var waiting = List<List<Case>>()
+    for building, custody in ledger.custody {
+      if custody is :free { waiting.push(files[building]) }
+    }
+
+    for id, worker in town.workers {
+      held = ledger.held_by(id)
+      var workload = Workload(worker)
+      for building in held { workload.add(Needs.of(files[building], log.day)) }
+      goes_without = works_from(town, id, log.day) and waiting.any(file => {
+        needs = Needs.of(file, log.day)
+        needs.spoken_by(worker) > 0 and workload.has_room(needs) and workload.can_keep(needs)
+      })
+
+      // Room may have been saved before the rest of that night's buildings were placed.
+      earlier = held
+        .filter(building => not log.events.has(:moved(:assign(building, id))))
+        .flat_map(building => files[building])
+      near = log.day + town.lease_days
+      expect not goes_without
+        or waiting.any(file => may_fit_in_time(worker, earlier, file, log.day, near))
+    }
+  }
+}
+
 // The tests above would show little if the faults only went one way.
 test "after the first day, neither reports nor orders get past a fault or to an offline tablet" {
   (faults, online_percent, reports_waiting, orders_waiting) = each(
