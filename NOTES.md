@@ -60,6 +60,9 @@
   for it with one of them, or else saved, even if a silent worker has room. Only if neither can be
   done, and no silent worker has room, is it made or saved with a silent one. A worker does that for
   one building at a time, and gets no other that night unless its appointment is near.
+- No room is saved with a worker if the building couldn't fit beside the addresses where they have
+  near appointments on or after the day of its first. That counts the buildings placed with them
+  earlier that night. Of the other workers who only lack room, it's saved with the roomiest.
 - A tablet is overloaded if the colleague in touch who is best placed to take one of its buildings
   speaks to as much of it, and would still finish at least two days sooner. Only colleagues with a
   working day after today count. Capacity is a hard limit, so no tablet is ever over it.

@@ -305,10 +305,12 @@ fn why_stuck(needs: Needs, holder: Worker, last_working_day: Day, today: Day) ->
 type Priority = appointment_soon | ordinary | appointment_later
 
 // If its release is lost, a recalled building is on nobody's list for up to a whole lease. So
-// "soon" is within that time.
+// "near" is within that time.
+fn is_near(day: Day, ledger: Ledger) -> Bool { day <= ledger.today + Int(ledger.lease_days) }
+
 fn priority_of(needs: Needs, ledger: Ledger) -> Priority {
   day = needs.first_appointment_day() else return :ordinary
-  if day <= ledger.today + Int(ledger.lease_days) { :appointment_soon } else { :appointment_later }
+  if is_near(day, ledger) { :appointment_soon } else { :appointment_later }
 }
 
 pub fn has_near_appointment(needs: Needs, ledger: Ledger) -> Bool {
@@ -445,17 +447,31 @@ fn Planner.keep_room(edit self, building: BuildingId, worker: WorkerId) {
 
 // Without this, smaller buildings could fill each gap until the appointment had passed.
 fn Planner.save_room_for(edit self, building: BuildingId, among: Among) -> Bool {
+  needs = @sites[building].needs
   var full = List<WorkerId>()
   for id, workload in @workloads {
     if @saving_room.has(id) or not @is_among(id, among) { continue }
-    is_full = obstacle_for(workload, @sites[building].needs) == :unavailable
-    if is_full and @ledger.has_current_lease(id) { full.push(id) }
+    is_full = obstacle_for(workload, needs) == :unavailable
+    if is_full and @ledger.has_current_lease(id) and may_fit_in_time(workload, needs, @ledger) {
+      full.push(id)
+    }
   }
 
   roomiest =
     full.max_by(id => @workloads[id].worker.capacity - @workloads[id].open) else return false
   _ = @saving_room.add(roomiest)
   true
+}
+
+// An address with a near appointment keeps its room through that day, as it's neither visited
+// sooner nor recalled to make room.
+fn may_fit_in_time(workload: Workload, needs: Needs, ledger: Ledger) -> Bool {
+  first = needs.first_appointment_day() else return true
+  staying = workload.bookings.count(booking => {
+    booking.appointment.day >= first and is_near(booking.appointment.day, ledger)
+  })
+
+  staying + needs.open() <= workload.worker.capacity
 }
 
 fn Planner.set_aside(edit self, building: BuildingId, worker: WorkerId) {

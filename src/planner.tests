@@ -139,6 +139,34 @@ test "room is saved up for a building whose appointment is near" {
     == [:wait(2, :unavailable), :wait(1, :unavailable)]
 }
 
+// One of its addresses has an appointment at that time.
+fn partly_booked_site(size: Size, day: Int, hour: Int) -> Site {
+  Site {
+    neighborhood: none,
+    needs: Needs { ..site(size).needs, bookings: booked_site(day, hour).needs.bookings },
+  }
+}
+
+test "no room is saved beside near appointments that are on or after the building's first" {
+  (held_day, size, is_saved) =
+    each((3, 4, true), (4, 4, false), (6, 4, false), (7, 4, true), (4, 3, true))
+  workers = [worker(4, 2)]
+  sites = [partly_booked_site(2, held_day, 10), site(1), partly_booked_site(size, 4, 11)]
+  var ledger = ledger_for(workers, sites)
+  ledger.assign(0, 0)
+  expect plan(ledger, workers, sites, Set.of([0]), unmarked(sites))
+    == [:wait(2, :unavailable), if is_saved { :wait(1, :unavailable) } else { :assign(1, 0) }]
+}
+
+test "room is saved with a fuller colleague, if it can't come in time with the roomiest" {
+  workers = [worker(4, 1), worker(4, 1)]
+  sites = [booked_site(5, 10), site(3), partly_booked_site(4, 4, 10), site(1), site(3)]
+  var ledger = ledger_for(workers, sites)
+  for id in 0..2 { ledger.assign(id, id) }
+  expect plan(ledger, workers, sites, Set.of([0, 1]), unmarked(sites))
+    == [:wait(2, :unavailable), :assign(4, 0), :wait(3, :unavailable)]
+}
+
 // Worker 0 has room for four addresses, and holds all but the last building.
 fn plan_with_one_waiting(sites: [Site]) -> List<Move> {
   workers = [worker(4, 1)]
