@@ -271,6 +271,7 @@ data Night {
   sites: List<Site>,
   holders: List<WorkerId?>,
   in_touch: Set<WorkerId>,
+  marks: List<Earmark>,
 }
 
 fn invent_site(edit rng: Rng) -> Site {
@@ -294,7 +295,8 @@ fn invent_night(seed: Int) -> Night {
     holders.push(if is_held { id } else { none })
   }
 
-  Night { workers, sites, holders, in_touch: Set.of(rng.sample([0, 1, 2], rng.between(1, 3))) }
+  in_touch: Set<WorkerId> = Set.of(rng.sample([0, 1, 2], rng.between(1, 3)))
+  Night { workers, sites, holders, in_touch, marks: unmarked(sites) }
 }
 
 fn Night.is_near(self, building: BuildingId) -> Bool {
@@ -313,7 +315,7 @@ fn Night.placings(self) -> List<Move> {
     if holder is some(id) { ledger.assign(building, id) }
   }
 
-  plan(ledger, @workers, @sites, @in_touch, unmarked(@sites)).filter(move => {
+  plan(ledger, @workers, @sites, @in_touch, @marks).filter(move => {
     move is :assign(_, id) | :recall(_, id, :room) and @in_touch.has(id)
   })
 }
@@ -342,4 +344,36 @@ test "a silent tablet makes no difference to what's done for near appointments w
   }
 
   expect night.placings() == without_silent.placings()
+}
+
+test "a near appointment gets all that it would if no request were waiting" {
+  seed = each(0..3000)
+  var night = invent_night(seed), without_requests = invent_night(seed)
+  var rng = random.stream(seed, 1)
+  for building, holder in without_requests.holders {
+    // The one exception has a test of its own, below.
+    if holder is none and night.is_near(building) { continue }
+    worker = rng.below(3)
+    if holder == worker { continue }
+    night.marks[building] = :requested(earmarks.HandTo { day: 1, worker })
+  }
+
+  for building, holder in night.holders {
+    if holder is none and not night.is_near(building) { without_requests.remove(building) }
+  }
+
+  placings = night.placings()
+  expect without_requests.placings().all(move => placings.has(move))
+}
+
+test "a requested building keeps its room and hour from a near appointment only if it has one too" {
+  (day, is_held, is_kept) = each((6, false, true), (7, false, false), (6, true, false))
+
+  // The other building wants either the room or the hour.
+  other = each(partly_booked_site(4, 2, 11), booked_site(6, 10))
+  (workers, sites) = ([worker(4, 2), worker(2, 1)], [partly_booked_site(2, day, 10), other])
+  var ledger = ledger_for(workers, sites)
+  if is_held { ledger.assign(0, 1) }
+  marks: List<Earmark> = [:requested(earmarks.HandTo { day: 1, worker: 0 }), :unmarked]
+  expect plan(ledger, workers, sites, Set.of([0]), marks).has(:assign(1, 0)) != is_kept
 }
