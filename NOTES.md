@@ -137,4 +137,7 @@
 - Room is kept for such a building if its worker's report came and they have a working day after
   today. If only room is lacking, they get no other building unless its appointment is near, and
   their dormant buildings make way.
+- A building with a near appointment goes ahead of the room and hours that are kept for a waiting
+  request, unless the requested building has a near appointment too, and is at the office or being
+  recalled. A request that can be handed over still is, since that comes before planning.
 - After any recall or an expiry, a building that was handed over is like any other again.

@@ -261,10 +261,9 @@ pub fn plan(
   }
 
   // A building that waits for a named worker has room kept for it, and goes to nobody else.
+  var requests = List<Holding>()
   for building in 0..sites.size {
-    if earmarks[building].awaits(ledger.today) is some(worker) {
-      planner.keep_room(building, worker)
-    }
+    if earmarks[building].awaits(ledger.today) is some(worker) { requests.push((building, worker)) }
   }
 
   unplaced.retain(building => earmarks[building].awaits(ledger.today) is none)
@@ -279,7 +278,9 @@ pub fn plan(
   prove unplaced.all_distinct(one => one)
   prove every building: BuildingId { not assigns(planner.moves, building) }
   urgent = unplaced.count(building => planner.is_urgent(building))
+  planner.keep_rooms(requests.filter(((building, _)) => planner.is_at_risk(building)))
   planner.place_all(unplaced[..urgent])
+  planner.keep_rooms(requests.filter(((building, _)) => not planner.is_at_risk(building)))
   planner.place_all(unplaced[urgent..])
   if ledger.can_recall() { planner.relieve(kept) }
   prove every id in 0..workers.size {
@@ -319,6 +320,11 @@ pub fn has_near_appointment(needs: Needs, ledger: Ledger) -> Bool {
 
 fn Planner.is_urgent(self, building: BuildingId) -> Bool {
   has_near_appointment(@sites[building].needs, @ledger)
+}
+
+// Whether it has a near appointment, and no holder to keep it.
+fn Planner.is_at_risk(self, building: BuildingId) -> Bool {
+  @ledger.custody[building] is not :held(_) and @is_urgent(building)
 }
 
 // Whether its holder can do nothing there but wait for distant appointments.
@@ -430,6 +436,12 @@ fn Planner.dormant_in_way(self, id: WorkerId, needs: Needs) -> Int? {
 
 // Without this, other buildings could fill the named worker's tablet each night, and the request
 // would wait for ever.
+fn Planner.keep_rooms(edit self, requests: [Holding]) {
+  claim @moves == old @moves
+
+  for (building, worker) in requests { @keep_room(building, worker) }
+}
+
 fn Planner.keep_room(edit self, building: BuildingId, worker: WorkerId) {
   claim @moves == old @moves
 
