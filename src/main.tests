@@ -1913,3 +1913,156 @@ test "a near appointment gets the room that's kept for a waiting request" with s
       """,
   )
 }
+
+test "a building that's recalled for a request is handed over ahead of another" with scenarios {
+  expect_printout(
+    `
+      {"first_day": "2027-04-01", "last_day": "2027-04-04", "misreport_percent": 0,
+       "workers": [
+         {"name": "Ana", "languages": ["English"], "capacity": 2, "visits_per_day": 1,
+          "neighborhood": "North"},
+         {"name": "Ben", "languages": ["English"], "capacity": 2, "visits_per_day": 1,
+          "neighborhood": "South"}],
+       "buildings": [
+         {"name": "Fir",
+          "addresses": [
+            {"unit": "1", "language": "English", "home_percent": 0},
+            {"unit": "2", "language": "English", "home_percent": 0}]},
+         {"name": "Oak", "hand_to": {"date": "2027-04-03", "worker": "Ben"},
+          "addresses": [
+            {"unit": "1", "language": "English", "home_percent": 0},
+            {"unit": "2", "language": "English", "home_percent": 0}]},
+         {"name": "Elm", "neighborhood": "North",
+          "hand_to": {"date": "2027-04-02", "worker": "Ben"},
+          "addresses": [
+            {"unit": "1", "language": "English", "home_percent": 0},
+            {"unit": "2", "language": "English", "home_percent": 0,
+             "appointment": {"date": "2027-04-03", "hour": 10}}]},
+         {"name": "Ash", "neighborhood": "South",
+          "addresses": [
+            {"language": "English", "home_percent": 100}]}]}
+      `,
+    """
+      Day 1, 2027-04-01
+        Assigned: Elm, to Ana
+        Assigned: Ash, to Ben
+        Waiting: 2 buildings, until a suitable worker connects and has room
+        Worker  Tablet  Lease ends  Open  Visits  Answers  Active list
+        Ana     online  2027-04-04     2       1        0  Elm #1 #2
+        Ben     online  2027-04-04     1       1        1  Ash
+        Lacking an answer at the office this morning: 7
+
+      Day 2, 2027-04-02
+        Recalled: Elm, from Ana, at a supervisor's request
+        Waiting: Elm, for Ben
+        Assigned: Fir, to Ana
+        Waiting: 1 building, until a suitable worker connects and has room
+        Worker  Tablet  Lease ends  Open  Visits  Answers  Active list
+        Ana     online  2027-04-04     2       1        0  Fir #1 #2
+        Ben     online  2027-04-04     0       0        0  -
+        Lacking an answer at the office this morning: 6
+
+      Day 3, 2027-04-03
+        Released: Elm, from Ana
+        Waiting: Oak, for Ben
+        Handed: Elm, to Ben
+        Worker  Tablet  Lease ends  Open  Visits  Answers  Active list
+        Ana     online  2027-04-04     2       1        0  Fir #1 #2
+        Ben     online  2027-04-04     2       1        1  Elm #1 #2
+        Lacking an answer at the office this morning: 6
+
+      Day 4, 2027-04-04
+        Waiting: Oak, for Ben
+        Worker  Tablet  Lease ends  Open  Visits  Answers  Active list
+        Ana     online  2027-04-04     2       1        0  Fir #1 #2
+        Ben     online  2027-04-04     1       1        0  Elm #1
+        Lacking an answer at the office this morning: 5
+
+      The tablets are handed in
+
+      Households counted: 2 of 7
+      Residents counted: 4
+
+      Still lacking an answer: 5
+        Fir #1: nobody home at 2 visits
+        Fir #2: nobody home at 1 visit
+        Oak #1: not visited
+        Oak #2: not visited
+        Elm #1: nobody home at 2 visits
+
+      Conflicting interviews for a supervisor: 0
+
+      Appointments not kept: 0
+      """,
+  )
+}
+
+test "two buildings aren't recalled for one of a worker's hours" with scenarios {
+  expect_printout(
+    `
+      {"first_day": "2027-04-01", "last_day": "2027-04-03", "misreport_percent": 0,
+       "workers": [
+         {"name": "Ana", "languages": ["English", "Spanish"], "capacity": 1, "visits_per_day": 1},
+         {"name": "Cy", "languages": ["English", "Spanish"], "capacity": 1, "visits_per_day": 1},
+         {"name": "Ben", "languages": ["English"], "capacity": 2, "visits_per_day": 1}],
+       "buildings": [
+         {"name": "Elm", "hand_to": {"date": "2027-04-02", "worker": "Ben"},
+          "addresses": [
+            {"language": "English", "home_percent": 0,
+             "appointment": {"date": "2027-04-03", "hour": 10}}]},
+         {"name": "Oak", "hand_to": {"date": "2027-04-02", "worker": "Ben"},
+          "addresses": [
+            {"language": "English", "home_percent": 0,
+             "appointment": {"date": "2027-04-03", "hour": 10}}]},
+         {"name": "Ash", "addresses": [{"language": "Spanish", "home_percent": 0}]},
+         {"name": "Fir", "addresses": [{"language": "Spanish", "home_percent": 0}]}]}
+      `,
+    """
+      Day 1, 2027-04-01
+        Assigned: Elm, to Ana
+        Assigned: Oak, to Cy
+        Waiting: 2 buildings, until a suitable worker connects and has room
+        Worker  Tablet  Lease ends  Open  Visits  Answers  Active list
+        Ana     online  2027-04-03     1       0        0  Elm
+        Cy      online  2027-04-03     1       0        0  Oak
+        Ben     online  2027-04-03     0       0        0  -
+        Lacking an answer at the office this morning: 4
+
+      Day 2, 2027-04-02
+        Recalled: Elm, from Ana, at a supervisor's request
+        Waiting: Elm, for Ben
+        Waiting: Oak, for Ben
+        Assigned: Ash, to Ana
+        Waiting: 1 building, until a suitable worker connects and has room
+        Worker  Tablet  Lease ends  Open  Visits  Answers  Active list
+        Ana     online  2027-04-03     1       1        0  Ash
+        Cy      online  2027-04-03     1       0        0  Oak
+        Ben     online  2027-04-03     0       0        0  -
+        Lacking an answer at the office this morning: 4
+
+      Day 3, 2027-04-03
+        Released: Elm, from Ana
+        Handed: Elm, to Ben
+        Waiting: Oak, for Ben
+        Waiting: 1 building, until a suitable worker connects and has room
+        Worker  Tablet  Lease ends  Open  Visits  Answers  Active list
+        Ana     online  2027-04-03     1       1        0  Ash
+        Cy      online  2027-04-03     1       1        1  Oak
+        Ben     online  2027-04-03     1       1        1  Elm
+        Lacking an answer at the office this morning: 4
+
+      The tablets are handed in
+
+      Households counted: 2 of 4
+      Residents counted: 4
+
+      Still lacking an answer: 2
+        Ash: nobody home at 2 visits
+        Fir: not visited
+
+      Conflicting interviews for a supervisor: 0
+
+      Appointments not kept: 0
+      """,
+  )
+}
