@@ -1,7 +1,7 @@
 // Whole censuses with supervisors' requests, beside a slow model of NOTES.md's rule for them. The
 // model keeps its own record of who has what, from the events. It only asks the office for its
 // files, and for the dates of the tablets' reports.
-import ./cases { Case, Day, WorkerId }
+import ./cases { Address, Case, Day, WorkerId }
 import ./earmarks { Hindrance, Reply }
 import ./ledger { Contact }
 import ./network { Faults }
@@ -208,4 +208,57 @@ test "a request has no effect before its date" (seed: Int) {
   for _ in 1..first {
     expect run.run_day() == plain_run.run_day() and run.is_over() == plain_run.is_over()
   }
+}
+
+// The network is perfect, the tablets are small, and the first worker is asked for most buildings.
+fn crowded_town(seed: Int) -> Scenario {
+  var town = with_requests(invent_town(seed, Faults {}, 100))
+  for edit worker in town.workers { worker.capacity = worker.capacity % 4 + 2 }
+  for at, edit building in town.buildings {
+    if at % 4 != 0 and edit building.hand_to is some(asked) { asked.worker = 0 }
+  }
+
+  town
+}
+
+// Only the planner may get in the way, by placing a near appointment ahead of a building with none.
+test "on a perfect network, no request takes the place of a building that's recalled for one" {
+  var near_recalls = 0
+  for seed in 0..3000 {
+    town = crowded_town(seed)
+    var run = Simulation(town), due = List<Event>(), expecting = List<(Address, Day)>()
+    while not run.is_over() {
+      log = run.run_day()
+      expect due.all(event => log.events.has(event))
+      due.clear()
+      for event in log.events {
+        :moved(:recall(building, _, :request)) = event else continue
+        id = town.buildings[building].hand_to?.worker else panic("it's requested")
+        first = first_appointment(run.office, building)
+        if first is some((unit, day)) and day <= log.day + town.lease_days {
+          expecting.push((Address { building, unit }, day))
+          near_recalls += 1
+        } else if log.events.any(other => other is :moved(:assign(_, taker)) and taker == id) {
+          continue
+        }
+
+        due.push(:replied(building, id, :handed))
+      }
+
+      visited = log.caseloads.flat_map(caseload => caseload.visits.map(visit => visit.address))
+      expect expecting.all(((address, day)) => day != log.day or visited.has(address))
+    }
+  }
+
+  expect near_recalls > 50
+}
+
+// The unit that has the building's next appointment, and its day.
+fn first_appointment(office: Office, building: Size) -> (Size, Day)? {
+  var booked = List<(Size, Day)>()
+  for unit, case in office.buildings[building].cases {
+    if case.upcoming_appointment(office.ledger.today) is some(at) { booked.push((unit, at.day)) }
+  }
+
+  booked.min_by(((_, day)) => day)
 }
