@@ -32,6 +32,8 @@
 13. A building is never recalled for overload while it stays with the worker it was handed to.
 14. A silent tablet never stops room being made or saved for a near appointment with a worker who is
     in touch.
+15. On a perfect network, a building that's recalled for a request never loses its appointment to
+    another request. That covers it until it's handed over, or its own request is dropped.
 
 ## Other rules
 - Tablets are loaded at the office on the first day and handed in after the last, so neither needs
@@ -131,6 +133,11 @@
   6. It's dropped if the worker can't keep its appointments. So it is if they have no room, and it's
      over their whole capacity or has an appointment within `lease_days`.
   7. It waits, for room or for the other tablet's release or expiry.
+- From a building's recall for a request, whichever reason was printed, until it's handed over or
+  the request is dropped, that worker's other requests are judged as if they held it. So each morning
+  such buildings are taken just before the first of that worker's requests, by their earliest
+  appointments, those with none last, and then in scenario order. Each is judged as if the worker
+  held the ones before it. Lines are still printed in scenario order.
 - A building whose request waits has one "Waiting" line, which names the worker, and isn't counted
   in the other. It isn't recalled for overload, since no colleague could be given it. Bookings there
   are judged as usual.

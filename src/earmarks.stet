@@ -4,16 +4,22 @@ import ./cases { Day, WorkerId }
 // A request to hand a building to this worker on this day.
 pub data HandTo { day: Day, worker: WorkerId }
 
-// `handed` lasts until the building leaves that worker.
-pub type Earmark = unmarked | requested(HandTo) | handed(WorkerId)
+// `recalled` is a request that still waits, and for which the building has been taken from another
+// worker. `handed` lasts until the building leaves that worker.
+pub type Earmark = unmarked | requested(HandTo) | recalled(HandTo) | handed(WorkerId)
 
 pub fn Earmark.new(hand_to: HandTo?) -> Earmark {
   if hand_to is some(asked) { :requested(asked) } else { :unmarked }
 }
 
+// The request, until it's handed over or dropped.
+pub fn Earmark.request(self) -> HandTo? {
+  if self is :requested(asked) | :recalled(asked) { asked } else { none }
+}
+
 // The worker that the building waits for. A request has no effect before its day.
 pub fn Earmark.awaits(self, today: Day) -> WorkerId? {
-  if self is :requested(asked) and asked.day <= today { asked.worker } else { none }
+  if @request() is some(asked) and asked.day <= today { asked.worker } else { none }
 }
 
 // Whether the supervisor has taken the choice of worker out of the planner's hands.

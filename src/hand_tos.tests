@@ -13,7 +13,7 @@ import ./towns {
 }
 
 type Place = office | holder(WorkerId) | leaving(WorkerId)
-type Stage = pending | staying | over
+type Stage = pending | recalled | staying | over
 
 type Model { town: Scenario, places: List<Place>, stages: List<Stage>, contacts: List<Contact> }
 
@@ -32,13 +32,29 @@ fn open_at(office: Office, building: Size) -> List<Case> {
     .map(case => Case(case.language, case.upcoming_appointment(office.ledger.today), 1))
 }
 
-// What the office should say of the request. `queued` addresses already wait for its worker.
+fn Model.named(self, building: Size) -> WorkerId? { @town.buildings[building].hand_to?.worker }
+
+// Whether the building was recalled for this worker, and has a call on them before the other.
+fn Model.goes_before(self, office: Office, building: Size, other: Size, id: WorkerId) -> Bool {
+  if @stages[building] is not :recalled or @named(building) != id { return false }
+  @stages[other] is not :recalled or rank(office, building) < rank(office, other)
+}
+
+fn rank(office: Office, building: Size) -> (Int, Size) {
+  hours =
+    open_at(office, building).filter_map(case => case.prebooked.map(at => at.day * 24 + at.hour))
+  (hours.min() else Int.max_value(), building)
+}
+
+// What the office should say of the request. `queued` addresses already wait for its worker,
+// besides those that were recalled for them.
 fn Model.events(self, office: Office, building: Size, id: WorkerId, queued: Int) -> List<Event> {
   (worker, today, place) = (@town.workers[id], office.ledger.today, @places[building])
   here = open_at(office, building)
   var load = copy here
   for other, where_it_is in @places {
-    if other != building and where_it_is == :holder(id) { load.append(open_at(office, other)) }
+    is_theirs = where_it_is == :holder(id) or @goes_before(office, other, building, id)
+    if other != building and is_theirs { load.append(open_at(office, other)) }
   }
 
   heard = office.ledger.contacts[id].heard
@@ -72,7 +88,7 @@ fn Model.events(self, office: Office, building: Size, id: WorkerId, queued: Int)
 }
 
 fn Model.is_waiting(self, building: Size, today: Day) -> Bool {
-  @stages[building] is :pending
+  @stages[building] is :pending | :recalled
     and @town.buildings[building].hand_to is some(asked)
     and asked.day <= today
 }
@@ -107,6 +123,30 @@ fn Model.follow(edit self, event: Event, today: Day) {
   }
 }
 
+// No request is taken before the buildings that were recalled for its worker.
+fn Model.take_requests(edit self, office: Office, today: Day) -> List<Event> {
+  var left = List.filled_by(@places.size, building => building)
+  left.retain(building => @is_waiting(building, today))
+  var told = @places.map(_ => List<Event>()), queued = List.filled(@town.workers.size, Int(0))
+  while not left.is_empty() {
+    var building = left[0]
+    id = @named(building) else panic("it's waiting")
+    for other in left {
+      if @goes_before(office, other, building, id) { building = other }
+    }
+
+    left.retain(other => other != building)
+    told[building] = @events(office, building, id, queued[id])
+    for event in told[building] { @follow(event, today) }
+    if told[building][0] is :moved(_) { @stages[building] = :recalled }
+    if @stages[building] is :pending and @places[building] is not :holder(_) {
+      queued[id] += open_at(office, building).size
+    }
+  }
+
+  told.flat_map(events => events)
+}
+
 // The requests come in the scenario's order, after the calls and before anything that's planned.
 fn Model.check_day(edit self, office: Office, log: DayLog) {
   var at = 0
@@ -119,20 +159,9 @@ fn Model.check_day(edit self, office: Office, log: DayLog) {
   }
 
   for event in log.events[..at] { @follow(event, log.day) }
-  var queued = List.filled(@town.workers.size, Int(0))
-  for building in 0..@places.size {
-    if not @is_waiting(building, log.day) { continue }
-    id = @town.buildings[building].hand_to?.worker else panic("it's waiting")
-    expected = @events(office, building, id, queued[id])
-    expect log.events[at..].first_items(expected.size) == expected
-    for event in expected { @follow(event, log.day) }
-    at += expected.size
-    if @stages[building] is :pending and @places[building] is not :holder(_) {
-      queued[id] += open_at(office, building).size
-    }
-  }
-
-  for event in log.events[at..] {
+  expected = @take_requests(office, log.day)
+  expect log.events[at..].first_items(expected.size) == expected
+  for event in log.events[at + expected.size..] {
     expect event is :moved(move) and move is not :recall(_, _, :request)
     @follow(event, log.day)
   }
@@ -179,6 +208,12 @@ test "requests are taken as the model does, whatever the network does" (seed: In
     invent_town(seed, Faults {}, 100),
   )
   _ = run_checked(with_requests(each(town, with_calls(town))))
+}
+
+test "requests are taken as the model does, when they compete for one worker" {
+  var town = crowded_town(each(0..500))
+  town.faults.loss_percent = each(0, 30)
+  _ = run_checked(with_calls(town))
 }
 
 test "the towns with requests have every reply" {

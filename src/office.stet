@@ -11,7 +11,8 @@ import ./earmarks { Earmark, HandTo, Reply }
 import ./ledger { Custody, Lease, LeaseDays, Ledger, Return }
 import ./messages { Files, Orders, Report }
 import ./planner {
-  Move, Reason, Site, assigns, has_near_appointment, is_working, planned_amount, recalls, will_hold,
+  Move, Reason, Site, assigns, has_near_appointment, is_working, planned_amount, recalls,
+  requests_in_turn, will_hold,
 }
 import ./workers {
   Booking, Demand, Needs, Worker, asks_for, can_meet, is_keepable, keepable_means_demands_met,
@@ -218,18 +219,17 @@ pub fn Office.start_day(edit self, calls: [Call] = []) -> List<Event> {
   // A request stands until the supervisor is told that it's handed over or dropped. From its date
   // until then, nobody else gets the building.
   claim every id, earmark in old @earmarks {
-    if earmark is :requested(asked) and not is_dropped_in(result, id) {
-      @earmarks[id]
-        == if is_handed_in(result, id, asked.worker) {
-          Earmark.handed(asked.worker)
-        } else {
-          earmark
-        }
+    if earmark is :requested(asked) | :recalled(asked) and not is_dropped_in(result, id) {
+      if is_handed_in(result, id, asked.worker) {
+        @earmarks[id] == :handed(asked.worker)
+      } else {
+        @earmarks[id] == :requested(asked) or @earmarks[id] == :recalled(asked)
+      }
     }
   }
 
   claim every id, earmark in old @earmarks {
-    if earmark is :requested(asked)
+    if earmark is :requested(asked) | :recalled(asked)
         and asked.day <= @ledger.today
         and not is_dropped_in(result, id) {
       (every worker: WorkerId {

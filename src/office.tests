@@ -406,6 +406,34 @@ test "no more is recalled for a worker than they have room for" {
     == recall_for_ben(1) + recall_for_ben(2) + [Event.replied(3, ben, :waiting)]
 }
 
+test "of two buildings recalled for one worker, the earlier appointment has first call" {
+  (first, second, handed) = each(
+    (plain_file(1), plain_file(1), 0),
+    (plain_file(1), booked_file(time(9, 10)), 1),
+    (booked_file(time(9, 10)), booked_file(time(8, 11)), 1),
+    (booked_file(time(8, 11)), booked_file(time(9, 10)), 0),
+  )
+  files = [plain_file(9) + first, plain_file(9) + second, booked_file(time(4, 10))]
+  var team = Team(files, anas_days_off: [4], hand_to: [to(ben, 2), to(ben, 2)])
+  _ = team.night([ana])
+
+  // A near appointment then leaves Ben room for only one of them.
+  expect team.night([ana, ben])
+    == recall_for_ben(0) + recall_for_ben(1) + [Event.moved(:assign(2, ben))]
+  expect team.night([ana, ben])[2..4]
+    == [0, 1].map(id => Event.replied(id, ben, if id == handed { :handed } else { :waiting }))
+}
+
+test "a recalled building holds up the worker's other requests until its own is dropped" {
+  files = [booked_file(time(9, 10)) + plain_file(19), plain_file(1)]
+  var team = Team(files, hand_to: [to(ben, 3), to(ben, 2)], lease_days: 5)
+  _ = team.night([ana])
+  expect team.night([ben])[..2] == recall_for_ben(1)
+  expect team.night([ben])[..2] == [:replied(0, ben, :waiting), :replied(1, ben, :waiting)]
+  expect team.night([ben], [answer(door(1), 4, 2)])[1..3]
+    == [:replied(0, ben, :handed), :replied(1, ben, :dropped(:language))]
+}
+
 test "having no working days left outranks a request as the reason for a recall" {
   var team = Team([plain_file(1)], List.filled_by(999, at => at + 2), hand_to: [to(ben, 2)])
   _ = team.night([ana])

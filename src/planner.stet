@@ -28,7 +28,7 @@ pub type Move =
 
 pub data Site { neighborhood: Text?, needs: Needs }
 
-type Holding = (BuildingId, WorkerId)
+pub type Holding = (BuildingId, WorkerId)
 
 type Planner {
   ledger: read Ledger,
@@ -181,7 +181,9 @@ pub fn plan(
   // The supervisor's requests are respected.
   claim spares_handed(earmarks, result)
   claim every building, earmark in earmarks {
-    if earmark is :requested(asked) and asked.day <= ledger.today { not assigns(result, building) }
+    if earmark.request() is some(asked) and asked.day <= ledger.today {
+      not assigns(result, building)
+    }
   }
 
   // A worker with no working day left gets no building, and keeps none before the last day.
@@ -261,11 +263,7 @@ pub fn plan(
   }
 
   // A building that waits for a named worker has room kept for it, and goes to nobody else.
-  var requests = List<Holding>()
-  for building in 0..sites.size {
-    if earmarks[building].awaits(ledger.today) is some(worker) { requests.push((building, worker)) }
-  }
-
+  requests = requests_in_turn(earmarks, sites, ledger.today)
   unplaced.retain(building => earmarks[building].awaits(ledger.today) is none)
 
   // At each priority, the earliest appointments go first, and then the largest buildings.
@@ -292,6 +290,27 @@ pub fn plan(
   }
 
   planner.moves
+}
+
+// The requests that are due, in the order that they have a call on their workers. That's the
+// scenario's, except that the buildings recalled for a worker go just before the first of that
+// worker's requests, starting with the earliest appointment.
+pub fn requests_in_turn(earmarks: [Earmark], sites: [Site], today: Day) -> List<Holding> {
+  var requests = List<Holding>(), firsts = Map<WorkerId, BuildingId>()
+  for building, earmark in earmarks {
+    worker = earmark.awaits(today) else continue
+    requests.push((building, worker))
+    if not firsts.has(worker) { firsts[worker] = building }
+  }
+
+  requests.sort_by(((building, worker)) => {
+    if earmarks[building] is not :recalled(_) { return (building, 2, (0, 0)) }
+    times =
+      sites[building].needs.bookings.map(one => (one.appointment.day, Int(one.appointment.hour)))
+    if times.min() is some(time) { (firsts[worker], 0, time) } else { (firsts[worker], 1, (0, 0)) }
+  })
+
+  requests
 }
 
 // Why the holder can do no more at a building, if that's so.

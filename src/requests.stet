@@ -19,8 +19,9 @@ fn end_earmarks(edit earmarks: List<Earmark>, ledger: Ledger) {
 // A worker's work, as the morning's requests so far have left it.
 data Load {
   held: List<BuildingId>,
+  promised: List<BuildingId> = [],  // These were recalled for this worker, so they count as held.
   room: Int,  // For more open addresses. It spares a full tablet the adding up for each request.
-  queued: Int = 0,  // The open addresses that wait for this worker on nobody's list.
+  queued: Int = 0,  // The other open addresses that wait for this worker on nobody's list.
 }
 
 fn Office.load(self, worker: WorkerId, sites: [Site]) -> Load {
@@ -29,6 +30,12 @@ fn Office.load(self, worker: WorkerId, sites: [Site]) -> Load {
   held = @ledger.held_by(worker)
   room = @workers[worker].capacity - held.sum(building => sites[building].needs.open())
   Load { held, room }
+}
+
+fn Load.can_keep(self, worker: Worker, needs: Needs, sites: [Site]) -> Bool {
+  if needs.bookings.is_empty() { return true }
+  diary = (@held + @promised).flat_map(building => sites[building].needs.bookings)
+  worker.can_keep_beside(diary, needs.bookings)
 }
 
 fn Office.take_hand_tos(edit self, sites: [Site]) -> List<Event> {
@@ -51,12 +58,15 @@ fn Office.take_hand_tos(edit self, sites: [Site]) -> List<Event> {
   }
 
   today = @ledger.today
-  if @earmarks.all(earmark => earmark.awaits(today) is none) { return [] }
+  requests = requests_in_turn(@earmarks, sites, today)
+  if requests.is_empty() { return [] }
   var loads = List.filled_by(@workers.size, id => @load(id, sites)), events = List<Event>()
-  for building in 0..@buildings.size {
+  for at, (building, worker) in requests {
     invariant @has_loads(loads) and only_obeys(self, old self)
-    invariant every id in building..@buildings.size {
-      @earmarks[id] == (old @earmarks)[id] and @ledger.custody[id] == (old @ledger).custody[id]
+    invariant every id in 0..@buildings.size {
+      has_turn(requests[..at], id)
+        or (@earmarks[id] == (old @earmarks)[id]
+          and @ledger.custody[id] == (old @ledger).custody[id])
     }
 
     invariant every event in events {
@@ -65,12 +75,13 @@ fn Office.take_hand_tos(edit self, sites: [Site]) -> List<Event> {
 
     invariant every event in events {
       match event {
-        :replied(id, worker, _) => id < building and (old @earmarks)[id].awaits(today) == worker
+        :replied(id, worker, _) => id < @buildings.size
+          and has_turn(requests[..at], id)
+          and (old @earmarks)[id].awaits(today) == worker
         else => event is :moved(:recall(_, _, :request | :no_working_days))
       }
     }
 
-    worker = @earmarks[building].awaits(today) else continue
     open = sites[building].needs.open()
     reply = @reply_to(building, worker, loads[worker], sites)
     spec before = self
@@ -94,14 +105,26 @@ fn Office.take_hand_tos(edit self, sites: [Site]) -> List<Event> {
           loads[holder].held.retain(other => other != building)
           loads[holder].room += open
           events.push(@recall_notice(building, holder, :request))
+          if @earmarks[building] is :requested(asked) { @earmarks[building] = :recalled(asked) }
         }
 
-        if @ledger.custody[building] is not :held(_) { loads[worker].queued += open }
+        if @earmarks[building] is :recalled(_) {
+          loads[worker].promised.push(building)
+          loads[worker].room -= open
+        } else if @ledger.custody[building] is not :held(_) {
+          loads[worker].queued += open
+        }
       }
     }
 
     events.push(:replied(building, worker, reply))
   }
+
+  // The supervisor is told in the scenario's order.
+  events.sort_by(event => match event {
+    :replied(building, _, _) | :moved(:recall(building, _, _)) => building
+    else => panic("a request only leads to a recall and a reply")
+  })
 
   events
 }
@@ -127,16 +150,12 @@ fn Office.reply_to(self, building: BuildingId, id: WorkerId, load: Load, sites: 
     return if holder == id { :handed } else { :waiting }
   }
 
+  if not load.can_keep(worker, needs, sites) { return :dropped(:appointments) }
   if needs.open() <= load.room and @is_able(id, load.held, building, needs.bookings, sites) {
     return if custody.is_clear_for(id) { :handed } else { :waiting }
   }
 
   // Nobody is working there, so it only waits for room that can come, with no appointment near.
-  if not needs.bookings.is_empty() {
-    diary = load.held.flat_map(other => sites[other].needs.bookings)
-    if not worker.can_keep_beside(diary, needs.bookings) { return :dropped(:appointments) }
-  }
-
   can_wait = needs.open() <= worker.capacity and not has_near_appointment(needs, @ledger)
   if can_wait { :waiting } else { :dropped(:room) }
 }
@@ -159,5 +178,6 @@ fn Office.can_recall_for(
     and @workers[id].last_working_day(@ledger.last_day) > @ledger.today
     and needs.first_appointment_day() != @ledger.today
     and load.queued + needs.open() <= load.room
+    and load.can_keep(@workers[id], needs, sites)
     and @is_able(id, load.held, building, needs.bookings, sites)
 }

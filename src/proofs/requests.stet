@@ -6,6 +6,10 @@ spec fn Office.has_loads(self, loads: [Load]) -> Bool {
   loads.size == @workers.size and every id, load in loads { lists_held(load.held, @ledger, id) }
 }
 
+spec fn has_turn(requests: [(BuildingId, WorkerId)], building: Int) -> Bool {
+  any request in requests { request.0 == building }
+}
+
 spec fn is_handed_in(events: [Event], building: Int, worker: Int) -> Bool {
   any event in events {
     event is :replied(id, to, :handed) and id == building and to == worker
@@ -26,7 +30,8 @@ spec fn follows_replies(
 ) -> Bool {
   worker = earlier.awaits(today) else return earmark == earlier
   if is_handed_in(events, building, worker) { return earmark == :handed(worker) }
-  earmark == if is_dropped_in(events, building) { Earmark.unmarked } else { earlier }
+  if is_dropped_in(events, building) { return earmark == :unmarked }
+  earmark.request() == earlier.request()
 }
 
 // All that requests may do to the ledger is to recall a building, or to give one to the worker that
