@@ -238,6 +238,13 @@ pub fn Office.start_day(edit self, calls: [Call] = []) -> List<Event> {
     }
   }
 
+  // No request waits for a worker who has no working day left.
+  claim every earmark in @earmarks {
+    if earmark is :requested(asked) | :recalled(asked) and asked.day <= @ledger.today {
+      is_working(@workers, asked.worker, @ledger)
+    }
+  }
+
   // A building stays marked as handed over until it's recalled or expires, and so long as it is, it
   // isn't recalled for overload.
   claim every id, earmark in old @earmarks {

@@ -45,6 +45,10 @@ fn Office.take_hand_tos(edit self, sites: [Site]) -> List<Event> {
     follows_replies(earmark, (old @earmarks)[id], id, @ledger.today, result)
   }
 
+  claim every earmark in @earmarks {
+    if earmark.awaits(@ledger.today) is some(worker) { is_working(@workers, worker, @ledger) }
+  }
+
   claim every event in result {
     if event is :replied(id, worker, :handed) { @ledger.holds(worker, id) }
   }
@@ -133,9 +137,9 @@ fn Office.reply_to(self, building: BuildingId, id: WorkerId, load: Load, sites: 
   proved require @has_sites(sites), building < sites.size
   proved require if id < @workers.size { lists_held(load.held, @ledger, id) }
   claim id < @workers.size
+  claim result is :dropped(_) or is_working(@workers, id, @ledger)
   claim if result is :handed {
-    is_working(@workers, id, @ledger)
-      and @ledger.custody[building].is_clear_for(id)
+    @ledger.custody[building].is_clear_for(id)
       and (@ledger.holds(id, building) or @could_hold(id, building))
   }
 
