@@ -34,6 +34,7 @@
     in touch.
 15. On a perfect network, a building that's recalled for a request never loses its appointment to
     another request. That covers it until it's handed over, or its own request is dropped.
+16. No request waits for a worker who has no working day left.
 
 ## Other rules
 - Tablets are loaded at the office on the first day and handed in after the last, so neither needs
@@ -120,9 +121,10 @@
   scenario's order of buildings, after the calls and before planning, until it's handed over or
   dropped. It outranks neighborhood, language and time. The first of these applies:
   1. It's dropped if the office's files show no open address there in the worker's languages.
-  2. It waits if the worker doesn't hold the building, and their report didn't come that night, or
+  2. It's dropped if the worker has no working day left, even if they hold the building or are
+     silent.
+  3. It waits if the worker doesn't hold the building, and their report didn't come that night, or
      came too late to give them a lease.
-  3. It's dropped if the worker has no working day left, even if they hold the building.
   4. It's handed over if the worker holds it. So it is if they're *able*, as for a booking, and it's
      at the office or being recalled from them, which ends that recall.
   5. It waits if another worker holds it. If the named worker is able, has a working day after

@@ -64,8 +64,8 @@ fn Model.events(self, office: Office, building: Size, id: WorkerId, queued: Int)
   is_near = first_booked is some(day) and day - today <= @town.lease_days
   reply: Reply = match place {
     _ if not here.any(case => worker.languages.has(case.language)) => :dropped(:language)
-    _ if place != :holder(id) and not is_reachable => :waiting
     _ if not @works_from(id, today) => :dropped(:no_working_days)
+    _ if place != :holder(id) and not is_reachable => :waiting
     :holder(holder) => if holder == id { :handed } else { :waiting }
     _ if is_able and (place == :office or place == :leaving(id)) => :handed
     _ if not could_keep(worker, load) => :dropped(:appointments)

@@ -297,12 +297,26 @@ test "a neighbor's appointment stops a recall through its day, and the caller's 
 
 fn to(worker: WorkerId, day: Day) -> HandTo? { HandTo { day, worker } }
 
-test "a request is dropped for a worker with no working day left, once they report" {
+test "a request is dropped for a worker with no working day left, even a silent one" {
   days_off = List.filled_by(1000, at => at + 1)
   var team = Team([plain_file(1)], days_off, hand_to: [to(ana, 1)])
-  expect team.night([ben]) == [:replied(0, ana, :waiting)]
-  expect team.night([ana, ben])
+  online: List<WorkerId> = each([ben], [ana, ben])
+  expect team.night(online)
     == [:replied(0, ana, :dropped(:no_working_days)), :moved(:assign(0, ben))]
+}
+
+test "a request waits for a silent worker through their last working day, and no longer" {
+  days_off = List.filled_by(999, at => at + 2)
+  var team = Team([plain_file(1)], days_off, hand_to: [to(ana, 1)])
+  expect team.night([ben]) == [:replied(0, ana, :waiting)]
+  expect team.night([ben])
+    == [:replied(0, ana, :dropped(:no_working_days)), :moved(:assign(0, ben))]
+}
+
+test "a request's languages are checked before its worker's working days" {
+  days_off = List.filled_by(1000, at => at + 1)
+  var team = Team([[Case("Hmong", none, 6)]], days_off, hand_to: [to(ana, 1)])
+  expect team.night([ben])[0] == :replied(0, ana, :dropped(:language))
 }
 
 test "a request is dropped if the worker can't keep its appointment beside those handed before" {

@@ -145,9 +145,9 @@ fn Office.reply_to(self, building: BuildingId, id: WorkerId, load: Load, sites: 
 
   (worker, needs, custody) = (@workers[id], sites[building].needs, @ledger.custody[building])
   if needs.spoken_by(worker) == 0 { return :dropped(:language) }
+  if worker.last_working_day(@ledger.last_day) < @ledger.today { return :dropped(:no_working_days) }
   is_reachable = @in_touch.has(id) and @ledger.has_current_lease(id)
   if custody != :held(id) and not is_reachable { return :waiting }
-  if worker.last_working_day(@ledger.last_day) < @ledger.today { return :dropped(:no_working_days) }
 
   // Waiting costs nothing while another worker carries on there.
   if custody is :held(holder) {
