@@ -16,11 +16,12 @@ fn end_earmarks(edit earmarks: List<Earmark>, ledger: Ledger) {
   }
 }
 
-// A worker's work, as the morning's requests so far have left it.
+// A worker's work, as the morning's requests so far have left it. A building that was recalled for
+// them counts in `room` and `diary` as if they held it.
 data Load {
   held: List<BuildingId>,
-  promised: List<BuildingId> = [],  // These were recalled for this worker, so they count as held.
   room: Int,  // For more open addresses. It spares a full tablet the adding up for each request.
+  diary: List<Booking>,
   queued: Int = 0,  // The other open addresses that wait for this worker on nobody's list.
 }
 
@@ -29,13 +30,17 @@ fn Office.load(self, worker: WorkerId, sites: [Site]) -> Load {
 
   held = @ledger.held_by(worker)
   room = @workers[worker].capacity - held.sum(building => sites[building].needs.open())
-  Load { held, room }
+  Load { held, room, diary: held.flat_map(building => sites[building].needs.bookings) }
 }
 
-fn Load.can_keep(self, worker: Worker, needs: Needs, sites: [Site]) -> Bool {
-  if needs.bookings.is_empty() { return true }
-  diary = (@held + @promised).flat_map(building => sites[building].needs.bookings)
-  worker.can_keep_beside(diary, needs.bookings)
+fn Load.add(edit self, needs: Needs) {
+  @room -= needs.open()
+  @diary.extend(needs.bookings)
+}
+
+fn Load.remove(edit self, needs: Needs) {
+  @room += needs.open()
+  @diary.retain(booking => not needs.bookings.has(booking))
 }
 
 fn Office.take_hand_tos(edit self, sites: [Site]) -> List<Event> {
@@ -86,7 +91,7 @@ fn Office.take_hand_tos(edit self, sites: [Site]) -> List<Event> {
       }
     }
 
-    open = sites[building].needs.open()
+    needs = sites[building].needs
     reply = @reply_to(building, worker, loads[worker], sites)
     spec before = self
     match reply {
@@ -95,7 +100,7 @@ fn Office.take_hand_tos(edit self, sites: [Site]) -> List<Event> {
           @ledger.assign(building, worker)
           proof handover_is_within_limits(before, @ledger, building, worker)
           loads[worker].held.push(building)
-          loads[worker].room -= open
+          loads[worker].add(needs)
         }
 
         @earmarks[building] = :handed(worker)
@@ -107,16 +112,15 @@ fn Office.take_hand_tos(edit self, sites: [Site]) -> List<Event> {
           @ledger.recall(building)
           proof stays_within_limits(before, @buildings, @ledger)
           loads[holder].held.retain(other => other != building)
-          loads[holder].room += open
+          loads[holder].remove(needs)
           events.push(@recall_notice(building, holder, :request))
           if @earmarks[building] is :requested(asked) { @earmarks[building] = :recalled(asked) }
         }
 
         if @earmarks[building] is :recalled(_) {
-          loads[worker].promised.push(building)
-          loads[worker].room -= open
+          loads[worker].add(needs)
         } else if @ledger.custody[building] is not :held(_) {
-          loads[worker].queued += open
+          loads[worker].queued += needs.open()
         }
       }
     }
@@ -154,7 +158,7 @@ fn Office.reply_to(self, building: BuildingId, id: WorkerId, load: Load, sites: 
     return if holder == id { :handed } else { :waiting }
   }
 
-  if not load.can_keep(worker, needs, sites) { return :dropped(:appointments) }
+  if not worker.can_keep_beside(load.diary, needs.bookings) { return :dropped(:appointments) }
   if needs.open() <= load.room and @is_able(id, load.held, building, needs.bookings, sites) {
     return if custody.is_clear_for(id) { :handed } else { :waiting }
   }
@@ -182,6 +186,6 @@ fn Office.can_recall_for(
     and @workers[id].last_working_day(@ledger.last_day) > @ledger.today
     and needs.first_appointment_day() != @ledger.today
     and load.queued + needs.open() <= load.room
-    and load.can_keep(@workers[id], needs, sites)
+    and @workers[id].can_keep_beside(load.diary, needs.bookings)
     and @is_able(id, load.held, building, needs.bookings, sites)
 }
