@@ -296,6 +296,15 @@ pub fn plan(
 // scenario's, except that the buildings recalled for a worker go just before the first of that
 // worker's requests, starting with the earliest appointment.
 pub fn requests_in_turn(earmarks: [Earmark], sites: [Site], today: Day) -> List<Holding> {
+  claim result.all_distinct(request => request.0)
+  claim every request in result {
+    request.0 < earmarks.size and earmarks[request.0].awaits(today) == request.1
+  }
+
+  claim every building, earmark in earmarks {
+    if earmark.awaits(today) is some(worker) { result.has((building, worker)) }
+  }
+
   var requests = List<Holding>(), firsts = Map<WorkerId, BuildingId>()
   for building, earmark in earmarks {
     worker = earmark.awaits(today) else continue

@@ -78,6 +78,10 @@ fn Office.take_hand_tos(edit self, sites: [Site]) -> List<Event> {
           and @ledger.custody[id] == (old @ledger).custody[id])
     }
 
+    invariant every request in requests[..at] {
+      @earmarks[request.0] is :unmarked or is_working(@workers, request.1, old @ledger)
+    }
+
     invariant every event in events {
       if event is :replied(id, worker, :handed) { @ledger.holds(worker, id) }
     }
