@@ -12,14 +12,13 @@ pub fn Earmark.new(hand_to: HandTo?) -> Earmark {
   if hand_to is some(asked) { :requested(asked) } else { :unmarked }
 }
 
-// The request, until it's handed over or dropped.
-pub fn Earmark.request(self) -> HandTo? {
-  if self is :requested(asked) | :recalled(asked) { asked } else { none }
-}
-
 // The worker that the building waits for. A request has no effect before its day.
 pub fn Earmark.awaits(self, today: Day) -> WorkerId? {
-  if @request() is some(asked) and asked.day <= today { asked.worker } else { none }
+  if self is :requested(asked) | :recalled(asked) and asked.day <= today {
+    asked.worker
+  } else {
+    none
+  }
 }
 
 // Whether the supervisor has taken the choice of worker out of the planner's hands.

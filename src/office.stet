@@ -223,7 +223,8 @@ pub fn Office.start_day(edit self, calls: [Call] = []) -> List<Event> {
       if is_handed_in(result, id, asked.worker) {
         @earmarks[id] == :handed(asked.worker)
       } else {
-        @earmarks[id] == :requested(asked) or @earmarks[id] == :recalled(asked)
+        @earmarks[id] == earmark
+          or (asked.day <= @ledger.today and @earmarks[id] == :recalled(asked))
       }
     }
   }

@@ -28,7 +28,7 @@ pub type Move =
 
 pub data Site { neighborhood: Text?, needs: Needs }
 
-pub type Holding = (BuildingId, WorkerId)
+type Holding = (BuildingId, WorkerId)
 
 type Planner {
   ledger: read Ledger,
@@ -181,7 +181,7 @@ pub fn plan(
   // The supervisor's requests are respected.
   claim spares_handed(earmarks, result)
   claim every building, earmark in earmarks {
-    if earmark.request() is some(asked) and asked.day <= ledger.today {
+    if earmark is :requested(asked) | :recalled(asked) and asked.day <= ledger.today {
       not assigns(result, building)
     }
   }
@@ -295,7 +295,11 @@ pub fn plan(
 // The requests that are due, in the order that they have a call on their workers. That's the
 // scenario's, except that the buildings recalled for a worker go just before the first of that
 // worker's requests, starting with the earliest appointment.
-pub fn requests_in_turn(earmarks: [Earmark], sites: [Site], today: Day) -> List<Holding> {
+pub fn requests_in_turn(
+  earmarks: [Earmark],
+  sites: [Site],
+  today: Day,
+) -> List<(BuildingId, WorkerId)> {
   claim result.all_distinct(request => request.0)
   claim every request in result {
     request.0 < earmarks.size and earmarks[request.0].awaits(today) == request.1

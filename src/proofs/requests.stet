@@ -20,7 +20,7 @@ spec fn is_dropped_in(events: [Event], building: Int) -> Bool {
   any event in events { event is :replied(id, _, :dropped(_)) and id == building }
 }
 
-// An earmark only changes when its request is due, and as the supervisor is told.
+// An earmark only changes when its request is due, and only ends as the supervisor is told.
 spec fn follows_replies(
   earmark: Earmark,
   earlier: Earmark,
@@ -31,7 +31,7 @@ spec fn follows_replies(
   worker = earlier.awaits(today) else return earmark == earlier
   if is_handed_in(events, building, worker) { return earmark == :handed(worker) }
   if is_dropped_in(events, building) { return earmark == :unmarked }
-  earmark.request() == earlier.request()
+  earmark == earlier or (earlier is :requested(asked) and earmark == :recalled(asked))
 }
 
 // All that requests may do to the ledger is to recall a building, or to give one to the worker that
