@@ -1,14 +1,10 @@
 # Notes
 
 ## Open questions about the spec
-- A supervisor's `hand_to` is meant to take effect on its date, but rules 1, 3 and 9 may forbid that:
-  another tablet has the building, or the worker has no room, can't keep its appointments or has no
-  working day left. Those rules win. The request then waits if that costs nothing but time, and is
-  otherwise dropped with a reason, as the last lines of this file say. Is that the right split? And
-  should the worker's other buildings be recalled to make room sooner?
-- A request waits for as long as its worker is silent, even if they never report again or an
-  appointment there passes meanwhile. One that waits for room may wait to the end too, if the worker
-  was asked for more than they can finish. Should there be a limit?
+- Should rule 15 outlast the handover? It's taken to end there, when the worker really holds the
+  building. A handed building that's dormant still makes way for a request that waits for room, even
+  that same morning, and can then miss its appointment on a perfect network if nobody has room for
+  it in time. Sparing it would hold up the other request until that appointment, perhaps for weeks.
 
 ## Rules that must always hold
 1. No address is on two tablets' active lists on the same day, whatever the network does.
@@ -65,7 +61,8 @@
   one building at a time, and gets no other that night unless its appointment is near.
 - No room is saved with a worker if the building couldn't fit beside the addresses where they have
   near appointments on or after the day of its first. That counts the buildings placed with them
-  earlier that night. Of the other workers who only lack room, it's saved with the roomiest.
+  earlier that night. Of the other workers who only lack room, it's saved with the roomiest. This
+  doesn't limit the room that's kept for a request.
 - A tablet is overloaded if the colleague in touch who is best placed to take one of its buildings
   speaks to as much of it, and would still finish at least two days sooner. Only colleagues with a
   working day after today count. Capacity is a hard limit, so no tablet is ever over it.
@@ -118,8 +115,9 @@
   `moved`. It reserves nobody's time while nobody holds its building. So two such buildings may be
   booked for one hour that only one worker could keep, and one is then missed.
 - A supervisor's request has no effect before its date. From then it's taken each morning, in the
-  scenario's order of buildings, after the calls and before planning, until it's handed over or
-  dropped. It outranks neighborhood, language and time. The first of these applies:
+  scenario's order of buildings but for those recalled (see below), after the calls and before
+  planning, until it's handed over or dropped, with no other limit on its wait. It outranks
+  neighborhood, language and time. The first of these applies:
   1. It's dropped if the office's files show no open address there in the worker's languages.
   2. It's dropped if the worker has no working day left, even if they hold the building or are
      silent.
@@ -136,16 +134,16 @@
      over their whole capacity or has an appointment within `lease_days`.
   7. It waits, for room or for the other tablet's release or expiry.
 - From a building's recall for a request, whichever reason was printed, until it's handed over or
-  the request is dropped, that worker's other requests are judged as if they held it. So each morning
-  such buildings are taken just before the first of that worker's requests, by their earliest
-  appointments, those with none last, and then in scenario order. Each is judged as if the worker
-  held the ones before it. Lines are still printed in scenario order.
+  the request is dropped, that worker's other requests are judged as if they held it. So each
+  morning such buildings are taken just before the first of that worker's requests, by their
+  earliest appointments, those with none last, and then in scenario order. Each is judged as if the
+  worker held the ones before it. Lines are still printed in scenario order.
 - A building whose request waits has one "Waiting" line, which names the worker, and isn't counted
   in the other. It isn't recalled for overload, since no colleague could be given it. Bookings there
   are judged as usual.
 - Room is kept for such a building if its worker's report came and they have a working day after
   today. If only room is lacking, they get no other building unless its appointment is near, and
-  their dormant buildings make way.
+  their dormant buildings make way. Nothing else is recalled to make room sooner.
 - A building with a near appointment goes ahead of the room and hours that are kept for a waiting
   request, unless the requested building has a near appointment too, and is at the office or being
   recalled. A request that can be handed over still is, since that comes before planning.

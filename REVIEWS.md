@@ -1,4 +1,6 @@
 # Reviews
+Each review describes the program at its own commit. The first one's bugs 1 to 3 and the second's 1
+and 2 have since been fixed, as has the wait for a worker who has no working day left.
 
 ## 2027-01-07, at 9280d51
 Four bugs, all in scenarios with `hand_to`. None breaks a proved rule.

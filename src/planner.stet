@@ -262,7 +262,8 @@ pub fn plan(
     loaded: proof_only(kept),
   }
 
-  // A building that waits for a named worker has room kept for it, and goes to nobody else.
+  // A building that waits for a named worker goes to nobody else. Room is kept for it once the near
+  // appointments are placed, or before them if it's at risk itself.
   requests = requests_in_turn(earmarks, sites, ledger.today)
   unplaced.retain(building => earmarks[building].awaits(ledger.today) is none)
 
