@@ -1841,7 +1841,8 @@ test "a near appointment gets the room that's kept for a waiting request" with s
          {"name": "Oak",
           "addresses": [
             {"language": "English", "home_percent": 0,
-             "phone_calls": [{"date": "2027-04-03", "appointment": {"date": "2027-04-05", "hour": 10}}]}]}]}
+             "phone_calls": [
+               {"date": "2027-04-03", "appointment": {"date": "2027-04-05", "hour": 10}}]}]}]}
       `,
     """
       Day 1, 2027-04-01
