@@ -1,36 +1,29 @@
 # Notes
 
-## Open questions about the spec
-- Should rule 15 outlast the handover? It's taken to end there, when the worker really holds the
-  building. A handed building that's dormant still makes way for a request that waits for room, even
-  that same morning, and can then miss its appointment on a perfect network if nobody has room for
-  it in time. Sparing it would hold up the other request until that appointment, perhaps for weeks.
-
 ## Rules that must always hold
-1. No address is on two tablets' active lists on the same day, whatever the network does.
+1. A building is with one worker at a time, who can take it on, whatever the network, a booking or a
+   request does. No address is on two tablets' active lists on the same day. A building only goes to
+   someone who has a working day left, has room for it and can keep its appointments that stand, and
+   no booking leaves it with someone who can't keep them.
 2. A building's open addresses move together.
-3. A building only goes to someone who has room for it and can keep its appointments that stand.
-4. The next worker gets the appointments, and every visit that the office has heard of. After a
+3. The next worker gets the appointments, and every visit that the office has heard of. After a
    release, that's all of the previous worker's visits.
-5. No visit is lost or recorded twice, however late it arrives.
-6. Each household counts once, by its earliest answer, and conflicting interviews are all kept for a
+4. No visit is lost or recorded twice, however late it arrives.
+5. Each household counts once, by its earliest answer, and conflicting interviews are all kept for a
    supervisor.
-7. Every appointment that's asked for is either kept on its day or listed once as not kept.
-8. No appointment is cancelled except by the rule below.
-9. No building is assigned to a worker with no working day left.
-10. No call is lost or undone. Once a tablet accepts orders sent since a call, it never lists a
-    household that phoned its answer, or goes back to a replaced appointment, whatever messages
-    arrive later.
-11. No booking leaves a building held by someone who can't keep its appointments, or puts an address
-    on two tablets' active lists.
-12. From the date of a supervisor's request until the building is handed over or the request is
-    dropped, the building is assigned to nobody else.
-13. A building is never recalled for overload while it stays with the worker it was handed to.
-14. A silent tablet never stops room being made or saved for a near appointment with a worker who is
+6. Every appointment that's asked for is either kept on its day or listed once as not kept, and none
+   is cancelled except by the rule below.
+7. No call is lost or undone. Once a tablet accepts orders sent since a call, it never lists a
+   household that phoned its answer, or goes back to a replaced appointment, whatever messages
+   arrive later.
+8. From the date of a supervisor's request until the building is handed over or the request is
+   dropped, the building is assigned to nobody else. No request waits for a worker who has no
+   working day left.
+9. A building is never recalled for overload while it stays with the worker it was handed to.
+10. A silent tablet never stops room being made or saved for a near appointment with a worker who is
     in touch.
-15. On a perfect network, a building that's recalled for a request never loses its appointment to
-    another request. That covers it until it's handed over, or its own request is dropped.
-16. No request waits for a worker who has no working day left.
+11. On a perfect network, a building that's recalled for a request never loses its appointment to
+    another request. This ends when it's handed over, or its own request is dropped.
 
 ## Other rules
 - Tablets are loaded at the office on the first day and handed in after the last, so neither needs
@@ -49,8 +42,9 @@
   always take `lease_days` or longer, all work stops after the first lease.
 - Only a tablet whose report came that night gets new buildings.
 - On the first day, workers fill up from their own neighborhoods. After that, a building goes to
-  whoever speaks to most of its open households, and then to whoever would finish first. Language
-  outranks time for as long as that worker has a working day left.
+  whoever speaks to most of its open households, and then to whoever would finish first. Each day of
+  silence since a tablet's latest report counts as a day's delay. Language outranks time for as long
+  as that worker has a working day left.
 - A building waits for that worker to connect, unless it has a *near* appointment, which is one
   within `lease_days`. Such a building is placed first, and isn't recalled for overload. One whose
   appointments are further off is placed last. If its orders are then lost or late, that may cost

@@ -133,7 +133,7 @@ fn Model.take_calls(edit self, office: Office, last_night: Ledger, log: DayLog) 
   )
 }
 
-// Rule 10. `first_serials` has the serial of each day's first lease.
+// Rule 7. `first_serials` has the serial of each day's first lease.
 fn check_tablets(model: Model, run: Simulation, log: DayLog, first_serials: [Size]) {
   for id, caseload in log.caseloads {
     tablet = run.stations[id].tablet
@@ -158,7 +158,7 @@ fn check_tablets(model: Model, run: Simulation, log: DayLog, first_serials: [Siz
   }
 }
 
-// Rules 1 and 11.
+// Rule 1.
 fn check_holders(model: Model, office: Office, log: DayLog) {
   var listed = Map<Size, WorkerId>()
   for id, caseload in log.caseloads {

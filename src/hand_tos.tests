@@ -98,7 +98,7 @@ fn Model.take_away(edit self, building: Size, place: Place) {
   if @stages[building] is :staying { @stages[building] = :over }
 }
 
-// This checks rules 12 and 13 too.
+// This checks rules 8 and 9 too.
 fn Model.follow(edit self, event: Event, today: Day) {
   match event {
     :returned(back) => @take_away(back.building, :office)

@@ -34,7 +34,7 @@ fn check_lists(town: Scenario, log: DayLog, made: [Visit]) {
   }
 }
 
-// Rule 3: an appointment that stands and is on a list can be kept, and on its day it is.
+// Rule 1: an appointment that stands and is on a list can be kept, and on its day it is.
 fn check_appointments(town: Scenario, log: DayLog) {
   for id, caseload in log.caseloads {
     worker = town.workers[id]
@@ -52,7 +52,7 @@ fn check_appointments(town: Scenario, log: DayLog) {
   }
 }
 
-// Rule 4. Leases from `first_serial` on were issued last night.
+// Rule 3. Leases from `first_serial` on were issued last night.
 fn check_histories(run: Simulation, log: DayLog, made: [Visit], first_serial: Size) {
   for event in log.events {
     :returned(returned) = event else continue
@@ -73,7 +73,7 @@ fn check_histories(run: Simulation, log: DayLog, made: [Visit], first_serial: Si
   }
 }
 
-// Rules 5 and 6.
+// Rules 4 and 5.
 fn check_count(town: Scenario, office: Office, made: [Visit]) {
   var expected = cases.Tally { households: 0, residents: 0 }
   for address in addresses_of(town) {
