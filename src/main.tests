@@ -4,12 +4,27 @@ import server/scenarios { CommandResult, run_command, start_command, write_file 
 const handover: [u8] = embed "../examples/handover.json"
 const handover_output: [u8] = embed "../examples/handover.txt"
 const riverside: [u8] = embed "../examples/riverside.json"
+const golden: [(Str, Str)] = embed "../test/golden/"
 
 fn with_tool(scene: fn()) {
   scenarios.run(main, autostart: false, () => {
     write_file("handover", handover)
     write_file("riverside", riverside)
     scene()
+  })
+}
+
+fn golden_file(path: Str) -> Str {
+  (_, contents) = golden.first_where(((name, _)) => name == path) else panic("no golden {path}")
+  contents
+}
+
+// Runs test/golden/NAME.json, and expects exactly NAME.txt to be printed.
+fn expect_golden(name: Str, options: Str = "") {
+  with_tool(() => {
+    write_file("census.json", golden_file("{name}.json"))
+    expect run_command("census.json {options}")
+      == CommandResult { stdout: golden_file("{name}.txt") }
   })
 }
 
@@ -189,157 +204,6 @@ fn expect_printout(census: Str, printout: Str, options: Str = "") {
     write_file("census.json", census)
     expect run_command("census.json {options}") == CommandResult { stdout: "{printout}\n" }
   })
-}
-
-test "a missed appointment is listed, even if the household answers later" with scenarios {
-  expect_printout(
-    `
-      {"first_day": "2027-04-05", "last_day": "2027-04-06", "misreport_percent": 0,
-       "workers": [
-         {"name": "Ben", "languages": ["English"], "capacity": 1, "visits_per_day": 3}],
-       "buildings": [
-         {"name": "Elm", "addresses": [
-           {"unit": "1", "language": "English", "home_percent": 100,
-            "appointment": {"date": "2027-04-05", "hour": 10}}]},
-         {"name": "Oak", "addresses": [
-           {"unit": "1", "language": "English", "home_percent": 100,
-            "appointment": {"date": "2027-04-05", "hour": 11}}]},
-         {"name": "Ash", "addresses": [
-           {"unit": "1", "language": "English", "home_percent": 100,
-            "appointment": {"date": "2027-04-05", "hour": 12}}]}]}
-      `,
-    """
-      Day 1, 2027-04-05
-        Assigned: Elm, to Ben
-        Waiting: 2 buildings, until a suitable worker connects and has room
-        Worker  Tablet  Lease ends  Open  Visits  Answers  Active list
-        Ben     online  2027-04-06     1       1        1  Elm #1
-        Lacking an answer at the office this morning: 3
-
-      Day 2, 2027-04-06
-        Assigned: Oak, to Ben
-        Waiting: 1 building, until a suitable worker connects and has room
-        Worker  Tablet  Lease ends  Open  Visits  Answers  Active list
-        Ben     online  2027-04-06     1       1        1  Oak #1
-        Lacking an answer at the office this morning: 2
-
-      The tablets are handed in
-
-      Households counted: 2 of 3
-      Residents counted: 4
-
-      Still lacking an answer: 1
-        Ash #1: not visited, appointment on 2027-04-05 at 12:00 missed
-
-      Conflicting interviews for a supervisor: 0
-
-      Appointments not kept: 2
-        Oak #1: 2027-04-05 at 11:00, missed
-        Ash #1: 2027-04-05 at 12:00, missed
-      """,
-  )
-}
-
-test "an impossible appointment is cancelled, and its building is visited" with scenarios {
-  expect_printout(
-    `
-      {"first_day": "2027-04-05", "last_day": "2027-04-06", "misreport_percent": 0,
-       "workers": [
-         {"name": "Ben", "languages": ["English"], "capacity": 9, "visits_per_day": 3}],
-       "buildings": [
-         {"name": "Elm", "addresses": [
-           {"unit": "1", "language": "English", "home_percent": 100},
-           {"unit": "2", "language": "English", "home_percent": 100,
-            "appointment": {"date": "2027-04-05", "hour": 10}},
-           {"unit": "3", "language": "English", "home_percent": 100,
-            "appointment": {"date": "2027-04-06", "hour": 20}}]}]}
-      `,
-    """
-      Day 1, 2027-04-05
-        Cancelled: Elm #3, appointment on 2027-04-06 at 20:00
-        Assigned: Elm, to Ben
-        Worker  Tablet  Lease ends  Open  Visits  Answers  Active list
-        Ben     online  2027-04-06     3       3        3  Elm #1 #2 #3
-        Lacking an answer at the office this morning: 3
-
-      Day 2, 2027-04-06
-        Worker  Tablet  Lease ends  Open  Visits  Answers  Active list
-        Ben     online  2027-04-06     0       0        0  -
-        Lacking an answer at the office this morning: 0
-
-      The tablets are handed in
-
-      Households counted: 3 of 3
-      Residents counted: 6
-
-      Still lacking an answer: 0
-
-      Conflicting interviews for a supervisor: 0
-
-      Appointments not kept: 1
-        Elm #3: 2027-04-06 at 20:00, cancelled
-      """,
-  )
-}
-
-test "an appointment stands only if one worker could keep it with the earlier ones" with scenarios {
-  expect_printout(
-    `
-      {"first_day": "2027-04-05", "last_day": "2027-04-05", "misreport_percent": 0,
-       "workers": [
-         {"name": "Ben", "languages": ["English"], "capacity": 3, "visits_per_day": 3},
-         {"name": "Eva", "languages": ["Spanish"], "capacity": 3, "visits_per_day": 3}],
-       "buildings": [
-         {"name": "Elm", "addresses": [
-           {"unit": "1", "language": "English", "home_percent": 100,
-            "appointment": {"date": "2027-04-05", "hour": 10}},
-           {"unit": "2", "language": "English", "home_percent": 100,
-            "appointment": {"date": "2027-04-05", "hour": 10}}]},
-         {"name": "Oak", "addresses": [
-           {"unit": "1", "language": "English", "home_percent": 100,
-            "appointment": {"date": "2027-04-05", "hour": 11}},
-           {"unit": "2", "language": "Spanish", "home_percent": 100,
-            "appointment": {"date": "2027-04-05", "hour": 9}}]},
-         {"name": "Tower", "addresses": [
-           {"unit": "1", "language": "English", "home_percent": 100,
-            "appointment": {"date": "2027-04-05", "hour": 12}},
-           {"unit": "2", "language": "English", "home_percent": 100},
-           {"unit": "3", "language": "English", "home_percent": 100},
-           {"unit": "4", "language": "English", "home_percent": 100}]}]}
-      `,
-    """
-      Day 1, 2027-04-05
-        Cancelled: Elm #2, appointment on 2027-04-05 at 10:00
-        Cancelled: Oak #1, appointment on 2027-04-05 at 11:00
-        Cancelled: Tower #1, appointment on 2027-04-05 at 12:00
-        Assigned: Elm, to Ben
-        Assigned: Oak, to Eva
-        Waiting: Tower, as it's over the capacity of all who could interview there
-        Worker  Tablet  Lease ends  Open  Visits  Answers  Active list
-        Ben     online  2027-04-05     2       2        2  Elm #1 #2
-        Eva     online  2027-04-05     2       1        1  Oak #1 #2
-        Lacking an answer at the office this morning: 8
-
-      The tablets are handed in
-
-      Households counted: 3 of 8
-      Residents counted: 6
-
-      Still lacking an answer: 5
-        Oak #1: not visited
-        Tower #1: not visited
-        Tower #2: not visited
-        Tower #3: not visited
-        Tower #4: not visited
-
-      Conflicting interviews for a supervisor: 0
-
-      Appointments not kept: 3
-        Elm #2: 2027-04-05 at 10:00, cancelled
-        Oak #1: 2027-04-05 at 11:00, cancelled
-        Tower #1: 2027-04-05 at 12:00, cancelled
-      """,
-  )
 }
 
 test "a worker who is off for the whole census gets no building" with scenarios {
@@ -2149,4 +2013,18 @@ test "a request is dropped for a silent worker who has no working days left" wit
       Appointments not kept: 0
       """,
   )
+}
+
+// --- Appointments that are cancelled or missed ---
+
+test "an impossible appointment is cancelled, and its building is visited" with scenarios {
+  expect_golden("appointments/impossible")
+}
+
+test "an appointment stands only if one worker could keep it with the earlier ones" with scenarios {
+  expect_golden("appointments/stands_with_earlier_ones")
+}
+
+test "a missed appointment is listed, even if the household answers later" with scenarios {
+  expect_golden("appointments/missed")
 }
