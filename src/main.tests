@@ -206,206 +206,6 @@ fn expect_printout(census: Str, printout: Str, options: Str = "") {
   })
 }
 
-test "a worker who is off for the whole census gets no building" with scenarios {
-  expect_printout(
-    `
-      {"first_day": "2027-04-05", "last_day": "2027-04-07", "misreport_percent": 0,
-       "workers": [
-         {"name": "Mai", "languages": ["English", "Hmong"], "capacity": 9, "visits_per_day": 3,
-          "days_off": ["2027-04-05", "2027-04-06", "2027-04-07"]},
-         {"name": "Ben", "languages": ["English"], "capacity": 9, "visits_per_day": 3}],
-       "buildings": [
-         {"name": "Elm", "addresses": [
-           {"unit": "1", "language": "English", "home_percent": 100},
-           {"unit": "2", "language": "English", "home_percent": 100},
-           {"unit": "3", "language": "Hmong", "home_percent": 100}]}]}
-      `,
-    """
-      Day 1, 2027-04-05
-        Assigned: Elm, to Ben
-        Worker  Tablet  Lease ends  Open  Visits  Answers  Active list
-        Mai     online  2027-04-07     0       0        0  -
-        Ben     online  2027-04-07     3       2        2  Elm #1 #2 #3
-        Lacking an answer at the office this morning: 3
-
-      Day 2, 2027-04-06
-        Recalled: Elm, from Ben, who can't interview those left
-        Worker  Tablet  Lease ends  Open  Visits  Answers  Active list
-        Mai     online  2027-04-07     0       0        0  -
-        Ben     online  2027-04-07     0       0        0  -
-        Lacking an answer at the office this morning: 1
-
-      Day 3, 2027-04-07
-        Released: Elm, from Ben
-        Waiting: 1 building, until a suitable worker connects and has room
-        Worker  Tablet  Lease ends  Open  Visits  Answers  Active list
-        Mai     online  2027-04-07     0       0        0  -
-        Ben     online  2027-04-07     0       0        0  -
-        Lacking an answer at the office this morning: 1
-
-      The tablets are handed in
-
-      Households counted: 2 of 3
-      Residents counted: 4
-
-      Still lacking an answer: 1
-        Elm #3: not visited
-
-      Conflicting interviews for a supervisor: 0
-
-      Appointments not kept: 0
-      """,
-  )
-}
-
-test "a building moves on once its worker has no working days left" with scenarios {
-  expect_printout(
-    `
-      {"first_day": "2027-04-05", "last_day": "2027-04-07", "misreport_percent": 0,
-       "workers": [
-         {"name": "Mai", "languages": ["English", "Hmong"], "capacity": 9, "visits_per_day": 1,
-          "days_off": ["2027-04-06", "2027-04-07"]},
-         {"name": "Ben", "languages": ["English"], "capacity": 9, "visits_per_day": 3}],
-       "buildings": [
-         {"name": "Elm", "addresses": [
-           {"unit": "1", "language": "English", "home_percent": 100},
-           {"unit": "2", "language": "English", "home_percent": 100},
-           {"unit": "3", "language": "Hmong", "home_percent": 100}]}]}
-      `,
-    """
-      Day 1, 2027-04-05
-        Assigned: Elm, to Mai
-        Worker  Tablet  Lease ends  Open  Visits  Answers  Active list
-        Mai     online  2027-04-07     3       1        1  Elm #1 #2 #3
-        Ben     online  2027-04-07     0       0        0  -
-        Lacking an answer at the office this morning: 3
-
-      Day 2, 2027-04-06
-        Recalled: Elm, from Mai, who has no working days left
-        Worker  Tablet  Lease ends  Open  Visits  Answers  Active list
-        Mai     online  2027-04-07     0       0        0  -
-        Ben     online  2027-04-07     0       0        0  -
-        Lacking an answer at the office this morning: 2
-
-      Day 3, 2027-04-07
-        Released: Elm, from Mai
-        Assigned: Elm, to Ben
-        Worker  Tablet  Lease ends  Open  Visits  Answers  Active list
-        Mai     online  2027-04-07     0       0        0  -
-        Ben     online  2027-04-07     2       1        1  Elm #2 #3
-        Lacking an answer at the office this morning: 2
-
-      The tablets are handed in
-
-      Households counted: 2 of 3
-      Residents counted: 4
-
-      Still lacking an answer: 1
-        Elm #3: not visited
-
-      Conflicting interviews for a supervisor: 0
-
-      Appointments not kept: 0
-      """,
-  )
-}
-
-test "a worker keeps a building for the last day" with scenarios {
-  expect_printout(
-    `
-      {"first_day": "2027-04-05", "last_day": "2027-04-06", "misreport_percent": 0,
-       "workers": [
-         {"name": "Ana", "languages": ["English"], "capacity": 9, "visits_per_day": 1,
-          "neighborhood": "Docks"},
-         {"name": "Ben", "languages": ["English"], "capacity": 9, "visits_per_day": 4}],
-       "buildings": [
-         {"name": "Elm", "neighborhood": "Docks", "addresses": [
-           {"unit": "1", "language": "English", "home_percent": 100},
-           {"unit": "2", "language": "English", "home_percent": 100},
-           {"unit": "3", "language": "English", "home_percent": 100},
-           {"unit": "4", "language": "English", "home_percent": 100}]}]}
-      `,
-    """
-      Day 1, 2027-04-05
-        Assigned: Elm, to Ana
-        Worker  Tablet  Lease ends  Open  Visits  Answers  Active list
-        Ana     online  2027-04-06     4       1        1  Elm #1 #2 #3 #4
-        Ben     online  2027-04-06     0       0        0  -
-        Lacking an answer at the office this morning: 4
-
-      Day 2, 2027-04-06
-        Worker  Tablet  Lease ends  Open  Visits  Answers  Active list
-        Ana     online  2027-04-06     3       1        1  Elm #2 #3 #4
-        Ben     online  2027-04-06     0       0        0  -
-        Lacking an answer at the office this morning: 3
-
-      The tablets are handed in
-
-      Households counted: 2 of 4
-      Residents counted: 4
-
-      Still lacking an answer: 2
-        Elm #3: not visited
-        Elm #4: not visited
-
-      Conflicting interviews for a supervisor: 0
-
-      Appointments not kept: 0
-      """,
-  )
-}
-
-test "a building isn't recalled for a quicker colleague who speaks to less of it" with scenarios {
-  expect_printout(
-    `
-      {"first_day": "2027-04-05", "last_day": "2027-04-07", "misreport_percent": 0,
-       "workers": [
-         {"name": "Mai", "languages": ["English", "Hmong"], "capacity": 9, "visits_per_day": 1},
-         {"name": "Ben", "languages": ["English"], "capacity": 9, "visits_per_day": 4}],
-       "buildings": [
-         {"name": "Elm", "addresses": [
-           {"unit": "1", "language": "English", "home_percent": 100},
-           {"unit": "2", "language": "English", "home_percent": 100},
-           {"unit": "3", "language": "English", "home_percent": 100},
-           {"unit": "4", "language": "English", "home_percent": 100},
-           {"unit": "5", "language": "Hmong", "home_percent": 100}]}]}
-      `,
-    """
-      Day 1, 2027-04-05
-        Assigned: Elm, to Mai
-        Worker  Tablet  Lease ends  Open  Visits  Answers  Active list
-        Mai     online  2027-04-07     5       1        1  Elm #1 #2 #3 #4 #5
-        Ben     online  2027-04-07     0       0        0  -
-        Lacking an answer at the office this morning: 5
-
-      Day 2, 2027-04-06
-        Worker  Tablet  Lease ends  Open  Visits  Answers  Active list
-        Mai     online  2027-04-07     4       1        1  Elm #2 #3 #4 #5
-        Ben     online  2027-04-07     0       0        0  -
-        Lacking an answer at the office this morning: 4
-
-      Day 3, 2027-04-07
-        Worker  Tablet  Lease ends  Open  Visits  Answers  Active list
-        Mai     online  2027-04-07     3       1        1  Elm #3 #4 #5
-        Ben     online  2027-04-07     0       0        0  -
-        Lacking an answer at the office this morning: 3
-
-      The tablets are handed in
-
-      Households counted: 3 of 5
-      Residents counted: 6
-
-      Still lacking an answer: 2
-        Elm #4: not visited
-        Elm #5: not visited
-
-      Conflicting interviews for a supervisor: 0
-
-      Appointments not kept: 0
-      """,
-  )
-}
-
 test "a dormant building isn't recalled for one that its worker couldn't take" with scenarios {
   expect_printout(
     `
@@ -2027,4 +1827,22 @@ test "an appointment stands only if one worker could keep it with the earlier on
 
 test "a missed appointment is listed, even if the household answers later" with scenarios {
   expect_golden("appointments/missed")
+}
+
+// --- Which worker has a building ---
+
+test "a worker who is off for the whole census gets no building" with scenarios {
+  expect_golden("workers/off_throughout")
+}
+
+test "a building moves on once its worker has no working days left" with scenarios {
+  expect_golden("workers/no_working_days_left")
+}
+
+test "a worker keeps a building for the last day" with scenarios {
+  expect_golden("workers/last_day")
+}
+
+test "a building isn't recalled for a quicker colleague who speaks to less of it" with scenarios {
+  expect_golden("workers/language_outranks_speed")
 }
