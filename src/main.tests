@@ -206,62 +206,6 @@ fn expect_printout(census: Str, printout: Str, options: Str = "") {
   })
 }
 
-test "a dormant building isn't recalled for one that its worker couldn't take" with scenarios {
-  expect_printout(
-    `
-      {"first_day": "2027-04-05", "last_day": "2027-04-08", "misreport_percent": 0, "lease_days": 1,
-       "workers": [
-         {"name": "Ben", "languages": ["English"], "capacity": 2, "visits_per_day": 1}],
-       "buildings": [
-         {"name": "Elm", "addresses": [
-           {"unit": "1", "language": "English", "home_percent": 100,
-            "appointment": {"date": "2027-04-08", "hour": 10}}]},
-         {"name": "Oak", "addresses": [
-           {"unit": "1", "language": "Somali", "home_percent": 100},
-           {"unit": "2", "language": "Somali", "home_percent": 100}]}]}
-      `,
-    """
-      Day 1, 2027-04-05
-        Waiting: Oak, as no worker speaks its languages
-        Assigned: Elm, to Ben
-        Worker  Tablet  Lease ends  Open  Visits  Answers  Active list
-        Ben     online  2027-04-05     1       0        0  Elm #1
-        Lacking an answer at the office this morning: 3
-
-      Day 2, 2027-04-06
-        Waiting: Oak, as no worker speaks its languages
-        Worker  Tablet  Lease ends  Open  Visits  Answers  Active list
-        Ben     online  2027-04-06     1       0        0  Elm #1
-        Lacking an answer at the office this morning: 3
-
-      Day 3, 2027-04-07
-        Waiting: Oak, as no worker speaks its languages
-        Worker  Tablet  Lease ends  Open  Visits  Answers  Active list
-        Ben     online  2027-04-07     1       0        0  Elm #1
-        Lacking an answer at the office this morning: 3
-
-      Day 4, 2027-04-08
-        Waiting: Oak, as no worker speaks its languages
-        Worker  Tablet  Lease ends  Open  Visits  Answers  Active list
-        Ben     online  2027-04-08     1       1        1  Elm #1
-        Lacking an answer at the office this morning: 3
-
-      The tablets are handed in
-
-      Households counted: 1 of 3
-      Residents counted: 2
-
-      Still lacking an answer: 2
-        Oak #1: no worker speaks its language
-        Oak #2: no worker speaks its language
-
-      Conflicting interviews for a supervisor: 0
-
-      Appointments not kept: 0
-      """,
-  )
-}
-
 test "a call that asks for a time on its own day is refused, naming the address" with scenarios {
   with_tool(() => {
     write_file(
@@ -1149,436 +1093,6 @@ test "a handed building expires like any other" with scenarios {
   )
 }
 
-test "room is made for a near appointment, though a silent tablet has room" with scenarios {
-  expect_printout(
-    `
-      {"first_day": "2027-04-01", "last_day": "2027-04-08", "misreport_percent": 0, "lease_days": 4,
-       "workers": [
-         {"name": "Ana", "languages": ["English"], "capacity": 2, "visits_per_day": 1,
-          "outages": [{"first": "2027-04-03", "last": "2027-04-07"}]},
-         {"name": "Ben", "languages": ["English"], "capacity": 2, "visits_per_day": 1}],
-       "buildings": [
-         {"name": "Elm",
-          "addresses": [
-            {"unit": "1", "language": "English", "home_percent": 100,
-             "appointment": {"date": "2027-04-01", "hour": 10}},
-            {"unit": "2", "language": "English", "home_percent": 100,
-             "appointment": {"date": "2027-04-08", "hour": 10}}]},
-         {"name": "Fir",
-          "addresses": [
-            {"unit": "1", "language": "English", "home_percent": 100,
-             "appointment": {"date": "2027-04-01", "hour": 10}},
-            {"unit": "2", "language": "English", "home_percent": 100,
-             "appointment": {"date": "2027-04-08", "hour": 10}}]},
-         {"name": "Oak",
-          "addresses": [
-            {"unit": "1", "language": "English", "home_percent": 100,
-             "appointment": {"date": "2027-04-05", "hour": 10}},
-            {"unit": "2", "language": "English", "home_percent": 100}]}]}
-      `,
-    """
-      Day 1, 2027-04-01
-        Assigned: Elm, to Ana
-        Assigned: Fir, to Ben
-        Waiting: 1 building, until a suitable worker connects and has room
-        Worker  Tablet  Lease ends  Open  Visits  Answers  Active list
-        Ana     online  2027-04-04     2       1        1  Elm #1 #2
-        Ben     online  2027-04-04     2       1        1  Fir #1 #2
-        Lacking an answer at the office this morning: 6
-
-      Day 2, 2027-04-02
-        Recalled: Elm, from Ana, who needs the room before its appointments
-        Waiting: 1 building, until a suitable worker connects and has room
-        Worker  Tablet  Lease ends  Open  Visits  Answers  Active list
-        Ana     online  2027-04-05     0       0        0  -
-        Ben     online  2027-04-05     1       0        0  Fir #2
-        Lacking an answer at the office this morning: 4
-
-      Day 3, 2027-04-03
-        Recalled: Fir, from Ben, who needs the room before its appointments
-        Waiting: 1 building, until a suitable worker connects and has room
-        Worker  Tablet   Lease ends  Open  Visits  Answers  Active list
-        Ana     offline  2027-04-05     0       0        0  -
-        Ben     online   2027-04-06     0       0        0  -
-        Lacking an answer at the office this morning: 4
-
-      Day 4, 2027-04-04
-        Released: Fir, from Ben
-        Assigned: Oak, to Ben
-        Waiting: 1 building, until a suitable worker connects and has room
-        Worker  Tablet   Lease ends  Open  Visits  Answers  Active list
-        Ana     offline  2027-04-05     0       0        0  -
-        Ben     online   2027-04-07     2       1        1  Oak #1 #2
-        Lacking an answer at the office this morning: 4
-
-      Day 5, 2027-04-05
-        Expired: Elm, from Ana
-        Assigned: Elm, to Ben
-        Waiting: 1 building, until a suitable worker connects and has room
-        Worker  Tablet   Lease ends  Open  Visits  Answers  Active list
-        Ana     offline  2027-04-05     0       0        0  -
-        Ben     online   2027-04-08     2       1        1  Elm #2
-                                                            Oak #1
-        Lacking an answer at the office this morning: 3
-
-      Day 6, 2027-04-06
-        Waiting: 1 building, until a suitable worker connects and has room
-        Worker  Tablet   Lease ends  Open  Visits  Answers  Active list
-        Ana     offline  expired        0       0        0  -
-        Ben     online   2027-04-08     1       0        0  Elm #2
-        Lacking an answer at the office this morning: 2
-
-      Day 7, 2027-04-07
-        Waiting: 1 building, until a suitable worker connects and has room
-        Worker  Tablet   Lease ends  Open  Visits  Answers  Active list
-        Ana     offline  expired        0       0        0  -
-        Ben     online   2027-04-08     1       0        0  Elm #2
-        Lacking an answer at the office this morning: 2
-
-      Day 8, 2027-04-08
-        Assigned: Fir, to Ana
-        Worker  Tablet  Lease ends  Open  Visits  Answers  Active list
-        Ana     online  2027-04-08     1       1        1  Fir #2
-        Ben     online  2027-04-08     1       1        1  Elm #2
-        Lacking an answer at the office this morning: 2
-
-      The tablets are handed in
-
-      Households counted: 6 of 6
-      Residents counted: 12
-
-      Still lacking an answer: 0
-
-      Conflicting interviews for a supervisor: 0
-
-      Appointments not kept: 0
-      """,
-  )
-}
-
-test "room is saved for a near appointment with the worker who is in touch" with scenarios {
-  expect_printout(
-    `
-      {"first_day": "2027-04-01", "last_day": "2027-04-05", "misreport_percent": 0,
-       "workers": [
-         {"name": "Ana", "languages": ["English"], "capacity": 2, "visits_per_day": 1,
-          "outages": [{"first": "2027-04-02", "last": "2027-04-05"}]},
-         {"name": "Ben", "languages": ["English"], "capacity": 2, "visits_per_day": 1}],
-       "buildings": [
-         {"name": "Elm",
-          "addresses": [
-            {"language": "English", "home_percent": 100,
-             "appointment": {"date": "2027-04-01", "hour": 10}}]},
-         {"name": "Fir",
-          "addresses": [
-            {"language": "English", "home_percent": 100,
-             "appointment": {"date": "2027-04-01", "hour": 10}}]},
-         {"name": "Oak",
-          "addresses": [
-            {"unit": "1", "language": "English", "home_percent": 100,
-             "appointment": {"date": "2027-04-04", "hour": 10}},
-            {"unit": "2", "language": "English", "home_percent": 100}]},
-         {"name": "Ash", "addresses": [{"language": "English", "home_percent": 100}]},
-         {"name": "Yew", "addresses": [{"language": "English", "home_percent": 100}]},
-         {"name": "Bay", "addresses": [{"language": "English", "home_percent": 100}]}]}
-      `,
-    """
-      Day 1, 2027-04-01
-        Assigned: Elm, to Ana
-        Assigned: Fir, to Ben
-        Assigned: Ash, to Ben
-        Waiting: 3 buildings, until a suitable worker connects and has room
-        Worker  Tablet  Lease ends  Open  Visits  Answers  Active list
-        Ana     online  2027-04-05     1       1        1  Elm
-        Ben     online  2027-04-05     2       1        1  Fir
-                                                           Ash
-        Lacking an answer at the office this morning: 7
-
-      Day 2, 2027-04-02
-        Waiting: 3 buildings, until a suitable worker connects and has room
-        Worker  Tablet   Lease ends  Open  Visits  Answers  Active list
-        Ana     offline  2027-04-05     0       0        0  -
-        Ben     online   2027-04-05     1       1        1  Ash
-        Lacking an answer at the office this morning: 6
-
-      Day 3, 2027-04-03
-        Assigned: Oak, to Ben
-        Waiting: 2 buildings, until a suitable worker connects and has room
-        Worker  Tablet   Lease ends  Open  Visits  Answers  Active list
-        Ana     offline  2027-04-05     0       0        0  -
-        Ben     online   2027-04-05     2       1        1  Oak #1 #2
-        Lacking an answer at the office this morning: 5
-
-      Day 4, 2027-04-04
-        Assigned: Yew, to Ben
-        Waiting: 1 building, until a suitable worker connects and has room
-        Worker  Tablet   Lease ends  Open  Visits  Answers  Active list
-        Ana     offline  2027-04-05     0       0        0  -
-        Ben     online   2027-04-05     2       1        1  Oak #1
-                                                            Yew
-        Lacking an answer at the office this morning: 4
-
-      Day 5, 2027-04-05
-        Assigned: Bay, to Ben
-        Worker  Tablet   Lease ends  Open  Visits  Answers  Active list
-        Ana     offline  2027-04-05     0       0        0  -
-        Ben     online   2027-04-05     2       1        1  Yew
-                                                            Bay
-        Lacking an answer at the office this morning: 3
-
-      The tablets are handed in
-
-      Households counted: 6 of 7
-      Residents counted: 12
-
-      Still lacking an answer: 1
-        Bay: not visited
-
-      Conflicting interviews for a supervisor: 0
-
-      Appointments not kept: 0
-      """,
-  )
-}
-
-test "no room is saved for a building that can't fit by its appointment" with scenarios {
-  expect_printout(
-    `
-      {"first_day": "2027-04-01", "last_day": "2027-04-05", "misreport_percent": 0,
-       "workers": [
-         {"name": "Ana", "languages": ["English"], "capacity": 2, "visits_per_day": 2}],
-       "buildings": [
-         {"name": "Elm",
-          "addresses": [
-            {"unit": "1", "language": "English", "home_percent": 100,
-             "appointment": {"date": "2027-04-01", "hour": 10}},
-            {"unit": "2", "language": "English", "home_percent": 100,
-             "appointment": {"date": "2027-04-05", "hour": 10}}]},
-         {"name": "Oak",
-          "addresses": [
-            {"unit": "1", "language": "English", "home_percent": 100,
-             "appointment": {"date": "2027-04-05", "hour": 11}},
-            {"unit": "2", "language": "English", "home_percent": 100}]},
-         {"name": "Ash", "addresses": [{"language": "English", "home_percent": 100}]},
-         {"name": "Fir", "addresses": [{"language": "English", "home_percent": 100}]}]}
-      `,
-    """
-      Day 1, 2027-04-01
-        Assigned: Elm, to Ana
-        Waiting: 3 buildings, until a suitable worker connects and has room
-        Worker  Tablet  Lease ends  Open  Visits  Answers  Active list
-        Ana     online  2027-04-05     2       1        1  Elm #1 #2
-        Lacking an answer at the office this morning: 6
-
-      Day 2, 2027-04-02
-        Assigned: Ash, to Ana
-        Waiting: 2 buildings, until a suitable worker connects and has room
-        Worker  Tablet  Lease ends  Open  Visits  Answers  Active list
-        Ana     online  2027-04-05     2       1        1  Elm #2
-                                                           Ash
-        Lacking an answer at the office this morning: 5
-
-      Day 3, 2027-04-03
-        Assigned: Fir, to Ana
-        Waiting: 1 building, until a suitable worker connects and has room
-        Worker  Tablet  Lease ends  Open  Visits  Answers  Active list
-        Ana     online  2027-04-05     2       1        1  Elm #2
-                                                           Fir
-        Lacking an answer at the office this morning: 4
-
-      Day 4, 2027-04-04
-        Waiting: 1 building, until a suitable worker connects and has room
-        Worker  Tablet  Lease ends  Open  Visits  Answers  Active list
-        Ana     online  2027-04-05     1       0        0  Elm #2
-        Lacking an answer at the office this morning: 3
-
-      Day 5, 2027-04-05
-        Waiting: 1 building, until a suitable worker connects and has room
-        Worker  Tablet  Lease ends  Open  Visits  Answers  Active list
-        Ana     online  2027-04-05     1       1        1  Elm #2
-        Lacking an answer at the office this morning: 3
-
-      The tablets are handed in
-
-      Households counted: 4 of 6
-      Residents counted: 8
-
-      Still lacking an answer: 2
-        Oak #1: not visited, appointment on 2027-04-05 at 11:00 missed
-        Oak #2: not visited
-
-      Conflicting interviews for a supervisor: 0
-
-      Appointments not kept: 1
-        Oak #1: 2027-04-05 at 11:00, missed
-      """,
-  )
-}
-
-test "room is saved if it comes the day before the appointment" with scenarios {
-  expect_printout(
-    `
-      {"first_day": "2027-04-01", "last_day": "2027-04-05", "misreport_percent": 0,
-       "workers": [
-         {"name": "Ana", "languages": ["English"], "capacity": 2, "visits_per_day": 2}],
-       "buildings": [
-         {"name": "Elm",
-          "addresses": [
-            {"unit": "1", "language": "English", "home_percent": 100,
-             "appointment": {"date": "2027-04-01", "hour": 10}},
-            {"unit": "2", "language": "English", "home_percent": 100,
-             "appointment": {"date": "2027-04-04", "hour": 10}}]},
-         {"name": "Oak",
-          "addresses": [
-            {"unit": "1", "language": "English", "home_percent": 100,
-             "appointment": {"date": "2027-04-05", "hour": 11}},
-            {"unit": "2", "language": "English", "home_percent": 100}]},
-         {"name": "Ash", "addresses": [{"language": "English", "home_percent": 100}]},
-         {"name": "Fir", "addresses": [{"language": "English", "home_percent": 100}]}]}
-      `,
-    """
-      Day 1, 2027-04-01
-        Assigned: Elm, to Ana
-        Waiting: 3 buildings, until a suitable worker connects and has room
-        Worker  Tablet  Lease ends  Open  Visits  Answers  Active list
-        Ana     online  2027-04-05     2       1        1  Elm #1 #2
-        Lacking an answer at the office this morning: 6
-
-      Day 2, 2027-04-02
-        Waiting: 3 buildings, until a suitable worker connects and has room
-        Worker  Tablet  Lease ends  Open  Visits  Answers  Active list
-        Ana     online  2027-04-05     1       0        0  Elm #2
-        Lacking an answer at the office this morning: 5
-
-      Day 3, 2027-04-03
-        Waiting: 3 buildings, until a suitable worker connects and has room
-        Worker  Tablet  Lease ends  Open  Visits  Answers  Active list
-        Ana     online  2027-04-05     1       0        0  Elm #2
-        Lacking an answer at the office this morning: 5
-
-      Day 4, 2027-04-04
-        Waiting: 3 buildings, until a suitable worker connects and has room
-        Worker  Tablet  Lease ends  Open  Visits  Answers  Active list
-        Ana     online  2027-04-05     1       1        1  Elm #2
-        Lacking an answer at the office this morning: 5
-
-      Day 5, 2027-04-05
-        Assigned: Oak, to Ana
-        Waiting: 2 buildings, until a suitable worker connects and has room
-        Worker  Tablet  Lease ends  Open  Visits  Answers  Active list
-        Ana     online  2027-04-05     2       2        2  Oak #1 #2
-        Lacking an answer at the office this morning: 4
-
-      The tablets are handed in
-
-      Households counted: 4 of 6
-      Residents counted: 8
-
-      Still lacking an answer: 2
-        Ash: not visited
-        Fir: not visited
-
-      Conflicting interviews for a supervisor: 0
-
-      Appointments not kept: 0
-      """,
-  )
-}
-
-test "a near appointment gets the room that's kept for a waiting request" with scenarios {
-  expect_printout(
-    `
-      {"first_day": "2027-04-01", "last_day": "2027-04-06", "misreport_percent": 0, "lease_days": 5,
-       "workers": [
-         {"name": "Ana", "languages": ["English"], "capacity": 2, "visits_per_day": 1,
-          "outages": [{"first": "2027-04-02", "last": "2027-04-06"}]},
-         {"name": "Ben", "languages": ["English"], "capacity": 2, "visits_per_day": 1}],
-       "buildings": [
-         {"name": "Elm", "hand_to": {"date": "2027-04-02", "worker": "Ben"},
-          "addresses": [
-            {"unit": "1", "language": "English", "home_percent": 0},
-            {"unit": "2", "language": "English", "home_percent": 0}]},
-         {"name": "Ash",
-          "addresses": [
-            {"unit": "1", "language": "English", "home_percent": 100},
-            {"unit": "2", "language": "English", "home_percent": 100}]},
-         {"name": "Oak",
-          "addresses": [
-            {"language": "English", "home_percent": 0,
-             "phone_calls": [
-               {"date": "2027-04-03", "appointment": {"date": "2027-04-05", "hour": 10}}]}]}]}
-      `,
-    """
-      Day 1, 2027-04-01
-        Assigned: Elm, to Ana
-        Assigned: Ash, to Ben
-        Waiting: 1 building, until a suitable worker connects and has room
-        Worker  Tablet  Lease ends  Open  Visits  Answers  Active list
-        Ana     online  2027-04-05     2       1        0  Elm #1 #2
-        Ben     online  2027-04-05     2       1        1  Ash #1 #2
-        Lacking an answer at the office this morning: 5
-
-      Day 2, 2027-04-02
-        Waiting: Elm, for Ben
-        Waiting: 1 building, until a suitable worker connects and has room
-        Worker  Tablet   Lease ends  Open  Visits  Answers  Active list
-        Ana     offline  2027-04-05     2       1        0  Elm #1 #2
-        Ben     online   2027-04-06     1       1        1  Ash #2
-        Lacking an answer at the office this morning: 4
-
-      Day 3, 2027-04-03
-        Booked: Oak, appointment on 2027-04-05 at 10:00
-        Recalled: Elm, from Ana, at a supervisor's request
-        Waiting: Elm, for Ben
-        Assigned: Oak, to Ben
-        Worker  Tablet   Lease ends  Open  Visits  Answers  Active list
-        Ana     offline  2027-04-05     2       1        0  Elm #1 #2
-        Ben     online   2027-04-06     1       0        0  Oak
-        Lacking an answer at the office this morning: 3
-
-      Day 4, 2027-04-04
-        Waiting: Elm, for Ben
-        Worker  Tablet   Lease ends  Open  Visits  Answers  Active list
-        Ana     offline  2027-04-05     2       1        0  Elm #1 #2
-        Ben     online   2027-04-06     1       0        0  Oak
-        Lacking an answer at the office this morning: 3
-
-      Day 5, 2027-04-05
-        Waiting: Elm, for Ben
-        Worker  Tablet   Lease ends  Open  Visits  Answers  Active list
-        Ana     offline  2027-04-05     2       1        0  Elm #1 #2
-        Ben     online   2027-04-06     1       1        1  Oak
-        Lacking an answer at the office this morning: 3
-
-      Day 6, 2027-04-06
-        Expired: Elm, from Ana
-        Handed: Elm, to Ben
-        Worker  Tablet   Lease ends  Open  Visits  Answers  Active list
-        Ana     offline  expired        0       0        0  -
-        Ben     online   2027-04-06     2       1        0  Elm #1 #2
-        Lacking an answer at the office this morning: 2
-
-      The tablets are handed in
-        Late record: Elm #1, 2027-04-01, Ana found nobody home
-        Late record: Elm #2, 2027-04-02, Ana found nobody home
-        Late record: Elm #1, 2027-04-03, Ana found nobody home
-        Late record: Elm #2, 2027-04-04, Ana found nobody home
-        Late record: Elm #1, 2027-04-05, Ana found nobody home
-
-      Households counted: 3 of 5
-      Residents counted: 6
-
-      Still lacking an answer: 2
-        Elm #1: nobody home at 4 visits
-        Elm #2: nobody home at 2 visits
-
-      Conflicting interviews for a supervisor: 0
-
-      Appointments not kept: 0
-      """,
-  )
-}
-
 test "a building that's recalled for a request is handed over ahead of another" with scenarios {
   expect_printout(
     `
@@ -1845,4 +1359,30 @@ test "a worker keeps a building for the last day" with scenarios {
 
 test "a building isn't recalled for a quicker colleague who speaks to less of it" with scenarios {
   expect_golden("workers/language_outranks_speed")
+}
+
+// --- Room that's made, saved or kept ---
+
+test "a dormant building isn't recalled for one that its worker couldn't take" with scenarios {
+  expect_golden("room/not_made_in_vain")
+}
+
+test "room is made for a near appointment, though a silent tablet has room" with scenarios {
+  expect_golden("room/made_despite_silent_tablet")
+}
+
+test "room is saved for a near appointment with the worker who is in touch" with scenarios {
+  expect_golden("room/saved_with_worker_in_touch")
+}
+
+test "no room is saved for a building that can't fit by its appointment" with scenarios {
+  expect_golden("room/not_saved_too_late")
+}
+
+test "room is saved if it comes the day before the appointment" with scenarios {
+  expect_golden("room/saved_just_in_time")
+}
+
+test "a near appointment gets the room that's kept for a waiting request" with scenarios {
+  expect_golden("room/kept_but_taken_by_appointment")
 }
