@@ -229,472 +229,6 @@ test "a call that asks for a time on its own day is refused, naming the address"
   })
 }
 
-test "a phoned answer conflicts like any other, and makes an appointment needless" with scenarios {
-  expect_printout(
-    `
-      {"first_day": "2027-04-05", "last_day": "2027-04-08", "misreport_percent": 100,
-       "workers": [
-         {"name": "Ana", "languages": ["English"], "capacity": 6, "visits_per_day": 1,
-          "outages": [{"first": "2027-04-06", "last": "2027-04-06"}]}],
-       "buildings": [
-         {"name": "Elm", "addresses": [
-           {"unit": "1", "language": "English", "home_percent": 100,
-            "phone_calls": [{"date": "2027-04-06", "residents": 2}]},
-           {"unit": "2", "language": "English", "home_percent": 100, "residents": 1,
-            "phone_calls": [{"date": "2027-04-06", "residents": 1}]},
-           {"unit": "3", "language": "English", "home_percent": 100,
-            "appointment": {"date": "2027-04-08", "hour": 9},
-            "phone_calls": [{"date": "2027-04-07", "residents": 0}]}]}]}
-      `,
-    """
-      Day 1, 2027-04-05
-        Assigned: Elm, to Ana
-        Worker  Tablet  Lease ends  Open  Visits  Answers  Active list
-        Ana     online  2027-04-08     3       1        1  Elm #1 #2 #3
-        Visit: Elm #1, 2027-04-05, Ana found 3 residents
-        Lacking an answer at the office this morning: 3
-          Elm #1 #2 #3
-
-      Day 2, 2027-04-06
-        Phoned: Elm #1, 2 residents
-        Phoned: Elm #2, 1 resident
-        Worker  Tablet   Lease ends  Open  Visits  Answers  Active list
-        Ana     offline  2027-04-08     2       1        1  Elm #2 #3
-        Visit: Elm #2, 2027-04-06, Ana found 2 residents
-        Lacking an answer at the office this morning: 1
-          Elm #3
-
-      Day 3, 2027-04-07
-        Conflict: the interviews at Elm #1 disagree
-        Conflict: the interviews at Elm #2 disagree
-        Phoned: Elm #3, 0 residents
-        Worker  Tablet  Lease ends  Open  Visits  Answers  Active list
-        Ana     online  2027-04-08     0       0        0  -
-        Lacking an answer at the office this morning: 0
-
-      The tablets are handed in
-
-      Households counted: 3 of 3
-      Residents counted: 4
-
-      Still lacking an answer: 0
-
-      Conflicting interviews for a supervisor: 2
-        Elm #1
-          2027-04-05, Ana found 3 residents (counted)
-          2027-04-06, the household phoned in 2 residents
-        Elm #2
-          2027-04-06, the household phoned in 1 resident (counted)
-          2027-04-06, Ana found 2 residents
-
-      Appointments not kept: 1
-        Elm #3: 2027-04-08 at 9:00, not needed
-      """,
-    options: "--details",
-  )
-}
-
-test "an answer frees the room that a booking then needs" with scenarios {
-  expect_printout(
-    `
-      {"first_day": "2027-04-05", "last_day": "2027-04-08", "misreport_percent": 0,
-       "workers": [
-         {"name": "Ana", "languages": ["English"], "capacity": 2, "visits_per_day": 2}],
-       "buildings": [
-         {"name": "Elm", "addresses": [
-           {"unit": "1", "language": "English", "home_percent": 100},
-           {"unit": "2", "language": "Somali", "home_percent": 0,
-            "phone_calls": [{"date": "2027-04-06", "residents": 5}]},
-           {"unit": "3", "language": "English", "home_percent": 0,
-            "phone_calls": [
-              {"date": "2027-04-06", "appointment": {"date": "2027-04-07", "hour": 10}}]}]}]}
-      `,
-    """
-      Day 1, 2027-04-05
-        Waiting: Elm, as it's over the capacity of all who could interview there
-        Worker  Tablet  Lease ends  Open  Visits  Answers  Active list
-        Ana     online  2027-04-08     0       0        0  -
-        Lacking an answer at the office this morning: 3
-
-      Day 2, 2027-04-06
-        Phoned: Elm #2, 5 residents
-        Booked: Elm #3, appointment on 2027-04-07 at 10:00
-        Assigned: Elm, to Ana
-        Worker  Tablet  Lease ends  Open  Visits  Answers  Active list
-        Ana     online  2027-04-08     2       1        1  Elm #1 #3
-        Lacking an answer at the office this morning: 2
-
-      Day 3, 2027-04-07
-        Worker  Tablet  Lease ends  Open  Visits  Answers  Active list
-        Ana     online  2027-04-08     1       1        1  Elm #3
-        Lacking an answer at the office this morning: 1
-
-      Day 4, 2027-04-08
-        Worker  Tablet  Lease ends  Open  Visits  Answers  Active list
-        Ana     online  2027-04-08     0       0        0  -
-        Lacking an answer at the office this morning: 0
-
-      The tablets are handed in
-
-      Households counted: 3 of 3
-      Residents counted: 9
-
-      Still lacking an answer: 0
-
-      Conflicting interviews for a supervisor: 0
-
-      Appointments not kept: 0
-      """,
-  )
-}
-
-test "a cancelled appointment is booked again, and a refusal leaves one standing" with scenarios {
-  expect_printout(
-    `
-      {"first_day": "2027-04-05", "last_day": "2027-04-07", "misreport_percent": 0,
-       "workers": [
-         {"name": "Ana", "languages": ["English"], "capacity": 6, "visits_per_day": 2}],
-       "buildings": [
-         {"name": "Elm", "addresses": [
-           {"unit": "1", "language": "English", "home_percent": 0,
-            "appointment": {"date": "2027-04-06", "hour": 20},
-            "phone_calls": [
-              {"date": "2027-04-06", "appointment": {"date": "2027-04-07", "hour": 10}}]},
-           {"unit": "2", "language": "English", "home_percent": 0,
-            "appointment": {"date": "2027-04-07", "hour": 11},
-            "phone_calls": [
-              {"date": "2027-04-06", "appointment": {"date": "2027-04-07", "hour": 10}}]}]}]}
-      `,
-    """
-      Day 1, 2027-04-05
-        Cancelled: Elm #1, appointment on 2027-04-06 at 20:00
-        Assigned: Elm, to Ana
-        Worker  Tablet  Lease ends  Open  Visits  Answers  Active list
-        Ana     online  2027-04-07     2       1        0  Elm #1 #2
-        Visit: Elm #1, 2027-04-05, Ana found nobody home
-        Lacking an answer at the office this morning: 2
-          Elm #1 #2
-
-      Day 2, 2027-04-06
-        Booked: Elm #1, appointment on 2027-04-07 at 10:00
-        Refused: Elm #2, appointment on 2027-04-07 at 10:00, as nobody can keep it
-        Worker  Tablet  Lease ends  Open  Visits  Answers  Active list
-        Ana     online  2027-04-07     2       0        0  Elm #1 #2
-        Lacking an answer at the office this morning: 2
-          Elm #1 #2
-
-      Day 3, 2027-04-07
-        Worker  Tablet  Lease ends  Open  Visits  Answers  Active list
-        Ana     online  2027-04-07     2       2        2  Elm #1 #2
-        Visit: Elm #1, 2027-04-07, Ana found 2 residents
-        Visit: Elm #2, 2027-04-07, Ana found 2 residents
-        Lacking an answer at the office this morning: 2
-          Elm #1 #2
-
-      The tablets are handed in
-
-      Households counted: 2 of 2
-      Residents counted: 4
-
-      Still lacking an answer: 0
-
-      Conflicting interviews for a supervisor: 0
-
-      Appointments not kept: 2
-        Elm #1: 2027-04-06 at 20:00, cancelled
-        Elm #2: 2027-04-07 at 10:00, refused
-      """,
-    options: "--details",
-  )
-}
-
-test "a tablet that hasn't heard of a booking goes by what it has" with scenarios {
-  expect_printout(
-    `
-      {"first_day": "2027-04-05", "last_day": "2027-04-09", "misreport_percent": 0,
-       "workers": [
-         {"name": "Ana", "languages": ["English"], "capacity": 6, "visits_per_day": 2,
-          "outages": [{"first": "2027-04-06", "last": "2027-04-08"}]}],
-       "buildings": [
-         {"name": "Elm", "addresses": [
-           {"unit": "1", "language": "English", "home_percent": 0,
-            "appointment": {"date": "2027-04-07", "hour": 10},
-            "phone_calls": [
-              {"date": "2027-04-06", "appointment": {"date": "2027-04-09", "hour": 14}}]},
-           {"unit": "2", "language": "English", "home_percent": 0,
-            "phone_calls": [
-              {"date": "2027-04-06", "appointment": {"date": "2027-04-08", "hour": 9}}]}]}]}
-      `,
-    """
-      Day 1, 2027-04-05
-        Assigned: Elm, to Ana
-        Worker  Tablet  Lease ends  Open  Visits  Answers  Active list
-        Ana     online  2027-04-09     2       1        0  Elm #1 #2
-        Visit: Elm #2, 2027-04-05, Ana found nobody home
-        Lacking an answer at the office this morning: 2
-          Elm #1 #2
-
-      Day 2, 2027-04-06
-        Booked: Elm #1, appointment on 2027-04-09 at 14:00
-        Booked: Elm #2, appointment on 2027-04-08 at 9:00
-        Worker  Tablet   Lease ends  Open  Visits  Answers  Active list
-        Ana     offline  2027-04-09     2       1        0  Elm #1 #2
-        Visit: Elm #2, 2027-04-06, Ana found nobody home
-        Lacking an answer at the office this morning: 2
-          Elm #1 #2
-
-      Day 3, 2027-04-07
-        Worker  Tablet   Lease ends  Open  Visits  Answers  Active list
-        Ana     offline  2027-04-09     2       2        0  Elm #1 #2
-        Visit: Elm #1, 2027-04-07, Ana found nobody home
-        Visit: Elm #2, 2027-04-07, Ana found nobody home
-        Lacking an answer at the office this morning: 2
-          Elm #1 #2
-
-      Day 4, 2027-04-08
-        Worker  Tablet   Lease ends  Open  Visits  Answers  Active list
-        Ana     offline  2027-04-09     2       2        0  Elm #1 #2
-        Visit: Elm #1, 2027-04-08, Ana found nobody home
-        Visit: Elm #2, 2027-04-08, Ana found nobody home
-        Lacking an answer at the office this morning: 2
-          Elm #1 #2
-
-      Day 5, 2027-04-09
-        Worker  Tablet  Lease ends  Open  Visits  Answers  Active list
-        Ana     online  2027-04-09     2       2        1  Elm #1 #2
-        Visit: Elm #1, 2027-04-09, Ana found 2 residents
-        Visit: Elm #2, 2027-04-09, Ana found nobody home
-        Lacking an answer at the office this morning: 2
-          Elm #1 #2
-
-      The tablets are handed in
-
-      Households counted: 1 of 2
-      Residents counted: 2
-
-      Still lacking an answer: 1
-        Elm #2: nobody home at 5 visits, appointment on 2027-04-08 at 9:00 missed
-
-      Conflicting interviews for a supervisor: 0
-
-      Appointments not kept: 2
-        Elm #1: 2027-04-07 at 10:00, moved
-        Elm #2: 2027-04-08 at 9:00, missed
-      """,
-    options: "--details",
-  )
-}
-
-test "a closed case can't book, but can still phone its answer" with scenarios {
-  expect_printout(
-    `
-      {"first_day": "2027-04-05", "last_day": "2027-04-12", "misreport_percent": 0,
-       "max_visits": 1,
-       "workers": [
-         {"name": "Ana", "languages": ["English"], "capacity": 6, "visits_per_day": 2}],
-       "buildings": [
-         {"name": "Elm", "addresses": [
-           {"unit": "1", "language": "English", "home_percent": 0,
-            "phone_calls": [
-              {"date": "2027-04-06", "appointment": {"date": "2027-04-09", "hour": 10}},
-              {"date": "2027-04-07", "residents": 4}]},
-           {"unit": "2", "language": "English", "home_percent": 100}]}]}
-      `,
-    """
-      Day 1, 2027-04-05
-        Assigned: Elm, to Ana
-        Worker  Tablet  Lease ends  Open  Visits  Answers  Active list
-        Ana     online  2027-04-11     2       2        1  Elm #1 #2
-        Lacking an answer at the office this morning: 2
-
-      Day 2, 2027-04-06
-        Refused: Elm #1, appointment on 2027-04-09 at 10:00, as its case is closed
-        Worker  Tablet  Lease ends  Open  Visits  Answers  Active list
-        Ana     online  2027-04-12     0       0        0  -
-        Lacking an answer at the office this morning: 1
-
-      Day 3, 2027-04-07
-        Phoned: Elm #1, 4 residents
-        Worker  Tablet  Lease ends  Open  Visits  Answers  Active list
-        Ana     online  2027-04-12     0       0        0  -
-        Lacking an answer at the office this morning: 0
-
-      The tablets are handed in
-
-      Households counted: 2 of 2
-      Residents counted: 6
-
-      Still lacking an answer: 0
-
-      Conflicting interviews for a supervisor: 0
-
-      Appointments not kept: 1
-        Elm #1: 2027-04-09 at 10:00, refused
-      """,
-  )
-}
-
-test "a building moves for a booking that's two days away, but not for tomorrow's" with scenarios {
-  expect_printout(
-    `
-      {"first_day": "2027-04-05", "last_day": "2027-04-08", "misreport_percent": 0,
-       "workers": [
-         {"name": "Ana", "languages": ["English"], "capacity": 6, "visits_per_day": 1,
-          "neighborhood": "Docks"},
-         {"name": "Ben", "languages": ["English"], "capacity": 6, "visits_per_day": 1,
-          "last_hour": 20}],
-       "buildings": [
-         {"name": "Elm", "neighborhood": "Docks", "addresses": [
-           {"unit": "1", "language": "English", "home_percent": 0,
-            "phone_calls": [
-              {"date": "2027-04-06", "appointment": {"date": "2027-04-08", "hour": 19}},
-              {"date": "2027-04-05", "appointment": {"date": "2027-04-06", "hour": 21}}]}]},
-         {"name": "Oak", "neighborhood": "Docks", "addresses": [
-           {"unit": "1", "language": "English", "home_percent": 0,
-            "phone_calls": [
-              {"date": "2027-04-07", "appointment": {"date": "2027-04-08", "hour": 18}}]}]}]}
-      `,
-    """
-      Day 1, 2027-04-05
-        Refused: Elm #1, appointment on 2027-04-06 at 21:00, as nobody can keep it
-        Assigned: Elm, to Ana
-        Assigned: Oak, to Ana
-        Worker  Tablet  Lease ends  Open  Visits  Answers  Active list
-        Ana     online  2027-04-08     2       1        0  Elm #1
-                                                           Oak #1
-        Ben     online  2027-04-08     0       0        0  -
-        Lacking an answer at the office this morning: 2
-
-      Day 2, 2027-04-06
-        Booked: Elm #1, appointment on 2027-04-08 at 19:00
-        Recalled: Elm, from Ana, who can't keep its new appointment
-        Worker  Tablet  Lease ends  Open  Visits  Answers  Active list
-        Ana     online  2027-04-08     1       1        0  Oak #1
-        Ben     online  2027-04-08     0       0        0  -
-        Lacking an answer at the office this morning: 2
-
-      Day 3, 2027-04-07
-        Released: Elm, from Ana
-        Refused: Oak #1, appointment on 2027-04-08 at 18:00, as nobody can keep it
-        Assigned: Elm, to Ben
-        Worker  Tablet  Lease ends  Open  Visits  Answers  Active list
-        Ana     online  2027-04-08     1       1        0  Oak #1
-        Ben     online  2027-04-08     1       0        0  Elm #1
-        Lacking an answer at the office this morning: 2
-
-      Day 4, 2027-04-08
-        Worker  Tablet  Lease ends  Open  Visits  Answers  Active list
-        Ana     online  2027-04-08     1       1        0  Oak #1
-        Ben     online  2027-04-08     1       1        1  Elm #1
-        Lacking an answer at the office this morning: 2
-
-      The tablets are handed in
-
-      Households counted: 1 of 2
-      Residents counted: 2
-
-      Still lacking an answer: 1
-        Oak #1: nobody home at 3 visits
-
-      Conflicting interviews for a supervisor: 0
-
-      Appointments not kept: 2
-        Elm #1: 2027-04-06 at 21:00, refused
-        Oak #1: 2027-04-08 at 18:00, refused
-      """,
-  )
-}
-
-test "no building moves from a silent tablet, past a neighbor or to a full one" with scenarios {
-  expect_printout(
-    `
-      {"first_day": "2027-04-05", "last_day": "2027-04-08", "misreport_percent": 0,
-       "workers": [
-         {"name": "Ana", "languages": ["English"], "capacity": 6, "visits_per_day": 1,
-          "neighborhood": "Docks", "outages": [{"first": "2027-04-06", "last": "2027-04-06"}]},
-         {"name": "Mai", "languages": ["English"], "capacity": 6, "visits_per_day": 1,
-          "neighborhood": "Hill"},
-         {"name": "Ben", "languages": ["English"], "capacity": 2, "visits_per_day": 1,
-          "last_hour": 20}],
-       "buildings": [
-         {"name": "Elm", "neighborhood": "Docks", "addresses": [
-           {"unit": "1", "language": "English", "home_percent": 0,
-            "phone_calls": [
-              {"date": "2027-04-06", "appointment": {"date": "2027-04-08", "hour": 18}}]}]},
-         {"name": "Oak", "neighborhood": "Hill", "addresses": [
-           {"unit": "1", "language": "English", "home_percent": 0,
-            "phone_calls": [
-              {"date": "2027-04-06", "appointment": {"date": "2027-04-08", "hour": 19}}]},
-           {"unit": "2", "language": "English", "home_percent": 0,
-            "appointment": {"date": "2027-04-07", "hour": 9}}]},
-         {"name": "Ash", "neighborhood": "Hill", "addresses": [
-           {"unit": "1", "language": "English", "home_percent": 0,
-            "phone_calls": [
-              {"date": "2027-04-06", "appointment": {"date": "2027-04-08", "hour": 20}}]},
-           {"unit": "2", "language": "English", "home_percent": 0},
-           {"unit": "3", "language": "English", "home_percent": 0}]}]}
-      `,
-    """
-      Day 1, 2027-04-05
-        Assigned: Oak, to Mai
-        Assigned: Ash, to Mai
-        Assigned: Elm, to Ana
-        Worker  Tablet  Lease ends  Open  Visits  Answers  Active list
-        Ana     online  2027-04-08     1       1        0  Elm #1
-        Mai     online  2027-04-08     5       1        0  Oak #1 #2
-                                                           Ash #1 #2 #3
-        Ben     online  2027-04-08     0       0        0  -
-        Lacking an answer at the office this morning: 6
-
-      Day 2, 2027-04-06
-        Refused: Elm #1, appointment on 2027-04-08 at 18:00, as nobody can keep it
-        Refused: Oak #1, appointment on 2027-04-08 at 19:00, as nobody can keep it
-        Refused: Ash #1, appointment on 2027-04-08 at 20:00, as nobody can keep it
-        Worker  Tablet   Lease ends  Open  Visits  Answers  Active list
-        Ana     offline  2027-04-08     1       1        0  Elm #1
-        Mai     online   2027-04-08     5       1        0  Oak #1 #2
-                                                            Ash #1 #2 #3
-        Ben     online   2027-04-08     0       0        0  -
-        Lacking an answer at the office this morning: 6
-
-      Day 3, 2027-04-07
-        Worker  Tablet  Lease ends  Open  Visits  Answers  Active list
-        Ana     online  2027-04-08     1       1        0  Elm #1
-        Mai     online  2027-04-08     5       1        1  Oak #1 #2
-                                                           Ash #1 #2 #3
-        Ben     online  2027-04-08     0       0        0  -
-        Lacking an answer at the office this morning: 6
-
-      Day 4, 2027-04-08
-        Worker  Tablet  Lease ends  Open  Visits  Answers  Active list
-        Ana     online  2027-04-08     1       1        0  Elm #1
-        Mai     online  2027-04-08     4       1        0  Oak #1
-                                                           Ash #1 #2 #3
-        Ben     online  2027-04-08     0       0        0  -
-        Lacking an answer at the office this morning: 5
-
-      The tablets are handed in
-
-      Households counted: 1 of 6
-      Residents counted: 2
-
-      Still lacking an answer: 5
-        Elm #1: nobody home at 4 visits
-        Oak #1: nobody home at 1 visit
-        Ash #1: nobody home at 1 visit
-        Ash #2: nobody home at 1 visit
-        Ash #3: not visited
-
-      Conflicting interviews for a supervisor: 0
-
-      Appointments not kept: 3
-        Elm #1: 2027-04-08 at 18:00, refused
-        Oak #1: 2027-04-08 at 19:00, refused
-        Ash #1: 2027-04-08 at 20:00, refused
-      """,
-  )
-}
-
 test "a request for no worker, or after the census, is refused, naming the building"
     with scenarios {
   (hand_to, complaint) = each(
@@ -1385,4 +919,34 @@ test "room is saved if it comes the day before the appointment" with scenarios {
 
 test "a near appointment gets the room that's kept for a waiting request" with scenarios {
   expect_golden("room/kept_but_taken_by_appointment")
+}
+
+// --- The help line ---
+
+test "a phoned answer conflicts like any other, and makes an appointment needless" with scenarios {
+  expect_golden("helpline/conflicting_answer", options: "--details")
+}
+
+test "an answer frees the room that a booking then needs" with scenarios {
+  expect_golden("helpline/answer_frees_room")
+}
+
+test "a cancelled appointment is booked again, and a refusal leaves one standing" with scenarios {
+  expect_golden("helpline/booked_again", options: "--details")
+}
+
+test "a tablet that hasn't heard of a booking goes by what it has" with scenarios {
+  expect_golden("helpline/tablet_not_told", options: "--details")
+}
+
+test "a closed case can't book, but can still phone its answer" with scenarios {
+  expect_golden("helpline/closed_case")
+}
+
+test "a building moves for a booking that's two days away, but not for tomorrow's" with scenarios {
+  expect_golden("helpline/recall_for_booking")
+}
+
+test "no building moves from a silent tablet, past a neighbor or to a full one" with scenarios {
+  expect_golden("helpline/no_recall_for_booking")
 }

@@ -1,0 +1,11 @@
+{"first_day": "2027-04-05", "last_day": "2027-04-12", "misreport_percent": 0,
+ "max_visits": 1,
+ "workers": [
+   {"name": "Ana", "languages": ["English"], "capacity": 6, "visits_per_day": 2}],
+ "buildings": [
+   {"name": "Elm", "addresses": [
+     {"unit": "1", "language": "English", "home_percent": 0,
+      "phone_calls": [
+        {"date": "2027-04-06", "appointment": {"date": "2027-04-09", "hour": 10}},
+        {"date": "2027-04-07", "residents": 4}]},
+     {"unit": "2", "language": "English", "home_percent": 100}]}]}
