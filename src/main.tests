@@ -198,14 +198,6 @@ test "a reader that goes away ends the tool with 141" with scenarios {
   })
 }
 
-// `printout` is all that's printed, but for the last newline.
-fn expect_printout(census: Str, printout: Str, options: Str = "") {
-  with_tool(() => {
-    write_file("census.json", census)
-    expect run_command("census.json {options}") == CommandResult { stdout: "{printout}\n" }
-  })
-}
-
 test "a call that asks for a time on its own day is refused, naming the address" with scenarios {
   with_tool(() => {
     write_file(
@@ -248,619 +240,6 @@ test "a request for no worker, or after the census, is refused, naming the build
     expect run_command("census.json")
       == CommandResult { exit_code: 1, stderr: "census: the request to hand {complaint}\n" }
   })
-}
-
-test "a building waits for its named worker's report, and goes to nobody else" with scenarios {
-  expect_printout(
-    `
-      {"first_day": "2027-04-05", "last_day": "2027-04-09", "misreport_percent": 0,
-       "lease_days": 2,
-       "workers": [
-         {"name": "Ana", "languages": ["English"], "capacity": 6, "visits_per_day": 1,
-          "neighborhood": "Docks", "outages": [{"first": "2027-04-06", "last": "2027-04-09"}]},
-         {"name": "Ben", "languages": ["English"], "capacity": 6, "visits_per_day": 2,
-          "outages": [{"first": "2027-04-07", "last": "2027-04-07"}]},
-         {"name": "Cy", "languages": ["English"], "capacity": 6, "visits_per_day": 4}],
-       "buildings": [
-         {"name": "Elm", "neighborhood": "Docks",
-          "hand_to": {"date": "2027-04-07", "worker": "Ben"},
-          "addresses": [
-            {"unit": "1", "language": "English", "home_percent": 100},
-            {"unit": "2", "language": "English", "home_percent": 100},
-            {"unit": "3", "language": "English", "home_percent": 100},
-            {"unit": "4", "language": "English", "home_percent": 100}]}]}
-      `,
-    """
-      Day 1, 2027-04-05
-        Assigned: Elm, to Ana
-        Worker  Tablet  Lease ends  Open  Visits  Answers  Active list
-        Ana     online  2027-04-06     4       1        1  Elm #1 #2 #3 #4
-        Ben     online  2027-04-06     0       0        0  -
-        Cy      online  2027-04-06     0       0        0  -
-        Lacking an answer at the office this morning: 4
-
-      Day 2, 2027-04-06
-        Recalled: Elm, from Ana, who is overloaded
-        Worker  Tablet   Lease ends  Open  Visits  Answers  Active list
-        Ana     offline  2027-04-06     3       1        1  Elm #2 #3 #4
-        Ben     online   2027-04-07     0       0        0  -
-        Cy      online   2027-04-07     0       0        0  -
-        Lacking an answer at the office this morning: 4
-
-      Day 3, 2027-04-07
-        Expired: Elm, from Ana
-        Waiting: Elm, for Ben
-        Worker  Tablet   Lease ends  Open  Visits  Answers  Active list
-        Ana     offline  expired        0       0        0  -
-        Ben     offline  2027-04-07     0       0        0  -
-        Cy      online   2027-04-08     0       0        0  -
-        Lacking an answer at the office this morning: 4
-
-      Day 4, 2027-04-08
-        Handed: Elm, to Ben
-        Worker  Tablet   Lease ends  Open  Visits  Answers  Active list
-        Ana     offline  expired        0       0        0  -
-        Ben     online   2027-04-09     4       2        2  Elm #1 #2 #3 #4
-        Cy      online   2027-04-09     0       0        0  -
-        Lacking an answer at the office this morning: 4
-
-      Day 5, 2027-04-09
-        Worker  Tablet   Lease ends  Open  Visits  Answers  Active list
-        Ana     offline  expired        0       0        0  -
-        Ben     online   2027-04-09     2       2        2  Elm #3 #4
-        Cy      online   2027-04-09     0       0        0  -
-        Lacking an answer at the office this morning: 2
-
-      The tablets are handed in
-        Late record: Elm #1, 2027-04-05, Ana found 2 residents
-        Late record: Elm #2, 2027-04-06, Ana found 2 residents
-
-      Households counted: 4 of 4
-      Residents counted: 8
-
-      Still lacking an answer: 0
-
-      Conflicting interviews for a supervisor: 0
-
-      Appointments not kept: 0
-      """,
-  )
-}
-
-test "a request is dropped if the worker can't interview anyone left" with scenarios {
-  expect_printout(
-    `
-      {"first_day": "2027-04-05", "last_day": "2027-04-07", "misreport_percent": 0,
-       "workers": [
-         {"name": "Ana", "languages": ["English", "Spanish"], "capacity": 6, "visits_per_day": 1,
-          "neighborhood": "Docks"},
-         {"name": "Ben", "languages": ["English"], "capacity": 6, "visits_per_day": 1}],
-       "buildings": [
-         {"name": "Elm", "neighborhood": "Docks",
-          "hand_to": {"date": "2027-04-05", "worker": "Ben"},
-          "addresses": [
-            {"unit": "1", "language": "Spanish", "home_percent": 100},
-            {"unit": "2", "language": "Spanish", "home_percent": 100}]},
-         {"name": "Oak", "hand_to": {"date": "2027-04-06", "worker": "Ana"},
-          "addresses": [
-            {"unit": "1", "language": "Somali", "home_percent": 100,
-             "phone_calls": [{"date": "2027-04-06", "residents": 4}]}]}]}
-      `,
-    """
-      Day 1, 2027-04-05
-        Not handed: Elm, to Ben, who can't interview anyone left there
-        Assigned: Elm, to Ana
-        Waiting: Oak, as no worker speaks its languages
-        Worker  Tablet  Lease ends  Open  Visits  Answers  Active list
-        Ana     online  2027-04-07     2       1        1  Elm #1 #2
-        Ben     online  2027-04-07     0       0        0  -
-        Lacking an answer at the office this morning: 3
-
-      Day 2, 2027-04-06
-        Phoned: Oak #1, 4 residents
-        Not handed: Oak, to Ana, who can't interview anyone left there
-        Worker  Tablet  Lease ends  Open  Visits  Answers  Active list
-        Ana     online  2027-04-07     1       1        1  Elm #2
-        Ben     online  2027-04-07     0       0        0  -
-        Lacking an answer at the office this morning: 1
-
-      Day 3, 2027-04-07
-        Worker  Tablet  Lease ends  Open  Visits  Answers  Active list
-        Ana     online  2027-04-07     0       0        0  -
-        Ben     online  2027-04-07     0       0        0  -
-        Lacking an answer at the office this morning: 0
-
-      The tablets are handed in
-
-      Households counted: 3 of 3
-      Residents counted: 8
-
-      Still lacking an answer: 0
-
-      Conflicting interviews for a supervisor: 0
-
-      Appointments not kept: 0
-      """,
-  )
-}
-
-test "a request doesn't keep the census from ending early" with scenarios {
-  expect_printout(
-    `
-      {"first_day": "2027-04-05", "last_day": "2027-04-10", "misreport_percent": 0,
-       "workers": [
-         {"name": "Ana", "languages": ["English"], "capacity": 6, "visits_per_day": 1},
-         {"name": "Ben", "languages": ["English"], "capacity": 6, "visits_per_day": 1}],
-       "buildings": [
-         {"name": "Elm", "hand_to": {"date": "2027-04-09", "worker": "Ben"},
-          "addresses": [
-            {"unit": "1", "language": "English", "home_percent": 100}]}]}
-      `,
-    """
-      Day 1, 2027-04-05
-        Assigned: Elm, to Ana
-        Worker  Tablet  Lease ends  Open  Visits  Answers  Active list
-        Ana     online  2027-04-10     1       1        1  Elm #1
-        Ben     online  2027-04-10     0       0        0  -
-        Lacking an answer at the office this morning: 1
-
-      Day 2, 2027-04-06
-        Worker  Tablet  Lease ends  Open  Visits  Answers  Active list
-        Ana     online  2027-04-10     0       0        0  -
-        Ben     online  2027-04-10     0       0        0  -
-        Lacking an answer at the office this morning: 0
-
-      The tablets are handed in
-
-      Households counted: 1 of 1
-      Residents counted: 2
-
-      Still lacking an answer: 0
-
-      Conflicting interviews for a supervisor: 0
-
-      Appointments not kept: 0
-      """,
-  )
-}
-
-test "a building is handed to the named worker, and may be recalled for language" with scenarios {
-  expect_printout(
-    `
-      {"first_day": "2027-04-05", "last_day": "2027-04-08", "misreport_percent": 0,
-       "workers": [
-         {"name": "Ana", "languages": ["English", "Spanish"], "capacity": 6, "visits_per_day": 2,
-          "neighborhood": "Docks"},
-         {"name": "Ben", "languages": ["English"], "capacity": 6, "visits_per_day": 2}],
-       "buildings": [
-         {"name": "Oak",
-          "addresses": [
-            {"unit": "1", "language": "English", "home_percent": 100},
-            {"unit": "2", "language": "English", "home_percent": 100}]},
-         {"name": "Elm", "neighborhood": "Docks",
-          "hand_to": {"date": "2027-04-05", "worker": " ben"},
-          "addresses": [
-            {"unit": "1", "language": "English", "home_percent": 100},
-            {"unit": "2", "language": "Spanish", "home_percent": 100}]},
-         {"name": "Ash", "hand_to": {"date": "2027-04-05", "worker": "Ana"},
-          "addresses": [
-            {"unit": "1", "language": "English", "home_percent": 100}]}]}
-      `,
-    """
-      Day 1, 2027-04-05
-        Handed: Elm, to Ben
-        Handed: Ash, to Ana
-        Assigned: Oak, to Ana
-        Worker  Tablet  Lease ends  Open  Visits  Answers  Active list
-        Ana     online  2027-04-08     3       2        2  Oak #1 #2
-                                                           Ash #1
-        Ben     online  2027-04-08     2       1        1  Elm #1 #2
-        Lacking an answer at the office this morning: 5
-
-      Day 2, 2027-04-06
-        Recalled: Elm, from Ben, who can't interview those left
-        Worker  Tablet  Lease ends  Open  Visits  Answers  Active list
-        Ana     online  2027-04-08     1       1        1  Ash #1
-        Ben     online  2027-04-08     0       0        0  -
-        Lacking an answer at the office this morning: 2
-
-      Day 3, 2027-04-07
-        Released: Elm, from Ben
-        Assigned: Elm, to Ana
-        Worker  Tablet  Lease ends  Open  Visits  Answers  Active list
-        Ana     online  2027-04-08     1       1        1  Elm #2
-        Ben     online  2027-04-08     0       0        0  -
-        Lacking an answer at the office this morning: 1
-
-      Day 4, 2027-04-08
-        Worker  Tablet  Lease ends  Open  Visits  Answers  Active list
-        Ana     online  2027-04-08     0       0        0  -
-        Ben     online  2027-04-08     0       0        0  -
-        Lacking an answer at the office this morning: 0
-
-      The tablets are handed in
-
-      Households counted: 5 of 5
-      Residents counted: 10
-
-      Still lacking an answer: 0
-
-      Conflicting interviews for a supervisor: 0
-
-      Appointments not kept: 0
-      """,
-  )
-}
-
-test "a handed building isn't recalled for overload, though the worker's others are"
-    with scenarios {
-  expect_printout(
-    `
-      {"first_day": "2027-04-05", "last_day": "2027-04-08", "misreport_percent": 0,
-       "workers": [
-         {"name": "Ana", "languages": ["English"], "capacity": 8, "visits_per_day": 1,
-          "neighborhood": "Docks"},
-         {"name": "Ben", "languages": ["English"], "capacity": 6, "visits_per_day": 3}],
-       "buildings": [
-         {"name": "Oak", "neighborhood": "Docks",
-          "addresses": [
-            {"unit": "1", "language": "English", "home_percent": 100},
-            {"unit": "2", "language": "English", "home_percent": 100},
-            {"unit": "3", "language": "English", "home_percent": 100}]},
-         {"name": "Elm", "neighborhood": "Docks",
-          "hand_to": {"date": "2027-04-06", "worker": "Ana"},
-          "addresses": [
-            {"unit": "1", "language": "English", "home_percent": 100},
-            {"unit": "2", "language": "English", "home_percent": 100},
-            {"unit": "3", "language": "English", "home_percent": 100}]}]}
-      `,
-    """
-      Day 1, 2027-04-05
-        Assigned: Oak, to Ana
-        Assigned: Elm, to Ana
-        Worker  Tablet  Lease ends  Open  Visits  Answers  Active list
-        Ana     online  2027-04-08     6       1        1  Oak #1 #2 #3
-                                                           Elm #1 #2 #3
-        Ben     online  2027-04-08     0       0        0  -
-        Lacking an answer at the office this morning: 6
-
-      Day 2, 2027-04-06
-        Handed: Elm, to Ana
-        Recalled: Oak, from Ana, who is overloaded
-        Worker  Tablet  Lease ends  Open  Visits  Answers  Active list
-        Ana     online  2027-04-08     3       1        1  Elm #1 #2 #3
-        Ben     online  2027-04-08     0       0        0  -
-        Lacking an answer at the office this morning: 5
-
-      Day 3, 2027-04-07
-        Released: Oak, from Ana
-        Assigned: Oak, to Ben
-        Worker  Tablet  Lease ends  Open  Visits  Answers  Active list
-        Ana     online  2027-04-08     2       1        1  Elm #2 #3
-        Ben     online  2027-04-08     2       2        2  Oak #2 #3
-        Lacking an answer at the office this morning: 4
-
-      Day 4, 2027-04-08
-        Worker  Tablet  Lease ends  Open  Visits  Answers  Active list
-        Ana     online  2027-04-08     1       1        1  Elm #3
-        Ben     online  2027-04-08     0       0        0  -
-        Lacking an answer at the office this morning: 1
-
-      The tablets are handed in
-
-      Households counted: 6 of 6
-      Residents counted: 12
-
-      Still lacking an answer: 0
-
-      Conflicting interviews for a supervisor: 0
-
-      Appointments not kept: 0
-      """,
-  )
-}
-
-test "a handed building expires like any other" with scenarios {
-  expect_printout(
-    `
-      {"first_day": "2027-04-05", "last_day": "2027-04-09", "misreport_percent": 0,
-       "lease_days": 2,
-       "workers": [
-         {"name": "Ana", "languages": ["English"], "capacity": 6, "visits_per_day": 3},
-         {"name": "Ben", "languages": ["English"], "capacity": 6, "visits_per_day": 1,
-          "outages": [{"first": "2027-04-06", "last": "2027-04-07"}]}],
-       "buildings": [
-         {"name": "Elm", "hand_to": {"date": "2027-04-05", "worker": "Ben"},
-          "addresses": [
-            {"unit": "1", "language": "English", "home_percent": 100},
-            {"unit": "2", "language": "English", "home_percent": 100},
-            {"unit": "3", "language": "English", "home_percent": 100},
-            {"unit": "4", "language": "English", "home_percent": 100}]}]}
-      `,
-    """
-      Day 1, 2027-04-05
-        Handed: Elm, to Ben
-        Worker  Tablet  Lease ends  Open  Visits  Answers  Active list
-        Ana     online  2027-04-06     0       0        0  -
-        Ben     online  2027-04-06     4       1        1  Elm #1 #2 #3 #4
-        Lacking an answer at the office this morning: 4
-
-      Day 2, 2027-04-06
-        Worker  Tablet   Lease ends  Open  Visits  Answers  Active list
-        Ana     online   2027-04-07     0       0        0  -
-        Ben     offline  2027-04-06     3       1        1  Elm #2 #3 #4
-        Lacking an answer at the office this morning: 4
-
-      Day 3, 2027-04-07
-        Expired: Elm, from Ben
-        Assigned: Elm, to Ana
-        Worker  Tablet   Lease ends  Open  Visits  Answers  Active list
-        Ana     online   2027-04-08     4       3        3  Elm #1 #2 #3 #4
-        Ben     offline  expired        0       0        0  -
-        Lacking an answer at the office this morning: 4
-
-      Day 4, 2027-04-08
-        Late record: Elm #1, 2027-04-05, Ben found 2 residents
-        Late record: Elm #2, 2027-04-06, Ben found 2 residents
-        Worker  Tablet  Lease ends  Open  Visits  Answers  Active list
-        Ana     online  2027-04-09     1       1        1  Elm #4
-        Ben     online  2027-04-09     0       0        0  -
-        Lacking an answer at the office this morning: 1
-
-      Day 5, 2027-04-09
-        Worker  Tablet  Lease ends  Open  Visits  Answers  Active list
-        Ana     online  2027-04-09     0       0        0  -
-        Ben     online  2027-04-09     0       0        0  -
-        Lacking an answer at the office this morning: 0
-
-      The tablets are handed in
-
-      Households counted: 4 of 4
-      Residents counted: 8
-
-      Still lacking an answer: 0
-
-      Conflicting interviews for a supervisor: 0
-
-      Appointments not kept: 0
-      """,
-  )
-}
-
-test "a building that's recalled for a request is handed over ahead of another" with scenarios {
-  expect_printout(
-    `
-      {"first_day": "2027-04-01", "last_day": "2027-04-04", "misreport_percent": 0,
-       "workers": [
-         {"name": "Ana", "languages": ["English"], "capacity": 2, "visits_per_day": 1,
-          "neighborhood": "North"},
-         {"name": "Ben", "languages": ["English"], "capacity": 2, "visits_per_day": 1,
-          "neighborhood": "South"}],
-       "buildings": [
-         {"name": "Fir",
-          "addresses": [
-            {"unit": "1", "language": "English", "home_percent": 0},
-            {"unit": "2", "language": "English", "home_percent": 0}]},
-         {"name": "Oak", "hand_to": {"date": "2027-04-03", "worker": "Ben"},
-          "addresses": [
-            {"unit": "1", "language": "English", "home_percent": 0},
-            {"unit": "2", "language": "English", "home_percent": 0}]},
-         {"name": "Elm", "neighborhood": "North",
-          "hand_to": {"date": "2027-04-02", "worker": "Ben"},
-          "addresses": [
-            {"unit": "1", "language": "English", "home_percent": 0},
-            {"unit": "2", "language": "English", "home_percent": 0,
-             "appointment": {"date": "2027-04-03", "hour": 10}}]},
-         {"name": "Ash", "neighborhood": "South",
-          "addresses": [
-            {"language": "English", "home_percent": 100}]}]}
-      `,
-    """
-      Day 1, 2027-04-01
-        Assigned: Elm, to Ana
-        Assigned: Ash, to Ben
-        Waiting: 2 buildings, until a suitable worker connects and has room
-        Worker  Tablet  Lease ends  Open  Visits  Answers  Active list
-        Ana     online  2027-04-04     2       1        0  Elm #1 #2
-        Ben     online  2027-04-04     1       1        1  Ash
-        Lacking an answer at the office this morning: 7
-
-      Day 2, 2027-04-02
-        Recalled: Elm, from Ana, at a supervisor's request
-        Waiting: Elm, for Ben
-        Assigned: Fir, to Ana
-        Waiting: 1 building, until a suitable worker connects and has room
-        Worker  Tablet  Lease ends  Open  Visits  Answers  Active list
-        Ana     online  2027-04-04     2       1        0  Fir #1 #2
-        Ben     online  2027-04-04     0       0        0  -
-        Lacking an answer at the office this morning: 6
-
-      Day 3, 2027-04-03
-        Released: Elm, from Ana
-        Waiting: Oak, for Ben
-        Handed: Elm, to Ben
-        Worker  Tablet  Lease ends  Open  Visits  Answers  Active list
-        Ana     online  2027-04-04     2       1        0  Fir #1 #2
-        Ben     online  2027-04-04     2       1        1  Elm #1 #2
-        Lacking an answer at the office this morning: 6
-
-      Day 4, 2027-04-04
-        Waiting: Oak, for Ben
-        Worker  Tablet  Lease ends  Open  Visits  Answers  Active list
-        Ana     online  2027-04-04     2       1        0  Fir #1 #2
-        Ben     online  2027-04-04     1       1        0  Elm #1
-        Lacking an answer at the office this morning: 5
-
-      The tablets are handed in
-
-      Households counted: 2 of 7
-      Residents counted: 4
-
-      Still lacking an answer: 5
-        Fir #1: nobody home at 2 visits
-        Fir #2: nobody home at 1 visit
-        Oak #1: not visited
-        Oak #2: not visited
-        Elm #1: nobody home at 2 visits
-
-      Conflicting interviews for a supervisor: 0
-
-      Appointments not kept: 0
-      """,
-  )
-}
-
-test "two buildings aren't recalled for one of a worker's hours" with scenarios {
-  expect_printout(
-    `
-      {"first_day": "2027-04-01", "last_day": "2027-04-03", "misreport_percent": 0,
-       "workers": [
-         {"name": "Ana", "languages": ["English", "Spanish"], "capacity": 1, "visits_per_day": 1},
-         {"name": "Cy", "languages": ["English", "Spanish"], "capacity": 1, "visits_per_day": 1},
-         {"name": "Ben", "languages": ["English"], "capacity": 2, "visits_per_day": 1}],
-       "buildings": [
-         {"name": "Elm", "hand_to": {"date": "2027-04-02", "worker": "Ben"},
-          "addresses": [
-            {"language": "English", "home_percent": 0,
-             "appointment": {"date": "2027-04-03", "hour": 10}}]},
-         {"name": "Oak", "hand_to": {"date": "2027-04-02", "worker": "Ben"},
-          "addresses": [
-            {"language": "English", "home_percent": 0,
-             "appointment": {"date": "2027-04-03", "hour": 10}}]},
-         {"name": "Ash", "addresses": [{"language": "Spanish", "home_percent": 0}]},
-         {"name": "Fir", "addresses": [{"language": "Spanish", "home_percent": 0}]}]}
-      `,
-    """
-      Day 1, 2027-04-01
-        Assigned: Elm, to Ana
-        Assigned: Oak, to Cy
-        Waiting: 2 buildings, until a suitable worker connects and has room
-        Worker  Tablet  Lease ends  Open  Visits  Answers  Active list
-        Ana     online  2027-04-03     1       0        0  Elm
-        Cy      online  2027-04-03     1       0        0  Oak
-        Ben     online  2027-04-03     0       0        0  -
-        Lacking an answer at the office this morning: 4
-
-      Day 2, 2027-04-02
-        Recalled: Elm, from Ana, at a supervisor's request
-        Waiting: Elm, for Ben
-        Waiting: Oak, for Ben
-        Assigned: Ash, to Ana
-        Waiting: 1 building, until a suitable worker connects and has room
-        Worker  Tablet  Lease ends  Open  Visits  Answers  Active list
-        Ana     online  2027-04-03     1       1        0  Ash
-        Cy      online  2027-04-03     1       0        0  Oak
-        Ben     online  2027-04-03     0       0        0  -
-        Lacking an answer at the office this morning: 4
-
-      Day 3, 2027-04-03
-        Released: Elm, from Ana
-        Handed: Elm, to Ben
-        Waiting: Oak, for Ben
-        Waiting: 1 building, until a suitable worker connects and has room
-        Worker  Tablet  Lease ends  Open  Visits  Answers  Active list
-        Ana     online  2027-04-03     1       1        0  Ash
-        Cy      online  2027-04-03     1       1        1  Oak
-        Ben     online  2027-04-03     1       1        1  Elm
-        Lacking an answer at the office this morning: 4
-
-      The tablets are handed in
-
-      Households counted: 2 of 4
-      Residents counted: 4
-
-      Still lacking an answer: 2
-        Ash: nobody home at 2 visits
-        Fir: not visited
-
-      Conflicting interviews for a supervisor: 0
-
-      Appointments not kept: 0
-      """,
-  )
-}
-
-test "a request is dropped for a silent worker who has no working days left" with scenarios {
-  expect_printout(
-    `
-      {"first_day": "2027-04-01", "last_day": "2027-04-08", "misreport_percent": 0,
-       "workers": [
-         {"name": "Ben", "languages": ["English"], "capacity": 10, "visits_per_day": 1,
-          "days_off": ["2027-04-02", "2027-04-03", "2027-04-04", "2027-04-05", "2027-04-06",
-          "2027-04-07", "2027-04-08"], "outages": [{"first": "2027-04-02", "last": "2027-04-08"}]},
-         {"name": "Ana", "languages": ["English"], "capacity": 10, "visits_per_day": 1,
-          "neighborhood": "North", "days_off": ["2027-04-03", "2027-04-04", "2027-04-05",
-          "2027-04-06", "2027-04-07", "2027-04-08"]},
-         {"name": "Cy", "languages": ["English"], "capacity": 10, "visits_per_day": 1}],
-       "buildings": [
-         {"name": "Elm", "neighborhood": "North",
-          "hand_to": {"date": "2027-04-02", "worker": "Ben"},
-          "addresses": [
-            {"unit": "1", "language": "English", "home_percent": 100},
-            {"unit": "2", "language": "English", "home_percent": 100},
-            {"unit": "3", "language": "English", "home_percent": 100},
-            {"unit": "4", "language": "English", "home_percent": 100}]}]}
-      `,
-    """
-      Day 1, 2027-04-01
-        Assigned: Elm, to Ana
-        Worker  Tablet  Lease ends  Open  Visits  Answers  Active list
-        Ben     online  2027-04-07     0       0        0  -
-        Ana     online  2027-04-07     4       1        1  Elm #1 #2 #3 #4
-        Cy      online  2027-04-07     0       0        0  -
-        Lacking an answer at the office this morning: 4
-
-      Day 2, 2027-04-02
-        Not handed: Elm, to Ben, who has no working days left
-        Recalled: Elm, from Ana, who is overloaded
-        Worker  Tablet   Lease ends  Open  Visits  Answers  Active list
-        Ben     offline  2027-04-07     0       0        0  -
-        Ana     online   2027-04-08     0       0        0  -
-        Cy      online   2027-04-08     0       0        0  -
-        Lacking an answer at the office this morning: 3
-
-      Day 3, 2027-04-03
-        Released: Elm, from Ana
-        Assigned: Elm, to Cy
-        Worker  Tablet   Lease ends  Open  Visits  Answers  Active list
-        Ben     offline  2027-04-07     0       0        0  -
-        Ana     online   2027-04-08     0       0        0  -
-        Cy      online   2027-04-08     3       1        1  Elm #2 #3 #4
-        Lacking an answer at the office this morning: 3
-
-      Day 4, 2027-04-04
-        Worker  Tablet   Lease ends  Open  Visits  Answers  Active list
-        Ben     offline  2027-04-07     0       0        0  -
-        Ana     online   2027-04-08     0       0        0  -
-        Cy      online   2027-04-08     2       1        1  Elm #3 #4
-        Lacking an answer at the office this morning: 2
-
-      Day 5, 2027-04-05
-        Worker  Tablet   Lease ends  Open  Visits  Answers  Active list
-        Ben     offline  2027-04-07     0       0        0  -
-        Ana     online   2027-04-08     0       0        0  -
-        Cy      online   2027-04-08     1       1        1  Elm #4
-        Lacking an answer at the office this morning: 1
-
-      Day 6, 2027-04-06
-        Worker  Tablet   Lease ends  Open  Visits  Answers  Active list
-        Ben     offline  2027-04-07     0       0        0  -
-        Ana     online   2027-04-08     0       0        0  -
-        Cy      online   2027-04-08     0       0        0  -
-        Lacking an answer at the office this morning: 0
-
-      The tablets are handed in
-
-      Households counted: 4 of 4
-      Residents counted: 8
-
-      Still lacking an answer: 0
-
-      Conflicting interviews for a supervisor: 0
-
-      Appointments not kept: 0
-      """,
-  )
 }
 
 // --- Appointments that are cancelled or missed ---
@@ -949,4 +328,43 @@ test "a building moves for a booking that's two days away, but not for tomorrow'
 
 test "no building moves from a silent tablet, past a neighbor or to a full one" with scenarios {
   expect_golden("helpline/no_recall_for_booking")
+}
+
+// --- Supervisors' requests ---
+
+test "a building waits for its named worker's report, and goes to nobody else" with scenarios {
+  expect_golden("requests/waits_for_report")
+}
+
+test "a request is dropped if the worker can't interview anyone left" with scenarios {
+  expect_golden("requests/dropped_for_language")
+}
+
+test "a request is dropped for a silent worker who has no working days left" with scenarios {
+  expect_golden("requests/dropped_for_no_working_days")
+}
+
+test "a request doesn't keep the census from ending early" with scenarios {
+  expect_golden("requests/census_ends_early")
+}
+
+test "a building is handed to the named worker, and may be recalled for language" with scenarios {
+  expect_golden("requests/handed_then_recalled")
+}
+
+test "a handed building isn't recalled for overload, though the worker's others are"
+    with scenarios {
+  expect_golden("requests/safe_from_overload")
+}
+
+test "a handed building expires like any other" with scenarios {
+  expect_golden("requests/handed_then_expired")
+}
+
+test "a building that's recalled for a request is handed over ahead of another" with scenarios {
+  expect_golden("requests/recalled_goes_first")
+}
+
+test "two buildings aren't recalled for one of a worker's hours" with scenarios {
+  expect_golden("requests/one_recall_for_an_hour")
 }
