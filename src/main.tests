@@ -1,4 +1,5 @@
-// These tests run the real main on a simulated machine.
+// These tests run the real main on a simulated machine. They're grouped by subject, and so are
+// the scenarios and whole printouts in test/golden/.
 import server/scenarios { CommandResult, run_command, start_command, write_file }
 
 const handover: [u8] = embed "../examples/handover.json"
@@ -28,11 +29,12 @@ fn expect_golden(name: Str, options: Str = "") {
   })
 }
 
-test "a silent tablet's building moves on, and its late records are reconciled" with scenarios {
-  with_tool(() => {
-    expect run_command("handover") == CommandResult { stdout: handover_output.utf8_lossy() }
-  })
+fn one_day(workers: Str, buildings: Str) -> Text {
+  dates = `"first_day": "9999-12-31", "last_day": "9999-12-31"`
+  "\{{dates}, \"workers\": [{workers}], \"buildings\": [{buildings}]}"
 }
+
+// --- The command and its scenario ---
 
 test "--details lists each day's visits and unanswered addresses" with scenarios {
   with_tool(() => {
@@ -56,60 +58,83 @@ test "a seed repeats a run, and another changes it" with scenarios {
   })
 }
 
-fn one_day(workers: Str, buildings: Str) -> Text {
-  dates = `"first_day": "9999-12-31", "last_day": "9999-12-31"`
-  "\{{dates}, \"workers\": [{workers}], \"buildings\": [{buildings}]}"
-}
-
-test "an appointment that nobody can keep is shown to the supervisor" with scenarios {
-  ana = `{"name": "Ana", "languages": ["English"], "capacity": 9, "visits_per_day": 9}`
-  at_dawn = `{"language": "English", "appointment": {"date": "9999-12-31", "hour": 5}}`
+test "a census may have no workers, or no addresses" with scenarios {
   with_tool(() => {
-    write_file("dawn", one_day(ana, `{"name": "1 Elm St", "addresses": [` + at_dawn + "]}"))
-    output = run_command("dawn").stdout
-    expect output.contains("  Cancelled: 1 Elm St, appointment on 9999-12-31 at 5:00\n")
-    expect output.ends_with("not kept: 1\n  1 Elm St: 9999-12-31 at 5:00, cancelled\n")
+    write_file("empty", one_day("", ""))
+    expect run_command("empty").stdout.contains("Households counted: 0 of 0\n")
+    write_file("idle", one_day("", `{"name": "1 Elm St", "addresses": [{"language": "Hmong"}]}`))
+    expect run_command("idle").stdout.contains("Households counted: 0 of 1\n")
   })
 }
 
-test "an appointment is kept from a worker's first hour to their last" with scenarios {
-  hour = each(11, 12, 20, 21)
-  dalia = `
-    {"name": "Dalia", "languages": ["English"], "capacity": 9, "visits_per_day": 9,
-     "first_hour": 12, "last_hour": 20}
-    `
-  appointment = `{"date": "9999-12-31", "hour": ` + "{hour}}"
-  booked = `{"language": "English", "home_percent": 0, "appointment": ` + "{appointment}}"
+test "a bad scenario exits with 1, and a missing one with 2" with scenarios {
   with_tool(() => {
-    write_file("late", one_day(dalia, `{"name": "1 Elm St", "addresses": [` + booked + "]}"))
-    output = run_command("late").stdout
-    is_in_hours = hour is 12 | 20
-    expect output.contains("  Assigned: 1 Elm St, to Dalia\n")
-    expect output.contains("  Cancelled: 1 Elm St, ") == not is_in_hours
-    expect output.contains("Households counted: 1 of 1\n") == is_in_hours
+    write_file("twice", handover.replace("Ben", "Ana"))
+    expect run_command("twice")
+      == CommandResult { exit_code: 1, stderr: "census: the worker Ana is listed twice\n" }
+    expect run_command("x")
+      == CommandResult { exit_code: 2, stderr: "census: \"x\": no such file or folder\n" }
+    expect run_command("").exit_code == 2
   })
 }
 
-test "an appointment that's weeks away doesn't keep a nearer one off the tablet" with scenarios {
+test "a call that asks for a time on its own day is refused, naming the address" with scenarios {
   with_tool(() => {
     write_file(
-      "weeks",
+      "census.json",
       `
-        {"first_day": "2027-04-01", "last_day": "2027-04-30",
-         "workers": [{"name": "Ana", "languages": ["English"], "capacity": 2, "visits_per_day": 2}],
+        {"first_day": "2027-04-05", "last_day": "2027-04-08", "misreport_percent": 0,
+         "workers": [
+           {"name": "Ana", "languages": ["English"], "capacity": 6, "visits_per_day": 1}],
          "buildings": [
-           {"name": "1 Elm St", "addresses": [{"language": "English", "home_percent": 100}]},
-           {"name": "2 Elm St", "addresses": [
-             {"unit": "A", "language": "English", "appointment": {"date": "2027-04-10", "hour": 10}},
-             {"unit": "B", "language": "English", "home_percent": 100}]},
-           {"name": "3 Elm St", "addresses": [
-             {"language": "English", "appointment": {"date": "2027-04-30", "hour": 10}}]}]}
+           {"name": "Elm", "addresses": [
+             {"unit": "1", "language": "English", "home_percent": 0},
+             {"unit": "2", "language": "English", "home_percent": 0,
+              "phone_calls": [
+                {"date": "2027-04-06", "appointment": {"date": "2027-04-06", "hour": 15}}]}]}]}
         `,
     )
-    output = run_command("weeks --details").stdout
-    expect output.contains("  Visit: 2 Elm St #A, 2027-04-10, ")
-    expect output.contains("  Visit: 3 Elm St, 2027-04-30, ")
-    expect output.contains("Households counted: 4 of 4\n")
+    complaint =
+      "the call from Elm #2 on 2027-04-06 asks for an appointment that isn't on a later day"
+    expect run_command("census.json")
+      == CommandResult { exit_code: 1, stderr: "census: {complaint}\n" }
+  })
+}
+
+test "a request for no worker, or after the census, is refused, naming the building"
+    with scenarios {
+  (hand_to, complaint) = each(
+    (`{"date": "2027-04-06", "worker": "Cy"}`, "Elm to Cy names no worker"),
+    (`{"date": "2027-04-08", "worker": "Ana"}`, "Elm to Ana is outside the days of the census"),
+  )
+  census = `
+    {"first_day": "2027-04-05", "last_day": "2027-04-07", "misreport_percent": 0,
+     "workers": [{"name": "Ana", "languages": ["English"], "capacity": 6, "visits_per_day": 1}],
+     "buildings": [
+       {"name": "Oak", "addresses": [{"unit": "1", "language": "English", "home_percent": 100}]},
+       {"name": "Elm", "hand_to": HAND_TO,
+        "addresses": [{"unit": "1", "language": "English", "home_percent": 100}]}]}
+    `
+  with_tool(() => {
+    write_file("census.json", census.replace("HAND_TO", hand_to))
+    expect run_command("census.json")
+      == CommandResult { exit_code: 1, stderr: "census: the request to hand {complaint}\n" }
+  })
+}
+
+test "a reader that goes away ends the tool with 141" with scenarios {
+  with_tool(() => {
+    process = start_command("handover")
+    process.close_output()
+    expect process.wait_for_exit(1m) == 141
+  })
+}
+
+// --- Leases, and the end of the census ---
+
+test "a silent tablet's building moves on, and its late records are reconciled" with scenarios {
+  with_tool(() => {
+    expect run_command("handover") == CommandResult { stdout: handover_output.utf8_lossy() }
   })
 }
 
@@ -170,79 +195,36 @@ test "the census waits for a call that's still to come" with scenarios {
   })
 }
 
-test "a census may have no workers, or no addresses" with scenarios {
+// --- Appointments that are kept, cancelled or missed ---
+
+test "an appointment that nobody can keep is shown to the supervisor" with scenarios {
+  ana = `{"name": "Ana", "languages": ["English"], "capacity": 9, "visits_per_day": 9}`
+  at_dawn = `{"language": "English", "appointment": {"date": "9999-12-31", "hour": 5}}`
   with_tool(() => {
-    write_file("empty", one_day("", ""))
-    expect run_command("empty").stdout.contains("Households counted: 0 of 0\n")
-    write_file("idle", one_day("", `{"name": "1 Elm St", "addresses": [{"language": "Hmong"}]}`))
-    expect run_command("idle").stdout.contains("Households counted: 0 of 1\n")
+    write_file("dawn", one_day(ana, `{"name": "1 Elm St", "addresses": [` + at_dawn + "]}"))
+    output = run_command("dawn").stdout
+    expect output.contains("  Cancelled: 1 Elm St, appointment on 9999-12-31 at 5:00\n")
+    expect output.ends_with("not kept: 1\n  1 Elm St: 9999-12-31 at 5:00, cancelled\n")
   })
 }
 
-test "a bad scenario exits with 1, and a missing one with 2" with scenarios {
-  with_tool(() => {
-    write_file("twice", handover.replace("Ben", "Ana"))
-    expect run_command("twice")
-      == CommandResult { exit_code: 1, stderr: "census: the worker Ana is listed twice\n" }
-    expect run_command("x")
-      == CommandResult { exit_code: 2, stderr: "census: \"x\": no such file or folder\n" }
-    expect run_command("").exit_code == 2
-  })
-}
-
-test "a reader that goes away ends the tool with 141" with scenarios {
-  with_tool(() => {
-    process = start_command("handover")
-    process.close_output()
-    expect process.wait_for_exit(1m) == 141
-  })
-}
-
-test "a call that asks for a time on its own day is refused, naming the address" with scenarios {
-  with_tool(() => {
-    write_file(
-      "census.json",
-      `
-        {"first_day": "2027-04-05", "last_day": "2027-04-08", "misreport_percent": 0,
-         "workers": [
-           {"name": "Ana", "languages": ["English"], "capacity": 6, "visits_per_day": 1}],
-         "buildings": [
-           {"name": "Elm", "addresses": [
-             {"unit": "1", "language": "English", "home_percent": 0},
-             {"unit": "2", "language": "English", "home_percent": 0,
-              "phone_calls": [
-                {"date": "2027-04-06", "appointment": {"date": "2027-04-06", "hour": 15}}]}]}]}
-        `,
-    )
-    complaint =
-      "the call from Elm #2 on 2027-04-06 asks for an appointment that isn't on a later day"
-    expect run_command("census.json")
-      == CommandResult { exit_code: 1, stderr: "census: {complaint}\n" }
-  })
-}
-
-test "a request for no worker, or after the census, is refused, naming the building"
-    with scenarios {
-  (hand_to, complaint) = each(
-    (`{"date": "2027-04-06", "worker": "Cy"}`, "Elm to Cy names no worker"),
-    (`{"date": "2027-04-08", "worker": "Ana"}`, "Elm to Ana is outside the days of the census"),
-  )
-  census = `
-    {"first_day": "2027-04-05", "last_day": "2027-04-07", "misreport_percent": 0,
-     "workers": [{"name": "Ana", "languages": ["English"], "capacity": 6, "visits_per_day": 1}],
-     "buildings": [
-       {"name": "Oak", "addresses": [{"unit": "1", "language": "English", "home_percent": 100}]},
-       {"name": "Elm", "hand_to": HAND_TO,
-        "addresses": [{"unit": "1", "language": "English", "home_percent": 100}]}]}
+test "an appointment is kept from a worker's first hour to their last" with scenarios {
+  hour = each(11, 12, 20, 21)
+  dalia = `
+    {"name": "Dalia", "languages": ["English"], "capacity": 9, "visits_per_day": 9,
+     "first_hour": 12, "last_hour": 20}
     `
+  appointment = `{"date": "9999-12-31", "hour": ` + "{hour}}"
+  booked = `{"language": "English", "home_percent": 0, "appointment": ` + "{appointment}}"
   with_tool(() => {
-    write_file("census.json", census.replace("HAND_TO", hand_to))
-    expect run_command("census.json")
-      == CommandResult { exit_code: 1, stderr: "census: the request to hand {complaint}\n" }
+    write_file("late", one_day(dalia, `{"name": "1 Elm St", "addresses": [` + booked + "]}"))
+    output = run_command("late").stdout
+    is_in_hours = hour is 12 | 20
+    expect output.contains("  Assigned: 1 Elm St, to Dalia\n")
+    expect output.contains("  Cancelled: 1 Elm St, ") == not is_in_hours
+    expect output.contains("Households counted: 1 of 1\n") == is_in_hours
   })
 }
-
-// --- Appointments that are cancelled or missed ---
 
 test "an impossible appointment is cancelled, and its building is visited" with scenarios {
   expect_golden("appointments/impossible")
@@ -254,6 +236,29 @@ test "an appointment stands only if one worker could keep it with the earlier on
 
 test "a missed appointment is listed, even if the household answers later" with scenarios {
   expect_golden("appointments/missed")
+}
+
+test "an appointment that's weeks away doesn't keep a nearer one off the tablet" with scenarios {
+  with_tool(() => {
+    write_file(
+      "weeks",
+      `
+        {"first_day": "2027-04-01", "last_day": "2027-04-30",
+         "workers": [{"name": "Ana", "languages": ["English"], "capacity": 2, "visits_per_day": 2}],
+         "buildings": [
+           {"name": "1 Elm St", "addresses": [{"language": "English", "home_percent": 100}]},
+           {"name": "2 Elm St", "addresses": [
+             {"unit": "A", "language": "English", "appointment": {"date": "2027-04-10", "hour": 10}},
+             {"unit": "B", "language": "English", "home_percent": 100}]},
+           {"name": "3 Elm St", "addresses": [
+             {"language": "English", "appointment": {"date": "2027-04-30", "hour": 10}}]}]}
+        `,
+    )
+    output = run_command("weeks --details").stdout
+    expect output.contains("  Visit: 2 Elm St #A, 2027-04-10, ")
+    expect output.contains("  Visit: 3 Elm St, 2027-04-30, ")
+    expect output.contains("Households counted: 4 of 4\n")
+  })
 }
 
 // --- Which worker has a building ---
