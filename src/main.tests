@@ -47,6 +47,10 @@ test "--details lists each day's visits and unanswered addresses" with scenarios
   })
 }
 
+test "--details lists an address with no unit beside its building's others" with scenarios {
+  expect_golden("command/details_without_unit", options: "--details --seed 5")
+}
+
 test "a seed repeats a run, and another changes it" with scenarios {
   with_tool(() => {
     first = run_command("riverside --seed 8").stdout
@@ -74,6 +78,11 @@ test "a bad scenario exits with 1, and a missing one with 2" with scenarios {
       == CommandResult { exit_code: 1, stderr: "census: the worker Ana is listed twice\n" }
     expect run_command("x")
       == CommandResult { exit_code: 2, stderr: "census: \"x\": no such file or folder\n" }
+    expect run_command("missing.json") == CommandResult {
+      exit_code: 2,
+      stderr: "census: \"missing.json\": no such file or folder\n",
+    }
+
     expect run_command("").exit_code == 2
   })
 }
@@ -136,6 +145,10 @@ test "a silent tablet's building moves on, and its late records are reconciled" 
   with_tool(() => {
     expect run_command("handover") == CommandResult { stdout: handover_output.utf8_lossy() }
   })
+}
+
+test "if nothing gets through, work stops with the first lease and is handed in" with scenarios {
+  expect_golden("leases/nothing_gets_through")
 }
 
 // Ana calls for ten days on a household that's never home.
@@ -279,7 +292,15 @@ test "a building isn't recalled for a quicker colleague who speaks to less of it
   expect_golden("workers/language_outranks_speed")
 }
 
+test "a day of silence counts as a day's delay in choosing a worker" with scenarios {
+  expect_golden("workers/silence_counts_as_delay")
+}
+
 // --- Room that's made, saved or kept ---
+
+test "room is made for a building with no appointment, and no other takes it" with scenarios {
+  expect_golden("room/made_without_appointment")
+}
 
 test "a dormant building isn't recalled for one that its worker couldn't take" with scenarios {
   expect_golden("room/not_made_in_vain")
@@ -345,6 +366,10 @@ test "a request is dropped if the worker can't interview anyone left" with scena
   expect_golden("requests/dropped_for_language")
 }
 
+test "a request is dropped for a worker who lacks the hours or the room" with scenarios {
+  expect_golden("requests/dropped_for_hours_or_room")
+}
+
 test "a request is dropped for a silent worker who has no working days left" with scenarios {
   expect_golden("requests/dropped_for_no_working_days")
 }
@@ -372,4 +397,12 @@ test "a building that's recalled for a request is handed over ahead of another" 
 
 test "two buildings aren't recalled for one of a worker's hours" with scenarios {
   expect_golden("requests/one_recall_for_an_hour")
+}
+
+test "of two recalled buildings, the earlier appointment's is handed over first" with scenarios {
+  expect_golden("requests/earliest_appointment_first")
+}
+
+test "a recall for one request frees its holder's hour for the next" with scenarios {
+  expect_golden("requests/recall_frees_an_hour")
 }
