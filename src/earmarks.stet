@@ -1,15 +1,15 @@
 // What a supervisor has asked for a building, and how far that has got.
 import ./cases { Day, WorkerId }
 
-// A request to hand a building to this worker on this day.
-pub data HandTo { day: Day, worker: WorkerId }
+// A supervisor's request to hand a building to this worker on this day: the scenario's `hand_to`.
+pub data Request { day: Day, worker: WorkerId }
 
 // `recalled` is a request that still waits, and for which the building has been taken from another
 // worker. `handed` lasts until the building leaves that worker.
-pub type Earmark = unmarked | requested(HandTo) | recalled(HandTo) | handed(WorkerId)
+pub type Earmark = unmarked | requested(Request) | recalled(Request) | handed(WorkerId)
 
-pub fn Earmark.new(hand_to: HandTo?) -> Earmark {
-  if hand_to is some(asked) { :requested(asked) } else { :unmarked }
+pub fn Earmark.new(request: Request?) -> Earmark {
+  if request is some(asked) { :requested(asked) } else { :unmarked }
 }
 
 // The worker that the building waits for. A request has no effect before its day.

@@ -26,7 +26,7 @@ fn Office.take_calls(edit self, calls: [Call], edit sites: List<Site>) -> List<E
       :answer(residents) => events.append(@take_answer(call.address, residents))
       :appointment(asked) => {
         verdict = @judge(call.address, asked, sites, holdings)
-        events.append(@take_request(call.address, asked, verdict))
+        events.append(@take_booking(call.address, asked, verdict))
         if verdict is :refuse(_) { continue }
         if verdict is :book_and_recall(holder) { holdings[holder] = @ledger.held_by(holder) }
       }
@@ -60,7 +60,7 @@ fn Office.take_answer(edit self, address: Address, residents: Size) -> List<Even
 
 type Verdict = book | book_and_recall(holder: WorkerId) | refuse(Refusal)
 
-fn Office.take_request(
+fn Office.take_booking(
   edit self,
   address: Address,
   asked: Appointment,

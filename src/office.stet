@@ -7,7 +7,7 @@ import ./cases {
   Address, Appointment, BuildingId, Call, CallOutcome, CallRecord, Case, Day, Lapse, Purpose,
   Refusal, Visit, WorkerId, file_continues,
 }
-import ./earmarks { Earmark, HandTo, Reply }
+import ./earmarks { Earmark, Reply, Request }
 import ./ledger { Custody, Lease, LeaseDays, Ledger, Return }
 import ./messages { Files, Orders, Report }
 import ./planner {
@@ -19,7 +19,7 @@ import ./workers {
   takes,
 }
 
-pub data Building { neighborhood: Text?, cases: List<Case>, hand_to: HandTo? = none }
+pub data Building { neighborhood: Text?, cases: List<Case>, request: Request? = none }
 
 // What a supervisor is told.
 pub type Event =
@@ -81,13 +81,13 @@ pub fn Office.new(
   claim are_vetted(result.buildings, booked, workers)
   claim every id, building in booked {
     result.earmarks[id]
-      == if building.hand_to is some(asked) { Earmark.requested(asked) } else { Earmark.unmarked }
+      == if building.request is some(asked) { Earmark.requested(asked) } else { Earmark.unmarked }
   }
 
   var buildings = copy booked
   for edit building in buildings { cancel_impossible(edit building.cases, workers) }
   ledger = Ledger(buildings.size, workers.size, lease_days, last_day)
-  earmarks = booked.map(building => Earmark(building.hand_to))
+  earmarks = booked.map(building => Earmark(building.request))
   Office { workers, buildings, ledger, earmarks, handed_over: proof_only(buildings) }
 }
 
@@ -302,7 +302,7 @@ pub fn Office.start_day(edit self, calls: [Call] = []) -> List<Event> {
   )
 
   end_earmarks(edit @earmarks, @ledger)
-  replies = @take_hand_tos(sites)
+  replies = @take_requests(sites)
 
   moves = planner.plan(@ledger, @workers, sites, @in_touch, @earmarks)
   spec before = @ledger

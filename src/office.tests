@@ -12,7 +12,7 @@ type Team { office: Office, tablets: List<Tablet> }
 fn Team.new(
   files: [List<Case>],
   anas_days_off: List<Day> = [],
-  hand_to: [HandTo?] = [],
+  requests: [Request?] = [],
   lease_days: LeaseDays = 2,
 ) -> Team {
   workers = [ana, ben].map(id => Worker {
@@ -24,7 +24,7 @@ fn Team.new(
   })
 
   var buildings = files.map(file => Building { neighborhood: none, cases: file })
-  for id, asked in hand_to { buildings[id].hand_to = asked }
+  for id, asked in requests { buildings[id].request = asked }
   Team {
     office: Office(workers, buildings, lease_days, 1000),
     tablets: [Tablet(ana, workers[ana]), Tablet(ben, workers[ben])],
@@ -196,7 +196,7 @@ test "orders from before a phoned answer don't list the household again" {
   expect team.tablets[ana].active_list(2) == [at(1)]
 }
 
-fn request(address: Address, day: Day, asked: Appointment) -> Call {
+fn booking(address: Address, day: Day, asked: Appointment) -> Call {
   Call { address, day, purpose: :appointment(asked) }
 }
 
@@ -215,21 +215,21 @@ test "a booking takes the place of the household's own, and a refusal leaves tha
   _ = team.night([ana])
 
   // Ana makes one visit a day, so she couldn't keep both.
-  expect team.night([ana], [request(at(0), 2, time(5, 11))])
+  expect team.night([ana], [booking(at(0), 2, time(5, 11))])
     == [:called(at(0), :booked(time(5, 11)))]
-  expect team.night([ana], [request(at(0), 3, time(6, 22))]) == [refused(at(0), time(6, 22))]
+  expect team.night([ana], [booking(at(0), 3, time(6, 22))]) == [refused(at(0), time(6, 22))]
   expect team.tablets[ana].case(at(0)).upcoming_appointment(3) == time(5, 11)
 }
 
 test "a booking has to fit the holder's other buildings, as that morning's calls have left them" {
   var team = Team([booked_file(time(5, 10)), plain_file(1), plain_file(1)])
   _ = team.night([ana])
-  expect team.night([ana], [request(door(1), 2, time(5, 11))]) == [refused(door(1), time(5, 11))]
+  expect team.night([ana], [booking(door(1), 2, time(5, 11))]) == [refused(door(1), time(5, 11))]
 
   calls = [
     answer(door(0), 3, 2),
-    request(door(1), 3, time(5, 11)),
-    request(door(2), 3, time(5, 12)),
+    booking(door(1), 3, time(5, 11)),
+    booking(door(2), 3, time(5, 12)),
   ]
   expect team.night([ana], calls)[1..3]
     == [:called(door(1), :booked(time(5, 11))), refused(door(2), time(5, 12))]
@@ -239,12 +239,12 @@ test "a building at the office is booked only if someone with a lease has room f
   var team = Team([plain_file(18), plain_file(3)])
   _ = team.night([ana])
   asked = time(9, 10)
-  expect team.night([ana], [request(door(1), 2, asked)])[0] == refused(door(1), asked)
+  expect team.night([ana], [booking(door(1), 2, asked)])[0] == refused(door(1), asked)
 
   // Either Ben's lease starts, or an answer leaves Ana just enough room.
   (online, earlier): (List<WorkerId>, List<Call>) =
     each(([ben], []), ([ana], [answer(at(0), 3, 1)]))
-  expect team.night(online, earlier + [request(door(1), 3, asked)])
+  expect team.night(online, earlier + [booking(door(1), 3, asked)])
     .has(:called(door(1), :booked(asked)))
 }
 
@@ -252,7 +252,7 @@ test "orders from before a booking don't bring the old appointment back" {
   var team = Team([booked_file(time(5, 10))])
   _ = team.night([ana])
   stale = team.office.orders(ana) else panic("her lease is current")
-  _ = team.night([], [request(at(0), 2, time(7, 9))])
+  _ = team.night([], [booking(at(0), 2, time(7, 9))])
   expect team.tablets[ana].case(at(0)).appointment() == time(5, 10)
 
   team.tablets[ana].receive(team.office.orders(ana) else panic("her lease is current"))
@@ -263,7 +263,7 @@ test "orders from before a booking don't bring the old appointment back" {
 test "a building is recalled at once for a booking, so the next call finds it held by nobody" {
   var team = Team([plain_file(2)], anas_days_off: [3, 4])
   _ = team.night([ana])
-  expect team.night([ana, ben], [request(at(0), 2, time(4, 10)), request(at(1), 2, time(3, 10))])
+  expect team.night([ana, ben], [booking(at(0), 2, time(4, 10)), booking(at(1), 2, time(3, 10))])
     == [
       :called(at(0), :booked(time(4, 10))),
       :moved(:recall(0, ana, :appointment)),
@@ -278,7 +278,7 @@ test "a building is recalled at once for a booking, so the next call finds it he
 test "having no working days left outranks a new appointment as the reason for a recall" {
   var team = Team([plain_file(1)], anas_days_off: List.filled_by(999, at => at + 2))
   _ = team.night([ana])
-  expect team.night([ana, ben], [request(at(0), 2, time(4, 10))])
+  expect team.night([ana, ben], [booking(at(0), 2, time(4, 10))])
     == [:called(at(0), :booked(time(4, 10))), :moved(:recall(0, ana, :no_working_days))]
 }
 
@@ -290,16 +290,16 @@ test "a neighbor's appointment stops a recall through its day, and the caller's 
   )
   var team = Team([file], anas_days_off: [4])
   _ = team.night([ana])
-  events = team.night([ana, ben], [request(at(0), 2, time(4, 10))])
+  events = team.night([ana, ben], [booking(at(0), 2, time(4, 10))])
   expect events.has(:called(at(0), :booked(time(4, 10)))) == is_booked
   expect events.has(:moved(:recall(0, ana, :appointment))) == is_booked
 }
 
-fn to(worker: WorkerId, day: Day) -> HandTo? { HandTo { day, worker } }
+fn to(worker: WorkerId, day: Day) -> Request? { Request { day, worker } }
 
 test "a request is dropped for a worker with no working day left, even a silent one" {
   days_off = List.filled_by(1000, at => at + 1)
-  var team = Team([plain_file(1)], days_off, hand_to: [to(ana, 1)])
+  var team = Team([plain_file(1)], days_off, requests: [to(ana, 1)])
   online: List<WorkerId> = each([ben], [ana, ben])
   expect team.night(online)
     == [:replied(0, ana, :dropped(:no_working_days)), :moved(:assign(0, ben))]
@@ -307,7 +307,7 @@ test "a request is dropped for a worker with no working day left, even a silent 
 
 test "a request waits for a silent worker through their last working day, and no longer" {
   days_off = List.filled_by(999, at => at + 2)
-  var team = Team([plain_file(1)], days_off, hand_to: [to(ana, 1)])
+  var team = Team([plain_file(1)], days_off, requests: [to(ana, 1)])
   expect team.night([ben]) == [:replied(0, ana, :waiting)]
   expect team.night([ben])
     == [:replied(0, ana, :dropped(:no_working_days)), :moved(:assign(0, ben))]
@@ -315,13 +315,13 @@ test "a request waits for a silent worker through their last working day, and no
 
 test "a request's languages are checked before its worker's working days" {
   days_off = List.filled_by(1000, at => at + 1)
-  var team = Team([[Case("Hmong", none, 6)]], days_off, hand_to: [to(ana, 1)])
+  var team = Team([[Case("Hmong", none, 6)]], days_off, requests: [to(ana, 1)])
   expect team.night([ben])[0] == :replied(0, ana, :dropped(:language))
 }
 
 test "a request is dropped if the worker can't keep its appointment beside those handed before" {
   files = List.filled(2, booked_file(time(9, 10)))
-  var team = Team(files, hand_to: [to(ana, 1), to(ana, 1)])
+  var team = Team(files, requests: [to(ana, 1), to(ana, 1)])
   expect team.night([ana, ben]) == [
     :replied(0, ana, :handed),
     :replied(1, ana, :dropped(:appointments)),
@@ -336,33 +336,33 @@ test "a request waits for room, unless the building is too large or its appointm
     (booked_file(time(4, 10)), Reply.waiting),
     (booked_file(time(3, 10)), Reply.dropped(:room)),
   )
-  var team = Team([plain_file(20), file], hand_to: [to(ana, 1), to(ana, 1)])
+  var team = Team([plain_file(20), file], requests: [to(ana, 1), to(ana, 1)])
   expect team.night([ana, ben])[..2] == [:replied(0, ana, :handed), :replied(1, ana, reply)]
 }
 
 test "a request is taken after the calls, so an answer makes room for it" {
-  var team = Team([plain_file(20), plain_file(1)], hand_to: [to(ana, 1), to(ana, 1)])
+  var team = Team([plain_file(20), plain_file(1)], requests: [to(ana, 1), to(ana, 1)])
   _ = team.night([ana, ben])
   expect team.night([ana], [answer(at(0), 2, 3)])
     == [:called(at(0), :answered(3)), :replied(1, ana, :handed)]
 }
 
 test "a request waits if the worker's report is too old to give them a lease" {
-  var team = Team([plain_file(1)], hand_to: [to(ana, 3)])
+  var team = Team([plain_file(1)], requests: [to(ana, 3)])
   for _ in 1..=2 { _ = team.night([]) }
   _ = team.office.receive(team.tablets[ana].report(1))
   expect team.night([ben]) == [:replied(0, ana, :waiting)]
 }
 
 test "a worker who holds the building is handed it, even on a night when they're silent" {
-  var team = Team([plain_file(1)], hand_to: [to(ana, 2)])
+  var team = Team([plain_file(1)], requests: [to(ana, 2)])
   expect team.night([ana]) == [:moved(:assign(0, ana))]
   expect team.night([]) == [:replied(0, ana, :handed)]
   expect team.night([ana]) == []
 }
 
 test "a handed building that expires and goes back to the same worker is like any other" {
-  var team = Team([plain_file(2), plain_file(2)], hand_to: [none, to(ana, 1)])
+  var team = Team([plain_file(2), plain_file(2)], requests: [none, to(ana, 1)])
   _ = team.night([ana])
   for _ in 2..=3 { _ = team.night([]) }
   expect team.night([ana]) == [:moved(:assign(0, ana)), :moved(:assign(1, ana))]
@@ -370,9 +370,9 @@ test "a handed building that expires and goes back to the same worker is like an
 }
 
 test "a handed building is still recalled for a booking" {
-  var team = Team([plain_file(1)], anas_days_off: [4], hand_to: [to(ana, 1)])
+  var team = Team([plain_file(1)], anas_days_off: [4], requests: [to(ana, 1)])
   _ = team.night([ana, ben])
-  expect team.night([ana, ben], [request(at(0), 2, time(4, 10))])
+  expect team.night([ana, ben], [booking(at(0), 2, time(4, 10))])
     .has(:moved(:recall(0, ana, :appointment)))
   expect team.night([ana, ben]).last() == :moved(:assign(0, ben))
 }
@@ -382,7 +382,7 @@ fn recall_for_ben(building: BuildingId) -> List<Event> {
 }
 
 test "another worker's building is recalled, and handed over with its visits after the release" {
-  var team = Team([plain_file(2)], hand_to: [to(ben, 2)])
+  var team = Team([plain_file(2)], requests: [to(ben, 2)])
   _ = team.night([ana])
   knock = team.tablets[ana].record(at(0), 1, :nobody_home)
   expect team.night([ana, ben]) == recall_for_ben(0)
@@ -394,7 +394,7 @@ test "another worker's building is recalled, and handed over with its visits aft
 }
 
 test "a silent holder's building is only handed over once its lease has expired" {
-  var team = Team([plain_file(1)], hand_to: [to(ben, 2)])
+  var team = Team([plain_file(1)], requests: [to(ben, 2)])
   _ = team.night([ana])
   expect team.night([ben]) == recall_for_ben(0)
   expect team.tablets[ana].active_list(2) == [at(0)] and team.tablets[ben].active_list(2) == []
@@ -405,7 +405,7 @@ test "a silent holder's building is only handed over once its lease has expired"
 test "the holder carries on while the named worker is silent, or there's an appointment that day" {
   (file, online): (List<Case>, List<WorkerId>) =
     each((plain_file(1), [ana]), (booked_file(time(2, 10)), [ana, ben]))
-  var team = Team([file], hand_to: [to(ben, 2)])
+  var team = Team([file], requests: [to(ben, 2)])
   _ = team.night([ana])
   expect team.night(online) == [:replied(0, ben, :waiting)]
   expect team.tablets[ana].route(2) == [at(0)]
@@ -414,7 +414,7 @@ test "the holder carries on while the named worker is silent, or there's an appo
 
 test "no more is recalled for a worker than they have room for" {
   files = [plain_file(10), plain_file(6), plain_file(4), plain_file(1)]
-  var team = Team(files, hand_to: [to(ben, 1), to(ben, 2), to(ben, 2), to(ben, 2)])
+  var team = Team(files, requests: [to(ben, 1), to(ben, 2), to(ben, 2), to(ben, 2)])
   expect team.night([ana, ben])[0] == :replied(0, ben, :handed)
   expect team.night([ana, ben])[..5]
     == recall_for_ben(1) + recall_for_ben(2) + [Event.replied(3, ben, :waiting)]
@@ -428,7 +428,7 @@ test "of two buildings recalled for one worker, the earlier appointment has firs
     (booked_file(time(8, 11)), booked_file(time(9, 10)), 0),
   )
   files = [plain_file(9) + first, plain_file(9) + second, booked_file(time(4, 10))]
-  var team = Team(files, anas_days_off: [4], hand_to: [to(ben, 2), to(ben, 2)])
+  var team = Team(files, anas_days_off: [4], requests: [to(ben, 2), to(ben, 2)])
   _ = team.night([ana])
 
   // A near appointment then leaves Ben room for only one of them.
@@ -440,7 +440,7 @@ test "of two buildings recalled for one worker, the earlier appointment has firs
 
 test "a recalled building holds up the worker's other requests until its own is dropped" {
   files = [booked_file(time(9, 10)) + plain_file(19), plain_file(1)]
-  var team = Team(files, hand_to: [to(ben, 3), to(ben, 2)], lease_days: 5)
+  var team = Team(files, requests: [to(ben, 3), to(ben, 2)], lease_days: 5)
   _ = team.night([ana])
   expect team.night([ben])[..2] == recall_for_ben(1)
   expect team.night([ben])[..2] == [:replied(0, ben, :waiting), :replied(1, ben, :waiting)]
@@ -449,14 +449,14 @@ test "a recalled building holds up the worker's other requests until its own is 
 }
 
 test "having no working days left outranks a request as the reason for a recall" {
-  var team = Team([plain_file(1)], List.filled_by(999, at => at + 2), hand_to: [to(ben, 2)])
+  var team = Team([plain_file(1)], List.filled_by(999, at => at + 2), requests: [to(ben, 2)])
   _ = team.night([ana])
   expect team.night([ana, ben])
     == [:moved(:recall(0, ana, :no_working_days)), :replied(0, ben, :waiting)]
 }
 
 test "a building that's being recalled from the named worker goes straight back to them" {
-  var team = Team([plain_file(3), plain_file(3)], hand_to: [none, to(ana, 3)], lease_days: 7)
+  var team = Team([plain_file(3), plain_file(3)], requests: [none, to(ana, 3)], lease_days: 7)
   _ = team.night([ana])
   expect team.night([ben]) == [:moved(:recall(1, ana, :overloaded))]
   expect team.night([ana]) == [:replied(1, ana, :handed)]

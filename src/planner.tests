@@ -216,8 +216,8 @@ test "on the last day nothing is recalled, so every unfinished building keeps it
 test "a building is safe from overload from its request's day, and not before" {
   (earmark, recalled) = each(
     (Earmark.handed(0), 0),
-    (Earmark.requested(earmarks.HandTo { day: 1, worker: 2 }), 0),
-    (Earmark.requested(earmarks.HandTo { day: 2, worker: 2 }), 1),
+    (Earmark.requested(earmarks.Request { day: 1, worker: 2 }), 0),
+    (Earmark.requested(earmarks.Request { day: 2, worker: 2 }), 1),
   )
   (workers, sites) = (List.filled(3, worker(9, 1)), [site(2), site(2)])
   var ledger = ledger_for(workers, sites)
@@ -240,7 +240,7 @@ fn plan_with_request(sites: [Site], last_day: Day = 30) -> List<Move> {
   workers = [worker(4, 1)]
   var ledger = ledger_for(workers, sites, last_day), marks = unmarked(sites)
   ledger.assign(0, 0)
-  marks[1] = :requested(earmarks.HandTo { day: 1, worker: 0 })
+  marks[1] = :requested(earmarks.Request { day: 1, worker: 0 })
   plan(ledger, workers, sites, Set.of([0]), marks)
 }
 
@@ -355,7 +355,7 @@ test "a near appointment gets all that it would if no request were waiting" {
     if holder is none and night.is_near(building) { continue }
     worker = rng.below(3)
     if holder == worker { continue }
-    night.marks[building] = :requested(earmarks.HandTo { day: 1, worker })
+    night.marks[building] = :requested(earmarks.Request { day: 1, worker })
   }
 
   for building, holder in night.holders {
@@ -374,6 +374,6 @@ test "a requested building keeps its room and hour from a near appointment only 
   (workers, sites) = ([worker(4, 2), worker(2, 1)], [partly_booked_site(2, day, 10), other])
   var ledger = ledger_for(workers, sites)
   if is_held { ledger.assign(0, 1) }
-  marks: List<Earmark> = [:requested(earmarks.HandTo { day: 1, worker: 0 }), :unmarked]
+  marks: List<Earmark> = [:requested(earmarks.Request { day: 1, worker: 0 }), :unmarked]
   expect plan(ledger, workers, sites, Set.of([0]), marks).has(:assign(1, 0)) != is_kept
 }

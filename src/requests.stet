@@ -43,7 +43,7 @@ fn Load.remove(edit self, needs: Needs) {
   @diary.retain(booking => not needs.bookings.has(booking))
 }
 
-fn Office.take_hand_tos(edit self, sites: [Site]) -> List<Event> {
+fn Office.take_requests(edit self, sites: [Site]) -> List<Event> {
   proved require @has_sites(sites)
   claim only_obeys(self, old self)
   claim every id, earmark in @earmarks {

@@ -3,7 +3,7 @@ import json { Json }
 import time { Date }
 import unicode
 import ./cases { Address, Appointment, Call, Case, Day, Hour, Purpose, WorkerId }
-import ./earmarks { HandTo }
+import ./earmarks { Request }
 import ./households { Household }
 import ./ledger { LeaseDays }
 import ./network { Coverage, Faults, Outage, Percent }
@@ -48,11 +48,11 @@ data OutageEntry { first: Date, last: Date } where first <= last, "last is befor
 data BuildingEntry {
   name: Name,
   neighborhood: Name?,
-  hand_to: HandToEntry?,
+  hand_to: RequestEntry?,
   addresses: List<AddressEntry>,
 }
 
-data HandToEntry { date: Date, worker: Text }
+data RequestEntry { date: Date, worker: Text }
 
 data AddressEntry {
   unit: Name?,
@@ -177,7 +177,7 @@ fn File.building(self, entry: BuildingEntry, worker_ids: Map<Text, WorkerId>) ->
   var building = Building {
     neighborhood: entry.neighborhood.map(name => key(name)),
     cases: [],
-    hand_to: entry.hand_to.map(asked => @hand_to(asked, entry.name, worker_ids)),
+    request: entry.hand_to.map(asked => @request(asked, entry.name, worker_ids)),
   }
 
   for address in entry.addresses {
@@ -189,12 +189,12 @@ fn File.building(self, entry: BuildingEntry, worker_ids: Map<Text, WorkerId>) ->
   building
 }
 
-fn File.hand_to(
+fn File.request(
   self,
-  entry: HandToEntry,
+  entry: RequestEntry,
   building: Str,
   worker_ids: Map<Text, WorkerId>,
-) -> HandTo {
+) -> Request {
   subject = "the request to hand {building} to {entry.worker}"
   worker = worker_ids.get(key(entry.worker))
     else fail Invalid { message: "{subject} names no worker" }
@@ -202,7 +202,7 @@ fn File.hand_to(
     fail Invalid { message: "{subject} is outside the days of the census" }
   }
 
-  HandTo { day: @day(entry.date), worker }
+  Request { day: @day(entry.date), worker }
 }
 
 // Here and below, `place` is the address that a complaint names.

@@ -152,7 +152,7 @@ test "a request may be for any day of the census, however its worker's name is t
   (written, day) = each(("2027-04-29", 1), ("2027-05-05", 7))
   (name, worker) = each(("Ana", 0), ("Ben", 1))
   buildings = read(with_request(written, retyped(name, edit rng))).buildings
-  expect buildings[0].hand_to is none and buildings[1].hand_to == HandTo { day, worker }
+  expect buildings[0].request is none and buildings[1].request == Request { day, worker }
 }
 
 test "a request for no worker, or outside the census, is refused, naming the building" {

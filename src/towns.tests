@@ -3,7 +3,7 @@
 import random { Rng }
 import time
 import ./cases { Address, Appointment, Call, Case, Purpose }
-import ./earmarks { HandTo }
+import ./earmarks { Request }
 import ./households { Household }
 import ./network { Coverage, Faults }
 import ./office { Building }
@@ -130,7 +130,7 @@ pub fn with_requests(take town: Scenario) -> Scenario {
   for edit building in town.buildings {
     day = rng.between(1, min(town.last_day, 8))
     worker = rng.between(0, town.workers.size - 1)
-    if rng.chance(rate) { building.hand_to = HandTo { day, worker } }
+    if rng.chance(rate) { building.request = Request { day, worker } }
   }
 
   town

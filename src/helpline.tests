@@ -51,13 +51,13 @@ fn Model.could_hold(
   office: Office,
   id: WorkerId,
   is_held: fn(Size) -> Bool,
-  request: (Address, Appointment)? = none,
+  booking: (Address, Appointment)? = none,
 ) -> Bool {
   open =
     addresses_of(@town).filter(address => is_held(address.building) and @is_open(office, address))
   booked = open.map(address => {
     language = @town.buildings[address.building].cases[address.unit].language
-    if request is some((caller, asked)) and caller == address { return Case(language, asked, 1) }
+    if booking is some((caller, asked)) and caller == address { return Case(language, asked, 1) }
     Case(language, @coming(office, address), 1)
   })
 

@@ -32,7 +32,7 @@ fn open_at(office: Office, building: Size) -> List<Case> {
     .map(case => Case(case.language, case.upcoming_appointment(office.ledger.today), 1))
 }
 
-fn Model.named(self, building: Size) -> WorkerId? { @town.buildings[building].hand_to?.worker }
+fn Model.named(self, building: Size) -> WorkerId? { @town.buildings[building].request?.worker }
 
 // Whether the building was recalled for this worker, and has a call on them before the other.
 fn Model.goes_before(self, office: Office, building: Size, other: Size, id: WorkerId) -> Bool {
@@ -89,7 +89,7 @@ fn Model.events(self, office: Office, building: Size, id: WorkerId, queued: Int)
 
 fn Model.is_waiting(self, building: Size, today: Day) -> Bool {
   @stages[building] is :pending | :recalled
-    and @town.buildings[building].hand_to is some(asked)
+    and @town.buildings[building].request is some(asked)
     and asked.day <= today
 }
 
@@ -235,10 +235,10 @@ test "a request has no effect before its date" (seed: Int) {
   plain = with_calls(rough_town(seed))
   var town = with_requests(plain)
   for edit building in town.buildings {
-    if edit building.hand_to is some(asked) { asked.day += 4 }
+    if edit building.request is some(asked) { asked.day += 4 }
   }
 
-  first = town.buildings.filter_map(building => building.hand_to?.day).min() else town.last_day
+  first = town.buildings.filter_map(building => building.request?.day).min() else town.last_day
   var run = Simulation(town), plain_run = Simulation(plain)
   for _ in 1..first {
     expect run.run_day() == plain_run.run_day() and run.is_over() == plain_run.is_over()
@@ -250,7 +250,7 @@ fn crowded_town(seed: Int) -> Scenario {
   var town = with_requests(invent_town(seed, Faults {}, 100))
   for edit worker in town.workers { worker.capacity = worker.capacity % 4 + 2 }
   for at, edit building in town.buildings {
-    if at % 4 != 0 and edit building.hand_to is some(asked) { asked.worker = 0 }
+    if at % 4 != 0 and edit building.request is some(asked) { asked.worker = 0 }
   }
 
   town
@@ -268,7 +268,7 @@ test "on a perfect network, no request takes the place of a building that's reca
       due.clear()
       for event in log.events {
         :moved(:recall(building, _, :request)) = event else continue
-        id = town.buildings[building].hand_to?.worker else panic("it's requested")
+        id = town.buildings[building].request?.worker else panic("it's requested")
         first = first_appointment(run.office, building)
         if first is some((unit, day)) and day <= log.day + town.lease_days {
           expecting.push((Address { building, unit }, day))
