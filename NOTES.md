@@ -72,7 +72,7 @@
 - Other work isn't rearranged to save an appointment. One is missed if the only worker who could keep
   it is full of other work, or has another at that hour, even one that a colleague could take.
 - A building that has more open addresses than any suitable worker's capacity stays at the office.
-- A worker keeps the day's appointments first, and then calls where there have been fewest visits.
+- A worker keeps the day's appointments first, and then goes where there have been fewest visits.
 - A household isn't visited before the appointment that the tablet has for it, which lasts an hour.
   It's sure to be home only if that's the date and hour of its latest appointment, and then even if
   it has phoned its answer. If the appointment is missed, it gets ordinary visits.

@@ -17,7 +17,7 @@ pub data Appointment { day: Day, hour: Hour }
 
 pub type Outcome = nobody_home | interview(residents: Size)
 
-// A worker calls at an address at most once a day, so two equal visits are copies of one record.
+// A worker visits an address at most once a day, so two equal visits are copies of one record.
 pub data Visit { address: Address, day: Day, worker: WorkerId, outcome: Outcome }
 
 pub fn Visit.is_interview(self) -> Bool { @outcome is :interview(_) }
@@ -126,7 +126,7 @@ pub fn Case.is_answered(self) -> Bool {
   @visits.any(visit => visit.is_interview()) or @calls.any(call => call.outcome is :answered(_))
 }
 
-// Whether a worker should still call here.
+// Whether a worker should still visit here.
 pub fn Case.is_open(self) -> Bool {
   claim result
     == (not @has_phoned_answer()

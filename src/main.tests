@@ -151,7 +151,7 @@ test "if nothing gets through, work stops with the first lease and is handed in"
   expect_golden("leases/nothing_gets_through")
 }
 
-// Ana calls for ten days on a household that's never home.
+// For ten days, Ana visits a household that's never home.
 fn never_home(settings: Str, online_percent: Int = 100) -> Text {
   write_file(
     "away",
@@ -165,7 +165,7 @@ fn never_home(settings: Str, online_percent: Int = 100) -> Text {
   run_command("away").stdout
 }
 
-test "the calls stop at max_visits, or when the lease can't be renewed" with scenarios {
+test "the visits stop at max_visits, or when the lease can't be renewed" with scenarios {
   with_tool(() => {
     expect never_home(`"max_visits": 9`).contains("  1 Elm St: nobody home at 9 visits\n")
     expect never_home(`"lease_days": 2`).contains("  1 Elm St: nobody home at 6 visits\n")

@@ -105,8 +105,8 @@ pub fn Office.lapses(self) -> List<(Address, Lapse)> {
   }
 
   var lapses = List<(Address, Lapse)>()
-  for building, site in @buildings {
-    for unit, case in site.cases {
+  for building in 0..@buildings.size {
+    for unit, case in @buildings[building].cases {
       for turn in 0..case.calls.size + 1 {
         invariant lists_lapses_before(lapses, @buildings, building, unit, turn)
 

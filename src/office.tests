@@ -420,7 +420,7 @@ test "no more is recalled for a worker than they have room for" {
     == recall_for_ben(1) + recall_for_ben(2) + [Event.replied(3, ben, :waiting)]
 }
 
-test "of two buildings recalled for one worker, the earlier appointment has first call" {
+test "of two buildings recalled for one worker, the earlier appointment goes first" {
   (first, second, handed) = each(
     (plain_file(1), plain_file(1), 0),
     (plain_file(1), booked_file(time(9, 10)), 1),

@@ -293,7 +293,7 @@ pub fn plan(
   planner.moves
 }
 
-// The requests that are due, in the order that they have a call on their workers. That's the
+// The requests that are due, in the order that they take their turns. That's the
 // scenario's, except that the buildings recalled for a worker go just before the first of that
 // worker's requests, starting with the earliest appointment.
 pub fn requests_in_turn(

@@ -194,7 +194,7 @@ test "a building isn't recalled to make room for one that its worker couldn't ta
   expect plan_with_one_waiting([booked_site(30, 10), waiting]) == [:wait(1, obstacle)]
 }
 
-test "a building isn't recalled for room if it has a near appointment, or other calls to make" {
+test "a building isn't recalled for room if it has a near appointment, or other visits to make" {
   mixed = Site {
     neighborhood: none,
     needs: Needs { ..site(2).needs, bookings: booked_site(30, 10).needs.bookings },

@@ -71,9 +71,9 @@ fn indented(lines: [Text], spaces: Size = 2) -> Text {
 
 fn addresses_where(office: Office, is_wanted: fn(Case) -> Bool) -> List<Address> {
   var addresses = List<Address>()
-  for building, site in office.buildings {
-    for unit, case in site.cases {
-      if is_wanted(case) { addresses.push(Address { building, unit }) }
+  for id, building in office.buildings {
+    for unit, case in building.cases {
+      if is_wanted(case) { addresses.push(Address { building: id, unit }) }
     }
   }
 

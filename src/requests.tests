@@ -34,7 +34,7 @@ fn open_at(office: Office, building: Size) -> List<Case> {
 
 fn Model.named(self, building: Size) -> WorkerId? { @town.buildings[building].request?.worker }
 
-// Whether the building was recalled for this worker, and has a call on them before the other.
+// Whether the building was recalled for this worker, and takes its turn before the other.
 fn Model.goes_before(self, office: Office, building: Size, other: Size, id: WorkerId) -> Bool {
   if @stages[building] is not :recalled or @named(building) != id { return false }
   @stages[other] is not :recalled or rank(office, building) < rank(office, other)

@@ -216,12 +216,12 @@ fn File.appointment(self, entry: AppointmentEntry, place: Str) -> Appointment {
 
 fn File.calls(self) -> List<Call> {
   var calls = List<Call>()
-  for building, site in @buildings {
-    for unit, door in site.addresses {
+  for id, building in @buildings {
+    for unit, door in building.addresses {
       var days = Set<Day>()
       for entry in door.phone_calls {
-        place = label(site.name, door.unit)
-        call = @call(entry, Address { building, unit }, place)
+        place = label(building.name, door.unit)
+        call = @call(entry, Address { building: id, unit }, place)
         if not days.add(call.day) {
           fail Invalid { message: "{place} has two calls on {entry.date}" }
         }

@@ -212,8 +212,8 @@ test "a building's own appointments never keep it at the office" (seed: Int) {
   expect run.run_day().caseloads.any(caseload => caseload.addresses.size > 0) == is_workable
 }
 
-// Whether the worker has no call to make, today or within a lease, while a building that they could
-// take instead is on nobody's list. One whose own appointments are all distant can wait.
+// Whether the worker has no visit to make, today or within a lease, while a building that they
+// could take instead is on nobody's list. One whose own appointments are all distant can wait.
 fn is_idle_beside(
   town: Scenario,
   office: Office,

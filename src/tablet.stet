@@ -135,7 +135,7 @@ fn open_addresses(building: BuildingId, file: [Case]) -> List<Address> {
   addresses
 }
 
-// The day's calls: appointments in order of their hours, and then the least visited addresses.
+// The day's visits: appointments in order of their hours, and then the least visited addresses.
 pub fn Tablet.route(self, today: Day) -> List<Address> {
   claim every address in result { @active_list(today).has(address) }
   claim if @lease.buildings.all_distinct(building => building) {
@@ -149,21 +149,21 @@ pub fn Tablet.route(self, today: Day) -> List<Address> {
     invariant every earlier in route { active[..at].has(earlier) }
     invariant if active.all_distinct(one => one) { route.all_distinct(one => one) }
 
-    if may_call(@worker, @case(address), today) { route.push(address) }
+    if may_visit(@worker, @case(address), today) { route.push(address) }
   }
 
-  route.sort_by(address => urgency(@case(address), today))
+  route.sort_by(address => visit_order(@case(address), today))
   route.truncate(min(route.size, @worker.visits_per_day))
   route
 }
 
 // A household that has an appointment isn't disturbed before it.
-fn may_call(worker: Worker, case: Case, today: Day) -> Bool {
+fn may_visit(worker: Worker, case: Case, today: Day) -> Bool {
   if case.upcoming_appointment(today) is some(booked) and booked.day > today { return false }
   worker.speaks(case.language)
 }
 
-fn urgency(case: Case, today: Day) -> (Int, Int) {
+fn visit_order(case: Case, today: Day) -> (Int, Int) {
   if case.upcoming_appointment(today) is some(booked) {
     (0, booked.hour)
   } else {

@@ -177,8 +177,8 @@ pub fn without_impossible(take town: Scenario) -> Scenario {
 
 pub fn addresses_of(town: Scenario) -> List<Address> {
   var addresses = List<Address>()
-  for building, site in town.buildings {
-    for unit in 0..site.cases.size { addresses.push(Address { building, unit }) }
+  for id, building in town.buildings {
+    for unit in 0..building.cases.size { addresses.push(Address { building: id, unit }) }
   }
 
   addresses
