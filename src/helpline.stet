@@ -4,7 +4,7 @@ part of office
 
 // A recalled building takes a night to come back, so a booking that moves it needs this much
 // notice.
-const days_to_hand_over = 2
+const days_to_move = 2
 
 // `sites` say what each building asks of its worker, and are kept up to date for the planner.
 fn Office.take_calls(edit self, calls: [Call], edit sites: List<Site>) -> List<Event> {
@@ -147,7 +147,7 @@ fn Office.judge(
     if @is_able(holder, holdings[holder], building, diary, sites) { return :book }
     can_move = @in_touch.has(holder)
       and neighbors.is_empty()
-      and asked.day >= @ledger.today + days_to_hand_over
+      and asked.day >= @ledger.today + days_to_move
       and @ledger.can_recall()
     if not can_move { return :refuse(:nobody_able) }
     if_anyone_is_able = :book_and_recall(holder)

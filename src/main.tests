@@ -2,14 +2,14 @@
 // the scenarios and whole printouts in test/golden/.
 import server/scenarios { CommandResult, run_command, start_command, write_file }
 
-const handover: [u8] = embed "../examples/handover.json"
-const handover_output: [u8] = embed "../examples/handover.txt"
+const expiry: [u8] = embed "../examples/expiry.json"
+const expiry_output: [u8] = embed "../examples/expiry.txt"
 const riverside: [u8] = embed "../examples/riverside.json"
 const golden: [(Str, Str)] = embed "../test/golden/"
 
 fn with_tool(scene: fn()) {
   scenarios.run(main, autostart: false, () => {
-    write_file("handover", handover)
+    write_file("expiry", expiry)
     write_file("riverside", riverside)
     scene()
   })
@@ -38,7 +38,7 @@ fn one_day(workers: Str, buildings: Str) -> Text {
 
 test "--details lists each day's visits and unanswered addresses" with scenarios {
   with_tool(() => {
-    expect run_command("handover --details").stdout.contains("""
+    expect run_command("expiry --details").stdout.contains("""
         Visit: 12 Elm St #3, 2027-04-08, Ben found 2 residents
         Lacking an answer at the office this morning: 2
           12 Elm St #3
@@ -73,7 +73,7 @@ test "a census may have no workers, or no addresses" with scenarios {
 
 test "a bad scenario exits with 1, and a missing one with 2" with scenarios {
   with_tool(() => {
-    write_file("twice", handover.replace("Ben", "Ana"))
+    write_file("twice", expiry.replace("Ben", "Ana"))
     expect run_command("twice")
       == CommandResult { exit_code: 1, stderr: "census: the worker Ana is listed twice\n" }
     expect run_command("x")
@@ -133,7 +133,7 @@ test "a request for no worker, or after the census, is refused, naming the build
 
 test "a reader that goes away ends the tool with 141" with scenarios {
   with_tool(() => {
-    process = start_command("handover")
+    process = start_command("expiry")
     process.close_output()
     expect process.wait_for_exit(1m) == 141
   })
@@ -143,7 +143,7 @@ test "a reader that goes away ends the tool with 141" with scenarios {
 
 test "a silent tablet's building moves on, and its late records are reconciled" with scenarios {
   with_tool(() => {
-    expect run_command("handover") == CommandResult { stdout: handover_output.utf8_lossy() }
+    expect run_command("expiry") == CommandResult { stdout: expiry_output.utf8_lossy() }
   })
 }
 

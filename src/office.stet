@@ -38,10 +38,10 @@ pub type Office {
   in_touch: Set<WorkerId> = Set(),  // Those who have sent a new report since the last day started.
 
   // The buildings as they stood on the last night that each was free to be assigned.
-  pub readonly handed_over: ProofOnly<List<Building>>,
+  pub readonly when_last_free: ProofOnly<List<Building>>,
 }
   claim @ledger.contacts.size == @workers.size
-  claim @ledger.custody.size == @buildings.size and all_continue(@buildings, @handed_over)
+  claim @ledger.custody.size == @buildings.size and all_continue(@buildings, @when_last_free)
   claim are_within_limits(@workers, @buildings, @ledger)
   claim @earmarks.size == @buildings.size
 
@@ -88,7 +88,7 @@ pub fn Office.new(
   for edit building in buildings { cancel_impossible(edit building.cases, workers) }
   ledger = Ledger(buildings.size, workers.size, lease_days, last_day)
   earmarks = booked.map(building => Earmark(building.request))
-  Office { workers, buildings, ledger, earmarks, handed_over: proof_only(buildings) }
+  Office { workers, buildings, ledger, earmarks, when_last_free: proof_only(buildings) }
 }
 
 pub fn Office.case(self, address: Address) -> read Case {
@@ -201,8 +201,9 @@ pub fn Office.start_day(edit self, calls: [Call] = []) -> List<Event> {
   claim every id, building in @buildings {
     every worker: WorkerId {
       if @ledger.holds(worker, id) and not (old @ledger).holds(worker, id) {
-        @handed_over[id].cases == building.cases
-          or ((old @ledger).custody[id].worker() == worker and is_handed_in(result, id, worker))
+        @when_last_free[id].cases == building.cases
+          or ((old @ledger).custody[id].worker() == worker
+            and announces_handover(result, id, worker))
       }
     }
   }
@@ -219,8 +220,8 @@ pub fn Office.start_day(edit self, calls: [Call] = []) -> List<Event> {
   // A request stands until the supervisor is told that it's handed over or dropped. From its date
   // until then, nobody else gets the building.
   claim every id, earmark in old @earmarks {
-    if earmark is :requested(asked) | :recalled(asked) and not is_dropped_in(result, id) {
-      if is_handed_in(result, id, asked.worker) {
+    if earmark is :requested(asked) | :recalled(asked) and not announces_drop(result, id) {
+      if announces_handover(result, id, asked.worker) {
         @earmarks[id] == :handed(asked.worker)
       } else {
         @earmarks[id] == earmark
@@ -232,7 +233,7 @@ pub fn Office.start_day(edit self, calls: [Call] = []) -> List<Event> {
   claim every id, earmark in old @earmarks {
     if earmark is :requested(asked) | :recalled(asked)
         and asked.day <= @ledger.today
-        and not is_dropped_in(result, id) {
+        and not announces_drop(result, id) {
       (every worker: WorkerId {
         if @ledger.holds(worker, id) { worker == asked.worker or (old @ledger).holds(worker, id) }
       }) and every event in result { not (event is :moved(:assign(given, _)) and given == id) }
@@ -269,7 +270,7 @@ pub fn Office.start_day(edit self, calls: [Call] = []) -> List<Event> {
   claim every event in result {
     if event is :returned(back) and back.cause is :released {
       (old @ledger).has_release(back)
-        and @handed_over[back.building].cases == @buildings[back.building].cases
+        and @when_last_free[back.building].cases == @buildings[back.building].cases
     }
   }
 
@@ -280,12 +281,12 @@ pub fn Office.start_day(edit self, calls: [Call] = []) -> List<Event> {
     }
   }
 
-  // What was handed over only grows, and stays as it is while a tablet may have the building.
-  claim all_continue(@handed_over, old @handed_over)
+  // What goes to a new worker only grows, and stays as it is while a tablet may have the building.
+  claim all_continue(@when_last_free, old @when_last_free)
   claim every lease: Lease {
     if (old @ledger).backs(lease) and @ledger.is_live(lease) {
       every building in lease.buildings {
-        identical(@handed_over[building], (old @handed_over)[building])
+        identical(@when_last_free[building], (old @when_last_free)[building])
       }
     }
   }
@@ -295,9 +296,9 @@ pub fn Office.start_day(edit self, calls: [Call] = []) -> List<Event> {
   var sites = @buildings.map(building => site_of(building, @ledger.today))
   unfinished = returns.filter(returned => sites[returned.building].needs.open() > 0)
   called = @take_calls(calls, edit sites)
-  @handed_over = proof_only(
+  @when_last_free = proof_only(
     range_list(0, @buildings.size).map(id => {
-      if @ledger.custody[id] is :free { @buildings[id] } else { @handed_over[id] }
+      if @ledger.custody[id] is :free { @buildings[id] } else { @when_last_free[id] }
     })
   )
 
@@ -341,8 +342,8 @@ pub fn Office.start_day(edit self, calls: [Call] = []) -> List<Event> {
     + replies
     + moves.map(move => Event.moved(move))
   prove every id in 0..@buildings.size {
-    is_dropped_in(events, id) == is_dropped_in(told, id) and every worker: WorkerId {
-      is_handed_in(events, id, worker) == is_handed_in(told, id, worker)
+    announces_drop(events, id) == announces_drop(told, id) and every worker: WorkerId {
+      announces_handover(events, id, worker) == announces_handover(told, id, worker)
     }
   }
 

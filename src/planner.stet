@@ -9,7 +9,7 @@ import ./workers {
   Demand, Needs, Worker, Workload, can_add_within_limits, can_meet, is_within_limits,
 }
 
-// A handover leaves a building idle for at least a day, so it has to save more than that.
+// A recall leaves a building idle for at least a day, so it has to save more than that.
 const min_days_saved = 2
 
 // Why a building is still at the office. Each is closer to being placed than the one before.

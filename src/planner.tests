@@ -83,7 +83,7 @@ test "nothing is recalled for a colleague who is silent, full or short of a lang
   expect plan_for_holder([worker(9, 1), worker(9, 9, ["Hmong"])], sites) == []
 }
 
-test "a building isn't recalled if the handover could run into its appointment" {
+test "a building isn't recalled if the move could run into its appointment" {
   workers = [worker(20, 1), worker(1, 9)]
   expect plan_for_holder(workers, [site(9), booked_site(6, 10)]) == []
   expect plan_for_holder(workers, [site(9), booked_site(7, 10)]) == [:recall(1, 0, :overloaded)]

@@ -39,7 +39,7 @@ pub type Simulation {
   claim identical(@office.workers, @scenario.workers)
   claim @office.ledger.last_day == @scenario.last_day
   claim are_vetted(@opened, @scenario.buildings, @scenario.workers)
-  claim all_continue(@office.handed_over, @opened)
+  claim all_continue(@office.when_last_free, @opened)
 
   // The ledger knows of every building that a tablet may be working on.
   claim @stations.size == @office.ledger.contacts.size
@@ -138,7 +138,7 @@ pub fn Simulation.run_day(edit self) -> DayLog {
     if event is :returned(back) and back.cause is :released {
       every visit in old @made {
         if visit.worker == back.worker and visit.address.building == back.building {
-          is_on_file(@office.handed_over, visit)
+          is_on_file(@office.when_last_free, visit)
         }
       }
     }

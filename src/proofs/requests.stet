@@ -10,13 +10,13 @@ spec fn has_turn(requests: [(BuildingId, WorkerId)], building: Int) -> Bool {
   any request in requests { request.0 == building }
 }
 
-spec fn is_handed_in(events: [Event], building: Int, worker: Int) -> Bool {
+spec fn announces_handover(events: [Event], building: Int, worker: Int) -> Bool {
   any event in events {
     event is :replied(id, to, :handed) and id == building and to == worker
   }
 }
 
-spec fn is_dropped_in(events: [Event], building: Int) -> Bool {
+spec fn announces_drop(events: [Event], building: Int) -> Bool {
   any event in events { event is :replied(id, _, :dropped(_)) and id == building }
 }
 
@@ -29,8 +29,8 @@ spec fn follows_replies(
   events: [Event],
 ) -> Bool {
   worker = earlier.awaits(today) else return earmark == earlier
-  if is_handed_in(events, building, worker) { return earmark == :handed(worker) }
-  if is_dropped_in(events, building) { return earmark == :unmarked }
+  if announces_handover(events, building, worker) { return earmark == :handed(worker) }
+  if announces_drop(events, building) { return earmark == :unmarked }
   earmark == earlier or (earlier is :requested(asked) and earmark == :recalled(asked))
 }
 

@@ -40,7 +40,7 @@ spec fn is_whole(caseload: Caseload, tablet: Tablet, today: Day) -> Bool {
   }
 }
 
-// Every live lease, on the tablet or on its way, comes with what was handed over.
+// Every live lease, on the tablet or on its way, comes with what was known at the assignment.
 spec fn is_briefed(station: Station, office: Office) -> Bool {
   has_histories(station.tablet.files, station.tablet.lease, office)
     and every parcel in station.downlink.parcels {
@@ -54,9 +54,9 @@ spec fn has_histories(files: Files, lease: Lease, office: Office) -> Bool {
 }
 
 spec fn has_history(files: Files, building: Size, office: Office) -> Bool {
-  building < office.handed_over.size
+  building < office.when_last_free.size
     and files.has(building)
-    and file_continues(files[building], office.handed_over[building].cases)
+    and file_continues(files[building], office.when_last_free[building].cases)
 }
 
 // A release never arrives ahead of a visit to its building.
