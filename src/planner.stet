@@ -64,107 +64,6 @@ type Planner {
     @ledger.today >= @ledger.last_day or is_working(@workers, pair.1, @ledger)
   }
 
-// Whether the worker has a working day left in the census, counting today.
-pub spec fn is_working(workers: [Worker], id: Int, ledger: Ledger) -> Bool {
-  0 <= id < workers.size and workers[id].works_between(ledger.today, ledger.last_day)
-}
-
-spec fn assigns_to_working(ledger: Ledger, workers: [Worker], moves: [Move]) -> Bool {
-  every move in moves {
-    if move is :assign(_, worker) { is_working(workers, worker, ledger) }
-  }
-}
-
-// No building is recalled for overload once it's handed over.
-pub spec fn spares_handed(earmarks: [Earmark], moves: [Move]) -> Bool {
-  every move in moves {
-    if move is :recall(building, _, :overloaded) {
-      building < earmarks.size and earmarks[building] is not :handed(_)
-    }
-  }
-}
-
-// Only a free building is assigned, only a held one is recalled, and none of them twice. Nothing is
-// recalled on the last day.
-pub spec fn are_allowed(ledger: Ledger, moves: [Move]) -> Bool {
-  every at, move in moves {
-    match move {
-      :assign(building, _) => ledger.is_free(building) and not assigns(moves[..at], building)
-      :recall(building, worker, _) => ledger.holds(worker, building)
-        and not recalls(moves[..at], building)
-        and ledger.today < ledger.last_day
-      :wait(_, _) => true
-    }
-  }
-}
-
-pub spec fn assigns(moves: [Move], building: Int) -> Bool {
-  any move in moves { move is :assign(given, _) and given == building }
-}
-
-pub spec fn recalls(moves: [Move], building: Int) -> Bool {
-  any move in moves { move is :recall(taken, _, _) and taken == building }
-}
-
-// The later moves recall nothing more, and assign no other buildings than these.
-spec fn only_assigns(moves: [Move], earlier: [Move], buildings: [BuildingId]) -> Bool {
-  every building: BuildingId {
-    recalls(moves, building) == recalls(earlier, building)
-      and if assigns(moves, building) { assigns(earlier, building) or buildings.has(building) }
-  }
-}
-
-spec fn are_loaded_with(
-  workloads: [Workload],
-  workers: [Worker],
-  sites: [Site],
-  loaded: [Holding],
-) -> Bool {
-  workloads.size == workers.size and every id, workload in workloads {
-    identical(workload.worker, workers[id]) and every demand: Demand {
-      workload.amount(demand) == loaded_amount(sites, loaded, id, demand)
-    }
-  }
-}
-
-spec fn loaded_amount(sites: [Site], loaded: [Holding], worker: Int, demand: Demand) -> Int {
-  loaded.sum(pair => if pair.1 == worker { amount_at(sites, pair.0, demand) } else { 0 })
-}
-
-pub spec fn amount_at(sites: [Site], building: Int, demand: Demand) -> Int {
-  claim result >= 0
-
-  if 0 <= building < sites.size { sites[building].needs.amount(demand) } else { 0 }
-}
-
-// Whether the worker holds the building once the moves are made.
-pub spec fn will_hold(ledger: Ledger, moves: [Move], building: Int, worker: Int) -> Bool {
-  (any move in moves {
-    move is :assign(given, taker) and given == building and taker == worker
-  }) or (ledger.holds(worker, building) and not recalls(moves, building))
-}
-
-// How many of the addresses that the worker will hold make the demand.
-pub spec fn planned_amount(
-  ledger: Ledger,
-  sites: [Site],
-  moves: [Move],
-  worker: Int,
-  demand: Demand,
-) -> Int {
-  range_list(0, sites.size).sum(building => {
-    if will_hold(ledger, moves, building, worker) { amount_at(sites, building, demand) } else { 0 }
-  })
-}
-
-pub spec fn is_workable(ledger: Ledger, workers: [Worker], sites: [Site], moves: [Move]) -> Bool {
-  every id, worker in workers {
-    every demand: Demand {
-      can_meet(worker, demand, planned_amount(ledger, sites, moves, id, demand))
-    }
-  }
-}
-
 // `in_touch` has the workers whose tablets reported tonight. Only they get new buildings, since any
 // other might sit on one unawares until its lease ran out.
 pub fn plan(
