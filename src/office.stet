@@ -352,7 +352,7 @@ pub fn Office.start_day(edit self, calls: [Call] = []) -> List<Event> {
 
 // Having no working days left outranks any other reason.
 fn Office.recall_notice(self, building: BuildingId, holder: WorkerId, reason: Reason) -> Event {
-  has_left = @workers[holder].last_working_day(@ledger.last_day) < @ledger.today
+  has_left = @workers[holder].has_left(@ledger.today, @ledger.last_day)
   :moved(:recall(building, holder, if has_left { :no_working_days } else { reason }))
 }
 

@@ -36,7 +36,10 @@ type Planner {
   sites: [Site],
   in_touch: read Set<WorkerId>,
   earmarks: [Earmark],
-  last_working_days: List<Day>,
+
+  // These two are by worker, and spare the searches a look through each one's days off.
+  has_left: List<Bool>,
+  works_after_today: List<Bool>,
 
   // These include the buildings that are set aside for a worker but can't be sent yet.
   workloads: List<Workload>,
@@ -55,9 +58,7 @@ type Planner {
     }
   }
   claim are_allowed(@ledger, @moves)
-  claim every id, last in @last_working_days {
-    (@ledger.today <= last) == is_working(@workers, id, @ledger)
-  }
+  claim every id, has_left in @has_left { has_left != is_working(@workers, id, @ledger) }
   claim assigns_to_working(@ledger, @workers, @moves)
   claim spares_handed(@earmarks, @moves)
   claim every pair in @loaded {
@@ -95,7 +96,7 @@ pub fn plan(
     }
   }
 
-  last_working_days = workers.map(worker => worker.last_working_day(ledger.last_day))
+  has_left = workers.map(worker => worker.has_left(ledger.today, ledger.last_day))
   var workloads = workers.map(worker => Workload(worker)), moves = List<Move>()
   var unplaced = List<BuildingId>(), kept = List<Holding>()
   for building, site in sites {
@@ -118,7 +119,7 @@ pub fn plan(
 
     match ledger.custody[building] {
       :held(worker) => {
-        why = why_stuck(site.needs, workers[worker], last_working_days[worker], ledger.today)
+        why = why_stuck(site.needs, workers[worker], has_left[worker])
         if why is some(reason) and ledger.can_recall() {
           moves.push(:recall(building, worker, reason))
           if site.needs.open() > 0 { unplaced.push(building) }
@@ -153,7 +154,8 @@ pub fn plan(
     sites,
     in_touch,
     earmarks,
-    last_working_days,
+    has_left,
+    works_after_today: workers.map(worker => worker.works_after(ledger.today, ledger.last_day)),
     workloads,
     dormant: dormant_addresses(ledger, workers, sites, kept),
     room_wanted: List.filled(workers.size, 0),
@@ -227,9 +229,9 @@ pub fn requests_in_turn(
 }
 
 // Why the holder can do no more at a building, if that's so.
-fn why_stuck(needs: Needs, holder: Worker, last_working_day: Day, today: Day) -> Reason? {
+fn why_stuck(needs: Needs, holder: Worker, has_left: Bool) -> Reason? {
   if needs.open() == 0 { return :finished }
-  if last_working_day < today { return :no_working_days }
+  if has_left { return :no_working_days }
   if needs.spoken_by(holder) == 0 { return :language }
   none
 }
@@ -493,7 +495,7 @@ fn Planner.relieve(edit self, kept: [Holding]) {
 
 // A building that's recalled tonight reaches a colleague tomorrow at the soonest.
 fn Planner.can_take_over(self, colleague: WorkerId) -> Bool {
-  @in_touch.has(colleague) and @last_working_days[colleague] > @ledger.today
+  @in_touch.has(colleague) and @works_after_today[colleague]
 }
 
 // Of those who can take the building, the one who can interview most of it, and then the one who
@@ -505,7 +507,7 @@ fn Planner.best(self, building: BuildingId, is_eligible: fn(WorkerId) -> Bool) -
   is_urgent = @is_urgent(building)
   var able = List<WorkerId>()
   for id, workload in @workloads {
-    if @last_working_days[id] < @ledger.today { continue }
+    if @has_left[id] { continue }
     if @saving_room.has(id) and not is_urgent { continue }
     if is_eligible(id) and @ledger.has_current_lease(id) and can_take(workload, needs) {
       able.push(id)

@@ -153,7 +153,7 @@ fn Office.reply_to(self, building: BuildingId, id: WorkerId, load: Load, sites: 
 
   (worker, needs, custody) = (@workers[id], sites[building].needs, @ledger.custody[building])
   if needs.spoken_by(worker) == 0 { return :dropped(:language) }
-  if worker.last_working_day(@ledger.last_day) < @ledger.today { return :dropped(:no_working_days) }
+  if worker.has_left(@ledger.today, @ledger.last_day) { return :dropped(:no_working_days) }
   is_reachable = @in_touch.has(id) and @ledger.has_current_lease(id)
   if custody != :held(id) and not is_reachable { return :waiting }
 
@@ -187,7 +187,7 @@ fn Office.can_recall_for(
   needs = sites[building].needs
   @ledger.can_recall()
     and @in_touch.has(id)
-    and @workers[id].last_working_day(@ledger.last_day) > @ledger.today
+    and @workers[id].works_after(@ledger.today, @ledger.last_day)
     and needs.first_appointment_day() != @ledger.today
     and load.queued + needs.open() <= load.room
     and @workers[id].can_keep_beside(load.diary, needs.bookings)

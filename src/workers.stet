@@ -25,7 +25,7 @@ pub spec fn Worker.works_between(self, first: Int, last: Int) -> Bool {
 }
 
 // The worker is off on every day after this one, through `last_day`.
-pub fn Worker.last_working_day(self, last_day: Day) -> Day {
+fn Worker.last_working_day(self, last_day: Day) -> Day {
   claim every first: Day { (first <= result) == @works_between(first, last_day) }
 
   var last = last_day
@@ -35,6 +35,17 @@ pub fn Worker.last_working_day(self, last_day: Day) -> Day {
   }
 
   last
+}
+
+// Whether the worker has no working day left in a census that ends on `last_day`, counting today.
+pub fn Worker.has_left(self, today: Day, last_day: Day) -> Bool {
+  claim result == not @works_between(today, last_day)
+
+  @last_working_day(last_day) < today
+}
+
+pub fn Worker.works_after(self, today: Day, last_day: Day) -> Bool {
+  @last_working_day(last_day) > today
 }
 
 // The day after the worker has visited this many addresses, starting on `from`.

@@ -62,3 +62,8 @@ test "a worker finishes when they would by working through the calendar" (
 test "only days off at the very end bring the last working day forward" {
   expect [2, 3, 4, 5].map(last_day => ana().last_working_day(last_day)) == [2, 2, 2, 5]
 }
+
+test "a worker has left the day after their last working day" {
+  expect [1, 2, 3].map(today => ana().works_after(today, 4)) == [true, false, false]
+  expect [1, 2, 3].map(today => ana().has_left(today, 4)) == [false, false, true]
+}
