@@ -11,9 +11,9 @@ import ./earmarks { Earmark, Reply, Request }
 import ./ledger { Custody, Lease, LeaseDays, Ledger, Return }
 import ./messages { Files, Orders, Report }
 import ./planner {
-  Move, Reason, Site, assigns, has_near_appointment, is_working, planned_amount, recalls,
-  requests_in_turn, will_hold,
+  Move, Reason, assigns, is_working, planned_amount, recalls, requests_in_turn, will_hold,
 }
+import ./sites { Site, has_near_appointment }
 import ./workers {
   Booking, Demand, Needs, Worker, asks_for, can_meet, is_keepable, keepable_means_demands_met,
   takes,

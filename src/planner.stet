@@ -5,6 +5,7 @@ part proofs/planner
 import ./cases { BuildingId, Day, WorkerId }
 import ./earmarks { Earmark }
 import ./ledger { Ledger }
+import ./sites { Site, has_near_appointment, has_only_distant_appointments, is_dormant, is_near }
 import ./workers {
   Demand, Needs, Worker, Workload, can_add_within_limits, can_meet, is_within_limits,
 }
@@ -26,8 +27,6 @@ pub type Move =
   | recall(building: BuildingId, worker: WorkerId, Reason)
   | wait(building: BuildingId, Obstacle)
 
-pub data Site { neighborhood: Text?, needs: Needs }
-
 type Holding = (BuildingId, WorkerId)
 
 type Planner {
@@ -43,8 +42,9 @@ type Planner {
 
   // These include the buildings that are set aside for a worker but can't be sent yet.
   workloads: List<Workload>,
-  saving_room: Set<WorkerId> = Set(),  // They get no building tonight, unless it's urgent.
-  dormant: List<Int>,  // How many of each worker's open addresses are in dormant buildings.
+  // They get no building tonight, unless it has a near appointment.
+  saving_room: Set<WorkerId> = Set(),
+  dormant: List<Int>,      // How many of each worker's open addresses are in dormant buildings.
   room_wanted: List<Int>,  // How many of those have to go.
   moves: List<Move>,
   loaded: ProofOnly<List<Holding>>,  // What has gone into the workloads.
@@ -168,20 +168,22 @@ pub fn plan(
   requests = requests_in_turn(earmarks, sites, ledger.today)
   unplaced.retain(building => earmarks[building].awaits(ledger.today) is none)
 
-  // At each priority, the earliest appointments go first, and then the largest buildings.
+  // An address does nothing but take up room until its appointment, so buildings with none go ahead
+  // of distant ones. Otherwise the earliest appointments go first, and then the largest buildings.
   unplaced.sort_by(building => {
     needs = sites[building].needs
-    (Int(priority_of(needs, ledger)), needs.first_appointment_day() else 0, -needs.open())
+    (needs.first_appointment_day() else 0, -needs.open())
   })
 
   prove every building in unplaced { earmarks[building].awaits(ledger.today) is none }
   prove unplaced.all_distinct(one => one)
   prove every building: BuildingId { not assigns(planner.moves, building) }
-  urgent = unplaced.count(building => planner.is_urgent(building))
+  near = unplaced.filter(building => planner.has_near_appointment(building))
+  others = unplaced.filter(building => not planner.has_near_appointment(building))
   planner.keep_rooms(requests.filter(((building, _)) => planner.is_at_risk(building)))
-  planner.place_all(unplaced[..urgent])
+  planner.place_all(near)
   planner.keep_rooms(requests.filter(((building, _)) => not planner.is_at_risk(building)))
-  planner.place_all(unplaced[urgent..])
+  planner.place_all(others)
   if ledger.can_recall() { planner.relieve(kept) }
   prove every id in 0..workers.size {
     every demand: Demand {
@@ -236,35 +238,13 @@ fn why_stuck(needs: Needs, holder: Worker, has_left: Bool) -> Reason? {
   none
 }
 
-// An address does nothing but take up room until its appointment, so distant ones come last.
-type Priority = appointment_soon | ordinary | appointment_later
-
-// If its release is lost, a recalled building is on nobody's list for up to a whole lease. So
-// "near" is within that time.
-fn is_near(day: Day, ledger: Ledger) -> Bool { day <= ledger.today + Int(ledger.lease_days) }
-
-fn priority_of(needs: Needs, ledger: Ledger) -> Priority {
-  day = needs.first_appointment_day() else return :ordinary
-  if is_near(day, ledger) { :appointment_soon } else { :appointment_later }
-}
-
-pub fn has_near_appointment(needs: Needs, ledger: Ledger) -> Bool {
-  priority_of(needs, ledger) is :appointment_soon
-}
-
-fn Planner.is_urgent(self, building: BuildingId) -> Bool {
+fn Planner.has_near_appointment(self, building: BuildingId) -> Bool {
   has_near_appointment(@sites[building].needs, @ledger)
 }
 
 // Whether it has a near appointment, and no holder to keep it.
 fn Planner.is_at_risk(self, building: BuildingId) -> Bool {
-  @ledger.custody[building] is not :held(_) and @is_urgent(building)
-}
-
-// Whether its holder can do nothing there but wait for distant appointments.
-fn is_dormant(needs: Needs, holder: Worker, ledger: Ledger) -> Bool {
-  priority_of(needs, ledger) is :appointment_later
-    and needs.spoken_by(holder) == needs.bookings.size
+  @ledger.custody[building] is not :held(_) and @has_near_appointment(building)
 }
 
 fn dormant_addresses(
@@ -315,15 +295,15 @@ fn Planner.place(edit self, building: BuildingId) {
   proved require not assigns(@moves, building)
   claim only_assigns(@moves, old @moves, [building])
 
-  is_urgent = @is_urgent(building)
-  at_hand = if is_urgent { @best(building, id => @in_touch.has(id)) } else { none }
+  has_near = @has_near_appointment(building)
+  at_hand = if has_near { @best(building, id => @in_touch.has(id)) } else { none }
   if at_hand is some(worker) {
     @give(building, worker)
     return
   }
 
   // Whatever room a silent tablet has, it may stay silent until the appointment has passed.
-  is_room_coming = is_urgent and @seek_room_for(building, :in_touch)
+  is_room_coming = has_near and @seek_room_for(building, :in_touch)
   if @best(building, _ => true) is some(worker) {
     @give(building, worker)
   } else {
@@ -340,14 +320,15 @@ fn Planner.is_among(self, id: WorkerId, among: Among) -> Bool {
 
 // Returns whether room is being made or saved with one of those workers.
 fn Planner.seek_room_for(edit self, building: BuildingId, among: Among) -> Bool {
-  @make_room_for(building, among) or (@is_urgent(building) and @save_room_for(building, among))
+  @make_room_for(building, among)
+    or (@has_near_appointment(building) and @save_room_for(building, among))
 }
 
 // Dormant buildings don't shrink, so waiting is no use to a building that can't fit beside them.
 // They're recalled once nothing else is in its way. Returns whether any will be.
 fn Planner.make_room_for(edit self, building: BuildingId, among: Among) -> Bool {
   needs = @sites[building].needs
-  if priority_of(needs, @ledger) is :appointment_later { return false }
+  if has_only_distant_appointments(needs, @ledger) { return false }
   for id in 0..@workloads.size {
     if not @is_among(id, among) { continue }
     @room_wanted[id] = @dormant_in_way(id, needs) else continue
@@ -478,7 +459,10 @@ fn Planner.relieve(edit self, kept: [Holding]) {
       continue
     }
 
-    if @is_urgent(building) or @earmarks[building].is_in_force(@ledger.today) { continue }
+    if @has_near_appointment(building) or @earmarks[building].is_in_force(@ledger.today) {
+      continue
+    }
+
     taker = @best(building, id => id != holder and @can_take_over(id)) else continue
     if needs.spoken_by(@workloads[taker].worker) < needs.spoken_by(worker) { continue }
 
@@ -504,11 +488,11 @@ fn Planner.best(self, building: BuildingId, is_eligible: fn(WorkerId) -> Bool) -
   claim if result is some(worker) { @can_take(worker, building) }
 
   needs = @sites[building].needs
-  is_urgent = @is_urgent(building)
+  has_near = @has_near_appointment(building)
   var able = List<WorkerId>()
   for id, workload in @workloads {
     if @has_left[id] { continue }
-    if @saving_room.has(id) and not is_urgent { continue }
+    if @saving_room.has(id) and not has_near { continue }
     if is_eligible(id) and @ledger.has_current_lease(id) and can_take(workload, needs) {
       able.push(id)
     }
