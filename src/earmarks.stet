@@ -1,5 +1,6 @@
-// What a supervisor has asked for a building, and how far that has got.
-import ./cases { Day, WorkerId }
+// What a supervisor has asked for a building, how far that has got, and whose turn comes first.
+import ./cases { BuildingId, Day, WorkerId }
+import ./sites { Site }
 
 // A supervisor's request to hand a building to this worker on this day: the scenario's `hand_to`.
 pub data Request { day: Day, worker: WorkerId }
@@ -31,3 +32,58 @@ pub type Hindrance = language | no_working_days | appointments | room
 
 // What the supervisor is told of a request on a morning.
 pub type Reply = handed | waiting | dropped(Hindrance)
+
+// When a request is taken. Turns are compared field by field, and false comes before true.
+data Turn {
+  place: BuildingId,   // In the scenario's order.
+  is_own_place: Bool,  // A recalled building borrows a place, and goes just ahead of its owner.
+
+  // These two settle the order of the recalled buildings that share a place.
+  lacks_appointment: Bool = false,
+  first_appointment: (Day, Int) = (0, 0),  // Its day and hour.
+}
+
+Turn is Ordered
+
+// The requests that are due, in the order that they take their turns. That's the
+// scenario's, except that the buildings recalled for a worker go just before the first of that
+// worker's requests, starting with the earliest appointment.
+pub fn requests_in_turn(
+  earmarks: [Earmark],
+  sites: [Site],
+  today: Day,
+) -> List<(BuildingId, WorkerId)> {
+  claim result.all_distinct(request => request.0)
+  claim every request in result {
+    request.0 < earmarks.size and earmarks[request.0].awaits(today) == request.1
+  }
+
+  claim every building, earmark in earmarks {
+    if earmark.awaits(today) is some(worker) { result.has((building, worker)) }
+  }
+
+  var requests = List<(BuildingId, WorkerId)>(), first_requests = Map<WorkerId, BuildingId>()
+  for building, earmark in earmarks {
+    worker = earmark.awaits(today) else continue
+    requests.push((building, worker))
+    if not first_requests.has(worker) { first_requests[worker] = building }
+  }
+
+  requests.sort_by(((building, worker)) => {
+    if earmarks[building] is not :recalled(_) {
+      return Turn { place: building, is_own_place: true }
+    }
+
+    time = sites[building].needs.bookings
+      .map(booking => (booking.appointment.day, Int(booking.appointment.hour)))
+      .min()
+    Turn {
+      place: first_requests[worker],
+      is_own_place: false,
+      lacks_appointment: time is none,
+      first_appointment: time else (0, 0),
+    }
+  })
+
+  requests
+}

@@ -7,12 +7,10 @@ import ./cases {
   Address, Appointment, BuildingId, Call, CallOutcome, CallRecord, Case, Day, Lapse, Purpose,
   Refusal, Visit, WorkerId, file_continues,
 }
-import ./earmarks { Earmark, Reply, Request }
+import ./earmarks { Earmark, Reply, Request, requests_in_turn }
 import ./ledger { Custody, Lease, LeaseDays, Ledger, Return }
 import ./messages { Files, Orders, Report }
-import ./planner {
-  Move, Reason, assigns, is_working, planned_amount, recalls, requests_in_turn, will_hold,
-}
+import ./planner { Move, Reason, assigns, is_working, planned_amount, recalls, will_hold }
 import ./sites { Site, has_near_appointment }
 import ./workers {
   Booking, Demand, Needs, Worker, asks_for, can_meet, is_keepable, keepable_means_demands_met,

@@ -3,7 +3,7 @@
 part proofs/planner
 
 import ./cases { BuildingId, Day, WorkerId }
-import ./earmarks { Earmark }
+import ./earmarks { Earmark, requests_in_turn }
 import ./ledger { Ledger }
 import ./sites { Site, has_near_appointment, has_only_distant_appointments, is_dormant, is_near }
 import ./workers {
@@ -59,6 +59,9 @@ type Planner {
   }
   claim are_allowed(@ledger, @moves)
   claim every id, has_left in @has_left { has_left != is_working(@workers, id, @ledger) }
+  claim every id, works in @works_after_today {
+    if works { is_working(@workers, id, @ledger) }
+  }
   claim assigns_to_working(@ledger, @workers, @moves)
   claim spares_handed(@earmarks, @moves)
   claim every pair in @loaded {
@@ -194,40 +197,6 @@ pub fn plan(
   }
 
   planner.moves
-}
-
-// The requests that are due, in the order that they take their turns. That's the
-// scenario's, except that the buildings recalled for a worker go just before the first of that
-// worker's requests, starting with the earliest appointment.
-pub fn requests_in_turn(
-  earmarks: [Earmark],
-  sites: [Site],
-  today: Day,
-) -> List<(BuildingId, WorkerId)> {
-  claim result.all_distinct(request => request.0)
-  claim every request in result {
-    request.0 < earmarks.size and earmarks[request.0].awaits(today) == request.1
-  }
-
-  claim every building, earmark in earmarks {
-    if earmark.awaits(today) is some(worker) { result.has((building, worker)) }
-  }
-
-  var requests = List<Holding>(), firsts = Map<WorkerId, BuildingId>()
-  for building, earmark in earmarks {
-    worker = earmark.awaits(today) else continue
-    requests.push((building, worker))
-    if not firsts.has(worker) { firsts[worker] = building }
-  }
-
-  requests.sort_by(((building, worker)) => {
-    if earmarks[building] is not :recalled(_) { return (building, 2, (0, 0)) }
-    times =
-      sites[building].needs.bookings.map(one => (one.appointment.day, Int(one.appointment.hour)))
-    if times.min() is some(time) { (firsts[worker], 0, time) } else { (firsts[worker], 1, (0, 0)) }
-  })
-
-  requests
 }
 
 // Why the holder can do no more at a building, if that's so.
