@@ -1,6 +1,6 @@
 // Decides each night who should have which building. It only proposes moves, and the ledger decides
 // when a building is free to move.
-part proofs/planner
+part room, proofs/planner
 
 import ./cases { BuildingId, Day, WorkerId }
 import ./earmarks { Earmark, requests_in_turn }
@@ -40,12 +40,10 @@ type Planner {
   has_left: List<Bool>,
   works_after_today: List<Bool>,
 
-  // These include the buildings that are set aside for a worker but can't be sent yet.
+  // These include the buildings that are meant for a worker but can't be sent yet.
   workloads: List<Workload>,
   // They get no building tonight, unless it has a near appointment.
-  saving_room: Set<WorkerId> = Set(),
-  dormant: List<Int>,      // How many of each worker's open addresses are in dormant buildings.
-  room_wanted: List<Int>,  // How many of those have to go.
+  rooms: List<Room>,
   moves: List<Move>,
   loaded: ProofOnly<List<Holding>>,  // What has gone into the workloads.
 }
@@ -101,12 +99,12 @@ pub fn plan(
 
   has_left = workers.map(worker => worker.has_left(ledger.today, ledger.last_day))
   var workloads = workers.map(worker => Workload(worker)), moves = List<Move>()
-  var unplaced = List<BuildingId>(), kept = List<Holding>()
+  var unplaced = List<BuildingId>(), staying = List<Holding>()
   for building, site in sites {
-    invariant are_loaded_with(workloads, workers, sites, kept)
+    invariant are_loaded_with(workloads, workers, sites, staying)
     invariant every id in 0..workers.size {
       every demand: Demand {
-        loaded_amount(sites, kept, id, demand)
+        loaded_amount(sites, staying, id, demand)
           <= range_list(0, building).sum(done => held_share(ledger, sites, id, demand, done))
       }
     }
@@ -116,7 +114,7 @@ pub fn plan(
     }
 
     invariant unplaced.all_distinct(one => one) and every one in unplaced { one < building }
-    invariant kept.all_distinct(pair => pair.0) and every pair in kept {
+    invariant staying.all_distinct(pair => pair.0) and every pair in staying {
       pair.0 < building and ledger.holds(pair.1, pair.0) and not recalls(moves, pair.0)
     }
 
@@ -145,7 +143,7 @@ pub fn plan(
 
         // allow(slow-guard): it runs once a night for each building.
         workloads[worker].add(site.needs)
-        kept.push((building, worker))
+        staying.push((building, worker))
       }
       :free | :recalled(_) => if site.needs.open() > 0 { unplaced.push(building) }
     }
@@ -160,10 +158,9 @@ pub fn plan(
     has_left,
     works_after_today: workers.map(worker => worker.works_after(ledger.today, ledger.last_day)),
     workloads,
-    dormant: dormant_addresses(ledger, workers, sites, kept),
-    room_wanted: List.filled(workers.size, 0),
+    rooms: rooms_of(workers, staying, sites, ledger),
     moves,
-    loaded: proof_only(kept),
+    loaded: proof_only(staying),
   }
 
   // A building that waits for a named worker goes to nobody else. Room is kept for it once the near
@@ -183,11 +180,17 @@ pub fn plan(
   prove every building: BuildingId { not assigns(planner.moves, building) }
   near = unplaced.filter(building => planner.has_near_appointment(building))
   others = unplaced.filter(building => not planner.has_near_appointment(building))
-  planner.keep_rooms(requests.filter(((building, _)) => planner.is_at_risk(building)))
+  for (building, worker) in requests {
+    if planner.is_at_risk(building) { planner.keep_room(building, worker) }
+  }
+
   planner.place_all(near)
-  planner.keep_rooms(requests.filter(((building, _)) => not planner.is_at_risk(building)))
+  for (building, worker) in requests {
+    if not planner.is_at_risk(building) { planner.keep_room(building, worker) }
+  }
+
   planner.place_all(others)
-  if ledger.can_recall() { planner.relieve(kept) }
+  if ledger.can_recall() { planner.relieve(staying) }
   prove every id in 0..workers.size {
     every demand: Demand {
       can_meet(workers[id], demand, planned_amount(ledger, sites, planner.moves, id, demand))
@@ -214,21 +217,6 @@ fn Planner.has_near_appointment(self, building: BuildingId) -> Bool {
 // Whether it has a near appointment, and no holder to keep it.
 fn Planner.is_at_risk(self, building: BuildingId) -> Bool {
   @ledger.custody[building] is not :held(_) and @has_near_appointment(building)
-}
-
-fn dormant_addresses(
-  ledger: Ledger,
-  workers: [Worker],
-  sites: [Site],
-  kept: [Holding],
-) -> List<Int> {
-  var dormant = List.filled(workers.size, Int(0))
-  for (building, holder) in kept {
-    needs = sites[building].needs
-    if is_dormant(needs, workers[holder], ledger) { dormant[holder] += needs.open() }
-  }
-
-  dormant
 }
 
 // On the first day, workers fill up from their own neighborhoods before they take from any other.
@@ -272,106 +260,17 @@ fn Planner.place(edit self, building: BuildingId) {
   }
 
   // Whatever room a silent tablet has, it may stay silent until the appointment has passed.
-  is_room_coming = has_near and @seek_room_for(building, :in_touch)
+  is_room_coming = has_near and @make_or_save_room(building, :in_touch)
   if @best(building, _ => true) is some(worker) {
     @give(building, worker)
   } else {
     @hold_back(building, @obstacle(building))
-    if not is_room_coming { _ = @seek_room_for(building, :everyone) }
+    if not is_room_coming { _ = @make_or_save_room(building, :everyone) }
   }
 }
 
-type Among = in_touch | everyone
-
-fn Planner.is_among(self, id: WorkerId, among: Among) -> Bool {
-  among is :everyone or @in_touch.has(id)
-}
-
-// Returns whether room is being made or saved with one of those workers.
-fn Planner.seek_room_for(edit self, building: BuildingId, among: Among) -> Bool {
-  @make_room_for(building, among)
-    or (@has_near_appointment(building) and @save_room_for(building, among))
-}
-
-// Dormant buildings don't shrink, so waiting is no use to a building that can't fit beside them.
-// They're recalled once nothing else is in its way. Returns whether any will be.
-fn Planner.make_room_for(edit self, building: BuildingId, among: Among) -> Bool {
-  needs = @sites[building].needs
-  if has_only_distant_appointments(needs, @ledger) { return false }
-  for id in 0..@workloads.size {
-    if not @is_among(id, among) { continue }
-    @room_wanted[id] = @dormant_in_way(id, needs) else continue
-    _ = @saving_room.add(id)
-    return true
-  }
-
-  false
-}
-
-// How many of the worker's dormant addresses have to go, if they're all that's in the way.
-fn Planner.dormant_in_way(self, id: WorkerId, needs: Needs) -> Int? {
-  workload = @workloads[id]
-  capacity = workload.worker.capacity
-  shortfall = workload.open + needs.open() - capacity
-  if @dormant[id] + needs.open() <= capacity or shortfall > @dormant[id] { return none }
-  if @saving_room.has(id) or obstacle_for(workload, needs) != :unavailable { return none }
-  shortfall
-}
-
-// Without this, other buildings could fill the named worker's tablet each night, and the request
-// would wait for ever.
-fn Planner.keep_rooms(edit self, requests: [Holding]) {
-  claim @moves == old @moves
-
-  for (building, worker) in requests { @keep_room(building, worker) }
-}
-
-fn Planner.keep_room(edit self, building: BuildingId, worker: WorkerId) {
-  claim @moves == old @moves
-
-  if not @can_take_over(worker) { return }
-  needs = @sites[building].needs
-  obstacle = obstacle_for(@workloads[worker], needs) else {
-    @set_aside(building, worker)
-    return
-  }
-
-  if obstacle is not :unavailable { return }
-  if @dormant_in_way(worker, needs) is some(shortfall) { @room_wanted[worker] = shortfall }
-  _ = @saving_room.add(worker)
-}
-
-// Without this, smaller buildings could fill each gap until the appointment had passed.
-fn Planner.save_room_for(edit self, building: BuildingId, among: Among) -> Bool {
-  needs = @sites[building].needs
-  var full = List<WorkerId>()
-  for id, workload in @workloads {
-    if @saving_room.has(id) or not @is_among(id, among) { continue }
-    is_full = obstacle_for(workload, needs) == :unavailable
-    if is_full and @ledger.has_current_lease(id) and may_fit_in_time(workload, needs, @ledger) {
-      full.push(id)
-    }
-  }
-
-  roomiest =
-    full.max_by(id => @workloads[id].worker.capacity - @workloads[id].open) else return false
-  _ = @saving_room.add(roomiest)
-  true
-}
-
-// An address with a near appointment keeps its room through that day, as it's neither visited
-// sooner nor recalled to make room.
-fn may_fit_in_time(workload: Workload, needs: Needs, ledger: Ledger) -> Bool {
-  first = needs.first_appointment_day() else return true
-  staying = workload.bookings.count(booking => {
-    booking.appointment.day >= first and is_near(booking.appointment.day, ledger)
-  })
-
-  staying + needs.open() <= workload.worker.capacity
-}
-
-fn Planner.set_aside(edit self, building: BuildingId, worker: WorkerId) {
-  proved require @can_take(worker, building)
+fn Planner.add_to_workload(edit self, building: BuildingId, worker: WorkerId) {
+  proved require @can_add_to_workload(building, worker)
   claim @loaded == old @loaded + [(building, worker)]
 
   // allow(slow-guard): it runs once for each building that's placed.
@@ -379,18 +278,11 @@ fn Planner.set_aside(edit self, building: BuildingId, worker: WorkerId) {
   @loaded = proof_only(@loaded + [(building, worker)])
 }
 
-spec fn Planner.can_take(self, worker: WorkerId, building: BuildingId) -> Bool {
-  worker < @workloads.size
-    and building < @sites.size
-    and is_working(@workers, worker, @ledger)
-    and @workloads[worker].can_add(@sites[building].needs)
-}
-
 fn Planner.give(edit self, building: BuildingId, worker: WorkerId) {
-  proved require @can_take(worker, building), not assigns(@moves, building)
+  proved require @can_add_to_workload(building, worker), not assigns(@moves, building)
   claim only_assigns(@moves, old @moves, [building])
 
-  @set_aside(building, worker)
+  @add_to_workload(building, worker)
   if not @in_touch.has(worker) {
     @hold_back(building, :unavailable)
   } else if @ledger.custody[building] is :free {
@@ -405,25 +297,25 @@ fn Planner.hold_back(edit self, building: BuildingId, obstacle: Obstacle) {
 }
 
 // Recalls the dormant buildings whose room is wanted, and buildings from overloaded tablets,
-// starting with those that they'd reach last. Each of the latter is set aside for a colleague, so
-// that no more is recalled than the others can usefully take.
-fn Planner.relieve(edit self, kept: [Holding]) {
-  proved require @ledger.today < @ledger.last_day, kept.all_distinct(pair => pair.0)
-  proved require every pair in kept {
+// starting with those that they'd reach last. Each of the latter is added to a colleague's
+// workload, so that no more is recalled than the others can usefully take.
+fn Planner.relieve(edit self, staying: [Holding]) {
+  proved require @ledger.today < @ledger.last_day, staying.all_distinct(pair => pair.0)
+  proved require every pair in staying {
     @ledger.holds(pair.1, pair.0) and not recalls(@moves, pair.0)
   }
 
   claim every building: BuildingId { assigns(@moves, building) == assigns(old @moves, building) }
 
   var left = @workloads.map(workload => Int(workload.open))
-  for at, (building, holder) in reverse kept {
-    invariant every next in 0..at { not recalls(@moves, kept[next].0) }
+  for at, (building, holder) in reverse staying {
+    invariant every next in 0..at { not recalls(@moves, staying[next].0) }
 
     needs = @sites[building].needs
     worker = @workloads[holder].worker
-    if @room_wanted[holder] > 0 and is_dormant(needs, worker, @ledger) {
+    if @rooms[holder].to_clear > 0 and is_dormant(needs, worker, @ledger) {
       @moves.push(:recall(building, holder, :room))
-      @room_wanted[holder] -= needs.open()
+      @rooms[holder].to_clear -= needs.open()
       left[holder] -= needs.open()
       continue
     }
@@ -440,7 +332,7 @@ fn Planner.relieve(edit self, kept: [Holding]) {
     if finish - @finish_with(taker, needs) < min_days_saved { continue }
 
     @moves.push(:recall(building, holder, :overloaded))
-    @set_aside(building, taker)
+    @add_to_workload(building, taker)
     left[holder] -= needs.open()
     left[taker] += needs.open()
   }
@@ -454,14 +346,14 @@ fn Planner.can_take_over(self, colleague: WorkerId) -> Bool {
 // Of those who can take the building, the one who can interview most of it, and then the one who
 // would finish first. Each day of silence counts as a day's delay.
 fn Planner.best(self, building: BuildingId, is_eligible: fn(WorkerId) -> Bool) -> WorkerId? {
-  claim if result is some(worker) { @can_take(worker, building) }
+  claim if result is some(worker) { @can_add_to_workload(building, worker) }
 
   needs = @sites[building].needs
   has_near = @has_near_appointment(building)
   var able = List<WorkerId>()
   for id, workload in @workloads {
     if @has_left[id] { continue }
-    if @saving_room.has(id) and not has_near { continue }
+    if @rooms[id].is_reserved and not has_near { continue }
     if is_eligible(id) and @ledger.has_current_lease(id) and can_take(workload, needs) {
       able.push(id)
     }

@@ -52,6 +52,13 @@ spec fn only_assigns(moves: [Move], earlier: [Move], buildings: [BuildingId]) ->
   }
 }
 
+spec fn Planner.can_add_to_workload(self, building: BuildingId, worker: WorkerId) -> Bool {
+  worker < @workloads.size
+    and building < @sites.size
+    and is_working(@workers, worker, @ledger)
+    and @workloads[worker].can_add(@sites[building].needs)
+}
+
 spec fn are_loaded_with(
   workloads: [Workload],
   workers: [Worker],
