@@ -1,6 +1,6 @@
 // Decides each night who should have which building. It only proposes moves, and the ledger decides
 // when a building is free to move.
-part room, proofs/planner
+part recalls, room, proofs/planner
 
 import ./cases { BuildingId, Day, WorkerId }
 import ./earmarks { Earmark, requests_in_turn }
@@ -9,9 +9,6 @@ import ./sites { Site, has_near_appointment, has_only_distant_appointments, is_d
 import ./workers {
   Demand, Needs, Worker, Workload, can_add_within_limits, can_meet, is_within_limits,
 }
-
-// A recall leaves a building idle for at least a day, so it has to save more than that.
-const min_days_saved = 2
 
 // Why a building is still at the office. Each is closer to being placed than the one before.
 // `unavailable` is that those who could take it are full, out of touch or off for good.
@@ -42,7 +39,6 @@ type Planner {
 
   // These include the buildings that are meant for a worker but can't be sent yet.
   workloads: List<Workload>,
-  // They get no building tonight, unless it has a near appointment.
   rooms: List<Room>,
   moves: List<Move>,
   loaded: ProofOnly<List<Holding>>,  // What has gone into the workloads.
@@ -98,57 +94,7 @@ pub fn plan(
   }
 
   has_left = workers.map(worker => worker.has_left(ledger.today, ledger.last_day))
-  var workloads = workers.map(worker => Workload(worker)), moves = List<Move>()
-  var unplaced = List<BuildingId>(), staying = List<Holding>()
-  for building, site in sites {
-    invariant are_loaded_with(workloads, workers, sites, staying)
-    invariant every id in 0..workers.size {
-      every demand: Demand {
-        loaded_amount(sites, staying, id, demand)
-          <= range_list(0, building).sum(done => held_share(ledger, sites, id, demand, done))
-      }
-    }
-
-    invariant every move in moves {
-      move is :recall(taken, _, why) and taken < building and why is not :overloaded
-    }
-
-    invariant unplaced.all_distinct(one => one) and every one in unplaced { one < building }
-    invariant staying.all_distinct(pair => pair.0) and every pair in staying {
-      pair.0 < building and ledger.holds(pair.1, pair.0) and not recalls(moves, pair.0)
-    }
-
-    match ledger.custody[building] {
-      :held(worker) => {
-        why = why_stuck(site.needs, workers[worker], has_left[worker])
-        if why is some(reason) and ledger.can_recall() {
-          moves.push(:recall(building, worker, reason))
-          if site.needs.open() > 0 { unplaced.push(building) }
-          continue
-        }
-
-        prove every demand: Demand {
-          if worker < workers.size {
-            can_meet(
-              workers[worker],
-              demand,
-              workloads[worker].amount(demand) + site.needs.amount(demand),
-            )
-          }
-        } by {
-          held_so_far(ledger, sites, worker, demand, building + 1)
-        }
-
-        proof can_add_within_limits(workloads[worker], site.needs)
-
-        // allow(slow-guard): it runs once a night for each building.
-        workloads[worker].add(site.needs)
-        staying.push((building, worker))
-      }
-      :free | :recalled(_) => if site.needs.open() > 0 { unplaced.push(building) }
-    }
-  }
-
+  Review { workloads, staying, moves, unplaced } = review(ledger, workers, sites, has_left)
   var planner = Planner {
     ledger,
     workers,
@@ -163,33 +109,7 @@ pub fn plan(
     loaded: proof_only(staying),
   }
 
-  // A building that waits for a named worker goes to nobody else. Room is kept for it once the near
-  // appointments are placed, or before them if it's at risk itself.
-  requests = requests_in_turn(earmarks, sites, ledger.today)
-  unplaced.retain(building => earmarks[building].awaits(ledger.today) is none)
-
-  // An address does nothing but take up room until its appointment, so buildings with none go ahead
-  // of distant ones. Otherwise the earliest appointments go first, and then the largest buildings.
-  unplaced.sort_by(building => {
-    needs = sites[building].needs
-    (needs.first_appointment_day() else 0, -needs.open())
-  })
-
-  prove every building in unplaced { earmarks[building].awaits(ledger.today) is none }
-  prove unplaced.all_distinct(one => one)
-  prove every building: BuildingId { not assigns(planner.moves, building) }
-  near = unplaced.filter(building => planner.has_near_appointment(building))
-  others = unplaced.filter(building => not planner.has_near_appointment(building))
-  for (building, worker) in requests {
-    if planner.is_at_risk(building) { planner.keep_room(building, worker) }
-  }
-
-  planner.place_all(near)
-  for (building, worker) in requests {
-    if not planner.is_at_risk(building) { planner.keep_room(building, worker) }
-  }
-
-  planner.place_all(others)
+  planner.place_in_order(unplaced)
   if ledger.can_recall() { planner.relieve(staying) }
   prove every id in 0..workers.size {
     every demand: Demand {
@@ -202,12 +122,40 @@ pub fn plan(
   planner.moves
 }
 
-// Why the holder can do no more at a building, if that's so.
-fn why_stuck(needs: Needs, holder: Worker, has_left: Bool) -> Reason? {
-  if needs.open() == 0 { return :finished }
-  if has_left { return :no_working_days }
-  if needs.spoken_by(holder) == 0 { return :language }
-  none
+fn Planner.place_in_order(edit self, take unplaced: List<BuildingId>) {
+  proved require unplaced.all_distinct(one => one)
+  proved require every building: BuildingId { not assigns(@moves, building) }
+  claim every building: BuildingId { recalls(@moves, building) == recalls(old @moves, building) }
+  claim every building, earmark in @earmarks {
+    if earmark.awaits(@ledger.today) is not none { not assigns(@moves, building) }
+  }
+
+  // A building that waits for a named worker goes to nobody else. Room is kept for it once the near
+  // appointments are placed, or before them if it's at risk itself.
+  requests = requests_in_turn(@earmarks, @sites, @ledger.today)
+  unplaced.retain(building => @earmarks[building].awaits(@ledger.today) is none)
+
+  // An address does nothing but take up room until its appointment, so buildings with none go ahead
+  // of distant ones. Otherwise the earliest appointments go first, and then the largest buildings.
+  unplaced.sort_by(building => {
+    needs = @sites[building].needs
+    (needs.first_appointment_day() else 0, -needs.open())
+  })
+
+  prove every building in unplaced { @earmarks[building].awaits(@ledger.today) is none }
+  prove unplaced.all_distinct(one => one)
+  near = unplaced.filter(building => @has_near_appointment(building))
+  others = unplaced.filter(building => not @has_near_appointment(building))
+  for (building, worker) in requests {
+    if @is_at_risk(building) { @keep_room(building, worker) }
+  }
+
+  @place_all(near)
+  for (building, worker) in requests {
+    if not @is_at_risk(building) { @keep_room(building, worker) }
+  }
+
+  @place_all(others)
 }
 
 fn Planner.has_near_appointment(self, building: BuildingId) -> Bool {
@@ -294,48 +242,6 @@ fn Planner.hold_back(edit self, building: BuildingId, obstacle: Obstacle) {
   claim only_assigns(@moves, old @moves, [])
 
   if @ledger.custody[building] is :free { @moves.push(:wait(building, obstacle)) }
-}
-
-// Recalls the dormant buildings whose room is wanted, and buildings from overloaded tablets,
-// starting with those that they'd reach last. Each of the latter is added to a colleague's
-// workload, so that no more is recalled than the others can usefully take.
-fn Planner.relieve(edit self, staying: [Holding]) {
-  proved require @ledger.today < @ledger.last_day, staying.all_distinct(pair => pair.0)
-  proved require every pair in staying {
-    @ledger.holds(pair.1, pair.0) and not recalls(@moves, pair.0)
-  }
-
-  claim every building: BuildingId { assigns(@moves, building) == assigns(old @moves, building) }
-
-  var left = @workloads.map(workload => Int(workload.open))
-  for at, (building, holder) in reverse staying {
-    invariant every next in 0..at { not recalls(@moves, staying[next].0) }
-
-    needs = @sites[building].needs
-    worker = @workloads[holder].worker
-    if @rooms[holder].to_clear > 0 and is_dormant(needs, worker, @ledger) {
-      @moves.push(:recall(building, holder, :room))
-      @rooms[holder].to_clear -= needs.open()
-      left[holder] -= needs.open()
-      continue
-    }
-
-    if @has_near_appointment(building) or @earmarks[building].is_in_force(@ledger.today) {
-      continue
-    }
-
-    taker = @best(building, id => id != holder and @can_take_over(id)) else continue
-    if needs.spoken_by(@workloads[taker].worker) < needs.spoken_by(worker) { continue }
-
-    // What the office knows of the holder's load dates from its last report.
-    finish = worker.free_from(@ledger.contacts[holder].heard, left[holder])
-    if finish - @finish_with(taker, needs) < min_days_saved { continue }
-
-    @moves.push(:recall(building, holder, :overloaded))
-    @add_to_workload(building, taker)
-    left[holder] -= needs.open()
-    left[taker] += needs.open()
-  }
 }
 
 // A building that's recalled tonight reaches a colleague tomorrow at the soonest.
