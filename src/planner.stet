@@ -43,6 +43,7 @@ type Planner {
   moves: List<Move>,
   loaded: ProofOnly<List<Holding>>,  // What has gone into the workloads.
 }
+  claim every workload in @workloads { workload.is_workable() }
   claim are_loaded_with(@workloads, @workers, @sites, @loaded)
 
   // Whatever a worker will hold tomorrow is in their workload.
@@ -222,7 +223,7 @@ fn Planner.add_to_workload(edit self, building: BuildingId, worker: WorkerId) {
   claim @loaded == old @loaded + [(building, worker)]
 
   // allow(slow-guard): it runs once for each building that's placed.
-  @workloads[worker].add(@sites[building].needs)
+  @workloads[worker].add_within_limits(@sites[building].needs)
   @loaded = proof_only(@loaded + [(building, worker)])
 }
 

@@ -291,7 +291,7 @@ fn invent_night(seed: Int) -> Night {
   for one in sites {
     id = rng.below(3)
     is_held = rng.chance(0.8) and can_take(workloads[id], one.needs)
-    if is_held { workloads[id].add(one.needs) }
+    if is_held { workloads[id].add_within_limits(one.needs) }
     holders.push(if is_held { id } else { none })
   }
 

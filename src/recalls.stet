@@ -16,6 +16,7 @@ data Review {
 fn review(ledger: Ledger, workers: [Worker], sites: [Site], has_left: [Bool]) -> Review {
   proved require is_workable(ledger, workers, sites, [])
   proved require every id, left in has_left { left != is_working(workers, id, ledger) }
+  claim every workload in result.workloads { workload.is_workable() }
   claim are_loaded_with(result.workloads, workers, sites, result.staying)
   claim are_allowed(ledger, result.moves)
   claim every move in result.moves { move is :recall(_, _, why) and why is not :overloaded }
@@ -37,6 +38,7 @@ fn review(ledger: Ledger, workers: [Worker], sites: [Site], has_left: [Bool]) ->
   var workloads = workers.map(worker => Workload(worker)), moves = List<Move>()
   var unplaced = List<BuildingId>(), staying = List<Holding>()
   for building, site in sites {
+    invariant every workload in workloads { workload.is_workable() }
     invariant are_loaded_with(workloads, workers, sites, staying)
     invariant every id in 0..workers.size {
       every demand: Demand {
@@ -78,7 +80,7 @@ fn review(ledger: Ledger, workers: [Worker], sites: [Site], has_left: [Bool]) ->
         proof can_add_within_limits(workloads[worker], site.needs)
 
         // allow(slow-guard): it runs once a night for each building.
-        workloads[worker].add(site.needs)
+        workloads[worker].add_within_limits(site.needs)
         staying.push((building, worker))
       }
       :free | :recalled(_) => if site.needs.open() > 0 { unplaced.push(building) }

@@ -61,8 +61,7 @@ fn Planner.save_room(edit self, needs: Needs, among: Among) -> Bool {
     }
   }
 
-  roomiest =
-    full.max_by(id => @workloads[id].worker.capacity - @workloads[id].open) else return false
+  roomiest = full.max_by(id => @workloads[id].room()) else return false
   @rooms[roomiest].is_reserved = true
   true
 }
@@ -88,7 +87,7 @@ fn Planner.keep_room(edit self, building: BuildingId, worker: WorkerId) {
 fn Planner.dormant_in_way(self, id: WorkerId, needs: Needs) -> Int? {
   (workload, room) = (@workloads[id], @rooms[id])
   capacity = workload.worker.capacity
-  shortfall = workload.open + needs.open() - capacity
+  shortfall = needs.open() - workload.room()
   if room.dormant + needs.open() <= capacity or shortfall > room.dormant { return none }
   if room.is_reserved or obstacle_for(workload, needs) != :unavailable { return none }
   shortfall

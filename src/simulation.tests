@@ -288,7 +288,10 @@ test "on a perfect network a worker only goes without a building for one that ma
     for id, worker in town.workers {
       held = ledger.held_by(id)
       var workload = Workload(worker)
-      for building in held { workload.add(Needs.of(files[building], log.day)) }
+      for building in held {
+        workload.add_within_limits(Needs.of(files[building], log.day))
+      }
+
       goes_without = works_from(town, id, log.day) and waiting.any(file => {
         needs = Needs.of(file, log.day)
         needs.spoken_by(worker) > 0 and workload.has_room(needs) and workload.can_keep(needs)

@@ -133,14 +133,17 @@ pub fn Needs.spoken_by(self, worker: Worker) -> Size {
   @languages.count(language => worker.speaks(language))
 }
 
-// The work on one tablet, which is never more than its worker can do.
+// The work that a worker holds, with any that's meant for them. The planner never lets it pass
+// their limits, but a building that was recalled for a request counts whether or not it still fits.
 pub type Workload {
   pub readonly worker: Worker,
   pub readonly open: Size = 0,
   pub readonly bookings: List<Booking> = [],
 }
-  claim @open <= @worker.capacity
-  claim is_keepable(@worker, @bookings)
+
+pub spec fn Workload.is_workable(self) -> Bool {
+  @open <= @worker.capacity and is_keepable(@worker, @bookings)
+}
 
 // Each appointment is in a language that the worker speaks, in working hours, at an hour of its
 // own, and on a day that has no more of them than the worker can visit.
@@ -163,10 +166,13 @@ pub spec fn Workload.amount(self, demand: Demand) -> Int {
 
 pub fn Workload.new(worker: Worker) -> Workload { Workload { worker } }
 
-pub fn Workload.has_room(self, needs: Needs) -> Bool { needs.open() <= @worker.capacity - @open }
+// How many more open addresses would fit.
+pub fn Workload.room(self) -> Int { @worker.capacity - @open }
+
+pub fn Workload.has_room(self, needs: Needs) -> Bool { needs.open() <= @room() }
 
 pub fn Workload.can_keep(self, needs: Needs) -> Bool {
-  claim result == is_keepable(@worker, @bookings + needs.bookings)
+  claim if @is_workable() { result == is_keepable(@worker, @bookings + needs.bookings) }
 
   @worker.can_keep_beside(@bookings, needs.bookings)
 }
@@ -207,9 +213,8 @@ pub spec fn Workload.can_add(self, needs: Needs) -> Bool {
   @open + needs.open() <= @worker.capacity and is_keepable(@worker, @bookings + needs.bookings)
 }
 
+// Adds the building, whether or not it fits.
 pub fn Workload.add(edit self, needs: Needs) {
-  require @has_room(needs), @can_keep(needs)
-  proved require @can_add(needs)  // So the check above never fails.
   claim @open == old @open + needs.open() and @bookings == old @bookings + needs.bookings
   claim identical(@worker, old @worker)
   claim every demand: Demand {
@@ -218,4 +223,15 @@ pub fn Workload.add(edit self, needs: Needs) {
 
   @open += needs.open()
   @bookings.extend(needs.bookings)
+}
+
+pub fn Workload.add_within_limits(edit self, needs: Needs) {
+  require @has_room(needs), @can_keep(needs)
+  proved require @is_workable(), @can_add(needs)  // So the check above never fails.
+  claim @is_workable() and identical(@worker, old @worker)
+  claim every demand: Demand {
+    @amount(demand) == (old self).amount(demand) + needs.amount(demand)
+  }
+
+  @add(needs)
 }

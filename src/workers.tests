@@ -22,7 +22,7 @@ test "an appointment needs the worker's language, hours and working day" {
 test "nobody is booked twice at one hour, or for more than a day's visits" {
   var workload = Workload(ana())
   expect not workload.can_keep(booked([(1, 10), (1, 10)]))
-  workload.add(booked([(1, 10)]))
+  workload.add_within_limits(booked([(1, 10)]))
   expect not workload.can_keep(booked([(1, 10)]))
   expect workload.can_keep(booked([(1, 11), (2, 10)]))
   expect not workload.can_keep(booked([(1, 11), (1, 12)]))
@@ -35,7 +35,7 @@ test "an appointment that has passed asks nothing of the next worker" {
 
 test "a building fits only if all its open addresses do" {
   var workload = Workload(ana())
-  workload.add(booked([(1, 10), (2, 10), (5, 10)]))
+  workload.add_within_limits(booked([(1, 10), (2, 10), (5, 10)]))
   expect workload.has_room(booked([(6, 10), (7, 10)]))
   expect not workload.has_room(booked([(6, 10), (7, 10), (8, 10)]))
 }

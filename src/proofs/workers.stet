@@ -3,6 +3,7 @@
 part of workers
 
 pub proof fn is_within_limits(workload: Workload, demand: Demand) {
+  require workload.is_workable()
   claim can_meet(workload.worker, demand, workload.amount(demand))
 }
 
