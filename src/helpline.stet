@@ -15,26 +15,52 @@ fn Office.take_calls(edit self, calls: [Call], edit sites: List<Site>) -> List<E
   claim every event in result { is_about_a_call(event) }
 
   if calls.is_empty() { return [] }
-  var holdings = List.filled_by(@workers.size, id => @ledger.held_by(id))
-  var events = List<Event>()
+  var workloads = @workloads(sites), events = List<Event>()
   for call in calls {
-    invariant @has_sites(sites) and @has_holdings(holdings)
+    invariant @has_sites(sites) and @has_workloads(workloads, -1)
     invariant adds_only_calls(@buildings, old @buildings) and only_recalls(@ledger, old @ledger)
 
+    // A call may change what its building asks, or recall it, so nobody's workload has it
+    // meanwhile.
     building = call.address.building
-    match call.purpose {
-      :answer(residents) => events.append(@take_answer(call.address, residents))
-      :appointment(asked) => {
-        verdict = @judge(call.address, asked, sites, holdings)
-        events.append(@take_booking(call.address, asked, verdict))
-        if verdict is :refuse(_) { continue }
-        if verdict is :book_and_recall(holder) { holdings[holder] = @ledger.held_by(holder) }
-      }
+    proof building_adds_its_share(self, building)
+    if @ledger.custody[building] is :held(holder) {
+      workloads[holder].remove(sites[building].needs)
     }
 
-    sites[building] = site_of(@buildings[building], @ledger.today)
+    events.append(@take_call(call, edit sites, workloads))
+    proof building_adds_its_share(self, building)
+    if @ledger.custody[building] is :held(holder) { workloads[holder].add(sites[building].needs) }
   }
 
+  events
+}
+
+// Here and in `judge`, the workloads leave out the caller's building.
+fn Office.take_call(
+  edit self,
+  call: Call,
+  edit sites: List<Site>,
+  workloads: [Workload],
+) -> List<Event> {
+  proved require @has_sites(sites), @has_workloads(workloads, call.address.building)
+  claim @has_sites(sites) and @has_workloads(workloads, call.address.building)
+  claim is_taken(@buildings, call, @ledger.today)
+  claim adds_only_calls(@buildings, old @buildings) and only_recalls(@ledger, old @ledger)
+  claim every event in result { is_about_a_call(event) }
+
+  events = match call.purpose {
+    :answer(residents) => @take_answer(call.address, residents)
+    :appointment(asked) => {
+      verdict = @judge(call.address, asked, sites, workloads)
+      told = @take_booking(call.address, asked, verdict)
+      if verdict is :refuse(_) { return told }
+      told
+    }
+  }
+
+  building = call.address.building
+  sites[building] = site_of(@buildings[building], @ledger.today)
   events
 }
 
@@ -120,15 +146,14 @@ fn outcome_of(verdict: Verdict, asked: Appointment) -> CallOutcome {
   }
 }
 
-// `holdings` has the buildings that each worker holds.
 fn Office.judge(
   self,
   address: Address,
   asked: Appointment,
   sites: [Site],
-  holdings: [List<BuildingId>],
+  workloads: [Workload],
 ) -> Verdict {
-  proved require @has_sites(sites), @has_holdings(holdings)
+  proved require @has_sites(sites), @has_workloads(workloads, address.building)
   claim right_verdict(self, address, asked) == result
 
   case = @case(address)
@@ -136,15 +161,18 @@ fn Office.judge(
 
   // The new appointment goes first, since it's the likeliest to rule a worker out.
   building = address.building
+  open = sites[building].needs.open()
   neighbors = neighbors_bookings(@buildings[building].cases, address.unit, @ledger.today)
   diary = [Booking { appointment: asked, language: case.language }] + neighbors
   prove every demand: Demand {
-    amount_if_booked(self, address, asked, demand) == amount_with(sites[building], diary, demand)
+    amount_if_booked(self, address, asked, demand) == amount_with(open, diary, demand)
   }
+
+  proof workloads_are_workable(self, workloads, building)
 
   var if_anyone_is_able = Verdict.book
   if @ledger.custody[building] is :held(holder) {
-    if @is_able(holder, holdings[holder], building, diary, sites) { return :book }
+    if @is_able(holder, workloads[holder], open, diary) { return :book }
     can_move = @in_touch.has(holder)
       and neighbors.is_empty()
       and asked.day >= @ledger.today + days_to_move
@@ -153,8 +181,8 @@ fn Office.judge(
     if_anyone_is_able = :book_and_recall(holder)
   }
 
-  for worker, held in holdings {
-    if @is_able(worker, held, building, diary, sites) { return if_anyone_is_able }
+  for worker, workload in workloads {
+    if @is_able(worker, workload, open, diary) { return if_anyone_is_able }
   }
 
   :refuse(:nobody_able)
@@ -186,63 +214,4 @@ fn neighbors_bookings(file: [Case], unit: Size, today: Day) -> List<Booking> {
   }
 
   bookings
-}
-
-// Whether the worker could have the building with the ones that they hold, if `diary` were all its
-// coming appointments.
-fn Office.is_able(
-  self,
-  id: WorkerId,
-  held: [BuildingId],
-  building: BuildingId,
-  diary: [Booking],
-  sites: [Site],
-) -> Bool {
-  proved require @has_sites(sites), lists_held(held, @ledger, id), building < sites.size
-  claim id < @workers.size
-  claim result
-    == (@ledger.contacts[id].expires >= @ledger.today and every demand: Demand {
-      can_meet(
-        @workers[id],
-        demand,
-        amount_elsewhere(self, id, building, demand) + amount_with(sites[building], diary, demand),
-      )
-    })
-
-  worker = @workers[id]
-  open = held.sum(other => if other == building { 0 } else { sites[other].needs.open() })
-  prove every demand: Demand {
-    held.sum(other => amount_unless(self, other, building, demand))
-      == amount_elsewhere(self, id, building, demand)
-  } by {
-    held_list_adds_up(self, id, held, building, demand)
-  }
-
-  prove open == held.sum(other => amount_unless(self, other, building, :room))
-  prove open + sites[building].needs.open()
-    == amount_elsewhere(self, id, building, :room) + amount_with(sites[building], diary, :room)
-  if not @ledger.has_current_lease(id) or open + sites[building].needs.open() > worker.capacity {
-    return false
-  }
-
-  var kept = List<Booking>()
-  for at, other in held {
-    invariant every demand: Demand {
-      demand is :room
-        or kept.count(booking => takes(booking, demand))
-          == held[..at].sum(done => amount_unless(self, done, building, demand))
-    }
-
-    if other != building { kept.extend(sites[other].needs.bookings) }
-  }
-
-  prove every demand: Demand {
-    can_meet(worker, demand, kept.count(booking => takes(booking, demand)))
-  } by {
-    held_amount_splits(self, id, building, demand)
-  }
-
-  proof keepable_means_demands_met(worker, kept)
-  proof keepable_means_demands_met(worker, kept + diary)
-  worker.can_keep_beside(kept, diary)
 }

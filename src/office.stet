@@ -1,6 +1,7 @@
 // The rules that the office follows. Each night it reads the reports that have come, starts the
 // new day, takes the morning's phone calls and supervisors' requests, and sends out orders.
-part helpline, requests, proofs/helpline, proofs/office, proofs/requests
+part helpline, requests, workloads
+part proofs/helpline, proofs/office, proofs/requests, proofs/workloads
 
 import ./appointments { cancel_impossible, is_vetted }
 import ./cases {
@@ -13,8 +14,8 @@ import ./messages { Files, Orders, Report }
 import ./planner { Move, Reason, assigns, is_working, planned_amount, recalls, will_hold }
 import ./sites { Site, has_near_appointment }
 import ./workers {
-  Booking, Demand, Needs, Worker, asks_for, can_meet, is_keepable, keepable_means_demands_met,
-  takes,
+  Booking, Demand, Needs, Worker, Workload, asks_for, can_meet, is_keepable,
+  keepable_means_demands_met, takes,
 }
 
 pub data Building { neighborhood: Text?, cases: List<Case>, request: Request? = none }

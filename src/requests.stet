@@ -163,7 +163,7 @@ fn Office.reply_to(self, building: BuildingId, id: WorkerId, load: Load, sites: 
   }
 
   if not worker.can_keep_beside(load.diary, needs.bookings) { return :dropped(:appointments) }
-  if needs.open() <= load.room and @is_able(id, load.held, building, needs.bookings, sites) {
+  if needs.open() <= load.room and @is_able_with(id, load.held, building, needs.bookings, sites) {
     return if custody.is_clear_for(id) { :handed } else { :waiting }
   }
 
@@ -191,5 +191,66 @@ fn Office.can_recall_for(
     and needs.first_appointment_day() != @ledger.today
     and load.queued + needs.open() <= load.room
     and @workers[id].can_keep_beside(load.diary, needs.bookings)
-    and @is_able(id, load.held, building, needs.bookings, sites)
+    and @is_able_with(id, load.held, building, needs.bookings, sites)
+}
+
+// Whether the worker could have the building with the ones that they hold, if `diary` were all its
+// coming appointments.
+fn Office.is_able_with(
+  self,
+  id: WorkerId,
+  held: [BuildingId],
+  building: BuildingId,
+  diary: [Booking],
+  sites: [Site],
+) -> Bool {
+  proved require @has_sites(sites), lists_held(held, @ledger, id), building < sites.size
+  claim id < @workers.size
+  claim result
+    == (@ledger.contacts[id].expires >= @ledger.today and every demand: Demand {
+      can_meet(
+        @workers[id],
+        demand,
+        amount_elsewhere(self, id, building, demand)
+          + amount_with(sites[building].needs.open(), diary, demand),
+      )
+    })
+
+  worker = @workers[id]
+  open = held.sum(other => if other == building { 0 } else { sites[other].needs.open() })
+  prove every demand: Demand {
+    held.sum(other => amount_unless(self, other, building, demand))
+      == amount_elsewhere(self, id, building, demand)
+  } by {
+    held_list_adds_up(self, id, held, building, demand)
+  }
+
+  prove open == held.sum(other => amount_unless(self, other, building, :room))
+  prove open + sites[building].needs.open()
+    == amount_elsewhere(self, id, building, :room)
+      + amount_with(sites[building].needs.open(), diary, :room)
+  if not @ledger.has_current_lease(id) or open + sites[building].needs.open() > worker.capacity {
+    return false
+  }
+
+  var kept = List<Booking>()
+  for at, other in held {
+    invariant every demand: Demand {
+      demand is :room
+        or kept.count(booking => takes(booking, demand))
+          == held[..at].sum(done => amount_unless(self, done, building, demand))
+    }
+
+    if other != building { kept.extend(sites[other].needs.bookings) }
+  }
+
+  prove every demand: Demand {
+    can_meet(worker, demand, kept.count(booking => takes(booking, demand)))
+  } by {
+    held_amount_splits(self, id, building, demand)
+  }
+
+  proof keepable_means_demands_met(worker, kept)
+  proof keepable_means_demands_met(worker, kept + diary)
+  worker.can_keep_beside(kept, diary)
 }

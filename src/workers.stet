@@ -60,7 +60,7 @@ pub fn Worker.free_from(self, from: Day, addresses: Int) -> Day {
 }
 
 // The things that an open address may ask of its worker. The last three go with an appointment.
-pub type Demand = room | hour(Appointment) | visit_on(Day) | language(Text)
+pub type Demand = room | hour(Appointment) | visit_on(Day) | language_of(Booking)
 
 pub spec fn asks_for(case: Case, demand: Demand, today: Day) -> Bool {
   case.is_open()
@@ -75,7 +75,7 @@ pub spec fn takes(booking: Booking, demand: Demand) -> Bool {
     :room => false
     :hour(appointment) => booking.appointment == appointment
     :visit_on(day) => booking.appointment.day == day
-    :language(language) => booking.language == language
+    :language_of(other) => booking == other
   }
 }
 
@@ -86,7 +86,7 @@ pub spec fn can_meet(worker: Worker, demand: Demand, addresses: Int) -> Bool {
     :hour(appointment) =>
       addresses == 1 and worker.first_hour <= appointment.hour <= worker.last_hour
     :visit_on(day) => addresses <= worker.visits_per_day and not worker.days_off.has(day)
-    :language(language) => worker.languages.has(language)
+    :language_of(booking) => worker.languages.has(booking.language)
   }
 }
 
@@ -234,4 +234,30 @@ pub fn Workload.add_within_limits(edit self, needs: Needs) {
   }
 
   @add(needs)
+}
+
+// Takes out a building that was added.
+pub fn Workload.remove(edit self, needs: Needs) {
+  proved require every demand: Demand { needs.amount(demand) <= @amount(demand) }
+  claim identical(@worker, old @worker)
+  claim every demand: Demand {
+    @amount(demand) == (old self).amount(demand) - needs.amount(demand)
+  }
+
+  // Searching from the end is quickest for the building that was added last.
+  for at, booking in reverse needs.bookings {
+    invariant every demand: Demand {
+      @bookings.count(other => takes(other, demand))
+        == (old @bookings).count(other => takes(other, demand))
+          - needs.bookings[at..].count(other => takes(other, demand))
+    }
+
+    prove needs.amount(:language_of(booking)) <= (old self).amount(:language_of(booking))
+    prove @bookings.count(other => takes(other, :language_of(booking))) > 0
+    prove @bookings.has(booking)  // So the search never fails.
+    found = @bookings.find_last_where(other => other == booking) else panic("it was added")
+    @bookings.remove(found)
+  }
+
+  @open -= needs.open()
 }

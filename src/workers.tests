@@ -67,3 +67,11 @@ test "a worker has left the day after their last working day" {
   expect [1, 2, 3].map(today => ana().works_after(today, 4)) == [true, false, false]
   expect [1, 2, 3].map(today => ana().has_left(today, 4)) == [false, false, true]
 }
+
+test "a building that's taken out frees its room and its hours, and no others" {
+  (elm, oak) = (booked([(1, 10), (2, 10)]), booked([(5, 10)]))
+  var workload = Workload(ana())
+  for needs in [elm, oak] { workload.add(needs) }
+  workload.remove(elm)
+  expect workload.room() == 4 and workload.can_keep(elm) and not workload.can_keep(oak)
+}

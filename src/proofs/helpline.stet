@@ -69,44 +69,9 @@ spec fn only_recalls(ledger: Ledger, earlier: Ledger) -> Bool {
     }
 }
 
-spec fn describes(site: Site, building: Building, today: Day) -> Bool {
-  every demand: Demand {
-    site.needs.amount(demand) == building.cases.count(case => asks_for(case, demand, today))
-  }
-}
-
-spec fn Office.has_sites(self, sites: [Site]) -> Bool {
-  sites.size == @buildings.size
-    and every id, site in sites { describes(site, @buildings[id], @ledger.today) }
-}
-
 spec fn lists_held(held: [BuildingId], ledger: Ledger, worker: Int) -> Bool {
   held.all_distinct(building => building)
     and every building: BuildingId { held.has(building) == ledger.holds(worker, building) }
-}
-
-spec fn Office.has_holdings(self, holdings: [List<BuildingId>]) -> Bool {
-  holdings.size == @workers.size and every id, held in holdings { lists_held(held, @ledger, id) }
-}
-
-// How many of the building's addresses make the demand, or 0 if it's the one that's left out.
-// To leave none out, pass -1.
-spec fn amount_unless(office: Office, building: Int, left_out: Int, demand: Demand) -> Int {
-  claim result >= 0
-
-  if building == left_out or not 0 <= building < office.buildings.size { return 0 }
-  office.buildings[building].cases.count(case => asks_for(case, demand, office.ledger.today))
-}
-
-// How many addresses make the demand in the worker's buildings other than this one.
-spec fn amount_elsewhere(office: Office, worker: Int, building: Int, demand: Demand) -> Int {
-  range_list(0, office.buildings.size).sum(other => {
-    if office.ledger.holds(worker, other) {
-      amount_unless(office, other, building, demand)
-    } else {
-      0
-    }
-  })
 }
 
 // How many of the building's addresses would make the demand, with the new appointment in place of
@@ -123,15 +88,6 @@ spec fn amount_if_booked(
   file.count(other => asks_for(other, demand, office.ledger.today))
     - Int(asks_for(case, demand, office.ledger.today))
     + Int(demand is :room or takes(Booking { appointment: asked, language: case.language }, demand))
-}
-
-// The same, if the diary were all of the site's coming appointments.
-spec fn amount_with(site: Site, diary: [Booking], demand: Demand) -> Int {
-  if demand is :room {
-    site.needs.amount(:room)
-  } else {
-    diary.count(booking => takes(booking, demand))
-  }
 }
 
 // The worker's lease is running, they have room for the building with those they hold, and they
@@ -172,32 +128,6 @@ spec fn has_booked_neighbor(file: [Case], unit: Int, today: Day) -> Bool {
   any other, case in file {
     other != unit and case.is_open() and case.latest() is some(booked) and booked.day >= today
   }
-}
-
-proof fn held_amount_splits(office: Office, id: Int, building: BuildingId, demand: Demand) {
-  require building < office.buildings.size
-  claim held_amount(office.buildings, office.ledger, id, demand)
-    == amount_elsewhere(office, id, building, demand)
-      + if office.ledger.holds(id, building) {
-        amount_unless(office, building, -1, demand)
-      } else {
-        0
-      }
-
-  sum_differs_at(
-    range_list(0, office.buildings.size),
-    building,
-    other => if office.ledger.holds(id, other) {
-      amount_unless(office, other, -1, demand)
-    } else {
-      0
-    },
-    other => if office.ledger.holds(id, other) {
-      amount_unless(office, other, building, demand)
-    } else {
-      0
-    },
-  )
 }
 
 proof fn listed_amount(office: Office, held: [BuildingId], building: Int, demand: Demand) {

@@ -30,10 +30,10 @@ proof fn keepable_by_demand(worker: Worker, diary: [Booking], booking: Booking) 
   claim is_keepable_in(worker, diary, booking)
 
   appointment = booking.appointment
-  same_language = diary.count(other => takes(other, :language(booking.language)))
+  same_language = diary.count(other => takes(other, :language_of(booking)))
   same_hour = diary.count(other => takes(other, :hour(appointment)))
   same_day = diary.count(other => takes(other, :visit_on(appointment.day)))
-  prove same_language > 0 and can_meet(worker, :language(booking.language), same_language)
+  prove same_language > 0 and can_meet(worker, :language_of(booking), same_language)
   prove same_hour > 0 and can_meet(worker, :hour(appointment), same_hour)
   prove same_day > 0 and can_meet(worker, :visit_on(appointment.day), same_day)
   prove same_hour == diary.count(other => other.appointment == appointment)
