@@ -16,33 +16,6 @@ fn end_earmarks(edit earmarks: List<Earmark>, ledger: Ledger) {
   }
 }
 
-// A worker's work, as the morning's requests so far have left it. A building that was recalled for
-// them counts in `room` and `diary` as if they held it.
-data Load {
-  held: List<BuildingId>,
-  room: Int,  // For more open addresses. It spares a full tablet the adding up for each request.
-  diary: List<Booking>,
-  queued: Int = 0,  // The other open addresses that wait for this worker on nobody's list.
-}
-
-fn Office.load(self, worker: WorkerId, sites: [Site]) -> Load {
-  claim lists_held(result.held, @ledger, worker)
-
-  held = @ledger.held_by(worker)
-  room = @workers[worker].capacity - held.sum(building => sites[building].needs.open())
-  Load { held, room, diary: held.flat_map(building => sites[building].needs.bookings) }
-}
-
-fn Load.add(edit self, needs: Needs) {
-  @room -= needs.open()
-  @diary.extend(needs.bookings)
-}
-
-fn Load.remove(edit self, needs: Needs) {
-  @room += needs.open()
-  @diary.retain(booking => not needs.bookings.has(booking))
-}
-
 fn Office.take_requests(edit self, sites: [Site]) -> List<Event> {
   proved require @has_sites(sites)
   claim only_obeys(self, old self)
@@ -69,9 +42,13 @@ fn Office.take_requests(edit self, sites: [Site]) -> List<Event> {
   today = @ledger.today
   requests = requests_in_turn(@earmarks, sites, today)
   if requests.is_empty() { return [] }
-  var loads = List.filled_by(@workers.size, id => @load(id, sites)), events = List<Event>()
+
+  // As the turns go by, a building that was recalled for a worker joins their workload, as if they
+  // held it. `queued` counts the other open addresses that wait for each on nobody's list.
+  var workloads = @workloads(sites), queued = List.filled(@workers.size, Int(0))
+  var events = List<Event>()
   for at, (building, worker) in requests {
-    invariant @has_loads(loads) and only_obeys(self, old self)
+    invariant @is_covered_by(workloads) and only_obeys(self, old self)
     invariant every id in 0..@buildings.size {
       has_turn(requests[..at], id)
         or (@earmarks[id] == (old @earmarks)[id]
@@ -95,63 +72,93 @@ fn Office.take_requests(edit self, sites: [Site]) -> List<Event> {
       }
     }
 
-    needs = sites[building].needs
-    reply = @reply_to(building, worker, loads[worker], sites)
-    spec before = self
-    match reply {
-      :handed => {
-        if @ledger.custody[building] is not :held(_) {
-          @ledger.assign(building, worker)
-          proof handover_is_within_limits(before, @ledger, building, worker)
-          loads[worker].held.push(building)
-          loads[worker].add(needs)
-        }
-
-        @earmarks[building] = :handed(worker)
-      }
-      :dropped(_) => @earmarks[building] = :unmarked
-      :waiting => {
-        if @ledger.custody[building] is :held(holder)
-            and @can_recall_for(building, worker, loads[worker], sites) {
-          @ledger.recall(building)
-          proof stays_within_limits(before, @buildings, @ledger)
-          loads[holder].held.retain(other => other != building)
-          loads[holder].remove(needs)
-          events.push(@recall_notice(building, holder, :request))
-          if @earmarks[building] is :requested(asked) { @earmarks[building] = :recalled(asked) }
-        }
-
-        if @earmarks[building] is :recalled(_) {
-          loads[worker].add(needs)
-        } else if @ledger.custody[building] is not :held(_) {
-          loads[worker].queued += needs.open()
-        }
-      }
-    }
-
-    events.push(:replied(building, worker, reply))
+    events.append(@take_request(building, worker, sites, edit workloads, edit queued[worker]))
   }
 
-  // The supervisor is told in the scenario's order.
-  events.sort_by(event => match event {
-    :replied(building, _, _) | :moved(:recall(building, _, _)) => building
-    else => panic("a request only leads to a recall and a reply")
-  })
-
+  events.sort_by(building_of)  // The supervisor is told in the scenario's order.
   events
 }
 
-fn Office.reply_to(self, building: BuildingId, id: WorkerId, load: Load, sites: [Site]) -> Reply {
-  proved require @has_sites(sites), building < sites.size
-  proved require if id < @workers.size { lists_held(load.held, @ledger, id) }
+fn building_of(event: Event) -> BuildingId {
+  match event {
+    :replied(building, _, _) | :moved(:recall(building, _, _)) => building
+    else => panic("a request only leads to a recall and a reply")
+  }
+}
+
+// Returns the reply, after the notice of any recall.
+fn Office.take_request(
+  edit self,
+  building: BuildingId,
+  worker: WorkerId,
+  sites: [Site],
+  edit workloads: List<Workload>,
+  edit queued: Int,
+) -> List<Event> {
+  proved require @has_sites(sites), @is_covered_by(workloads)
+  proved require building < sites.size and @earmarks[building].awaits(@ledger.today) == worker
+  claim @is_covered_by(workloads) and only_obeys(self, old self)
+  claim every id in 0..@buildings.size {
+    id == building
+      or (@earmarks[id] == (old @earmarks)[id] and @ledger.custody[id] == (old @ledger).custody[id])
+  }
+
+  claim follows_replies(
+    @earmarks[building],
+    (old @earmarks)[building],
+    building,
+    @ledger.today,
+    result,
+  )
+  claim @earmarks[building] is :unmarked or is_working(@workers, worker, old @ledger)
+  claim every event in result {
+    match event {
+      :replied(id, to, reply) => id == building
+        and to == worker
+        and (reply is not :handed or @ledger.holds(worker, building))
+      else => event is :moved(:recall(_, _, :request | :no_working_days))
+    }
+  }
+
+  needs = sites[building].needs
+  reply = @reply_to(building, worker, needs, workloads[worker])
+  var events = List<Event>()
+  match reply {
+    :handed => @hand_over(building, worker, needs, edit workloads)
+    :dropped(_) => @earmarks[building] = :unmarked
+    :waiting => {
+      if @ledger.custody[building] is :held(holder)
+          and @can_recall_for(worker, needs, workloads[worker], queued) {
+        events.push(@recall_for_request(building, holder, needs, edit workloads))
+      }
+
+      if @earmarks[building] is :recalled(_) {
+        workloads[worker].add(needs)
+      } else if @ledger.custody[building] is not :held(_) {
+        queued += needs.open()
+      }
+    }
+  }
+
+  events.push(:replied(building, worker, reply))
+  events
+}
+
+fn Office.reply_to(
+  self,
+  building: BuildingId,
+  id: WorkerId,
+  needs: Needs,
+  workload: Workload,
+) -> Reply {
   claim id < @workers.size
   claim result is :dropped(_) or is_working(@workers, id, @ledger)
   claim if result is :handed {
     @ledger.custody[building].is_clear_for(id)
-      and (@ledger.holds(id, building) or @could_hold(id, building))
+      and (@ledger.holds(id, building) or workload.can_meet_with(needs))
   }
 
-  (worker, needs, custody) = (@workers[id], sites[building].needs, @ledger.custody[building])
+  (worker, custody) = (@workers[id], @ledger.custody[building])
   if needs.spoken_by(worker) == 0 { return :dropped(:language) }
   if worker.has_left(@ledger.today, @ledger.last_day) { return :dropped(:no_working_days) }
   is_reachable = @in_touch.has(id) and @ledger.has_current_lease(id)
@@ -162,8 +169,8 @@ fn Office.reply_to(self, building: BuildingId, id: WorkerId, load: Load, sites: 
     return if holder == id { :handed } else { :waiting }
   }
 
-  if not worker.can_keep_beside(load.diary, needs.bookings) { return :dropped(:appointments) }
-  if needs.open() <= load.room and @is_able_with(id, load.held, building, needs.bookings, sites) {
+  if not workload.can_keep(needs) { return :dropped(:appointments) }
+  if workload.has_room(needs) {
     return if custody.is_clear_for(id) { :handed } else { :waiting }
   }
 
@@ -172,85 +179,66 @@ fn Office.reply_to(self, building: BuildingId, id: WorkerId, load: Load, sites: 
   if can_wait { :waiting } else { :dropped(:room) }
 }
 
+fn Office.hand_over(
+  edit self,
+  building: BuildingId,
+  worker: WorkerId,
+  needs: Needs,
+  edit workloads: List<Workload>,
+) {
+  proved require building < @buildings.size and @ledger.custody[building].is_clear_for(worker)
+  proved require @has_needs(building, needs), @is_covered_by(workloads), worker < workloads.size
+  proved require @ledger.holds(worker, building) or workloads[worker].can_meet_with(needs)
+  claim @is_covered_by(workloads)
+
+  spec before = self
+  if @ledger.custody[building] is not :held(_) {
+    proof building_adds_its_share(before, building)
+    prove before.could_hold(worker, building)
+    @ledger.assign(building, worker)
+    proof handover_is_within_limits(before, @ledger, building, worker)
+    proof building_adds_its_share(self, building)
+    workloads[worker].add(needs)
+  }
+
+  @earmarks[building] = :handed(worker)
+}
+
 // A recall stops the work there, so it's only made if the worker could take over tomorrow, and no
 // household expects a visit today.
 fn Office.can_recall_for(
   self,
-  building: BuildingId,
   id: WorkerId,
-  load: Load,
-  sites: [Site],
+  needs: Needs,
+  workload: Workload,
+  queued: Int,
 ) -> Bool {
-  proved require @has_sites(sites), building < sites.size, lists_held(load.held, @ledger, id)
   claim if result { @ledger.today < @ledger.last_day }
 
-  needs = sites[building].needs
   @ledger.can_recall()
     and @in_touch.has(id)
     and @workers[id].works_after(@ledger.today, @ledger.last_day)
     and needs.first_appointment_day() != @ledger.today
-    and load.queued + needs.open() <= load.room
-    and @workers[id].can_keep_beside(load.diary, needs.bookings)
-    and @is_able_with(id, load.held, building, needs.bookings, sites)
+    and @is_able(id, workload, queued + needs.open(), needs.bookings)
 }
 
-// Whether the worker could have the building with the ones that they hold, if `diary` were all its
-// coming appointments.
-fn Office.is_able_with(
-  self,
-  id: WorkerId,
-  held: [BuildingId],
+fn Office.recall_for_request(
+  edit self,
   building: BuildingId,
-  diary: [Booking],
-  sites: [Site],
-) -> Bool {
-  proved require @has_sites(sites), lists_held(held, @ledger, id), building < sites.size
-  claim id < @workers.size
-  claim result
-    == (@ledger.contacts[id].expires >= @ledger.today and every demand: Demand {
-      can_meet(
-        @workers[id],
-        demand,
-        amount_elsewhere(self, id, building, demand)
-          + amount_with(sites[building].needs.open(), diary, demand),
-      )
-    })
+  holder: WorkerId,
+  needs: Needs,
+  edit workloads: List<Workload>,
+) -> Event {
+  proved require @ledger.holds(holder, building), @ledger.today < @ledger.last_day
+  proved require @has_needs(building, needs), @is_covered_by(workloads)
+  claim @is_covered_by(workloads)
 
-  worker = @workers[id]
-  open = held.sum(other => if other == building { 0 } else { sites[other].needs.open() })
-  prove every demand: Demand {
-    held.sum(other => amount_unless(self, other, building, demand))
-      == amount_elsewhere(self, id, building, demand)
-  } by {
-    held_list_adds_up(self, id, held, building, demand)
-  }
-
-  prove open == held.sum(other => amount_unless(self, other, building, :room))
-  prove open + sites[building].needs.open()
-    == amount_elsewhere(self, id, building, :room)
-      + amount_with(sites[building].needs.open(), diary, :room)
-  if not @ledger.has_current_lease(id) or open + sites[building].needs.open() > worker.capacity {
-    return false
-  }
-
-  var kept = List<Booking>()
-  for at, other in held {
-    invariant every demand: Demand {
-      demand is :room
-        or kept.count(booking => takes(booking, demand))
-          == held[..at].sum(done => amount_unless(self, done, building, demand))
-    }
-
-    if other != building { kept.extend(sites[other].needs.bookings) }
-  }
-
-  prove every demand: Demand {
-    can_meet(worker, demand, kept.count(booking => takes(booking, demand)))
-  } by {
-    held_amount_splits(self, id, building, demand)
-  }
-
-  proof keepable_means_demands_met(worker, kept)
-  proof keepable_means_demands_met(worker, kept + diary)
-  worker.can_keep_beside(kept, diary)
+  spec before = self
+  proof building_adds_its_share(before, building)
+  workloads[holder].remove(needs)
+  @ledger.recall(building)
+  proof stays_within_limits(before, @buildings, @ledger)
+  proof building_adds_its_share(self, building)
+  if @earmarks[building] is :requested(asked) { @earmarks[building] = :recalled(asked) }
+  @recall_notice(building, holder, :request)
 }

@@ -164,6 +164,13 @@ pub spec fn Workload.amount(self, demand: Demand) -> Int {
   if demand is :room { @open } else { @bookings.count(booking => takes(booking, demand)) }
 }
 
+// Whether the worker can meet each demand that the building makes, on top of the workload's.
+pub spec fn Workload.can_meet_with(self, needs: Needs) -> Bool {
+  every demand: Demand {
+    needs.amount(demand) == 0 or can_meet(@worker, demand, @amount(demand) + needs.amount(demand))
+  }
+}
+
 pub fn Workload.new(worker: Worker) -> Workload { Workload { worker } }
 
 // How many more open addresses would fit.
@@ -173,6 +180,7 @@ pub fn Workload.has_room(self, needs: Needs) -> Bool { needs.open() <= @room() }
 
 pub fn Workload.can_keep(self, needs: Needs) -> Bool {
   claim if @is_workable() { result == is_keepable(@worker, @bookings + needs.bookings) }
+  claim if result and needs.open() <= @worker.capacity - @open { @can_meet_with(needs) }
 
   @worker.can_keep_beside(@bookings, needs.bookings)
 }

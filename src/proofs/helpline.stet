@@ -69,11 +69,6 @@ spec fn only_recalls(ledger: Ledger, earlier: Ledger) -> Bool {
     }
 }
 
-spec fn lists_held(held: [BuildingId], ledger: Ledger, worker: Int) -> Bool {
-  held.all_distinct(building => building)
-    and every building: BuildingId { held.has(building) == ledger.holds(worker, building) }
-}
-
 // How many of the building's addresses would make the demand, with the new appointment in place of
 // the household's own.
 spec fn amount_if_booked(
@@ -128,53 +123,6 @@ spec fn has_booked_neighbor(file: [Case], unit: Int, today: Day) -> Bool {
   any other, case in file {
     other != unit and case.is_open() and case.latest() is some(booked) and booked.day >= today
   }
-}
-
-proof fn listed_amount(office: Office, held: [BuildingId], building: Int, demand: Demand) {
-  require held.all_distinct(one => one)
-  claim held.sum(other => amount_unless(office, other, building, demand))
-    == range_list(0, office.buildings.size).sum(other => {
-      if any one in held { one == other } {
-        amount_unless(office, other, building, demand)
-      } else {
-        0
-      }
-    })
-
-  if held.last() is some(last) {
-    before = held[..held.size - 1]
-    listed_amount(office, before, building, demand)
-    if last < office.buildings.size {
-      sum_differs_at(
-        range_list(0, office.buildings.size),
-        last,
-        other => if any one in held { one == other } {
-          amount_unless(office, other, building, demand)
-        } else {
-          0
-        },
-        other => if any one in before { one == other } {
-          amount_unless(office, other, building, demand)
-        } else {
-          0
-        },
-      )
-    }
-  }
-}
-
-proof fn held_list_adds_up(
-  office: Office,
-  id: Int,
-  held: [BuildingId],
-  building: Int,
-  demand: Demand,
-) {
-  require lists_held(held, office.ledger, id)
-  claim held.sum(other => amount_unless(office, other, building, demand))
-    == amount_elsewhere(office, id, building, demand)
-
-  listed_amount(office, held, building, demand)
 }
 
 // A booking asks no more of anyone but the building's holder, who was found able.

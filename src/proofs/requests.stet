@@ -2,8 +2,19 @@
 // their limits.
 part of office
 
-spec fn Office.has_loads(self, loads: [Load]) -> Bool {
-  loads.size == @workers.size and every id, load in loads { lists_held(load.held, @ledger, id) }
+// Each workload has all that its worker holds, and perhaps more.
+spec fn Office.is_covered_by(self, workloads: [Workload]) -> Bool {
+  workloads.size == @workers.size and every id, workload in workloads {
+    identical(workload.worker, @workers[id]) and every demand: Demand {
+      workload.amount(demand) >= amount_elsewhere(self, id, -1, demand)
+    }
+  }
+}
+
+spec fn Office.has_needs(self, building: Int, needs: Needs) -> Bool {
+  every demand: Demand {
+    needs.amount(demand) == amount_unless(self, building, -1, demand)
+  }
 }
 
 spec fn has_turn(requests: [(BuildingId, WorkerId)], building: Int) -> Bool {
