@@ -16,23 +16,51 @@ fn Office.take_calls(edit self, calls: [Call], edit sites: List<Site>) -> List<E
 
   if calls.is_empty() { return [] }
   var workloads = @workloads(sites), events = List<Event>()
-  for call in calls {
-    invariant @has_sites(sites) and @has_workloads(workloads, -1)
-    invariant adds_only_calls(@buildings, old @buildings) and only_recalls(@ledger, old @ledger)
-
-    // A call may change what its building asks, or recall it, so nobody's workload has it
-    // meanwhile.
-    building = call.address.building
-    proof building_adds_its_share(self, building)
-    if @ledger.custody[building] is :held(holder) {
-      workloads[holder].remove(sites[building].needs)
-    }
-
-    events.append(@take_call(call, edit sites, workloads))
-    proof building_adds_its_share(self, building)
-    if @ledger.custody[building] is :held(holder) { workloads[holder].add(sites[building].needs) }
+  groups = calls.chunks_by(call => call.address.building)
+  prove every call in calls {
+    any group in groups { group.has(call) }
   }
 
+  for at, group in groups {
+    invariant @has_sites(sites) and @has_workloads(workloads, -1)
+    invariant adds_only_calls(@buildings, old @buildings) and only_recalls(@ledger, old @ledger)
+    invariant every done in groups[..at] {
+      every call in done { is_taken(@buildings, call, @ledger.today) }
+    }
+
+    events.append(@take_calls_from(group[0].address.building, group, edit sites, edit workloads))
+  }
+
+  events
+}
+
+fn Office.take_calls_from(
+  edit self,
+  building: BuildingId,
+  calls: [Call],
+  edit sites: List<Site>,
+  edit workloads: List<Workload>,
+) -> List<Event> {
+  proved require @has_sites(sites), @has_workloads(workloads, -1)
+  proved require every call in calls { call.address.building == building }
+  claim @has_sites(sites) and @has_workloads(workloads, -1)
+  claim every call in calls { is_taken(@buildings, call, @ledger.today) }
+  claim adds_only_calls(@buildings, old @buildings) and only_recalls(@ledger, old @ledger)
+  claim every event in result { is_about_a_call(event) }
+
+  // The calls may change what the building asks, or recall it, so no workload has it meanwhile.
+  proof building_adds_its_share(self, building)
+  if @ledger.custody[building] is :held(holder) { workloads[holder].remove(sites[building].needs) }
+  var events = List<Event>()
+  for call in calls {
+    invariant @has_sites(sites) and @has_workloads(workloads, building)
+    invariant adds_only_calls(@buildings, old @buildings) and only_recalls(@ledger, old @ledger)
+
+    events.append(@take_call(call, edit sites, workloads))
+  }
+
+  proof building_adds_its_share(self, building)
+  if @ledger.custody[building] is :held(holder) { workloads[holder].add(sites[building].needs) }
   events
 }
 
