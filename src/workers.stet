@@ -252,7 +252,8 @@ pub fn Workload.remove(edit self, needs: Needs) {
     @amount(demand) == (old self).amount(demand) - needs.amount(demand)
   }
 
-  // Searching from the end is quickest for the building that was added last.
+  // A building's bookings were added together, so most are found just before the last one was.
+  var found = Int(@bookings.size)
   for at, booking in reverse needs.bookings {
     invariant every demand: Demand {
       @bookings.count(other => takes(other, demand))
@@ -263,8 +264,12 @@ pub fn Workload.remove(edit self, needs: Needs) {
     prove needs.amount(:language_of(booking)) <= (old self).amount(:language_of(booking))
     prove @bookings.count(other => takes(other, :language_of(booking))) > 0
     prove @bookings.has(booking)  // So the search never fails.
-    found = @bookings.find_last_where(other => other == booking) else panic("it was added")
-    @bookings.remove(found)
+    found -= 1
+    if @bookings.get(found) != booking {
+      found = @bookings.find(booking) else panic("it was added")
+    }
+
+    @bookings.swap_remove(found)
   }
 
   @open -= needs.open()
