@@ -8,8 +8,8 @@ import ./planner { Reason }
 import ./scenario { Scenario }
 import ./simulation { DayLog, Simulation }
 import ./towns {
-  addresses_of, could_keep, hurried_town, invent_town, max_visits, rough_town, with_calls,
-  with_requests, without_impossible,
+  addresses_of, could_keep, expect_one_list_each, hurried_town, invent_town, max_visits, rough_town,
+  with_calls, with_requests, without_impossible, works_from,
 }
 
 // `town` has only the appointments that stand.
@@ -101,9 +101,7 @@ fn Model.events(
 
   has_reported = contacts[holder].heard > last_night.contacts[holder].heard
   if not has_reported or has_booked_neighbor or asked.day - call.day < 2 { return [refused] }
-  days_left = List.filled_by(@town.last_day - call.day + 1, at => call.day + at)
-  has_left = days_left.all(day => @town.workers[holder].days_off.has(day))
-  reason: Reason = if has_left { :no_working_days } else { :appointment }
+  reason: Reason = if works_from(@town, holder, call.day) { :appointment } else { :no_working_days }
   [booked, :moved(:recall(address.building, holder, reason))]
 }
 
@@ -160,9 +158,8 @@ fn check_tablets(model: Model, run: Simulation, log: DayLog, first_serials: [Siz
 
 // Rule 1.
 fn check_holders(model: Model, office: Office, log: DayLog) {
-  var listed = Map<Size, WorkerId>()
-  for id, caseload in log.caseloads {
-    for address in caseload.addresses { expect listed.get_or_insert(address.building, id) == id }
+  _ = expect_one_list_each(log)
+  for id in 0..log.caseloads.size {
     expect model.could_hold(office, id, building => office.ledger.custody[building] == :held(id))
   }
 }

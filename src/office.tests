@@ -8,7 +8,11 @@ fn at(unit: Size) -> Address { Address { building: 0, unit } }
 // An office and two tablets, whose messages the test carries by hand.
 type Team { office: Office, tablets: List<Tablet> }
 
-// The census ends on day 1,000.
+const last_day = 1000
+
+// The days off of a worker who has left by that day.
+fn gone_from(first: Day) -> List<Day> { List.filled_by(last_day - first + 1, at => first + at) }
+
 fn Team.new(
   files: [List<Case>],
   anas_days_off: List<Day> = [],
@@ -26,7 +30,7 @@ fn Team.new(
   var buildings = files.map(file => Building { neighborhood: none, cases: file })
   for id, asked in requests { buildings[id].request = asked }
   Team {
-    office: Office(workers, buildings, lease_days, 1000),
+    office: Office(workers, buildings, lease_days, last_day),
     tablets: [Tablet(ana, workers[ana]), Tablet(ben, workers[ben])],
   }
 }
@@ -276,7 +280,7 @@ test "a building is recalled at once for a booking, so the next call finds it he
 }
 
 test "having no working days left outranks a new appointment as the reason for a recall" {
-  var team = Team([plain_file(1)], anas_days_off: List.filled_by(999, at => at + 2))
+  var team = Team([plain_file(1)], anas_days_off: gone_from(2))
   _ = team.night([ana])
   expect team.night([ana, ben], [booking(at(0), 2, time(4, 10))])
     == [:called(at(0), :booked(time(4, 10))), :moved(:recall(0, ana, :no_working_days))]
@@ -298,24 +302,21 @@ test "a neighbor's appointment stops a recall through its day, and the caller's 
 fn to(worker: WorkerId, day: Day) -> Request? { Request { day, worker } }
 
 test "a request is dropped for a worker with no working day left, even a silent one" {
-  days_off = List.filled_by(1000, at => at + 1)
-  var team = Team([plain_file(1)], days_off, requests: [to(ana, 1)])
+  var team = Team([plain_file(1)], anas_days_off: gone_from(1), requests: [to(ana, 1)])
   online: List<WorkerId> = each([ben], [ana, ben])
   expect team.night(online)
     == [:replied(0, ana, :dropped(:no_working_days)), :moved(:assign(0, ben))]
 }
 
 test "a request waits for a silent worker through their last working day, and no longer" {
-  days_off = List.filled_by(999, at => at + 2)
-  var team = Team([plain_file(1)], days_off, requests: [to(ana, 1)])
+  var team = Team([plain_file(1)], anas_days_off: gone_from(2), requests: [to(ana, 1)])
   expect team.night([ben]) == [:replied(0, ana, :waiting)]
   expect team.night([ben])
     == [:replied(0, ana, :dropped(:no_working_days)), :moved(:assign(0, ben))]
 }
 
 test "a request's languages are checked before its worker's working days" {
-  days_off = List.filled_by(1000, at => at + 1)
-  var team = Team([[Case("Hmong", none, 6)]], days_off, requests: [to(ana, 1)])
+  var team = Team([[Case("Hmong", none, 6)]], anas_days_off: gone_from(1), requests: [to(ana, 1)])
   expect team.night([ben])[0] == :replied(0, ana, :dropped(:language))
 }
 
@@ -449,7 +450,7 @@ test "a recalled building holds up the worker's other requests until its own is 
 }
 
 test "having no working days left outranks a request as the reason for a recall" {
-  var team = Team([plain_file(1)], List.filled_by(999, at => at + 2), requests: [to(ben, 2)])
+  var team = Team([plain_file(1)], anas_days_off: gone_from(2), requests: [to(ben, 2)])
   _ = team.night([ana])
   expect team.night([ana, ben])
     == [:moved(:recall(0, ana, :no_working_days)), :replied(0, ben, :waiting)]

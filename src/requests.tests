@@ -9,21 +9,14 @@ import ./office { Event, Office }
 import ./scenario { Scenario }
 import ./simulation { DayLog, Simulation }
 import ./towns {
-  booked_up_town, could_keep, hurried_town, invent_town, rough_town, with_calls, with_requests,
+  booked_up_town, could_keep, crowded_town, hurried_town, invent_town, rough_town, with_calls,
+  with_requests, works_from,
 }
 
 type Place = office | holder(WorkerId) | leaving(WorkerId)
 type Stage = pending | recalled | staying | over
 
 type Model { town: Scenario, places: List<Place>, stages: List<Stage>, contacts: List<Contact> }
-
-fn Model.works_from(self, id: WorkerId, first: Day) -> Bool {
-  for day in first..=@town.last_day {
-    if not @town.workers[id].days_off.has(day) { return true }
-  }
-
-  false
-}
 
 // The building's open addresses, each with its coming appointment.
 fn open_at(office: Office, building: Size) -> List<Case> {
@@ -64,7 +57,7 @@ fn Model.events(self, office: Office, building: Size, id: WorkerId, queued: Int)
   is_near = first_booked is some(day) and day - today <= @town.lease_days
   reply: Reply = match place {
     _ if not here.any(case => worker.languages.has(case.language)) => :dropped(:language)
-    _ if not @works_from(id, today) => :dropped(:no_working_days)
+    _ if not works_from(@town, id, today) => :dropped(:no_working_days)
     _ if place != :holder(id) and not is_reachable => :waiting
     :holder(holder) => if holder == id { :handed } else { :waiting }
     _ if is_able and (place == :office or place == :leaving(id)) => :handed
@@ -79,11 +72,11 @@ fn Model.events(self, office: Office, building: Size, id: WorkerId, queued: Int)
     and reply == :waiting
     and is_reachable
     and is_able
-    and @works_from(id, today + 1)
+    and works_from(@town, id, today + 1)
     and load.size + queued <= worker.capacity
     and first_booked != today
   if not is_recalled { return [replied] }
-  has_left = not @works_from(holder, today)
+  has_left = not works_from(@town, holder, today)
   [:moved(:recall(building, holder, if has_left { :no_working_days } else { :request })), replied]
 }
 
@@ -243,17 +236,6 @@ test "a request has no effect before its date" (seed: Int) {
   for _ in 1..first {
     expect run.run_day() == plain_run.run_day() and run.is_over() == plain_run.is_over()
   }
-}
-
-// The network is perfect, the tablets are small, and the first worker is asked for most buildings.
-fn crowded_town(seed: Int) -> Scenario {
-  var town = with_requests(invent_town(seed, Faults {}, 100))
-  for edit worker in town.workers { worker.capacity = worker.capacity % 4 + 2 }
-  for at, edit building in town.buildings {
-    if at % 4 != 0 and edit building.request is some(asked) { asked.worker = 0 }
-  }
-
-  town
 }
 
 // Only the planner may get in the way, by placing a near appointment ahead of a building with none.

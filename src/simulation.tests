@@ -2,8 +2,8 @@
 // scenario and the visits that were really made.
 import ./cases { Appointment, Case }
 import ./towns {
-  addresses_of, booked_up_town, hurried_town, invent_town, max_visits, rough_town, with_requests,
-  without_impossible,
+  addresses_of, booked_up_town, expect_one_list_each, hurried_town, invent_town, max_visits,
+  rough_town, with_requests, with_small_tablets, without_impossible, works_from,
 }
 import ./workers { Needs, Worker, Workload }
 
@@ -22,9 +22,8 @@ fn is_settled(address: Address, visits: [Visit]) -> Bool {
 
 // Rules 1 and 2. Here and below, `made` has the visits of earlier days, in order.
 fn check_lists(town: Scenario, log: DayLog, made: [Visit]) {
-  var holders = Map<Size, WorkerId>()
-  for id, caseload in log.caseloads {
-    for address in caseload.addresses { expect holders.get_or_insert(address.building, id) == id }
+  holders = expect_one_list_each(log)
+  for caseload in log.caseloads {
     expect caseload.visits.all(visit => caseload.addresses.has(visit.address))
   }
 
@@ -86,14 +85,6 @@ fn check_count(town: Scenario, office: Office, made: [Visit]) {
   }
 
   expect cases.tally(office.buildings.flat_map(building => building.cases)) == expected
-}
-
-fn works_from(town: Scenario, id: WorkerId, first: Day) -> Bool {
-  for day in first..=town.last_day {
-    if not town.workers[id].days_off.has(day) { return true }
-  }
-
-  false
 }
 
 // A worker with no working day left gets no building, and keeps none that there's time to recall.
@@ -238,8 +229,7 @@ fn is_idle_beside(
 
 // Tablets seldom get stuck, so this tries many towns, with little room on each tablet.
 test "on a perfect network nobody stays idle while work that they could do waits" {
-  var town = invent_town(each(0..1000), Faults {}, 100)
-  for edit worker in town.workers { worker.capacity = worker.capacity % 4 + 1 }
+  town = with_small_tablets(invent_town(each(0..1000), Faults {}, 100), smallest: 1)
   standing = without_impossible(town)
   var run = Simulation(town), idle_days = Map<(WorkerId, Size), Int>()
   while not run.is_over() {
@@ -268,8 +258,7 @@ fn may_fit_in_time(worker: Worker, held: [Case], waiting: [Case], today: Day, ne
 
 // Unlike the test above, this one has the workers who are busy or have near appointments too.
 test "on a perfect network a worker only goes without a building for one that may fit in time" {
-  var town = invent_town(each(0..1000), Faults {}, 100)
-  for edit worker in town.workers { worker.capacity = worker.capacity % 4 + 1 }
+  town = with_small_tablets(invent_town(each(0..1000), Faults {}, 100), smallest: 1)
   var run = Simulation(town)
   while not run.is_over() {
     log = run.run_day()

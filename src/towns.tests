@@ -1,13 +1,14 @@
-// Invented towns for other modules' tests. Workers are called W0, W1 and so on, and addresses
-// "B0 #0".
+// Invented towns for other modules' tests, and the slow models and checks that those tests share.
+// Workers are called W0, W1 and so on, and addresses "B0 #0".
 import random { Rng }
 import time
-import ./cases { Address, Appointment, Call, Case, Purpose }
+import ./cases { Address, Appointment, BuildingId, Call, Case, Day, Purpose, WorkerId }
 import ./earmarks { Request }
 import ./households { Household }
 import ./network { Coverage, Faults }
 import ./office { Building }
 import ./scenario { BuildingNames, Scenario }
+import ./simulation { DayLog }
 import ./workers { Worker }
 
 const languages: List<Text> = ["english", "english", "spanish", "hmong"]
@@ -134,6 +135,41 @@ pub fn with_requests(take town: Scenario) -> Scenario {
   }
 
   town
+}
+
+// Each tablet gets one of four capacities, from `smallest` up.
+pub fn with_small_tablets(take town: Scenario, smallest: Int) -> Scenario {
+  for edit worker in town.workers { worker.capacity = smallest + worker.capacity % 4 }
+  town
+}
+
+// The network is perfect, the tablets are small, and the first worker is asked for most buildings.
+pub fn crowded_town(seed: Int) -> Scenario {
+  var town = with_small_tablets(with_requests(invent_town(seed, Faults {}, 100)), smallest: 2)
+  for at, edit building in town.buildings {
+    if at % 4 != 0 and edit building.request is some(asked) { asked.worker = 0 }
+  }
+
+  town
+}
+
+// Rule 1: no building is on two active lists that day. Returns whose list each one is on.
+pub fn expect_one_list_each(log: DayLog) -> Map<BuildingId, WorkerId> {
+  var holders = Map<BuildingId, WorkerId>()
+  for id, caseload in log.caseloads {
+    for address in caseload.addresses { expect holders.get_or_insert(address.building, id) == id }
+  }
+
+  holders
+}
+
+// Whether the worker has a working day from `first` to the end of the census.
+pub fn works_from(town: Scenario, id: WorkerId, first: Day) -> Bool {
+  for day in first..=town.last_day {
+    if not town.workers[id].days_off.has(day) { return true }
+  }
+
+  false
 }
 
 // Whether the worker could keep all of these households' appointments, given no other work.
