@@ -1,4 +1,5 @@
 # Notes
+README.md explains the words that are used here.
 
 ## Rules that must always hold
 1. A building is with one worker at a time, who can take it on, whatever the network, a booking or a
@@ -19,7 +20,8 @@
 8. From the date of a supervisor's request until the building is handed over or the request is
    dropped, the building is assigned to nobody else. No request waits for a worker who has no
    working day left.
-9. A building is never recalled for overload while it stays with the worker it was handed to.
+9. A building is never recalled for overload while it stays with the worker it was handed to. That
+   ends at any recall or expiry.
 10. A silent tablet never stops room being made or saved for a near appointment with a worker who is
     in touch.
 11. On a perfect network, a building that's recalled for a request never loses its appointment to
@@ -28,50 +30,43 @@
 ## Other rules
 - Tablets are loaded at the office on the first day and handed in after the last, so neither needs
   the network, and an outage doesn't apply to either.
-- Before it assigns anything, the office takes each building's appointments by date, hour and
-  scenario order. One stands if some worker whose capacity holds the whole building could keep it,
-  with those that already stand there, given no other work. Otherwise it's cancelled, and the
-  household is treated as if it had never booked. Other buildings and the network play no part.
-- An address is open until its first interview, or until it has had `max_visits` without one.
+- To decide which of the scenario's appointments stand, the office takes each building's by date,
+  hour and scenario order. One stands if some worker whose capacity holds the whole building could
+  keep it, with those that already stand there, given no other work. Otherwise it's cancelled, and
+  the household is treated as if it had never booked. Other buildings and the network play no part.
 - The census ends early once the office knows that no address is open, and no call is still to come.
-  A supervisor's request doesn't keep it going.
 - A lease runs for `lease_days` from the date of the tablet's latest report that the office has.
   After that the worker does nothing, even if nobody else could take the work or its appointments.
   The tablets' calendars are taken to be right.
 - A lease that's too short for the network isn't refused. If a report and the orders that answer it
   always take `lease_days` or longer, all work stops after the first lease.
-- Only a tablet whose report came that night gets new buildings.
 - On the first day, workers fill up from their own neighborhoods. After that, a building goes to
   whoever speaks to most of its open households, and then to whoever would finish first. Each day of
   silence since a tablet's latest report counts as a day's delay. Language outranks time for as long
   as that worker has a working day left.
-- A building waits for that worker to connect, unless it has a *near* appointment, which is one
-  within `lease_days`. Such a building is placed first, and isn't recalled for overload. One whose
-  appointments are further off is placed last. If its orders are then lost or late, that may cost
-  an appointment.
-- If nobody whose report came that night can take a building with a near appointment, room is made
-  for it with one of them, or else saved, even if a silent worker has room. Only if neither can be
-  done, and no silent worker has room, is it made or saved with a silent one. A worker does that for
-  one building at a time, and gets no other that night unless its appointment is near.
-- No room is saved with a worker if the building couldn't fit beside the addresses where they have
-  near appointments on or after the day of its first. That counts the buildings placed with them
-  earlier that night. Of the other workers who only lack room, it's saved with the roomiest. This
-  doesn't limit the room that's kept for a request.
+- Only a worker in touch gets new buildings. A building waits for its best worker to connect, unless
+  it has a near appointment. Such a building is placed first, and isn't recalled for overload. One
+  whose appointments are all distant is placed last. If its orders are then lost or late, that may
+  cost an appointment.
+- Room for a near appointment is made with a worker in touch, or else saved with one, even if a
+  silent worker has room. Only if neither can be done, and no silent worker has room, is it made or
+  saved with a silent one. A worker does that for one building at a time. It's saved with the
+  roomiest of those who lack only room, and with whom the building could fit beside the addresses
+  that have near appointments on or after the day of its first, counting those placed earlier that
+  night. Room is kept for a request whatever those appointments are, but only if its worker is in
+  touch and has a working day after today. Its hours are kept along with its room, and a near
+  appointment takes them on the same terms. Only dormant buildings are ever recalled to make room,
+  and one that was handed over is no exception.
 - A tablet is overloaded if the colleague in touch who is best placed to take one of its buildings
   speaks to as much of it, and would still finish at least two days sooner. Only colleagues with a
-  working day after today count. Capacity is a hard limit, so no tablet is ever over it.
+  working day after today count.
 - A building is also recalled when its worker can't interview anyone who is left there.
 - A worker has no working day left if they're off on every remaining day of the census, today
   included. Their unfinished buildings are recalled, whether or not anyone else could take them, and
   that reason outranks the others. A building that only such workers could take is counted as
   waiting for a suitable worker.
-- Nothing is recalled on the last day, for any reason, even to make room.
-- A building is dormant if its worker can only wait there for appointments beyond `lease_days`.
-  Dormant buildings are recalled when one with a near appointment, or with none, could never fit
-  beside them, and nothing else is in its way.
-- Other work isn't rearranged to save an appointment. One is missed if the only worker who could keep
-  it is full of other work, or has another at that hour, even one that a colleague could take.
-- A building that has more open addresses than any suitable worker's capacity stays at the office.
+- Other work isn't rearranged to save an appointment. One is missed if the only worker who could
+  keep it is full of other work, or has another at that hour, even one that a colleague could take.
 - A worker keeps the day's appointments first, and then goes where there have been fewest visits.
 - A household isn't visited before the appointment that the tablet has for it, which lasts an hour.
   It's sure to be home only if that's the date and hour of its latest appointment, and then even if
@@ -94,29 +89,29 @@
   the address's calls share a date.
 - Each morning the office takes that day's calls in scenario order, after reports, releases and
   expiries, and before planning. So a release or an expiry is printed even if a call then finishes
-  the building. Tablets only learn of calls by orders.
-- A phoned answer is an interview that's never misreported, and is earlier than any visit that day.
-  It's taken even at a closed address. A conflict that it starts is printed right after it.
+  the building.
+- A phoned answer is never misreported, and is earlier than any visit that day. It's taken even at a
+  closed address. A conflict that it starts is printed right after it.
 - A booking is judged by the office's files, and refused if the address isn't open. A worker is
   *able* if their lease is running, they have room for the building with those they hold, and they
   could keep all those buildings' coming appointments, today's included, with the new one in place
   of the household's own. It's booked if the holder is able, or nobody holds the building and anyone
   is able, or the building can be recalled for it. Otherwise any earlier appointment stands.
-- A building is recalled for a booking if only someone else is able, the holder's report came that
-  night, no other household there has a coming appointment, and it's at least two days away. That's
-  done and printed at once, before the next call. Only "no working days left" outranks that reason.
-- A booking replaces the household's coming appointment, even one at the same time, which is then
-  `moved`. It reserves nobody's time while nobody holds its building. So two such buildings may be
-  booked for one hour that only one worker could keep, and one is then missed.
-- A supervisor's request has no effect before its date. From then it's taken each morning, in the
-  scenario's order of buildings but for those recalled (see below), after the calls and before
-  planning, until it's handed over or dropped, with no other limit on its wait. It outranks
-  neighborhood, language and time. The first of these applies:
+- A building is recalled for a booking if only someone else is able, the holder is in touch, no
+  other household there has a coming appointment, and it's at least two days away. That's done and
+  printed at once, before the next call. Only "no working days left" outranks that reason.
+- A booking replaces even an appointment at the same time, which is then `moved`. It reserves
+  nobody's time while nobody holds its building. So two such buildings may be booked for one hour
+  that only one worker could keep, and one is then missed.
+- Requests are taken in the scenario's order of buildings, but for those recalled (see below). A
+  request has no effect before its date, and no limit on its wait. It outranks neighborhood,
+  language and time, and if it can be handed over, other buildings' near appointments too. Each
+  morning, the first of these applies:
   1. It's dropped if the office's files show no open address there in the worker's languages.
   2. It's dropped if the worker has no working day left, even if they hold the building or are
      silent.
-  3. It waits if the worker doesn't hold the building, and their report didn't come that night, or
-     came too late to give them a lease.
+  3. It waits if the worker doesn't hold the building, and is silent, or their report came too late
+     to give them a lease.
   4. It's handed over if the worker holds it. So it is if they're *able*, as for a booking, and it's
      at the office or being recalled from them, which ends that recall.
   5. It waits if another worker holds it. If the named worker is able, has a working day after
@@ -125,7 +120,7 @@
      Only "no working days left" outranks that reason. If the release or the orders are then late,
      that may cost an appointment.
   6. It's dropped if the worker can't keep its appointments. So it is if they have no room, and it's
-     over their whole capacity or has an appointment within `lease_days`.
+     over their whole capacity or has a near appointment.
   7. It waits, for room or for the other tablet's release or expiry.
 - From a building's recall for a request, whichever reason was printed, until it's handed over or
   the request is dropped, that worker's other requests are judged as if they held it. So each
@@ -133,12 +128,4 @@
   earliest appointments, those with none last, and then in scenario order. Each is judged as if the
   worker held the ones before it. Lines are still printed in scenario order.
 - A building whose request waits has one "Waiting" line, which names the worker, and isn't counted
-  in the other. It isn't recalled for overload, since no colleague could be given it. Bookings there
-  are judged as usual.
-- Room is kept for such a building if its worker's report came and they have a working day after
-  today. If only room is lacking, they get no other building unless its appointment is near, and
-  their dormant buildings make way. Nothing else is recalled to make room sooner.
-- A building with a near appointment goes ahead of the room and hours that are kept for a waiting
-  request, unless the requested building has a near appointment too, and is at the office or being
-  recalled. A request that can be handed over still is, since that comes before planning.
-- After any recall or an expiry, a building that was handed over is like any other again.
+  in the other. It isn't recalled for overload, since no colleague could be given it.
