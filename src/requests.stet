@@ -5,8 +5,8 @@ part of office
 // After a recall or an expiry, a building that was handed over is like any other.
 fn end_earmarks(edit earmarks: List<Earmark>, ledger: Ledger) {
   claim earmarks.size == (old earmarks).size and every building, earmark in old earmarks {
-    has_left = earmark is :handed(worker) and not ledger.holds(worker, building)
-    earmarks[building] == if has_left { Earmark.unmarked } else { earmark }
+    has_moved = earmark is :handed(worker) and not ledger.holds(worker, building)
+    earmarks[building] == if has_moved { Earmark.unmarked } else { earmark }
   }
 
   for building, edit earmark in earmarks {
