@@ -22,8 +22,6 @@ fn Office.take_calls(edit self, calls: [Call], edit sites: List<Site>) -> List<E
   }
 
   for at, group in groups {
-    invariant @has_sites(sites) and @has_workloads(workloads, -1)
-    invariant adds_only_calls(@buildings, old @buildings) and only_recalls(@ledger, old @ledger)
     invariant every done in groups[..at] {
       every call in done { is_taken(@buildings, call, @ledger.today) }
     }

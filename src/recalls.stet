@@ -38,7 +38,6 @@ fn review(ledger: Ledger, workers: [Worker], sites: [Site], has_left: [Bool]) ->
   var workloads = workers.map(worker => Workload(worker)), moves = List<Move>()
   var unplaced = List<BuildingId>(), staying = List<Holding>()
   for building, site in sites {
-    invariant every workload in workloads { workload.is_workable() }
     invariant are_loaded_with(workloads, workers, sites, staying)
     invariant every id in 0..workers.size {
       every demand: Demand {

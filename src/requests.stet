@@ -48,6 +48,7 @@ fn Office.take_requests(edit self, sites: [Site]) -> List<Event> {
   var workloads = @workloads(sites), queued = List.filled(@workers.size, Int(0))
   var events = List<Event>()
   for at, (building, worker) in requests {
+    // A workload never has less than its worker holds, so what fits beside it is safe to hand over.
     invariant @is_covered_by(workloads) and only_obeys(self, old self)
     invariant every id in 0..@buildings.size {
       has_turn(requests[..at], id)

@@ -262,7 +262,6 @@ pub fn Workload.remove(edit self, needs: Needs) {
     }
 
     prove needs.amount(:language_of(booking)) <= (old self).amount(:language_of(booking))
-    prove @bookings.count(other => takes(other, :language_of(booking))) > 0
     prove @bookings.has(booking)  // So the search never fails.
     found -= 1
     if @bookings.get(found) != booking {

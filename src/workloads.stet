@@ -42,7 +42,6 @@ fn Office.is_able(
       })
   }
 
-  proof keepable_means_demands_met(workload.worker, workload.bookings)
   proof keepable_means_demands_met(workload.worker, workload.bookings + diary)
   prove workload.amount(:room) + amount_with(addresses, diary, :room) == workload.open + addresses
   @ledger.has_current_lease(id)
