@@ -33,9 +33,10 @@ type Planner {
   in_touch: read Set<WorkerId>,
   earmarks: [Earmark],
 
-  // These two are by worker, and spare the searches a look through each one's days off.
+  // These two are by worker, and are worked out once because every search asks. To take over a
+  // building that's recalled tonight, a worker has to be in touch and work after today.
   has_left: List<Bool>,
-  works_after_today: List<Bool>,
+  can_take_over: List<Bool>,
 
   // These include the buildings that are meant for a worker but can't be sent yet.
   workloads: List<Workload>,
@@ -54,8 +55,8 @@ type Planner {
   }
   claim are_allowed(@ledger, @moves)
   claim every id, has_left in @has_left { has_left != is_working(@workers, id, @ledger) }
-  claim every id, works in @works_after_today {
-    if works { is_working(@workers, id, @ledger) }
+  claim every id, can_take_over in @can_take_over {
+    if can_take_over { is_working(@workers, id, @ledger) }
   }
   claim assigns_to_working(@ledger, @workers, @moves)
   claim spares_handed(@earmarks, @moves)
@@ -103,7 +104,9 @@ pub fn plan(
     in_touch,
     earmarks,
     has_left,
-    works_after_today: workers.map(worker => worker.works_after(ledger.today, ledger.last_day)),
+    can_take_over: List.filled_by(workers.size, id => {
+      in_touch.has(id) and workers[id].works_after(ledger.today, ledger.last_day)
+    }),
     workloads,
     rooms: rooms_of(workers, staying, sites, ledger),
     moves,
@@ -243,11 +246,6 @@ fn Planner.hold_back(edit self, building: BuildingId, obstacle: Obstacle) {
   claim only_assigns(@moves, old @moves, [])
 
   if @ledger.custody[building] is :free { @moves.push(:wait(building, obstacle)) }
-}
-
-// A building that's recalled tonight reaches a colleague tomorrow at the soonest.
-fn Planner.can_take_over(self, colleague: WorkerId) -> Bool {
-  @in_touch.has(colleague) and @works_after_today[colleague]
 }
 
 // Of those who can take the building, the one who can interview most of it, and then the one who

@@ -143,7 +143,7 @@ fn Planner.quicker_colleague(
     return none
   }
 
-  taker = try @best(building, id => id != holder and @can_take_over(id))
+  taker = try @best(building, id => id != holder and @can_take_over[id])
   (needs, worker) = (@sites[building].needs, @workers[holder])
   if needs.spoken_by(@workers[taker]) < needs.spoken_by(worker) { return none }
 

@@ -71,7 +71,7 @@ fn Planner.save_room(edit self, needs: Needs, among: Among) -> Bool {
 fn Planner.keep_room(edit self, building: BuildingId, worker: WorkerId) {
   claim @moves == old @moves
 
-  if not @can_take_over(worker) { return }
+  if not @can_take_over[worker] { return }
   needs = @sites[building].needs
   obstacle = obstacle_for(@workloads[worker], needs) else {
     @add_to_workload(building, worker)
